@@ -1,0 +1,46 @@
+// Colors, and what one looks like on top of another.
+
+// `bits` is 0xAABBGGRR, so its bytes in little-endian order are red, green, blue and alpha. The
+// channels aren't multiplied by the alpha.
+pub type Color { pub readonly bits: u32 }
+
+pub const clear = Color.rgba(0, 0, 0, 0)
+pub const white = Color.rgb(255, 255, 255)
+
+// An alpha of 0 is clear, and one of 255 is opaque.
+pub fn Color.rgba(red: u8, green: u8, blue: u8, alpha: u8) -> Color {
+  claim result.red() == red and result.green() == green and result.blue() == blue
+  claim result.alpha() == alpha
+
+  Color { bits: u32(red) | (u32(green) << 8) | (u32(blue) << 16) | (u32(alpha) << 24) }
+}
+
+pub fn Color.rgb(red: u8, green: u8, blue: u8) -> Color { Color.rgba(red, green, blue, 255) }
+
+pub fn Color.red(self) -> u8 { u8.wrap(@bits) }
+pub fn Color.green(self) -> u8 { u8.wrap(@bits >> 8) }
+pub fn Color.blue(self) -> u8 { u8.wrap(@bits >> 16) }
+pub fn Color.alpha(self) -> u8 { u8(@bits >> 24) }
+
+pub fn Color.is_opaque(self) -> Bool { @alpha() == 255 }
+pub fn Color.is_clear(self) -> Bool { @alpha() == 0 }
+
+// Returns what's seen when this color is painted on an opaque one. The alpha of `below` is ignored.
+internal inline fn Color.over_opaque(self, below: Color) -> Color {
+  claim result.is_opaque()
+  claim if @is_opaque() { result == self }
+  claim if @is_clear() and below.is_opaque() { result == below }
+
+  Color.rgb(
+    mix(@red(), below.red(), @alpha()),
+    mix(@green(), below.green(), @alpha()),
+    mix(@blue(), below.blue(), @alpha()),
+  )
+}
+
+// Returns the whole number that's nearest to the weighted mean.
+inline fn mix(top: u8, below: u8, alpha: u8) -> u8 {
+  claim -127 <= 255 * result - (top * alpha + below * (255 - alpha)) <= 127
+
+  u8((u32(top) * u32(alpha) + u32(below) * u32(255 - alpha) + 127) / 255)
+}

@@ -1,0 +1,61 @@
+// A rectangle of colors, for a costume, a backdrop or a drawing of the stage.
+
+import ./color { Color }
+
+// Positions in a costume are worked out in 64-bit fixed point, which has room for no more.
+pub const max_side = 16_384
+
+pub type Side = Int where 1 <= it <= max_side
+
+// The pixels go row by row, from the top left.
+pub type Image {
+  pub readonly width: Side,
+  pub readonly height: Side,
+  pub readonly pixels: List<Color>,
+} where pixels.size == width * height
+
+pub type BadImage = side_out_of_range | wrong_byte_count
+
+BadImage is Shown {
+  fn text(self) -> Text {
+    match self {
+      :side_out_of_range => "an image's width and height have to be from 1 to {max_side}"
+      :wrong_byte_count => "an image needs exactly four bytes for each pixel"
+    }
+  }
+}
+
+pub fn Image.filled(width: Side, height: Side, color: Color) -> Image {
+  Image { width, height, pixels: List.filled(width * height, color) }
+}
+
+// Makes an image by asking `color_at` for the pixel at each x and y.
+pub fn Image.painted(width: Side, height: Side, color_at: fn(Int, Int) -> Color) -> Image {
+  pixels = List.filled_by(width * height, at => color_at(at % width, at / width))
+  Image { width, height, pixels }
+}
+
+// Reads four bytes for each pixel, as an image decoder or a canvas gives them.
+pub fn Image.from_rgba(width: Int, height: Int, bytes: [u8]) -> Image fails BadImage {
+  claim succeeds
+    == (1 <= width <= max_side and 1 <= height <= max_side and bytes.size == 4 * width * height)
+
+  if not (1 <= width <= max_side and 1 <= height <= max_side) { fail :side_out_of_range }
+  if bytes.size != 4 * width * height { fail :wrong_byte_count }
+  pixels = List.filled_by(width * height, at => {
+    Color.rgba(bytes[4 * at], bytes[4 * at + 1], bytes[4 * at + 2], bytes[4 * at + 3])
+  })
+
+  Image { width, height, pixels }
+}
+
+pub fn Image.to_rgba(self) -> List<u8> {
+  var bytes = List.filled(4 * @pixels.size, u8(0))
+  for at, pixel in @pixels { bytes.store_le32(4 * at, pixel.bits) }
+  bytes
+}
+
+// Returns none outside the image.
+pub fn Image.get(self, x: Int, y: Int) -> Color? {
+  if 0 <= x < @width and 0 <= y < @height { @pixels[y * @width + x] } else { none }
+}
