@@ -1,0 +1,73 @@
+import random
+
+const largest = Rect { left: 0, top: 0, right: max_side, bottom: max_side }
+const corner = Point { x: 0.0, y: 0.0 }
+const three_by_two = Rect { left: 0, top: 0, right: 3, bottom: 2 }
+
+// Draws a costume whose rows are "abc" and "def" on a stage of 6 by 6.
+fn sketch(pose: Pose) -> Text {
+  placement = Placement(pose, corner, three_by_two, largest)
+  rows = List.filled_by(6, y => {
+    span = placement.span(three_by_two, y, Span { start: 0, end: 6 })
+    var row = ""
+    for x in 0..6 {
+      (u, v) = placement.texel_at(x, y)
+      row.push(if span.has(x) { "abcdef"[3 * v + u] } else { '.' })
+    }
+
+    row
+  })
+
+  rows.join(" ")
+}
+
+test sketch {
+  Pose { x: 3.0, y: 3.0 }                    => "...... ...... ...... ...abc ...def ......"
+  Pose { x: 3.0, y: 3.0, degrees: 90.0 }     => "...... ...... ...... .da... .eb... .fc..."
+  Pose { x: 3.0, y: 3.0, degrees: 180.0 }    => "...... fed... cba... ...... ...... ......"
+  Pose { x: 3.0, y: 3.0, degrees: -90.0 }    => "...cf. ...be. ...ad. ...... ...... ......"
+  Pose { x: 3.0, y: 3.0, is_mirrored: true } => "...... ...... ...... cba... fed... ......"
+  Pose { x: -1.0, y: 0.0, size: 2.0 }        => "abbcc. abbcc. deeff. deeff. ...... ......"
+  Pose { x: 3.0, y: 3.0, size: 0.0 }         => "...... ...... ...... ...... ...... ......"
+}
+
+test "centers that fall on the edges of texels get the later one, across the largest stage" {
+  placement = Placement(Pose { x: 0.5, y: 0.5, size: 3.0 }, corner, largest, largest)
+  for n in 0..max_side { expect placement.texel_at(n, n) == (n / 3, n / 3) }
+}
+
+fn either(edit rng: random.Rng, choices: [F64]) -> F64 { choices[rng.below(choices.size)] }
+
+test "each texel lands where trigonometry puts it, at every scale" (seed: u32) {
+  var rng = random.new(seed)
+  size = either(edit rng, [min_drawn_size, 0.01, 0.2 + 4.0 * rng.float(), 700.0, max_size])
+  degrees = either(edit rng, [0.0, 90.0, 45.0, -1e-30, 1440.0 * rng.float() - 720.0])
+  center = Point { x: either(edit rng, [0.0, 8000.5, -30_000.0]), y: 100.0 * rng.float() }
+  is_mirrored = rng.chance(0.5)
+
+  // Choose a pixel and a point inside a texel, and then the position that puts one on the other.
+  (x, y) = (rng.below(2) * (max_side - 9) + rng.below(9), rng.below(2) * (max_side - 1))
+  (u, v) = (rng.below(max_side), rng.below(max_side))
+  right = (F64(u) + either(edit rng, [0.001, 0.5, 0.999]) - center.x) * size
+  across = if is_mirrored { -right } else { right }
+  down = (F64(v) + either(edit rng, [0.001, 0.5, 0.999]) - center.y) * size
+  (sin, cos) = (degrees.to_radians().sin(), degrees.to_radians().cos())
+  pose = Pose {
+    x: F64(x) + 0.5 - (across * cos - down * sin),
+    y: F64(y) + 0.5 - (across * sin + down * cos),
+    degrees,
+    size,
+    is_mirrored,
+  }
+
+  texel = Rect { left: u, top: v, right: u + 1, bottom: v + 1 }
+  placement = Placement(pose, center, each(texel, largest), largest)
+  expect placement.texel_at(x, y) == (u, v)
+  expect placement.span(texel, y, Span { start: 0, end: max_side }).has(x)
+}
+
+test "the smallest sprite fits the fixed point in the farthest corner" {
+  far = F64(max_side)
+  pose = Pose { x: far, y: far, degrees: F64(each(0..24)) * 15.0, size: min_drawn_size }
+  expect not Placement(pose, Point { x: far / 2.0, y: far / 2.0 }, largest, largest).area.is_empty()
+}
