@@ -44,3 +44,10 @@ inline fn mix(top: u8, below: u8, alpha: u8) -> u8 {
 
   u8((u32(top) * u32(alpha) + u32(below) * u32(255 - alpha) + 127) / 255)
 }
+
+// Paints each of `colors` on the opaque pixel that's in the same place in `row`.
+pub simd fn paint_row(colors: [Color], edit row: [Color]) {
+  require colors.size == row.size
+
+  for x in 0..row.size { row[x] = colors[x].over_opaque(row[x]) }
+}

@@ -50,3 +50,20 @@ pub fn Rect.part_around(self, low: Point, high: Point) -> Rect {
 
   if part.is_empty() { no_rect } else { part }
 }
+
+pub fn Rect.columns(self) -> Span { Span { start: @left, end: @right } }
+
+pub fn Rect.of_pixel(x: Int, y: Int) -> Rect {
+  require 0 <= x < max_side, 0 <= y < max_side
+
+  Rect { left: x, top: y, right: x + 1, bottom: y + 1 }
+}
+
+pub fn Rect.union(self, other: Rect) -> Rect {
+  Rect {
+    left: min(@left, other.left),
+    top: min(@top, other.top),
+    right: max(@right, other.right),
+    bottom: max(@bottom, other.bottom),
+  }
+}

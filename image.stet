@@ -59,3 +59,9 @@ pub fn Image.to_rgba(self) -> List<u8> {
 pub fn Image.get(self, x: Int, y: Int) -> Color? {
   if 0 <= x < @width and 0 <= y < @height { @pixels[y * @width + x] } else { none }
 }
+
+internal fn Image.row(self, y: Int) -> edit [Color] {
+  require 0 <= y < @height
+
+  @pixels[y * @width..(y + 1) * @width]
+}

@@ -1,0 +1,40 @@
+// An image that sprites can wear, with what's worked out about it once so that it's quick to use.
+
+import ./geometry { Point, Rect, no_rect }
+import ./image { Image }
+import ./refusal { Refusal }
+
+// Copies of a costume share its pixels, so any number of sprites can wear it.
+pub type Costume { artwork: Frozen<Artwork> }
+
+// `visible` is the box around the texels that aren't clear.
+type Artwork { image: Image, center: Point, visible: Rect }
+
+// Makes a costume that turns about the middle of its image.
+pub fn Costume.new(take image: Image) -> Costume {
+  middle = Point { x: F64(image.width) / 2.0, y: F64(image.height) / 2.0 }
+  survey(image, middle)
+}
+
+// Makes a costume that turns about `center`, which is measured from the image's top left corner and
+// may be outside it.
+pub fn Costume.with_center(take image: Image, center: Point) -> Costume fails Refusal {
+  if not center.is_in_range() { fail :bad_center }
+  survey(image, center)
+}
+
+fn survey(take image: Image, center: Point) -> Costume {
+  var visible = no_rect
+  for y in 0..image.height {
+    for x, texel in image.row(y) {
+      if not texel.is_clear() { visible = visible.union(Rect.of_pixel(x, y)) }
+    }
+  }
+
+  Costume { artwork: Frozen.of(Artwork { image, center, visible }) }
+}
+
+pub fn Costume.image(self) -> read Image { @artwork.image }
+pub fn Costume.center(self) -> Point { @artwork.center }
+
+internal fn Costume.visible_texels(self) -> Rect { @artwork.visible }

@@ -1,0 +1,17 @@
+// Why the stage refused a call. A call that's refused changes nothing.
+
+import ./geometry { max_distance }
+import ./placement { max_size }
+
+pub type Refusal = no_such_sprite | bad_center | bad_pose
+
+Refusal is Shown {
+  fn text(self) -> Text {
+    match self {
+      :no_such_sprite => "that sprite isn't on the stage"
+      :bad_center => "a costume's center has to be within {max_distance} pixels of its corner"
+      :bad_pose => "a pose needs an x and a y within {max_distance} of 0, a finite angle, "
+        + "and a size from 0 to {max_size}"
+    }
+  }
+}

@@ -1,0 +1,54 @@
+// A costume in a pose, and the colors that it shows along a row of the stage.
+
+import ./color { Color }
+import ./costume { Costume }
+import ./geometry { Coordinate, Rect, Span, no_rect }
+import ./image { Image }
+import ./placement { Placement, Pose, fraction_bits }
+
+pub type Sprite {
+  pub readonly costume: Costume,
+  pub readonly pose: Pose,
+  pub readonly is_visible: Bool,
+  pub readonly placement: Placement,
+}
+
+pub fn Sprite.new(take costume: Costume, pose: Pose, is_visible: Bool, stage: Rect) -> Sprite {
+  placement = Placement(pose, costume.center(), costume.visible_texels(), stage)
+  Sprite { costume, pose, is_visible, placement }
+}
+
+// Returns a box around the part of the stage that the sprite is drawn on.
+pub fn Sprite.shown_area(self) -> Rect {
+  if @is_visible { @placement.area } else { no_rect }
+}
+
+// Returns those of the columns where the sprite may have something other than a clear pixel.
+pub fn Sprite.span(self, y: Coordinate, columns: Span) -> Span {
+  @placement.span(@costume.visible_texels(), y, columns)
+}
+
+// Fills `colors` with the sprite's pixels from (x, y) rightward. They have to be inside its span.
+pub fn Sprite.sample(self, x: Coordinate, y: Coordinate, edit colors: [Color]) {
+  image = @costume.image()
+  var u = @placement.u.at(x, y), v = @placement.v.at(x, y)
+  for edit sampled in colors {
+    sampled = image.pixels[(v >> fraction_bits) * image.width + (u >> fraction_bits)]
+    u += @placement.u.per_column
+    v += @placement.v.per_column
+  }
+}
+
+// Paints the sprite on an opaque picture of the stage, if it's visible.
+pub fn Sprite.draw(self, edit picture: Image) {
+  area = @shown_area()
+  if area.is_empty() { return }
+
+  var colors = List.filled(area.right - area.left, color.clear)
+  for y in area.top..area.bottom {
+    span = @span(y, area.columns())
+    count = span.end - span.start
+    @sample(span.start, y, edit colors[..count])
+    color.paint_row(colors[..count], edit picture.row(y)[span.start..span.end])
+  }
+}
