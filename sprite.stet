@@ -9,13 +9,26 @@ import ./placement { Placement, Pose, fraction_bits }
 pub type Sprite {
   pub readonly costume: Costume,
   pub readonly pose: Pose,
-  pub readonly is_visible: Bool,
+  pub is_visible: Bool,
   pub readonly placement: Placement,
 }
 
-pub fn Sprite.new(take costume: Costume, pose: Pose, is_visible: Bool, stage: Rect) -> Sprite {
-  placement = Placement(pose, costume.center(), costume.visible_texels(), stage)
-  Sprite { costume, pose, is_visible, placement }
+pub fn Sprite.new(take costume: Costume, pose: Pose, stage: Rect) -> Sprite {
+  Sprite { placement: place(costume, pose, stage), costume, pose, is_visible: true }
+}
+
+pub fn Sprite.set_pose(edit self, pose: Pose, stage: Rect) {
+  @pose = pose
+  @placement = place(@costume, pose, stage)
+}
+
+pub fn Sprite.set_costume(edit self, take costume: Costume, stage: Rect) {
+  @placement = place(costume, @pose, stage)
+  @costume = costume
+}
+
+fn place(costume: Costume, pose: Pose, stage: Rect) -> Placement {
+  Placement(pose, costume.center(), costume.visible_texels(), stage)
 }
 
 // Returns a box around the part of the stage that the sprite is drawn on.

@@ -43,12 +43,92 @@ pub fn Stage.new(backdrop: Image) -> Stage {
 
 // Adds a visible sprite in front of all the others.
 pub fn Stage.add(edit self, take outfit: Costume, pose: Pose) -> SpriteId fails Refusal {
+  claim succeeds == pose.is_in_range()
   claim if fails { identical(self, old self) }
 
   if not pose.is_in_range() { fail :bad_pose }
-  @sprites.push(Sprite(outfit, pose, true, @bounds()))
+  @sprites.push(Sprite(outfit, pose, @bounds()))
   SpriteId { key: @layers.add(@sprites.size - 1) }
 }
+
+// Takes a sprite off the stage. Its id is never used again.
+pub fn Stage.remove(edit self, id: SpriteId) fails Refusal {
+  claim fails == not (old self).has(id)
+  claim if fails { identical(self, old self) } else { not @has(id) }
+
+  @bring_to_front(id)
+  _ = @sprites.pop()
+  _ = @layers.remove(id.key)
+}
+
+pub fn Stage.has(self, id: SpriteId) -> Bool { @layers.has(id.key) }
+
+pub fn Stage.sprite_count(self) -> Size { @sprites.size }
+
+pub fn Stage.pose(self, id: SpriteId) -> Pose fails Refusal { @sprites[@layer(id)].pose }
+
+pub fn Stage.set_pose(edit self, id: SpriteId, pose: Pose) fails Refusal {
+  claim succeeds == ((old self).has(id) and pose.is_in_range())
+  claim if fails { identical(self, old self) }
+
+  layer = @layer(id)
+  if not pose.is_in_range() { fail :bad_pose }
+  @sprites[layer].set_pose(pose, @bounds())
+}
+
+pub fn Stage.costume(self, id: SpriteId) -> Costume fails Refusal { @sprites[@layer(id)].costume }
+
+pub fn Stage.set_costume(edit self, id: SpriteId, take outfit: Costume) fails Refusal {
+  claim succeeds == (old self).has(id)
+  claim if fails { identical(self, old self) }
+
+  layer = @layer(id)
+  @sprites[layer].set_costume(outfit, @bounds())
+}
+
+pub fn Stage.is_visible(self, id: SpriteId) -> Bool fails Refusal {
+  @sprites[@layer(id)].is_visible
+}
+
+// A hidden sprite isn't drawn and hides nothing, but it keeps its layer.
+pub fn Stage.set_visible(edit self, id: SpriteId, is_visible: Bool) fails Refusal {
+  claim succeeds == (old self).has(id)
+  claim if fails { identical(self, old self) }
+
+  layer = @layer(id)
+  @sprites[layer].is_visible = is_visible
+}
+
+// Returns how many sprites are behind this one.
+pub fn Stage.layer(self, id: SpriteId) -> Size fails Refusal {
+  @layers.get(id.key) else fail :no_such_sprite
+}
+
+// Moves a sprite so that `layer` others are behind it, and keeps those in their order. A layer
+// beyond the back or the front means the back or the front.
+pub fn Stage.set_layer(edit self, id: SpriteId, layer: Int) fails Refusal {
+  claim succeeds == (old self).has(id)
+  claim if fails { identical(self, old self) }
+
+  from = @layer(id)
+  to = layer.clamp(0, @sprites.size - 1)
+  @sprites.insert(to, @sprites.remove(from))
+  @layers.each((_, edit place) => {
+    if place == from {
+      place = to
+    } else if from < place <= to {
+      place -= 1
+    } else if to <= place < from {
+      place += 1
+    }
+  })
+}
+
+pub fn Stage.bring_to_front(edit self, id: SpriteId) fails Refusal {
+  @set_layer(id, @sprites.size - 1)
+}
+
+pub fn Stage.send_to_back(edit self, id: SpriteId) fails Refusal { @set_layer(id, 0) }
 
 // Draws the whole stage. Every pixel of the result is opaque.
 pub fn Stage.render(self) -> Image {
