@@ -1,0 +1,139 @@
+// Makes the same random changes to the real stage and the plain one, and compares them.
+
+import random { Rng }
+import ../touching { Color, Costume, Image, Point, Pose, Stage }
+import ./plain { PlainSprite, PlainStage }
+
+// With so few colors, the same one turns up in many layers.
+const opaque_colors = [Color.rgb(0, 0, 255), Color.rgb(255, 0, 0), Color.rgb(255, 255, 255)]
+
+fn one_of<T: Copy>(edit rng: Rng, choices: [T]) -> T { choices[rng.below(choices.size)] }
+
+fn any_color(edit rng: Rng) -> Color {
+  alpha = one_of(edit rng, [u8(0), 0, 255, 255, 255, 255, 255, 1, 128, 254])
+  if rng.chance(0.1) {
+    return Color.rgba(u8(rng.below(256)), u8(rng.below(256)), 7, alpha)
+  }
+
+  base = one_of(edit rng, opaque_colors)
+  Color.rgba(base.red(), base.green(), base.blue(), alpha)
+}
+
+// An image is a few patches on a plain field, and now and then it's speckled too.
+fn any_image(edit rng: Rng, width: Int, height: Int) -> Image {
+  var pixels = List.filled(width * height, any_color(edit rng))
+  for _ in 0..rng.below(5) {
+    (left, top, patch) = (rng.below(width), rng.below(height), any_color(edit rng))
+    right = rng.between(left + 1, width)
+    for y in top..rng.between(top + 1, height) { pixels[y * width..][left..right].fill(patch) }
+  }
+
+  for _ in 0..one_of(edit rng, [0, 0, 1, pixels.size / 3]) {
+    pixels[rng.below(pixels.size)] = any_color(edit rng)
+  }
+
+  Image.painted(width, height, (x, y) => pixels[y * width + x])
+}
+
+// Half of the points are on the pixel grid or halfway between, where ties happen.
+fn any_point(edit rng: Rng, within: Image) -> Point {
+  x = rng.float() * F64(within.width + 10) - 5.0
+  y = rng.float() * F64(within.height + 10) - 5.0
+  if rng.chance(0.5) { return Point { x, y } }
+  Point { x: (2.0 * x).round() / 2.0, y: (2.0 * y).round() / 2.0 }
+}
+
+fn any_pose(edit rng: Rng, backdrop: Image) -> Pose {
+  position = any_point(edit rng, backdrop)
+  (angle, scale) = (720.0 * rng.float() - 360.0, 0.2 + 4.0 * rng.float())
+  Pose {
+    x: if rng.chance(0.03) { one_of(edit rng, [-1e9, 1e9]) } else { position.x },
+    y: position.y,
+    degrees: one_of(edit rng, [0.0, 90.0, 180.0, 45.0, 1e300, angle, angle, angle]),
+    size: one_of(edit rng, [1.0, 1.0, 3.0, 12.0, scale, scale, scale, 0.0, 0.001, 16_384.0]),
+    is_mirrored: rng.chance(0.3),
+  }
+}
+
+fn any_costume(edit rng: Rng) -> Costume {
+  (width, height) = (rng.between(1, 40), rng.between(1, 20))
+  picture = any_image(edit rng, width, height)
+  if rng.chance(0.5) { return Costume(picture) }
+  Costume.with_center(picture, any_point(edit rng, picture))
+}
+
+type Twins { real: Stage, plain: PlainStage }
+
+fn Twins.new(edit rng: Rng) -> Twins {
+  width = one_of(edit rng, [1, 17, 48, 64, 65, 150])
+  height = one_of(edit rng, [1, 16, 17, 35])
+  backdrop = any_image(edit rng, width, height)
+  Twins { real: Stage(backdrop), plain: PlainStage { backdrop } }
+}
+
+type Change = add | remove | move | dress | show_or_hide | reorder
+
+fn Twins.change(edit self, edit rng: Rng) {
+  change = if @plain.sprites.size < 2 { Change.add } else { one_of(edit rng, Change.all) }
+  @apply(change, edit rng)
+}
+
+fn Twins.apply(edit self, change: Change, edit rng: Rng) {
+  count = @plain.sprites.size
+  layer = rng.below(max(count, 1))
+  match change {
+    :add => {
+      (outfit, pose) = (any_costume(edit rng), any_pose(edit rng, @plain.backdrop))
+      id = @real.add(outfit, pose)
+      @plain.sprites.push(PlainSprite {
+        id,
+        image: outfit.image(),
+        center: outfit.center(),
+        pose,
+        is_visible: true,
+      })
+    }
+    :remove => @real.remove(@plain.sprites.remove(layer).id)
+    :move => {
+      edit sprite = @plain.sprites[layer]
+      sprite.pose = any_pose(edit rng, @plain.backdrop)
+      @real.set_pose(sprite.id, sprite.pose)
+    }
+    :dress => {
+      edit sprite = @plain.sprites[layer]
+      outfit = any_costume(edit rng)
+      sprite.image = outfit.image()
+      sprite.center = outfit.center()
+      @real.set_costume(sprite.id, outfit)
+    }
+    :show_or_hide => {
+      edit sprite = @plain.sprites[layer]
+      sprite.is_visible = not sprite.is_visible
+      @real.set_visible(sprite.id, sprite.is_visible)
+    }
+    :reorder => {
+      sprite = @plain.sprites.remove(layer)
+      to = rng.below(count)
+      @real.set_layer(sprite.id, to)
+      @plain.sprites.insert(to, sprite)
+    }
+  }
+}
+
+// Makes a stage that has been through some changes, and perhaps is crowded.
+fn any_twins(edit rng: Rng) -> Twins {
+  var twins = Twins(edit rng)
+  for _ in 0..rng.below(6) { twins.apply(:add, edit rng) }
+  for _ in 0..rng.below(12) { twins.change(edit rng) }
+  twins
+}
+
+test "the picture is the plain stage's after every change" (seed: u64) {
+  var rng = random.new(seed)
+  var twins = any_twins(edit rng)
+  for _ in 0..6 {
+    twins.change(edit rng)
+    expect twins.real.render().pixels == twins.plain.render()
+    for layer, sprite in twins.plain.sprites { expect twins.real.layer(sprite.id) == layer }
+  }
+}

@@ -1,0 +1,58 @@
+// A slow and obvious stage, which works out every pixel from every layer and remembers nothing.
+//
+// The one thing that it borrows from the real stage is which texel lies under a pixel, because a
+// center on the very edge of a texel could fairly go either way. placement.tests checks that.
+
+import ../geometry { Rect }
+import ../image { max_side }
+import ../placement { Placement }
+import ../touching { Color, Image, Point, Pose, SpriteId }
+
+pub data PlainSprite { id: SpriteId, image: Image, center: Point, pose: Pose, is_visible: Bool }
+
+// The sprites go from back to front.
+pub data PlainStage { backdrop: Image, sprites: List<PlainSprite> = [] }
+
+const clear = Color.rgba(0, 0, 0, 0)
+
+// Returns the sprite's color at every pixel of the stage.
+pub fn PlainStage.pixels_of(self, sprite: PlainSprite) -> List<Color> {
+  everything = Rect { left: 0, top: 0, right: max_side, bottom: max_side }
+  placement = Placement(sprite.pose, sprite.center, everything, everything)
+  sheet = Image.painted(@backdrop.width, @backdrop.height, (x, y) => {
+    (u, v) = placement.texel_at(x, y)
+    if placement.area.is_empty() { clear } else { sprite.image.get(u, v) else clear }
+  })
+
+  sheet.pixels
+}
+
+pub fn PlainStage.render(self) -> List<Color> {
+  var picture = List.filled(@backdrop.pixels.size, Color.rgb(255, 255, 255))
+  paint(@backdrop.pixels, edit picture)
+  for sprite in @sprites {
+    if sprite.is_visible { paint(@pixels_of(sprite), edit picture) }
+  }
+
+  picture
+}
+
+fn paint(sheet: [Color], edit picture: [Color]) {
+  for at, top in sheet {
+    if top.alpha() > 0 { picture[at] = over(top, picture[at]) }
+  }
+}
+
+// This is Porter and Duff's "over". The weights are whole numbers, so a half is exactly a half.
+fn over(top: Color, below: Color) -> Color {
+  upper = F64(top.alpha()) * 255.0
+  lower = F64(below.alpha()) * F64(255 - top.alpha())
+  Color.rgba(
+    nearest((F64(top.red()) * upper + F64(below.red()) * lower) / (upper + lower)),
+    nearest((F64(top.green()) * upper + F64(below.green()) * lower) / (upper + lower)),
+    nearest((F64(top.blue()) * upper + F64(below.blue()) * lower) / (upper + lower)),
+    nearest((upper + lower) / 255.0),
+  )
+}
+
+fn nearest(level: F64) -> u8 { u8(level.round().to_int() else panic("a level is finite")) }
