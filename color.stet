@@ -38,6 +38,26 @@ internal inline fn Color.over_opaque(self, below: Color) -> Color {
   )
 }
 
+// Returns the one color that has the effect of painting `below` and then this.
+internal fn Color.over(self, below: Color) -> Color {
+  if @is_clear() { return below }
+  if @is_opaque() or below.is_clear() { return self }
+
+  upper = Int(@alpha()) * 255
+  lower = Int(below.alpha()) * (255 - @alpha())
+  Color.rgba(
+    weighted_mean(@red(), upper, below.red(), lower),
+    weighted_mean(@green(), upper, below.green(), lower),
+    weighted_mean(@blue(), upper, below.blue(), lower),
+    u8((upper + lower + 127) / 255),
+  )
+}
+
+fn weighted_mean(a: u8, a_weight: Int, b: u8, b_weight: Int) -> u8 {
+  total = a_weight + b_weight
+  u8((a * a_weight + b * b_weight + total / 2) / total)
+}
+
 // Returns the whole number that's nearest to the weighted mean.
 inline fn mix(top: u8, below: u8, alpha: u8) -> u8 {
   claim -127 <= 255 * result - (top * alpha + below * (255 - alpha)) <= 127

@@ -3,7 +3,7 @@
 import ./geometry { max_distance }
 import ./placement { max_size }
 
-pub type Refusal = no_such_sprite | bad_center | bad_pose
+pub type Refusal = no_such_sprite | bad_center | bad_pose | bad_line | wrong_backdrop_size
 
 Refusal is Shown {
   fn text(self) -> Text {
@@ -12,6 +12,8 @@ Refusal is Shown {
       :bad_center => "a costume's center has to be within {max_distance} pixels of its corner"
       :bad_pose => "a pose needs an x and a y within {max_distance} of 0, a finite angle, "
         + "and a size from 0 to {max_size}"
+      :bad_line => "a line needs ends within {max_distance} of 0, and a width from 1 to that"
+      :wrong_backdrop_size => "a backdrop has to be the size of the stage"
     }
   }
 }

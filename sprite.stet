@@ -2,7 +2,7 @@
 
 import ./color { Color }
 import ./costume { Costume }
-import ./geometry { Coordinate, Rect, Span, no_rect }
+import ./geometry { Coordinate, Rect, Span }
 import ./image { Image }
 import ./placement { Placement, Pose, fraction_bits }
 
@@ -31,11 +31,6 @@ fn place(costume: Costume, pose: Pose, stage: Rect) -> Placement {
   Placement(pose, costume.center(), costume.visible_texels(), stage)
 }
 
-// Returns a box around the part of the stage that the sprite is drawn on.
-pub fn Sprite.shown_area(self) -> Rect {
-  if @is_visible { @placement.area } else { no_rect }
-}
-
 // Returns those of the columns where the sprite may have something other than a clear pixel.
 pub fn Sprite.span(self, y: Coordinate, columns: Span) -> Span {
   @placement.span(@costume.visible_texels(), y, columns)
@@ -52,9 +47,9 @@ pub fn Sprite.sample(self, x: Coordinate, y: Coordinate, edit colors: [Color]) {
   }
 }
 
-// Paints the sprite on an opaque picture of the stage, if it's visible.
-pub fn Sprite.draw(self, edit picture: Image) {
-  area = @shown_area()
+// Calls `visit` with the sprite's pixels in each row, and the x and y of the first of them.
+pub fn Sprite.each_row(self, visit: fn(Coordinate, Coordinate, [Color])) {
+  area = @placement.area
   if area.is_empty() { return }
 
   var colors = List.filled(area.right - area.left, color.clear)
@@ -62,6 +57,12 @@ pub fn Sprite.draw(self, edit picture: Image) {
     span = @span(y, area.columns())
     count = span.end - span.start
     @sample(span.start, y, edit colors[..count])
-    color.paint_row(colors[..count], edit picture.row(y)[span.start..span.end])
+    visit(span.start, y, colors[..count])
   }
+}
+
+// Paints the sprite on an opaque picture of the stage, if it's visible.
+pub fn Sprite.draw(self, edit picture: Image) {
+  if not @is_visible { return }
+  @each_row((x, y, colors) => color.paint_row(colors, edit picture.row(y)[x..x + colors.size]))
 }

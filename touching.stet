@@ -7,10 +7,12 @@ import idmap { Id, IdMap }
 import ./color
 import ./costume
 import ./geometry { Rect }
+import ./ground { Ground }
 import ./image
 import ./placement
 import ./refusal
 import ./sprite { Sprite }
+import ./stroke { Stroke }
 
 pub type Color = color.Color
 pub type Image = image.Image
@@ -27,19 +29,41 @@ pub type SpriteId { key: Id<Size> }
 SpriteId is Equal
 
 pub type Stage {
-  ground: Image,
+  ground: Ground,
   sprites: List<Sprite>,  // These go from back to front.
   layers: IdMap<Size>,    // This has each sprite's place in `sprites`.
 }
 
 // Makes a stage that's the size of its backdrop. Behind the backdrop, the stage is white.
 pub fn Stage.new(backdrop: Image) -> Stage {
-  ground = Image.painted(backdrop.width, backdrop.height, (x, y) => {
-    backdrop.row(y)[x].over_opaque(color.white)
-  })
-
-  Stage { ground, sprites: [], layers: IdMap.new() }
+  Stage { ground: Ground(backdrop), sprites: [], layers: IdMap.new() }
 }
+
+// Changes the backdrop, and keeps what the pen has drawn.
+pub fn Stage.set_backdrop(edit self, backdrop: Image) fails Refusal {
+  claim if fails { identical(self, old self) }
+
+  if Rect.of_image(backdrop) != @ground.bounds() { fail :wrong_backdrop_size }
+  @ground.set_backdrop(backdrop)
+}
+
+// Draws a line with round ends on the pen layer. If its ends are the same, it's a dot.
+pub fn Stage.draw_line(edit self, from: Point, to: Point, width: Int, ink: Color) fails Refusal {
+  claim if fails { identical(self, old self) }
+
+  line = Stroke.between(from, to, width) else fail :bad_line
+  @ground.draw_line(line, ink)
+}
+
+// Copies a sprite's pixels to the pen layer, even if it's hidden.
+pub fn Stage.stamp(edit self, id: SpriteId) fails Refusal {
+  claim succeeds == (old self).has(id)
+  claim if fails { identical(self, old self) }
+
+  @ground.stamp(@sprites[@layer(id)])
+}
+
+pub fn Stage.clear_pen(edit self) { @ground.clear_pen() }
 
 // Adds a visible sprite in front of all the others.
 pub fn Stage.add(edit self, take outfit: Costume, pose: Pose) -> SpriteId fails Refusal {
@@ -47,7 +71,7 @@ pub fn Stage.add(edit self, take outfit: Costume, pose: Pose) -> SpriteId fails 
   claim if fails { identical(self, old self) }
 
   if not pose.is_in_range() { fail :bad_pose }
-  @sprites.push(Sprite(outfit, pose, @bounds()))
+  @sprites.push(Sprite(outfit, pose, @ground.bounds()))
   SpriteId { key: @layers.add(@sprites.size - 1) }
 }
 
@@ -73,7 +97,7 @@ pub fn Stage.set_pose(edit self, id: SpriteId, pose: Pose) fails Refusal {
 
   layer = @layer(id)
   if not pose.is_in_range() { fail :bad_pose }
-  @sprites[layer].set_pose(pose, @bounds())
+  @sprites[layer].set_pose(pose, @ground.bounds())
 }
 
 pub fn Stage.costume(self, id: SpriteId) -> Costume fails Refusal { @sprites[@layer(id)].costume }
@@ -83,7 +107,7 @@ pub fn Stage.set_costume(edit self, id: SpriteId, take outfit: Costume) fails Re
   claim if fails { identical(self, old self) }
 
   layer = @layer(id)
-  @sprites[layer].set_costume(outfit, @bounds())
+  @sprites[layer].set_costume(outfit, @ground.bounds())
 }
 
 pub fn Stage.is_visible(self, id: SpriteId) -> Bool fails Refusal {
@@ -132,9 +156,7 @@ pub fn Stage.send_to_back(edit self, id: SpriteId) fails Refusal { @set_layer(id
 
 // Draws the whole stage. Every pixel of the result is opaque.
 pub fn Stage.render(self) -> Image {
-  var picture = @ground
+  var picture = @ground.picture
   for each in @sprites { each.draw(edit picture) }
   picture
 }
-
-fn Stage.bounds(self) -> Rect { Rect.of_image(@ground) }

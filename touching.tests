@@ -1,4 +1,4 @@
-import ./sketches { drawn, pictured }
+import ./sketches { blue, drawn, half_red, pictured }
 
 fn at(x: F64, y: F64) -> Pose { Pose { x, y } }
 
@@ -77,4 +77,42 @@ test "a pose that can't be placed is refused" {
   expect stage.set_pose(dot, pose) fails :bad_pose
   expect stage.add(Costume(pictured("g")), pose) fails :bad_pose
   expect drawn(stage.render()) == "r"
+}
+
+fn point(x: F64, y: F64) -> Point { Point { x, y } }
+
+fn line_drawn(from: Point, to: Point, width: Int) -> Text {
+  var stage = Stage(pictured("wwwww wwwww wwwww wwwww"))
+  stage.draw_line(from, to, width, blue)
+  drawn(stage.render())
+}
+
+test line_drawn {
+  point(1.0, 1.0), point(1.0, 1.0), 1               => "wwwww wbwww wwwww wwwww"
+  point(1.0, 2.0), point(3.0, 2.0), 1               => "wwwww wwwww wbbbw wwwww"
+  point(2.0, 2.0), point(3.0, 2.0), 2               => "wwwww wbbbw wbbbw wwwww"
+  point(2.0, 2.0), point(2.0, 2.0), 4               => "wbbww bbbbw bbbbw wbbww"
+  point(-1e9, -1e9), point(1e9, 1e9), 1             => "bwwww wbwww wwbww wwwbw"
+  point(-9.0, 0.0), point(-9.0, 9.0), 3             => "wwwww wwwww wwwww wwwww"
+  point(-9.0, 0.0), point(-9.0, 9.0), 1_000_000_000 => "bbbbb bbbbb bbbbb bbbbb"
+}
+
+test "a line that can't be placed is refused" {
+  var stage = Stage(pictured("w"))
+  origin = point(0.0, 0.0)
+  expect stage.draw_line(origin, point(each(F64.nan(), 2e9), 0.0), 1, blue) fails :bad_line
+  expect stage.draw_line(origin, origin, each(0, -1, Int.max_value()), blue) fails :bad_line
+}
+
+test "the pen layer is behind the sprites, and outlasts the backdrop" {
+  var stage = Stage(pictured("yyyy"))
+  dot = stage.add(Costume(pictured("g")), at(0.5, 0.5))
+  stage.stamp(dot)
+  stage.set_pose(dot, at(1.5, 0.5))
+  stage.draw_line(point(1.0, 0.0), point(2.0, 0.0), 1, half_red)
+  stage.set_backdrop(pictured("bbbb"))
+  expect drawn(stage.render()) == "ggpb"
+  stage.clear_pen()
+  expect drawn(stage.render()) == "bgbb"
+  expect stage.set_backdrop(pictured("bb bb")) fails :wrong_backdrop_size
 }

@@ -2,7 +2,7 @@
 
 import random { Rng }
 import ../touching { Color, Costume, Image, Point, Pose, Stage }
-import ./plain { PlainSprite, PlainStage }
+import ./plain { PlainSprite, PlainStage, clear }
 
 // With so few colors, the same one turns up in many layers.
 const opaque_colors = [Color.rgb(0, 0, 255), Color.rgb(255, 0, 0), Color.rgb(255, 255, 255)]
@@ -68,10 +68,11 @@ fn Twins.new(edit rng: Rng) -> Twins {
   width = one_of(edit rng, [1, 17, 48, 64, 65, 150])
   height = one_of(edit rng, [1, 16, 17, 35])
   backdrop = any_image(edit rng, width, height)
-  Twins { real: Stage(backdrop), plain: PlainStage { backdrop } }
+  pen = List.filled(width * height, clear)
+  Twins { real: Stage(backdrop), plain: PlainStage { backdrop, pen } }
 }
 
-type Change = add | remove | move | dress | show_or_hide | reorder
+type Change = add | remove | move | dress | show_or_hide | reorder | line | stamp | erase | backdrop
 
 fn Twins.change(edit self, edit rng: Rng) {
   change = if @plain.sprites.size < 2 { Change.add } else { one_of(edit rng, Change.all) }
@@ -116,6 +117,24 @@ fn Twins.apply(edit self, change: Change, edit rng: Rng) {
       to = rng.below(count)
       @real.set_layer(sprite.id, to)
       @plain.sprites.insert(to, sprite)
+    }
+    :line => {
+      (from, to) = (any_point(edit rng, @plain.backdrop), any_point(edit rng, @plain.backdrop))
+      (width, ink) = (one_of(edit rng, [1, 1, 2, 3, 10, 25]), any_color(edit rng))
+      @real.draw_line(from, to, width, ink)
+      @plain.draw_line(from, to, width, ink)
+    }
+    :stamp => {
+      @real.stamp(@plain.sprites[layer].id)
+      @plain.stamp(layer)
+    }
+    :erase => {
+      @real.clear_pen()
+      @plain.pen.fill(clear)
+    }
+    :backdrop => {
+      @plain.backdrop = any_image(edit rng, @plain.backdrop.width, @plain.backdrop.height)
+      @real.set_backdrop(@plain.backdrop)
     }
   }
 }

@@ -11,9 +11,9 @@ import ../touching { Color, Image, Point, Pose, SpriteId }
 pub data PlainSprite { id: SpriteId, image: Image, center: Point, pose: Pose, is_visible: Bool }
 
 // The sprites go from back to front.
-pub data PlainStage { backdrop: Image, sprites: List<PlainSprite> = [] }
+pub data PlainStage { backdrop: Image, pen: List<Color>, sprites: List<PlainSprite> = [] }
 
-const clear = Color.rgba(0, 0, 0, 0)
+pub const clear = Color.rgba(0, 0, 0, 0)
 
 // Returns the sprite's color at every pixel of the stage.
 pub fn PlainStage.pixels_of(self, sprite: PlainSprite) -> List<Color> {
@@ -30,12 +30,39 @@ pub fn PlainStage.pixels_of(self, sprite: PlainSprite) -> List<Color> {
 pub fn PlainStage.render(self) -> List<Color> {
   var picture = List.filled(@backdrop.pixels.size, Color.rgb(255, 255, 255))
   paint(@backdrop.pixels, edit picture)
+  paint(@pen, edit picture)
   for sprite in @sprites {
     if sprite.is_visible { paint(@pixels_of(sprite), edit picture) }
   }
 
   picture
 }
+
+pub fn PlainStage.stamp(edit self, layer: Int) { paint(@pixels_of(@sprites[layer]), edit @pen) }
+
+// This counts in half pixels, so that it needs no floats.
+pub fn PlainStage.draw_line(edit self, from: Point, to: Point, width: Int, ink: Color) {
+  (ax, ay) = (snapped(from.x, width), snapped(from.y, width))
+  (bx, by) = (snapped(to.x, width), snapped(to.y, width))
+  sheet = Image.painted(@backdrop.width, @backdrop.height, (column, row) => {
+    (x, y) = (2 * column + 1, 2 * row + 1)
+    is_at_an_end = min(square(x - ax, y - ay), square(x - bx, y - by)) <= width * width
+    is_between = (x - ax) * (bx - ax) + (y - ay) * (by - ay) > 0
+      and (x - bx) * (ax - bx) + (y - by) * (ay - by) > 0
+    twice_triangle = (ax - x) * (by - y) - (bx - x) * (ay - y)
+    is_beside = twice_triangle.pow(2) <= width * width * square(bx - ax, by - ay)
+    if is_at_an_end or (is_between and is_beside) { ink } else { clear }
+  })
+
+  paint(sheet.pixels, edit @pen)
+}
+
+fn snapped(position: F64, width: Int) -> Int {
+  halves = (2.0 * position).floor().to_int() else panic("a position is finite")
+  if halves.floor_mod(2) == width % 2 { halves } else { halves + 1 }
+}
+
+fn square(x: Int, y: Int) -> Int { x * x + y * y }
 
 fn paint(sheet: [Color], edit picture: [Color]) {
   for at, top in sheet {

@@ -1,0 +1,73 @@
+// A pen line with round ends, which covers each pixel whose center is within half its width.
+
+import ./geometry { Coordinate, Point, Rect, Span, max_distance, no_span }
+
+pub type Stroke { from: Point, to: Point, radius: F64 }
+
+// Returns none if an end is out of range, or the width is.
+pub fn Stroke.between(from: Point, to: Point, width: Int) -> Stroke? {
+  if not (from.is_in_range() and to.is_in_range() and 1 <= width and F64(width) <= max_distance) {
+    return none
+  }
+
+  Stroke { from: snap(from, width), to: snap(to, width), radius: F64(width) / 2.0 }
+}
+
+// Moves an end to the nearest pixel center for an odd width, or the nearest corner for an even one.
+// A level line is then exactly as thick as its width, and even the smallest dot covers a pixel.
+fn snap(end: Point, width: Int) -> Point {
+  if width % 2 == 1 {
+    return Point { x: end.x.floor() + 0.5, y: end.y.floor() + 0.5 }
+  }
+
+  Point { x: end.x.round_half_ceiling(), y: end.y.round_half_ceiling() }
+}
+
+// Returns a box around the part of the stage that the line covers.
+pub fn Stroke.area(self, stage: Rect) -> Rect { @box_around(@from, @to, stage) }
+
+fn Stroke.box_around(self, a: Point, b: Point, stage: Rect) -> Rect {
+  stage.part_around(
+    Point { x: min(a.x, b.x) - @radius, y: min(a.y, b.y) - @radius },
+    Point { x: max(a.x, b.x) + @radius, y: max(a.y, b.y) + @radius },
+  )
+}
+
+// Returns the columns that the line covers in row y. There are no gaps, since its shape is convex.
+pub fn Stroke.span(self, y: Coordinate, stage: Rect) -> Span {
+  // Only the part of the line that's within a radius of the row can reach it.
+  middle = F64(y) + 0.5
+  near = if @from.y == @to.y {
+    @area(stage)
+  } else {
+    @box_around(
+      @point_nearest_height(middle - @radius),
+      @point_nearest_height(middle + @radius),
+      stage,
+    )
+  }
+
+  var start = near.left, end = near.right
+  while start < end and not @covers(F64(start) + 0.5, middle) { start += 1 }
+  while start < end and not @covers(F64(end) - 0.5, middle) { end -= 1 }
+  if start < end { Span { start, end } } else { no_span }
+}
+
+fn Stroke.point_nearest_height(self, y: F64) -> Point {
+  share = ((y - @from.y) / (@to.y - @from.y)).clamp(0.0, 1.0)
+  Point { x: @from.x + share * (@to.x - @from.x), y: @from.y + share * (@to.y - @from.y) }
+}
+
+// This compares squares, which are exact for a line of any ordinary length.
+fn Stroke.covers(self, x: F64, y: F64) -> Bool {
+  (run, rise) = (@to.x - @from.x, @to.y - @from.y)
+  (right, down) = (x - @from.x, y - @from.y)
+  along = right * run + down * rise
+  length_squared = run * run + rise * rise
+  if along <= 0.0 { return right.powi(2) + down.powi(2) <= @radius.powi(2) }
+  if along >= length_squared {
+    return (x - @to.x).powi(2) + (y - @to.y).powi(2) <= @radius.powi(2)
+  }
+
+  (right * rise - down * run).powi(2) <= @radius.powi(2) * length_squared
+}
