@@ -7,8 +7,9 @@ import ./refusal { Refusal }
 // Copies of a costume share its pixels, so any number of sprites can wear it.
 pub type Costume { artwork: Frozen<Artwork> }
 
-// `visible` is the box around the texels that aren't clear.
-type Artwork { image: Image, center: Point, visible: Rect }
+// `visible` is the box around the texels that aren't clear, and `opaque` around those that are
+// opaque.
+type Artwork { image: Image, center: Point, visible: Rect, opaque: Rect }
 
 // Makes a costume that turns about the middle of its image.
 pub fn Costume.new(take image: Image) -> Costume {
@@ -24,17 +25,19 @@ pub fn Costume.with_center(take image: Image, center: Point) -> Costume fails Re
 }
 
 fn survey(take image: Image, center: Point) -> Costume {
-  var visible = no_rect
+  var visible = no_rect, opaque = no_rect
   for y in 0..image.height {
     for x, texel in image.row(y) {
       if not texel.is_clear() { visible = visible.union(Rect.of_pixel(x, y)) }
+      if texel.is_opaque() { opaque = opaque.union(Rect.of_pixel(x, y)) }
     }
   }
 
-  Costume { artwork: Frozen.of(Artwork { image, center, visible }) }
+  Costume { artwork: Frozen.of(Artwork { image, center, visible, opaque }) }
 }
 
 pub fn Costume.image(self) -> read Image { @artwork.image }
 pub fn Costume.center(self) -> Point { @artwork.center }
 
 internal fn Costume.visible_texels(self) -> Rect { @artwork.visible }
+internal fn Costume.opaque_texels(self) -> Rect { @artwork.opaque }

@@ -67,3 +67,8 @@ pub fn Rect.union(self, other: Rect) -> Rect {
     bottom: max(@bottom, other.bottom),
   }
 }
+
+// Whether two rectangles share a pixel. Each has to have some pixels, or else be `no_rect`.
+pub fn Rect.overlaps(self, other: Rect) -> Bool {
+  (@left < other.right) & (other.left < @right) & (@top < other.bottom) & (other.top < @bottom)
+}

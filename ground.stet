@@ -5,6 +5,7 @@ import ./geometry { Coordinate, Rect }
 import ./image { Image }
 import ./sprite { Sprite }
 import ./stroke { Stroke }
+import ./window { Window }
 
 // `backdrop` has been put on white. `picture` is the pen layer on top of that, and is kept up to
 // date so that drawing and asking each read just one pixel.
@@ -23,6 +24,19 @@ fn on_white(backdrop: Image) -> Image {
 }
 
 pub fn Ground.bounds(self) -> Rect { Rect.of_image(@picture) }
+
+// Returns the mask of the window's pixels that are `wanted`.
+pub fn Ground.mask_of(self, view: Window, wanted: Color) -> u64 {
+  // A whole window is compared at once, even if that runs on into the next row.
+  rest = @picture.pixels[view.y * @picture.width + view.columns.start..]
+  if rest.size >= window.width {
+    return window.mask_of(rest[..window.width], wanted) & view.mask(view.columns)
+  }
+
+  var last = [color.clear; window.width]
+  last[..rest.size].copy_from(rest)
+  window.mask_of(last, wanted) & view.mask(view.columns)
+}
 
 pub fn Ground.set_backdrop(edit self, backdrop: Image) {
   require Rect.of_image(backdrop) == @bounds()

@@ -36,6 +36,17 @@ pub fn Sprite.span(self, y: Coordinate, columns: Span) -> Span {
   @placement.span(@costume.visible_texels(), y, columns)
 }
 
+// Returns those of the columns where the sprite may be opaque.
+pub fn Sprite.opaque_span(self, y: Coordinate, columns: Span) -> Span {
+  @placement.span(@costume.opaque_texels(), y, columns)
+}
+
+pub fn Sprite.color_at(self, x: Coordinate, y: Coordinate) -> Color {
+  if not @placement.area.has(x, y) { return color.clear }
+  (u, v) = @placement.texel_at(x, y)
+  @costume.image().get(u, v) else color.clear
+}
+
 // Fills `colors` with the sprite's pixels from (x, y) rightward. They have to be inside its span.
 pub fn Sprite.sample(self, x: Coordinate, y: Coordinate, edit colors: [Color]) {
   image = @costume.image()

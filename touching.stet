@@ -10,6 +10,7 @@ import ./geometry { Rect }
 import ./ground { Ground }
 import ./image
 import ./placement
+import ./question { Question }
 import ./refusal
 import ./sprite { Sprite }
 import ./stroke { Stroke }
@@ -154,9 +155,27 @@ pub fn Stage.bring_to_front(edit self, id: SpriteId) fails Refusal {
 
 pub fn Stage.send_to_back(edit self, id: SpriteId) fails Refusal { @set_layer(id, 0) }
 
+// Whether any opaque pixel of a sprite is on a pixel that `render_without` makes exactly `wanted`.
+// The other sprites count whether they're in front of this one or behind it. It can ask while it's
+// hidden.
+pub fn Stage.is_touching(self, id: SpriteId, wanted: Color) -> Bool fails Refusal {
+  Question(@ground, @sprites, @layer(id), wanted).has_contact()
+}
+
 // Draws the whole stage. Every pixel of the result is opaque.
 pub fn Stage.render(self) -> Image {
   var picture = @ground.picture
   for each in @sprites { each.draw(edit picture) }
+  picture
+}
+
+// Draws the stage as it would be if one sprite were hidden. That's the picture that it asks about.
+pub fn Stage.render_without(self, id: SpriteId) -> Image fails Refusal {
+  left_out = @layer(id)
+  var picture = @ground.picture
+  for layer, each in @sprites {
+    if layer != left_out { each.draw(edit picture) }
+  }
+
   picture
 }

@@ -1,4 +1,4 @@
-import ./sketches { blue, drawn, half_red, pictured }
+import ./sketches { blue, drawn, green, half_red, pictured, purple, red }
 
 fn at(x: F64, y: F64) -> Pose { Pose { x, y } }
 
@@ -115,4 +115,55 @@ test "the pen layer is behind the sprites, and outlasts the backdrop" {
   stage.clear_pen()
   expect drawn(stage.render()) == "bgbb"
   expect stage.set_backdrop(pictured("bb bb")) fails :wrong_backdrop_size
+}
+
+// The asker and the other sprite are each as large as the stage, and the answer has to be the same
+// whichever is in front.
+fn touches(backdrop: Str, other: Str, asker: Str, wanted: Color) -> Bool {
+  var stage = Stage(pictured(backdrop))
+  middle = at(F64(backdrop.size) / 2.0, 0.5)
+  _ = stage.add(Costume(pictured(other)), middle)
+  id = stage.add(Costume(pictured(asker)), middle)
+  answer = stage.is_touching(id, wanted)
+  stage.send_to_back(id)
+  expect stage.is_touching(id, wanted) == answer
+  answer
+}
+
+test "a sprite touches a color of the backdrop or of another sprite" {
+  expect touches("wwb", "...", "..g", blue) and touches("www", ".b.", ".g.", blue)
+  expect not touches("wwb", "b..", ".g.", blue)
+}
+
+test "a sprite's holes and translucent pixels don't touch" {
+  expect not touches("wbw", "...", "g.g", blue) and not touches("wbw", "...", "gRg", blue)
+}
+
+test "a sprite doesn't touch its own color" { expect not touches("www", "...", "bbb", blue) }
+
+test "a color behind an opaque sprite doesn't count, but one seen through its hole does" {
+  expect not touches("wbw", "rrr", "ggg", blue) and touches("wbw", "r.r", "ggg", blue)
+}
+
+test "a color behind a translucent sprite counts as the mixture" {
+  expect touches("b", "R", "g", purple)
+  expect not touches("b", "R", "g", each(blue, red, half_red))
+}
+
+test "nothing touches a color that's clear" { expect not touches("...", "...", "ggg", color.clear) }
+
+test "a hidden sprite hides nothing and can't be touched, but it can ask" {
+  var stage = Stage(pictured("b"))
+  lid = stage.add(Costume(pictured("r")), at(0.5, 0.5))
+  asker = stage.add(Costume(pictured("g")), at(0.5, 0.5))
+  stage.set_visible(lid, false)
+  expect stage.is_touching(asker, blue) and not stage.is_touching(asker, red)
+  expect stage.is_touching(lid, green)
+}
+
+test "nothing touches beyond the edge of the stage" {
+  var stage = Stage(pictured("w"))
+  _ = stage.add(Costume(pictured("wb")), at(1.0, 0.5))
+  asker = stage.add(Costume(pictured("gg")), at(1.0, 0.5))
+  expect not stage.is_touching(asker, blue)
 }

@@ -156,3 +156,38 @@ test "the picture is the plain stage's after every change" (seed: u64) {
     for layer, sprite in twins.plain.sprites { expect twins.real.layer(sprite.id) == layer }
   }
 }
+
+// Returns what the plain stage shows at each of the asker's opaque pixels, and none at the rest.
+fn PlainStage.touched_by(self, layer: Int) -> List<Color?> {
+  var without = copy self
+  asker = without.sprites.remove(layer)
+  picture = without.render()
+  mine = @pixels_of(asker)
+  List.filled_by(mine.size, at => if mine[at].alpha() == 255 { some(picture[at]) } else { none })
+}
+
+// Returns the usual colors, some that are touched however slightly, and some that are just shown.
+fn colors_to_ask(edit rng: Rng, touched: [Color?], picture: Image) -> List<Color> {
+  distinct = Set.of(touched.filter_map(seen => seen)).keys()
+  usual = List.filled_by(opaque_colors.size, at => opaque_colors[at])
+  usual
+    + rng.sample(distinct, min(distinct.size, 8))
+    + rng.sample(picture.pixels, 1)
+    + [any_color(edit rng)]
+}
+
+test "every answer agrees with a plain drawing that leaves out the asker" (seed: u64) {
+  var rng = random.new(seed)
+  twins = any_twins(edit rng)
+  before = twins.real.render()
+  for layer, sprite in twins.plain.sprites {
+    touched = twins.plain.touched_by(layer)
+    without = twins.real.render_without(sprite.id)
+    for at, seen in touched { expect seen is none or seen == without.pixels[at] }
+    for wanted in colors_to_ask(edit rng, touched, before) {
+      expect twins.real.is_touching(sprite.id, wanted) == touched.has(wanted)
+    }
+  }
+
+  expect twins.real.render().pixels == before.pixels
+}

@@ -1,0 +1,46 @@
+// A window is up to 64 neighboring pixels of one row. A set of its pixels is a mask, whose lowest
+// bit is the leftmost pixel.
+
+import masks
+import ./color { Color }
+import ./geometry { Coordinate, Span }
+
+pub const width = 64
+
+pub data Window { y: Coordinate, columns: Span } where 0 < columns.end - columns.start <= width
+
+// Returns the mask of those of the window's pixels that are in `span`.
+pub fn Window.mask(self, span: Span) -> u64 {
+  first = max(span.start, @columns.start) - @columns.start
+  end = min(span.end, @columns.end) - @columns.start
+  if first < end { bits_between(first, end) } else { 0 }
+}
+
+fn bits_between(first: Int, end: Int) -> u64 {
+  require 0 <= first < end <= width
+  claim every bit in 0..64 { (((result >> bit) & 1) == 1) == (first <= bit < end) } by bits
+
+  (~u64(0) >> (width - (end - first))) << first
+}
+
+// Returns the shortest span that has all the pixels of a mask.
+pub fn Window.span_around(self, mask: u64) -> Span {
+  require mask != 0
+
+  Span { start: @columns.start + mask.trailing_zeros(), end: @columns.start + mask.bit_width() }
+}
+
+// Returns the mask of the colors that are `wanted`.
+pub simd fn mask_of(colors: [Color], wanted: Color) -> u64 {
+  require colors.size == width
+
+  masks.bitmask_x64(at => colors[at].bits == wanted.bits)
+}
+
+pub simd fn opaque_mask(colors: [Color; width]) -> u64 {
+  masks.bitmask_x64(at => colors[at].is_opaque())
+}
+
+pub simd fn clear_mask(colors: [Color; width]) -> u64 {
+  masks.bitmask_x64(at => colors[at].is_clear())
+}
