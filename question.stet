@@ -9,7 +9,7 @@ import ./color { Color }
 import ./geometry { Coordinate, Span }
 import ./ground { Ground }
 import ./sprite { Sprite }
-import ./window { Window }
+import ./window { Run, Window }
 
 // `others` has the visible sprites that overlap the asker, from front to back.
 pub type Question {
@@ -33,37 +33,57 @@ pub fn Question.new(ground: Ground, sprites: [Sprite], layer: Size, wanted: Colo
 }
 
 pub fn Question.has_contact(self) -> Bool {
+  @search(:first_hit, (_, _) => {})
+}
+
+// Returns every pixel that touches, from the top row down, in runs that are as long as they can be.
+pub fn Question.contact(self) -> List<Run> {
+  var runs = List<Run>()
+  _ = @search(:every_hit, (view, hits) => view.add_runs(hits, edit runs))
+  runs
+}
+
+type Goal = first_hit | every_hit
+
+// Calls `found` with the mask of each window that has hits, and returns whether there were any.
+fn Question.search(self, goal: Goal, found: fn(Window, u64)) -> Bool {
   area = @asker.placement.area
-  var samples = [color.clear; window.width]
+  var samples = [color.clear; window.width], has_hit = false
   for y in area.top..area.bottom {
     span = @asker.opaque_span(y, area.columns())
     for start in span.start..span.end by window.width {
       view = Window { y, columns: Span { start, end: min(start + window.width, span.end) } }
-      if @hits(view, edit samples) != 0 { return true }
+      hits = @hits(view, goal, edit samples)
+      if hits == 0 { continue }
+      found(view, hits)
+      if goal is :first_hit { return true }
+      has_hit = true
     }
   }
 
-  false
+  has_hit
 }
 
-// Returns the mask of the first pixels of the window that are found to touch. `samples` is scratch.
-fn Question.hits(self, view: Window, edit samples: [Color; window.width]) -> u64 {
+// Returns the mask of the window's pixels that touch, or for :first_hit, at least one of them if
+// there are any. `samples` is scratch space.
+fn Question.hits(self, view: Window, goal: Goal, edit samples: [Color; window.width]) -> u64 {
   sample(@asker, view, view.mask(view.columns), edit samples)
   var undecided = view.mask(view.columns) & window.opaque_mask(samples)
+  var hits = u64(0)
   for at, other in @others {
-    if undecided == 0 { return 0 }
+    if undecided == 0 { return hits }
     shared = undecided & view.mask(other.span(view.y, view.columns))
     if shared == 0 { continue }
 
     sample(other, view, shared, edit samples)
     shown = shared & ~window.clear_mask(samples)
     opaque = shared & window.opaque_mask(samples)
-    hits = (opaque & window.mask_of(samples, @wanted)) | @mixed_hits(at, view, shown & ~opaque)
-    if hits != 0 { return hits }
+    hits |= (opaque & window.mask_of(samples, @wanted)) | @mixed_hits(at, view, shown & ~opaque)
+    if hits != 0 and goal is :first_hit { return hits }
     undecided &= ~shown
   }
 
-  undecided & @ground.mask_of(view, @wanted)
+  hits | (undecided & @ground.mask_of(view, @wanted))
 }
 
 // Reads at least the pixels of `mask` into their places in `samples`. They're in the sprite's span.

@@ -14,6 +14,7 @@ import ./question { Question }
 import ./refusal
 import ./sprite { Sprite }
 import ./stroke { Stroke }
+import ./window
 
 pub type Color = color.Color
 pub type Image = image.Image
@@ -23,6 +24,7 @@ pub type Costume = costume.Costume
 pub type Point = geometry.Point
 pub type Pose = placement.Pose
 pub type Refusal = refusal.Refusal
+pub type Run = window.Run
 
 // Names a sprite of the stage that gave it out, or of a later copy of that stage.
 pub type SpriteId { key: Id<Size> }
@@ -162,6 +164,12 @@ pub fn Stage.is_touching(self, id: SpriteId, wanted: Color) -> Bool fails Refusa
   Question(@ground, @sprites, @layer(id), wanted).has_contact()
 }
 
+// Returns all the pixels that make `is_touching` true, from the top row down and from left to
+// right.
+pub fn Stage.contact(self, id: SpriteId, wanted: Color) -> List<Run> fails Refusal {
+  Question(@ground, @sprites, @layer(id), wanted).contact()
+}
+
 // Draws the whole stage. Every pixel of the result is opaque.
 pub fn Stage.render(self) -> Image {
   var picture = @ground.picture
@@ -175,6 +183,20 @@ pub fn Stage.render_without(self, id: SpriteId) -> Image fails Refusal {
   var picture = @ground.picture
   for layer, each in @sprites {
     if layer != left_out { each.draw(edit picture) }
+  }
+
+  picture
+}
+
+// Draws the whole stage, and then paints `highlight`, which may be translucent, over the contact.
+pub fn Stage.render_contact(self, id: SpriteId, wanted: Color, highlight: Color) -> Image
+    fails Refusal {
+  runs = @contact(id, wanted)
+  var picture = @render()
+  for run in runs {
+    for edit pixel in picture.row(run.y)[run.start..run.end] {
+      pixel = highlight.over_opaque(pixel)
+    }
   }
 
   picture

@@ -1,4 +1,4 @@
-import ./sketches { blue, drawn, green, half_red, pictured, purple, red }
+import ./sketches { blue, drawn, green, half_red, pictured, purple, red, yellow }
 
 fn at(x: F64, y: F64) -> Pose { Pose { x, y } }
 
@@ -166,4 +166,20 @@ test "nothing touches beyond the edge of the stage" {
   _ = stage.add(Costume(pictured("wb")), at(1.0, 0.5))
   asker = stage.add(Costume(pictured("gg")), at(1.0, 0.5))
   expect not stage.is_touching(asker, blue)
+}
+
+test "the highlight covers the contact, and isn't left on the stage" {
+  var stage = Stage(pictured("bbbbb bbbww"))
+  _ = stage.add(Costume(pictured("r")), at(1.5, 1.5))
+  asker = stage.add(Costume(pictured("gg.g gggg")), at(2.0, 1.0))
+  expect drawn(stage.render_contact(asker, blue, yellow)) == "yybyb ygygw"
+  expect drawn(stage.render()) == "ggbgb ggggw"
+}
+
+test "a long contact is one run for each row" {
+  var stage = Stage(Image.filled(200, 2, blue))
+  asker = stage.add(Costume(Image.filled(190, 2, red)), at(100.0, 1.0))
+  expect stage.contact(asker, blue)
+    == [Run { y: 0, start: 5, end: 195 }, Run { y: 1, start: 5, end: 195 }]
+  expect stage.contact(asker, red) == []
 }

@@ -30,6 +30,26 @@ pub fn Window.span_around(self, mask: u64) -> Span {
   Span { start: @columns.start + mask.trailing_zeros(), end: @columns.start + mask.bit_width() }
 }
 
+// The pixels of row y from `start` up to `end`, which isn't included.
+pub data Run { y: Int, start: Int, end: Int }
+
+// Appends the runs of a mask, and lengthens the last of `runs` if they carry on from it.
+pub fn Window.add_runs(self, mask: u64, edit runs: List<Run>) {
+  var rest = mask
+  while rest != 0 {
+    first = rest.trailing_zeros()
+    count = (~(rest >> first)).trailing_zeros()
+    rest &= ~bits_between(first, first + count)
+
+    start = @columns.start + first
+    if runs.last() is some(last) and last.y == @y and last.end == start {
+      runs[runs.size - 1].end += count
+    } else {
+      runs.push(Run { y: @y, start, end: start + count })
+    }
+  }
+}
+
 // Returns the mask of the colors that are `wanted`.
 pub simd fn mask_of(colors: [Color], wanted: Color) -> u64 {
   require colors.size == width

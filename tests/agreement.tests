@@ -191,3 +191,30 @@ test "every answer agrees with a plain drawing that leaves out the asker" (seed:
 
   expect twins.real.render().pixels == before.pixels
 }
+
+test "the contact and its highlight are exactly the pixels that touch" (seed: u64) {
+  var rng = random.new(seed)
+  twins = any_twins(edit rng)
+  before = twins.real.render()
+  highlight = Color.rgb(1, 2, 3)
+  for layer, sprite in twins.plain.sprites {
+    touched = twins.plain.touched_by(layer)
+    for wanted in rng.sample(colors_to_ask(edit rng, touched, before), 3) {
+      var listed = List<Int>(), expected = List<Int>(), picture = copy before.pixels
+      for run in twins.real.contact(sprite.id, wanted) {
+        for x in run.start..run.end { listed.push(run.y * before.width + x) }
+      }
+
+      for at, seen in touched {
+        if seen != wanted { continue }
+        expected.push(at)
+        picture[at] = highlight
+      }
+
+      expect listed == expected
+      expect twins.real.render_contact(sprite.id, wanted, highlight).pixels == picture
+    }
+  }
+
+  expect twins.real.render().pixels == before.pixels
+}
