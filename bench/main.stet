@@ -1,0 +1,68 @@
+// Times questions, moves and drawing, on stages from a child's first game to a very crowded one.
+
+import random { Rng }
+import touching { Color, Costume, Image, Point, Pose, SpriteId, Stage }
+import extra/timing
+
+const water = Color.rgb(40, 110, 230)
+const eye = Color.rgb(10, 10, 10)
+const absent = Color.rgb(255, 0, 255)
+
+// A round creature with one eye. Most drawing programs would give it a soft edge.
+fn creature(fur: Color, has_soft_edge: Bool) -> Costume {
+  Costume(Image.painted(96, 96, (x, y) => {
+    depth = 47.0 - F64(x - 48).hypot(F64(y - 48))
+    cover = if has_soft_edge { depth } else { depth.round() }
+    alpha = u8((255.0 * cover).to_int_clamped(0, 255))
+    is_eye = F64(x - 70).hypot(F64(y - 36)) < 6.0
+    if is_eye { eye } else { Color.rgba(fur.red(), fur.green(), fur.blue(), alpha) }
+  }))
+}
+
+// Shaded grass, with a pond in one corner.
+fn meadow(width: Int, height: Int) -> Image {
+  Image.painted(width, height, (x, y) => {
+    is_pond = F64(x - width / 5).hypot(F64(y - height / 4)) < F64(height) / 6.0
+    if is_pond { water } else { Color.rgb(60, u8(140 + 80 * y / height), 70) }
+  })
+}
+
+fn any_pose(edit rng: Rng, width: Int, height: Int) -> Pose {
+  (x, y) = (rng.float() * F64(width), rng.float() * F64(height))
+  Pose { x, y, degrees: 360.0 * rng.float(), size: 0.4 + 0.6 * rng.float() }
+}
+
+fn measure(width: Int, height: Int, count: Int, has_soft_edge: Bool) {
+  var rng = random.new(1), stage = Stage(meadow(width, height)), ids = List<SpriteId>()
+  outfits = List.filled_by(8, n => creature(Color.rgb(230, u8(30 * n), 40), has_soft_edge))
+  for n in 0..count {
+    ids.push(stage.add(outfits[n % 8], any_pose(edit rng, width, height)))
+  }
+
+  askers = timing.inputs(ids)
+  once = timing.inputs([0])
+  report = timing.run(timing.Options { time_per_case: 300ms, rounds: 20 }, (edit bench) => {
+    bench.time("render", once, _ => stage.render().width)
+    bench.time("touching the pond", askers, id => stage.is_touching(id, water))
+    bench.time("touching an eye", askers, id => stage.is_touching(id, eye))
+    bench.time("touching an absent color", askers, id => stage.is_touching(id, absent))
+    bench.time("whole contact with the pond", askers, id => stage.contact(id, water).size)
+    bench.time("set_pose", askers, id => stage.set_pose(id, stage.pose(id)))
+    bench.time("draw_line, 100 by 3", once, _ => {
+      stage.draw_line(Point { x: 20.0, y: 300.0 }, Point { x: 100.0, y: 240.0 }, 3, water)
+    })
+  })
+
+  edges = if has_soft_edge { "soft" } else { "hard" }
+  Console.print("{width} by {height}, with {count} sprites that have {edges} edges")
+  Console.print(report.comparison_text("render"))
+}
+
+fn main() {
+  for has_soft_edge in [false, true] {
+    measure(480, 360, 20, has_soft_edge)
+    measure(480, 360, 300, has_soft_edge)
+  }
+
+  measure(1920, 1080, 5000, true)
+}
