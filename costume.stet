@@ -1,6 +1,8 @@
 // An image that sprites can wear, with what's worked out about it once so that it's quick to use.
 
-import ./geometry { Point, Rect, no_rect }
+import ./color { Color }
+import ./color_index { ColorBoxes }
+import ./geometry { Point, Rect }
 import ./image { Image }
 import ./refusal { Refusal }
 
@@ -9,7 +11,7 @@ pub type Costume { artwork: Frozen<Artwork> }
 
 // `visible` is the box around the texels that aren't clear, and `opaque` around those that are
 // opaque.
-type Artwork { image: Image, center: Point, visible: Rect, opaque: Rect }
+type Artwork { image: Image, center: Point, visible: Rect, opaque: Rect, boxes: ColorBoxes }
 
 // Makes a costume that turns about the middle of its image.
 pub fn Costume.new(take image: Image) -> Costume {
@@ -25,15 +27,9 @@ pub fn Costume.with_center(take image: Image, center: Point) -> Costume fails Re
 }
 
 fn survey(take image: Image, center: Point) -> Costume {
-  var visible = no_rect, opaque = no_rect
-  for y in 0..image.height {
-    for x, texel in image.row(y) {
-      if not texel.is_clear() { visible = visible.union(Rect.of_pixel(x, y)) }
-      if texel.is_opaque() { opaque = opaque.union(Rect.of_pixel(x, y)) }
-    }
-  }
-
-  Costume { artwork: Frozen.of(Artwork { image, center, visible, opaque }) }
+  boxes = ColorBoxes(image)
+  (visible, opaque) = (boxes.all_visible(), boxes.all_opaque())
+  Costume { artwork: Frozen.of(Artwork { image, center, visible, opaque, boxes }) }
 }
 
 pub fn Costume.image(self) -> read Image { @artwork.image }
@@ -41,3 +37,4 @@ pub fn Costume.center(self) -> Point { @artwork.center }
 
 internal fn Costume.visible_texels(self) -> Rect { @artwork.visible }
 internal fn Costume.opaque_texels(self) -> Rect { @artwork.opaque }
+internal fn Costume.sources_of(self, wanted: Color) -> Rect { @artwork.boxes.sources_of(wanted) }

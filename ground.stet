@@ -1,6 +1,7 @@
 // Everything that's behind the sprites: a white sheet, the backdrop and the pen layer.
 
 import ./color { Color }
+import ./color_index { ColorTiles }
 import ./geometry { Coordinate, Rect }
 import ./image { Image }
 import ./sprite { Sprite }
@@ -9,12 +10,19 @@ import ./window { Window }
 
 // `backdrop` has been put on white. `picture` is the pen layer on top of that, and is kept up to
 // date so that drawing and asking each read just one pixel.
-pub type Ground { backdrop: Image, pen: Image, pub readonly picture: Image }
+pub type Ground {
+  backdrop: Image,
+  backdrop_tiles: ColorTiles,  // This is kept so that clearing the pen needn't index it again.
+  pen: Image,
+  pub readonly picture: Image,
+  pub readonly tiles: ColorTiles,
+}
 
 pub fn Ground.new(backdrop: Image) -> Ground {
   opaque = on_white(backdrop)
   pen = Image.filled(backdrop.width, backdrop.height, color.clear)
-  Ground { backdrop: opaque, pen, picture: opaque }
+  tiles = ColorTiles(opaque)
+  Ground { backdrop: opaque, backdrop_tiles: tiles, pen, picture: opaque, tiles }
 }
 
 fn on_white(backdrop: Image) -> Image {
@@ -44,6 +52,8 @@ pub fn Ground.set_backdrop(edit self, backdrop: Image) {
   @backdrop = on_white(backdrop)
   @picture = @backdrop
   for y in 0..@pen.height { color.paint_row(@pen.row(y), edit @picture.row(y)) }
+  @backdrop_tiles = ColorTiles(@backdrop)
+  @tiles = ColorTiles(@picture)
 }
 
 pub fn Ground.clear_pen(edit self) {
@@ -51,6 +61,8 @@ pub fn Ground.clear_pen(edit self) {
     @pen.row(y).fill(color.clear)
     @picture.row(y).copy_from(@backdrop.row(y))
   }
+
+  @tiles = @backdrop_tiles
 }
 
 pub fn Ground.draw_line(edit self, line: Stroke, ink: Color) {
@@ -77,4 +89,5 @@ fn Ground.mark(edit self, x: Coordinate, y: Coordinate, inks: [Color]) {
   edit seen = @picture.row(y)[x..end]
   seen.copy_from(@backdrop.row(y)[x..end])
   color.paint_row(marks, edit seen)
+  @tiles.note(x, y, seen)
 }

@@ -1,35 +1,47 @@
 // Finds where a sprite touches a color, without drawing the stage.
 //
-// Only the sprites that overlap the asker are looked at, and only along the row spans that they
-// share with it. Each span is taken a window at a time. A mask says which of the window's pixels
-// are still undecided, and each sprite, from front to back, decides those where it isn't clear.
+// A pixel can only show the color if the ground has it there, or a sprite has a source of it there:
+// a texel of that color, or a translucent one. So the search is narrowed to the row spans where the
+// asker overlaps those, and each span is taken a window at a time. A mask says which of the
+// window's pixels are still undecided, and each sprite, from front to back, decides those where it
+// isn't clear.
 
 import masks
 import ./color { Color }
-import ./geometry { Coordinate, Span }
+import ./color_index { tile_side }
+import ./geometry { Coordinate, Rect, Span, no_rect }
 import ./ground { Ground }
 import ./sprite { Sprite }
 import ./window { Run, Window }
 
-// `others` has the visible sprites that overlap the asker, from front to back.
 pub type Question {
   asker: read Sprite,
   wanted: Color,
-  others: List<read Sprite>,
   ground: read Ground,
+  others: List<read Sprite>,  // The visible sprites that overlap the asker, from front to back.
+  sources: List<Source>,
+  source_area: Rect,  // The box around the parts of the sources that overlap the asker.
 }
+
+// One of the others, and the box around its texels that could make the wanted color.
+type Source { sprite: read Sprite, texels: Rect }
 
 // `sprites` goes from back to front, and the one at `layer` is asking.
 pub fn Question.new(ground: Ground, sprites: [Sprite], layer: Size, wanted: Color) -> Question {
   asker = sprites[layer]
-  var others = List<read Sprite>()
+  area = asker.placement.area
+  var others = List<read Sprite>(), sources = List<Source>(), source_area = no_rect
   for at, other in reverse sprites {
-    if at != layer and other.is_visible and other.placement.area.overlaps(asker.placement.area) {
-      others.push(other)
-    }
+    if at == layer or not other.is_visible or not other.placement.area.overlaps(area) { continue }
+    others.push(other)
+
+    texels = other.costume.sources_of(wanted)
+    if texels.is_empty() { continue }
+    sources.push(Source { sprite: other, texels })
+    source_area = source_area.union(other.placement.area.intersection(area))
   }
 
-  Question { asker, wanted, others, ground }
+  Question { asker, wanted, ground, others, sources, source_area }
 }
 
 pub fn Question.has_contact(self) -> Bool {
@@ -49,26 +61,48 @@ type Goal = first_hit | every_hit
 fn Question.search(self, goal: Goal, found: fn(Window, u64)) -> Bool {
   area = @asker.placement.area
   var samples = [color.clear; window.width], has_hit = false
-  for y in area.top..area.bottom {
-    span = @asker.opaque_span(y, area.columns())
-    for start in span.start..span.end by window.width {
-      view = Window { y, columns: Span { start, end: min(start + window.width, span.end) } }
-      hits = @hits(view, goal, edit samples)
-      if hits == 0 { continue }
-      found(view, hits)
-      if goal is :first_hit { return true }
-      has_hit = true
+  for band in area.top / tile_side..area.bottom.ceil_div(tile_side) {
+    (top, bottom) = (max(band * tile_side, area.top), min((band + 1) * tile_side, area.bottom))
+    on_ground = @ground.tiles.narrow(area.columns(), top, @wanted)
+    for y in top..bottom {
+      columns = on_ground.union(@source_area.columns_in(y))
+      if columns.is_empty() { continue }
+      span = @asker.opaque_span(y, columns)
+      for start in span.start..span.end by window.width {
+        view = Window { y, columns: Span { start, end: min(start + window.width, span.end) } }
+        hits = @hits(view, goal, edit samples)
+        if hits == 0 { continue }
+        found(view, hits)
+        if goal is :first_hit { return true }
+        has_hit = true
+      }
     }
   }
 
   has_hit
 }
 
+// Adds to `mask` the window's pixels where a sprite may have a source of the color.
+fn Question.with_sources(self, view: Window, mask: u64) -> u64 {
+  whole = view.mask(view.columns)
+  var found = mask
+  for source in @sources {
+    if found == whole { break }
+    found |= view.mask(source.sprite.placement.span(source.texels, view.y, view.columns))
+  }
+
+  found
+}
+
 // Returns the mask of the window's pixels that touch, or for :first_hit, at least one of them if
 // there are any. `samples` is scratch space.
 fn Question.hits(self, view: Window, goal: Goal, edit samples: [Color; window.width]) -> u64 {
-  sample(@asker, view, view.mask(view.columns), edit samples)
-  var undecided = view.mask(view.columns) & window.opaque_mask(samples)
+  on_ground = @ground.mask_of(view, @wanted)
+  candidates = @with_sources(view, on_ground)
+  if candidates == 0 { return 0 }
+
+  sample(@asker, view, candidates, edit samples)
+  var undecided = candidates & window.opaque_mask(samples)
   var hits = u64(0)
   for at, other in @others {
     if undecided == 0 { return hits }
@@ -83,7 +117,7 @@ fn Question.hits(self, view: Window, goal: Goal, edit samples: [Color; window.wi
     undecided &= ~shown
   }
 
-  hits | (undecided & @ground.mask_of(view, @wanted))
+  hits | (undecided & on_ground)
 }
 
 // Reads at least the pixels of `mask` into their places in `samples`. They're in the sprite's span.

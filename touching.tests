@@ -183,3 +183,25 @@ test "a long contact is one run for each row" {
     == [Run { y: 0, start: 5, end: 195 }, Run { y: 1, start: 5, end: 195 }]
   expect stage.contact(asker, red) == []
 }
+
+test "one pixel of a color is found wherever it is, on the backdrop, the pen layer or a sprite" {
+  (x, y) = (each(0, 15, 16, 63, 64, 69), each(0, 15, 16, 19))
+  speck = Image.painted(70, 20, (column, row) => if (column, row) == (x, y) { blue } else { red })
+  var stage = Stage(Image.filled(70, 20, red))
+  middle = at(35.0, 10.0)
+  asker = stage.add(Costume(Image.filled(70, 20, green)), middle)
+  expect not stage.is_touching(asker, blue)
+  match each(0..4) {
+    0 => stage.set_backdrop(speck)
+    1 => stage.draw_line(point(F64(x), F64(y)), point(F64(x), F64(y)), 1, blue)
+    2 => _ = stage.add(Costume(speck), middle)
+    else => {
+      stage.set_backdrop(speck)
+      stage.stamp(asker)
+      expect not stage.is_touching(asker, blue)
+      stage.clear_pen()
+    }
+  }
+
+  expect stage.contact(asker, blue) == [Run { y, start: x, end: x + 1 }]
+}
