@@ -17,13 +17,15 @@ pub fn Color.rgba(red: u8, green: u8, blue: u8, alpha: u8) -> Color {
 
 pub fn Color.rgb(red: u8, green: u8, blue: u8) -> Color { Color.rgba(red, green, blue, 255) }
 
+pub fn Color.of_bits(bits: u32) -> Color { Color { bits } }
+
 pub fn Color.red(self) -> u8 { u8.wrap(@bits) }
 pub fn Color.green(self) -> u8 { u8.wrap(@bits >> 8) }
 pub fn Color.blue(self) -> u8 { u8.wrap(@bits >> 16) }
 pub fn Color.alpha(self) -> u8 { u8(@bits >> 24) }
 
-pub fn Color.is_opaque(self) -> Bool { @alpha() == 255 }
-pub fn Color.is_clear(self) -> Bool { @alpha() == 0 }
+pub fn Color.is_opaque(self) -> Bool { @bits >= 0xff00_0000 }
+pub fn Color.is_clear(self) -> Bool { @bits < 0x0100_0000 }
 
 // Returns what's seen when this color is painted on an opaque one. The alpha of `below` is ignored.
 internal inline fn Color.over_opaque(self, below: Color) -> Color {

@@ -3,38 +3,66 @@
 import ./color { Color }
 import ./color_index { ColorBoxes }
 import ./geometry { Point, Rect }
-import ./image { Image }
+import ./image { Image, Side }
 import ./refusal { Refusal }
 
 // Copies of a costume share its pixels, so any number of sprites can wear it.
 pub type Costume { artwork: Frozen<Artwork> }
 
-// `visible` is the box around the texels that aren't clear, and `opaque` around those that are
-// opaque.
-type Artwork { image: Image, center: Point, visible: Rect, opaque: Rect, boxes: ColorBoxes }
+type Artwork {
+  width: Side,
+  height: Side,
+  texels: List<u32>,  // The bits of each color, since a gather instruction can't read records.
+  center: Point,
+  visible: Rect,  // The box around the texels that aren't clear.
+  opaque: Rect,
+  boxes: ColorBoxes,
+} where texels.size == width * height
 
 // Makes a costume that turns about the middle of its image.
-pub fn Costume.new(take image: Image) -> Costume {
+pub fn Costume.new(image: Image) -> Costume {
   middle = Point { x: F64(image.width) / 2.0, y: F64(image.height) / 2.0 }
   survey(image, middle)
 }
 
 // Makes a costume that turns about `center`, which is measured from the image's top left corner and
 // may be outside it.
-pub fn Costume.with_center(take image: Image, center: Point) -> Costume fails Refusal {
+pub fn Costume.with_center(image: Image, center: Point) -> Costume fails Refusal {
   if not center.is_in_range() { fail :bad_center }
   survey(image, center)
 }
 
-fn survey(take image: Image, center: Point) -> Costume {
+fn survey(image: Image, center: Point) -> Costume {
   boxes = ColorBoxes(image)
-  (visible, opaque) = (boxes.all_visible(), boxes.all_opaque())
-  Costume { artwork: Frozen.of(Artwork { image, center, visible, opaque, boxes }) }
+  artwork = Artwork {
+    width: image.width,
+    height: image.height,
+    texels: image.pixels.map(texel => texel.bits),
+    center,
+    visible: boxes.all_visible(),
+    opaque: boxes.all_opaque(),
+    boxes,
+  }
+
+  Costume { artwork: Frozen.of(artwork) }
 }
 
-pub fn Costume.image(self) -> read Image { @artwork.image }
+pub fn Costume.width(self) -> Side { @artwork.width }
+pub fn Costume.height(self) -> Side { @artwork.height }
 pub fn Costume.center(self) -> Point { @artwork.center }
 
+// Returns the color of a texel. Outside the costume, that's clear.
+pub fn Costume.color_at(self, x: Int, y: Int) -> Color {
+  is_inside = 0 <= x < @width() and 0 <= y < @height()
+  if is_inside { Color.of_bits(@artwork.texels[y * @width() + x]) } else { color.clear }
+}
+
+// Returns a copy of the image that the costume was made from.
+pub fn Costume.image(self) -> Image {
+  Image.painted(@width(), @height(), (x, y) => @color_at(x, y))
+}
+
+internal fn Costume.texels(self) -> [u32] { @artwork.texels }
 internal fn Costume.visible_texels(self) -> Rect { @artwork.visible }
 internal fn Costume.opaque_texels(self) -> Rect { @artwork.opaque }
 internal fn Costume.sources_of(self, wanted: Color) -> Rect { @artwork.boxes.sources_of(wanted) }

@@ -60,7 +60,7 @@ type Goal = first_hit | every_hit
 // Calls `found` with the mask of each window that has hits, and returns whether there were any.
 fn Question.search(self, goal: Goal, found: fn(Window, u64)) -> Bool {
   area = @asker.placement.area
-  var samples = [color.clear; window.width], has_hit = false
+  var has_hit = false
   for band in area.top / tile_side..area.bottom.ceil_div(tile_side) {
     (top, bottom) = (max(band * tile_side, area.top), min((band + 1) * tile_side, area.bottom))
     on_ground = @ground.tiles.narrow(area.columns(), top, @wanted)
@@ -70,7 +70,7 @@ fn Question.search(self, goal: Goal, found: fn(Window, u64)) -> Bool {
       span = @asker.opaque_span(y, columns)
       for start in span.start..span.end by window.width {
         view = Window { y, columns: Span { start, end: min(start + window.width, span.end) } }
-        hits = @hits(view, goal, edit samples)
+        hits = @hits(view, goal)
         if hits == 0 { continue }
         found(view, hits)
         if goal is :first_hit { return true }
@@ -95,36 +95,26 @@ fn Question.with_sources(self, view: Window, mask: u64) -> u64 {
 }
 
 // Returns the mask of the window's pixels that touch, or for :first_hit, at least one of them if
-// there are any. `samples` is scratch space.
-fn Question.hits(self, view: Window, goal: Goal, edit samples: [Color; window.width]) -> u64 {
+// there are any.
+fn Question.hits(self, view: Window, goal: Goal) -> u64 {
   on_ground = @ground.mask_of(view, @wanted)
   candidates = @with_sources(view, on_ground)
   if candidates == 0 { return 0 }
 
-  sample(@asker, view, candidates, edit samples)
-  var undecided = candidates & window.opaque_mask(samples)
+  var undecided = @asker.coverage(view, candidates, @wanted).opaque
   var hits = u64(0)
   for at, other in @others {
     if undecided == 0 { return hits }
     shared = undecided & view.mask(other.span(view.y, view.columns))
     if shared == 0 { continue }
 
-    sample(other, view, shared, edit samples)
-    shown = shared & ~window.clear_mask(samples)
-    opaque = shared & window.opaque_mask(samples)
-    hits |= (opaque & window.mask_of(samples, @wanted)) | @mixed_hits(at, view, shown & ~opaque)
+    covered = other.coverage(view, shared, @wanted)
+    hits |= covered.wanted | @mixed_hits(at, view, covered.shown & ~covered.opaque)
     if hits != 0 and goal is :first_hit { return hits }
-    undecided &= ~shown
+    undecided &= ~covered.shown
   }
 
   hits | (undecided & on_ground)
-}
-
-// Reads at least the pixels of `mask` into their places in `samples`. They're in the sprite's span.
-fn sample(sprite: Sprite, view: Window, mask: u64, edit samples: [Color; window.width]) {
-  span = view.span_around(mask)
-  left = view.columns.start
-  sprite.sample(span.start, view.y, edit samples[span.start - left..span.end - left])
 }
 
 // Decides the pixels of `mask`, where the frontmost sprite, others[front], is translucent.

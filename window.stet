@@ -56,11 +56,3 @@ pub simd fn mask_of(colors: [Color], wanted: Color) -> u64 {
 
   masks.bitmask_x64(at => colors[at].bits == wanted.bits)
 }
-
-pub simd fn opaque_mask(colors: [Color; width]) -> u64 {
-  masks.bitmask_x64(at => colors[at].is_opaque())
-}
-
-pub simd fn clear_mask(colors: [Color; width]) -> u64 {
-  masks.bitmask_x64(at => colors[at].is_clear())
-}
