@@ -30,14 +30,34 @@ pub fn Color.is_clear(self) -> Bool { @bits < 0x0100_0000 }
 // Returns what's seen when this color is painted on an opaque one. The alpha of `below` is ignored.
 internal inline fn Color.over_opaque(self, below: Color) -> Color {
   claim result.is_opaque()
+  claim is_mixture(result.red(), @red(), below.red(), @alpha())
+  claim is_mixture(result.green(), @green(), below.green(), @alpha())
+  claim is_mixture(result.blue(), @blue(), below.blue(), @alpha())
   claim if @is_opaque() { result == self }
   claim if @is_clear() and below.is_opaque() { result == below }
 
-  Color.rgb(
-    mix(@red(), below.red(), @alpha()),
-    mix(@green(), below.green(), @alpha()),
-    mix(@blue(), below.blue(), @alpha()),
-  )
+  alpha = @bits >> 24
+  red = mix(@bits & 255, below.bits & 255, alpha)
+  green = mix((@bits >> 8) & 255, (below.bits >> 8) & 255, alpha)
+  blue = mix((@bits >> 16) & 255, (below.bits >> 16) & 255, alpha)
+  Color { bits: red | (green << 8) | (blue << 16) | 0xff00_0000 }
+}
+
+// If this is false, painting this color can't give `wanted`, whatever is below.
+internal fn Color.may_mix_to(self, wanted: Color) -> Bool {
+  claim every below: Color {
+    if @over_opaque(below) == wanted { result }
+  }
+
+  may_mix(@red(), @alpha(), wanted.red())
+    and may_mix(@green(), @alpha(), wanted.green())
+    and may_mix(@blue(), @alpha(), wanted.blue())
+}
+
+// The mixture is darkest on black and lightest on white.
+fn may_mix(top: u8, alpha: u8, wanted: u8) -> Bool {
+  share = Int(top) * alpha
+  share - 127 <= 255 * Int(wanted) <= share + 255 * (255 - Int(alpha)) + 127
 }
 
 // Returns the one color that has the effect of painting `below` and then this.
@@ -60,12 +80,21 @@ fn weighted_mean(a: u8, a_weight: Int, b: u8, b_weight: Int) -> u8 {
   u8((a * a_weight + b * b_weight + total / 2) / total)
 }
 
-// Returns the whole number that's nearest to the weighted mean.
-inline fn mix(top: u8, below: u8, alpha: u8) -> u8 {
-  claim -127 <= 255 * result - (top * alpha + below * (255 - alpha)) <= 127
-
-  u8((u32(top) * u32(alpha) + u32(below) * u32(255 - alpha) + 127) / 255)
+// Whether `level` is the whole number that's nearest to the weighted mean.
+spec fn is_mixture(level: Int, top: Int, below: Int, alpha: Int) -> Bool {
+  -127 <= 255 * level - (top * alpha + below * (255 - alpha)) <= 127
 }
+
+inline fn mix(top: Level, below: Level, alpha: Level) -> Level {
+  claim is_mixture(result, top, below, alpha)
+
+  // The shifts divide by 255, which vectors do slowly.
+  sum = top * alpha + below * (255 - alpha) + 128
+  (sum + (sum >> 8)) >> 8
+}
+
+// A channel is mixed in 32 bits, so that vectors of colors needn't be unpacked.
+type Level = u32 where it <= 255
 
 // Paints each of `colors` on the opaque pixel that's in the same place in `row`.
 pub simd fn paint_row(colors: [Color], edit row: [Color]) {

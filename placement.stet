@@ -52,9 +52,11 @@ fn Ramp.narrow(self, columns: Span, y: Coordinate, low: Coordinate, high: Coordi
   // A column x is kept if least <= per_column * x <= most.
   least = low * one_texel - @at(0, y)
   most = high * one_texel - 1 - @at(0, y)
-  if @per_column == 0 {
-    return if least <= 0 <= most { columns } else { no_span }
-  }
+
+  // Dividing is slow, and often the two ends show that all of the columns are kept, or none.
+  (left, right) = (@per_column * columns.start, @per_column * (columns.end - 1))
+  if columns.is_empty() or max(left, right) < least or min(left, right) > most { return no_span }
+  if min(left, right) >= least and max(left, right) <= most { return columns }
 
   (first, last) = if @per_column > 0 {
     (least.ceil_div(@per_column), most.floor_div(@per_column))

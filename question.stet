@@ -70,7 +70,7 @@ fn Question.search(self, goal: Goal, found: fn(Window, u64)) -> Bool {
       span = @asker.opaque_span(y, columns)
       for start in span.start..span.end by window.width {
         view = Window { y, columns: Span { start, end: min(start + window.width, span.end) } }
-        hits = @hits(view, goal)
+        hits = @hits(view, view.mask(on_ground) != 0, goal)
         if hits == 0 { continue }
         found(view, hits)
         if goal is :first_hit { return true }
@@ -96,8 +96,8 @@ fn Question.with_sources(self, view: Window, mask: u64) -> u64 {
 
 // Returns the mask of the window's pixels that touch, or for :first_hit, at least one of them if
 // there are any.
-fn Question.hits(self, view: Window, goal: Goal) -> u64 {
-  on_ground = @ground.mask_of(view, @wanted)
+fn Question.hits(self, view: Window, may_be_on_ground: Bool, goal: Goal) -> u64 {
+  on_ground = if may_be_on_ground { @ground.mask_of(view, @wanted) } else { 0 }
   candidates = @with_sources(view, on_ground)
   if candidates == 0 { return 0 }
 
@@ -122,7 +122,12 @@ fn Question.mixed_hits(self, front: Size, view: Window, mask: u64) -> u64 {
   var hits = u64(0), rest = mask
   while rest != 0 {
     bit = masks.first_set_bit(rest)
-    if @color_seen(front, view.columns.start + bit, view.y) == @wanted { hits |= u64(1) << bit }
+    x = view.columns.start + bit
+    top = @others[front].color_at(x, view.y)
+    if top.may_mix_to(@wanted) and top.over_opaque(@color_behind(front, x, view.y)) == @wanted {
+      hits |= u64(1) << bit
+    }
+
     rest = masks.clear_first_set_bit(rest)
   }
 
@@ -130,7 +135,7 @@ fn Question.mixed_hits(self, front: Size, view: Window, mask: u64) -> u64 {
 }
 
 // Mixing rounds, so this finds the first opaque layer and then paints forward, as drawing does.
-fn Question.color_seen(self, front: Size, x: Coordinate, y: Coordinate) -> Color {
+fn Question.color_behind(self, front: Size, x: Coordinate, y: Coordinate) -> Color {
   var back = front + 1
   while back < @others.size and not @others[back].color_at(x, y).is_opaque() { back += 1 }
 
@@ -140,6 +145,6 @@ fn Question.color_seen(self, front: Size, x: Coordinate, y: Coordinate) -> Color
     @ground.picture.row(y)[x]
   }
 
-  for other in reverse @others[front..back] { seen = other.color_at(x, y).over_opaque(seen) }
+  for other in reverse @others[front + 1..back] { seen = other.color_at(x, y).over_opaque(seen) }
   seen
 }
