@@ -60,10 +60,6 @@ pub fn Rect.part_around(self, low: Point, high: Point) -> Rect {
 
 pub fn Rect.columns(self) -> Span { Span { start: @left, end: @right } }
 
-pub fn Rect.columns_in(self, y: Int) -> Span {
-  if @top <= y < @bottom { @columns() } else { no_span }
-}
-
 pub fn Rect.of_pixel(x: Int, y: Int) -> Rect {
   require 0 <= x < max_side, 0 <= y < max_side
 
@@ -82,14 +78,4 @@ pub fn Rect.union(self, other: Rect) -> Rect {
 // Whether two rectangles share a pixel. Each has to have some pixels, or else be `no_rect`.
 pub fn Rect.overlaps(self, other: Rect) -> Bool {
   (@left < other.right) & (other.left < @right) & (@top < other.bottom) & (other.top < @bottom)
-}
-
-// The result may be inside out, and then is empty.
-pub fn Rect.intersection(self, other: Rect) -> Rect {
-  Rect {
-    left: max(@left, other.left),
-    top: max(@top, other.top),
-    right: min(@right, other.right),
-    bottom: min(@bottom, other.bottom),
-  }
 }

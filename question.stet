@@ -1,47 +1,50 @@
 // Finds where a sprite touches a color, without drawing the stage.
 //
 // A pixel can only show the color if the ground has it there, or a sprite has a source of it there:
-// a texel of that color, or a translucent one. So the search is narrowed to the row spans where the
-// asker overlaps those, and each span is taken a window at a time. A mask says which of the
-// window's pixels are still undecided, and each sprite, from front to back, decides those where it
-// isn't clear.
+// a texel of that color, or a translucent one. So the search narrows to the sprites that overlap
+// the asker, then to those in one band of rows, and then to the row spans where the asker overlaps
+// such pixels. Each span is taken a window at a time. A mask says which of the window's pixels are
+// still undecided, and each sprite, from front to back, decides those where it isn't clear.
 
+import hint
 import masks
 import ./color { Color }
 import ./color_index { tile_side }
-import ./geometry { Coordinate, Rect, Span, no_rect }
+import ./geometry { Coordinate, Rect, Span, no_span }
 import ./ground { Ground }
 import ./sprite { Sprite }
 import ./window { Run, Window }
 
+// `neighbors` has the visible sprites that overlap the asker, from front to back.
 pub type Question {
   asker: read Sprite,
   wanted: Color,
   ground: read Ground,
-  others: List<read Sprite>,  // The visible sprites that overlap the asker, from front to back.
-  sources: List<Source>,
-  source_area: Rect,  // The box around the parts of the sources that overlap the asker.
+  neighbors: List<Neighbor>,
 }
 
-// One of the others, and the box around its texels that could make the wanted color.
-type Source { sprite: read Sprite, texels: Rect }
+// `sources` is the box around the sprite's texels that could make the wanted color.
+type Neighbor { sprite: read Sprite, sources: Rect }
 
 // `sprites` goes from back to front, and the one at `layer` is asking.
 pub fn Question.new(ground: Ground, sprites: [Sprite], layer: Size, wanted: Color) -> Question {
   asker = sprites[layer]
-  area = asker.placement.area
-  var others = List<read Sprite>(), sources = List<Source>(), source_area = no_rect
-  for at, other in reverse sprites {
-    if at == layer or not other.is_visible or not other.placement.area.overlaps(area) { continue }
-    others.push(other)
-
-    texels = other.costume.sources_of(wanted)
-    if texels.is_empty() { continue }
-    sources.push(Source { sprite: other, texels })
-    source_area = source_area.union(other.placement.area.intersection(area))
+  var neighbors = List<Neighbor>(), rest = sprites.size
+  while last_overlapping(sprites[..rest], asker.placement.area) is some(at) {
+    rest = at
+    sprite = sprites[at]
+    if at != layer and sprite.is_visible {
+      neighbors.push(Neighbor { sprite, sources: sprite.costume.sources_of(wanted) })
+    }
   }
 
-  Question { asker, wanted, ground, others, sources, source_area }
+  Question { asker, wanted, ground, neighbors }
+}
+
+// This is the only loop over every sprite, so it's kept apart and small.
+fn last_overlapping(sprites: [Sprite], area: Rect) -> Int? {
+  hint.no_inline()
+  sprites.find_last_where(sprite => sprite.placement.area.overlaps(area))
 }
 
 pub fn Question.has_contact(self) -> Bool {
@@ -57,20 +60,30 @@ pub fn Question.contact(self) -> List<Run> {
 
 type Goal = first_hit | every_hit
 
+// The part of the asker's area that's in one row of the ground's tiles.
+type Band {
+  neighbors: List<Neighbor>,  // Those that reach the band, from front to back.
+  on_ground: Span,            // The columns where the ground may have the color.
+  columns: Span,              // The columns where the ground or a neighbor may.
+}
+
 // Calls `found` with the mask of each window that has hits, and returns whether there were any.
 fn Question.search(self, goal: Goal, found: fn(Window, u64)) -> Bool {
   area = @asker.placement.area
-  var has_hit = false
-  for band in area.top / tile_side..area.bottom.ceil_div(tile_side) {
-    (top, bottom) = (max(band * tile_side, area.top), min((band + 1) * tile_side, area.bottom))
+  has_sources = @neighbors.any(neighbor => not neighbor.sources.is_empty())
+  var band = Band { neighbors: [], on_ground: no_span, columns: no_span }, has_hit = false
+  for tile_row in area.top / tile_side..area.bottom.ceil_div(tile_side) {
+    top = max(tile_row * tile_side, area.top)
+    bottom = min((tile_row + 1) * tile_side, area.bottom)
     on_ground = @ground.tiles.narrow(area.columns(), top, @wanted)
+    if on_ground.is_empty() and not has_sources { continue }
+
+    band.move_to(Rect { ..area, top, bottom }, on_ground, @neighbors)
     for y in top..bottom {
-      columns = on_ground.union(@source_area.columns_in(y))
-      if columns.is_empty() { continue }
-      span = @asker.opaque_span(y, columns)
+      span = @asker.opaque_span(y, band.columns)
       for start in span.start..span.end by window.width {
         view = Window { y, columns: Span { start, end: min(start + window.width, span.end) } }
-        hits = @hits(view, view.mask(on_ground) != 0, goal)
+        hits = @hits(band, view, goal)
         if hits == 0 { continue }
         found(view, hits)
         if goal is :first_hit { return true }
@@ -82,34 +95,38 @@ fn Question.search(self, goal: Goal, found: fn(Window, u64)) -> Bool {
   has_hit
 }
 
-// Adds to `mask` the window's pixels where a sprite may have a source of the color.
-fn Question.with_sources(self, view: Window, mask: u64) -> u64 {
-  whole = view.mask(view.columns)
-  var found = mask
-  for source in @sources {
-    if found == whole { break }
-    found |= view.mask(source.sprite.placement.span(source.texels, view.y, view.columns))
-  }
+// A band is moved, and not made again, so that its list is only allocated once.
+fn Band.move_to(edit self, area: Rect, on_ground: Span, neighbors: [Neighbor]) {
+  from neighbors
 
-  found
+  @on_ground = on_ground
+  @columns = on_ground
+  @neighbors.clear()
+  for neighbor in neighbors {
+    reach = neighbor.sprite.placement.area
+    if not reach.overlaps(area) { continue }
+    @neighbors.push(neighbor)
+    if not neighbor.sources.is_empty() { @columns = @columns.union(reach.columns()) }
+  }
 }
 
 // Returns the mask of the window's pixels that touch, or for :first_hit, at least one of them if
 // there are any.
-fn Question.hits(self, view: Window, may_be_on_ground: Bool, goal: Goal) -> u64 {
-  on_ground = if may_be_on_ground { @ground.mask_of(view, @wanted) } else { 0 }
-  candidates = @with_sources(view, on_ground)
+fn Question.hits(self, band: Band, view: Window, goal: Goal) -> u64 {
+  on_ground = if view.mask(band.on_ground) != 0 { @ground.mask_of(view, @wanted) } else { 0 }
+  candidates = with_sources(band.neighbors, view, on_ground)
   if candidates == 0 { return 0 }
 
-  var undecided = @asker.coverage(view, candidates, @wanted).opaque
-  var hits = u64(0)
-  for at, other in @others {
-    if undecided == 0 { return hits }
-    shared = undecided & view.mask(other.span(view.y, view.columns))
+  var undecided = @asker.coverage(view, candidates, @wanted).opaque, hits = u64(0)
+  for at, neighbor in band.neighbors {
+    if undecided == 0 { break }
+    if not neighbor.reaches(view) { continue }
+    shared = undecided & view.mask(neighbor.sprite.span(view.y, view.columns))
     if shared == 0 { continue }
 
-    covered = other.coverage(view, shared, @wanted)
-    hits |= covered.wanted | @mixed_hits(at, view, covered.shown & ~covered.opaque)
+    covered = neighbor.sprite.coverage(view, shared, @wanted)
+    hits |= covered.wanted
+      | @mixed_hits(band.neighbors[at..], view, covered.shown & ~covered.opaque)
     if hits != 0 and goal is :first_hit { return hits }
     undecided &= ~covered.shown
   }
@@ -117,14 +134,30 @@ fn Question.hits(self, view: Window, may_be_on_ground: Bool, goal: Goal) -> u64 
   hits | (undecided & on_ground)
 }
 
-// Decides the pixels of `mask`, where the frontmost sprite, others[front], is translucent.
-fn Question.mixed_hits(self, front: Size, view: Window, mask: u64) -> u64 {
+// This is far cheaper than finding the neighbor's span.
+fn Neighbor.reaches(self, view: Window) -> Bool { @sprite.placement.area.overlaps(view.area()) }
+
+// Adds to `mask` the window's pixels where a neighbor may have a source of the color.
+fn with_sources(neighbors: [Neighbor], view: Window, mask: u64) -> u64 {
+  whole = view.mask(view.columns)
+  var found = mask
+  for neighbor in neighbors {
+    if found == whole { break }
+    if neighbor.sources.is_empty() or not neighbor.reaches(view) { continue }
+    found |= view.mask(neighbor.sprite.placement.span(neighbor.sources, view.y, view.columns))
+  }
+
+  found
+}
+
+// Decides the pixels of `mask`, where the first of the layers is translucent and none is in front.
+fn Question.mixed_hits(self, layers: [Neighbor], view: Window, mask: u64) -> u64 {
   var hits = u64(0), rest = mask
   while rest != 0 {
     bit = masks.first_set_bit(rest)
     x = view.columns.start + bit
-    top = @others[front].color_at(x, view.y)
-    if top.may_mix_to(@wanted) and top.over_opaque(@color_behind(front, x, view.y)) == @wanted {
+    top = layers[0].sprite.color_at(x, view.y)
+    if top.may_mix_to(@wanted) and top.over_opaque(@color_seen(layers[1..], x, view.y)) == @wanted {
       hits |= u64(1) << bit
     }
 
@@ -135,16 +168,18 @@ fn Question.mixed_hits(self, front: Size, view: Window, mask: u64) -> u64 {
 }
 
 // Mixing rounds, so this finds the first opaque layer and then paints forward, as drawing does.
-fn Question.color_behind(self, front: Size, x: Coordinate, y: Coordinate) -> Color {
-  var back = front + 1
-  while back < @others.size and not @others[back].color_at(x, y).is_opaque() { back += 1 }
-
-  var seen = if back < @others.size {
-    @others[back].color_at(x, y)
+fn Question.color_seen(self, layers: [Neighbor], x: Coordinate, y: Coordinate) -> Color {
+  base = layers.find_where(layer => layer.sprite.color_at(x, y).is_opaque())
+  var seen = if base is some(at) {
+    layers[at].sprite.color_at(x, y)
   } else {
     @ground.picture.row(y)[x]
   }
 
-  for other in reverse @others[front + 1..back] { seen = other.color_at(x, y).over_opaque(seen) }
+  for layer in reverse layers[..base else layers.size] {
+    top = layer.sprite.color_at(x, y)
+    if not top.is_clear() { seen = top.over_opaque(seen) }
+  }
+
   seen
 }

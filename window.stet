@@ -3,11 +3,15 @@
 
 import masks
 import ./color { Color }
-import ./geometry { Coordinate, Span }
+import ./geometry { Coordinate, Rect, Span }
 
 pub const width = 64
 
 pub data Window { y: Coordinate, columns: Span } where 0 < columns.end - columns.start <= width
+
+pub fn Window.area(self) -> Rect {
+  Rect { left: @columns.start, top: @y, right: @columns.end, bottom: @y + 1 }
+}
 
 // Returns the mask of those of the window's pixels that are in `span`.
 pub fn Window.mask(self, span: Span) -> u64 {

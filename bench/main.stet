@@ -39,6 +39,11 @@ fn measure(width: Int, height: Int, count: Int, has_soft_edge: Bool) {
     ids.push(stage.add(outfits[n % 8], any_pose(edit rng, width, height)))
   }
 
+  // A sprite that covers the stage, such as a maze, is the worst case.
+  veil = Costume(Image.filled(width, height, eye))
+  giant = stage.add(veil, Pose { x: F64(width) / 2.0, y: F64(height) / 2.0 })
+  stage.set_visible(giant, false)
+
   askers = timing.inputs(ids)
   once = timing.inputs([0])
   report = timing.run(timing.Options { time_per_case: 300ms, rounds: 20 }, (edit bench) => {
@@ -46,6 +51,7 @@ fn measure(width: Int, height: Int, count: Int, has_soft_edge: Bool) {
     bench.time("touching the pond", askers, id => stage.is_touching(id, water))
     bench.time("touching an eye", askers, id => stage.is_touching(id, eye))
     bench.time("touching an absent color", askers, id => stage.is_touching(id, absent))
+    bench.time("the same, for a giant", once, _ => stage.is_touching(giant, absent))
     bench.time("whole contact with the pond", askers, id => stage.contact(id, water).size)
     bench.time("set_pose", askers, id => stage.set_pose(id, stage.pose(id)))
     bench.time("draw_line, 100 by 3", once, _ => {
