@@ -152,10 +152,16 @@ pub fn Stage.set_layer(edit self, id: SpriteId, layer: Int) fails Refusal {
 }
 
 pub fn Stage.bring_to_front(edit self, id: SpriteId) fails Refusal {
+  claim if fails { identical(self, old self) }
+
   @set_layer(id, @sprites.size - 1)
 }
 
-pub fn Stage.send_to_back(edit self, id: SpriteId) fails Refusal { @set_layer(id, 0) }
+pub fn Stage.send_to_back(edit self, id: SpriteId) fails Refusal {
+  claim if fails { identical(self, old self) }
+
+  @set_layer(id, 0)
+}
 
 // Whether any opaque pixel of a sprite is on a pixel that `render_without` makes exactly `wanted`.
 // The other sprites count whether they're in front of this one or behind it. It can ask while it's

@@ -205,3 +205,37 @@ test "one pixel of a color is found wherever it is, on the backdrop, the pen lay
 
   expect stage.contact(asker, blue) == [Run { y, start: x, end: x + 1 }]
 }
+
+// Tries everything that uses a pose, a center or a line. Each may be refused, but mustn't panic.
+fn exercise(pose: Pose, center: Point, width: Int) {
+  var stage = Stage(pictured("bwb wbw"))
+  _ = stage.draw_line(point(pose.x, pose.y), center, width, red) catch :bad_line {}
+  outfit = Costume.with_center(pictured("gR .g"), center) catch :bad_center { return }
+  id = stage.add(outfit, pose) catch :bad_pose { return }
+  twin = stage.add(outfit, pose)
+  stage.stamp(id)
+  expect stage.is_touching(twin, green) == stage.render().pixels.has(green)
+  expect stage.contact(twin, blue) == []
+}
+
+test "no numbers crash the stage" (pose: Pose, center: Point, width: Int) {
+  exercise(pose, center, width)
+}
+
+test "nor do the most extreme that it accepts" {
+  for size in [0.0, 1e-300, 1.0 / 16_384.0, 0.001, 1.0, 16_384.0] {
+    for degrees in [0.0, -1e-300, 45.0, 90.0, F64.max_value()] {
+      for far in [0.0, 1.5, -1e9, 1e9] {
+        exercise(Pose { x: far, y: 0.5, degrees, size }, point(0.5, -far), 1_000_000_000)
+
+        // Here a distant center brings the sprite back onto the stage.
+        exercise(Pose { x: far * size, y: far * size, degrees, size }, point(far, far), 1)
+      }
+    }
+  }
+}
+
+test "a refusal says what's allowed" {
+  expect "{Refusal.bad_pose}"
+    == "a pose needs an x and a y within 1000000000 of 0, a finite angle, and a size from 0 to 16384"
+}
