@@ -6,7 +6,6 @@
 // such pixels. Each span is taken a window at a time. A mask says which of the window's pixels are
 // still undecided, and each sprite, from front to back, decides those where it isn't clear.
 
-import hint
 import masks
 import ./color { Color }
 import ./color_index { tile_side }
@@ -41,9 +40,8 @@ pub fn Question.new(ground: Ground, sprites: [Sprite], layer: Size, wanted: Colo
   Question { asker, wanted, ground, neighbors }
 }
 
-// This is the only loop over every sprite, so it's kept apart and small.
+// This is the only loop over every sprite, so it tests as little as it can.
 fn last_overlapping(sprites: [Sprite], area: Rect) -> Int? {
-  hint.no_inline()
   sprites.find_last_where(sprite => sprite.placement.area.overlaps(area))
 }
 
