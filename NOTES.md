@@ -2,6 +2,7 @@
 
 ## Open questions
 - **Does a half-transparent pixel of the asking sprite touch?** SPEC.md says that only opaque pixels count, so only an alpha of 255 does. A sprite that's translucent all over never touches anything.
+- **How near does a color have to be?** SPEC.md asks for exact agreement with the drawing, so there's no tolerance.
 - **Can a hidden sprite ask?** SPEC.md doesn't say. It can, and gets the answer that it would get if it were shown, since the asking sprite is left out of the picture anyway.
 
 ## Rules that must always hold
@@ -11,3 +12,16 @@
 4. Asking never changes the picture.
 5. The highlight shows every pixel of the contact, and no others.
 6. Nothing that my program does to a sprite or the pen crashes the stage, and a change that's refused changes nothing.
+
+## Other rules
+- The stage is white behind its backdrop, so every pixel that it shows is opaque, and nothing ever touches a translucent color.
+- Behind a translucent sprite, the color that counts is the mixture that's seen.
+- The part of a sprite that's off the stage touches nothing.
+- A new sprite is visible, and in front of all the others.
+- A hidden sprite isn't drawn, hides nothing and can't be touched. It keeps its layer, and can still stamp.
+- Moving a sprite to a layer beyond the front or the back puts it at the front or the back.
+- A sprite whose size is 0, or below 1/16,384, shows nothing and touches nothing. A negative size is refused.
+- A pixel whose center is exactly between two of a costume's pixels shows the one that's further right or down in the costume.
+- A new backdrop has to be the stage's size, and keeps what the pen has drawn.
+- A pen line has round ends and hard edges, and is at least 1 wide. Its ends snap to pixel centers if its width is odd, and to pixel corners if it's even.
+- The highlight is painted over everything, including sprites in front of the contact, and only in the picture that's returned.
