@@ -43,6 +43,35 @@ pub fn Ramp.at(self, x: Coordinate, y: Coordinate) -> Int {
   @origin + @per_column * x + @per_row * y
 }
 
+// How far along a ramp each of sixteen pixels is from the first of them. The whole texels are kept
+// apart from the fractions, so that each fits in a 32-bit lane and nothing is rounded.
+pub type Lattice { wholes: [Reach; 16], fractions: [u32; 16] }
+
+type Reach = i32 where -64 * max_side <= it <= 64 * max_side
+
+// The pixels are `gap` apart, in rows of `columns`.
+pub inline fn Ramp.lattice(self, columns: Int, gap: Int) -> Lattice {
+  var lattice = Lattice { wholes: [0; 16], fractions: [0; 16] }
+  for k in 0..16 {
+    distance = k % columns * gap * @per_column + k / columns * gap * @per_row
+    lattice.wholes[k] = i32(distance >> fraction_bits)
+    lattice.fractions[k] = u32.wrap(distance)
+  }
+
+  lattice
+}
+
+// Returns the texel at each of the pixels, given the position of the first.
+pub inline fn Lattice.texels(self, first: Int) -> [i32; 16] {
+  (whole, room) = (i32(first >> fraction_bits), ~u32.wrap(first))
+  var texels = [i32(0); 16]
+  for k in 0..16 {
+    texels[k] = whole + (if @fractions[k] > room { @wholes[k] + 1 } else { @wholes[k] })
+  }
+
+  texels
+}
+
 // Keeps just the columns whose position in row y is in the texels from `low` up to `high`.
 fn Ramp.narrow(self, columns: Span, y: Coordinate, low: Coordinate, high: Coordinate) -> Span {
   claim every x: Coordinate {

@@ -1,0 +1,49 @@
+// The stage is cut into tiles of 32 by 16 pixels. A set of a tile's pixels is a mask, which has a
+// word for each row, so one vector instruction finds where sixteen rows' spans overlap.
+
+import masks
+import ./geometry { Coordinate, Rect }
+import ./image { max_side }
+
+pub const width = 32
+pub const height = 16
+
+pub type Column = Int where 0 <= it < max_side / width
+pub type Band = Int where 0 <= it < max_side / height
+
+// A band is a row of tiles.
+pub data Tile { column: Column, band: Band }
+
+pub fn Tile.left(self) -> Coordinate { @column * width }
+pub fn Tile.top(self) -> Coordinate { @band * height }
+
+// Returns the columns and bands of the tiles that have some of an area's pixels.
+pub fn covering(area: Rect) -> Rect {
+  Rect {
+    left: area.left / width,
+    top: area.top / height,
+    right: area.right.ceil_div(width),
+    bottom: area.bottom.ceil_div(height),
+  }
+}
+
+// The lowest bit of a row is its leftmost pixel.
+pub type Mask = [u32; height]
+
+pub const no_pixels: Mask = [0; height]
+
+pub inline fn is_empty(mask: Mask) -> Bool { masks.bitmask_x16(y => mask[y] != 0) == 0 }
+
+// Returns those of the tile's pixels that are in `area`.
+pub inline fn Tile.mask(self, area: Rect) -> Mask {
+  columns = bits_below(area.right - @left()) & ~bits_below(area.left - @left())
+  rows = bits_below(area.bottom - @top()) & ~bits_below(area.top - @top())
+  var mask = no_pixels
+  for y in 0..height {
+    mask[y] = if (rows & (u32(1) << y)) != 0 { columns } else { 0 }
+  }
+
+  mask
+}
+
+inline fn bits_below(end: Int) -> u32 { u32((u64(1) << end.clamp(0, 32)) - 1) }
