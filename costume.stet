@@ -1,10 +1,10 @@
 // An image that sprites can wear, with what's worked out about it once so that it's quick to use.
 
 import ./color { Color }
-import ./color_index { ColorBoxes }
-import ./geometry { Point, Rect }
+import ./geometry { Point, Rect, no_rect }
 import ./image { Image, Side }
 import ./refusal { Refusal }
+import ./silhouette { Shape }
 
 // Copies of a costume share its pixels, so any number of sprites can wear it.
 pub type Costume { artwork: Frozen<Artwork> }
@@ -15,8 +15,7 @@ type Artwork {
   texels: List<u32>,  // The bits of each color, since a gather instruction can't read records.
   center: Point,
   visible: Rect,  // The box around the texels that aren't clear.
-  opaque: Rect,
-  boxes: ColorBoxes,
+  shape: Shape,
 } where texels.size == width * height
 
 // Makes a costume that turns about the middle of its image.
@@ -33,18 +32,27 @@ pub fn Costume.with_center(image: Image, center: Point) -> Costume fails Refusal
 }
 
 fn survey(image: Image, center: Point) -> Costume {
-  boxes = ColorBoxes(image)
   artwork = Artwork {
     width: image.width,
     height: image.height,
     texels: image.pixels.map(texel => texel.bits),
     center,
-    visible: boxes.all_visible(),
-    opaque: boxes.all_opaque(),
-    boxes,
+    visible: visible_part(image),
+    shape: Shape(image),
   }
 
   Costume { artwork: Frozen.of(artwork) }
+}
+
+fn visible_part(image: Image) -> Rect {
+  var box = no_rect
+  for y in 0..image.height {
+    left = image.row(y).find_where(texel => not texel.is_clear()) else continue
+    last = image.row(y).find_last_where(texel => not texel.is_clear()) else continue
+    box = box.union(Rect { left, top: y, right: last + 1, bottom: y + 1 })
+  }
+
+  box
 }
 
 pub fn Costume.width(self) -> Side { @artwork.width }
@@ -64,5 +72,4 @@ pub fn Costume.image(self) -> Image {
 
 internal fn Costume.texels(self) -> [u32] { @artwork.texels }
 internal fn Costume.visible_texels(self) -> Rect { @artwork.visible }
-internal fn Costume.opaque_texels(self) -> Rect { @artwork.opaque }
-internal fn Costume.sources_of(self, wanted: Color) -> Rect { @artwork.boxes.sources_of(wanted) }
+internal fn Costume.shape(self) -> read Shape { @artwork.shape }

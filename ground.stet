@@ -1,28 +1,20 @@
 // Everything that's behind the sprites: a white sheet, the backdrop and the pen layer.
 
 import ./color { Color }
-import ./color_index { ColorTiles }
 import ./geometry { Coordinate, Rect }
 import ./image { Image }
 import ./sprite { Sprite }
 import ./stroke { Stroke }
-import ./window { Window }
+import ./tile { Pixels, Tile }
 
 // `backdrop` has been put on white. `picture` is the pen layer on top of that, and is kept up to
 // date so that drawing and asking each read just one pixel.
-pub type Ground {
-  backdrop: Image,
-  backdrop_tiles: ColorTiles,  // This is kept so that clearing the pen needn't index it again.
-  pen: Image,
-  pub readonly picture: Image,
-  pub readonly tiles: ColorTiles,
-}
+pub type Ground { backdrop: Image, pen: Image, pub readonly picture: Image }
 
 pub fn Ground.new(backdrop: Image) -> Ground {
   opaque = on_white(backdrop)
   pen = Image.filled(backdrop.width, backdrop.height, color.clear)
-  tiles = ColorTiles(opaque)
-  Ground { backdrop: opaque, backdrop_tiles: tiles, pen, picture: opaque, tiles }
+  Ground { backdrop: opaque, pen, picture: opaque }
 }
 
 fn on_white(backdrop: Image) -> Image {
@@ -33,17 +25,17 @@ fn on_white(backdrop: Image) -> Image {
 
 pub fn Ground.bounds(self) -> Rect { Rect.of_image(@picture) }
 
-// Returns the mask of the window's pixels that are `wanted`.
-pub fn Ground.mask_of(self, view: Window, wanted: Color) -> u64 {
-  // A whole window is compared at once, even if that runs on into the next row.
-  rest = @picture.pixels[view.y * @picture.width + view.columns.start..]
-  if rest.size >= window.width {
-    return window.mask_of(rest[..window.width], wanted) & view.mask(view.columns)
-  }
-
-  var last = [color.clear; window.width]
-  last[..rest.size].copy_from(rest)
-  window.mask_of(last, wanted) & view.mask(view.columns)
+// Copies the given strips of a tile into `pixels`.
+pub inline fn Ground.read_strips(self, here: Tile, strips: u32, edit pixels: Pixels) {
+  tile.each_strip(strips, strip => {
+    (x, y) = here.start_of(strip)
+    row = @picture.row(y)[x..]
+    if row.size >= 16 {
+      for k in 0..16 { pixels[strip][k] = row[k].bits }
+    } else {
+      for k, pixel in row { pixels[strip][k] = pixel.bits }
+    }
+  })
 }
 
 pub fn Ground.set_backdrop(edit self, backdrop: Image) {
@@ -52,8 +44,6 @@ pub fn Ground.set_backdrop(edit self, backdrop: Image) {
   @backdrop = on_white(backdrop)
   @picture = @backdrop
   for y in 0..@pen.height { color.paint_row(@pen.row(y), edit @picture.row(y)) }
-  @backdrop_tiles = ColorTiles(@backdrop)
-  @tiles = ColorTiles(@picture)
 }
 
 pub fn Ground.clear_pen(edit self) {
@@ -61,8 +51,6 @@ pub fn Ground.clear_pen(edit self) {
     @pen.row(y).fill(color.clear)
     @picture.row(y).copy_from(@backdrop.row(y))
   }
-
-  @tiles = @backdrop_tiles
 }
 
 pub fn Ground.draw_line(edit self, line: Stroke, ink: Color) {
@@ -77,7 +65,12 @@ pub fn Ground.draw_line(edit self, line: Stroke, ink: Color) {
 }
 
 pub fn Ground.stamp(edit self, sprite: Sprite) {
-  sprite.each_row((x, y, inks) => @mark(x, y, inks))
+  tile.each_in(sprite.tiles, here => {
+    sprite.each_strip(here, sprite.silhouette(here).shown, (strip, texels) => {
+      (x, y) = here.start_of(strip)
+      @mark(x, y, texels.first_items(@picture.width - x).map(Color.of_bits))
+    })
+  })
 }
 
 // Puts inks on the pen layer, from (x, y) rightward.
@@ -89,5 +82,4 @@ fn Ground.mark(edit self, x: Coordinate, y: Coordinate, inks: [Color]) {
   edit seen = @picture.row(y)[x..end]
   seen.copy_from(@backdrop.row(y)[x..end])
   color.paint_row(marks, edit seen)
-  @tiles.note(x, y, seen)
 }

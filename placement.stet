@@ -102,7 +102,7 @@ fn Ramp.narrow(self, columns: Span, y: Coordinate, low: Coordinate, high: Coordi
 pub data Placement { u: Ramp, v: Ramp, area: Rect }
 
 const flat = Ramp { origin: 0, per_column: 0, per_row: 0 }
-const nowhere = Placement { u: flat, v: flat, area: no_rect }
+pub const nowhere = Placement { u: flat, v: flat, area: no_rect }
 
 // Places the part of a costume that's in `texels`.
 pub fn Placement.new(pose: Pose, center: Point, texels: Rect, stage: Rect) -> Placement {

@@ -1,141 +1,104 @@
-// A costume in a pose, and the colors that it shows along a row of the stage.
+// A costume in a pose, and the pixels that it shows in each tile of the stage.
 
-import masks
-import cpu/simd
-import ./color { Color }
 import ./costume { Costume }
-import ./geometry { Coordinate, Rect, Span }
-import ./image { Image }
-import ./placement { Placement, Pose, fraction_bits }
-import ./window { Window }
+import ./geometry { Rect, no_rect }
+import ./placement { Placement, Pose, nowhere }
+import ./silhouette { Silhouette }
+import ./tile { Colors, Mask, Strip, Tile, strip_width }
 
-// Pixels are read in blocks of this many, side by side.
-const lanes = 16
+// A sprite that's in more tiles than this is a giant. Its silhouettes are traced only where they're
+// needed, so that no sprite takes long to move, or more than 64 KB to keep.
+const max_kept_tiles = 512
 
 pub type Sprite {
+  pub layer: Size,
+  pub readonly tiles: Rect,       // The columns and bands of the tiles that it's in.
+  silhouettes: List<Silhouette>,  // One for each of those tiles, unless it's a giant.
   pub readonly costume: Costume,
+  placement: Placement,
   pub readonly pose: Pose,
   pub is_visible: Bool,
-  pub readonly placement: Placement,
 }
 
-pub fn Sprite.new(take costume: Costume, pose: Pose, stage: Rect) -> Sprite {
-  Sprite { placement: place(costume, pose, stage), costume, pose, is_visible: true }
+pub fn Sprite.new(take costume: Costume, pose: Pose, layer: Size, stage: Rect) -> Sprite {
+  var sprite = Sprite {
+    layer,
+    tiles: no_rect,
+    silhouettes: [],
+    costume,
+    placement: nowhere,
+    pose,
+    is_visible: true,
+  }
+
+  sprite.place(stage)
+  sprite
 }
 
 pub fn Sprite.set_pose(edit self, pose: Pose, stage: Rect) {
   @pose = pose
-  @placement = place(@costume, pose, stage)
+  @place(stage)
 }
 
 pub fn Sprite.set_costume(edit self, take costume: Costume, stage: Rect) {
-  @placement = place(costume, @pose, stage)
   @costume = costume
+  @place(stage)
 }
 
-fn place(costume: Costume, pose: Pose, stage: Rect) -> Placement {
-  Placement(pose, costume.center(), costume.visible_texels(), stage)
+fn Sprite.place(edit self, stage: Rect) {
+  @placement = Placement(@pose, @costume.center(), @costume.visible_texels(), stage)
+  @tiles = tile.covering(@placement.area)
+  count = if @tiles.is_empty() {
+    0
+  } else {
+    (@tiles.right - @tiles.left) * (@tiles.bottom - @tiles.top)
+  }
+
+  if count == 0 or count > max_kept_tiles {
+    @silhouettes = []
+    return
+  }
+
+  @silhouettes.truncate(count)
+  @silhouettes.reserve_exact(count - @silhouettes.size)
+  @silhouettes.grow_to(count, Silhouette {})
+  @costume.shape().trace(@placement, @tiles, edit @silhouettes)
 }
 
-// Returns those of the columns where the sprite may have something other than a clear pixel.
-pub fn Sprite.span(self, y: Coordinate, columns: Span) -> Span {
-  @placement.span(@costume.visible_texels(), y, columns)
+pub fn Sprite.is_giant(self) -> Bool { @silhouettes.is_empty() and not @tiles.is_empty() }
+
+// The tile has to be one of `tiles`.
+pub inline fn Sprite.silhouette(self, here: Tile) -> Silhouette {
+  if @silhouettes.is_empty() { return @traced(here) }
+  @silhouettes[(here.band - @tiles.top) * (@tiles.right - @tiles.left) + here.column - @tiles.left]
 }
 
-// Returns those of the columns where the sprite may be opaque.
-pub fn Sprite.opaque_span(self, y: Coordinate, columns: Span) -> Span {
-  @placement.span(@costume.opaque_texels(), y, columns)
+fn Sprite.traced(self, here: Tile) -> Silhouette {
+  var traced = [Silhouette {}]
+  @costume.shape().trace(@placement, Rect.of_pixel(here.column, here.band), edit traced)
+  traced[0]
 }
 
-pub fn Sprite.color_at(self, x: Coordinate, y: Coordinate) -> Color {
-  if not @placement.area.has(x, y) { return color.clear }
-  (u, v) = @placement.texel_at(x, y)
-  @costume.color_at(u, v)
-}
-
-// Calls `visit` with each block of the sprite's pixels along a span of row y, and its offset in the
-// span. The last block may run past the span's end, and the colors there mean nothing.
-inline fn Sprite.each_block(self, span: Span, y: Coordinate, visit: fn(Size, [u32; lanes])) {
-  texels = @costume.texels()
-  (width, last) = (u32(@costume.width()), u32(texels.size - 1))
+// Calls `visit` with the sprite's colors in each strip that has any of `mask`, which has to be part
+// of what it shows. The strip's other pixels are given as clear.
+pub inline fn Sprite.each_strip(self, here: Tile, mask: Mask, visit: fn(Strip, Colors)) {
+  (texels, width) = (@costume.texels(), i32(@costume.width()))
   (across, down) = (@placement.u, @placement.v)
-  var u = [across.at(span.start, y); lanes], v = [down.at(span.start, y); lanes]
-  for k in 0..lanes {
-    u[k] += k * across.per_column
-    v[k] += k * down.per_column
-  }
-
-  // Nothing wraps inside the span. Past its end, a position can be outside the costume, so there
-  // the index is only kept safe to read.
-  var offset: Size = 0
-  while offset < span.end - span.start {
-    var index = [u32(0); lanes], block = [u32(0); lanes]
-    for k in 0..lanes {
-      index[k] =
-        min(u32.wrap(v[k] >> fraction_bits) *% width +% u32.wrap(u[k] >> fraction_bits), last)
+  (lattice_u, lattice_v) = (across.lattice(strip_width, 1), down.lattice(strip_width, 1))
+  tile.each_strip(tile.strips_of(mask), strip => {
+    (x, y) = here.start_of(strip)
+    (u, v) = (lattice_u.texels(across.at(x, y)), lattice_v.texels(down.at(x, y)))
+    part = tile.part_in(mask, strip)
+    var index = [u32(0); strip_width], colors = [u32(0); strip_width]
+    for k in 0..strip_width {
+      index[k] = if (part & (u32(1) << k)) != 0 { u32.wrap(v[k] *% width +% u[k]) } else { 0 }
     }
 
-    for k in 0..lanes { block[k] = texels[index[k]] }
-    visit(offset, block)
-    for k in 0..lanes {
-      u[k] = u[k] +% lanes * across.per_column
-      v[k] = v[k] +% lanes * down.per_column
+    for k in 0..strip_width { colors[k] = texels[index[k]] }
+    for k in 0..strip_width {
+      colors[k] = if (part & (u32(1) << k)) != 0 { colors[k] } else { 0 }
     }
 
-    offset += lanes
-  }
-}
-
-// Masks of a window's pixels. `wanted` is part of `opaque`, which is part of `shown`.
-pub data Coverage { shown: u64, opaque: u64, wanted: u64 }
-
-// Sorts the pixels of `mask` by what the sprite has there. They have to be inside its span.
-pub simd fn Sprite.coverage(self, view: Window, mask: u64, wanted: Color) -> Coverage {
-  simd.enable_gathers()
-  span = view.span_around(mask)
-  var shown = u64(0), opaque = u64(0), matching = u64(0)
-  @each_block(span, view.y, (offset, block) => {
-    shown |= lanes_where(block, texel => not texel.is_clear()) <<% offset
-    opaque |= lanes_where(block, texel => texel.is_opaque()) <<% offset
-    matching |= lanes_where(block, texel => texel.bits == wanted.bits) <<% offset
+    visit(strip, colors)
   })
-
-  first = span.start - view.columns.start
-  Coverage {
-    shown: (shown <<% first) & mask,
-    opaque: (opaque <<% first) & mask,
-    wanted: ((opaque & matching) <<% first) & mask,
-  }
-}
-
-inline fn lanes_where(block: [u32; lanes], is_set: fn(Color) -> Bool) -> u64 {
-  masks.bitmask_x16(k => is_set(Color.of_bits(block[k])))
-}
-
-// Reads a span of row y into `colors`, which needs room for whole blocks.
-simd fn Sprite.read_span(self, span: Span, y: Coordinate, edit colors: [Color]) {
-  simd.enable_gathers()
-  @each_block(span, y, (offset, block) => {
-    edit target = colors[offset..offset + lanes]
-    for k in 0..lanes { target[k] = Color.of_bits(block[k]) }
-  })
-}
-
-// Calls `visit` with the sprite's pixels in each row, and the x and y of the first of them.
-pub fn Sprite.each_row(self, visit: fn(Coordinate, Coordinate, [Color])) {
-  area = @placement.area
-  if area.is_empty() { return }
-
-  var colors = List.filled((area.right - area.left).round_up(lanes), color.clear)
-  for y in area.top..area.bottom {
-    span = @span(y, area.columns())
-    @read_span(span, y, edit colors)
-    visit(span.start, y, colors[..span.end - span.start])
-  }
-}
-
-// Paints the sprite on an opaque picture of the stage, if it's visible.
-pub fn Sprite.draw(self, edit picture: Image) {
-  if not @is_visible { return }
-  @each_row((x, y, colors) => color.paint_row(colors, edit picture.row(y)[x..x + colors.size]))
 }

@@ -47,3 +47,43 @@ pub inline fn Tile.mask(self, area: Rect) -> Mask {
 }
 
 inline fn bits_below(end: Int) -> u32 { u32((u64(1) << end.clamp(0, 32)) - 1) }
+
+// Calls `visit` with each tile of the given columns and bands, from left to right and then down.
+pub inline fn each_in(tiles: Rect, visit: fn(Tile)) {
+  for band in tiles.top..tiles.bottom {
+    for column in tiles.left..tiles.right { visit(Tile { column, band }) }
+  }
+}
+
+// Colors are sampled a strip at a time, which is half a row. The left halves are numbered first.
+pub const strip_width = 16
+
+pub type Strip = Int where 0 <= it < 2 * height
+
+// The bits of each color, since vectors can't hold records.
+pub type Colors = [u32; strip_width]
+pub type Pixels = [Colors; 2 * height]
+
+pub inline fn Tile.start_of(self, strip: Strip) -> (Coordinate, Coordinate) {
+  (@left() + strip / height * strip_width, @top() + strip % height)
+}
+
+// Returns a bit for each strip that has any of the mask's pixels.
+pub inline fn strips_of(mask: Mask) -> u32 {
+  left = masks.bitmask_x16(y => (mask[y] & 0xffff) != 0)
+  right = masks.bitmask_x16(y => (mask[y] & 0xffff_0000) != 0)
+  u32(left) | (u32(right) << height)
+}
+
+// Returns the mask's pixels in one strip.
+pub inline fn part_in(mask: Mask, strip: Strip) -> u32 {
+  (mask[strip % height] >> (strip / height * strip_width)) & 0xffff
+}
+
+pub inline fn each_strip(strips: u32, visit: fn(Strip)) {
+  var rest = strips
+  while rest != 0 {
+    visit(rest.trailing_zeros())
+    rest &= rest - 1
+  }
+}

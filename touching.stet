@@ -3,18 +3,19 @@
 
 pub module
 
-import idmap { Id, IdMap }
+import idmap { Id }
 import ./color
 import ./costume
 import ./geometry { Rect }
 import ./ground { Ground }
 import ./image
+import ./layers { Layers }
+import ./painter
 import ./placement
-import ./question { Question }
+import ./question
 import ./refusal
 import ./sprite { Sprite }
 import ./stroke { Stroke }
-import ./window
 
 pub type Color = color.Color
 pub type Image = image.Image
@@ -24,22 +25,18 @@ pub type Costume = costume.Costume
 pub type Point = geometry.Point
 pub type Pose = placement.Pose
 pub type Refusal = refusal.Refusal
-pub type Run = window.Run
+pub type Run = question.Run
 
 // Names a sprite of the stage that gave it out, or of a later copy of that stage.
-pub type SpriteId { key: Id<Size> }
+pub type SpriteId { key: Id<Sprite> }
 
 SpriteId is Equal
 
-pub type Stage {
-  ground: Ground,
-  sprites: List<Sprite>,  // These go from back to front.
-  layers: IdMap<Size>,    // This has each sprite's place in `sprites`.
-}
+pub type Stage { ground: Ground, layers: Layers }
 
 // Makes a stage that's the size of its backdrop. Behind the backdrop, the stage is white.
 pub fn Stage.new(backdrop: Image) -> Stage {
-  Stage { ground: Ground(backdrop), sprites: [], layers: IdMap.new() }
+  Stage { ground: Ground(backdrop), layers: Layers(Rect.of_image(backdrop)) }
 }
 
 // Changes the backdrop, and keeps what the pen has drawn.
@@ -63,7 +60,7 @@ pub fn Stage.stamp(edit self, id: SpriteId) fails Refusal {
   claim succeeds == (old self).has(id)
   claim if fails { identical(self, old self) }
 
-  @ground.stamp(@sprites[@layer(id)])
+  @ground.stamp(@layers.sprites.at(@key_of(id)))
 }
 
 pub fn Stage.clear_pen(edit self) { @ground.clear_pen() }
@@ -74,8 +71,7 @@ pub fn Stage.add(edit self, take outfit: Costume, pose: Pose) -> SpriteId fails 
   claim if fails { identical(self, old self) }
 
   if not pose.is_in_range() { fail :bad_pose }
-  @sprites.push(Sprite(outfit, pose, @ground.bounds()))
-  SpriteId { key: @layers.add(@sprites.size - 1) }
+  SpriteId { key: @layers.add(outfit, pose) }
 }
 
 // Takes a sprite off the stage. Its id is never used again.
@@ -83,38 +79,42 @@ pub fn Stage.remove(edit self, id: SpriteId) fails Refusal {
   claim fails == not (old self).has(id)
   claim if fails { identical(self, old self) } else { not @has(id) }
 
-  @bring_to_front(id)
-  _ = @sprites.pop()
-  _ = @layers.remove(id.key)
+  @layers.remove(@key_of(id))
 }
 
-pub fn Stage.has(self, id: SpriteId) -> Bool { @layers.has(id.key) }
+pub fn Stage.has(self, id: SpriteId) -> Bool { @layers.sprites.has(id.key) }
 
-pub fn Stage.sprite_count(self) -> Size { @sprites.size }
+inline fn Stage.key_of(self, id: SpriteId) -> Id<Sprite> fails Refusal {
+  if not @has(id) { fail :no_such_sprite }
+  id.key
+}
 
-pub fn Stage.pose(self, id: SpriteId) -> Pose fails Refusal { @sprites[@layer(id)].pose }
+pub fn Stage.sprite_count(self) -> Size { @layers.sprites.size() }
+
+pub fn Stage.pose(self, id: SpriteId) -> Pose fails Refusal { @layers.sprites.at(@key_of(id)).pose }
 
 pub fn Stage.set_pose(edit self, id: SpriteId, pose: Pose) fails Refusal {
   claim succeeds == ((old self).has(id) and pose.is_in_range())
   claim if fails { identical(self, old self) }
 
-  layer = @layer(id)
+  key = @key_of(id)
   if not pose.is_in_range() { fail :bad_pose }
-  @sprites[layer].set_pose(pose, @ground.bounds())
+  @layers.set_pose(key, pose)
 }
 
-pub fn Stage.costume(self, id: SpriteId) -> Costume fails Refusal { @sprites[@layer(id)].costume }
+pub fn Stage.costume(self, id: SpriteId) -> Costume fails Refusal {
+  @layers.sprites.at(@key_of(id)).costume
+}
 
 pub fn Stage.set_costume(edit self, id: SpriteId, take outfit: Costume) fails Refusal {
   claim succeeds == (old self).has(id)
   claim if fails { identical(self, old self) }
 
-  layer = @layer(id)
-  @sprites[layer].set_costume(outfit, @ground.bounds())
+  @layers.set_costume(@key_of(id), outfit)
 }
 
 pub fn Stage.is_visible(self, id: SpriteId) -> Bool fails Refusal {
-  @sprites[@layer(id)].is_visible
+  @layers.sprites.at(@key_of(id)).is_visible
 }
 
 // A hidden sprite isn't drawn and hides nothing, but it keeps its layer.
@@ -122,13 +122,12 @@ pub fn Stage.set_visible(edit self, id: SpriteId, is_visible: Bool) fails Refusa
   claim succeeds == (old self).has(id)
   claim if fails { identical(self, old self) }
 
-  layer = @layer(id)
-  @sprites[layer].is_visible = is_visible
+  @layers.set_visible(@key_of(id), is_visible)
 }
 
 // Returns how many sprites are behind this one.
 pub fn Stage.layer(self, id: SpriteId) -> Size fails Refusal {
-  @layers.get(id.key) else fail :no_such_sprite
+  @layers.sprites.at(@key_of(id)).layer
 }
 
 // Moves a sprite so that `layer` others are behind it, and keeps those in their order. A layer
@@ -137,24 +136,14 @@ pub fn Stage.set_layer(edit self, id: SpriteId, layer: Int) fails Refusal {
   claim succeeds == (old self).has(id)
   claim if fails { identical(self, old self) }
 
-  from = @layer(id)
-  to = layer.clamp(0, @sprites.size - 1)
-  @sprites.insert(to, @sprites.remove(from))
-  @layers.each((_, edit place) => {
-    if place == from {
-      place = to
-    } else if from < place <= to {
-      place -= 1
-    } else if to <= place < from {
-      place += 1
-    }
-  })
+  key = @key_of(id)
+  @layers.set_layer(key, layer.clamp(0, @sprite_count() - 1))
 }
 
 pub fn Stage.bring_to_front(edit self, id: SpriteId) fails Refusal {
   claim if fails { identical(self, old self) }
 
-  @set_layer(id, @sprites.size - 1)
+  @set_layer(id, @sprite_count() - 1)
 }
 
 pub fn Stage.send_to_back(edit self, id: SpriteId) fails Refusal {
@@ -167,31 +156,21 @@ pub fn Stage.send_to_back(edit self, id: SpriteId) fails Refusal {
 // The other sprites count whether they're in front of this one or behind it. It can ask while it's
 // hidden.
 pub fn Stage.is_touching(self, id: SpriteId, wanted: Color) -> Bool fails Refusal {
-  Question(@ground, @sprites, @layer(id), wanted).has_contact()
+  question.has_contact(@ground, @layers, @key_of(id), wanted)
 }
 
 // Returns all the pixels that make `is_touching` true, from the top row down and from left to
 // right.
 pub fn Stage.contact(self, id: SpriteId, wanted: Color) -> List<Run> fails Refusal {
-  Question(@ground, @sprites, @layer(id), wanted).contact()
+  question.contact(@ground, @layers, @key_of(id), wanted)
 }
 
 // Draws the whole stage. Every pixel of the result is opaque.
-pub fn Stage.render(self) -> Image {
-  var picture = @ground.picture
-  for each in @sprites { each.draw(edit picture) }
-  picture
-}
+pub fn Stage.render(self) -> Image { painter.render(@ground, @layers, none) }
 
 // Draws the stage as it would be if one sprite were hidden. That's the picture that it asks about.
 pub fn Stage.render_without(self, id: SpriteId) -> Image fails Refusal {
-  left_out = @layer(id)
-  var picture = @ground.picture
-  for layer, each in @sprites {
-    if layer != left_out { each.draw(edit picture) }
-  }
-
-  picture
+  painter.render(@ground, @layers, @layer(id))
 }
 
 // Draws the whole stage, and then paints `highlight`, which may be translucent, over the contact.

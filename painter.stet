@@ -1,0 +1,71 @@
+// Works out the colors that the stage shows, for any of a tile's pixels. It goes through the
+// sprites from front to back, so that nothing is sampled where it's hidden.
+
+import ./color { Color }
+import ./ground { Ground }
+import ./image { Image }
+import ./layers { Layers }
+import ./tile { Mask, Pixels, Tile, strip_width }
+
+// `pixels` has the colors from the last call of `paint`.
+pub type Painter { pub readonly pixels: Pixels, exposures: List<Exposure> }
+
+// The pixels where a sprite can be seen, perhaps through others. `at` is its place in the IdMap.
+type Exposure { at: Size, mask: Mask }
+
+pub inline fn Painter.new() -> Painter { Painter { pixels: [[0; strip_width]; 32], exposures: [] } }
+
+// Finds the colors of the pixels in `mask`, without the sprite whose layer is `left_out`. The rest
+// of `pixels` then means nothing.
+pub simd fn Painter.paint(
+  edit self,
+  ground: Ground,
+  layers: Layers,
+  here: Tile,
+  mask: Mask,
+  left_out: Size?,
+) {
+  var open = copy mask
+  @exposures.clear()
+  layers.front_to_back(here, (at, sprite) => {
+    if sprite.layer == left_out { return true }
+    silhouette = sprite.silhouette(here)
+    var seen = tile.no_pixels
+    for y in 0..tile.height { seen[y] = open[y] & silhouette.shown[y] }
+    for y in 0..tile.height { open[y] &= ~silhouette.opaque[y] }
+    if not tile.is_empty(seen) { @exposures.push(Exposure { at, mask: seen }) }
+    not tile.is_empty(open)
+  })
+
+  // Mixing rounds, so it has to go from back to front.
+  ground.read_strips(here, tile.strips_of(open), edit @pixels)
+  for exposure in reverse @exposures {
+    layers.sprites.values[exposure.at].each_strip(here, exposure.mask, (strip, colors) => {
+      edit below = @pixels[strip]
+      for k in 0..strip_width {
+        below[k] = Color.of_bits(colors[k]).over_opaque(Color.of_bits(below[k])).bits
+      }
+    })
+  }
+}
+
+// Draws the whole stage, without the sprite whose layer is `left_out`.
+pub simd fn render(ground: Ground, layers: Layers, left_out: Size?) -> Image {
+  bounds = ground.bounds()
+  var picture = Image.filled(bounds.right, bounds.bottom, color.clear), painter = Painter()
+  tile.each_in(tile.covering(bounds), here => {
+    mask = here.mask(bounds)
+    painter.paint(ground, layers, here, mask, left_out)
+    tile.each_strip(tile.strips_of(mask), strip => {
+      (x, y) = here.start_of(strip)
+      edit row = picture.row(y)[x..]
+      if row.size >= strip_width {
+        for k in 0..strip_width { row[k] = Color.of_bits(painter.pixels[strip][k]) }
+      } else {
+        for k in 0..row.size { row[k] = Color.of_bits(painter.pixels[strip][k]) }
+      }
+    })
+  })
+
+  picture
+}
