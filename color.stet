@@ -1,5 +1,8 @@
 // Colors, and what one looks like on top of another.
 
+import masks
+import ./tile { Colors, strip_width }
+
 // `bits` is 0xAABBGGRR, so its bytes in little-endian order are red, green, blue and alpha. The
 // channels aren't multiplied by the alpha.
 pub type Color { pub readonly bits: u32 }
@@ -96,9 +99,29 @@ inline fn mix(top: Level, below: Level, alpha: Level) -> Level {
 // A channel is mixed in 32 bits, so that vectors of colors needn't be unpacked.
 type Level = u32 where it <= 255
 
-// Paints each of `colors` on the opaque pixel that's in the same place in `row`.
-pub simd fn paint_row(colors: [Color], edit row: [Color]) {
-  require colors.size == row.size
+// Does `over_opaque` for each pixel of a strip.
+pub inline fn strip_over_opaque(top: Colors, below: Colors) -> Colors {
+  var seen = [u32(0); strip_width]
+  for k in 0..strip_width {
+    seen[k] = Color { bits: top[k] }.over_opaque(Color { bits: below[k] }).bits
+  }
 
-  for x in 0..row.size { row[x] = colors[x].over_opaque(row[x]) }
+  seen
+}
+
+// Does `over` for each pixel of a strip. Few of them need its divisions.
+pub inline fn strip_over(top: Colors, below: Colors) -> Colors {
+  var both = [u32(0); strip_width]
+  for k in 0..strip_width {
+    both[k] = if Color { bits: top[k] }.is_opaque() { top[k] } else { below[k] }
+  }
+
+  var translucent = masks.bitmask_x16(k => (top[k] >= 0x0100_0000) & (top[k] < 0xff00_0000))
+  while translucent != 0 {
+    k = translucent.trailing_zeros()
+    both[k] = Color { bits: top[k] }.over(Color { bits: below[k] }).bits
+    translucent &= translucent - 1
+  }
+
+  both
 }

@@ -1,85 +1,117 @@
 // Everything that's behind the sprites: a white sheet, the backdrop and the pen layer.
 
 import ./color { Color }
-import ./geometry { Coordinate, Rect }
+import ./geometry { Rect }
 import ./image { Image }
 import ./sprite { Sprite }
 import ./stroke { Stroke }
-import ./tile { Pixels, Tile }
+import ./tile { Colors, Pixels, Strip, Tile, strip_width }
 
-// `backdrop` has been put on white. `picture` is the pen layer on top of that, and is kept up to
-// date so that drawing and asking each read just one pixel.
-pub type Ground { backdrop: Image, pen: Image, pub readonly picture: Image }
+// Each list has an item for each tile, band by band.
+pub type Ground {
+  pub readonly bounds: Rect,
+  across: Size,
+  backdrop: List<Pixels>,  // This has been put on white.
+  pen: List<Marks>,
+}
+
+// The pen's colors in a tile. Only the strips that it has marked are kept, in order.
+type Marks { strips: u32 = 0, colors: List<Colors> = [] }
 
 pub fn Ground.new(backdrop: Image) -> Ground {
-  opaque = on_white(backdrop)
-  pen = Image.filled(backdrop.width, backdrop.height, color.clear)
-  Ground { backdrop: opaque, pen, picture: opaque }
-}
-
-fn on_white(backdrop: Image) -> Image {
-  var sheet = Image.filled(backdrop.width, backdrop.height, color.white)
-  for y in 0..sheet.height { color.paint_row(backdrop.row(y), edit sheet.row(y)) }
-  sheet
-}
-
-pub fn Ground.bounds(self) -> Rect { Rect.of_image(@picture) }
-
-// Copies the given strips of a tile into `pixels`.
-pub inline fn Ground.read_strips(self, here: Tile, strips: u32, edit pixels: Pixels) {
-  tile.each_strip(strips, strip => {
-    (x, y) = here.start_of(strip)
-    row = @picture.row(y)[x..]
-    if row.size >= 16 {
-      for k in 0..16 { pixels[strip][k] = row[k].bits }
-    } else {
-      for k, pixel in row { pixels[strip][k] = pixel.bits }
-    }
-  })
-}
-
-pub fn Ground.set_backdrop(edit self, backdrop: Image) {
-  require Rect.of_image(backdrop) == @bounds()
-
-  @backdrop = on_white(backdrop)
-  @picture = @backdrop
-  for y in 0..@pen.height { color.paint_row(@pen.row(y), edit @picture.row(y)) }
-}
-
-pub fn Ground.clear_pen(edit self) {
-  for y in 0..@pen.height {
-    @pen.row(y).fill(color.clear)
-    @picture.row(y).copy_from(@backdrop.row(y))
+  bounds = Rect.of_image(backdrop)
+  tiles = tile.covering(bounds)
+  count = tiles.right * tiles.bottom
+  var ground = Ground {
+    bounds,
+    across: tiles.right,
+    backdrop: List.filled(count, tile.blank),
+    pen: List.filled(count, Marks {}),
   }
+
+  ground.set_backdrop(backdrop)
+  ground
 }
 
-pub fn Ground.draw_line(edit self, line: Stroke, ink: Color) {
-  area = line.area(@bounds())
-  if area.is_empty() { return }
+inline fn Ground.index_of(self, here: Tile) -> Int { here.band * @across + here.column }
 
-  inks = List.filled(area.right - area.left, ink)
-  for y in area.top..area.bottom {
-    span = line.span(y, area)
-    @mark(span.start, y, inks[..span.end - span.start])
-  }
-}
+pub simd fn Ground.set_backdrop(edit self, backdrop: Image) {
+  require Rect.of_image(backdrop) == @bounds
 
-pub fn Ground.stamp(edit self, sprite: Sprite) {
-  tile.each_in(sprite.tiles, here => {
-    sprite.each_strip(here, sprite.silhouette(here).shown, (strip, texels) => {
+  tile.each_in(tile.covering(@bounds), here => {
+    at = @index_of(here)
+    tile.each_strip(tile.strips_of(here.mask(@bounds)), strip => {
       (x, y) = here.start_of(strip)
-      @mark(x, y, texels.first_items(@picture.width - x).map(Color.of_bits))
+      sheet = [color.white.bits; strip_width]
+      @backdrop[at][strip] = color.strip_over_opaque(first_strip(backdrop.row(y)[x..]), sheet)
     })
   })
 }
 
-// Puts inks on the pen layer, from (x, y) rightward.
-fn Ground.mark(edit self, x: Coordinate, y: Coordinate, inks: [Color]) {
-  end = x + inks.size
-  edit marks = @pen.row(y)[x..end]
-  for at, ink in inks { marks[at] = ink.over(marks[at]) }
+// If there are too few colors, the first one fills the rest of the strip.
+inline fn first_strip(row: [Color]) -> Colors {
+  var colors = [row[0].bits; strip_width]
+  if row.size >= strip_width {
+    for k in 0..strip_width { colors[k] = row[k].bits }
+  } else {
+    for k, pixel in row { colors[k] = pixel.bits }
+  }
 
-  edit seen = @picture.row(y)[x..end]
-  seen.copy_from(@backdrop.row(y)[x..end])
-  color.paint_row(marks, edit seen)
+  colors
+}
+
+// Calls `visit` with the ground's colors in each of the given strips of a tile.
+pub inline fn Ground.each_strip(self, here: Tile, strips: u32, visit: fn(Strip, Colors)) {
+  backdrop = @backdrop[@index_of(here)]
+  marks = @pen[@index_of(here)]
+  tile.each_strip(strips & ~marks.strips, strip => visit(strip, backdrop[strip]))
+  tile.each_strip(strips & marks.strips, strip => {
+    visit(strip, color.strip_over_opaque(marks.colors[marks.place_of(strip)], backdrop[strip]))
+  })
+}
+
+pub fn Ground.clear_pen(edit self) {
+  for edit marks in @pen { marks = Marks {} }
+}
+
+pub simd fn Ground.draw_line(edit self, line: Stroke, ink: Color) {
+  area = line.area(@bounds)
+  for y in area.top..area.bottom {
+    span = line.span(y, area)
+    for x in span.start / strip_width * strip_width..span.end by strip_width {
+      (first, end) = (i32(span.start - x), i32(span.end - x))
+      var inks = [u32(0); strip_width]
+      for k in 0..strip_width {
+        inks[k] = if (first <= i32(k)) & (i32(k) < end) { ink.bits } else { 0 }
+      }
+
+      at = @index_of(Tile.around(x, y))
+      @pen[at].add(tile.strip_around(x, y), inks)
+    }
+  }
+}
+
+pub simd fn Ground.stamp(edit self, sprite: Sprite) {
+  tile.each_in(sprite.tiles, here => {
+    at = @index_of(here)
+    sprite.each_strip(
+      here,
+      sprite.silhouette(here).shown,
+      (strip, inks) => @pen[at].add(strip, inks),
+    )
+  })
+}
+
+inline fn Marks.place_of(self, strip: Strip) -> Int {
+  (@strips & ((u32(1) << strip) - 1)).count_ones()
+}
+
+inline fn Marks.add(edit self, strip: Strip, inks: Colors) {
+  place = @place_of(strip)
+  if (@strips & (u32(1) << strip)) != 0 {
+    @colors[place] = color.strip_over(inks, @colors[place])
+  } else {
+    @strips |= u32(1) << strip
+    @colors.insert(place, inks)
+  }
 }

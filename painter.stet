@@ -13,7 +13,7 @@ pub type Painter { pub readonly pixels: Pixels, exposures: List<Exposure> }
 // The pixels where a sprite can be seen, perhaps through others. `at` is its place in the IdMap.
 type Exposure { at: Size, mask: Mask }
 
-pub inline fn Painter.new() -> Painter { Painter { pixels: [[0; strip_width]; 32], exposures: [] } }
+pub inline fn Painter.new() -> Painter { Painter { pixels: tile.blank, exposures: [] } }
 
 // Finds the colors of the pixels in `mask`, without the sprite whose layer is `left_out`. The rest
 // of `pixels` then means nothing.
@@ -38,20 +38,17 @@ pub simd fn Painter.paint(
   })
 
   // Mixing rounds, so it has to go from back to front.
-  ground.read_strips(here, tile.strips_of(open), edit @pixels)
+  ground.each_strip(here, tile.strips_of(open), (strip, colors) => { @pixels[strip] = colors })
   for exposure in reverse @exposures {
     layers.sprites.values[exposure.at].each_strip(here, exposure.mask, (strip, colors) => {
-      edit below = @pixels[strip]
-      for k in 0..strip_width {
-        below[k] = Color.of_bits(colors[k]).over_opaque(Color.of_bits(below[k])).bits
-      }
+      @pixels[strip] = color.strip_over_opaque(colors, @pixels[strip])
     })
   }
 }
 
 // Draws the whole stage, without the sprite whose layer is `left_out`.
 pub simd fn render(ground: Ground, layers: Layers, left_out: Size?) -> Image {
-  bounds = ground.bounds()
+  bounds = ground.bounds
   var picture = Image.filled(bounds.right, bounds.bottom, color.clear), painter = Painter()
   tile.each_in(tile.covering(bounds), here => {
     mask = here.mask(bounds)

@@ -14,6 +14,10 @@ pub type Band = Int where 0 <= it < max_side / height
 // A band is a row of tiles.
 pub data Tile { column: Column, band: Band }
 
+pub fn Tile.around(x: Coordinate, y: Coordinate) -> Tile {
+  Tile { column: x / width, band: y / height }
+}
+
 pub fn Tile.left(self) -> Coordinate { @column * width }
 pub fn Tile.top(self) -> Coordinate { @band * height }
 
@@ -63,6 +67,12 @@ pub type Strip = Int where 0 <= it < 2 * height
 // The bits of each color, since vectors can't hold records.
 pub type Colors = [u32; strip_width]
 pub type Pixels = [Colors; 2 * height]
+
+pub const blank: Pixels = [[0; strip_width]; 2 * height]
+
+pub fn strip_around(x: Coordinate, y: Coordinate) -> Strip {
+  x % width / strip_width * height + y % height
+}
 
 pub inline fn Tile.start_of(self, strip: Strip) -> (Coordinate, Coordinate) {
   (@left() + strip / height * strip_width, @top() + strip % height)

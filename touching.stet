@@ -43,7 +43,7 @@ pub fn Stage.new(backdrop: Image) -> Stage {
 pub fn Stage.set_backdrop(edit self, backdrop: Image) fails Refusal {
   claim if fails { identical(self, old self) }
 
-  if Rect.of_image(backdrop) != @ground.bounds() { fail :wrong_backdrop_size }
+  if Rect.of_image(backdrop) != @ground.bounds { fail :wrong_backdrop_size }
   @ground.set_backdrop(backdrop)
 }
 
