@@ -3,6 +3,7 @@
 import ./color { Color }
 import ./geometry { Point, Rect, no_rect }
 import ./image { Image, Side }
+import ./palette { Palette }
 import ./refusal { Refusal }
 import ./silhouette { Shape }
 
@@ -16,6 +17,7 @@ type Artwork {
   center: Point,
   visible: Rect,  // The box around the texels that aren't clear.
   shape: Shape,
+  palette: Palette,
 } where texels.size == width * height
 
 // Makes a costume that turns about the middle of its image.
@@ -39,6 +41,7 @@ fn survey(image: Image, center: Point) -> Costume {
     center,
     visible: visible_part(image),
     shape: Shape(image),
+    palette: Palette(image),
   }
 
   Costume { artwork: Frozen.of(artwork) }
@@ -73,3 +76,4 @@ pub fn Costume.image(self) -> Image {
 internal fn Costume.texels(self) -> [u32] { @artwork.texels }
 internal fn Costume.visible_texels(self) -> Rect { @artwork.visible }
 internal fn Costume.shape(self) -> read Shape { @artwork.shape }
+internal fn Costume.palette(self) -> read Palette { @artwork.palette }

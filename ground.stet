@@ -1,6 +1,7 @@
 // Everything that's behind the sprites: a white sheet, the backdrop and the pen layer.
 
 import ./color { Color }
+import ./gamut { Gamut, no_colors }
 import ./geometry { Rect }
 import ./image { Image }
 import ./sprite { Sprite }
@@ -13,6 +14,8 @@ pub type Ground {
   across: Size,
   backdrop: List<Pixels>,  // This has been put on white.
   pen: List<Marks>,
+  backdrop_gamuts: List<Gamut>,
+  gamuts: List<Gamut>,  // These have the colors of the backdrop and the pen.
 }
 
 // The pen's colors in a tile. Only the strips that it has marked are kept, in order.
@@ -27,6 +30,8 @@ pub fn Ground.new(backdrop: Image) -> Ground {
     across: tiles.right,
     backdrop: List.filled(count, tile.blank),
     pen: List.filled(count, Marks {}),
+    backdrop_gamuts: List.filled(count, no_colors),
+    gamuts: List.filled(count, no_colors),
   }
 
   ground.set_backdrop(backdrop)
@@ -40,11 +45,17 @@ pub simd fn Ground.set_backdrop(edit self, backdrop: Image) {
 
   tile.each_in(tile.covering(@bounds), here => {
     at = @index_of(here)
+    var shades = no_colors
     tile.each_strip(tile.strips_of(here.mask(@bounds)), strip => {
       (x, y) = here.start_of(strip)
       sheet = [color.white.bits; strip_width]
       @backdrop[at][strip] = color.strip_over_opaque(first_strip(backdrop.row(y)[x..]), sheet)
+      shades.add_strip(@backdrop[at][strip])
     })
+
+    @backdrop_gamuts[at] = shades
+    for colors in @pen[at].colors { shades.add_strip(colors) }
+    @gamuts[at] = shades
   })
 }
 
@@ -60,6 +71,9 @@ inline fn first_strip(row: [Color]) -> Colors {
   colors
 }
 
+// Where the pen is translucent, the ground shows a mixture of two of these colors.
+pub inline fn Ground.gamut(self, here: Tile) -> read Gamut { @gamuts[@index_of(here)] }
+
 // Calls `visit` with the ground's colors in each of the given strips of a tile.
 pub inline fn Ground.each_strip(self, here: Tile, strips: u32, visit: fn(Strip, Colors)) {
   backdrop = @backdrop[@index_of(here)]
@@ -72,6 +86,7 @@ pub inline fn Ground.each_strip(self, here: Tile, strips: u32, visit: fn(Strip, 
 
 pub fn Ground.clear_pen(edit self) {
   for edit marks in @pen { marks = Marks {} }
+  @gamuts.copy_from(@backdrop_gamuts)
 }
 
 pub simd fn Ground.draw_line(edit self, line: Stroke, ink: Color) {
@@ -85,33 +100,32 @@ pub simd fn Ground.draw_line(edit self, line: Stroke, ink: Color) {
         inks[k] = if (first <= i32(k)) & (i32(k) < end) { ink.bits } else { 0 }
       }
 
-      at = @index_of(Tile.around(x, y))
-      @pen[at].add(tile.strip_around(x, y), inks)
+      @mark(Tile.around(x, y), tile.strip_around(x, y), inks)
     }
   }
 }
 
 pub simd fn Ground.stamp(edit self, sprite: Sprite) {
   tile.each_in(sprite.tiles, here => {
-    at = @index_of(here)
-    sprite.each_strip(
-      here,
-      sprite.silhouette(here).shown,
-      (strip, inks) => @pen[at].add(strip, inks),
-    )
+    shown = sprite.silhouette(here).shown
+    sprite.each_strip(here, shown, (strip, inks) => @mark(here, strip, inks))
   })
+}
+
+inline fn Ground.mark(edit self, here: Tile, strip: Strip, inks: Colors) {
+  at = @index_of(here)
+  edit marks = @pen[at]
+  place = marks.place_of(strip)
+  if (marks.strips & (u32(1) << strip)) != 0 {
+    marks.colors[place] = color.strip_over(inks, marks.colors[place])
+  } else {
+    marks.strips |= u32(1) << strip
+    marks.colors.insert(place, inks)
+  }
+
+  @gamuts[at].add_strip(marks.colors[place])
 }
 
 inline fn Marks.place_of(self, strip: Strip) -> Int {
   (@strips & ((u32(1) << strip) - 1)).count_ones()
-}
-
-inline fn Marks.add(edit self, strip: Strip, inks: Colors) {
-  place = @place_of(strip)
-  if (@strips & (u32(1) << strip)) != 0 {
-    @colors[place] = color.strip_over(inks, @colors[place])
-  } else {
-    @strips |= u32(1) << strip
-    @colors.insert(place, inks)
-  }
 }

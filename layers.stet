@@ -2,6 +2,7 @@
 
 import idmap { Id, IdMap }
 import ./costume { Costume }
+import ./gamut { Directions, Gamut, Target, no_colors }
 import ./geometry { Rect, no_rect }
 import ./placement { Pose }
 import ./sprite { Sprite }
@@ -15,8 +16,8 @@ pub type Layers {
   giants: Stack,        // These would take too long to list in each of their tiles.
 }
 
-// The sprites go from front to back.
-type Stack { keys: List<Id<Sprite>> = [] }
+// The sprites go from front to back, and `gamut` has all of their colors.
+type Stack { gamut: Gamut = no_colors, keys: List<Id<Sprite>> = [] }
 
 // Where a sprite is listed.
 type Listing { tiles: Rect = no_rect, is_giant: Bool = false }
@@ -87,13 +88,13 @@ fn Layers.renumber(edit self, from: Size, to: Size) {
 fn Layers.listing(self, key: Id<Sprite>) -> Listing { listing_of(@sprites.at(key)) }
 
 // Changes just the stacks that the sprite has left or entered.
-fn Layers.relist(edit self, key: Id<Sprite>, before: Listing, after: Listing) {
+simd fn Layers.relist(edit self, key: Id<Sprite>, before: Listing, after: Listing) {
   if before == after { return }
-  if before.is_giant { @giants.remove(key) }
+  if before.is_giant { @giants.remove(key, @sprites) }
   if after.is_giant { @giants.insert(key, @sprites) }
   tile.each_in(before.tiles, here => {
     if not after.tiles.has(here.column, here.band) {
-      @stacks[here.band * @across + here.column].remove(key)
+      @stacks[here.band * @across + here.column].remove(key, @sprites)
     }
   })
 
@@ -104,13 +105,32 @@ fn Layers.relist(edit self, key: Id<Sprite>, before: Listing, after: Listing) {
   })
 }
 
-fn Stack.insert(edit self, key: Id<Sprite>, sprites: IdMap<Sprite>) {
-  layer = sprites.at(key).layer
-  @keys.insert(@keys.partition_point(other => sprites.at(other).layer > layer), key)
+inline fn Stack.insert(edit self, key: Id<Sprite>, sprites: IdMap<Sprite>) {
+  sprite = sprites.at(key)
+  @keys.insert(@keys.partition_point(other => sprites.at(other).layer > sprite.layer), key)
+  add_colors(edit @gamut, sprite)
 }
 
-fn Stack.remove(edit self, key: Id<Sprite>) {
+inline fn Stack.remove(edit self, key: Id<Sprite>, sprites: IdMap<Sprite>) {
   _ = @keys.remove(@keys.find(key) else panic("the sprite is listed here"))
+  var rest = no_colors
+  for other in @keys { add_colors(edit rest, sprites.at(other)) }
+  @gamut = rest
+}
+
+inline fn add_colors(edit shades: Gamut, sprite: Sprite) {
+  shades.add_all(sprite.costume.palette().opaque)
+  shades.add_all(sprite.costume.palette().translucent)
+}
+
+// Returns the most sprites that any of the tile's pixels can have.
+pub inline fn Layers.depth(self, here: Tile) -> Size {
+  @stacks[here.band * @across + here.column].keys.size + @giants.keys.size
+}
+
+// Returns the directions in which a sprite in the tile may go far enough.
+pub inline fn Layers.reach(self, here: Tile, target: Target) -> Directions {
+  @stacks[here.band * @across + here.column].gamut.reach(target) | @giants.gamut.reach(target)
 }
 
 // Calls `visit` with each visible sprite that's in the tile, from front to back, for as long as it
