@@ -4,6 +4,7 @@ import ./color { Color }
 import ./geometry { Point, Rect, no_rect }
 import ./image { Image, Side }
 import ./palette { Palette }
+import ./placement { Placement, Pose }
 import ./refusal { Refusal }
 import ./silhouette { Shape }
 
@@ -16,6 +17,7 @@ type Artwork {
   texels: List<u32>,  // The bits of each color, since a gather instruction can't read records.
   center: Point,
   visible: Rect,  // The box around the texels that aren't clear.
+  radius: F64,    // How far they reach from its middle.
   shape: Shape,
   palette: Palette,
 } where texels.size == width * height
@@ -34,12 +36,14 @@ pub fn Costume.with_center(image: Image, center: Point) -> Costume fails Refusal
 }
 
 fn survey(image: Image, center: Point) -> Costume {
+  visible = visible_part(image)
   artwork = Artwork {
     width: image.width,
     height: image.height,
     texels: image.pixels.map(texel => texel.bits),
     center,
-    visible: visible_part(image),
+    visible,
+    radius: radius_of(image, visible),
     shape: Shape(image),
     palette: Palette(image),
   }
@@ -47,15 +51,32 @@ fn survey(image: Image, center: Point) -> Costume {
   Costume { artwork: Frozen.of(artwork) }
 }
 
-fn visible_part(image: Image) -> Rect {
-  var box = no_rect
+// Calls `visit` with the box around each row's texels that aren't clear, if it has any.
+fn each_visible_row(image: Image, visit: fn(Rect)) {
   for y in 0..image.height {
     left = image.row(y).find_where(texel => not texel.is_clear()) else continue
     last = image.row(y).find_last_where(texel => not texel.is_clear()) else continue
-    box = box.union(Rect { left, top: y, right: last + 1, bottom: y + 1 })
+    visit(Rect { left, top: y, right: last + 1, bottom: y + 1 })
   }
+}
 
+fn visible_part(image: Image) -> Rect {
+  var box = no_rect
+  each_visible_row(image, row => { box = box.union(row) })
   box
+}
+
+fn radius_of(image: Image, box: Rect) -> F64 {
+  // These are in half texels.
+  (x, y) = (box.left + box.right, box.top + box.bottom)
+  var furthest = 0
+  each_visible_row(image, row => {
+    (across, down) =
+      (max(x - 2 * row.left, 2 * row.right - x), max(y - 2 * row.top, 2 * row.bottom - y))
+    furthest = max(furthest, across * across + down * down)
+  })
+
+  F64(furthest).sqrt() / 2.0
 }
 
 pub fn Costume.width(self) -> Side { @artwork.width }
@@ -74,6 +95,9 @@ pub fn Costume.image(self) -> Image {
 }
 
 internal fn Costume.texels(self) -> [u32] { @artwork.texels }
-internal fn Costume.visible_texels(self) -> Rect { @artwork.visible }
 internal fn Costume.shape(self) -> read Shape { @artwork.shape }
 internal fn Costume.palette(self) -> read Palette { @artwork.palette }
+
+internal fn Costume.place(self, pose: Pose, stage: Rect) -> Placement {
+  Placement(pose, @artwork.center, @artwork.visible, stage, @artwork.radius)
+}

@@ -21,17 +21,6 @@ pub data Span { start: Coordinate, end: Coordinate }
 
 pub const no_span = Span { start: 0, end: 0 }
 
-pub fn Span.is_empty(self) -> Bool { @start >= @end }
-
-// Returns the shortest span that has the columns of both.
-pub fn Span.union(self, other: Span) -> Span {
-  if @is_empty() { return other }
-  if other.is_empty() { return self }
-  Span { start: min(@start, other.start), end: max(@end, other.end) }
-}
-
-pub fn Span.has(self, x: Int) -> Bool { @start <= x < @end }
-
 // `right` and `bottom` aren't included.
 pub data Rect { left: Coordinate, top: Coordinate, right: Coordinate, bottom: Coordinate }
 
@@ -58,8 +47,6 @@ pub fn Rect.part_around(self, low: Point, high: Point) -> Rect {
   if part.is_empty() { no_rect } else { part }
 }
 
-pub fn Rect.columns(self) -> Span { Span { start: @left, end: @right } }
-
 pub fn Rect.of_pixel(x: Int, y: Int) -> Rect {
   require 0 <= x < max_side, 0 <= y < max_side
 
@@ -73,9 +60,4 @@ pub fn Rect.union(self, other: Rect) -> Rect {
     right: max(@right, other.right),
     bottom: max(@bottom, other.bottom),
   }
-}
-
-// Whether two rectangles share a pixel. Each has to have some pixels, or else be `no_rect`.
-pub fn Rect.overlaps(self, other: Rect) -> Bool {
-  (@left < other.right) & (other.left < @right) & (@top < other.bottom) & (other.top < @bottom)
 }

@@ -108,19 +108,14 @@ simd fn Layers.relist(edit self, key: Id<Sprite>, before: Listing, after: Listin
 inline fn Stack.insert(edit self, key: Id<Sprite>, sprites: IdMap<Sprite>) {
   sprite = sprites.at(key)
   @keys.insert(@keys.partition_point(other => sprites.at(other).layer > sprite.layer), key)
-  add_colors(edit @gamut, sprite)
+  @gamut.add_all(sprite.costume.palette().whole)
 }
 
 inline fn Stack.remove(edit self, key: Id<Sprite>, sprites: IdMap<Sprite>) {
   _ = @keys.remove(@keys.find(key) else panic("the sprite is listed here"))
   var rest = no_colors
-  for other in @keys { add_colors(edit rest, sprites.at(other)) }
+  for other in @keys { rest.add_all(sprites.at(other).costume.palette().whole) }
   @gamut = rest
-}
-
-inline fn add_colors(edit shades: Gamut, sprite: Sprite) {
-  shades.add_all(sprite.costume.palette().opaque)
-  shades.add_all(sprite.costume.palette().translucent)
 }
 
 // Returns the most sprites that any of the tile's pixels can have.

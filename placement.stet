@@ -4,7 +4,7 @@
 // Floats are used once for each pose, and the rest is fixed point. So a pixel gets the same texel
 // whether it's reached by drawing a whole row or by asking about it alone.
 
-import ./geometry { Coordinate, Point, Rect, Span, no_rect, no_span }
+import ./geometry { Coordinate, Point, Rect, no_rect }
 import ./image { max_side }
 
 // At this size, one texel is as large as the largest stage.
@@ -72,61 +72,58 @@ pub inline fn Lattice.texels(self, first: Int) -> [i32; 16] {
   texels
 }
 
-// Keeps just the columns whose position in row y is in the texels from `low` up to `high`.
-fn Ramp.narrow(self, columns: Span, y: Coordinate, low: Coordinate, high: Coordinate) -> Span {
-  claim every x: Coordinate {
-    result.has(x) == (columns.has(x) and low * one_texel <= @at(x, y) < high * one_texel)
-  }
+// Goes the other way, from a costume to the stage, but only as exactly as floats can. The costume's
+// `center` lands on `position`, and `across` and `down` are the steps from one texel to the next.
+pub data Projection { center: Point, position: Point, across: Point, down: Point }
 
-  // A column x is kept if least <= per_column * x <= most.
-  least = low * one_texel - @at(0, y)
-  most = high * one_texel - 1 - @at(0, y)
-
-  // Dividing is slow, and often the two ends show that all of the columns are kept, or none.
-  (left, right) = (@per_column * columns.start, @per_column * (columns.end - 1))
-  if columns.is_empty() or max(left, right) < least or min(left, right) > most { return no_span }
-  if min(left, right) >= least and max(left, right) <= most { return columns }
-
-  (first, last) = if @per_column > 0 {
-    (least.ceil_div(@per_column), most.floor_div(@per_column))
-  } else {
-    ((-most).ceil_div(-@per_column), (-least).floor_div(-@per_column))
-  }
-
-  start = max(columns.start, first)
-  end = min(columns.end, last + 1)
-  if start < end { Span { start, end } } else { no_span }
+// Returns the part of `stage` that may show any of `texels`. Those that matter land within `radius`
+// pixels of their box's middle.
+pub fn Projection.area_of(self, texels: Rect, stage: Rect, radius: F64 = F64.infinity()) -> Rect {
+  // The box around a turned rectangle has the same middle.
+  u = F64(texels.left + texels.right) / 2.0 - @center.x
+  v = F64(texels.top + texels.bottom) / 2.0 - @center.y
+  x = @position.x + (u * @across.x + v * @down.x)
+  y = @position.y + (u * @across.y + v * @down.y)
+  half_width = F64(texels.right - texels.left) / 2.0
+  half_height = F64(texels.bottom - texels.top) / 2.0
+  reach_x = min(half_width * @across.x.abs() + half_height * @down.x.abs(), radius)
+  reach_y = min(half_width * @across.y.abs() + half_height * @down.y.abs(), radius)
+  stage.part_around(
+    Point { x: x - reach_x, y: y - reach_y },
+    Point { x: x + reach_x, y: y + reach_y },
+  )
 }
 
 // u runs across the costume and v runs down it. The sprite shows nothing outside `area`.
-pub data Placement { u: Ramp, v: Ramp, area: Rect }
+pub data Placement { u: Ramp, v: Ramp, area: Rect, projection: Projection }
 
 const flat = Ramp { origin: 0, per_column: 0, per_row: 0 }
-pub const nowhere = Placement { u: flat, v: flat, area: no_rect }
+const zero = Point { x: 0.0, y: 0.0 }
+const collapsed = Projection { center: zero, position: zero, across: zero, down: zero }
+pub const nowhere = Placement { u: flat, v: flat, area: no_rect, projection: collapsed }
 
-// Places the part of a costume that's in `texels`.
-pub fn Placement.new(pose: Pose, center: Point, texels: Rect, stage: Rect) -> Placement {
+// Places the part of a costume that's in `texels`, and within `radius` texels of their middle.
+pub fn Placement.new(
+  pose: Pose,
+  center: Point,
+  texels: Rect,
+  stage: Rect,
+  radius: F64 = F64.infinity(),
+) -> Placement {
   require pose.is_in_range(), center.is_in_range()
 
   if pose.size < min_drawn_size or texels.is_empty() { return nowhere }
   (across, down) = axes(pose)
+  projection = Projection {
+    center,
+    position: Point { x: pose.x, y: pose.y },
+    across: Point { x: across.x * pose.size, y: across.y * pose.size },
+    down: Point { x: down.x * pose.size, y: down.y * pose.size },
+  }
 
-  // The box around a turned rectangle has the same middle.
-  u = F64(texels.left + texels.right) / 2.0 - center.x
-  v = F64(texels.top + texels.bottom) / 2.0 - center.y
-  x = pose.x + (u * across.x + v * down.x) * pose.size
-  y = pose.y + (u * across.y + v * down.y) * pose.size
-  half_width = F64(texels.right - texels.left) / 2.0 * pose.size
-  half_height = F64(texels.bottom - texels.top) / 2.0 * pose.size
-  reach_x = half_width * across.x.abs() + half_height * down.x.abs()
-  reach_y = half_width * across.y.abs() + half_height * down.y.abs()
-  area = stage.part_around(
-    Point { x: x - reach_x, y: y - reach_y },
-    Point { x: x + reach_x, y: y + reach_y },
-  )
-
+  area = projection.area_of(texels, stage, radius * pose.size)
   if area.is_empty() { return nowhere }
-  Placement { u: ramp(pose, across, center.x), v: ramp(pose, down, center.y), area }
+  Placement { u: ramp(pose, across, center.x), v: ramp(pose, down, center.y), area, projection }
 }
 
 // Returns the directions on the stage of the costume's rows and of its columns.
@@ -158,16 +155,4 @@ fn to_fixed(texels: F64) -> Int {
 // Returns the column and row of the texel at a pixel, which may be outside the costume.
 pub fn Placement.texel_at(self, x: Coordinate, y: Coordinate) -> (Int, Int) {
   (@u.at(x, y) >> fraction_bits, @v.at(x, y) >> fraction_bits)
-}
-
-// Returns those of the columns that show one of `texels` in row y.
-pub fn Placement.span(self, texels: Rect, y: Coordinate, columns: Span) -> Span {
-  claim every x: Coordinate {
-    result.has(x)
-      == (columns.has(x) and @area.has(x, y) and texels.has(@texel_at(x, y).0, @texel_at(x, y).1))
-  }
-
-  inside = Span { start: max(columns.start, @area.left), end: min(columns.end, @area.right) }
-  if inside.is_empty() or not @area.top <= y < @area.bottom { return no_span }
-  @v.narrow(@u.narrow(inside, y, texels.left, texels.right), y, texels.top, texels.bottom)
 }

@@ -8,11 +8,11 @@ const three_by_two = Rect { left: 0, top: 0, right: 3, bottom: 2 }
 fn sketch(pose: Pose) -> Text {
   placement = Placement(pose, corner, three_by_two, largest)
   rows = List.filled_by(6, y => {
-    span = placement.span(three_by_two, y, Span { start: 0, end: 6 })
     var row = ""
     for x in 0..6 {
       (u, v) = placement.texel_at(x, y)
-      row.push(if span.has(x) { "abcdef"[3 * v + u] } else { '.' })
+      is_shown = placement.area.has(x, y) and three_by_two.has(u, v)
+      row.push(if is_shown { "abcdef"[3 * v + u] } else { '.' })
     }
 
     row
@@ -63,7 +63,7 @@ test "each texel lands where trigonometry puts it, at every scale" (seed: u32) {
   texel = Rect { left: u, top: v, right: u + 1, bottom: v + 1 }
   placement = Placement(pose, center, each(texel, largest), largest)
   expect placement.texel_at(x, y) == (u, v)
-  expect placement.span(texel, y, Span { start: 0, end: max_side }).has(x)
+  expect placement.area.has(x, y) and placement.projection.area_of(texel, largest).has(x, y)
 }
 
 test "the smallest sprite fits the fixed point in the farthest corner" {

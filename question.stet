@@ -111,11 +111,16 @@ inline fn candidates(
     if sprite.layer == asker.layer { return true }
     silhouette = sprite.silhouette(here)
     palette = sprite.costume.palette()
-    may_have = if palette.may_have(wanted) { ~u32(0) } else { 0 }
-    may_mix = if (tints | palette.opaque.reach(target)) == all_directions { ~u32(0) } else { 0 }
+    if palette.may_give(target, tints) {
+      sources = here.mask(sprite.area_of(palette.sources_of(target, tints)))
+      may_have = if palette.may_have(wanted) { ~u32(0) } else { 0 }
+      for y in 0..tile.height {
+        found[y] |= open[y] & silhouette.opaque[y] & sources[y] & (may_have | tinted[y])
+      }
+    }
+
     var soft = tile.no_pixels
     for y in 0..tile.height {
-      found[y] |= open[y] & silhouette.opaque[y] & (may_have | tinted[y]) & may_mix
       open[y] &= ~silhouette.opaque[y]
       soft[y] = open[y] & silhouette.shown[y]
       tinted[y] |= soft[y]

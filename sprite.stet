@@ -46,7 +46,7 @@ pub fn Sprite.set_costume(edit self, take costume: Costume, stage: Rect) {
 }
 
 fn Sprite.place(edit self, stage: Rect) {
-  @placement = Placement(@pose, @costume.center(), @costume.visible_texels(), stage)
+  @placement = @costume.place(@pose, stage)
   @tiles = tile.covering(@placement.area)
   count = if @tiles.is_empty() {
     0
@@ -66,6 +66,11 @@ fn Sprite.place(edit self, stage: Rect) {
 }
 
 pub fn Sprite.is_giant(self) -> Bool { @silhouettes.is_empty() and not @tiles.is_empty() }
+
+// Returns a box around the pixels that show any of `texels`.
+pub fn Sprite.area_of(self, texels: Rect) -> Rect {
+  @placement.projection.area_of(texels, @placement.area)
+}
 
 // The tile has to be one of `tiles`.
 pub inline fn Sprite.silhouette(self, here: Tile) -> Silhouette {
