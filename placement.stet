@@ -49,11 +49,11 @@ pub type Lattice { wholes: [Reach; 16], fractions: [u32; 16] }
 
 type Reach = i32 where -64 * max_side <= it <= 64 * max_side
 
-// The pixels are `gap` apart, in rows of `columns`.
-pub inline fn Ramp.lattice(self, columns: Int, gap: Int) -> Lattice {
+// The pixels are `gap` apart, and go down columns that are `rows` long. `lead` is added to each.
+pub inline fn Ramp.lattice(self, rows: Int, gap: Int, lead: Int = 0) -> Lattice {
   var lattice = Lattice { wholes: [0; 16], fractions: [0; 16] }
   for k in 0..16 {
-    distance = k % columns * gap * @per_column + k / columns * gap * @per_row
+    distance = lead + k / rows * gap * @per_column + k % rows * gap * @per_row
     lattice.wholes[k] = i32(distance >> fraction_bits)
     lattice.fractions[k] = u32.wrap(distance)
   }
@@ -61,15 +61,34 @@ pub inline fn Ramp.lattice(self, columns: Int, gap: Int) -> Lattice {
   lattice
 }
 
+// A position's whole texels, for a pixel that's within a few tiles of the sprite.
+type Nearby = i32 where -256 * max_side <= it <= 256 * max_side
+
 // Returns the texel at each of the pixels, given the position of the first.
 pub inline fn Lattice.texels(self, first: Int) -> [i32; 16] {
-  (whole, room) = (i32(first >> fraction_bits), ~u32.wrap(first))
+  whole: Nearby = i32(first >> fraction_bits)
+  var texels = @texels_past(~u32.wrap(first))
+  for k in 0..16 { texels[k] += whole }
+  texels
+}
+
+// Returns `scale` times how many texels each pixel is past the first's. A position's room is how
+// far it can advance and stay in its texel, and `room` is the first's.
+pub inline fn Lattice.texels_past(self, room: u32, scale: i32 = 1) -> [i32; 16] {
   var texels = [i32(0); 16]
   for k in 0..16 {
-    texels[k] = whole + (if @fractions[k] > room { @wholes[k] + 1 } else { @wholes[k] })
+    texels[k] = if @fractions[k] > room { @wholes[k] * scale + scale } else { @wholes[k] * scale }
   }
 
   texels
+}
+
+// Returns the room at each of the pixels, given the position of the first.
+pub inline fn Lattice.rooms(self, first: Int) -> [u32; 16] {
+  room = ~u32.wrap(first)
+  var rooms = [u32(0); 16]
+  for k in 0..16 { rooms[k] = room -% @fractions[k] }
+  rooms
 }
 
 // Goes the other way, from a costume to the stage, but only as exactly as floats can. The costume's

@@ -1,108 +1,111 @@
-// Finds which pixels of a tile a sprite covers, without reading a texel for most of them.
+// Finds which pixels of each tile a sprite covers, without reading its texels.
 //
-// The tile is cut into cells of 4 by 4 pixels. One look at the costume's shape usually shows that a
-// whole cell is clear or opaque, and only the cells along an edge are read a pixel at a time.
+// The stage is taken in cells of 4 by 4 pixels. Unless the sprite is shrunk to about a third or
+// less, a cell lies within a patch of 16 by 16 texels. At two bits a texel, a patch fits in one
+// vector, so a shuffle and a shift look up all of the cell's pixels at once.
 
-import masks
-import ./geometry { Rect }
+import cpu/simd512
+import ./geometry { Coordinate, Rect }
 import ./image { Image, Side }
-import ./placement { Placement, Ramp, fraction_bits }
-import ./tile { Mask, Tile, no_pixels }
+import ./placement { Lattice, Placement, Ramp, fraction_bits }
+import ./tile { Mask, no_pixels }
 
 // `shown` has the pixels that aren't clear, so `opaque` is part of it.
 pub data Silhouette { shown: Mask = no_pixels, opaque: Mask = no_pixels }
 
-// For each texel, `squares` has the side of a square whose top left corner is there, and whose
-// texels are all opaque or all clear. It's positive if they're opaque, negative if they're clear,
-// and 0 at a translucent texel. An extra column and row stand for everything outside the costume.
-pub type Shape { width: Side, height: Side, squares: List<i8> }
+const shown_bit = u32(1)
+const opaque_bit = u32(2)
 
-const max_square = 127
+const patch_side = 16
+const ribbon_gap = 4
+
+// A block is 4 by 4 cells, and is half of a tile. Cells and their pixels go column by column.
+const block_side = 16
+
+// Two bits for each texel of a costume. They're kept in upright ribbons, which have a word for each
+// row. A ribbon starts at every fourth column, so any patch is sixteen words that are side by side.
+// A clear margin, as wide as a patch, stands for everything outside the costume.
+pub type Shape { width: Side, height: Side, words: List<u32> }
+  where words.size == ribbon_count(width) * (height + patch_side) + patch_side
+
+fn ribbon_count(width: Side) -> Int { (width + patch_side) / ribbon_gap + 1 }
 
 pub fn Shape.new(image: Image) -> Shape {
-  stride = image.width + 1
-  var squares = List.filled(stride * (image.height + 1), i8(-max_square))
-  for y in reverse 0..image.height {
-    for x, texel in reverse image.row(y) {
-      at = y * stride + x
-      (right, below, beyond) = (squares[at + 1], squares[at + stride], squares[at + stride + 1])
-      squares[at] = if texel.is_opaque() {
-        min(right, min(below, beyond)).clamp(0, max_square - 1) + 1
-      } else if texel.is_clear() {
-        max(right, max(below, beyond)).clamp(1 - max_square, 0) - 1
-      } else {
-        0
+  length = image.height + patch_side
+  var words = List.filled(ribbon_count(image.width) * length + patch_side, u32(0))
+  for y in 0..image.height {
+    row = image.row(y)
+    var word = u32(0)
+    for x in reverse -patch_side..row.size {
+      word = word <<% 2  // This drops the texel that's now past the ribbon's right edge.
+      if x >= 0 and not row[x].is_clear() {
+        word |= if row[x].is_opaque() { shown_bit | opaque_bit } else { shown_bit }
+      }
+
+      if x % ribbon_gap == 0 {
+        words[(x + patch_side) / ribbon_gap * length + patch_side + y] = word
       }
     }
   }
 
-  Shape { width: image.width, height: image.height, squares }
+  Shape { width: image.width, height: image.height, words }
 }
 
-// Returns the square at each of sixteen texels, which may be outside the costume.
-inline fn Shape.squares_at(self, u: [i32; 16], v: [i32; 16]) -> [i32; 16] {
-  (width, height) = (u32(@width), u32(@height))
-  var index = [u32(0); 16], found = [i32(0); 16]
+// Where each of sixteen texels is kept: in which word, and how many bits up.
+type Places { words: [u32; 16], shifts: [u32; 16] }
+
+inline fn Shape.places_of(self, u: [i32; 16], v: [i32; 16]) -> Places {
+  (width, height) = (i32(@width), i32(@height))
+  var places = Places { words: [0; 16], shifts: [0; 16] }
   for k in 0..16 {
-    // As an unsigned number, a negative position is beyond the costume too.
-    index[k] = min(u32.wrap(v[k]), height) * (width + 1) + min(u32.wrap(u[k]), width)
+    column = u32(u[k].clamp(-patch_side, width) + patch_side)
+    row = u32(v[k].clamp(-patch_side, height) + patch_side)
+    places.words[k] = column / ribbon_gap * u32(height + patch_side) + row
+    places.shifts[k] = column % ribbon_gap * 2
   }
 
-  for k in 0..16 { found[k] = @squares[index[k]] }
-  found
+  places
 }
 
 // Fills `silhouettes` with one for each of `tiles`, band by band.
 pub simd fn Shape.trace(self, placement: Placement, tiles: Rect, edit silhouettes: [Silhouette]) {
-  (u, v) = (placement.u, placement.v)
-  (pixel_u, pixel_v) = (u.lattice(4, 1), v.lattice(4, 1))
-  (cell_u, cell_v) = (u.lattice(8, 4), v.lattice(8, 4))
-  reach = i32(max(texels_in_cell(u), texels_in_cell(v)))
+  simd512.enable()
+  (u, v) = (Axis(placement.u), Axis(placement.v))
+  fits_patches =
+    texels_in_cell(u.ramp) <= patch_side - (ribbon_gap - 1) and texels_in_cell(v.ramp) <= patch_side
+  area = placement.area
   var next = 0
-  for band in tiles.top..tiles.bottom {
-    for column in tiles.left..tiles.right {
-      here = Tile { column, band }
-      (left, top) = (here.left(), here.top())
+  tile.each_in(tiles, here => {
+    var traced = Silhouette {}
+    for half in 0..2 {
+      left = here.left() + half * block_side
+      if left >= area.right or left + block_side <= area.left { continue }
 
-      // These have a bit for each cell, row by row.
-      var solid = u32(0), empty = u32(0)
-      for half in 0..2 {
-        least_u = cell_u.texels(u.at(left, top + 8 * half) + least_in_cell(u))
-        least_v = cell_v.texels(v.at(left, top + 8 * half) + least_in_cell(v))
-        var from_u = [i32(0); 16], from_v = [i32(0); 16], needed = [i32(0); 16]
-        for k in 0..16 {
-          from_u[k] = max(least_u[k], 0)
-          from_v[k] = max(least_v[k], 0)
-          needed[k] = min(least_u[k], least_v[k])
-        }
-
-        squares = @squares_at(from_u, from_v)
-        solid |= u32(masks.bitmask_x16(k => (squares[k] >= reach) & (needed[k] >= 0)))
-          << (16 * half)
-        empty |= u32(masks.bitmask_x16(k => min(squares[k], needed[k]) <= -reach)) << (16 * half)
+      block = if fits_patches {
+        @read_patches(u, v, left, here.top())
+      } else {
+        @read_pixels(u, v, left, here.top(), area)
       }
 
-      var opaque = pixels_of_cells(solid)
-      var shown = copy opaque, edge = u64(~(solid | empty))
-      while edge != 0 {
-        cell = masks.first_set_bit(edge)
-        edge = masks.clear_first_set_bit(edge)
-        (x, y) = (cell % 8 * 4, cell / 8 * 4)
-        squares = @squares_at(
-          pixel_u.texels(u.at(left + x, top + y)),
-          pixel_v.texels(v.at(left + x, top + y)),
-        )
-
-        add_cell(edit shown, x, y, masks.bitmask_x16(k => squares[k] >= 0))
-        add_cell(edit opaque, x, y, masks.bitmask_x16(k => squares[k] > 0))
-      }
-
-      inside = here.mask(placement.area)
-      edit silhouette = silhouettes[next]
-      for y in 0..16 { silhouette.shown[y] = shown[y] & inside[y] }
-      for y in 0..16 { silhouette.opaque[y] = opaque[y] & inside[y] }
-      next += 1
+      traced.add_block(block, half * block_side)
     }
+
+    inside = here.mask(area)
+    edit silhouette = silhouettes[next]
+    for y in 0..16 { silhouette.shown[y] = traced.shown[y] & inside[y] }
+    for y in 0..16 { silhouette.opaque[y] = traced.opaque[y] & inside[y] }
+    next += 1
+  })
+}
+
+// One of a sprite's ramps, over the pixels of a cell and over the cells of a block.
+type Axis { ramp: Ramp, pixels: Lattice, cells: Lattice }
+
+inline fn Axis.new(ramp: Ramp) -> Axis {
+  Axis {
+    ramp,
+    pixels: ramp.lattice(4, 1, -least_in_cell(ramp)),
+    cells: ramp.lattice(4, 4, least_in_cell(ramp)),
   }
 }
 
@@ -114,26 +117,71 @@ inline fn texels_in_cell(ramp: Ramp) -> Int {
   (3 * (ramp.per_column.abs() + ramp.per_row.abs())).ceil_div(1 << fraction_bits) + 1
 }
 
-// Turns each cell's bit into four bits in each of four rows.
-inline fn pixels_of_cells(cells: u32) -> Mask {
-  var mask = no_pixels
-  for y in 0..16 {
-    var bits = (cells >> (y / 4 * 8)) & 255
-    bits = (bits | (bits << 12)) & 0x000f_000f
-    bits = (bits | (bits << 6)) & 0x0303_0303
-    mask[y] = ((bits | (bits << 3)) & 0x1111_1111) * 15
+// This has a word for each pixel of a cell, in which each cell has two bits, at `slot_of` it.
+type Block = [u32; 16]
+
+// Cells that are side by side are four bits apart, as they are in a mask.
+inline fn slot_of(cell: Int) -> Int { cell / 4 * 4 + cell % 2 * 2 + cell % 4 / 2 * 16 }
+
+inline fn Shape.read_patches(self, u: Axis, v: Axis, left: Coordinate, top: Coordinate) -> Block {
+  (first_u, first_v) = (u.ramp.at(left, top), v.ramp.at(left, top))
+  corners = @places_of(u.cells.texels(first_u), v.cells.texels(first_v))
+  (room_u, room_v) = (u.cells.rooms(first_u), v.cells.rooms(first_v))
+  var block = [u32(0); 16]
+  for cell in 0..16 {
+    start = Int(corners.words[cell])
+    words = @words[start..start + patch_side]
+    var patch = [u32(0); patch_side]
+    for k in 0..patch_side { patch[k] = words[k] }
+
+    (columns, rows) =
+      (u.pixels.texels_past(room_u[cell], scale: 2), v.pixels.texels_past(room_v[cell]))
+    (shift, slot) = (corners.shifts[cell], slot_of(cell))
+    for k in 0..16 {
+      // The cell fits the patch, so the masks change nothing.
+      bits = patch[Int(rows[k] & 15)] >> Int((u32.wrap(columns[k]) +% shift) & 31)
+      block[k] |= (bits <<% slot) & (u32(3) << slot)
+    }
   }
 
-  mask
+  block
 }
 
-// Adds the pixels of the cell at `left` and `top` in the tile, which have a bit each, row by row.
-inline fn add_cell(edit mask: Mask, left: Int, top: Int, pixels: u32) {
-  require 0 <= left <= 28, 0 <= top <= 12
+// Only reads the cells that overlap `area`.
+inline fn Shape.read_pixels(
+  self,
+  u: Axis,
+  v: Axis,
+  left: Coordinate,
+  top: Coordinate,
+  area: Rect,
+) -> Block {
+  var block = [u32(0); 16]
+  for column in max(area.left - left, 0) / 4..min(area.right - left, block_side).ceil_div(4) {
+    for row in max(area.top - top, 0) / 4..min(area.bottom - top, block_side).ceil_div(4) {
+      (x, y) = (left + 4 * column, top + 4 * row)
+      places = @places_of(
+        u.pixels.texels(u.ramp.at(x, y) + least_in_cell(u.ramp)),
+        v.pixels.texels(v.ramp.at(x, y) + least_in_cell(v.ramp)),
+      )
 
-  first = u32(top)
-  for y in 0..16 {
-    row = ((pixels >> (y % 4 * 4)) & 15) << left
-    mask[y] |= if u32(y / 4 * 4) == first { row } else { 0 }
+      var words = [u32(0); 16]
+      for k in 0..16 { words[k] = @words[places.words[k]] }
+      slot = slot_of(4 * column + row)
+      for k in 0..16 { block[k] |= ((words[k] >> places.shifts[k]) & 3) << slot }
+    }
+  }
+
+  block
+}
+
+// Rearranges a block's pixels into rows, and adds them from the tile's column `left`.
+inline fn Silhouette.add_block(edit self, block: Block, left: Int) {
+  for column in 0..4 {
+    for y in 0..16 {
+      cells = block[4 * column + y % 4] >> slot_of(y / 4)
+      @shown[y] |= (cells & 0x1111) << (left + column)
+      @opaque[y] |= ((cells >> 1) & 0x1111) << (left + column)
+    }
   }
 }

@@ -89,7 +89,7 @@ fn Sprite.traced(self, here: Tile) -> Silhouette {
 pub inline fn Sprite.each_strip(self, here: Tile, mask: Mask, visit: fn(Strip, Colors)) {
   (texels, width) = (@costume.texels(), i32(@costume.width()))
   (across, down) = (@placement.u, @placement.v)
-  (lattice_u, lattice_v) = (across.lattice(strip_width, 1), down.lattice(strip_width, 1))
+  (lattice_u, lattice_v) = (across.lattice(1, 1), down.lattice(1, 1))
   tile.each_strip(tile.strips_of(mask), strip => {
     (x, y) = here.start_of(strip)
     (u, v) = (lattice_u.texels(across.at(x, y)), lattice_v.texels(down.at(x, y)))
