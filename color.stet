@@ -102,11 +102,20 @@ type Level = u32 where it <= 255
 // Does `over_opaque` for each pixel of a strip.
 pub inline fn strip_over_opaque(top: Colors, below: Colors) -> Colors {
   var seen = [u32(0); strip_width]
-  for k in 0..strip_width {
-    seen[k] = Color { bits: top[k] }.over_opaque(Color { bits: below[k] }).bits
-  }
-
+  for k in 0..strip_width { seen[k] = bits_over_opaque(top[k], below[k]) }
   seen
+}
+
+// This mixes red and blue at once, in the two halves of a word.
+inline fn bits_over_opaque(top: u32, below: u32) -> u32 {
+  tested claim result == Color { bits: top }.over_opaque(Color { bits: below }).bits
+
+  alpha = top >> 24
+  outer = (top & 0xff_00ff) * alpha + (below & 0xff_00ff) * (255 - alpha) + 0x80_0080
+  green = (top & 0xff00) * alpha + (below & 0xff00) * (255 - alpha) + 0x8000
+  divided =
+    ((outer + ((outer >> 8) & 0xff_00ff)) & 0xff00_ff00) | ((green + (green >> 8)) & 0xff_0000)
+  (divided >> 8) | 0xff00_0000
 }
 
 // Does `over` for each pixel of a strip. Few of them need its divisions.

@@ -108,7 +108,8 @@ pub simd fn Ground.draw_line(edit self, line: Stroke, ink: Color) {
 pub simd fn Ground.stamp(edit self, sprite: Sprite) {
   tile.each_in(sprite.tiles, here => {
     shown = sprite.silhouette(here).shown
-    sprite.each_strip(here, shown, (strip, inks) => @mark(here, strip, inks))
+    var scratch = tile.blank
+    sprite.each_strip(here, shown, edit scratch, (strip, inks) => @mark(here, strip, inks))
   })
 }
 

@@ -8,12 +8,14 @@ import ./layers { Layers }
 import ./tile { Mask, Pixels, Tile, strip_width }
 
 // `pixels` has the colors from the last call of `paint`.
-pub type Painter { pub readonly pixels: Pixels, exposures: List<Exposure> }
+pub type Painter { pub readonly pixels: Pixels, scratch: Pixels, exposures: List<Exposure> }
 
 // The pixels where a sprite can be seen, perhaps through others. `at` is its place in the IdMap.
 type Exposure { at: Size, mask: Mask }
 
-pub inline fn Painter.new() -> Painter { Painter { pixels: tile.blank, exposures: [] } }
+pub inline fn Painter.new() -> Painter {
+  Painter { pixels: tile.blank, scratch: tile.blank, exposures: [] }
+}
 
 // Finds the colors of the pixels in `mask`, without the sprite whose layer is `left_out`. The rest
 // of `pixels` then means nothing.
@@ -40,9 +42,14 @@ pub simd fn Painter.paint(
   // Mixing rounds, so it has to go from back to front.
   ground.each_strip(here, tile.strips_of(open), (strip, colors) => { @pixels[strip] = colors })
   for exposure in reverse @exposures {
-    layers.sprites.values[exposure.at].each_strip(here, exposure.mask, (strip, colors) => {
-      @pixels[strip] = color.strip_over_opaque(colors, @pixels[strip])
-    })
+    layers.sprites.values[exposure.at].each_strip(
+      here,
+      exposure.mask,
+      edit @scratch,
+      (strip, colors) => {
+        @pixels[strip] = color.strip_over_opaque(colors, @pixels[strip])
+      },
+    )
   }
 }
 

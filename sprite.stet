@@ -4,7 +4,7 @@ import ./costume { Costume }
 import ./geometry { Rect, no_rect }
 import ./placement { Placement, Pose, nowhere }
 import ./silhouette { Silhouette }
-import ./tile { Colors, Mask, Strip, Tile, strip_width }
+import ./tile { Colors, Mask, Pixels, Strip, Tile, strip_width }
 
 // A sprite that's in more tiles than this is a giant. Its silhouettes are traced only where they're
 // needed, so that no sprite takes long to move, or more than 64 KB to keep.
@@ -86,22 +86,42 @@ fn Sprite.traced(self, here: Tile) -> Silhouette {
 
 // Calls `visit` with the sprite's colors in each strip that has any of `mask`, which has to be part
 // of what it shows. The strip's other pixels are given as clear.
-pub inline fn Sprite.each_strip(self, here: Tile, mask: Mask, visit: fn(Strip, Colors)) {
+pub inline fn Sprite.each_strip(
+  self,
+  here: Tile,
+  mask: Mask,
+  edit scratch: Pixels,
+  visit: fn(Strip, Colors),
+) {
   (texels, width) = (@costume.texels(), i32(@costume.width()))
   (across, down) = (@placement.u, @placement.v)
   (lattice_u, lattice_v) = (across.lattice(1, 1), down.lattice(1, 1))
-  tile.each_strip(tile.strips_of(mask), strip => {
+  strips = tile.strips_of(mask)
+
+  // Three short loops overlap their strips better than one long one. Only the index of a pixel
+  // that's outside the costume can wrap, and that's not in the mask.
+  tile.each_strip(strips, strip => {
     (x, y) = here.start_of(strip)
     (u, v) = (lattice_u.texels(across.at(x, y)), lattice_v.texels(down.at(x, y)))
     part = tile.part_in(mask, strip)
-    var index = [u32(0); strip_width], colors = [u32(0); strip_width]
     for k in 0..strip_width {
-      index[k] = if (part & (u32(1) << k)) != 0 { u32.wrap(v[k] *% width +% u[k]) } else { 0 }
+      scratch[strip][k] = if (part & (u32(1) << k)) != 0 {
+        u32.wrap(v[k] *% width +% u[k])
+      } else {
+        0
+      }
     }
+  })
 
-    for k in 0..strip_width { colors[k] = texels[index[k]] }
+  tile.each_strip(strips, strip => {
+    for k in 0..strip_width { scratch[strip][k] = texels[scratch[strip][k]] }
+  })
+
+  tile.each_strip(strips, strip => {
+    part = tile.part_in(mask, strip)
+    var colors = [u32(0); strip_width]
     for k in 0..strip_width {
-      colors[k] = if (part & (u32(1) << k)) != 0 { colors[k] } else { 0 }
+      colors[k] = if (part & (u32(1) << k)) != 0 { scratch[strip][k] } else { 0 }
     }
 
     visit(strip, colors)
