@@ -33,6 +33,8 @@ pub fn Rect.of_image(image: Image) -> Rect {
 
 pub fn Rect.is_empty(self) -> Bool { @left >= @right or @top >= @bottom }
 
+pub fn Rect.size(self) -> Int { max(@right - @left, 0) * max(@bottom - @top, 0) }
+
 pub fn Rect.has(self, x: Int, y: Int) -> Bool { @left <= x < @right and @top <= y < @bottom }
 
 // Returns the pixels of this rectangle that a shape with the given extent may reach.

@@ -2,7 +2,7 @@
 
 import ./color { Color }
 import ./gamut { Gamut, no_colors }
-import ./geometry { Rect }
+import ./geometry { Coordinate, Rect }
 import ./image { Image }
 import ./sprite { Sprite }
 import ./stroke { Stroke }
@@ -11,7 +11,7 @@ import ./tile { Colors, Pixels, Strip, Tile, strip_width }
 // Each list has an item for each tile, band by band.
 pub type Ground {
   pub readonly bounds: Rect,
-  across: Size,
+  across: Coordinate,
   backdrop: List<Pixels>,  // This has been put on white.
   pen: List<Marks>,
   backdrop_gamuts: List<Gamut>,
@@ -24,7 +24,7 @@ type Marks { strips: u32 = 0, colors: List<Colors> = [] }
 pub fn Ground.new(backdrop: Image) -> Ground {
   bounds = Rect.of_image(backdrop)
   tiles = tile.covering(bounds)
-  count = tiles.right * tiles.bottom
+  count = tiles.size()
   var ground = Ground {
     bounds,
     across: tiles.right,
@@ -38,13 +38,11 @@ pub fn Ground.new(backdrop: Image) -> Ground {
   ground
 }
 
-inline fn Ground.index_of(self, here: Tile) -> Int { here.band * @across + here.column }
-
 pub simd fn Ground.set_backdrop(edit self, backdrop: Image) {
   require Rect.of_image(backdrop) == @bounds
 
   tile.each_in(tile.covering(@bounds), here => {
-    at = @index_of(here)
+    at = here.index(@across)
     var shades = no_colors
     tile.each_strip(tile.strips_of(here.mask(@bounds)), strip => {
       (x, y) = here.start_of(strip)
@@ -72,12 +70,12 @@ inline fn first_strip(row: [Color]) -> Colors {
 }
 
 // Where the pen is translucent, the ground shows a mixture of two of these colors.
-pub inline fn Ground.gamut(self, here: Tile) -> read Gamut { @gamuts[@index_of(here)] }
+pub inline fn Ground.gamut(self, here: Tile) -> read Gamut { @gamuts[here.index(@across)] }
 
 // Calls `visit` with the ground's colors in each of the given strips of a tile.
 pub inline fn Ground.each_strip(self, here: Tile, strips: u32, visit: fn(Strip, Colors)) {
-  backdrop = @backdrop[@index_of(here)]
-  marks = @pen[@index_of(here)]
+  backdrop = @backdrop[here.index(@across)]
+  marks = @pen[here.index(@across)]
   tile.each_strip(strips & ~marks.strips, strip => visit(strip, backdrop[strip]))
   tile.each_strip(strips & marks.strips, strip => {
     visit(strip, color.strip_over_opaque(marks.colors[marks.place_of(strip)], backdrop[strip]))
@@ -114,7 +112,7 @@ pub simd fn Ground.stamp(edit self, sprite: Sprite) {
 }
 
 inline fn Ground.mark(edit self, here: Tile, strip: Strip, inks: Colors) {
-  at = @index_of(here)
+  at = here.index(@across)
   edit marks = @pen[at]
   place = marks.place_of(strip)
   if (marks.strips & (u32(1) << strip)) != 0 {

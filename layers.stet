@@ -1,76 +1,86 @@
-// The sprites, and for each tile, a stack of the visible ones that are in it.
+// The sprites, and for each tile, a stack of those that show in it.
 
 import idmap { Id, IdMap }
+import cpu/simd512
 import ./costume { Costume }
 import ./gamut { Directions, Gamut, Target, no_colors }
-import ./geometry { Rect, no_rect }
+import ./geometry { Coordinate, Rect, no_rect }
 import ./placement { Pose }
+import ./silhouette { Silhouette }
 import ./sprite { Sprite }
-import ./tile { Tile }
+import ./stack { Stack }
+import ./tile { Mask, Tile }
+
+// A visible sprite that's in more tiles than this is a giant. It's in no stack, and is traced only
+// where it's needed, so that no sprite takes long to move or much memory to keep.
+const max_stacked_tiles = 512
 
 pub type Layers {
   pub readonly sprites: IdMap<Sprite>,
   bounds: Rect,
-  across: Size,
-  stacks: List<Stack>,  // One for each tile, band by band.
-  giants: Stack,        // These would take too long to list in each of their tiles.
+  across: Coordinate,
+  stacks: List<Stack>,            // One for each tile, band by band.
+  giants: List<Id<Sprite>> = [],  // These go from back to front.
+  giants_gamut: Gamut = no_colors,
+  max_tiles: Size,
 }
 
-// The sprites go from front to back, and `gamut` has all of their colors.
-type Stack { gamut: Gamut = no_colors, keys: List<Id<Sprite>> = [] }
-
-// Where a sprite is listed.
-type Listing { tiles: Rect = no_rect, is_giant: Bool = false }
-
-const unlisted = Listing {}
-
-fn listing_of(sprite: Sprite) -> Listing {
-  if not sprite.is_visible { return unlisted }
-  if sprite.is_giant() { Listing { is_giant: true } } else { Listing { tiles: sprite.tiles } }
-}
-
-pub fn Layers.new(bounds: Rect) -> Layers {
+// Tests lower `max_tiles`, to have giants on a small stage.
+pub fn Layers.new(bounds: Rect, max_tiles: Size = max_stacked_tiles) -> Layers {
   tiles = tile.covering(bounds)
-  stacks = List.filled(tiles.right * tiles.bottom, Stack {})
-  Layers { sprites: IdMap.new(), bounds, across: tiles.right, stacks, giants: Stack {} }
+  stacks = List.filled(tiles.size(), Stack())
+  Layers { sprites: IdMap.new(), bounds, across: tiles.right, stacks, max_tiles }
 }
 
 pub fn Layers.add(edit self, take costume: Costume, pose: Pose) -> Id<Sprite> {
   key = @sprites.add(Sprite(costume, pose, @sprites.size(), @bounds))
-  @relist(key, unlisted, @listing(key))
+  @list(key)
   key
 }
 
 pub fn Layers.remove(edit self, key: Id<Sprite>) {
   claim not @sprites.has(key)
 
-  @relist(key, @listing(key), unlisted)
+  @unlist(key)
   @renumber(@sprites.at(key).layer, @sprites.size() - 1)
   _ = @sprites.remove(key)
 }
 
-pub fn Layers.set_pose(edit self, key: Id<Sprite>, pose: Pose) {
-  before = @listing(key)
+// Most moves are small, so the sprite keeps its pieces in the tiles that it's still in.
+pub simd fn Layers.set_pose(edit self, key: Id<Sprite>, pose: Pose) {
+  (was_giant, before) = (@is_giant(@sprites.at(key)), @stacked_tiles(@sprites.at(key)))
+  if was_giant { @unlist(key) }
   @sprites.at(key).set_pose(pose, @bounds)
-  @relist(key, before, @listing(key))
+  after = @stacked_tiles(@sprites.at(key))
+  if before.union(after) != after {
+    tile.each_in(before, here => {
+      if not after.has(here.column, here.band) {
+        @stacks[here.index(@across)].remove(key, @sprites)
+      }
+    })
+  }
+
+  @list(key)
 }
 
 pub fn Layers.set_visible(edit self, key: Id<Sprite>, is_visible: Bool) {
-  before = @listing(key)
+  if is_visible == @sprites.at(key).is_visible { return }
+  @unlist(key)
   @sprites.at(key).is_visible = is_visible
-  @relist(key, before, @listing(key))
+  @list(key)
 }
 
 pub fn Layers.set_costume(edit self, key: Id<Sprite>, take costume: Costume) {
-  @relist(key, @listing(key), unlisted)
+  @unlist(key)
   @sprites.at(key).set_costume(costume, @bounds)
-  @relist(key, unlisted, @listing(key))
+  @list(key)
 }
 
 pub fn Layers.set_layer(edit self, key: Id<Sprite>, layer: Size) {
-  @relist(key, @listing(key), unlisted)
+  if layer == @sprites.at(key).layer { return }
+  @unlist(key)
   @renumber(@sprites.at(key).layer, layer)
-  @relist(key, unlisted, @listing(key))
+  @list(key)
 }
 
 fn Layers.renumber(edit self, from: Size, to: Size) {
@@ -85,71 +95,85 @@ fn Layers.renumber(edit self, from: Size, to: Size) {
   })
 }
 
-fn Layers.listing(self, key: Id<Sprite>) -> Listing { listing_of(@sprites.at(key)) }
-
-// Changes just the stacks that the sprite has left or entered.
-simd fn Layers.relist(edit self, key: Id<Sprite>, before: Listing, after: Listing) {
-  if before == after { return }
-  if before.is_giant { @giants.remove(key, @sprites) }
-  if after.is_giant { @giants.insert(key, @sprites) }
-  tile.each_in(before.tiles, here => {
-    if not after.tiles.has(here.column, here.band) {
-      @stacks[here.band * @across + here.column].remove(key, @sprites)
-    }
-  })
-
-  tile.each_in(after.tiles, here => {
-    if not before.tiles.has(here.column, here.band) {
-      @stacks[here.band * @across + here.column].insert(key, @sprites)
-    }
-  })
+fn Layers.is_giant(self, sprite: Sprite) -> Bool {
+  sprite.is_visible and sprite.tiles.size() > @max_tiles
 }
 
-inline fn Stack.insert(edit self, key: Id<Sprite>, sprites: IdMap<Sprite>) {
-  sprite = sprites.at(key)
-  @keys.insert(@keys.partition_point(other => sprites.at(other).layer > sprite.layer), key)
-  @gamut.add_all(sprite.costume.palette().whole)
+fn Layers.is_stacked(self, sprite: Sprite) -> Bool { sprite.is_visible and not @is_giant(sprite) }
+
+fn Layers.stacked_tiles(self, sprite: Sprite) -> Rect {
+  if @is_stacked(sprite) { sprite.tiles } else { no_rect }
 }
 
-inline fn Stack.remove(edit self, key: Id<Sprite>, sprites: IdMap<Sprite>) {
-  _ = @keys.remove(@keys.find(key) else panic("the sprite is listed here"))
-  var rest = no_colors
-  for other in @keys { rest.add_all(sprites.at(other).costume.palette().whole) }
-  @gamut = rest
+// Puts a sprite in its stacks or among the giants, unless it's hidden.
+simd fn Layers.list(edit self, key: Id<Sprite>) {
+  simd512.enable()
+  sprite = @sprites.at(key)
+  if @is_stacked(sprite) {
+    sprite.trace(sprite.tiles, (here, silhouette) => {
+      @stacks[here.index(@across)].put(key, silhouette, @sprites)
+    })
+  } else if @is_giant(sprite) {
+    @giants.insert(@giants.partition_point(other => @sprites.at(other).layer < sprite.layer), key)
+    @giants_gamut.add_all(sprite.costume.palette().whole)
+  }
+}
+
+// Undoes `list`.
+simd fn Layers.unlist(edit self, key: Id<Sprite>) {
+  sprite = @sprites.at(key)
+  if @is_stacked(sprite) {
+    tile.each_in(sprite.tiles, here => @stacks[here.index(@across)].remove(key, @sprites))
+  } else if @is_giant(sprite) {
+    @giants.retain(other => other != key)
+    @giants_gamut = no_colors
+    for other in @giants {
+      @giants_gamut.add_all(@sprites.at(other).costume.palette().whole)
+    }
+  }
 }
 
 // Returns the most sprites that any of the tile's pixels can have.
 pub inline fn Layers.depth(self, here: Tile) -> Size {
-  @stacks[here.band * @across + here.column].keys.size + @giants.keys.size
+  @stacks[here.index(@across)].pieces.size + @giants.size
 }
 
 // Returns the directions in which a sprite in the tile may go far enough.
 pub inline fn Layers.reach(self, here: Tile, target: Target) -> Directions {
-  @stacks[here.band * @across + here.column].gamut.reach(target) | @giants.gamut.reach(target)
+  @stacks[here.index(@across)].gamut.reach(target) | @giants_gamut.reach(target)
+}
+
+// Returns a sprite's opaque pixels in one of its tiles, even if it's hidden.
+pub inline fn Layers.opaque_pixels(self, key: Id<Sprite>, here: Tile) -> Mask {
+  stack = @stacks[here.index(@across)]
+  if stack.find(key, @sprites) is some(place) { return stack.pieces[place].silhouette.opaque }
+
+  sprite = @sprites.at(key)
+  if @is_stacked(sprite) { tile.no_pixels } else { sprite.silhouette(here).opaque }
 }
 
 // Calls `visit` with each visible sprite that's in the tile, from front to back, for as long as it
 // returns true.
-pub inline fn Layers.front_to_back(self, here: Tile, visit: fn(Size, Sprite) -> Bool) {
-  (keys, giants) = (@stacks[here.band * @across + here.column].keys[..], @giants.keys[..])
-  var next = 0, next_giant = 0
-  loop {
-    decreases keys.size - next + giants.size - next_giant
+pub inline fn Layers.front_to_back(
+  self,
+  here: Tile,
+  visit: fn(Id<Sprite>, Costume, Silhouette) -> Bool,
+) {
+  var pieces = @stacks[here.index(@across)].pieces[..]
+  for key in reverse @giants {
+    giant = @sprites.at(key)
+    if not giant.tiles.has(here.column, here.band) { continue }
 
-    var at = 0
-    if next_giant < giants.size
-        and (next == keys.size
-          or @sprites.at(giants[next_giant]).layer > @sprites.at(keys[next]).layer) {
-      at = @sprites.position_of(giants[next_giant])
-      next_giant += 1
-      if not @sprites.values[at].tiles.has(here.column, here.band) { continue }
-    } else if next < keys.size {
-      at = @sprites.position_of(keys[next])
-      next += 1
-    } else {
-      return
+    behind = pieces.partition_point(piece => @sprites.at(piece.key).layer < giant.layer)
+    for piece in reverse pieces[behind..] {
+      if not visit(piece.key, piece.costume, piece.silhouette) { return }
     }
 
-    if not visit(at, @sprites.values[at]) { return }
+    if not visit(key, giant.costume, giant.silhouette(here)) { return }
+    pieces = pieces[..behind]
+  }
+
+  for piece in reverse pieces {
+    if not visit(piece.key, piece.costume, piece.silhouette) { return }
   }
 }

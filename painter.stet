@@ -1,23 +1,25 @@
 // Works out the colors that the stage shows, for any of a tile's pixels. It goes through the
 // sprites from front to back, so that nothing is sampled where it's hidden.
 
+import idmap { Id }
 import ./color { Color }
 import ./ground { Ground }
 import ./image { Image }
 import ./layers { Layers }
+import ./sprite { Sprite }
 import ./tile { Mask, Pixels, Tile, strip_width }
 
 // `pixels` has the colors from the last call of `paint`.
 pub type Painter { pub readonly pixels: Pixels, scratch: Pixels, exposures: List<Exposure> }
 
-// The pixels where a sprite can be seen, perhaps through others. `at` is its place in the IdMap.
-type Exposure { at: Size, mask: Mask }
+// The pixels where a sprite can be seen, perhaps through others.
+type Exposure { key: Id<Sprite>, mask: Mask }
 
 pub inline fn Painter.new() -> Painter {
   Painter { pixels: tile.blank, scratch: tile.blank, exposures: [] }
 }
 
-// Finds the colors of the pixels in `mask`, without the sprite whose layer is `left_out`. The rest
+// Finds the colors of the pixels in `mask`, without the sprite whose key is `left_out`. The rest
 // of `pixels` then means nothing.
 pub simd fn Painter.paint(
   edit self,
@@ -25,36 +27,31 @@ pub simd fn Painter.paint(
   layers: Layers,
   here: Tile,
   mask: Mask,
-  left_out: Size?,
+  left_out: Id<Sprite>?,
 ) {
   var open = copy mask
   @exposures.clear()
-  layers.front_to_back(here, (at, sprite) => {
-    if sprite.layer == left_out { return true }
-    silhouette = sprite.silhouette(here)
+  layers.front_to_back(here, (key, _, silhouette) => {
+    if key == left_out { return true }
     var seen = tile.no_pixels
     for y in 0..tile.height { seen[y] = open[y] & silhouette.shown[y] }
     for y in 0..tile.height { open[y] &= ~silhouette.opaque[y] }
-    if not tile.is_empty(seen) { @exposures.push(Exposure { at, mask: seen }) }
+    if not tile.is_empty(seen) { @exposures.push(Exposure { key, mask: seen }) }
     not tile.is_empty(open)
   })
 
   // Mixing rounds, so it has to go from back to front.
   ground.each_strip(here, tile.strips_of(open), (strip, colors) => { @pixels[strip] = colors })
   for exposure in reverse @exposures {
-    layers.sprites.values[exposure.at].each_strip(
-      here,
-      exposure.mask,
-      edit @scratch,
-      (strip, colors) => {
+    layers.sprites.at(exposure.key)
+      .each_strip(here, exposure.mask, edit @scratch, (strip, colors) => {
         @pixels[strip] = color.strip_over_opaque(colors, @pixels[strip])
-      },
-    )
+      })
   }
 }
 
-// Draws the whole stage, without the sprite whose layer is `left_out`.
-pub simd fn render(ground: Ground, layers: Layers, left_out: Size?) -> Image {
+// Draws the whole stage, without the sprite whose key is `left_out`.
+pub simd fn render(ground: Ground, layers: Layers, left_out: Id<Sprite>?) -> Image {
   bounds = ground.bounds
   var picture = Image.filled(bounds.right, bounds.bottom, color.clear), painter = Painter()
   tile.each_in(tile.covering(bounds), here => {

@@ -119,7 +119,7 @@ pub data Placement { u: Ramp, v: Ramp, area: Rect, projection: Projection }
 const flat = Ramp { origin: 0, per_column: 0, per_row: 0 }
 const zero = Point { x: 0.0, y: 0.0 }
 const collapsed = Projection { center: zero, position: zero, across: zero, down: zero }
-pub const nowhere = Placement { u: flat, v: flat, area: no_rect, projection: collapsed }
+const nowhere = Placement { u: flat, v: flat, area: no_rect, projection: collapsed }
 
 // Places the part of a costume that's in `texels`, and within `radius` texels of their middle.
 pub fn Placement.new(

@@ -1,4 +1,10 @@
-// Finds where a sprite touches a color, by sampling just the row spans where it's opaque.
+// Finds where a sprite touches a color, without drawing the stage.
+//
+// The search takes the asker's tiles in turn, and narrows each in three steps:
+// 1. The tile is skipped if no mixture of all the colors in it could be the wanted one.
+// 2. The asker's row spans are overlapped with the other sprites', from front to back. That shows
+//    what each pixel's color is made of, and rules out those whose parts can't give the wanted one.
+// 3. The few pixels that are left are sampled, by the same code that draws the stage.
 
 import idmap { Id }
 import masks
@@ -14,10 +20,11 @@ import ./tile { Mask, Tile }
 // The pixels of row y from `start` up to `end`, which isn't included.
 pub data Run { y: Int, start: Int, end: Int }
 
-pub simd fn has_contact(ground: Ground, layers: Layers, key: Id<Sprite>, wanted: Color) -> Bool {
-  asker = layers.sprites.at(key)
+pub data Question { ground: read Ground, layers: read Layers, asker: Id<Sprite>, wanted: Color }
+
+pub simd fn Question.has_contact(self) -> Bool {
   var has_hit = false
-  search(ground, layers, asker, asker.tiles, wanted, (_, _) => {
+  @search(@layers.sprites.at(@asker).tiles, (_, _) => {
     has_hit = true
     false
   })
@@ -26,13 +33,12 @@ pub simd fn has_contact(ground: Ground, layers: Layers, key: Id<Sprite>, wanted:
 }
 
 // Returns every pixel that touches, from the top row down, in runs that are as long as they can be.
-pub simd fn contact(ground: Ground, layers: Layers, key: Id<Sprite>, wanted: Color) -> List<Run> {
-  asker = layers.sprites.at(key)
+pub simd fn Question.contact(self) -> List<Run> {
+  tiles = @layers.sprites.at(@asker).tiles
   var runs = List<Run>(), found = List<(Tile, Mask)>()
-  for band in asker.tiles.top..asker.tiles.bottom {
+  for band in tiles.top..tiles.bottom {
     found.clear()
-    tiles = Rect { ..asker.tiles, top: band, bottom: band + 1 }
-    search(ground, layers, asker, tiles, wanted, (here, hits) => {
+    @search(Rect { ..tiles, top: band, bottom: band + 1 }, (here, hits) => {
       found.push((here, hits))
       true
     })
@@ -64,59 +70,42 @@ fn add_runs(edit runs: List<Run>, left: Int, y: Int, row: u32) {
 }
 
 // Calls `found` with each of `tiles` that has hits, for as long as it returns true.
-inline fn search(
-  ground: Ground,
-  layers: Layers,
-  asker: Sprite,
-  tiles: Rect,
-  wanted: Color,
-  found: fn(Tile, Mask) -> Bool,
-) {
-  if not wanted.is_opaque() { return }
+inline fn Question.search(self, tiles: Rect, found: fn(Tile, Mask) -> Bool) {
+  if not @wanted.is_opaque() { return }
 
-  exact = Target(wanted)
+  exact = Target(@wanted)
   for band in tiles.top..tiles.bottom {
     for column in tiles.left..tiles.right {
       here = Tile { column, band }
-      target = exact.after(layers.depth(here) + 1)  // The pen is mixed too.
-      if (ground.gamut(here).reach(target) | layers.reach(here, target)) != all_directions {
-        continue
-      }
+      target = exact.after(@layers.depth(here) + 1)  // The pen is mixed too.
+      reach = @ground.gamut(here).reach(target) | @layers.reach(here, target)
+      if reach != all_directions { continue }
 
-      mask = candidates(ground, layers, asker, here, wanted, target)
-      if tile.is_empty(mask) { continue }
-
-      hits = hits_among(mask, ground, layers, asker, here, wanted)
+      mask = @candidates(here, target) else continue
+      hits = @hits_among(here, mask)
       if not tile.is_empty(hits) and not found(here, hits) { return }
     }
   }
 }
 
-// Returns the asker's pixels that may show the color, without reading a texel.
-inline fn candidates(
-  ground: Ground,
-  layers: Layers,
-  asker: Sprite,
-  here: Tile,
-  wanted: Color,
-  target: Target,
-) -> Mask {
+// Returns the asker's pixels that may show the color, if there are any, without reading a texel.
+inline fn Question.candidates(self, here: Tile, target: Target) -> Mask? {
   // A pixel is open until it meets something opaque, and tinted once it has met something
-  // translucent.
-  var open = copy asker.silhouette(here).opaque, tinted = tile.no_pixels, found = tile.no_pixels
-  var tints = u32(0)
-  if tile.is_empty(open) { return found }
+  // translucent. `tints` is the reach of all that any pixel has been tinted by.
+  var open = @layers.opaque_pixels(@asker, here), tinted = tile.no_pixels, tints = u32(0)
+  var found = tile.no_pixels, has_source = false, is_open = true
+  @layers.front_to_back(here, (key, costume, silhouette) => {
+    if key == @asker { return true }
 
-  layers.front_to_back(here, (_, sprite) => {
-    if sprite.layer == asker.layer { return true }
-    silhouette = sprite.silhouette(here)
-    palette = sprite.costume.palette()
+    palette = costume.palette()
     if palette.may_give(target, tints) {
-      sources = here.mask(sprite.area_of(palette.sources_of(target, tints)))
-      may_have = if palette.may_have(wanted) { ~u32(0) } else { 0 }
+      sources = here.mask(@layers.sprites.at(key).area_of(palette.sources_of(target, tints)))
+      untinted = if palette.may_have(@wanted) { ~u32(0) } else { 0 }
       for y in 0..tile.height {
-        found[y] |= open[y] & silhouette.opaque[y] & sources[y] & (may_have | tinted[y])
+        found[y] |= open[y] & silhouette.opaque[y] & sources[y] & (tinted[y] | untinted)
       }
+
+      has_source = true
     }
 
     var soft = tile.no_pixels
@@ -126,32 +115,31 @@ inline fn candidates(
       tinted[y] |= soft[y]
     }
 
+    // An `if` here would often be mispredicted.
     tints |= palette.translucent.reach(target) * u32(Int(not tile.is_empty(soft)))
-    not tile.is_empty(open)
+    is_open = not tile.is_empty(open)
+    is_open
   })
 
-  on_ground = ground.gamut(here).reach(target)
-  may_have = if on_ground == all_directions { ~u32(0) } else { 0 }
-  may_mix = if (tints | on_ground) == all_directions { ~u32(0) } else { 0 }
-  for y in 0..tile.height { found[y] |= open[y] & (may_have | tinted[y]) & may_mix }
-  found
+  if is_open {
+    on_ground = @ground.gamut(here).reach(target)
+    if (tints | on_ground) == all_directions {
+      untinted = if on_ground == all_directions { ~u32(0) } else { 0 }
+      for y in 0..tile.height { found[y] |= open[y] & (tinted[y] | untinted) }
+      has_source = true
+    }
+  }
+
+  if has_source and not tile.is_empty(found) { found } else { none }
 }
 
-simd fn hits_among(
-  mask: Mask,
-  ground: Ground,
-  layers: Layers,
-  asker: Sprite,
-  here: Tile,
-  wanted: Color,
-) -> Mask {
+simd fn Question.hits_among(self, here: Tile, mask: Mask) -> Mask {
   var painter = Painter(), hits = tile.no_pixels
-  painter.paint(ground, layers, here, mask, asker.layer)
+  painter.paint(@ground, @layers, here, mask, @asker)
   tile.each_strip(tile.strips_of(mask), strip => {
-    same = masks.bitmask_x16(k => painter.pixels[strip][k] == wanted.bits)
-    hits[strip % 16] |= u32(same) << (strip / 16 * 16)
+    same = masks.bitmask_x16(k => painter.pixels[strip][k] == @wanted.bits)
+    tile.add_part(edit hits, strip, same & tile.part_in(mask, strip))
   })
 
-  for y in 0..tile.height { hits[y] &= mask[y] }
   hits
 }

@@ -4,11 +4,10 @@
 // less, a cell lies within a patch of 16 by 16 texels. At two bits a texel, a patch fits in one
 // vector, so a shuffle and a shift look up all of the cell's pixels at once.
 
-import cpu/simd512
 import ./geometry { Coordinate, Rect }
 import ./image { Image, Side }
 import ./placement { Lattice, Placement, Ramp, fraction_bits }
-import ./tile { Mask, no_pixels }
+import ./tile { Mask, Tile, no_pixels }
 
 // `shown` has the pixels that aren't clear, so `opaque` is part of it.
 pub data Silhouette { shown: Mask = no_pixels, opaque: Mask = no_pixels }
@@ -67,14 +66,12 @@ inline fn Shape.places_of(self, u: [i32; 16], v: [i32; 16]) -> Places {
   places
 }
 
-// Fills `silhouettes` with one for each of `tiles`, band by band.
-pub simd fn Shape.trace(self, placement: Placement, tiles: Rect, edit silhouettes: [Silhouette]) {
-  simd512.enable()
+// Calls `visit` with the silhouette in each of `tiles`.
+pub inline fn Shape.trace(self, placement: Placement, tiles: Rect, visit: fn(Tile, Silhouette)) {
   (u, v) = (Axis(placement.u), Axis(placement.v))
   fits_patches =
     texels_in_cell(u.ramp) <= patch_side - (ribbon_gap - 1) and texels_in_cell(v.ramp) <= patch_side
   area = placement.area
-  var next = 0
   tile.each_in(tiles, here => {
     var traced = Silhouette {}
     for half in 0..2 {
@@ -91,10 +88,9 @@ pub simd fn Shape.trace(self, placement: Placement, tiles: Rect, edit silhouette
     }
 
     inside = here.mask(area)
-    edit silhouette = silhouettes[next]
-    for y in 0..16 { silhouette.shown[y] = traced.shown[y] & inside[y] }
-    for y in 0..16 { silhouette.opaque[y] = traced.opaque[y] & inside[y] }
-    next += 1
+    for y in 0..16 { traced.shown[y] &= inside[y] }
+    for y in 0..16 { traced.opaque[y] &= inside[y] }
+    visit(here, traced)
   })
 }
 

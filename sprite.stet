@@ -1,87 +1,53 @@
 // A costume in a pose, and the pixels that it shows in each tile of the stage.
 
+import cpu/simd512
 import ./costume { Costume }
-import ./geometry { Rect, no_rect }
-import ./placement { Placement, Pose, nowhere }
+import ./geometry { Rect }
+import ./placement { Placement, Pose }
 import ./silhouette { Silhouette }
 import ./tile { Colors, Mask, Pixels, Strip, Tile, strip_width }
 
-// A sprite that's in more tiles than this is a giant. Its silhouettes are traced only where they're
-// needed, so that no sprite takes long to move, or more than 64 KB to keep.
-const max_kept_tiles = 512
-
 pub type Sprite {
   pub layer: Size,
-  pub readonly tiles: Rect,       // The columns and bands of the tiles that it's in.
-  silhouettes: List<Silhouette>,  // One for each of those tiles, unless it's a giant.
+  pub readonly tiles: Rect,  // The columns and bands of the tiles that it may show in.
+  pub is_visible: Bool,
   pub readonly costume: Costume,
   placement: Placement,
   pub readonly pose: Pose,
-  pub is_visible: Bool,
 }
 
 pub fn Sprite.new(take costume: Costume, pose: Pose, layer: Size, stage: Rect) -> Sprite {
-  var sprite = Sprite {
-    layer,
-    tiles: no_rect,
-    silhouettes: [],
-    costume,
-    placement: nowhere,
-    pose,
-    is_visible: true,
-  }
-
-  sprite.place(stage)
-  sprite
+  placement = costume.place(pose, stage)
+  Sprite { layer, tiles: tile.covering(placement.area), is_visible: true, costume, placement, pose }
 }
 
 pub fn Sprite.set_pose(edit self, pose: Pose, stage: Rect) {
   @pose = pose
-  @place(stage)
+  @placement = @costume.place(pose, stage)
+  @tiles = tile.covering(@placement.area)
 }
 
 pub fn Sprite.set_costume(edit self, take costume: Costume, stage: Rect) {
   @costume = costume
-  @place(stage)
+  @set_pose(@pose, stage)
 }
-
-fn Sprite.place(edit self, stage: Rect) {
-  @placement = @costume.place(@pose, stage)
-  @tiles = tile.covering(@placement.area)
-  count = if @tiles.is_empty() {
-    0
-  } else {
-    (@tiles.right - @tiles.left) * (@tiles.bottom - @tiles.top)
-  }
-
-  if count == 0 or count > max_kept_tiles {
-    @silhouettes = []
-    return
-  }
-
-  @silhouettes.truncate(count)
-  @silhouettes.reserve_exact(count - @silhouettes.size)
-  @silhouettes.grow_to(count, Silhouette {})
-  @costume.shape().trace(@placement, @tiles, edit @silhouettes)
-}
-
-pub fn Sprite.is_giant(self) -> Bool { @silhouettes.is_empty() and not @tiles.is_empty() }
 
 // Returns a box around the pixels that show any of `texels`.
 pub fn Sprite.area_of(self, texels: Rect) -> Rect {
   @placement.projection.area_of(texels, @placement.area)
 }
 
-// The tile has to be one of `tiles`.
-pub inline fn Sprite.silhouette(self, here: Tile) -> Silhouette {
-  if @silhouettes.is_empty() { return @traced(here) }
-  @silhouettes[(here.band - @tiles.top) * (@tiles.right - @tiles.left) + here.column - @tiles.left]
+// Calls `visit` with the sprite's silhouette in each of `tiles`, which have to be among its own.
+pub inline fn Sprite.trace(self, tiles: Rect, visit: fn(Tile, Silhouette)) {
+  @costume.shape().trace(@placement, tiles, visit)
 }
 
-fn Sprite.traced(self, here: Tile) -> Silhouette {
-  var traced = [Silhouette {}]
-  @costume.shape().trace(@placement, Rect.of_pixel(here.column, here.band), edit traced)
-  traced[0]
+// Traces just one of the sprite's tiles.
+pub simd fn Sprite.silhouette(self, here: Tile) -> Silhouette {
+  simd512.enable()
+  var traced = Silhouette {}
+  @trace(Rect.of_pixel(here.column, here.band), (_, silhouette) => { traced = silhouette })
+  traced
 }
 
 // Calls `visit` with the sprite's colors in each strip that has any of `mask`, which has to be part

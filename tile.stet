@@ -18,6 +18,9 @@ pub fn Tile.around(x: Coordinate, y: Coordinate) -> Tile {
   Tile { column: x / width, band: y / height }
 }
 
+// Numbers the tiles band by band, on a stage that's `across` tiles wide.
+pub fn Tile.index(self, across: Coordinate) -> Int { @band * across + @column }
+
 pub fn Tile.left(self) -> Coordinate { @column * width }
 pub fn Tile.top(self) -> Coordinate { @band * height }
 
@@ -88,6 +91,10 @@ pub inline fn strips_of(mask: Mask) -> u32 {
 // Returns the mask's pixels in one strip.
 pub inline fn part_in(mask: Mask, strip: Strip) -> u32 {
   (mask[strip % height] >> (strip / height * strip_width)) & 0xffff
+}
+
+pub inline fn add_part(edit mask: Mask, strip: Strip, part: u32) {
+  mask[strip % height] |= part << (strip / height * strip_width)
 }
 
 pub inline fn each_strip(strips: u32, visit: fn(Strip)) {

@@ -12,7 +12,7 @@ import ./image
 import ./layers { Layers }
 import ./painter
 import ./placement
-import ./question
+import ./question { Question }
 import ./refusal
 import ./sprite { Sprite }
 import ./stroke { Stroke }
@@ -156,13 +156,13 @@ pub fn Stage.send_to_back(edit self, id: SpriteId) fails Refusal {
 // The other sprites count whether they're in front of this one or behind it. It can ask while it's
 // hidden.
 pub fn Stage.is_touching(self, id: SpriteId, wanted: Color) -> Bool fails Refusal {
-  question.has_contact(@ground, @layers, @key_of(id), wanted)
+  Question { ground: @ground, layers: @layers, asker: @key_of(id), wanted }.has_contact()
 }
 
 // Returns all the pixels that make `is_touching` true, from the top row down and from left to
 // right.
 pub fn Stage.contact(self, id: SpriteId, wanted: Color) -> List<Run> fails Refusal {
-  question.contact(@ground, @layers, @key_of(id), wanted)
+  Question { ground: @ground, layers: @layers, asker: @key_of(id), wanted }.contact()
 }
 
 // Draws the whole stage. Every pixel of the result is opaque.
@@ -170,7 +170,7 @@ pub fn Stage.render(self) -> Image { painter.render(@ground, @layers, none) }
 
 // Draws the stage as it would be if one sprite were hidden. That's the picture that it asks about.
 pub fn Stage.render_without(self, id: SpriteId) -> Image fails Refusal {
-  painter.render(@ground, @layers, @layer(id))
+  painter.render(@ground, @layers, @key_of(id))
 }
 
 // Draws the whole stage, and then paints `highlight`, which may be translucent, over the contact.
