@@ -173,11 +173,21 @@ inline fn Shape.read_pixels(
 
 // Rearranges a block's pixels into rows, and adds them from the tile's column `left`.
 inline fn Silhouette.add_block(edit self, block: Block, left: Int) {
-  for column in 0..4 {
+  // Each of these has two columns of every cell, in the low two of the cell's four bits.
+  var shown = [no_pixels; 2], opaque = [no_pixels; 2]
+  for pair in 0..2 {
     for y in 0..16 {
-      cells = block[4 * column + y % 4] >> slot_of(y / 4)
-      @shown[y] |= (cells & 0x1111) << (left + column)
-      @opaque[y] |= ((cells >> 1) & 0x1111) << (left + column)
+      (first, second) = (block[8 * pair + y % 4], block[8 * pair + 4 + y % 4])
+      shown[pair][y] = interleave(first, second <<% 1) >> slot_of(y / 4)
+      opaque[pair][y] = interleave(first >> 1, second) >> slot_of(y / 4)
     }
   }
+
+  for y in 0..16 {
+    @shown[y] |= ((shown[0][y] & 0x3333) | ((shown[1][y] & 0x3333) << 2)) << left
+    @opaque[y] |= ((opaque[0][y] & 0x3333) | ((opaque[1][y] & 0x3333) << 2)) << left
+  }
 }
+
+// Takes the even bits from one word, and the odd bits from the other.
+inline fn interleave(even: u32, odd: u32) -> u32 { (even & 0x5555_5555) | (odd & 0xaaaa_aaaa) }

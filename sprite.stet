@@ -3,7 +3,7 @@
 import cpu/simd512
 import ./costume { Costume }
 import ./geometry { Rect }
-import ./placement { Placement, Pose }
+import ./placement { Placement, Pose, Ramp }
 import ./silhouette { Silhouette }
 import ./tile { Colors, Mask, Pixels, Strip, Tile, strip_width }
 
@@ -59,26 +59,10 @@ pub inline fn Sprite.each_strip(
   edit scratch: Pixels,
   visit: fn(Strip, Colors),
 ) {
-  (texels, width) = (@costume.texels(), i32(@costume.width()))
-  (across, down) = (@placement.u, @placement.v)
-  (lattice_u, lattice_v) = (across.lattice(1, 1), down.lattice(1, 1))
-  strips = tile.strips_of(mask)
+  (texels, strips) = (@costume.texels(), tile.strips_of(mask))
 
-  // Three short loops overlap their strips better than one long one. Only the index of a pixel
-  // that's outside the costume can wrap, and that's not in the mask.
-  tile.each_strip(strips, strip => {
-    (x, y) = here.start_of(strip)
-    (u, v) = (lattice_u.texels(across.at(x, y)), lattice_v.texels(down.at(x, y)))
-    part = tile.part_in(mask, strip)
-    for k in 0..strip_width {
-      scratch[strip][k] = if (part & (u32(1) << k)) != 0 {
-        u32.wrap(v[k] *% width +% u[k])
-      } else {
-        0
-      }
-    }
-  })
-
+  // Three short loops overlap their strips better than one long one.
+  @find_texels(here, mask, edit scratch)
   tile.each_strip(strips, strip => {
     for k in 0..strip_width { scratch[strip][k] = texels[scratch[strip][k]] }
   })
@@ -92,4 +76,39 @@ pub inline fn Sprite.each_strip(
 
     visit(strip, colors)
   })
+}
+
+// Writes the index of the texel at each of the mask's pixels, and 0 in the rest of their strips.
+inline fn Sprite.find_texels(self, here: Tile, mask: Mask, edit indexes: Pixels) {
+  (u, v, width) = (@placement.u, @placement.v, i32(@costume.width()))
+  (starts_u, starts_v) = (strip_starts(u, here), strip_starts(v, here))
+  (along_u, along_v) = (u.lattice(1, 1), v.lattice(1, 1))
+  tile.each_strip(tile.strips_of(mask), strip => {
+    columns = along_u.texels_past(starts_u.rooms[strip])
+    rows = along_v.texels_past(starts_v.rooms[strip])
+    first = starts_v.texels[strip] *% width +% starts_u.texels[strip]
+    part = tile.part_in(mask, strip)
+    for k in 0..strip_width {
+      // A strip can start far outside a tiny sprite, so the terms are taken modulo 2^32. Their sum
+      // is still exact for a pixel that's shown, and the read checks it.
+      index = u32.wrap(first +% rows[k] *% width +% columns[k])
+      indexes[strip][k] = if (part & (u32(1) << k)) != 0 { index } else { 0 }
+    }
+  })
+}
+
+// The texel and the room at the first pixel of each strip of a tile.
+type Starts { texels: [i32; 2 * tile.height], rooms: [u32; 2 * tile.height] }
+
+inline fn strip_starts(ramp: Ramp, here: Tile) -> Starts {
+  downward = ramp.lattice(tile.height, 1)
+  var starts = Starts { texels: [0; 2 * tile.height], rooms: [0; 2 * tile.height] }
+  for half in 0..2 {
+    first = ramp.at(here.left() + half * strip_width, here.top())
+    (texels, rooms) = (downward.texels(first), downward.rooms(first))
+    for y in 0..tile.height { starts.texels[half * tile.height + y] = texels[y] }
+    for y in 0..tile.height { starts.rooms[half * tile.height + y] = rooms[y] }
+  }
+
+  starts
 }
