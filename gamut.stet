@@ -10,71 +10,42 @@ import ./tile { Colors }
 
 const direction_count = 32
 
-// A direction is a weight for red, green and blue.
-const directions: [[i16; 3]; direction_count] = [
-  [1, 0, 0],
-  [0, 1, 0],
-  [0, 0, 1],
-  [-1, 0, 0],
-  [0, -1, 0],
-  [0, 0, -1],
-  [1, -1, 0],
-  [0, 1, -1],
-  [-1, 0, 1],
-  [-1, 1, 0],
-  [0, -1, 1],
-  [1, 0, -1],
-  [1, 1, 0],
-  [0, 1, 1],
-  [1, 0, 1],
-  [-1, -1, 0],
-  [0, -1, -1],
-  [-1, 0, -1],
-  [2, -1, -1],
-  [-1, 2, -1],
-  [-1, -1, 2],
-  [-2, 1, 1],
-  [1, -2, 1],
-  [1, 1, -2],
-  [1, -1, -1],
-  [-1, 1, -1],
-  [-1, -1, 1],
-  [-1, 1, 1],
-  [1, -1, 1],
-  [1, 1, -1],
-  [1, 1, 1],
-  [-1, -1, -1],
-]
+// A direction has a weight for red, green and blue. These are the first half, and the rest are
+// their opposites. Each direction's weights come to at most 4, without their signs.
+const red_weights = both_ways([4, 0, 0, 2, 0, -2, 2, 0, 2, 2, -1, -1, 1, -1, -1, 1])
+const green_weights = both_ways([0, 4, 0, -2, 2, 0, 2, 2, 0, -1, 2, -1, -1, 1, -1, 1])
+const blue_weights = both_ways([0, 0, 4, 0, -2, 2, 0, 2, 2, -1, -1, 2, -1, -1, 1, 1])
 
-type Weight = i16 where -2 <= it <= 2
+type Weight = i16 where -4 <= it <= 4
 
-const red_weights = weights(0)
-const green_weights = weights(1)
-const blue_weights = weights(2)
-
-fn weights(channel: Int) -> [Weight; direction_count] {
+fn both_ways(half: [Weight; direction_count / 2]) -> [Weight; direction_count] {
   var all: [Weight; direction_count] = [0; direction_count]
-  for k in 0..direction_count { all[k] = directions[k][channel] }
+  for k, weight in half { (all[k], all[half.size + k]) = (weight, -weight) }
   all
 }
 
-// Rounding moves each channel of a mixture by less than a half. In the directions up to here, that
-// adds up to less than 1, and so to nothing. In the rest, it can take each mixture 1 further.
-const exact_count = 18
+// Rounding moves each channel of a mixture by less than a half. Along one channel, or two with
+// equal weights, that's less than a whole step, so it can't pass a color. Along three, it can by 1.
+inline fn can_drift(direction: Int) -> Bool { direction % (direction_count / 2) >= 9 }
 
+// The distance is measured from the middle of the cube of colors, so it's from -510 to 510.
 inline fn distance(shade: Color, direction: Int) -> i16 {
-  red_weights[direction] * i16(shade.red())
-    + green_weights[direction] * i16(shade.green())
-    + blue_weights[direction] * i16(shade.blue())
+  twice = red_weights[direction] * (2 * i16(shade.red()) - 255)
+    + green_weights[direction] * (2 * i16(shade.green()) - 255)
+    + blue_weights[direction] * (2 * i16(shade.blue()) - 255)
+  twice >> 1
 }
 
-// How far the furthest color of a set is in each direction. Alphas are ignored.
-pub type Gamut { furthest: [i16; direction_count] }
+// Distances are compared as bytes. That can make two of them equal, but never swaps them.
+inline fn coarse(amount: i16) -> i8 { i8((amount >> 2).clamp(-128, 127)) }
 
-pub const no_colors = Gamut { furthest: [i16.min_value(); direction_count] }
+// How far the furthest color of a set is in each direction. Alphas are ignored.
+pub type Gamut { furthest: [i8; direction_count] }
+
+pub const no_colors = Gamut { furthest: [i8.min_value(); direction_count] }
 
 pub inline fn Gamut.add(edit self, shade: Color) {
-  for k in 0..direction_count { @furthest[k] = max(@furthest[k], distance(shade, k)) }
+  for k in 0..direction_count { @furthest[k] = max(@furthest[k], coarse(distance(shade, k))) }
 }
 
 // Adds the colors of a strip that aren't clear.
@@ -91,24 +62,27 @@ pub inline fn Gamut.add_all(edit self, other: Gamut) {
   for k in 0..direction_count { @furthest[k] = max(@furthest[k], other.furthest[k]) }
 }
 
-// How far a set has to go in each direction, if it's to give a color.
-pub type Target { least: [i16; direction_count] }
+// A color's distance in each direction.
+pub type Distances { each_way: [i16; direction_count] }
 
-pub inline fn Target.new(wanted: Color) -> Target {
-  var least = [i16(0); direction_count]
-  for k in 0..direction_count { least[k] = distance(wanted, k) }
-  Target { least }
+pub inline fn Distances.new(wanted: Color) -> Distances {
+  var each_way = [i16(0); direction_count]
+  for k in 0..direction_count { each_way[k] = distance(wanted, k) }
+  Distances { each_way }
 }
+
+// How far a set has to go in each direction, if it's to give a color.
+pub type Target { least: [i8; direction_count] }
 
 // No two colors are further apart than this.
 const max_spread = 4 * 255
 
 // Allows for the rounding of this many mixtures, one on top of another.
-pub inline fn Target.after(self, mixes: Size) -> Target {
+pub inline fn Distances.target(self, mixes: Size) -> Target {
   drift = i16(min(mixes, max_spread))
-  var least = [i16(0); direction_count]
+  var least = [i8(0); direction_count]
   for k in 0..direction_count {
-    least[k] = @least[k] - (if k < exact_count { 0 } else { drift })
+    least[k] = coarse(@each_way[k] - (if can_drift(k) { drift } else { 0 }))
   }
 
   Target { least }

@@ -9,7 +9,7 @@
 import idmap { Id }
 import masks
 import ./color { Color }
-import ./gamut { Target, all_directions }
+import ./gamut { Distances, Target, all_directions }
 import ./geometry { Rect }
 import ./ground { Ground }
 import ./layers { Layers }
@@ -73,11 +73,11 @@ fn add_runs(edit runs: List<Run>, left: Int, y: Int, row: u32) {
 inline fn Question.search(self, tiles: Rect, found: fn(Tile, Mask) -> Bool) {
   if not @wanted.is_opaque() { return }
 
-  exact = Target(@wanted)
+  distances = Distances(@wanted)
   for band in tiles.top..tiles.bottom {
     for column in tiles.left..tiles.right {
       here = Tile { column, band }
-      target = exact.after(@layers.depth(here) + 1)  // The pen is mixed too.
+      target = distances.target(@layers.depth(here) + 1)  // The pen is mixed too.
       reach = @ground.gamut(here).reach(target) | @layers.reach(here, target)
       if reach != all_directions { continue }
 
