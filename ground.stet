@@ -1,9 +1,10 @@
-// Everything that's behind the sprites: a white sheet, the backdrop and the pen layer.
+// Everything that's behind the sprites: plain white, the backdrop and the pen layer.
 
 import ./color { Color }
 import ./gamut { Gamut, no_colors }
 import ./geometry { Coordinate, Rect }
 import ./image { Image }
+import ./sheet { Patchwork, Sheet }
 import ./sprite { Sprite }
 import ./stroke { Stroke }
 import ./tile { Colors, Pixels, Strip, Tile, strip_width }
@@ -12,14 +13,11 @@ import ./tile { Colors, Pixels, Strip, Tile, strip_width }
 pub type Ground {
   pub readonly bounds: Rect,
   across: Coordinate,
-  backdrop: List<Pixels>,  // This has been put on white.
-  pen: List<Marks>,
+  backdrop: List<Sheet>,  // This has been put on white.
+  pen: List<Patchwork>,   // This has just the strips that the pen has marked.
   backdrop_gamuts: List<Gamut>,
   gamuts: List<Gamut>,  // These have the colors of the backdrop and the pen.
 }
-
-// The pen's colors in a tile. Only the strips that it has marked are kept, in order.
-type Marks { strips: u32 = 0, colors: List<Colors> = [] }
 
 pub fn Ground.new(backdrop: Image) -> Ground {
   bounds = Rect.of_image(backdrop)
@@ -28,8 +26,8 @@ pub fn Ground.new(backdrop: Image) -> Ground {
   var ground = Ground {
     bounds,
     across: tiles.right,
-    backdrop: List.filled(count, tile.blank),
-    pen: List.filled(count, Marks {}),
+    backdrop: List.filled(count, Sheet()),
+    pen: List.filled(count, Patchwork()),
     backdrop_gamuts: List.filled(count, no_colors),
     gamuts: List.filled(count, no_colors),
   }
@@ -44,11 +42,13 @@ pub simd fn Ground.set_backdrop(edit self, backdrop: Image) {
   tile.each_in(tile.covering(@bounds), here => {
     at = here.index(@across)
     var shades = no_colors
+    @backdrop[at] = Sheet()
     tile.each_strip(tile.strips_of(here.mask(@bounds)), strip => {
       (x, y) = here.start_of(strip)
-      sheet = [color.white.bits; strip_width]
-      @backdrop[at][strip] = color.strip_over_opaque(first_strip(backdrop.row(y)[x..]), sheet)
-      shades.add_strip(@backdrop[at][strip])
+      colors =
+        color.strip_over_opaque(first_strip(backdrop.row(y)[x..]), [color.white.bits; strip_width])
+      @backdrop[at].add(strip, colors)
+      shades.add_strip(colors)
     })
 
     @backdrop_gamuts[at] = shades
@@ -72,18 +72,17 @@ inline fn first_strip(row: [Color]) -> Colors {
 // Where the pen is translucent, the ground shows a mixture of two of these colors.
 pub inline fn Ground.gamut(self, here: Tile) -> read Gamut { @gamuts[here.index(@across)] }
 
-// Calls `visit` with the ground's colors in each of the given strips of a tile.
-pub inline fn Ground.each_strip(self, here: Tile, strips: u32, visit: fn(Strip, Colors)) {
-  backdrop = @backdrop[here.index(@across)]
+// Copies the given strips of a tile into `pixels`.
+pub inline fn Ground.read_strips(self, here: Tile, strips: u32, edit pixels: Pixels) {
+  @backdrop[here.index(@across)].each_strip(strips, (strip, colors) => { pixels[strip] = colors })
   marks = @pen[here.index(@across)]
-  tile.each_strip(strips & ~marks.strips, strip => visit(strip, backdrop[strip]))
   tile.each_strip(strips & marks.strips, strip => {
-    visit(strip, color.strip_over_opaque(marks.colors[marks.place_of(strip)], backdrop[strip]))
+    pixels[strip] = color.strip_over_opaque(marks.at(strip), pixels[strip])
   })
 }
 
 pub fn Ground.clear_pen(edit self) {
-  for edit marks in @pen { marks = Marks {} }
+  for edit marks in @pen { marks = Patchwork() }
   @gamuts.copy_from(@backdrop_gamuts)
 }
 
@@ -114,17 +113,7 @@ pub simd fn Ground.stamp(edit self, sprite: Sprite) {
 inline fn Ground.mark(edit self, here: Tile, strip: Strip, inks: Colors) {
   at = here.index(@across)
   edit marks = @pen[at]
-  place = marks.place_of(strip)
-  if (marks.strips & (u32(1) << strip)) != 0 {
-    marks.colors[place] = color.strip_over(inks, marks.colors[place])
-  } else {
-    marks.strips |= u32(1) << strip
-    marks.colors.insert(place, inks)
-  }
-
-  @gamuts[at].add_strip(marks.colors[place])
-}
-
-inline fn Marks.place_of(self, strip: Strip) -> Int {
-  (@strips & ((u32(1) << strip) - 1)).count_ones()
+  colors = if marks.has(strip) { color.strip_over(inks, marks.at(strip)) } else { inks }
+  marks.put(strip, colors)
+  @gamuts[at].add_strip(colors)
 }

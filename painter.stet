@@ -41,7 +41,7 @@ pub simd fn Painter.paint(
   })
 
   // Mixing rounds, so it has to go from back to front.
-  ground.each_strip(here, tile.strips_of(open), (strip, colors) => { @pixels[strip] = colors })
+  ground.read_strips(here, tile.strips_of(open), edit @pixels)
   for exposure in reverse @exposures {
     layers.sprites.at(exposure.key)
       .each_strip(here, exposure.mask, edit @scratch, (strip, colors) => {

@@ -56,6 +56,7 @@ pub inline fn Stack.put(
 simd fn Stack.insert(edit self, key: Id<Sprite>, sprites: IdMap<Sprite>) -> Size {
   (place, costume) = (@place_for(key, sprites), sprites.at(key).costume)
   @gamut.add_all(costume.palette().whole)
+  if @pieces.size < tag_count { @pieces.reserve_exact(1) }  // Doubling would waste more.
   @pieces.insert(place, Piece { silhouette: Silhouette {}, costume, key })
   for at in place..min(@pieces.size, tag_count) { @tags[at] = tag_of(@pieces[at].key) }
   place
@@ -68,6 +69,7 @@ pub inline fn Stack.remove(edit self, key: Id<Sprite>, sprites: IdMap<Sprite>) {
 
 simd fn Stack.remove_at(edit self, place: Size) {
   _ = @pieces.remove(place)
+  if @pieces.size % 4 == 0 { @pieces.shrink_to_fit() }
   var rest = no_colors
   for at, piece in @pieces {
     rest.add_all(piece.costume.palette().whole)
