@@ -7,6 +7,7 @@ import ./palette { Palette }
 import ./placement { Placement, Pose }
 import ./refusal { Refusal }
 import ./silhouette { Shape }
+import ./texels { Texels }
 
 // Copies of a costume share its pixels, so any number of sprites can wear it.
 pub type Costume { artwork: Frozen<Artwork> }
@@ -14,13 +15,13 @@ pub type Costume { artwork: Frozen<Artwork> }
 type Artwork {
   width: Side,
   height: Side,
-  texels: List<u32>,  // The bits of each color, since a gather instruction can't read records.
+  texels: Texels,
   center: Point,
   visible: Rect,  // The box around the texels that aren't clear.
   radius: F64,    // How far they reach from its middle.
   shape: Shape,
   palette: Palette,
-} where texels.size == width * height
+}
 
 // Makes a costume that turns about the middle of its image.
 pub fn Costume.new(image: Image) -> Costume {
@@ -40,7 +41,7 @@ fn survey(image: Image, center: Point) -> Costume {
   artwork = Artwork {
     width: image.width,
     height: image.height,
-    texels: image.pixels.map(texel => texel.bits),
+    texels: Texels(image.pixels),
     center,
     visible,
     radius: radius_of(image, visible),
@@ -86,7 +87,7 @@ pub fn Costume.center(self) -> Point { @artwork.center }
 // Returns the color of a texel. Outside the costume, that's clear.
 pub fn Costume.color_at(self, x: Int, y: Int) -> Color {
   is_inside = 0 <= x < @width() and 0 <= y < @height()
-  if is_inside { Color.of_bits(@artwork.texels[y * @width() + x]) } else { color.clear }
+  if is_inside { @artwork.texels.at(y * @width() + x) } else { color.clear }
 }
 
 // Returns a copy of the image that the costume was made from.
@@ -94,7 +95,7 @@ pub fn Costume.image(self) -> Image {
   Image.painted(@width(), @height(), (x, y) => @color_at(x, y))
 }
 
-internal fn Costume.texels(self) -> [u32] { @artwork.texels }
+internal fn Costume.texels(self) -> read Texels { @artwork.texels }
 internal fn Costume.shape(self) -> read Shape { @artwork.shape }
 internal fn Costume.palette(self) -> read Palette { @artwork.palette }
 

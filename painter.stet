@@ -2,6 +2,7 @@
 // sprites from front to back, so that nothing is sampled where it's hidden.
 
 import idmap { Id }
+import cpu/simd512
 import ./color { Color }
 import ./ground { Ground }
 import ./image { Image }
@@ -29,6 +30,7 @@ pub simd fn Painter.paint(
   mask: Mask,
   left_out: Id<Sprite>?,
 ) {
+  simd512.enable()
   var open = copy mask
   @exposures.clear()
   layers.front_to_back(here, (key, _, silhouette) => {

@@ -59,14 +59,11 @@ pub inline fn Sprite.each_strip(
   edit scratch: Pixels,
   visit: fn(Strip, Colors),
 ) {
-  (texels, strips) = (@costume.texels(), tile.strips_of(mask))
+  strips = tile.strips_of(mask)
 
   // Three short loops overlap their strips better than one long one.
   @find_texels(here, mask, edit scratch)
-  tile.each_strip(strips, strip => {
-    for k in 0..strip_width { scratch[strip][k] = texels[scratch[strip][k]] }
-  })
-
+  @costume.texels().look_up(strips, edit scratch)
   tile.each_strip(strips, strip => {
     part = tile.part_in(mask, strip)
     var colors = [u32(0); strip_width]
