@@ -94,6 +94,16 @@ pub inline fn Shape.trace(self, placement: Placement, tiles: Rect, visit: fn(Til
   })
 }
 
+// Starts to fetch the patches that tracing a tile will read.
+pub inline fn Shape.prefetch(self, placement: Placement, here: Tile) {
+  (u, v) = (Axis(placement.u), Axis(placement.v))
+  for left in [here.left(), here.left() + block_side] {
+    (first_u, first_v) = (u.ramp.at(left, here.top()), v.ramp.at(left, here.top()))
+    corners = @places_of(u.cells.texels(first_u), v.cells.texels(first_v))
+    for cell in 0..16 { @words.prefetch(Int(corners.words[cell]) + patch_side - 1) }
+  }
+}
+
 // One of a sprite's ramps, over the pixels of a cell and over the cells of a block.
 type Axis { ramp: Ramp, pixels: Lattice, cells: Lattice }
 

@@ -45,6 +45,12 @@ pub inline fn Sprite.trace(self, tiles: Rect, visit: fn(Tile, Silhouette)) {
 // Traces just one of the sprite's tiles.
 pub simd fn Sprite.silhouette(self, here: Tile) -> Silhouette {
   simd512.enable()
+
+  // A giant's shape is seldom in the cache, and its tiles are taken from left to right.
+  if here.column + 1 < @tiles.right {
+    @costume.shape().prefetch(@placement, Tile { ..here, column: here.column + 1 })
+  }
+
   var traced = Silhouette {}
   @trace(Rect.of_pixel(here.column, here.band), (_, silhouette) => { traced = silhouette })
   traced
