@@ -2,6 +2,11 @@ import ./sketches { blue, drawn, green, half_red, pictured, purple, red, yellow 
 
 fn at(x: F64, y: F64) -> Pose { Pose { x, y } }
 
+// Makes a stage on which a sprite is a giant if it's in more than `max_tiles`.
+pub fn stage_with_giants(backdrop: Image, max_tiles: Size) -> Stage {
+  Stage { ground: Ground(backdrop), layers: Layers(Rect.of_image(backdrop), max_tiles) }
+}
+
 test "sprites are drawn over the backdrop, with the latest in front" {
   var stage = Stage(pictured("bbbb .... wwww"))
   _ = stage.add(Costume(pictured("rr r.")), at(1.0, 1.0))
@@ -204,6 +209,31 @@ test "one pixel of a color is found wherever it is, on the backdrop, the pen lay
   }
 
   expect stage.contact(asker, blue) == [Run { y, start: x, end: x + 1 }]
+}
+
+test "a color that only the pen's own mixing makes is touched" {
+  var stage = Stage(pictured("w"))
+  asker = stage.add(Costume(pictured("g")), at(0.5, 0.5))
+
+  // The pen layer rounds its two halves up, and so gives more red and green together than either
+  // ink.
+  for ink in [Color.rgba(1, 0, 0, 170), Color.rgba(0, 1, 0, 102)] {
+    stage.draw_line(point(0.0, 0.0), point(0.0, 0.0), 1, ink)
+  }
+
+  stage.set_backdrop(Image.filled(1, 1, Color.rgb(0, 0, 0)))
+  expect stage.is_touching(asker, Color.rgb(1, 1, 0))
+}
+
+test "a speck of another color is found in a costume that's too large to survey whole" {
+  shades = Image.painted(70, 70, (x, y) => {
+    if (x, y) == (37, 41) { blue } else { Color.rgb(u8(3 * x), u8(3 * y), 0) }
+  })
+
+  var stage = Stage(Image.filled(70, 70, red))
+  _ = stage.add(Costume(shades), at(35.0, 35.0))
+  asker = stage.add(Costume(Image.filled(70, 70, green)), at(35.0, 35.0))
+  expect stage.contact(asker, blue) == [Run { y: 41, start: 37, end: 38 }]
 }
 
 // Tries everything that uses a pose, a center or a line. Each may be refused, but mustn't panic.

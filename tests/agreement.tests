@@ -1,7 +1,7 @@
 // Makes the same random changes to the real stage and the plain one, and compares them.
 
 import random { Rng }
-import ../touching { Color, Costume, Image, Point, Pose, Stage }
+import ../touching { Color, Costume, Image, Point, Pose, Stage, stage_with_giants }
 import ./plain { PlainSprite, PlainStage, clear }
 
 // With so few colors, the same one turns up in many layers.
@@ -69,7 +69,8 @@ fn Twins.new(edit rng: Rng) -> Twins {
   height = one_of(edit rng, [1, 16, 17, 35])
   backdrop = any_image(edit rng, width, height)
   pen = List.filled(width * height, clear)
-  Twins { real: Stage(backdrop), plain: PlainStage { backdrop, pen } }
+  real = if rng.chance(0.5) { Stage(backdrop) } else { stage_with_giants(backdrop, rng.below(5)) }
+  Twins { real, plain: PlainStage { backdrop, pen } }
 }
 
 type Change = add | remove | move | dress | show_or_hide | reorder | line | stamp | erase | backdrop
@@ -217,4 +218,46 @@ test "the contact and its highlight are exactly the pixels that touch" (seed: u6
   }
 
   expect twins.real.render().pixels == before.pixels
+}
+
+test "a pile of sprites in one tile agrees too, as they're moved, reordered and removed" (
+  seed: u64,
+) {
+  var rng = random.new(seed)
+  backdrop = any_image(edit rng, 6, 5)
+  var twins = Twins {
+    real: Stage(backdrop),
+    plain: PlainStage { backdrop, pen: List.filled(30, clear) },
+  }
+
+  for _ in 0..45 {
+    image = Image.filled(
+      2,
+      2,
+      Color.rgba(
+        u8(rng.below(4)),
+        u8(rng.below(4)),
+        u8(rng.below(4)),
+        one_of(edit rng, [u8(90), 128, 255]),
+      ),
+    )
+    (outfit, pose) = (Costume(image), Pose { x: 6.0 * rng.float(), y: 5.0 * rng.float() })
+    id = twins.real.add(outfit, pose)
+    twins.plain.sprites.push(PlainSprite {
+      id,
+      image,
+      center: outfit.center(),
+      pose,
+      is_visible: true,
+    })
+  }
+
+  for _ in 0..20 { twins.change(edit rng) }
+  expect twins.real.render().pixels == twins.plain.render()
+  for layer in [0, twins.plain.sprites.size - 1, rng.below(twins.plain.sprites.size)] {
+    touched = twins.plain.touched_by(layer)
+    for wanted in colors_to_ask(edit rng, touched, backdrop) {
+      expect twins.real.is_touching(twins.plain.sprites[layer].id, wanted) == touched.has(wanted)
+    }
+  }
 }
