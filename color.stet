@@ -108,14 +108,40 @@ pub inline fn strip_over_opaque(top: Colors, below: Colors) -> Colors {
 
 // This mixes red and blue at once, in the two halves of a word.
 inline fn bits_over_opaque(top: u32, below: u32) -> u32 {
-  tested claim result == Color { bits: top }.over_opaque(Color { bits: below }).bits
+  claim result == Color { bits: top }.over_opaque(Color { bits: below }).bits
 
   alpha = top >> 24
   outer = (top & 0xff_00ff) * alpha + (below & 0xff_00ff) * (255 - alpha) + 0x80_0080
   green = (top & 0xff00) * alpha + (below & 0xff00) * (255 - alpha) + 0x8000
-  divided =
-    ((outer + ((outer >> 8) & 0xff_00ff)) & 0xff00_ff00) | ((green + (green >> 8)) & 0xff_0000)
-  (divided >> 8) | 0xff00_0000
+  prove outer
+    == weighted(top & 255, below & 255, alpha)
+      + 0x1_0000 * weighted((top >> 16) & 255, (below >> 16) & 255, alpha)
+  prove green == 0x100 * weighted((top >> 8) & 255, (below >> 8) & 255, alpha)
+  divide_and_join(outer, green)
+}
+
+spec fn weighted(top: Level, below: Level, alpha: Level) -> u32 {
+  top * alpha + below * (255 - alpha) + 128
+}
+
+spec fn divided(sum: u32) -> u32 { (sum + (sum >> 8)) >> 8 }
+
+const max_sum = 255 * 255 + 128
+
+// Divides each channel's sum by 255, and makes an opaque color of them.
+inline fn divide_and_join(outer: u32, green: u32) -> u32 {
+  proved require (outer & 0xffff) <= max_sum,
+    (outer >> 16) <= max_sum,
+    (green >> 8) <= max_sum,
+    (green & 255) == 0
+  claim result
+    == (divided(outer & 0xffff)
+      | (divided(green >> 8) << 8)
+      | (divided(outer >> 16) << 16)
+      | 0xff00_0000) by bits
+
+  red_and_blue = (outer + ((outer >> 8) & 0xff_00ff)) & 0xff00_ff00
+  ((red_and_blue | ((green + (green >> 8)) & 0xff_0000)) >> 8) | 0xff00_0000
 }
 
 // Does `over` for each pixel of a strip. Few of them need its divisions.
