@@ -46,23 +46,6 @@ internal inline fn Color.over_opaque(self, below: Color) -> Color {
   Color { bits: red | (green << 8) | (blue << 16) | 0xff00_0000 }
 }
 
-// If this is false, painting this color can't give `wanted`, whatever is below.
-internal fn Color.may_mix_to(self, wanted: Color) -> Bool {
-  claim every below: Color {
-    if @over_opaque(below) == wanted { result }
-  }
-
-  may_mix(@red(), @alpha(), wanted.red())
-    and may_mix(@green(), @alpha(), wanted.green())
-    and may_mix(@blue(), @alpha(), wanted.blue())
-}
-
-// The mixture is darkest on black and lightest on white.
-fn may_mix(top: u8, alpha: u8, wanted: u8) -> Bool {
-  share = Int(top) * alpha
-  share - 127 <= 255 * Int(wanted) <= share + 255 * (255 - Int(alpha)) + 127
-}
-
 // Returns the one color that has the effect of painting `below` and then this.
 internal fn Color.over(self, below: Color) -> Color {
   if @is_clear() { return below }

@@ -21,7 +21,7 @@ pub data Span { start: Coordinate, end: Coordinate }
 
 pub const no_span = Span { start: 0, end: 0 }
 
-// `right` and `bottom` aren't included.
+// It counts pixels, texels or tiles. `right` and `bottom` aren't included.
 pub data Rect { left: Coordinate, top: Coordinate, right: Coordinate, bottom: Coordinate }
 
 // It's inside out, so that its union with any rectangle is that rectangle.

@@ -66,7 +66,7 @@ inline fn Shape.places_of(self, u: [i32; 16], v: [i32; 16]) -> Places {
   places
 }
 
-// Calls `visit` with the silhouette in each of `tiles`.
+// Calls `visit` with the silhouette in each of `tiles`, which have to be near the sprite.
 pub inline fn Shape.trace(self, placement: Placement, tiles: Rect, visit: fn(Tile, Silhouette)) {
   (u, v) = (Axis(placement.u), Axis(placement.v))
   fits_patches =
@@ -104,7 +104,8 @@ pub inline fn Shape.prefetch(self, placement: Placement, here: Tile) {
   }
 }
 
-// One of a sprite's ramps, over the pixels of a cell and over the cells of a block.
+// One of a sprite's ramps, over the pixels of a cell and over the cells of a block. Each cell
+// is measured from its least position, which is its patch's corner.
 type Axis { ramp: Ramp, pixels: Lattice, cells: Lattice }
 
 inline fn Axis.new(ramp: Ramp) -> Axis {
@@ -144,7 +145,8 @@ inline fn Shape.read_patches(self, u: Axis, v: Axis, left: Coordinate, top: Coor
       (u.pixels.texels_past(room_u[cell], scale: 2), v.pixels.texels_past(room_v[cell]))
     (shift, slot) = (corners.shifts[cell], slot_of(cell))
     for k in 0..16 {
-      // The cell fits the patch, so the masks change nothing.
+      // The cell fits the patch, so nothing wraps, and the masks change nothing. They only let this
+      // be one shuffle and one shift.
       bits = patch[Int(rows[k] & 15)] >> Int((u32.wrap(columns[k]) +% shift) & 31)
       block[k] |= (bits <<% slot) & (u32(3) << slot)
     }

@@ -57,7 +57,7 @@ pub simd fn Sprite.silhouette(self, here: Tile) -> Silhouette {
 }
 
 // Calls `visit` with the sprite's colors in each strip that has any of `mask`, which has to be part
-// of what it shows. The strip's other pixels are given as clear.
+// of what it shows. The strip's other pixels are given as clear. `scratch` is overwritten.
 pub inline fn Sprite.each_strip(
   self,
   here: Tile,
