@@ -44,25 +44,27 @@ Positions are in pixels from the stage's top left corner, with y downward. A `Po
 The arithmetic sets some limits: an image's sides and a sprite's size go up to 16,384, and coordinates and pen widths to a billion. A call fails with a `Refusal` for a NaN, a number out of range or a sprite that has been removed. `Image.from_rgba` fails with a `BadImage`, while `filled` and `painted` panic on a side that's out of range.
 
 ## Speed
-A question narrows to the row spans where the sprite overlaps something that could have the color, samples those from front to back, and stops at the first hit. Soft edges cost more, since a translucent pixel could mix to almost any color.
+The stage is cut into tiles of 32 by 16 pixels. When a sprite moves, its row spans in each tile are traced into bit masks. A question skips the tiles where no mixture of the colors could be the wanted one. In the rest, it overlaps the spans from front to back, samples the few pixels that could still match, and stops at the first tile that has a hit. Drawing uses the same spans, so it never samples what's hidden.
 
-These are typical times on one core of a 2 GHz Xeon, from bench/main.stet, for sprites 40 to 96 pixels across. Each range covers a backdrop's color, a sprite's color and an absent one.
+bench/game.stet plays a busy game, in which 300 sprites each move and ask about four colors, and the stage is drawn, in every frame. It takes about 1.05 ms a frame, or 1.5 ms without AVX-512, and the whole program peaks at 3.3 MB.
 
-| Stage | `is_touching`, hard edges | Soft edges | `render` |
+All the times are for one core of a 3.4 GHz EPYC. These are from bench/main.stet, for soft-edged sprites 40 to 96 pixels across. Each range covers an absent color, a backdrop's color and a sprite's color.
+
+| Stage | `is_touching` | `set_pose` | `render` |
 |-|-|-|-|
-| 480 by 360, 20 sprites | 0.2 to 2.5 µs | 7 to 10 µs | 0.3 ms |
-| 480 by 360, 300 sprites | 2 to 25 µs | 22 to 46 µs | 3.6 ms |
-| 1920 by 1080, 5,000 sprites | not timed | 33 to 65 µs | 130 ms |
+| 480 by 360, 20 sprites | 0.05 to 0.3 µs | 1.1 µs | 0.09 ms |
+| 480 by 360, 300 sprites | 0.05 to 0.8 µs | 1.2 µs | 0.22 ms |
+| 1920 by 1080, 5,000 sprites | 0.07 to 2.4 µs | 3.3 µs | 4.3 ms |
 
-The worst case is a sprite that covers the stage, among soft-edged ones. Its question costs about as much as a `render`.
+A move takes time for each tile that the sprite is in, and the sprite keeps 144 bytes in each. A hidden sprite, or one that's in more than 512 tiles, costs neither, and is traced when it's needed instead. Making a costume or setting a backdrop surveys every pixel, so make costumes once, and reuse them.
 
 ## What's proved
 - A call that adds, changes, reorders or removes a sprite, draws with the pen or sets the backdrop leaves the stage as it was if it's refused.
-- Within a sprite's bounding box, a row span has exactly the pixels that the fixed-point mapping sends to the given part of the costume. That the box and the mapping fit the pose is only tested.
-- Painting a color on an opaque one gives the nearest color to their exact mixture, and the shortcut that skips a translucent pixel never skips one that could mix to the wanted color.
+- Painting a color on an opaque one gives the nearest color to their exact mixture. Which colors are painted at a pixel is only tested.
 
 Asking can't change the picture, because questions and drawings get the stage read-only, which the compiler enforces.
 
 ## What's only tested
 - That answers, contacts and highlights agree with a full drawing without the asker, so that holes, soft edges and hidden colors don't count. tests/ compares them, and the drawing and the pen, with a plain stage that works out every pixel, on random scenes. test/large_stages.stet checks the built code against its own drawings at full size.
-- That no pose, center or line crashes the stage. Indexes and sums that aren't proved safe are checked at run time, apart from the vector loop that reads a costume, which keeps its reads inside the costume instead.
+- That a sprite's row spans have exactly the pixels that its pose covers, and that the bounds on colors never rule out one that could be mixed.
+- That no pose, center or line crashes the stage. Indexes and sums that aren't proved safe are checked at run time, apart from those in the two vector loops that find a pixel's place in a costume. They still can't read outside it.
