@@ -39,22 +39,22 @@ pub fn Ground.new(backdrop: Image) -> Ground {
 pub simd fn Ground.set_backdrop(edit self, backdrop: Image) {
   require Rect.of_image(backdrop) == @bounds
 
-  tile.each_in(tile.covering(@bounds), here => {
+  for here in tile.tiles_in(tile.covering(@bounds)) {
     at = here.index(@across)
     var shades = no_colors
     @backdrop[at] = Sheet()
-    tile.each_strip(tile.strips_of(here.mask(@bounds)), strip => {
+    for strip in tile.strips_in(tile.strips_of(here.mask(@bounds))) {
       (x, y) = here.start_of(strip)
       colors =
         color.strip_over_opaque(first_strip(backdrop.row(y)[x..]), [color.white.bits; strip_width])
       @backdrop[at].add(strip, colors)
       shades.add_strip(colors)
-    })
+    }
 
     @backdrop_gamuts[at] = shades
     for colors in @pen[at].colors { shades.add_strip(colors) }
     @gamuts[at] = shades
-  })
+  }
 }
 
 // If there are too few colors, the first one fills the rest of the strip.
@@ -76,9 +76,9 @@ pub inline fn Ground.gamut(self, here: Tile) -> read Gamut { @gamuts[here.index(
 pub inline fn Ground.read_strips(self, here: Tile, strips: u32, edit pixels: Pixels) {
   @backdrop[here.index(@across)].each_strip(strips, (strip, colors) => { pixels[strip] = colors })
   marks = @pen[here.index(@across)]
-  tile.each_strip(strips & marks.strips, strip => {
+  for strip in tile.strips_in(strips & marks.strips) {
     pixels[strip] = color.strip_over_opaque(marks.at(strip), pixels[strip])
-  })
+  }
 }
 
 pub fn Ground.clear_pen(edit self) {
@@ -103,11 +103,11 @@ pub simd fn Ground.draw_line(edit self, line: Stroke, ink: Color) {
 }
 
 pub simd fn Ground.stamp(edit self, sprite: Sprite) {
-  tile.each_in(sprite.tiles, here => {
+  for here in tile.tiles_in(sprite.tiles) {
     shown = sprite.silhouette(here).shown
     var scratch = tile.blank
     sprite.each_strip(here, shown, edit scratch, (strip, inks) => @mark(here, strip, inks))
-  })
+  }
 }
 
 inline fn Ground.mark(edit self, here: Tile, strip: Strip, inks: Colors) {

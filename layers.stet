@@ -53,11 +53,11 @@ pub simd fn Layers.set_pose(edit self, key: Id<Sprite>, pose: Pose) {
   @sprites.at(key).set_pose(pose, @bounds)
   after = @stacked_tiles(@sprites.at(key))
   if before.union(after) != after {
-    tile.each_in(before, here => {
+    for here in tile.tiles_in(before) {
       if not after.has(here.column, here.band) {
         @stacks[here.index(@across)].remove(key, @sprites)
       }
-    })
+    }
   }
 
   @list(key)
@@ -123,7 +123,7 @@ simd fn Layers.list(edit self, key: Id<Sprite>) {
 simd fn Layers.unlist(edit self, key: Id<Sprite>) {
   sprite = @sprites.at(key)
   if @is_stacked(sprite) {
-    tile.each_in(sprite.tiles, here => @stacks[here.index(@across)].remove(key, @sprites))
+    for here in tile.tiles_in(sprite.tiles) { @stacks[here.index(@across)].remove(key, @sprites) }
   } else if @is_giant(sprite) {
     @giants.retain(other => other != key)
     @giants_gamut = no_colors

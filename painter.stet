@@ -35,9 +35,8 @@ pub simd fn Painter.paint(
   @exposures.clear()
   layers.front_to_back(here, (key, _, silhouette) => {
     if key == left_out { return true }
-    var seen = tile.no_pixels
-    for y in 0..tile.height { seen[y] = open[y] & silhouette.shown[y] }
-    for y in 0..tile.height { open[y] &= ~silhouette.opaque[y] }
+    seen = tile.both(open, silhouette.shown)
+    open = tile.without(open, silhouette.opaque)
     if not tile.is_empty(seen) { @exposures.push(Exposure { key, mask: seen }) }
     not tile.is_empty(open)
   })
@@ -56,10 +55,10 @@ pub simd fn Painter.paint(
 pub simd fn render(ground: Ground, layers: Layers, left_out: Id<Sprite>?) -> Image {
   bounds = ground.bounds
   var picture = Image.filled(bounds.right, bounds.bottom, color.clear), painter = Painter()
-  tile.each_in(tile.covering(bounds), here => {
+  for here in tile.tiles_in(tile.covering(bounds)) {
     mask = here.mask(bounds)
     painter.paint(ground, layers, here, mask, left_out)
-    tile.each_strip(tile.strips_of(mask), strip => {
+    for strip in tile.strips_in(tile.strips_of(mask)) {
       (x, y) = here.start_of(strip)
       edit row = picture.row(y)[x..]
       if row.size >= strip_width {
@@ -67,8 +66,8 @@ pub simd fn render(ground: Ground, layers: Layers, left_out: Id<Sprite>?) -> Ima
       } else {
         for k in 0..row.size { row[k] = Color.of_bits(painter.pixels[strip][k]) }
       }
-    })
-  })
+    }
+  }
 
   picture
 }

@@ -100,20 +100,14 @@ inline fn Question.candidates(self, here: Tile, target: Target) -> Mask? {
     palette = costume.palette()
     if palette.may_give(target, tints) {
       sources = here.mask(@layers.sprites.at(key).area_of(palette.sources_of(target, tints)))
-      untinted = if palette.may_have(@wanted) { ~u32(0) } else { 0 }
-      for y in 0..tile.height {
-        found[y] |= open[y] & silhouette.opaque[y] & sources[y] & (tinted[y] | untinted)
-      }
-
+      able = tile.both(sources, tile.either(tinted, tile.all_if(palette.may_have(@wanted))))
+      found = tile.either(found, tile.both(tile.both(open, silhouette.opaque), able))
       has_source = true
     }
 
-    var soft = tile.no_pixels
-    for y in 0..tile.height {
-      open[y] &= ~silhouette.opaque[y]
-      soft[y] = open[y] & silhouette.shown[y]
-      tinted[y] |= soft[y]
-    }
+    open = tile.without(open, silhouette.opaque)
+    soft = tile.both(open, silhouette.shown)
+    tinted = tile.either(tinted, soft)
 
     // An `if` here would often be mispredicted.
     tints |= palette.translucent.reach(target) * u32(Int(not tile.is_empty(soft)))
@@ -124,8 +118,8 @@ inline fn Question.candidates(self, here: Tile, target: Target) -> Mask? {
   if is_open {
     on_ground = @ground.gamut(here).reach(target)
     if (tints | on_ground) == all_directions {
-      untinted = if on_ground == all_directions { ~u32(0) } else { 0 }
-      for y in 0..tile.height { found[y] |= open[y] & (tinted[y] | untinted) }
+      able = tile.either(tinted, tile.all_if(on_ground == all_directions))
+      found = tile.either(found, tile.both(open, able))
       has_source = true
     }
   }
@@ -136,10 +130,10 @@ inline fn Question.candidates(self, here: Tile, target: Target) -> Mask? {
 simd fn Question.hits_among(self, here: Tile, mask: Mask) -> Mask {
   var painter = Painter(), hits = tile.no_pixels
   painter.paint(@ground, @layers, here, mask, @asker)
-  tile.each_strip(tile.strips_of(mask), strip => {
+  for strip in tile.strips_in(tile.strips_of(mask)) {
     same = masks.bitmask_x16(k => painter.pixels[strip][k] == @wanted.bits)
     tile.add_part(edit hits, strip, same & tile.part_in(mask, strip))
-  })
+  }
 
   hits
 }

@@ -70,8 +70,11 @@ inline fn spread(bits: u16) -> u32 {
 
 // Calls `visit` with the colors of each of the given strips.
 pub inline fn Sheet.each_strip(self, strips: u32, visit: fn(Strip, Colors)) {
-  tile.each_strip(strips & ~@detailed.strips, strip => visit(strip, @simple[strip].unpacked()))
-  tile.each_strip(strips & @detailed.strips, strip => visit(strip, @detailed.at(strip)))
+  for strip in tile.strips_in(strips & ~@detailed.strips) {
+    visit(strip, @simple[strip].unpacked())
+  }
+
+  for strip in tile.strips_in(strips & @detailed.strips) { visit(strip, @detailed.at(strip)) }
 }
 
 inline fn SimpleStrip.unpacked(self) -> Colors {

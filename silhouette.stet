@@ -72,7 +72,7 @@ pub inline fn Shape.trace(self, placement: Placement, tiles: Rect, visit: fn(Til
   fits_patches =
     texels_in_cell(u.ramp) <= patch_side - (ribbon_gap - 1) and texels_in_cell(v.ramp) <= patch_side
   area = placement.area
-  tile.each_in(tiles, here => {
+  for here in tile.tiles_in(tiles) {
     var traced = Silhouette {}
     for half in 0..2 {
       left = here.left() + half * block_side
@@ -88,10 +88,10 @@ pub inline fn Shape.trace(self, placement: Placement, tiles: Rect, visit: fn(Til
     }
 
     inside = here.mask(area)
-    for y in 0..16 { traced.shown[y] &= inside[y] }
-    for y in 0..16 { traced.opaque[y] &= inside[y] }
+    traced.shown = tile.both(traced.shown, inside)
+    traced.opaque = tile.both(traced.opaque, inside)
     visit(here, traced)
-  })
+  }
 }
 
 // Starts to fetch the patches that tracing a tile will read.

@@ -70,7 +70,7 @@ pub inline fn Sprite.each_strip(
   // Three short loops overlap their strips better than one long one.
   @find_texels(here, mask, edit scratch)
   @costume.texels().look_up(strips, edit scratch)
-  tile.each_strip(strips, strip => {
+  for strip in tile.strips_in(strips) {
     part = tile.part_in(mask, strip)
     var colors = [u32(0); strip_width]
     for k in 0..strip_width {
@@ -78,7 +78,7 @@ pub inline fn Sprite.each_strip(
     }
 
     visit(strip, colors)
-  })
+  }
 }
 
 // Writes the index of the texel at each of the mask's pixels, and 0 in the rest of their strips.
@@ -86,7 +86,7 @@ inline fn Sprite.find_texels(self, here: Tile, mask: Mask, edit indexes: Pixels)
   (u, v, width) = (@placement.u, @placement.v, i32(@costume.width()))
   (starts_u, starts_v) = (strip_starts(u, here), strip_starts(v, here))
   (along_u, along_v) = (u.lattice(1, 1), v.lattice(1, 1))
-  tile.each_strip(tile.strips_of(mask), strip => {
+  for strip in tile.strips_in(tile.strips_of(mask)) {
     columns = along_u.texels_past(starts_u.rooms[strip])
     rows = along_v.texels_past(starts_v.rooms[strip])
     first = starts_v.texels[strip] *% width +% starts_u.texels[strip]
@@ -97,7 +97,7 @@ inline fn Sprite.find_texels(self, here: Tile, mask: Mask, edit indexes: Pixels)
       index = u32.wrap(first +% rows[k] *% width +% columns[k])
       indexes[strip][k] = if (part & (u32(1) << k)) != 0 { index } else { 0 }
     }
-  })
+  }
 }
 
 // The texel and the room at the first pixel of each strip of a tile.

@@ -35,12 +35,12 @@ pub fn Texels.at(self, index: Int) -> Color {
 pub inline fn Texels.look_up(self, strips: u32, edit pixels: Pixels) {
   (colors, picks) = (@colors[..], @picks[..])
   if not picks.is_empty() {
-    tile.each_strip(strips, strip => {
+    for strip in tile.strips_in(strips) {
       for k in 0..strip_width { pixels[strip][k] = colors[picks[pixels[strip][k]]] }
-    })
+    }
   } else {
-    tile.each_strip(strips, strip => {
+    for strip in tile.strips_in(strips) {
       for k in 0..strip_width { pixels[strip][k] = colors[pixels[strip][k]] }
-    })
+    }
   }
 }

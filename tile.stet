@@ -24,8 +24,24 @@ pub fn Tile.index(self, across: Coordinate) -> Int { @band * across + @column }
 pub fn Tile.left(self) -> Coordinate { @column * width }
 pub fn Tile.top(self) -> Coordinate { @band * height }
 
+pub fn Tile.is_in(self, tiles: Rect) -> Bool { tiles.has(@column, @band) }
+
+// Any pixel of the largest stage. Most claims are about every one of these.
+pub data Pixel { x: Offset, y: Offset }
+
+type Offset = Int where 0 <= it < max_side
+
+pub spec fn Pixel.is_in(self, area: Rect) -> Bool { area.has(@x, @y) }
+pub spec fn Pixel.tile(self) -> Tile { Tile { column: @x / width, band: @y / height } }
+pub spec fn Pixel.strip(self) -> Strip { @x % width / strip_width * height + @y % height }
+pub spec fn Pixel.lane(self) -> Int { @x % strip_width }
+
 // Returns the columns and bands of the tiles that have some of an area's pixels.
 pub fn covering(area: Rect) -> Rect {
+  claim every pixel: Pixel {
+    if pixel.is_in(area) { pixel.tile().is_in(result) }
+  }
+
   Rect {
     left: area.left / width,
     top: area.top / height,
@@ -39,12 +55,59 @@ pub type Mask = [u32; height]
 
 pub const no_pixels: Mask = [0; height]
 
-pub inline fn is_empty(mask: Mask) -> Bool { masks.bitmask_x16(y => mask[y] != 0) == 0 }
+// A mask doesn't know its tile, so this only looks at where the pixel is within its own.
+pub spec fn has(mask: Mask, pixel: Pixel) -> Bool {
+  has_bit32(mask[pixel.y % height], pixel.x % width)
+}
+
+pub inline fn is_empty(mask: Mask) -> Bool {
+  claim if result {
+    every pixel: Pixel { not has(mask, pixel) }
+  }
+
+  claim result == every y in 0..height { mask[y] == 0 }
+
+  masks.bitmask_x16(y => mask[y] != 0) == 0
+}
+
+pub inline fn both(a: Mask, b: Mask) -> Mask {
+  claim every pixel: Pixel { has(result, pixel) == (has(a, pixel) and has(b, pixel)) }
+
+  var mask = no_pixels
+  for y in 0..height { mask[y] = a[y] & b[y] }
+  mask
+}
+
+pub inline fn either(a: Mask, b: Mask) -> Mask {
+  claim every pixel: Pixel { has(result, pixel) == (has(a, pixel) or has(b, pixel)) }
+
+  var mask = no_pixels
+  for y in 0..height { mask[y] = a[y] | b[y] }
+  mask
+}
+
+pub inline fn without(a: Mask, b: Mask) -> Mask {
+  claim every pixel: Pixel { has(result, pixel) == (has(a, pixel) and not has(b, pixel)) }
+
+  var mask = no_pixels
+  for y in 0..height { mask[y] = a[y] & ~b[y] }
+  mask
+}
+
+pub inline fn all_if(is_full: Bool) -> Mask {
+  claim every pixel: Pixel { has(result, pixel) == is_full }
+
+  [if is_full { ~u32(0) } else { 0 }; height]
+}
 
 // Returns those of the tile's pixels that are in `area`.
 pub inline fn Tile.mask(self, area: Rect) -> Mask {
-  columns = bits_below(area.right - @left()) & ~bits_below(area.left - @left())
-  rows = bits_below(area.bottom - @top()) & ~bits_below(area.top - @top())
+  claim every pixel: Pixel {
+    if pixel.tile() == self { has(result, pixel) == pixel.is_in(area) }
+  }
+
+  columns = bits_between(area.left - @left(), area.right - @left())
+  rows = bits_between(area.top - @top(), area.bottom - @top())
   var mask = no_pixels
   for y in 0..height {
     mask[y] = if (rows & (u32(1) << y)) != 0 { columns } else { 0 }
@@ -53,12 +116,42 @@ pub inline fn Tile.mask(self, area: Rect) -> Mask {
   mask
 }
 
+inline fn bits_between(start: Int, end: Int) -> u32 {
+  claim every k in 0..32 { has_bit32(result, k) == (start <= k < end) }
+
+  bits_below(end) & ~bits_below(start)
+}
+
 inline fn bits_below(end: Int) -> u32 { u32((u64(1) << end.clamp(0, 32)) - 1) }
 
-// Calls `visit` with each tile of the given columns and bands, from left to right and then down.
-pub inline fn each_in(tiles: Rect, visit: fn(Tile)) {
-  for band in tiles.top..tiles.bottom {
-    for column in tiles.left..tiles.right { visit(Tile { column, band }) }
+// Goes through the given columns and bands, from left to right and then down.
+pub inline fn tiles_in(tiles: Rect) -> Tiles {
+  claim every here: Tile { result.has(here) == here.is_in(tiles) }
+
+  Tiles { tiles, column: tiles.left, band: if tiles.is_empty() { tiles.bottom } else { tiles.top } }
+}
+
+pub type Tiles { tiles: Rect, column: Coordinate, band: Coordinate }
+  claim @band >= @tiles.bottom or @tiles.has(@column, @band)
+
+// Whether a tile is still to come.
+pub spec fn Tiles.has(self, here: Tile) -> Bool {
+  here.is_in(@tiles) and (here.band > @band or here.band == @band and here.column >= @column)
+}
+
+pub Tiles is Iterator {
+  inline fn next(edit self) -> Tile? {
+    claim every here: Tile { (old self).has(here) == (@has(here) or result == here) }
+    claim if result is some(here) { (old self).has(here) and not @has(here) }
+    claim if result is none {
+      every here: Tile { not @has(here) }
+    }
+
+    if @band >= @tiles.bottom { return none }
+    here = Tile { column: @column, band: @band }
+    @column += 1
+    if @column >= @tiles.right { (@column, @band) = (@tiles.left, @band + 1) }
+    here
   }
 }
 
@@ -83,6 +176,10 @@ pub inline fn Tile.start_of(self, strip: Strip) -> (Coordinate, Coordinate) {
 
 // Returns a bit for each strip that has any of the mask's pixels.
 pub inline fn strips_of(mask: Mask) -> u32 {
+  claim every pixel: Pixel {
+    if has(mask, pixel) { has_bit32(result, pixel.strip()) }
+  }
+
   left = masks.bitmask_x16(y => (mask[y] & 0xffff) != 0)
   right = masks.bitmask_x16(y => (mask[y] & 0xffff_0000) != 0)
   u32(left) | (u32(right) << height)
@@ -90,17 +187,42 @@ pub inline fn strips_of(mask: Mask) -> u32 {
 
 // Returns the mask's pixels in one strip.
 pub inline fn part_in(mask: Mask, strip: Strip) -> u32 {
+  claim every pixel: Pixel {
+    if pixel.strip() == strip { has_bit32(result, pixel.lane()) == has(mask, pixel) }
+  }
+
   (mask[strip % height] >> (strip / height * strip_width)) & 0xffff
 }
 
 pub inline fn add_part(edit mask: Mask, strip: Strip, part: u32) {
+  proved require part <= 0xffff
+  claim every pixel: Pixel {
+    has(mask, pixel)
+      == (has(old mask, pixel) or pixel.strip() == strip and has_bit32(part, pixel.lane()))
+  }
+
   mask[strip % height] |= part << (strip / height * strip_width)
 }
 
-pub inline fn each_strip(strips: u32, visit: fn(Strip)) {
-  var rest = strips
-  while rest != 0 {
-    visit(rest.trailing_zeros())
-    rest &= rest - 1
+// Goes through the strips that have a bit in `bits`.
+pub inline fn strips_in(bits: u32) -> Strips { Strips { bits } }
+
+pub type Strips { bits: u32 }
+
+// Whether a strip is still to come.
+pub spec fn Strips.has(self, strip: Int) -> Bool { has_bit32(@bits, strip) }
+
+pub Strips is Iterator {
+  inline fn next(edit self) -> Strip? {
+    claim every strip in 0..32 { (old self).has(strip) == (@has(strip) or result == strip) }
+    claim if result is some(strip) { (old self).has(strip) and not @has(strip) }
+    claim if result is none {
+      every strip in 0..32 { not @has(strip) }
+    }
+
+    if @bits == 0 { return none }
+    strip = @bits.trailing_zeros()
+    @bits &= @bits - 1
+    strip
   }
 }
