@@ -21,10 +21,17 @@ type Artwork {
   radius: F64,    // How far they reach from its middle.
   shape: Shape,
   palette: Palette,
+  image: ProofOnly<Image>,  // What all the rest was worked out from.
 }
+  claim @width == @image.width and @height == @image.height and @texels.are(@image.pixels)
+
+// The image that the costume was made from.
+internal spec fn Costume.source(self) -> Image { @artwork.image }
 
 // Makes a costume that turns about the middle of its image.
 pub fn Costume.new(image: Image) -> Costume {
+  claim result.source() == image
+
   middle = Point { x: F64(image.width) / 2.0, y: F64(image.height) / 2.0 }
   survey(image, middle)
 }
@@ -32,11 +39,18 @@ pub fn Costume.new(image: Image) -> Costume {
 // Makes a costume that turns about `center`, which is measured from the image's top left corner and
 // may be outside it.
 pub fn Costume.with_center(image: Image, center: Point) -> Costume fails Refusal {
+  claim succeeds == center.is_in_range()
+  claim if succeeds {
+    result.source() == image and identical(result.center(), center)
+  }
+
   if not center.is_in_range() { fail :bad_center }
   survey(image, center)
 }
 
 fn survey(image: Image, center: Point) -> Costume {
+  claim result.source() == image and identical(result.center(), center)
+
   visible = visible_part(image)
   artwork = Artwork {
     width: image.width,
@@ -47,6 +61,7 @@ fn survey(image: Image, center: Point) -> Costume {
     radius: radius_of(image, visible),
     shape: Shape(image),
     palette: Palette(image),
+    image: proof_only(image),
   }
 
   Costume { artwork: Frozen.of(artwork) }
@@ -86,6 +101,9 @@ pub fn Costume.center(self) -> Point { @artwork.center }
 
 // Returns the color of a texel. Outside the costume, that's clear.
 pub fn Costume.color_at(self, x: Int, y: Int) -> Color {
+  claim result == @source().color_at(x, y)
+  claim never panics
+
   is_inside = 0 <= x < @width() and 0 <= y < @height()
   if is_inside { @artwork.texels.at(y * @width() + x) } else { color.clear }
 }

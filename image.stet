@@ -57,7 +57,15 @@ pub fn Image.to_rgba(self) -> List<u8> {
 
 // Returns none outside the image.
 pub fn Image.get(self, x: Int, y: Int) -> Color? {
+  claim (result is not none) == (0 <= x < @width and 0 <= y < @height)
+  claim if result is some(pixel) { pixel == @color_at(x, y) }
+
   if 0 <= x < @width and 0 <= y < @height { @pixels[y * @width + x] } else { none }
+}
+
+// An image is clear beyond its edges.
+internal spec fn Image.color_at(self, x: Int, y: Int) -> Color {
+  if 0 <= x < @width and 0 <= y < @height { @pixels[y * @width + x] } else { color.clear }
 }
 
 internal fn Image.row(self, y: Int) -> edit [Color] {
