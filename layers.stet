@@ -110,9 +110,10 @@ simd fn Layers.list(edit self, key: Id<Sprite>) {
   simd512.enable()
   sprite = @sprites.at(key)
   if @is_stacked(sprite) {
-    sprite.trace(sprite.tiles, (here, silhouette) => {
-      @stacks[here.index(@across)].put(key, silhouette, @sprites)
-    })
+    tracer = sprite.tracer()
+    for here in tile.tiles_in(sprite.tiles) {
+      @stacks[here.index(@across)].put(key, tracer.trace(here), @sprites)
+    }
   } else if @is_giant(sprite) {
     @giants.insert(@giants.partition_point(other => @sprites.at(other).layer < sprite.layer), key)
     @giants_gamut.add_all(sprite.costume.palette().whole)

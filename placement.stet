@@ -4,8 +4,10 @@
 // Floats are used once for each pose, and the rest is fixed point. So a pixel gets the same texel
 // whether it's reached by drawing a whole row or by asking about it alone.
 
+import ./color { Color }
 import ./geometry { Coordinate, Point, Rect, no_rect }
-import ./image { max_side }
+import ./image { Image, max_side }
+import ./tile { Pixel }
 
 // At this size, one texel is as large as the largest stage.
 pub const max_size = F64(max_side)
@@ -43,14 +45,34 @@ pub fn Ramp.at(self, x: Coordinate, y: Coordinate) -> Int {
   @origin + @per_column * x + @per_row * y
 }
 
+// The same as `at`, for any numbers.
+pub spec fn Ramp.position(self, x: Int, y: Int) -> Int { @origin + @per_column * x + @per_row * y }
+
+// The column or the row of the texel at a position.
+pub spec fn texel_of(position: Int) -> Int { position >> fraction_bits }
+
+// How far a position can advance and stay in its texel.
+pub spec fn room_of(position: Int) -> Int { (texel_of(position) + 1) * one_texel - 1 - position }
+
 // How far along a ramp each of sixteen pixels is from the first of them. The whole texels are kept
 // apart from the fractions, so that each fits in a 32-bit lane and nothing is rounded.
 pub type Lattice { wholes: [Reach; 16], fractions: [u32; 16] }
 
 type Reach = i32 where -64 * max_side <= it <= 64 * max_side
 
+pub spec fn Lattice.distance(self, k: Int) -> Int {
+  require 0 <= k < 16
+
+  @wholes[k] * one_texel + @fractions[k]
+}
+
 // The pixels are `gap` apart, and go down columns that are `rows` long. `lead` is added to each.
 pub inline fn Ramp.lattice(self, rows: Int, gap: Int, lead: Int = 0) -> Lattice {
+  proved require rows > 0
+  claim every k in 0..16 {
+    result.distance(k) == lead + k / rows * gap * @per_column + k % rows * gap * @per_row
+  }
+
   var lattice = Lattice { wholes: [0; 16], fractions: [0; 16] }
   for k in 0..16 {
     distance = lead + k / rows * gap * @per_column + k % rows * gap * @per_row
@@ -66,15 +88,20 @@ type Nearby = i32 where -256 * max_side <= it <= 256 * max_side
 
 // Returns the texel at each of the pixels, given the position of the first.
 pub inline fn Lattice.texels(self, first: Int) -> [i32; 16] {
+  claim every k in 0..16 { result[k] == texel_of(first + @distance(k)) }
+
   whole: Nearby = i32(first >> fraction_bits)
   var texels = @texels_past(~u32.wrap(first))
   for k in 0..16 { texels[k] += whole }
   texels
 }
 
-// Returns `scale` times how many texels each pixel is past the first's. A position's room is how
-// far it can advance and stay in its texel, and `room` is the first's.
+// Returns `scale` times how many texels each pixel is past the first's, given the first's room.
 pub inline fn Lattice.texels_past(self, room: u32, scale: i32 = 1) -> [i32; 16] {
+  claim every k in 0..16 {
+    result[k] == scale * texel_of(one_texel - 1 - room + @distance(k))
+  }
+
   var texels = [i32(0); 16]
   for k in 0..16 {
     texels[k] = if @fractions[k] > room { @wholes[k] * scale + scale } else { @wholes[k] * scale }
@@ -85,6 +112,8 @@ pub inline fn Lattice.texels_past(self, room: u32, scale: i32 = 1) -> [i32; 16] 
 
 // Returns the room at each of the pixels, given the position of the first.
 pub inline fn Lattice.rooms(self, first: Int) -> [u32; 16] {
+  claim every k in 0..16 { result[k] == room_of(first + @distance(k)) }
+
   room = ~u32.wrap(first)
   var rooms = [u32(0); 16]
   for k in 0..16 { rooms[k] = room -% @fractions[k] }
@@ -171,7 +200,14 @@ fn to_fixed(texels: F64) -> Int {
   (texels * F64(one_texel)).round().to_int() else panic("the sprite is on the stage")
 }
 
+// The color that an image in this place has at a pixel of the stage.
+pub spec fn Placement.color_at(self, image: Image, pixel: Pixel) -> Color {
+  image.color_at(texel_of(@u.position(pixel.x, pixel.y)), texel_of(@v.position(pixel.x, pixel.y)))
+}
+
 // Returns the column and row of the texel at a pixel, which may be outside the costume.
 pub fn Placement.texel_at(self, x: Coordinate, y: Coordinate) -> (Int, Int) {
+  claim result.0 == texel_of(@u.position(x, y)) and result.1 == texel_of(@v.position(x, y))
+
   (@u.at(x, y) >> fraction_bits, @v.at(x, y) >> fraction_bits)
 }

@@ -19,8 +19,8 @@ fn expect_exact(image: Image, pose: Pose) {
   stage = Rect { left: 0, top: 0, right: 70, bottom: 40 }
   middle = Point { x: F64(image.width) / 2.0, y: F64(image.height) / 2.0 }
   placement = Placement(pose, middle, Rect.of_image(image), stage)
-  var silhouettes = List<Silhouette>()
-  Shape(image).trace(placement, tile.covering(stage), (_, traced) => silhouettes.push(traced))
+  shape = Shape(image)
+  silhouettes = tile.tiles_in(tile.covering(stage)).map(here => shape.tracer(placement).trace(here))
   expect silhouettes.size == 9
   for at, silhouette in silhouettes {
     var expected = Silhouette {}

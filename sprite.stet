@@ -4,7 +4,7 @@ import cpu/simd512
 import ./costume { Costume }
 import ./geometry { Rect }
 import ./placement { Placement, Pose, Ramp }
-import ./silhouette { Silhouette }
+import ./silhouette { Silhouette, Tracer }
 import ./tile { Colors, Mask, Pixels, Strip, Tile, strip_width }
 
 pub type Sprite {
@@ -37,10 +37,7 @@ pub fn Sprite.area_of(self, texels: Rect) -> Rect {
   @placement.projection.area_of(texels, @placement.area)
 }
 
-// Calls `visit` with the sprite's silhouette in each of `tiles`, which have to be among its own.
-pub inline fn Sprite.trace(self, tiles: Rect, visit: fn(Tile, Silhouette)) {
-  @costume.shape().trace(@placement, tiles, visit)
-}
+pub inline fn Sprite.tracer(self) -> Tracer { @costume.shape().tracer(@placement) }
 
 // Traces just one of the sprite's tiles.
 pub simd fn Sprite.silhouette(self, here: Tile) -> Silhouette {
@@ -51,9 +48,7 @@ pub simd fn Sprite.silhouette(self, here: Tile) -> Silhouette {
     @costume.shape().prefetch(@placement, Tile { ..here, column: here.column + 1 })
   }
 
-  var traced = Silhouette {}
-  @trace(Rect.of_pixel(here.column, here.band), (_, silhouette) => { traced = silhouette })
-  traced
+  @tracer().trace(here)
 }
 
 // Calls `visit` with the sprite's colors in each strip that has any of `mask`, which has to be part
