@@ -1,13 +1,15 @@
 // An image that sprites can wear, with what's worked out about it once so that it's quick to use.
 
 import ./color { Color }
-import ./geometry { Point, Rect, no_rect }
+import ./extent { Extent }
+import ./geometry { Point, Rect }
 import ./image { Image, Side }
 import ./palette { Palette }
 import ./placement { Placement, Pose }
 import ./refusal { Refusal }
 import ./silhouette { Shape }
 import ./texels { Texels }
+import ./tile { Pixel }
 
 // Copies of a costume share its pixels, so any number of sprites can wear it.
 pub type Costume { artwork: Frozen<Artwork> }
@@ -17,13 +19,13 @@ type Artwork {
   height: Side,
   texels: Texels,
   center: Point,
-  visible: Rect,  // The box around the texels that aren't clear.
-  radius: F64,    // How far they reach from its middle.
+  visible: Extent,
   shape: Shape,
   palette: Palette,
   image: ProofOnly<Image>,  // What all the rest was worked out from.
 }
   claim @width == @image.width and @height == @image.height and @texels.are(@image.pixels)
+  claim @visible.holds(@image) and @shape.image == @image
 
 // The image that the costume was made from.
 internal spec fn Costume.source(self) -> Image { @artwork.image }
@@ -51,48 +53,18 @@ pub fn Costume.with_center(image: Image, center: Point) -> Costume fails Refusal
 fn survey(image: Image, center: Point) -> Costume {
   claim result.source() == image and identical(result.center(), center)
 
-  visible = visible_part(image)
   artwork = Artwork {
     width: image.width,
     height: image.height,
     texels: Texels(image.pixels),
     center,
-    visible,
-    radius: radius_of(image, visible),
+    visible: Extent(image),
     shape: Shape(image),
     palette: Palette(image),
     image: proof_only(image),
   }
 
   Costume { artwork: Frozen.of(artwork) }
-}
-
-// Calls `visit` with the box around each row's texels that aren't clear, if it has any.
-fn each_visible_row(image: Image, visit: fn(Rect)) {
-  for y in 0..image.height {
-    left = image.row(y).find_where(texel => not texel.is_clear()) else continue
-    last = image.row(y).find_last_where(texel => not texel.is_clear()) else continue
-    visit(Rect { left, top: y, right: last + 1, bottom: y + 1 })
-  }
-}
-
-fn visible_part(image: Image) -> Rect {
-  var box = no_rect
-  each_visible_row(image, row => { box = box.union(row) })
-  box
-}
-
-fn radius_of(image: Image, box: Rect) -> F64 {
-  // These are in half texels.
-  (x, y) = (box.left + box.right, box.top + box.bottom)
-  var furthest = 0
-  each_visible_row(image, row => {
-    (across, down) =
-      (max(x - 2 * row.left, 2 * row.right - x), max(y - 2 * row.top, 2 * row.bottom - y))
-    furthest = max(furthest, across * across + down * down)
-  })
-
-  F64(furthest).sqrt() / 2.0
 }
 
 pub fn Costume.width(self) -> Side { @artwork.width }
@@ -118,5 +90,13 @@ internal fn Costume.shape(self) -> read Shape { @artwork.shape }
 internal fn Costume.palette(self) -> read Palette { @artwork.palette }
 
 internal fn Costume.place(self, pose: Pose, stage: Rect) -> Placement {
-  Placement(pose, @artwork.center, @artwork.visible, stage, @artwork.radius)
+  // The area has all that the costume shows on the stage.
+  claim result.area.is_part_of(stage)
+  claim every pixel: Pixel {
+    if pixel.is_in(stage) and not pixel.is_in(result.area) {
+      result.color_at(@source(), pixel).is_clear()
+    }
+  }
+
+  Placement(pose, @artwork.center, @artwork.visible, stage)
 }

@@ -37,22 +37,33 @@ pub fn Rect.size(self) -> Int { max(@right - @left, 0) * max(@bottom - @top, 0) 
 
 pub fn Rect.has(self, x: Int, y: Int) -> Bool { @left <= x < @right and @top <= y < @bottom }
 
-// Returns the pixels of this rectangle that a shape with the given extent may reach.
-pub fn Rect.part_around(self, low: Point, high: Point) -> Rect {
+// Whether it's inside the other. The only empty rectangle that counts is `no_rect`.
+pub spec fn Rect.is_part_of(self, other: Rect) -> Bool {
+  self == no_rect
+    or other.left <= @left < @right <= other.right and other.top <= @top < @bottom <= other.bottom
+}
+
+pub fn Rect.overlap(self, other: Rect) -> Rect {
   part = Rect {
-    left: max(@left, low.x.floor().to_int_clamped(0, max_side)),
-    top: max(@top, low.y.floor().to_int_clamped(0, max_side)),
-    right: min(@right, high.x.ceil().to_int_clamped(0, max_side)),
-    bottom: min(@bottom, high.y.ceil().to_int_clamped(0, max_side)),
+    left: max(@left, other.left),
+    top: max(@top, other.top),
+    right: min(@right, other.right),
+    bottom: min(@bottom, other.bottom),
   }
 
   if part.is_empty() { no_rect } else { part }
 }
 
-pub fn Rect.of_pixel(x: Int, y: Int) -> Rect {
-  require 0 <= x < max_side, 0 <= y < max_side
+// Returns the pixels of this rectangle that a shape with the given extent may reach.
+pub fn Rect.part_around(self, low: Point, high: Point) -> Rect {
+  claim result.is_part_of(self)
 
-  Rect { left: x, top: y, right: x + 1, bottom: y + 1 }
+  @overlap(Rect {
+    left: low.x.floor().to_int_clamped(0, max_side),
+    top: low.y.floor().to_int_clamped(0, max_side),
+    right: high.x.ceil().to_int_clamped(0, max_side),
+    bottom: high.y.ceil().to_int_clamped(0, max_side),
+  })
 }
 
 pub fn Rect.union(self, other: Rect) -> Rect {

@@ -5,6 +5,7 @@
 // whether it's reached by drawing a whole row or by asking about it alone.
 
 import ./color { Color }
+import ./extent { Extent }
 import ./geometry { Coordinate, Point, Rect, no_rect }
 import ./image { Image, max_side }
 import ./tile { Pixel }
@@ -35,7 +36,7 @@ internal fn Pose.is_in_range(self) -> Bool {
 const max_step = one_texel * max_side
 const max_origin = 2 * max_step * max_side
 
-type Step = Int where -max_step <= it <= max_step
+pub type Step = Int where -max_step <= it <= max_step
 type Origin = Int where -max_origin <= it <= max_origin
 
 // A position along one axis of the costume, in fixed point, for each pixel of the stage.
@@ -50,6 +51,8 @@ pub spec fn Ramp.position(self, x: Int, y: Int) -> Int { @origin + @per_column *
 
 // The column or the row of the texel at a position.
 pub spec fn texel_of(position: Int) -> Int { position >> fraction_bits }
+
+pub spec fn Ramp.texel_at(self, pixel: Pixel) -> Int { texel_of(@position(pixel.x, pixel.y)) }
 
 // How far a position can advance and stay in its texel.
 pub spec fn room_of(position: Int) -> Int { (texel_of(position) + 1) * one_texel - 1 - position }
@@ -120,58 +123,28 @@ pub inline fn Lattice.rooms(self, first: Int) -> [u32; 16] {
   rooms
 }
 
-// Goes the other way, from a costume to the stage, but only as exactly as floats can. The costume's
-// `center` lands on `position`, and `across` and `down` are the steps from one texel to the next.
-pub data Projection { center: Point, position: Point, across: Point, down: Point }
-
-// Returns the part of `stage` that may show any of `texels`. Those that matter land within `radius`
-// pixels of their box's middle.
-pub fn Projection.area_of(self, texels: Rect, stage: Rect, radius: F64 = F64.infinity()) -> Rect {
-  // The box around a turned rectangle has the same middle.
-  u = F64(texels.left + texels.right) / 2.0 - @center.x
-  v = F64(texels.top + texels.bottom) / 2.0 - @center.y
-  x = @position.x + (u * @across.x + v * @down.x)
-  y = @position.y + (u * @across.y + v * @down.y)
-  half_width = F64(texels.right - texels.left) / 2.0
-  half_height = F64(texels.bottom - texels.top) / 2.0
-  reach_x = min(half_width * @across.x.abs() + half_height * @down.x.abs(), radius)
-  reach_y = min(half_width * @across.y.abs() + half_height * @down.y.abs(), radius)
-  stage.part_around(
-    Point { x: x - reach_x, y: y - reach_y },
-    Point { x: x + reach_x, y: y + reach_y },
-  )
-}
-
 // u runs across the costume and v runs down it. The sprite shows nothing outside `area`.
-pub data Placement { u: Ramp, v: Ramp, area: Rect, projection: Projection }
+pub data Placement { u: Ramp, v: Ramp, area: Rect }
 
-const flat = Ramp { origin: 0, per_column: 0, per_row: 0 }
-const zero = Point { x: 0.0, y: 0.0 }
-const collapsed = Projection { center: zero, position: zero, across: zero, down: zero }
-const nowhere = Placement { u: flat, v: flat, area: no_rect, projection: collapsed }
+// This puts every pixel just outside the costume.
+const outside = Ramp { origin: -1, per_column: 0, per_row: 0 }
+const nowhere = Placement { u: outside, v: outside, area: no_rect }
 
-// Places the part of a costume that's in `texels`, and within `radius` texels of their middle.
-pub fn Placement.new(
-  pose: Pose,
-  center: Point,
-  texels: Rect,
-  stage: Rect,
-  radius: F64 = F64.infinity(),
-) -> Placement {
+// Places a costume whose visible texels are all in `visible`.
+pub fn Placement.new(pose: Pose, center: Point, visible: Extent, stage: Rect) -> Placement {
   require pose.is_in_range(), center.is_in_range()
-
-  if pose.size < min_drawn_size or texels.is_empty() { return nowhere }
-  (across, down) = axes(pose)
-  projection = Projection {
-    center,
-    position: Point { x: pose.x, y: pose.y },
-    across: Point { x: across.x * pose.size, y: across.y * pose.size },
-    down: Point { x: down.x * pose.size, y: down.y * pose.size },
+  claim result.area.is_part_of(stage)
+  claim every pixel: Pixel {
+    if pixel.is_in(stage) and visible.has(result.u.texel_at(pixel), result.v.texel_at(pixel)) {
+      pixel.is_in(result.area)
+    }
   }
 
-  area = projection.area_of(texels, stage, radius * pose.size)
-  if area.is_empty() { return nowhere }
-  Placement { u: ramp(pose, across, center.x), v: ramp(pose, down, center.y), area, projection }
+  if pose.size < min_drawn_size or visible.box.is_empty() { return nowhere }
+  (across, down) = axes(pose)
+  u = ramp(pose, across, center.x) else return nowhere
+  v = ramp(pose, down, center.y) else return nowhere
+  Placement { u, v, area: visible.area(u, v, stage) }
 }
 
 // Returns the directions on the stage of the costume's rows and of its columns.
@@ -187,8 +160,10 @@ fn axes(pose: Pose) -> (Point, Point) {
   (across, Point { x: -sin, y: cos })
 }
 
-fn ramp(pose: Pose, axis: Point, center: F64) -> Ramp {
+// Returns none if the costume is so far off that no step could bring the largest stage to it.
+fn ramp(pose: Pose, axis: Point, center: F64) -> Ramp? {
   first_pixel = center + ((0.5 - pose.x) * axis.x + (0.5 - pose.y) * axis.y) / pose.size
+  if first_pixel.abs() >= F64(max_origin / one_texel - 1) { return none }
   Ramp {
     origin: to_fixed(first_pixel) + tie_breaker,
     per_column: to_fixed(axis.x / pose.size),
@@ -197,12 +172,12 @@ fn ramp(pose: Pose, axis: Point, center: F64) -> Ramp {
 }
 
 fn to_fixed(texels: F64) -> Int {
-  (texels * F64(one_texel)).round().to_int() else panic("the sprite is on the stage")
+  (texels * F64(one_texel)).round().to_int() else panic("it's within an origin's range")
 }
 
 // The color that an image in this place has at a pixel of the stage.
 pub spec fn Placement.color_at(self, image: Image, pixel: Pixel) -> Color {
-  image.color_at(texel_of(@u.position(pixel.x, pixel.y)), texel_of(@v.position(pixel.x, pixel.y)))
+  image.color_at(@u.texel_at(pixel), @v.texel_at(pixel))
 }
 
 // Returns the column and row of the texel at a pixel, which may be outside the costume.

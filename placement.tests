@@ -6,7 +6,7 @@ const three_by_two = Rect { left: 0, top: 0, right: 3, bottom: 2 }
 
 // Draws a costume whose rows are "abc" and "def" on a stage of 6 by 6.
 fn sketch(pose: Pose) -> Text {
-  placement = Placement(pose, corner, three_by_two, largest)
+  placement = Placement(pose, corner, Extent { box: three_by_two }, largest)
   rows = List.filled_by(6, y => {
     var row = ""
     for x in 0..6 {
@@ -32,7 +32,8 @@ test sketch {
 }
 
 test "centers that fall on the edges of texels get the later one, across the largest stage" {
-  placement = Placement(Pose { x: 0.5, y: 0.5, size: 3.0 }, corner, largest, largest)
+  placement =
+    Placement(Pose { x: 0.5, y: 0.5, size: 3.0 }, corner, Extent { box: largest }, largest)
   for n in 0..max_side { expect placement.texel_at(n, n) == (n / 3, n / 3) }
 }
 
@@ -61,13 +62,18 @@ test "each texel lands where trigonometry puts it, at every scale" (seed: u32) {
   }
 
   texel = Rect { left: u, top: v, right: u + 1, bottom: v + 1 }
-  placement = Placement(pose, center, each(texel, largest), largest)
+  placement = Placement(pose, center, Extent { box: each(texel, largest) }, largest)
   expect placement.texel_at(x, y) == (u, v)
-  expect placement.area.has(x, y) and placement.projection.area_of(texel, largest).has(x, y)
+  expect placement.area.has(x, y)
+    and Extent { box: texel }.area(placement.u, placement.v, largest).has(x, y)
 }
 
 test "the smallest sprite fits the fixed point in the farthest corner" {
-  far = F64(max_side)
+  (far, last) = (F64(max_side), max_side - 1)
+  (middle, whole) = (Point { x: far / 2.0, y: far / 2.0 }, Extent { box: largest })
   pose = Pose { x: far, y: far, degrees: F64(each(0..24)) * 15.0, size: min_drawn_size }
-  expect not Placement(pose, Point { x: far / 2.0, y: far / 2.0 }, largest, largest).area.is_empty()
+  expect Placement(pose, middle, whole, largest) != nowhere
+
+  on_last = Placement(Pose { ..pose, x: far - 0.5, y: far - 0.5 }, middle, whole, largest)
+  expect on_last.area.has(last, last) and on_last.texel_at(last, last) == (8192, 8192)
 }

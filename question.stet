@@ -99,10 +99,13 @@ inline fn Question.candidates(self, here: Tile, target: Target) -> Mask? {
 
     palette = costume.palette()
     if palette.may_give(target, tints) {
-      sources = here.mask(@layers.sprites.at(key).area_of(palette.sources_of(target, tints)))
-      able = tile.both(sources, tile.either(tinted, tile.all_if(palette.may_have(@wanted))))
-      found = tile.either(found, tile.both(tile.both(open, silhouette.opaque), able))
-      has_source = true
+      able = tile.either(tinted, tile.all_if(palette.may_have(@wanted)))
+      met = tile.both(tile.both(open, silhouette.opaque), able)
+      if not tile.is_empty(met) {
+        sources = here.mask(@layers.sprites.at(key).area_of(palette.sources_of(target, tints)))
+        found = tile.either(found, tile.both(met, sources))
+        has_source = true
+      }
     }
 
     open = tile.without(open, silhouette.opaque)

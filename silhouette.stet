@@ -119,10 +119,7 @@ pub inline fn Shape.tracer(self, placement: Placement) -> Tracer {
 
 pub spec fn Tracer.color_at(self, pixel: Pixel) -> Color {
   if not pixel.is_in(@area) { return color.clear }
-  @shape.image.color_at(
-    texel_of(@u.ramp.position(pixel.x, pixel.y)),
-    texel_of(@v.ramp.position(pixel.x, pixel.y)),
-  )
+  @shape.image.color_at(@u.ramp.texel_at(pixel), @v.ramp.texel_at(pixel))
 }
 
 // Returns the silhouette in a tile, which has to be near the sprite.

@@ -2,6 +2,7 @@
 
 import cpu/simd512
 import ./costume { Costume }
+import ./extent { Extent }
 import ./geometry { Rect }
 import ./placement { Placement, Pose, Ramp }
 import ./silhouette { Silhouette, Tracer }
@@ -34,7 +35,7 @@ pub fn Sprite.set_costume(edit self, take costume: Costume, stage: Rect) {
 
 // Returns a box around the pixels that show any of `texels`.
 pub fn Sprite.area_of(self, texels: Rect) -> Rect {
-  @placement.projection.area_of(texels, @placement.area)
+  Extent { box: texels }.area(@placement.u, @placement.v, @placement.area)
 }
 
 pub inline fn Sprite.tracer(self) -> Tracer { @costume.shape().tracer(@placement) }

@@ -3,6 +3,7 @@
 // The one thing that it borrows from the real stage is which texel lies under a pixel, because a
 // center on the very edge of a texel could fairly go either way. placement.tests checks that.
 
+import ../extent { Extent }
 import ../geometry { Rect }
 import ../image { max_side }
 import ../placement { Placement }
@@ -18,7 +19,7 @@ pub const clear = Color.rgba(0, 0, 0, 0)
 // Returns the sprite's color at every pixel of the stage.
 pub fn PlainStage.pixels_of(self, sprite: PlainSprite) -> List<Color> {
   everything = Rect { left: 0, top: 0, right: max_side, bottom: max_side }
-  placement = Placement(sprite.pose, sprite.center, everything, everything)
+  placement = Placement(sprite.pose, sprite.center, Extent { box: everything }, everything)
   sheet = Image.painted(@backdrop.width, @backdrop.height, (x, y) => {
     (u, v) = placement.texel_at(x, y)
     if placement.area.is_empty() { clear } else { sprite.image.get(u, v) else clear }
