@@ -85,8 +85,18 @@ pub fn Costume.image(self) -> Image {
   Image.painted(@width(), @height(), (x, y) => @color_at(x, y))
 }
 
-internal fn Costume.texels(self) -> read Texels { @artwork.texels }
-internal fn Costume.shape(self) -> read Shape { @artwork.shape }
+internal fn Costume.texels(self) -> read Texels {
+  claim result.are(@source().pixels)
+
+  @artwork.texels
+}
+
+internal fn Costume.shape(self) -> read Shape {
+  claim result.image == @source()
+
+  @artwork.shape
+}
+
 internal fn Costume.palette(self) -> read Palette { @artwork.palette }
 
 internal fn Costume.place(self, pose: Pose, stage: Rect) -> Placement {

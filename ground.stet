@@ -106,7 +106,10 @@ pub simd fn Ground.stamp(edit self, sprite: Sprite) {
   for here in tile.tiles_in(sprite.tiles) {
     shown = sprite.silhouette(here).shown
     var scratch = tile.blank
-    sprite.each_strip(here, shown, edit scratch, (strip, inks) => @mark(here, strip, inks))
+    sprite.sample(here, shown, edit scratch)
+    for strip in tile.strips_in(tile.strips_of(shown)) {
+      @mark(here, strip, tile.masked(scratch, shown, strip))
+    }
   }
 }
 

@@ -44,10 +44,11 @@ pub simd fn Painter.paint(
   // Mixing rounds, so it has to go from back to front.
   ground.read_strips(here, tile.strips_of(open), edit @pixels)
   for exposure in reverse @exposures {
-    layers.sprites.at(exposure.key)
-      .each_strip(here, exposure.mask, edit @scratch, (strip, colors) => {
-        @pixels[strip] = color.strip_over_opaque(colors, @pixels[strip])
-      })
+    layers.sprites.at(exposure.key).sample(here, exposure.mask, edit @scratch)
+    for strip in tile.strips_in(tile.strips_of(exposure.mask)) {
+      colors = tile.masked(@scratch, exposure.mask, strip)
+      @pixels[strip] = color.strip_over_opaque(colors, @pixels[strip])
+    }
   }
 }
 

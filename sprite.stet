@@ -1,12 +1,16 @@
 // A costume in a pose, and the pixels that it shows in each tile of the stage.
 
+part proofs/sprite
+
 import cpu/simd512
+import ./color { Color }
 import ./costume { Costume }
 import ./extent { Extent }
 import ./geometry { Rect }
-import ./placement { Placement, Pose, Ramp }
+import ./image { Image }
+import ./placement { Placement, Pose, Ramp, room_of, texel_of }
 import ./silhouette { Silhouette, Tracer }
-import ./tile { Colors, Mask, Pixels, Strip, Tile, strip_width }
+import ./tile { Mask, Pixel, Pixels, Tile, strip_width }
 
 pub type Sprite {
   pub layer: Size,
@@ -15,33 +19,84 @@ pub type Sprite {
   pub readonly costume: Costume,
   placement: Placement,
   pub readonly pose: Pose,
+  pub readonly stage: ProofOnly<Rect>,
+}
+  // The placement and the tiles are never out of date, and leave out nothing that it shows.
+  claim @placement == @costume.place(@pose, @stage) and @tiles == tile.covering(@placement.area)
+  claim @placement.area.is_part_of(@stage)
+  claim every pixel: Pixel {
+    pixel.is_in(@placement.area)
+      or shown_on(@stage, @placement, @costume.source(), pixel).is_clear()
+  }
+
+// Its color at a pixel, whether or not it's hidden. Off the stage, that's clear.
+pub spec fn Sprite.color_at(self, pixel: Pixel) -> Color {
+  claim result.is_clear() or pixel.is_in(@stage) and pixel.tile().is_in(@tiles)
+
+  shown_on(@stage, @placement, @costume.source(), pixel)
+}
+
+spec fn shown_on(stage: Rect, placement: Placement, image: Image, pixel: Pixel) -> Color {
+  if pixel.is_in(stage) { placement.color_at(image, pixel) } else { color.clear }
+}
+
+// Whether a silhouette is exactly this sprite's in a tile.
+pub spec fn Sprite.is_traced(self, here: Tile, silhouette: Silhouette) -> Bool {
+  every pixel: Pixel {
+    if pixel.tile() == here { silhouette.fits(pixel, @color_at(pixel)) }
+  }
 }
 
 pub fn Sprite.new(take costume: Costume, pose: Pose, layer: Size, stage: Rect) -> Sprite {
+  claim identical(result.costume, costume) and identical(result.pose, pose)
+  claim result.layer == layer and result.is_visible and result.stage == stage
+
   placement = costume.place(pose, stage)
-  Sprite { layer, tiles: tile.covering(placement.area), is_visible: true, costume, placement, pose }
+  tiles = tile.covering(placement.area)
+  Sprite { layer, tiles, is_visible: true, costume, placement, pose, stage: proof_only(stage) }
 }
 
 pub fn Sprite.set_pose(edit self, pose: Pose, stage: Rect) {
-  @pose = pose
-  @placement = @costume.place(pose, stage)
-  @tiles = tile.covering(@placement.area)
+  claim identical(@pose, pose) and identical(@costume, old @costume)
+  claim @layer == old @layer and @is_visible == old @is_visible and @stage == stage
+
+  placement = @costume.place(pose, stage)
+  (@pose, @placement, @tiles, @stage) =
+    (pose, placement, tile.covering(placement.area), proof_only(stage))
 }
 
 pub fn Sprite.set_costume(edit self, take costume: Costume, stage: Rect) {
-  @costume = costume
-  @set_pose(@pose, stage)
+  claim identical(@pose, old @pose) and identical(@costume, costume)
+  claim @layer == old @layer and @is_visible == old @is_visible and @stage == stage
+
+  self = Sprite { ..Sprite(costume, @pose, @layer, stage), is_visible: @is_visible }
 }
 
 // Returns a box around the pixels that show any of `texels`.
 pub fn Sprite.area_of(self, texels: Rect) -> Rect {
+  claim every pixel: Pixel {
+    if not @color_at(pixel).is_clear()
+        and texels.has(@placement.u.texel_at(pixel), @placement.v.texel_at(pixel)) {
+      pixel.is_in(result)
+    }
+  }
+
   Extent { box: texels }.area(@placement.u, @placement.v, @placement.area)
 }
 
-pub inline fn Sprite.tracer(self) -> Tracer { @costume.shape().tracer(@placement) }
+pub inline fn Sprite.tracer(self) -> Tracer {
+  claim every pixel: Pixel {
+    result.color_at(pixel) == @color_at(pixel)
+      or result.color_at(pixel).is_clear() and @color_at(pixel).is_clear()
+  }
+
+  @costume.shape().tracer(@placement)
+}
 
 // Traces just one of the sprite's tiles.
 pub simd fn Sprite.silhouette(self, here: Tile) -> Silhouette {
+  claim @is_traced(here, result)
+
   simd512.enable()
 
   // A giant's shape is seldom in the cache, and its tiles are taken from left to right.
@@ -52,45 +107,76 @@ pub simd fn Sprite.silhouette(self, here: Tile) -> Silhouette {
   @tracer().trace(here)
 }
 
-// Calls `visit` with the sprite's colors in each strip that has any of `mask`, which has to be part
-// of what it shows. The strip's other pixels are given as clear. `scratch` is overwritten.
-pub inline fn Sprite.each_strip(
-  self,
-  here: Tile,
-  mask: Mask,
-  edit scratch: Pixels,
-  visit: fn(Strip, Colors),
-) {
-  strips = tile.strips_of(mask)
-
-  // Three short loops overlap their strips better than one long one.
-  @find_texels(here, mask, edit scratch)
-  @costume.texels().look_up(strips, edit scratch)
-  for strip in tile.strips_in(strips) {
-    part = tile.part_in(mask, strip)
-    var colors = [u32(0); strip_width]
-    for k in 0..strip_width {
-      colors[k] = if (part & (u32(1) << k)) != 0 { scratch[strip][k] } else { 0 }
-    }
-
-    visit(strip, colors)
+// Finds the sprite's colors at the mask's pixels, which have to be among those that it shows. The
+// rest of `pixels` then means nothing.
+pub inline fn Sprite.sample(self, here: Tile, mask: Mask, edit pixels: Pixels) {
+  claim every pixel: Pixel {
+    if @shows(here, mask, pixel) { tile.color_in(pixels, pixel) == @color_at(pixel) }
   }
+
+  // Two short loops overlap their strips better than one long one.
+  @find_texels(here, mask, edit pixels)
+  @costume.texels().look_up(tile.strips_of(mask), edit pixels)
+}
+
+pub spec fn Sprite.shows(self, here: Tile, mask: Mask, pixel: Pixel) -> Bool {
+  pixel.tile() == here and tile.has(mask, pixel) and not @color_at(pixel).is_clear()
+}
+
+// Where the texel that a pixel shows is among the costume's.
+spec fn Sprite.index_at(self, pixel: Pixel) -> Int {
+  claim @color_at(pixel).is_clear() or 0 <= result < @costume.source().pixels.size
+
+  @placement.v.texel_at(pixel) * @costume.width() + @placement.u.texel_at(pixel)
 }
 
 // Writes the index of the texel at each of the mask's pixels, and 0 in the rest of their strips.
 inline fn Sprite.find_texels(self, here: Tile, mask: Mask, edit indexes: Pixels) {
+  claim every pixel: Pixel {
+    if @shows(here, mask, pixel) { indexes[pixel.strip()][pixel.lane()] == @index_at(pixel) }
+  }
+
   (u, v, width) = (@placement.u, @placement.v, i32(@costume.width()))
   (starts_u, starts_v) = (strip_starts(u, here), strip_starts(v, here))
   (along_u, along_v) = (u.lattice(1, 1), v.lattice(1, 1))
   for strip in tile.strips_in(tile.strips_of(mask)) {
+    invariant every pixel: Pixel {
+      if @shows(here, mask, pixel) and not _rest.has(pixel.strip()) {
+        indexes[pixel.strip()][pixel.lane()] == @index_at(pixel)
+      }
+    }
+
     columns = along_u.texels_past(starts_u.rooms[strip])
     rows = along_v.texels_past(starts_v.rooms[strip])
     first = starts_v.texels[strip] *% width +% starts_u.texels[strip]
     part = tile.part_in(mask, strip)
+    spec before = indexes
     for k in 0..strip_width {
+      invariant every other in 0..32 { other == strip or indexes[other] == before[other] }
+      invariant every j in 0..k {
+        if @shows(here, mask, here.pixel_at(strip, j)) {
+          indexes[strip][j] == @index_at(here.pixel_at(strip, j))
+        }
+      }
+
       // A strip can start far outside a tiny sprite, so the terms are taken modulo 2^32. Their sum
-      // is still exact for a pixel that's shown, and the read checks it.
+      // is still exact for a pixel that's shown.
       index = u32.wrap(first +% rows[k] *% width +% columns[k])
+      spec pixel = here.pixel_at(strip, k)
+      proof texel_in_strip(u, here, strip, k)
+      proof texel_in_strip(v, here, strip, k)
+      prove u.texel_at(pixel) == starts_u.texels[strip] + columns[k]
+      prove v.texel_at(pixel) == starts_v.texels[strip] + rows[k]
+      prove if @shows(here, mask, pixel) { index == @index_at(pixel) } by {
+        wrapped_index_is_exact(
+          starts_u.texels[strip],
+          columns[k],
+          starts_v.texels[strip],
+          rows[k],
+          width,
+        )
+      }
+
       indexes[strip][k] = if (part & (u32(1) << k)) != 0 { index } else { 0 }
     }
   }
@@ -100,10 +186,24 @@ inline fn Sprite.find_texels(self, here: Tile, mask: Mask, edit indexes: Pixels)
 type Starts { texels: [i32; 2 * tile.height], rooms: [u32; 2 * tile.height] }
 
 inline fn strip_starts(ramp: Ramp, here: Tile) -> Starts {
+  claim every strip in 0..32 {
+    result.texels[strip] == texel_of(start_of(ramp, here, strip))
+      and result.rooms[strip] == room_of(start_of(ramp, here, strip))
+  }
+
   downward = ramp.lattice(tile.height, 1)
   var starts = Starts { texels: [0; 2 * tile.height], rooms: [0; 2 * tile.height] }
   for half in 0..2 {
+    invariant every strip in 0..half * tile.height {
+      starts.texels[strip] == texel_of(start_of(ramp, here, strip))
+        and starts.rooms[strip] == room_of(start_of(ramp, here, strip))
+    }
+
     first = ramp.at(here.left() + half * strip_width, here.top())
+    prove every y in 0..tile.height {
+      start_of(ramp, here, half * tile.height + y) == first + downward.distance(y)
+    }
+
     (texels, rooms) = (downward.texels(first), downward.rooms(first))
     for y in 0..tile.height { starts.texels[half * tile.height + y] = texels[y] }
     for y in 0..tile.height { starts.rooms[half * tile.height + y] = rooms[y] }

@@ -2,7 +2,7 @@
 // each texel in place of four.
 
 import ./color { Color }
-import ./tile { Pixels, strip_width }
+import ./tile { Pixels, Strip, Strips, strip_width }
 
 // If there are `picks`, each chooses one of `colors`. Otherwise `colors` has every texel.
 pub type Texels { colors: List<u32>, picks: List<u8> }
@@ -61,14 +61,67 @@ pub fn Texels.at(self, index: Int) -> Color {
 
 // Replaces each index in the given strips with the color there.
 pub inline fn Texels.look_up(self, strips: u32, edit pixels: Pixels) {
+  claim every strip in 0..32 {
+    every k in 0..strip_width {
+      if has_bit32(strips, strip) { @has_at((old pixels)[strip][k], pixels[strip][k]) }
+    }
+  }
+
   (colors, picks) = (@colors[..], @picks[..])
   if not picks.is_empty() {
     for strip in tile.strips_in(strips) {
-      for k in 0..strip_width { pixels[strip][k] = colors[picks[pixels[strip][k]]] }
+      invariant @has_looked_up(strips, _rest, old pixels, pixels)
+
+      spec before = pixels
+      for k in 0..strip_width {
+        invariant @has_begun(strip, k, before, pixels)
+
+        pixels[strip][k] = colors[picks[pixels[strip][k]]]
+      }
     }
   } else {
     for strip in tile.strips_in(strips) {
-      for k in 0..strip_width { pixels[strip][k] = colors[pixels[strip][k]] }
+      invariant @has_looked_up(strips, _rest, old pixels, pixels)
+
+      spec before = pixels
+      for k in 0..strip_width {
+        invariant @has_begun(strip, k, before, pixels)
+
+        pixels[strip][k] = colors[pixels[strip][k]]
+      }
     }
   }
+}
+
+spec fn Texels.has_at(self, index: u32, bits: u32) -> Bool {
+  index < @size() and @at(index).bits == bits
+}
+
+spec fn Texels.has_looked_up(
+  self,
+  strips: u32,
+  rest: Strips,
+  indexes: Pixels,
+  pixels: Pixels,
+) -> Bool {
+  every strip in 0..32 {
+    if rest.has(strip) {
+      has_bit32(strips, strip) and pixels[strip] == indexes[strip]
+    } else {
+      not has_bit32(strips, strip)
+        or every k in 0..strip_width { @has_at(indexes[strip][k], pixels[strip][k]) }
+    }
+  }
+}
+
+// Whether just the first `count` of one strip have been looked up.
+spec fn Texels.has_begun(self, strip: Strip, count: Int, indexes: Pixels, pixels: Pixels) -> Bool {
+  (every other in 0..32 { other == strip or pixels[other] == indexes[other] })
+    and every k in 0..strip_width {
+      if k < count {
+        @has_at(indexes[strip][k], pixels[strip][k])
+      } else {
+        pixels[strip][k] == indexes[strip][k]
+      }
+    }
 }

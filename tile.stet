@@ -2,6 +2,7 @@
 // word for each row, so one vector instruction finds where sixteen rows' spans overlap.
 
 import masks
+import ./color { Color }
 import ./geometry { Coordinate, Rect }
 import ./image { max_side }
 
@@ -166,6 +167,17 @@ pub type Pixels = [Colors; 2 * height]
 
 pub const blank: Pixels = [[0; strip_width]; 2 * height]
 
+pub spec fn color_in(pixels: Pixels, pixel: Pixel) -> Color {
+  Color.of_bits(pixels[pixel.strip()][pixel.lane()])
+}
+
+pub spec fn Tile.pixel_at(self, strip: Strip, lane: Int) -> Pixel {
+  require 0 <= lane < strip_width
+  claim result.tile() == self and result.strip() == strip and result.lane() == lane
+
+  Pixel { x: @left() + strip / height * strip_width + lane, y: @top() + strip % height }
+}
+
 pub fn strip_around(x: Coordinate, y: Coordinate) -> Strip {
   x % width / strip_width * height + y % height
 }
@@ -192,6 +204,24 @@ pub inline fn part_in(mask: Mask, strip: Strip) -> u32 {
   }
 
   (mask[strip % height] >> (strip / height * strip_width)) & 0xffff
+}
+
+// Returns one strip's colors, with those that aren't in the mask made clear.
+pub inline fn masked(pixels: Pixels, mask: Mask, strip: Strip) -> Colors {
+  claim every pixel: Pixel {
+    if pixel.strip() == strip {
+      Color.of_bits(result[pixel.lane()])
+        == if has(mask, pixel) { color_in(pixels, pixel) } else { color.clear }
+    }
+  }
+
+  part = part_in(mask, strip)
+  var colors = [u32(0); strip_width]
+  for k in 0..strip_width {
+    colors[k] = if (part & (u32(1) << k)) != 0 { pixels[strip][k] } else { 0 }
+  }
+
+  colors
 }
 
 pub inline fn add_part(edit mask: Mask, strip: Strip, part: u32) {
