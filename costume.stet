@@ -25,7 +25,7 @@ type Artwork {
   image: ProofOnly<Image>,  // What all the rest was worked out from.
 }
   claim @width == @image.width and @height == @image.height and @texels.are(@image.pixels)
-  claim @visible.holds(@image) and @shape.image == @image
+  claim @visible.holds(@image) and @shape.image == @image and @palette.describes(@image)
 
 // The image that the costume was made from.
 internal spec fn Costume.source(self) -> Image { @artwork.image }
@@ -97,7 +97,11 @@ internal fn Costume.shape(self) -> read Shape {
   @artwork.shape
 }
 
-internal fn Costume.palette(self) -> read Palette { @artwork.palette }
+internal fn Costume.palette(self) -> read Palette {
+  claim result.describes(@source())
+
+  @artwork.palette
+}
 
 internal fn Costume.place(self, pose: Pose, stage: Rect) -> Placement {
   // The area has all that the costume shows on the stage.

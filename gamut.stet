@@ -4,9 +4,11 @@
 // A mixture lies between its two colors. So if the wanted color is further than all of a set in
 // some direction, such as "bluer" or "more red than green", no mixture of them can reach it.
 
+part proofs/gamut
+
 import masks
 import ./color { Color }
-import ./tile { Colors }
+import ./tile { Colors, strip_width }
 
 const direction_count = 32
 
@@ -30,10 +32,26 @@ inline fn can_drift(direction: Int) -> Bool { direction % (direction_count / 2) 
 
 // The distance is measured from the middle of the cube of colors, so it's from -510 to 510.
 inline fn distance(shade: Color, direction: Int) -> i16 {
+  claim -510 <= result <= 510
+
   twice = red_weights[direction] * (2 * i16(shade.red()) - 255)
     + green_weights[direction] * (2 * i16(shade.green()) - 255)
     + blue_weights[direction] * (2 * i16(shade.blue()) - 255)
   twice >> 1
+}
+
+// Whether a color is so far short of `wanted` in a direction that it would still be short after the
+// rounding of this many mixtures.
+pub spec fn is_short(shade: Color, wanted: Color, direction: Int, mixes: Int) -> Bool {
+  require 0 <= direction < direction_count
+
+  distance(shade, direction) + (if can_drift(direction) { mixes } else { 0 })
+    < distance(wanted, direction)
+}
+
+// Whether a color goes far enough toward `wanted` in every direction but the given ones.
+pub spec fn reaches(shade: Color, wanted: Color, given: Directions, mixes: Int) -> Bool {
+  every k in 0..direction_count { has_bit32(given, k) or not is_short(shade, wanted, k, mixes) }
 }
 
 // Distances are compared as bytes. That can make two of them equal, but never swaps them.
@@ -42,16 +60,44 @@ inline fn coarse(amount: i16) -> i8 { i8((amount >> 2).clamp(-128, 127)) }
 // How far the furthest color of a set is in each direction. Alphas are ignored.
 pub type Gamut { furthest: [i8; direction_count] }
 
+pub spec fn Gamut.has(self, shade: Color) -> Bool {
+  opaque
+
+  every k in 0..direction_count { coarse(distance(shade, k)) <= @furthest[k] }
+}
+
+pub spec fn Gamut.has_all(self, other: Gamut) -> Bool {
+  every shade: Color {
+    if other.has(shade) { @has(shade) }
+  }
+}
+
+// Whether it has each of a strip's colors that isn't clear.
+pub spec fn Gamut.has_strip(self, colors: Colors) -> Bool {
+  every k in 0..strip_width {
+    Color.of_bits(colors[k]).is_clear() or @has(Color.of_bits(colors[k]))
+  }
+}
+
 pub const no_colors = Gamut { furthest: [i8.min_value(); direction_count] }
 
 pub inline fn Gamut.add(edit self, shade: Color) {
+  claim @has(shade) and @has_all(old self)
+
   for k in 0..direction_count { @furthest[k] = max(@furthest[k], coarse(distance(shade, k))) }
 }
 
 // Adds the colors of a strip that aren't clear.
 pub inline fn Gamut.add_strip(edit self, colors: Colors) {
+  claim @has_strip(colors) and @has_all(old self)
+
   var rest = masks.bitmask_x16(k => not Color.of_bits(colors[k]).is_clear())
   while rest != 0 {
+    invariant @has_all(old self)
+    invariant every k in 0..strip_width {
+      has_bit32(rest, k) or Color.of_bits(colors[k]).is_clear() or @has(Color.of_bits(colors[k]))
+    }
+
     bits = colors[rest.trailing_zeros()]
     @add(Color.of_bits(bits))
     rest &= (rest - 1) & masks.bitmask_x16(k => colors[k] != bits)
@@ -59,33 +105,50 @@ pub inline fn Gamut.add_strip(edit self, colors: Colors) {
 }
 
 pub inline fn Gamut.add_all(edit self, other: Gamut) {
+  claim @has_all(other) and @has_all(old self)
+
   for k in 0..direction_count { @furthest[k] = max(@furthest[k], other.furthest[k]) }
 }
 
 // A color's distance in each direction.
-pub type Distances { each_way: [i16; direction_count] }
+pub type Distances { each_way: [i16; direction_count], pub readonly wanted: ProofOnly<Color> }
+  claim every k in 0..direction_count { @each_way[k] == distance(@wanted, k) }
 
 pub inline fn Distances.new(wanted: Color) -> Distances {
+  claim result.wanted == wanted
+
   var each_way = [i16(0); direction_count]
   for k in 0..direction_count { each_way[k] = distance(wanted, k) }
-  Distances { each_way }
+  Distances { each_way, wanted: proof_only(wanted) }
 }
 
 // How far a set has to go in each direction, if it's to give a color.
-pub type Target { least: [i8; direction_count] }
+pub type Target {
+  least: [i8; direction_count],
+  pub readonly wanted: ProofOnly<Color>,
+  pub readonly mixes: ProofOnly<Size>,
+}
+  claim every k in 0..direction_count { @least[k] == least_for(@wanted, k, @mixes) }
+
+// Whether a color is short of the target in every direction but the given ones.
+pub spec fn Target.is_beyond(self, shade: Color, given: Directions) -> Bool {
+  every k in 0..direction_count { has_bit32(given, k) or is_short(shade, @wanted, k, @mixes) }
+}
 
 // No two colors are further apart than this.
 const max_spread = 4 * 255
 
 // Allows for the rounding of this many mixtures, one on top of another.
 pub inline fn Distances.target(self, mixes: Size) -> Target {
+  claim result.wanted == @wanted and result.mixes == mixes
+
   drift = i16(min(mixes, max_spread))
   var least = [i8(0); direction_count]
   for k in 0..direction_count {
     least[k] = coarse(@each_way[k] - (if can_drift(k) { drift } else { 0 }))
   }
 
-  Target { least }
+  Target { least, wanted: proof_only(@wanted), mixes: proof_only(mixes) }
 }
 
 // A bit for each direction.
@@ -96,5 +159,53 @@ pub const all_directions: Directions = 0xffff_ffff
 // Returns the directions in which this set goes far enough. Several sets can only be mixed into the
 // target's color if they have all the directions between them.
 pub inline fn Gamut.reach(self, target: Target) -> Directions {
+  claim every shade: Color {
+    if @has(shade) { target.is_beyond(shade, result) }
+  }
+
+  prove every shade: Color {
+    every k in 0..direction_count {
+      if @has(shade) and @furthest[k] < target.least[k] {
+        is_short(shade, target.wanted, k, target.mixes)
+      }
+    }
+  } by {
+    less_than_least_is_short(shade, target.wanted, k, target.mixes)
+  }
+
   masks.bitmask_x32(k => @furthest[k] >= target.least[k])
+}
+
+// This is why the shortcut is safe: mixing two colors that fall short gives one that falls short,
+// with one mixture less to spare.
+pub proof fn mixture_is_short(top: Color, below: Color, wanted: Color, direction: Int, mixes: Int) {
+  require 0 <= direction < direction_count
+  require is_short(top, wanted, direction, mixes + 1), is_short(below, wanted, direction, mixes + 1)
+  claim is_short(top.over_opaque(below), wanted, direction, mixes)
+
+  mixture_barely_drifts(top, below, direction)
+}
+
+// If any of the set goes far enough wherever the tints don't, they have every direction together.
+pub spec fn Gamut.is_full_with(self, target: Target, tints: Directions) -> Bool {
+  every shade: Color {
+    if @has(shade) and reaches(shade, target.wanted, tints, target.mixes) {
+      (tints | @reach(target)) == all_directions
+    }
+  }
+}
+
+pub proof fn source_fills_reach(shades: Gamut, target: Target, tints: Directions) {
+  claim shades.is_full_with(target, tints)
+
+  has_every_direction(tints, shades.reach(target))
+}
+
+pub proof fn has_every_direction(a: Directions, b: Directions) {
+  claim every k in 0..direction_count {
+    has_bit32(a | b, k) == (has_bit32(a, k) or has_bit32(b, k))
+  }
+
+  claim ((a | b) == all_directions)
+    == every k in 0..32 { has_bit32(a, k) or has_bit32(b, k) } by bits
 }
