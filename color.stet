@@ -84,6 +84,10 @@ type Level = u32 where it <= 255
 
 // Does `over_opaque` for each pixel of a strip.
 pub inline fn strip_over_opaque(top: Colors, below: Colors) -> Colors {
+  claim every k in 0..strip_width {
+    result[k] == Color.of_bits(top[k]).over_opaque(Color.of_bits(below[k])).bits
+  }
+
   var seen = [u32(0); strip_width]
   for k in 0..strip_width { seen[k] = bits_over_opaque(top[k], below[k]) }
   seen
@@ -129,6 +133,10 @@ inline fn divide_and_join(outer: u32, green: u32) -> u32 {
 
 // Does `over` for each pixel of a strip. Few of them need its divisions.
 pub inline fn strip_over(top: Colors, below: Colors) -> Colors {
+  claim every k in 0..strip_width {
+    result[k] == Color.of_bits(top[k]).over(Color.of_bits(below[k])).bits
+  }
+
   var both = [u32(0); strip_width]
   for k in 0..strip_width {
     both[k] = if Color { bits: top[k] }.is_opaque() { top[k] } else { below[k] }
@@ -136,6 +144,10 @@ pub inline fn strip_over(top: Colors, below: Colors) -> Colors {
 
   var translucent = masks.bitmask_x16(k => (top[k] >= 0x0100_0000) & (top[k] < 0xff00_0000))
   while translucent != 0 {
+    invariant every j in 0..strip_width {
+      has_bit(translucent, j) or both[j] == Color.of_bits(top[j]).over(Color.of_bits(below[j])).bits
+    }
+
     k = translucent.trailing_zeros()
     both[k] = Color { bits: top[k] }.over(Color { bits: below[k] }).bits
     translucent &= translucent - 1

@@ -17,13 +17,16 @@ const max_stacked_tiles = 512
 
 pub type Layers {
   pub readonly sprites: IdMap<Sprite>,
-  bounds: Rect,
+  pub readonly bounds: Rect,
   across: Coordinate,
   stacks: List<Stack>,            // One for each tile, band by band.
   giants: List<Id<Sprite>> = [],  // These go from back to front.
   giants_gamut: Gamut = no_colors,
   max_tiles: Size,
 }
+  claim every key: Id<Sprite> {
+    if @sprites.has(key) { @sprites.at(key).stage == @bounds }
+  }
 
 // Tests lower `max_tiles`, to have giants on a small stage.
 pub fn Layers.new(bounds: Rect, max_tiles: Size = max_stacked_tiles) -> Layers {

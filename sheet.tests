@@ -9,6 +9,6 @@ test "a sheet gives back its strips, however many colors each has" (seed: u64, s
     if ((strips >> strip) & 1) == 1 { expected[strip] = colors }
   }
 
-  sheet.each_strip(strips, (strip, colors) => { found[strip] = colors })
+  sheet.read_strips(strips, edit found)
   expect found == expected
 }

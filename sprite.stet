@@ -24,6 +24,9 @@ pub type Sprite {
   // The placement and the tiles are never out of date, and leave out nothing that it shows.
   claim @placement == @costume.place(@pose, @stage) and @tiles == tile.covering(@placement.area)
   claim @placement.area.is_part_of(@stage)
+  claim every here: Tile {
+    if here.is_in(@tiles) { here.is_in(tile.covering(@stage)) }
+  }
   claim every pixel: Pixel {
     pixel.is_in(@placement.area)
       or shown_on(@stage, @placement, @costume.source(), pixel).is_clear()

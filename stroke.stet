@@ -1,6 +1,7 @@
 // A pen line with round ends, which covers each pixel whose center is within half its width.
 
 import ./geometry { Coordinate, Point, Rect, Span, max_distance, no_span }
+import ./tile { Pixel }
 
 pub type Stroke { from: Point, to: Point, radius: F64 }
 
@@ -24,7 +25,18 @@ fn snap(end: Point, width: Int) -> Point {
 }
 
 // Returns a box around the part of the stage that the line covers.
-pub fn Stroke.area(self, stage: Rect) -> Rect { @box_around(@from, @to, stage) }
+pub fn Stroke.area(self, stage: Rect) -> Rect {
+  claim result.is_part_of(stage)
+
+  @box_around(@from, @to, stage)
+}
+
+// Whether the line is drawn on a pixel of the stage.
+pub spec fn Stroke.has(self, stage: Rect, pixel: Pixel) -> Bool {
+  area = @area(stage)
+  area.top <= pixel.y < area.bottom
+    and @span(pixel.y, area).start <= pixel.x < @span(pixel.y, area).end
+}
 
 fn Stroke.box_around(self, a: Point, b: Point, stage: Rect) -> Rect {
   stage.part_around(
@@ -35,6 +47,8 @@ fn Stroke.box_around(self, a: Point, b: Point, stage: Rect) -> Rect {
 
 // Returns the columns that the line covers in row y. There are no gaps, since its shape is convex.
 pub fn Stroke.span(self, y: Coordinate, stage: Rect) -> Span {
+  claim result == no_span or stage.left <= result.start < result.end <= stage.right
+
   // Only the part of the line that's within a radius of the row can reach it.
   middle = F64(y) + 0.5
   near = if @from.y == @to.y {

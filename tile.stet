@@ -20,7 +20,33 @@ pub fn Tile.around(x: Coordinate, y: Coordinate) -> Tile {
 }
 
 // Numbers the tiles band by band, on a stage that's `across` tiles wide.
-pub fn Tile.index(self, across: Coordinate) -> Int { @band * across + @column }
+pub fn Tile.index(self, across: Coordinate) -> Int {
+  // No two tiles of a stage share a number.
+  claim if @column < across { result / across == @band and result % across == @column }
+
+  proof if @column < across { index_splits(@band, @column, across) }
+  @band * across + @column
+}
+
+// Whether a list has an item for each tile of a stage, which is `across` tiles wide.
+pub spec fn is_grid(stage: Rect, across: Coordinate, count: Int) -> Bool {
+  stage.left == 0 and stage.top == 0 and across == covering(stage).right and every here: Tile {
+    if here.is_in(covering(stage)) { 0 <= here.index(across) < count }
+  }
+}
+
+pub proof fn covering_is_grid(stage: Rect) {
+  require stage.left == 0, stage.top == 0
+
+  spec tiles = covering(stage)
+  claim is_grid(stage, tiles.right, tiles.size())
+
+  prove every here: Tile {
+    if here.is_in(tiles) { 0 <= here.index(tiles.right) < tiles.size() }
+  } by {
+    mul_monotonic(here.band + 1, tiles.bottom, tiles.right)
+  }
+}
 
 pub fn Tile.left(self) -> Coordinate { @column * width }
 pub fn Tile.top(self) -> Coordinate { @band * height }

@@ -33,6 +33,7 @@ pub type SpriteId { key: Id<Sprite> }
 SpriteId is Equal
 
 pub type Stage { ground: Ground, layers: Layers }
+  claim @ground.bounds == @layers.bounds and @ground.is_opaque()
 
 // Makes a stage that's the size of its backdrop. Behind the backdrop, the stage is white.
 pub fn Stage.new(backdrop: Image) -> Stage {
