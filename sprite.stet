@@ -2,6 +2,7 @@
 
 part proofs/sprite
 
+import idmap { Id, IdMap }
 import cpu/simd512
 import ./color { Color }
 import ./costume { Costume }
@@ -48,6 +49,30 @@ pub spec fn Sprite.is_traced(self, here: Tile, silhouette: Silhouette) -> Bool {
   every pixel: Pixel {
     if pixel.tile() == here { silhouette.fits(pixel, @color_at(pixel)) }
   }
+}
+
+// Whether the sprites' layers are numbered from 0, with no two the same.
+pub spec fn have_own_layers(sprites: IdMap<Sprite>) -> Bool {
+  (every key: Id<Sprite> {
+    if sprites.has(key) { sprites.at(key).layer < sprites.size() }
+  })
+    and every a: Id<Sprite> {
+      every b: Id<Sprite> {
+        if sprites.has(a) and sprites.has(b) and sprites.at(a).layer == sprites.at(b).layer {
+          a == b
+        }
+      }
+    }
+}
+
+// Whether nothing differs, unless it's the layer.
+pub spec fn Sprite.is_like(self, other: Sprite) -> Bool {
+  identical(@costume, other.costume)
+    and identical(@pose, other.pose)
+    and @is_visible == other.is_visible
+    and @tiles == other.tiles
+    and @placement == other.placement
+    and @stage == other.stage
 }
 
 pub fn Sprite.new(take costume: Costume, pose: Pose, layer: Size, stage: Rect) -> Sprite {

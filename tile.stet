@@ -22,16 +22,39 @@ pub fn Tile.around(x: Coordinate, y: Coordinate) -> Tile {
 // Numbers the tiles band by band, on a stage that's `across` tiles wide.
 pub fn Tile.index(self, across: Coordinate) -> Int {
   // No two tiles of a stage share a number.
-  claim if @column < across { result / across == @band and result % across == @column }
+  claim if @column < across { numbered(result, across) == self }
 
   proof if @column < across { index_splits(@band, @column, across) }
+  proof { unfold numbered(@band * across + @column, across) }
   @band * across + @column
 }
 
-// Whether a list has an item for each tile of a stage, which is `across` tiles wide.
+pub spec fn numbered(index: Int, across: Coordinate) -> Tile {
+  opaque
+
+  if index < 0 or across == 0 { return Tile { column: 0, band: 0 } }
+  Tile {
+    column: min(index % across, max_side / width - 1),
+    band: min(index / across, max_side / height - 1),
+  }
+}
+
+// Whether a list has just one item for each tile of a stage, which is `across` tiles wide.
 pub spec fn is_grid(stage: Rect, across: Coordinate, count: Int) -> Bool {
-  stage.left == 0 and stage.top == 0 and across == covering(stage).right and every here: Tile {
-    if here.is_in(covering(stage)) { 0 <= here.index(across) < count }
+  stage.left == 0
+    and stage.top == 0
+    and across == covering(stage).right
+    and (every here: Tile {
+      if here.is_in(covering(stage)) { 0 <= here.index(across) < count }
+    })
+    and is_numbering(across, count)
+}
+
+spec fn is_numbering(across: Coordinate, count: Int) -> Bool {
+  every a in 0..count {
+    every b in 0..count {
+      if numbered(a, across) == numbered(b, across) { a == b }
+    }
   }
 }
 
@@ -45,6 +68,11 @@ pub proof fn covering_is_grid(stage: Rect) {
     if here.is_in(tiles) { 0 <= here.index(tiles.right) < tiles.size() }
   } by {
     mul_monotonic(here.band + 1, tiles.bottom, tiles.right)
+  }
+
+  prove every at in 0..tiles.size() { numbered(at, tiles.right).index(tiles.right) == at } by {
+    quotient_bound(at, tiles.right, tiles.bottom)
+    unfold numbered(at, tiles.right)
   }
 }
 

@@ -34,6 +34,8 @@ SpriteId is Equal
 
 pub type Stage { ground: Ground, layers: Layers }
   claim @ground.bounds == @layers.bounds and @ground.is_opaque()
+  // After every change, each tile has the exact silhouette of each sprite that shows in it.
+  claim @layers.is_current()
 
 // Makes a stage that's the size of its backdrop. Behind the backdrop, the stage is white.
 pub fn Stage.new(backdrop: Image) -> Stage {
