@@ -16,6 +16,7 @@ import ./question { Question }
 import ./refusal
 import ./sprite { Sprite }
 import ./stroke { Stroke }
+import ./tile { Pixel }
 
 pub type Color = color.Color
 pub type Image = image.Image
@@ -37,14 +38,82 @@ pub type Stage { ground: Ground, layers: Layers }
   // After every change, each tile has the exact silhouette of each sprite that shows in it.
   claim @layers.is_current()
 
+spec fn Stage.sprite(self, id: SpriteId) -> Sprite {
+  require @has(id)
+
+  @layers.sprites.at(id.key)
+}
+
+// Whether an id names a sprite with this costume, pose and visibility.
+spec fn Stage.names(self, id: SpriteId, outfit: Costume, pose: Pose, is_visible: Bool) -> Bool {
+  @has(id)
+    and identical(@sprite(id).costume, outfit)
+    and identical(@sprite(id).pose, pose)
+    and @sprite(id).is_visible == is_visible
+}
+
+// Whether an id names the same sprite as before, or still names none. Its layer may have changed.
+spec fn Stage.keeps(self, before: Stage, id: SpriteId) -> Bool {
+  if not before.has(id) { return not @has(id) }
+  was = before.sprite(id)
+  @names(id, was.costume, was.pose, was.is_visible)
+}
+
+// Whether the backdrop, the pen layer and the other sprites are as they were, in the same order.
+spec fn Stage.keeps_all_but(self, before: Stage, id: SpriteId) -> Bool {
+  identical(@ground, before.ground)
+    and (every other: SpriteId { other == id or @keeps(before, other) })
+    and every a: SpriteId {
+      every b: SpriteId {
+        if a != id and b != id and @has(a) and @has(b) {
+          (@sprite(a).layer < @sprite(b).layer) == (before.sprite(a).layer < before.sprite(b).layer)
+        }
+      }
+    }
+}
+
+// Whether all that has changed is one sprite's costume, pose or visibility.
+spec fn Stage.alters_only(self, before: Stage, id: SpriteId) -> Bool {
+  @keeps_all_but(before, id)
+    and @sprite_count() == before.sprite_count()
+    and every other: SpriteId {
+      if @has(other) {
+        before.has(other) and @sprite(other).layer == before.sprite(other).layer
+      }
+    }
+}
+
+// Whether all that has changed is that one sprite has moved to this layer.
+spec fn Stage.reorders_only(self, before: Stage, id: SpriteId, layer: Int) -> Bool {
+  @keeps_all_but(before, id)
+    and @keeps(before, id)
+    and @sprite_count() == before.sprite_count()
+    and @has(id)
+    and @sprite(id).layer == layer
+}
+
+// Whether the sprites and the backdrop are as they were.
+spec fn Stage.changes_only_pen(self, before: Stage) -> Bool {
+  identical(@layers, before.layers) and @ground.has_backdrop_of(before.ground)
+}
+
 // Makes a stage that's the size of its backdrop. Behind the backdrop, the stage is white.
 pub fn Stage.new(backdrop: Image) -> Stage {
+  claim result.sprite_count() == 0 and result.ground.has_backdrop(backdrop)
+  claim every pixel: Pixel { result.ground.pen_at(pixel) == color.clear }
+
   Stage { ground: Ground(backdrop), layers: Layers(Rect.of_image(backdrop)) }
 }
 
 // Changes the backdrop, and keeps what the pen has drawn.
 pub fn Stage.set_backdrop(edit self, backdrop: Image) fails Refusal {
+  claim succeeds == (Rect.of_image(backdrop) == old @ground.bounds)
   claim if fails { identical(self, old self) }
+  claim if succeeds {
+    @ground.has_backdrop(backdrop) and identical(@layers, old @layers)
+  }
+
+  claim every pixel: Pixel { @ground.pen_at(pixel) == (old @ground).pen_at(pixel) }
 
   if Rect.of_image(backdrop) != @ground.bounds { fail :wrong_backdrop_size }
   @ground.set_backdrop(backdrop)
@@ -52,7 +121,17 @@ pub fn Stage.set_backdrop(edit self, backdrop: Image) fails Refusal {
 
 // Draws a line with round ends on the pen layer. If its ends are the same, it's a dot.
 pub fn Stage.draw_line(edit self, from: Point, to: Point, width: Int, ink: Color) fails Refusal {
-  claim if fails { identical(self, old self) }
+  claim succeeds == (from.is_in_range() and to.is_in_range() and 1 <= width <= 1_000_000_000)
+  claim if fails { identical(self, old self) } else { @changes_only_pen(old self) }
+  claim if Stroke.between(from, to, width) is some(line) {
+    every pixel: Pixel {
+      @ground.is_inked(
+        old @ground,
+        pixel,
+        if line.has(@ground.bounds, pixel) { ink } else { color.clear },
+      )
+    }
+  }
 
   line = Stroke.between(from, to, width) else fail :bad_line
   @ground.draw_line(line, ink)
@@ -61,17 +140,35 @@ pub fn Stage.draw_line(edit self, from: Point, to: Point, width: Int, ink: Color
 // Copies a sprite's pixels to the pen layer, even if it's hidden.
 pub fn Stage.stamp(edit self, id: SpriteId) fails Refusal {
   claim succeeds == (old self).has(id)
-  claim if fails { identical(self, old self) }
+  claim if fails { identical(self, old self) } else { @changes_only_pen(old self) }
+  claim if succeeds {
+    every pixel: Pixel {
+      @ground.is_inked(old @ground, pixel, @sprite(id).color_at(pixel))
+    }
+  }
 
   @ground.stamp(@layers.sprites.at(@key_of(id)))
 }
 
-pub fn Stage.clear_pen(edit self) { @ground.clear_pen() }
+pub fn Stage.clear_pen(edit self) {
+  claim @changes_only_pen(old self) and every pixel: Pixel { @ground.pen_at(pixel) == color.clear }
+
+  @ground.clear_pen()
+}
 
 // Adds a visible sprite in front of all the others.
 pub fn Stage.add(edit self, take outfit: Costume, pose: Pose) -> SpriteId fails Refusal {
   claim succeeds == pose.is_in_range()
   claim if fails { identical(self, old self) }
+  claim if succeeds {
+    not (old self).has(result)
+      and @names(result, outfit, pose, true)
+      and @keeps_all_but(old self, result)
+  }
+
+  claim if succeeds {
+    @sprite(result).layer == old @sprite_count() and @sprite_count() == old @sprite_count() + 1
+  }
 
   if not pose.is_in_range() { fail :bad_pose }
   SpriteId { key: @layers.add(outfit, pose) }
@@ -81,6 +178,9 @@ pub fn Stage.add(edit self, take outfit: Costume, pose: Pose) -> SpriteId fails 
 pub fn Stage.remove(edit self, id: SpriteId) fails Refusal {
   claim fails == not (old self).has(id)
   claim if fails { identical(self, old self) } else { not @has(id) }
+  claim if succeeds {
+    @keeps_all_but(old self, id) and @sprite_count() == old @sprite_count() - 1
+  }
 
   @layers.remove(@key_of(id))
 }
@@ -94,11 +194,20 @@ inline fn Stage.key_of(self, id: SpriteId) -> Id<Sprite> fails Refusal {
 
 pub fn Stage.sprite_count(self) -> Size { @layers.sprites.size() }
 
-pub fn Stage.pose(self, id: SpriteId) -> Pose fails Refusal { @layers.sprites.at(@key_of(id)).pose }
+pub fn Stage.pose(self, id: SpriteId) -> Pose fails Refusal {
+  claim succeeds == @has(id)
+  claim if succeeds { identical(result, @sprite(id).pose) }
+
+  @layers.sprites.at(@key_of(id)).pose
+}
 
 pub fn Stage.set_pose(edit self, id: SpriteId, pose: Pose) fails Refusal {
   claim succeeds == ((old self).has(id) and pose.is_in_range())
   claim if fails { identical(self, old self) }
+  claim if succeeds {
+    was = (old self).sprite(id)
+    @names(id, was.costume, pose, was.is_visible) and @alters_only(old self, id)
+  }
 
   key = @key_of(id)
   if not pose.is_in_range() { fail :bad_pose }
@@ -106,17 +215,27 @@ pub fn Stage.set_pose(edit self, id: SpriteId, pose: Pose) fails Refusal {
 }
 
 pub fn Stage.costume(self, id: SpriteId) -> Costume fails Refusal {
+  claim succeeds == @has(id)
+  claim if succeeds { identical(result, @sprite(id).costume) }
+
   @layers.sprites.at(@key_of(id)).costume
 }
 
 pub fn Stage.set_costume(edit self, id: SpriteId, take outfit: Costume) fails Refusal {
   claim succeeds == (old self).has(id)
   claim if fails { identical(self, old self) }
+  claim if succeeds {
+    was = (old self).sprite(id)
+    @names(id, outfit, was.pose, was.is_visible) and @alters_only(old self, id)
+  }
 
   @layers.set_costume(@key_of(id), outfit)
 }
 
 pub fn Stage.is_visible(self, id: SpriteId) -> Bool fails Refusal {
+  claim succeeds == @has(id)
+  claim if succeeds { result == @sprite(id).is_visible }
+
   @layers.sprites.at(@key_of(id)).is_visible
 }
 
@@ -124,12 +243,24 @@ pub fn Stage.is_visible(self, id: SpriteId) -> Bool fails Refusal {
 pub fn Stage.set_visible(edit self, id: SpriteId, is_visible: Bool) fails Refusal {
   claim succeeds == (old self).has(id)
   claim if fails { identical(self, old self) }
+  claim if succeeds {
+    was = (old self).sprite(id)
+    @names(id, was.costume, was.pose, is_visible) and @alters_only(old self, id)
+  }
 
   @layers.set_visible(@key_of(id), is_visible)
 }
 
 // Returns how many sprites are behind this one.
 pub fn Stage.layer(self, id: SpriteId) -> Size fails Refusal {
+  claim succeeds == @has(id)
+  claim if succeeds { result == @sprite(id).layer and result < @sprite_count() }
+  claim if succeeds {
+    every other: SpriteId {
+      if other != id and @has(other) { @sprite(other).layer != result }
+    }
+  }
+
   @layers.sprites.at(@key_of(id)).layer
 }
 
@@ -138,19 +269,28 @@ pub fn Stage.layer(self, id: SpriteId) -> Size fails Refusal {
 pub fn Stage.set_layer(edit self, id: SpriteId, layer: Int) fails Refusal {
   claim succeeds == (old self).has(id)
   claim if fails { identical(self, old self) }
+  claim if succeeds {
+    @reorders_only(old self, id, max(0, min(layer, @sprite_count() - 1)))
+  }
 
   key = @key_of(id)
   @layers.set_layer(key, layer.clamp(0, @sprite_count() - 1))
 }
 
 pub fn Stage.bring_to_front(edit self, id: SpriteId) fails Refusal {
-  claim if fails { identical(self, old self) }
+  claim succeeds == (old self).has(id)
+  claim if fails {
+    identical(self, old self)
+  } else {
+    @reorders_only(old self, id, @sprite_count() - 1)
+  }
 
   @set_layer(id, @sprite_count() - 1)
 }
 
 pub fn Stage.send_to_back(edit self, id: SpriteId) fails Refusal {
-  claim if fails { identical(self, old self) }
+  claim succeeds == (old self).has(id)
+  claim if fails { identical(self, old self) } else { @reorders_only(old self, id, 0) }
 
   @set_layer(id, 0)
 }
