@@ -1,6 +1,7 @@
 // A rectangle of colors, for a costume, a backdrop or a drawing of the stage.
 
 import ./color { Color }
+import ./tile { Colors, Pixel, strip_width }
 
 // Positions in a costume are worked out in 64-bit fixed point, which has room for no more.
 pub const max_side = 16_384
@@ -66,6 +67,33 @@ pub fn Image.get(self, x: Int, y: Int) -> Color? {
 // An image is clear beyond its edges.
 internal spec fn Image.color_at(self, x: Int, y: Int) -> Color {
   if 0 <= x < @width and 0 <= y < @height { @pixels[y * @width + x] } else { color.clear }
+}
+
+internal spec fn Image.at(self, pixel: Pixel) -> Color { @color_at(pixel.x, pixel.y) }
+
+// Writes as much of a strip as fits.
+internal inline fn Image.write_strip(edit self, x: Int, y: Int, colors: Colors) {
+  claim @width == old @width and @height == old @height
+  claim every pixel: Pixel {
+    is_written = pixel.y == y and x <= pixel.x < min(x + strip_width, @width)
+    @at(pixel) == if is_written { Color.of_bits(colors[pixel.x - x]) } else { (old self).at(pixel) }
+  }
+
+  proof rows_are_apart(@width, y)
+  edit row = @row(y)[x..]
+  if row.size >= strip_width {
+    for k in 0..strip_width { row[k] = Color.of_bits(colors[k]) }
+  } else {
+    for k in 0..row.size { row[k] = Color.of_bits(colors[k]) }
+  }
+}
+
+proof fn rows_are_apart(width: Int, y: Int) {
+  claim every pixel: Pixel {
+    if pixel.x < width {
+      (y * width <= pixel.y * width + pixel.x < (y + 1) * width) == (pixel.y == y)
+    }
+  }
 }
 
 internal fn Image.row(self, y: Int) -> edit [Color] {

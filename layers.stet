@@ -1,16 +1,17 @@
 // The sprites, and for each tile, a stack of those that show in it.
 
-part proofs/layers
+part walk, proofs/layers
 
 import idmap { Id, IdMap }
 import cpu/simd512
+import ./color { Color }
 import ./costume { Costume }
 import ./gamut { Directions, Gamut, Target, no_colors }
 import ./geometry { Coordinate, Rect, no_rect }
 import ./placement { Pose }
 import ./silhouette { Silhouette }
 import ./sprite { Sprite }
-import ./stack { Stack }
+import ./stack { Piece, Stack }
 import ./tile { Mask, Pixel, Tile }
 
 // A visible sprite that's in more tiles than this is a giant. It's in no stack, and is traced only
@@ -68,6 +69,27 @@ pub spec fn Layers.changes_only(self, before: Layers, key: Id<Sprite>) -> Bool {
     and @is_renumbered(before, 0, 0)
     and @sprites.has(key)
     and @sprites.size() == before.sprites.size()
+}
+
+// What a layer paints at a pixel. That's nothing if its sprite is hidden or left out.
+pub spec fn Layers.ink(self, layer: Int, pixel: Pixel, left_out: Id<Sprite>?) -> Color {
+  key = @key_at(layer) else return color.clear
+  if key != left_out and @sprites.at(key).is_visible {
+    @sprites.at(key).color_at(pixel)
+  } else {
+    color.clear
+  }
+}
+
+spec fn Layers.key_at(self, layer: Int) -> Id<Sprite>? {
+  opaque
+
+  claim if result is some(key) { @sprites.has(key) and @sprites.at(key).layer == layer }
+  claim every key: Id<Sprite> {
+    if @sprites.has(key) and @sprites.at(key).layer == layer { result == key }
+  }
+
+  @sprites.id_at(try @sprites.values.find_where(sprite => sprite.layer == layer))
 }
 
 // Tests lower `max_tiles`, to have giants on a small stage.
@@ -364,30 +386,4 @@ pub inline fn Layers.opaque_pixels(self, key: Id<Sprite>, here: Tile) -> Mask {
 
   sprite = @sprites.at(key)
   if @is_stacked(sprite) { tile.no_pixels } else { sprite.silhouette(here).opaque }
-}
-
-// Calls `visit` with each visible sprite that's in the tile, from front to back, for as long as it
-// returns true.
-pub inline fn Layers.front_to_back(
-  self,
-  here: Tile,
-  visit: fn(Id<Sprite>, Costume, Silhouette) -> Bool,
-) {
-  var pieces = @stacks[here.index(@across)].pieces[..]
-  for key in reverse @giants {
-    giant = @sprites.at(key)
-    if not giant.tiles.has(here.column, here.band) { continue }
-
-    behind = pieces.partition_point(piece => @sprites.at(piece.key).layer < giant.layer)
-    for piece in reverse pieces[behind..] {
-      if not visit(piece.key, piece.costume, piece.silhouette) { return }
-    }
-
-    if not visit(key, giant.costume, giant.silhouette(here)) { return }
-    pieces = pieces[..behind]
-  }
-
-  for piece in reverse pieces {
-    if not visit(piece.key, piece.costume, piece.silhouette) { return }
-  }
 }

@@ -11,20 +11,20 @@ import masks
 import ./color { Color }
 import ./gamut { Distances, Target, all_directions }
 import ./geometry { Rect }
-import ./ground { Ground }
-import ./layers { Layers }
+import ./layers { Meeting }
 import ./painter { Painter }
+import ./scene { Scene }
 import ./sprite { Sprite }
 import ./tile { Mask, Tile }
 
 // The pixels of row y from `start` up to `end`, which isn't included.
 pub data Run { y: Int, start: Int, end: Int }
 
-pub data Question { ground: read Ground, layers: read Layers, asker: Id<Sprite>, wanted: Color }
+pub data Question { scene: Scene, asker: Id<Sprite>, wanted: Color }
 
 pub simd fn Question.has_contact(self) -> Bool {
   var has_hit = false
-  @search(@layers.sprites.at(@asker).tiles, (_, _) => {
+  @search(@scene.layers.sprites.at(@asker).tiles, (_, _) => {
     has_hit = true
     false
   })
@@ -34,7 +34,7 @@ pub simd fn Question.has_contact(self) -> Bool {
 
 // Returns every pixel that touches, from the top row down, in runs that are as long as they can be.
 pub simd fn Question.contact(self) -> List<Run> {
-  tiles = @layers.sprites.at(@asker).tiles
+  tiles = @scene.layers.sprites.at(@asker).tiles
   var runs = List<Run>(), found = List<(Tile, Mask)>()
   for band in tiles.top..tiles.bottom {
     found.clear()
@@ -71,14 +71,18 @@ fn add_runs(edit runs: List<Run>, left: Int, y: Int, row: u32) {
 
 // Calls `found` with each of `tiles` that has hits, for as long as it returns true.
 inline fn Question.search(self, tiles: Rect, found: fn(Tile, Mask) -> Bool) {
+  proved require every here: Tile {
+    if here.is_in(tiles) { here.is_in(tile.covering(@scene.ground.bounds)) }
+  }
+
   if not @wanted.is_opaque() { return }
 
   distances = Distances(@wanted)
   for band in tiles.top..tiles.bottom {
     for column in tiles.left..tiles.right {
       here = Tile { column, band }
-      target = distances.target(@layers.depth(here) + 1)  // The pen is mixed too.
-      reach = @ground.gamut(here).reach(target) | @layers.reach(here, target)
+      target = distances.target(@scene.layers.depth(here) + 1)  // The pen is mixed too.
+      reach = @scene.ground.gamut(here).reach(target) | @scene.layers.reach(here, target)
       if reach != all_directions { continue }
 
       mask = @candidates(here, target) else continue
@@ -90,19 +94,22 @@ inline fn Question.search(self, tiles: Rect, found: fn(Tile, Mask) -> Bool) {
 
 // Returns the asker's pixels that may show the color, if there are any, without reading a texel.
 inline fn Question.candidates(self, here: Tile, target: Target) -> Mask? {
+  proved require here.is_in(tile.covering(@scene.ground.bounds))
+
   // A pixel is open until it meets something opaque, and tinted once it has met something
   // translucent. `tints` is the reach of all that any pixel has been tinted by.
-  var open = @layers.opaque_pixels(@asker, here), tinted = tile.no_pixels, tints = u32(0)
+  var open = @scene.layers.opaque_pixels(@asker, here), tinted = tile.no_pixels, tints = u32(0)
   var found = tile.no_pixels, has_source = false, is_open = true
-  @layers.front_to_back(here, (key, costume, silhouette) => {
-    if key == @asker { return true }
-
+  var walk = @scene.layers.walk(here, @asker)
+  while is_open {
+    Meeting { key, costume, silhouette } = walk.next() else break
     palette = costume.palette()
     if palette.may_give(target, tints) {
       able = tile.either(tinted, tile.all_if(palette.may_have(@wanted)))
       met = tile.both(tile.both(open, silhouette.opaque), able)
       if not tile.is_empty(met) {
-        sources = here.mask(@layers.sprites.at(key).area_of(palette.sources_of(target, tints)))
+        sources =
+          here.mask(@scene.layers.sprites.at(key).area_of(palette.sources_of(target, tints)))
         found = tile.either(found, tile.both(met, sources))
         has_source = true
       }
@@ -115,11 +122,10 @@ inline fn Question.candidates(self, here: Tile, target: Target) -> Mask? {
     // An `if` here would often be mispredicted.
     tints |= palette.translucent.reach(target) * u32(Int(not tile.is_empty(soft)))
     is_open = not tile.is_empty(open)
-    is_open
-  })
+  }
 
   if is_open {
-    on_ground = @ground.gamut(here).reach(target)
+    on_ground = @scene.ground.gamut(here).reach(target)
     if (tints | on_ground) == all_directions {
       able = tile.either(tinted, tile.all_if(on_ground == all_directions))
       found = tile.either(found, tile.both(open, able))
@@ -131,8 +137,10 @@ inline fn Question.candidates(self, here: Tile, target: Target) -> Mask? {
 }
 
 simd fn Question.hits_among(self, here: Tile, mask: Mask) -> Mask {
+  proved require here.is_in(tile.covering(@scene.ground.bounds))
+
   var painter = Painter(), hits = tile.no_pixels
-  painter.paint(@ground, @layers, here, mask, @asker)
+  painter.paint(@scene, here, mask)
   for strip in tile.strips_in(tile.strips_of(mask)) {
     same = masks.bitmask_x16(k => painter.pixels[strip][k] == @wanted.bits)
     tile.add_part(edit hits, strip, same & tile.part_in(mask, strip))

@@ -14,6 +14,7 @@ import ./painter
 import ./placement
 import ./question { Question }
 import ./refusal
+import ./scene { Scene }
 import ./sprite { Sprite }
 import ./stroke { Stroke }
 import ./tile { Pixel }
@@ -295,25 +296,34 @@ pub fn Stage.send_to_back(edit self, id: SpriteId) fails Refusal {
   @set_layer(id, 0)
 }
 
+inline fn Stage.scene(self, left_out: Id<Sprite>?) -> Scene { Scene(@ground, @layers, left_out) }
+
 // Whether any opaque pixel of a sprite is on a pixel that `render_without` makes exactly `wanted`.
 // The other sprites count whether they're in front of this one or behind it. It can ask while it's
 // hidden.
 pub fn Stage.is_touching(self, id: SpriteId, wanted: Color) -> Bool fails Refusal {
-  Question { ground: @ground, layers: @layers, asker: @key_of(id), wanted }.has_contact()
+  Question { scene: @scene(id.key), asker: @key_of(id), wanted }.has_contact()
 }
 
 // Returns all the pixels that make `is_touching` true, from the top row down and from left to
 // right.
 pub fn Stage.contact(self, id: SpriteId, wanted: Color) -> List<Run> fails Refusal {
-  Question { ground: @ground, layers: @layers, asker: @key_of(id), wanted }.contact()
+  Question { scene: @scene(id.key), asker: @key_of(id), wanted }.contact()
 }
 
 // Draws the whole stage. Every pixel of the result is opaque.
-pub fn Stage.render(self) -> Image { painter.render(@ground, @layers, none) }
+pub fn Stage.render(self) -> Image {
+  claim @scene(none).is_drawn_in(result)
+
+  painter.render(@scene(none))
+}
 
 // Draws the stage as it would be if one sprite were hidden. That's the picture that it asks about.
 pub fn Stage.render_without(self, id: SpriteId) -> Image fails Refusal {
-  painter.render(@ground, @layers, @key_of(id))
+  claim succeeds == @has(id)
+  claim if succeeds { @scene(id.key).is_drawn_in(result) }
+
+  painter.render(@scene(@key_of(id)))
 }
 
 // Draws the whole stage, and then paints `highlight`, which may be translucent, over the contact.

@@ -67,3 +67,106 @@ proof fn is_in_no_stack(layers: Layers, key: Id<Sprite>) {
 
   claim every other in layers.giants { other != key }
 }
+
+spec fn Layers.pieces_in(self, here: Tile) -> [Piece] {
+  require here.is_in(tile.covering(@bounds))
+
+  @stacks[here.index(@across)].pieces
+}
+
+spec fn Layers.layer_of(self, key: Id<Sprite>) -> Int {
+  if @sprites.has(key) { @sprites.at(key).layer } else { -1 }
+}
+
+// Whether the first pieces and giants are those below `level`, apart from some that don't show.
+spec fn Layers.is_rest(
+  self,
+  here: Tile,
+  left_out: Id<Sprite>?,
+  piece_count: Int,
+  giant_count: Int,
+  level: Int,
+) -> Bool {
+  require here.is_in(tile.covering(@bounds))
+
+  pieces = @pieces_in(here)
+  0 <= piece_count <= pieces.size
+    and 0 <= giant_count <= @giants.size
+    and (every at in 0..pieces.size {
+      key = pieces[at].key
+      if at < piece_count {
+        @layer_of(key) < level
+      } else {
+        @layer_of(key) >= level or key == left_out
+      }
+    })
+    and every at in 0..@giants.size {
+      key = @giants[at]
+      if at < giant_count {
+        @layer_of(key) < level
+      } else {
+        @layer_of(key) >= level or key == left_out or not here.is_in(@sprites.at(key).tiles)
+      }
+    }
+}
+
+proof fn piece_is_exact(layers: Layers, here: Tile, at: Int) {
+  require layers.is_current(),
+    here.is_in(tile.covering(layers.bounds)),
+    0 <= at < layers.pieces_in(here).size
+
+  spec piece = layers.pieces_in(here)[at]
+  claim layers.sprites.has(piece.key) and layers.is_stacked(layers.sprites.at(piece.key))
+  claim layers.sprites.at(piece.key).is_traced(here, piece.silhouette)
+    and not layers.giants.has(piece.key)
+
+  prove layers.stacks[here.index(layers.across)].get(piece.key) == piece.silhouette
+  prove layers.is_listed(piece.key)
+}
+
+// A sprite that shows at a pixel is in that tile's stack, or is a giant.
+proof fn ink_is_listed(layers: Layers, layer: Int, pixel: Pixel, left_out: Id<Sprite>?) {
+  require layers.is_current(), not layers.ink(layer, pixel, left_out).is_clear()
+  claim pixel.is_in(layers.bounds)
+  claim layers.key_at(layer) is some(key)
+    and key != left_out
+    and pixel.tile().is_in(layers.sprites.at(key).tiles)
+    and (layers.giants.has(key)
+      or layers.stacks[pixel.tile().index(layers.across)].place_of(key) >= 0)
+
+  if layers.key_at(layer) is some(key) { prove layers.is_listed(key) }
+}
+
+proof fn rest_has_all_that_shows(
+  layers: Layers,
+  here: Tile,
+  left_out: Id<Sprite>?,
+  piece_count: Int,
+  giant_count: Int,
+  level: Int,
+) {
+  require layers.is_current(), here.is_in(tile.covering(layers.bounds))
+  require layers.is_rest(here, left_out, piece_count, giant_count, level)
+
+  spec front_piece = if piece_count > 0 {
+    layers.layer_of(layers.pieces_in(here)[piece_count - 1].key)
+  } else {
+    -1
+  }
+
+  spec front_giant = if giant_count > 0 {
+    layers.layer_of(layers.giants[giant_count - 1])
+  } else {
+    -1
+  }
+
+  claim layers.are_blank(here, left_out, max(front_piece, front_giant) + 1, level)
+
+  prove every layer in max(front_piece, front_giant) + 1..level {
+    every pixel: Pixel {
+      if pixel.tile() == here { layers.ink(layer, pixel, left_out).is_clear() }
+    }
+  } by {
+    ink_is_listed(layers, layer, pixel, left_out)
+  }
+}
