@@ -371,6 +371,9 @@ inline fn Layers.withdraw(edit self, key: Id<Sprite>, tiles: Rect, kept: Rect) {
 
 // Returns the most sprites that any of the tile's pixels can have.
 pub inline fn Layers.depth(self, here: Tile) -> Size {
+  proved require here.is_in(tile.covering(@bounds))
+  claim never panics
+
   @stacks[here.index(@across)].pieces.size + @giants.size
 }
 
@@ -381,6 +384,14 @@ pub inline fn Layers.reach(self, here: Tile, target: Target) -> Directions {
 
 // Returns a sprite's opaque pixels in one of its tiles, even if it's hidden.
 pub inline fn Layers.opaque_pixels(self, key: Id<Sprite>, here: Tile) -> Mask {
+  proved require @is_current(), @sprites.has(key), here.is_in(@sprites.at(key).tiles)
+  claim every pixel: Pixel {
+    if pixel.tile() == here {
+      tile.has(result, pixel) == @sprites.at(key).color_at(pixel).is_opaque()
+    }
+  }
+
+  prove @is_listed(key)
   stack = @stacks[here.index(@across)]
   if stack.find(key, @sprites) is some(place) { return stack.pieces[place].silhouette.opaque }
 

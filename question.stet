@@ -6,143 +6,279 @@
 //    what each pixel's color is made of, and rules out those whose parts can't give the wanted one.
 // 3. The few pixels that are left are sampled, by the same code that draws the stage.
 
+part proofs/question
+
 import idmap { Id }
 import masks
 import ./color { Color }
-import ./gamut { Distances, Target, all_directions }
-import ./geometry { Rect }
+import ./gamut { Directions, Distances, Target, all_directions }
 import ./layers { Meeting }
 import ./painter { Painter }
+import ./runs { Run }
 import ./scene { Scene }
 import ./sprite { Sprite }
-import ./tile { Mask, Tile }
+import ./tile { Mask, Pixel, Tile }
 
-// The pixels of row y from `start` up to `end`, which isn't included.
-pub data Run { y: Int, start: Int, end: Int }
+pub type Question { scene: Scene, asker: Id<Sprite>, wanted: Color }
+  claim @scene.left_out == @asker and @scene.layers.sprites.has(@asker)
 
-pub data Question { scene: Scene, asker: Id<Sprite>, wanted: Color }
+pub inline fn Question.new(scene: Scene, asker: Id<Sprite>, wanted: Color) -> Question {
+  proved require scene.left_out == asker, scene.layers.sprites.has(asker)
+
+  Question { scene, asker, wanted }
+}
+
+// Whether the asker is opaque at a pixel, and the scene, which leaves it out, has the color there.
+pub spec fn Question.touches(self, pixel: Pixel) -> Bool {
+  @is_asking(pixel) and @scene.color_at(pixel) == @wanted
+}
+
+spec fn Question.is_asking(self, pixel: Pixel) -> Bool {
+  @scene.layers.sprites.at(@asker).color_at(pixel).is_opaque()
+}
 
 pub simd fn Question.has_contact(self) -> Bool {
-  var has_hit = false
-  @search(@scene.layers.sprites.at(@asker).tiles, (_, _) => {
-    has_hit = true
-    false
-  })
+  claim result == any pixel: Pixel { @touches(pixel) }
 
-  has_hit
+  if not @wanted.is_opaque() { return false }
+
+  (tiles, distances) = (@scene.layers.sprites.at(@asker).tiles, Distances(@wanted))
+  for here in tile.tiles_in(tiles) {
+    invariant every other: Tile {
+      if _rest.has(other) { other.is_in(tiles) }
+    }
+
+    invariant every pixel: Pixel {
+      if @touches(pixel) { _rest.has(pixel.tile()) }
+    }
+
+    if @hits_in(here, distances) is some(hits) {
+      proof tile.has_a_pixel(here, hits)
+      return true
+    }
+  }
+
+  false
 }
 
 // Returns every pixel that touches, from the top row down, in runs that are as long as they can be.
 pub simd fn Question.contact(self) -> List<Run> {
-  tiles = @scene.layers.sprites.at(@asker).tiles
-  var runs = List<Run>(), found = List<(Tile, Mask)>()
+  claim runs.are_tidy(result) and every pixel: Pixel { runs.have(result, pixel) == @touches(pixel) }
+
+  var contact = List<Run>(), found = List<(Tile, Mask)>()
+  if not @wanted.is_opaque() { return contact }
+
+  (tiles, distances) = (@scene.layers.sprites.at(@asker).tiles, Distances(@wanted))
   for band in tiles.top..tiles.bottom {
+    invariant runs.are_tidy(contact) and runs.end_by(contact, 0, band * tile.height)
+    invariant every pixel: Pixel {
+      runs.have(contact, pixel) == (@touches(pixel) and pixel.tile().band < band)
+    }
+
     found.clear()
-    @search(Rect { ..tiles, top: band, bottom: band + 1 }, (here, hits) => {
-      found.push((here, hits))
-      true
-    })
-
-    for y in 0..tile.height {
-      for (here, hits) in found { add_runs(edit runs, here.left(), here.top() + y, hits[y]) }
-    }
-  }
-
-  runs
-}
-
-// Appends the runs in one row of a mask, and lengthens the last of `runs` if they carry on from it.
-fn add_runs(edit runs: List<Run>, left: Int, y: Int, row: u32) {
-  var rest = u64(row), start = left
-  while rest != 0 {
-    gap = rest.trailing_zeros()
-    count = (~(rest >> gap)).trailing_zeros()
-    start += gap
-    if runs.last() is some(last) and last.y == y and last.end == start {
-      runs[runs.size - 1].end += count
-    } else {
-      runs.push(Run { y, start, end: start + count })
-    }
-
-    start += count
-    rest >>= gap + count
-  }
-}
-
-// Calls `found` with each of `tiles` that has hits, for as long as it returns true.
-inline fn Question.search(self, tiles: Rect, found: fn(Tile, Mask) -> Bool) {
-  proved require every here: Tile {
-    if here.is_in(tiles) { here.is_in(tile.covering(@scene.ground.bounds)) }
-  }
-
-  if not @wanted.is_opaque() { return }
-
-  distances = Distances(@wanted)
-  for band in tiles.top..tiles.bottom {
     for column in tiles.left..tiles.right {
-      here = Tile { column, band }
-      target = distances.target(@scene.layers.depth(here) + 1)  // The pen is mixed too.
-      reach = @scene.ground.gamut(here).reach(target) | @scene.layers.reach(here, target)
-      if reach != all_directions { continue }
+      invariant runs.are_in_band(found, band)
+        and every at in 0..found.size { found[at].0.column < column }
+      invariant every pixel: Pixel {
+        runs.is_marked(found, pixel)
+          == (@touches(pixel) and pixel.tile().band == band and pixel.tile().column < column)
+      }
 
-      mask = @candidates(here, target) else continue
-      hits = @hits_among(here, mask)
-      if not tile.is_empty(hits) and not found(here, hits) { return }
+      here = Tile { column, band }
+      if @hits_in(here, distances) is some(hits) { found.push((here, hits)) }
+    }
+
+    runs.add_band(edit contact, band, found)
+  }
+
+  contact
+}
+
+// Returns the pixels of one of the asker's tiles that touch, if any do.
+inline fn Question.hits_in(self, here: Tile, distances: Distances) -> Mask? {
+  proved require here.is_in(@scene.layers.sprites.at(@asker).tiles), distances.wanted == @wanted
+  claim every pixel: Pixel {
+    if pixel.tile() == here {
+      @touches(pixel) == (result is some(hits) and tile.has(hits, pixel))
     }
   }
+
+  claim if result is some(hits) { not tile.is_empty(hits) }
+
+  target = distances.target(@scene.layers.depth(here) + 1)  // The pen is mixed too.
+  (on_ground, in_layers) =
+    (@scene.ground.gamut(here).reach(target), @scene.layers.reach(here, target))
+  prove every pixel: Pixel {
+    if pixel.tile() == here and @touches(pixel) { (on_ground | in_layers) == all_directions }
+  } by {
+    tile_has_every_direction(self, target, in_layers, pixel)
+  }
+
+  if (on_ground | in_layers) != all_directions { return none }
+
+  hits = @hits_among(here, try @candidates(here, target))
+  if tile.is_empty(hits) { none } else { hits }
 }
 
 // Returns the asker's pixels that may show the color, if there are any, without reading a texel.
 inline fn Question.candidates(self, here: Tile, target: Target) -> Mask? {
-  proved require here.is_in(tile.covering(@scene.ground.bounds))
-
-  // A pixel is open until it meets something opaque, and tinted once it has met something
-  // translucent. `tints` is the reach of all that any pixel has been tinted by.
-  var open = @scene.layers.opaque_pixels(@asker, here), tinted = tile.no_pixels, tints = u32(0)
-  var found = tile.no_pixels, has_source = false, is_open = true
-  var walk = @scene.layers.walk(here, @asker)
-  while is_open {
-    Meeting { key, costume, silhouette } = walk.next() else break
-    palette = costume.palette()
-    if palette.may_give(target, tints) {
-      able = tile.either(tinted, tile.all_if(palette.may_have(@wanted)))
-      met = tile.both(tile.both(open, silhouette.opaque), able)
-      if not tile.is_empty(met) {
-        sources =
-          here.mask(@scene.layers.sprites.at(key).area_of(palette.sources_of(target, tints)))
-        found = tile.either(found, tile.both(met, sources))
-        has_source = true
-      }
-    }
-
-    open = tile.without(open, silhouette.opaque)
-    soft = tile.both(open, silhouette.shown)
-    tinted = tile.either(tinted, soft)
-
-    // An `if` here would often be mispredicted.
-    tints |= palette.translucent.reach(target) * u32(Int(not tile.is_empty(soft)))
-    is_open = not tile.is_empty(open)
-  }
-
-  if is_open {
-    on_ground = @scene.ground.gamut(here).reach(target)
-    if (tints | on_ground) == all_directions {
-      able = tile.either(tinted, tile.all_if(on_ground == all_directions))
-      found = tile.either(found, tile.both(open, able))
-      has_source = true
+  proved require here.is_in(@scene.layers.sprites.at(@asker).tiles), @is_target(target, here)
+  claim every pixel: Pixel {
+    is_kept = result is some(kept) and tile.has(kept, pixel)
+    if pixel.tile() == here {
+      (is_kept or not @touches(pixel)) and (@is_asking(pixel) or not is_kept)
     }
   }
 
-  if has_source and not tile.is_empty(found) { found } else { none }
+  open = @scene.layers.opaque_pixels(@asker, here)
+  var search = Search { open }, walk = @scene.layers.walk(here, @asker)
+  loop {
+    invariant walk.is_of(@scene.layers, here, @asker) and @is_sound(search, here, walk.level)
+
+    spec above = walk.level
+    met = walk.next() else {
+      proof blank_layers_are_passed(self, search, here, 0, above)
+      @meet_ground(edit search, here, target)
+      break
+    }
+
+    proof blank_layers_are_passed(self, search, here, walk.level + 1, above)
+    @meet_sprite(edit search, here, target, met, proof_only(walk.level))
+    if tile.is_empty(search.open) { break }
+  }
+
+  if search.has_source and not tile.is_empty(search.found) { search.found } else { none }
+}
+
+// A pixel is open until it meets something opaque, and tinted once it has met something
+// translucent. `tints` is the reach of all that any pixel has been tinted by.
+type Search {
+  open: Mask,
+  tinted: Mask = tile.no_pixels,
+  tints: Directions = 0,
+  found: Mask = tile.no_pixels,
+  has_source: Bool = false,
+}
+
+inline fn Question.meet_sprite(
+  self,
+  edit search: Search,
+  here: Tile,
+  target: Target,
+  met: Meeting,
+  layer: ProofOnly<Size>,
+) {
+  proved require @is_target(target, here), layer < @scene.layers.sprites.size()
+  proved require @scene.layers.is_met(met, here, @asker, layer), @is_sound(search, here, layer + 1)
+  claim @is_sound(search, here, layer)
+
+  spec sprite = @scene.layers.sprites.at(met.key)
+  spec before = search
+  palette = met.costume.palette()
+  prove every pixel: Pixel {
+    if pixel.tile() == here
+        and @is_pending(before, layer + 1, pixel)
+        and sprite.color_at(pixel).is_opaque() {
+      palette.is_source(
+        sprite.color_at(pixel),
+        sprite.texel_x(pixel),
+        sprite.texel_y(pixel),
+        target,
+        before.tints,
+      ) and (tile.has(before.tinted, pixel) or palette.may_have(@wanted))
+    }
+  } by {
+    sprite.is_in_palette(pixel)
+    opaque_ink_reaches(self, target, before, layer, pixel)
+  }
+
+  if palette.may_give(target, search.tints) {
+    able = tile.either(search.tinted, tile.all_if(palette.may_have(@wanted)))
+    covered = tile.both(tile.both(search.open, met.silhouette.opaque), able)
+    if not tile.is_empty(covered) {
+      sources = @scene.layers.sprites.at(met.key).area_of(palette.sources_of(target, search.tints))
+      search.found = tile.either(search.found, tile.both(covered, here.mask(sources)))
+      search.has_source = true
+    }
+  }
+
+  prove every pixel: Pixel {
+    if pixel.tile() == here
+        and @is_pending(before, layer + 1, pixel)
+        and sprite.color_at(pixel).is_opaque() {
+      search.has_found(pixel)
+    }
+  }
+
+  search.open = tile.without(search.open, met.silhouette.opaque)
+  soft = tile.both(search.open, met.silhouette.shown)
+  search.tinted = tile.either(search.tinted, soft)
+
+  // An `if` here would often be mispredicted.
+  search.tints |= palette.translucent.reach(target) * u32(Int(not tile.is_empty(soft)))
+  prove every pixel: Pixel {
+    if pixel.tile() == here
+        and @is_pending(before, layer + 1, pixel)
+        and not sprite.color_at(pixel).is_opaque() {
+      @is_pending(search, layer, pixel)
+    }
+  } by {
+    sprite.is_in_palette(pixel)
+    spec added = if tile.is_empty(soft) { 0 } else { palette.translucent.reach(target) }
+    prove search.tints == before.tints | added
+    tint_is_passed(self, target, before.tints, added, tile.has(before.tinted, pixel), layer, pixel)
+  }
+}
+
+inline fn Question.meet_ground(self, edit search: Search, here: Tile, target: Target) {
+  proved require @is_target(target, here), @is_sound(search, here, 0)
+  claim every pixel: Pixel {
+    if pixel.tile() == here {
+      (search.has_found(pixel) or not @touches(pixel))
+        and (@is_asking(pixel) or not tile.has(search.found, pixel))
+    }
+  }
+
+  on_ground = @scene.ground.gamut(here).reach(target)
+  prove every pixel: Pixel {
+    if pixel.tile() == here and @touches(pixel) and @is_pending(search, 0, pixel) {
+      (search.tints | on_ground) == all_directions
+        and (tile.has(search.tinted, pixel) or on_ground == all_directions)
+    }
+  } by {
+    ground_has_the_rest(self, target, search.tints, tile.has(search.tinted, pixel), pixel)
+  }
+
+  if (search.tints | on_ground) == all_directions {
+    able = tile.either(search.tinted, tile.all_if(on_ground == all_directions))
+    search.found = tile.either(search.found, tile.both(search.open, able))
+    search.has_source = true
+  }
 }
 
 simd fn Question.hits_among(self, here: Tile, mask: Mask) -> Mask {
   proved require here.is_in(tile.covering(@scene.ground.bounds))
+  claim every pixel: Pixel {
+    if tile.has(result, pixel) { tile.has(mask, pixel) }
+  }
 
-  var painter = Painter(), hits = tile.no_pixels
-  painter.paint(@scene, here, mask)
+  claim every pixel: Pixel {
+    if painter.is_wanted(@scene, here, mask, pixel) {
+      tile.has(result, pixel) == (@scene.color_at(pixel) == @wanted)
+    }
+  }
+
+  var brush = Painter(), hits = tile.no_pixels
+  brush.paint(@scene, here, mask)
   for strip in tile.strips_in(tile.strips_of(mask)) {
-    same = masks.bitmask_x16(k => painter.pixels[strip][k] == @wanted.bits)
+    invariant every pixel: Pixel {
+      tile.has(hits, pixel)
+        == (tile.has(mask, pixel)
+          and not _rest.has(pixel.strip())
+          and tile.color_in(brush.pixels, pixel) == @wanted)
+    }
+
+    same = masks.bitmask_x16(k => brush.pixels[strip][k] == @wanted.bits)
     tile.add_part(edit hits, strip, same & tile.part_in(mask, strip))
   }
 

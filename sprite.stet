@@ -8,7 +8,7 @@ import ./color { Color }
 import ./costume { Costume }
 import ./extent { Extent }
 import ./geometry { Rect }
-import ./image { Image }
+import ./image { Image, max_side }
 import ./placement { Placement, Pose, Ramp, room_of, texel_of }
 import ./silhouette { Silhouette, Tracer }
 import ./tile { Mask, Pixel, Pixels, Tile, strip_width }
@@ -42,6 +42,16 @@ pub spec fn Sprite.color_at(self, pixel: Pixel) -> Color {
 
 spec fn shown_on(stage: Rect, placement: Placement, image: Image, pixel: Pixel) -> Color {
   if pixel.is_in(stage) { placement.color_at(image, pixel) } else { color.clear }
+}
+
+// The column and the row of the texel that it shows at a pixel.
+pub spec fn Sprite.texel_x(self, pixel: Pixel) -> Int { @placement.u.texel_at(pixel) }
+pub spec fn Sprite.texel_y(self, pixel: Pixel) -> Int { @placement.v.texel_at(pixel) }
+
+pub proof fn Sprite.is_in_palette(self, pixel: Pixel) {
+  claim @costume.palette().has(@color_at(pixel), @texel_x(pixel), @texel_y(pixel))
+  claim @color_at(pixel).is_clear()
+    or 0 <= @texel_x(pixel) < max_side and 0 <= @texel_y(pixel) < max_side
 }
 
 // Whether a silhouette is exactly this sprite's in a tile.
@@ -103,8 +113,7 @@ pub fn Sprite.set_costume(edit self, take costume: Costume, stage: Rect) {
 // Returns a box around the pixels that show any of `texels`.
 pub fn Sprite.area_of(self, texels: Rect) -> Rect {
   claim every pixel: Pixel {
-    if not @color_at(pixel).is_clear()
-        and texels.has(@placement.u.texel_at(pixel), @placement.v.texel_at(pixel)) {
+    if not @color_at(pixel).is_clear() and texels.has(@texel_x(pixel), @texel_y(pixel)) {
       pixel.is_in(result)
     }
   }
@@ -155,7 +164,7 @@ pub spec fn Sprite.shows(self, here: Tile, mask: Mask, pixel: Pixel) -> Bool {
 spec fn Sprite.index_at(self, pixel: Pixel) -> Int {
   claim @color_at(pixel).is_clear() or 0 <= result < @costume.source().pixels.size
 
-  @placement.v.texel_at(pixel) * @costume.width() + @placement.u.texel_at(pixel)
+  @texel_y(pixel) * @costume.width() + @texel_x(pixel)
 }
 
 // Writes the index of the texel at each of the mask's pixels, and 0 in the rest of their strips.

@@ -125,6 +125,16 @@ pub inline fn is_empty(mask: Mask) -> Bool {
   masks.bitmask_x16(y => mask[y] != 0) == 0
 }
 
+pub proof fn has_a_pixel(here: Tile, mask: Mask) {
+  require not is_empty(mask)
+  claim any pixel: Pixel { pixel.tile() == here and has(mask, pixel) }
+
+  if mask.find_where(row => row != 0) is some(y) {
+    pixel = Pixel { x: here.left() + mask[y].trailing_zeros(), y: here.top() + y }
+    prove pixel.tile() == here and has(mask, pixel)
+  }
+}
+
 pub inline fn both(a: Mask, b: Mask) -> Mask {
   claim every pixel: Pixel { has(result, pixel) == (has(a, pixel) and has(b, pixel)) }
 

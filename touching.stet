@@ -14,6 +14,7 @@ import ./painter
 import ./placement
 import ./question { Question }
 import ./refusal
+import ./runs
 import ./scene { Scene }
 import ./sprite { Sprite }
 import ./stroke { Stroke }
@@ -27,7 +28,7 @@ pub type Costume = costume.Costume
 pub type Point = geometry.Point
 pub type Pose = placement.Pose
 pub type Refusal = refusal.Refusal
-pub type Run = question.Run
+pub type Run = runs.Run
 
 // Names a sprite of the stage that gave it out, or of a later copy of that stage.
 pub type SpriteId { key: Id<Sprite> }
@@ -298,17 +299,33 @@ pub fn Stage.send_to_back(edit self, id: SpriteId) fails Refusal {
 
 inline fn Stage.scene(self, left_out: Id<Sprite>?) -> Scene { Scene(@ground, @layers, left_out) }
 
+// Whether a sprite is opaque at a pixel, and the stage without it has the wanted color there.
+spec fn Stage.touches(self, id: SpriteId, wanted: Color, pixel: Pixel) -> Bool {
+  @has(id) and @sprite(id).color_at(pixel).is_opaque() and @scene(id.key).color_at(pixel) == wanted
+}
+
 // Whether any opaque pixel of a sprite is on a pixel that `render_without` makes exactly `wanted`.
 // The other sprites count whether they're in front of this one or behind it. It can ask while it's
 // hidden.
 pub fn Stage.is_touching(self, id: SpriteId, wanted: Color) -> Bool fails Refusal {
-  Question { scene: @scene(id.key), asker: @key_of(id), wanted }.has_contact()
+  claim succeeds == @has(id)
+  claim if succeeds {
+    result == any pixel: Pixel { @touches(id, wanted, pixel) }
+  }
+
+  Question(@scene(id.key), @key_of(id), wanted).has_contact()
 }
 
 // Returns all the pixels that make `is_touching` true, from the top row down and from left to
 // right.
 pub fn Stage.contact(self, id: SpriteId, wanted: Color) -> List<Run> fails Refusal {
-  Question { scene: @scene(id.key), asker: @key_of(id), wanted }.contact()
+  claim succeeds == @has(id)
+  claim if succeeds { runs.are_tidy(result) }
+  claim if succeeds {
+    every pixel: Pixel { runs.have(result, pixel) == @touches(id, wanted, pixel) }
+  }
+
+  Question(@scene(id.key), @key_of(id), wanted).contact()
 }
 
 // Draws the whole stage. Every pixel of the result is opaque.
@@ -329,9 +346,9 @@ pub fn Stage.render_without(self, id: SpriteId) -> Image fails Refusal {
 // Draws the whole stage, and then paints `highlight`, which may be translucent, over the contact.
 pub fn Stage.render_contact(self, id: SpriteId, wanted: Color, highlight: Color) -> Image
     fails Refusal {
-  runs = @contact(id, wanted)
+  contact = @contact(id, wanted)
   var picture = @render()
-  for run in runs {
+  for run in contact {
     for edit pixel in picture.row(run.y)[run.start..run.end] {
       pixel = highlight.over_opaque(pixel)
     }

@@ -170,3 +170,81 @@ proof fn rest_has_all_that_shows(
     ink_is_listed(layers, layer, pixel, left_out)
   }
 }
+
+// How many layers paint a pixel, from `level` to the front.
+pub spec fn Layers.inks_from(self, level: Int, pixel: Pixel, left_out: Id<Sprite>?) -> Int {
+  claim result >= 0
+  decreases @sprites.size() - level
+
+  if level >= @sprites.size() { return 0 }
+  @inks_from(level + 1, pixel, left_out) + Int(not @ink(level, pixel, left_out).is_clear())
+}
+
+pub proof fn inks_only_grow(
+  layers: Layers,
+  low: Int,
+  high: Int,
+  pixel: Pixel,
+  left_out: Id<Sprite>?,
+) {
+  require low <= high
+  claim layers.inks_from(high, pixel, left_out) <= layers.inks_from(low, pixel, left_out)
+  decreases high - low
+
+  if low < high { inks_only_grow(layers, low + 1, high, pixel, left_out) }
+}
+
+pub proof fn inks_fit_depth(layers: Layers, level: Int, pixel: Pixel, left_out: Id<Sprite>?) {
+  require layers.is_current(), pixel.tile().is_in(tile.covering(layers.bounds))
+  claim layers.inks_from(level, pixel, left_out) <= layers.depth(pixel.tile())
+
+  inks_fit_entries(layers, level, pixel, left_out)
+}
+
+proof fn inks_fit_entries(layers: Layers, level: Int, pixel: Pixel, left_out: Id<Sprite>?) {
+  require layers.is_current(), pixel.tile().is_in(tile.covering(layers.bounds))
+
+  spec stacked = layers.pieces_in(pixel.tile()).map(piece => layers.layer_of(piece.key))
+  spec giants = layers.giants.map(key => layers.layer_of(key))
+  claim layers.inks_from(level, pixel, left_out)
+    <= count_from(stacked, level) + count_from(giants, level)
+
+  decreases layers.sprites.size() - level
+
+  if level < layers.sprites.size() {
+    inks_fit_entries(layers, level + 1, pixel, left_out)
+    count_grows(stacked, level)
+    count_grows(giants, level)
+    if not layers.ink(level, pixel, left_out).is_clear() {
+      ink_is_listed(layers, level, pixel, left_out)
+      prove stacked.has(level) or giants.has(level)
+    }
+  }
+}
+
+spec fn count_from(numbers: [Int], least: Int) -> Int { numbers.count(number => number >= least) }
+
+proof fn count_grows(numbers: [Int], least: Int) {
+  claim count_from(numbers, least) >= count_from(numbers, least + 1) + Int(numbers.has(least))
+}
+
+pub proof fn reach_has_ink(
+  layers: Layers,
+  target: Target,
+  layer: Int,
+  pixel: Pixel,
+  left_out: Id<Sprite>?,
+) {
+  require layers.is_current(), pixel.tile().is_in(tile.covering(layers.bounds))
+
+  spec ink = layers.ink(layer, pixel, left_out)
+  claim ink.is_clear() or target.is_beyond(ink, layers.reach(pixel.tile(), target))
+
+  if not ink.is_clear() and layers.key_at(layer) is some(key) {
+    ink_is_listed(layers, layer, pixel, left_out)
+    layers.sprites.at(key).is_in_palette(pixel)
+    stacked = layers.stacks[pixel.tile().index(layers.across)].gamut
+    prove stacked.has(ink) or layers.giants_gamut.has(ink)
+    gamut.has_every_direction(stacked.reach(target), layers.giants_gamut.reach(target))
+  }
+}
