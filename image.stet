@@ -88,6 +88,18 @@ internal inline fn Image.write_strip(edit self, x: Int, y: Int, colors: Colors) 
   }
 }
 
+internal inline fn Image.paint_row(edit self, y: Int, start: Int, end: Int, ink: Color) {
+  claim @width == old @width and @height == old @height
+  claim every pixel: Pixel {
+    before = (old self).at(pixel)
+    @at(pixel)
+      == if pixel.y == y and start <= pixel.x < end { ink.over_opaque(before) } else { before }
+  }
+
+  proof rows_are_apart(@width, y)
+  for edit pixel in @row(y)[start..end] { pixel = ink.over_opaque(pixel) }
+}
+
 proof fn rows_are_apart(width: Int, y: Int) {
   claim every pixel: Pixel {
     if pixel.x < width {

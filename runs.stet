@@ -1,6 +1,7 @@
 // Lists a set of pixels as runs along rows.
 
-import ./image { max_side }
+import ./color { Color }
+import ./image { Image, max_side }
 import ./tile { Band, Mask, Pixel, Tile }
 
 // The pixels of row y from `start` up to `end`, which isn't included.
@@ -28,6 +29,26 @@ pub spec fn are_tidy(runs: [Run]) -> Bool {
 // Whether they all come before this pixel.
 pub spec fn end_by(runs: [Run], x: Int, y: Int) -> Bool {
   every run in runs { run.y < y or run.y == y and run.end <= x }
+}
+
+// Paints each pixel of the runs once.
+pub fn paint(runs: [Run], ink: Color, edit picture: Image) {
+  proved require are_tidy(runs)
+  claim picture.width == old picture.width and picture.height == old picture.height
+  claim every pixel: Pixel {
+    before = (old picture).at(pixel)
+    picture.at(pixel) == if have(runs, pixel) { ink.over_opaque(before) } else { before }
+  }
+
+  for at, run in runs {
+    invariant picture.width == old picture.width and picture.height == old picture.height
+    invariant every pixel: Pixel {
+      before = (old picture).at(pixel)
+      picture.at(pixel) == if have(runs[..at], pixel) { ink.over_opaque(before) } else { before }
+    }
+
+    picture.paint_row(run.y, run.start, run.end, ink)
+  }
 }
 
 // Whether these are tiles of one band, from left to right.

@@ -3,6 +3,8 @@
 
 pub module
 
+part rules
+
 import idmap { Id }
 import ./color
 import ./costume
@@ -346,13 +348,19 @@ pub fn Stage.render_without(self, id: SpriteId) -> Image fails Refusal {
 // Draws the whole stage, and then paints `highlight`, which may be translucent, over the contact.
 pub fn Stage.render_contact(self, id: SpriteId, wanted: Color, highlight: Color) -> Image
     fails Refusal {
-  contact = @contact(id, wanted)
-  var picture = @render()
-  for run in contact {
-    for edit pixel in picture.row(run.y)[run.start..run.end] {
-      pixel = highlight.over_opaque(pixel)
+  claim succeeds == @has(id)
+  claim if succeeds {
+    Rect.of_image(result) == @ground.bounds and every pixel: Pixel {
+      usual = @scene(none).color_at(pixel)
+      if pixel.is_in(@ground.bounds) {
+        result.at(pixel)
+          == if @touches(id, wanted, pixel) { highlight.over_opaque(usual) } else { usual }
+      }
     }
   }
 
+  contact = @contact(id, wanted)
+  var picture = @render()
+  runs.paint(contact, highlight, edit picture)
   picture
 }

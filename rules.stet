@@ -1,0 +1,97 @@
+// The rules of NOTES.md, stated about the calls that a program makes and the pictures that it gets.
+
+part of touching
+
+// Rules 1 and 2: a sprite is touching a color exactly when the stage, drawn without it, has that
+// color under one of its opaque pixels.
+pub proof fn answer_agrees_with_drawing(stage: Stage, id: SpriteId, wanted: Color) {
+  claim if stage.render_without(id) returns picture
+      and stage.is_touching(id, wanted) returns answer {
+    answer == any pixel: Pixel { stage.is_seen_under(id, wanted, picture, pixel) }
+  }
+
+  if stage.render_without(id) returns picture {
+    prove every pixel: Pixel {
+      stage.touches(id, wanted, pixel) == stage.is_seen_under(id, wanted, picture, pixel)
+    }
+  }
+}
+
+spec fn Stage.is_seen_under(
+  self,
+  id: SpriteId,
+  wanted: Color,
+  picture: Image,
+  pixel: Pixel,
+) -> Bool {
+  @has(id) and @sprite(id).color_at(pixel).is_opaque() and picture.get(pixel.x, pixel.y) == wanted
+}
+
+// The contact is just those pixels.
+pub proof fn contact_agrees_with_drawing(stage: Stage, id: SpriteId, wanted: Color) {
+  claim if stage.render_without(id) returns picture and stage.contact(id, wanted) returns contact {
+    every pixel: Pixel {
+      runs.have(contact, pixel) == stage.is_seen_under(id, wanted, picture, pixel)
+    }
+  }
+}
+
+// Rule 2: a sprite never touches itself. With no other sprite at a pixel, it can only touch the
+// backdrop and the pen there, whatever its own colors are.
+pub proof fn sprite_never_touches_itself(stage: Stage, id: SpriteId, wanted: Color) {
+  claim every pixel: Pixel {
+    if stage.touches(id, wanted, pixel) and stage.others_are_below(id, 0, pixel) {
+      wanted == stage.ground.color_at(pixel)
+    }
+  } by {
+    only_others_paint(stage, id, 0, pixel)
+  }
+}
+
+// Rule 3: where another sprite is opaque and has no third one in front of it, only its own color
+// can be touched, whatever is behind it.
+pub proof fn hidden_color_is_not_touched(stage: Stage, id: SpriteId, lid: SpriteId, wanted: Color) {
+  require lid != id, stage.has(lid), stage.sprite(lid).is_visible
+
+  spec cover = stage.sprite(lid)
+  claim every pixel: Pixel {
+    if cover.color_at(pixel).is_opaque()
+        and stage.others_are_below(id, cover.layer + 1, pixel)
+        and stage.touches(id, wanted, pixel) {
+      wanted == cover.color_at(pixel)
+    }
+  } by {
+    only_others_paint(stage, id, cover.layer + 1, pixel)
+    prove stage.scene(id.key).ink(cover.layer, pixel) == cover.color_at(pixel)
+  }
+}
+
+// Rule 5: an opaque highlight is on every pixel of the contact, and the rest is the usual drawing.
+pub proof fn highlight_is_the_contact(stage: Stage, id: SpriteId, wanted: Color, highlight: Color) {
+  require stage.has(id), highlight.is_opaque()
+  claim if stage.render() returns usual
+      and stage.contact(id, wanted) returns contact
+      and stage.render_contact(id, wanted, highlight) returns picture {
+    every pixel: Pixel {
+      picture.get(pixel.x, pixel.y)
+        == if runs.have(contact, pixel) { some(highlight) } else { usual.get(pixel.x, pixel.y) }
+    }
+  }
+}
+
+// Whether each sprite that shows at a pixel, apart from this one, is in a layer below `level`.
+spec fn Stage.others_are_below(self, id: SpriteId, level: Int, pixel: Pixel) -> Bool {
+  every key: Id<Sprite> {
+    if key != id.key and @layers.sprites.has(key) {
+      other = @layers.sprites.at(key)
+      other.layer < level or not other.is_visible or other.color_at(pixel).is_clear()
+    }
+  }
+}
+
+proof fn only_others_paint(stage: Stage, id: SpriteId, level: Int, pixel: Pixel) {
+  require 0 <= level <= stage.sprite_count(), stage.others_are_below(id, level, pixel)
+  claim stage.scene(id.key).color_at(pixel) == stage.scene(id.key).seen_below(level, pixel)
+
+  scene.clear_layers_change_nothing(stage.scene(id.key), level, stage.sprite_count(), pixel)
+}
