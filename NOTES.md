@@ -21,7 +21,7 @@
 - A hidden sprite isn't drawn, hides nothing and can't be touched. It keeps its layer, and can still stamp.
 - Moving a sprite to a layer beyond the front or the back puts it at the front or the back.
 - A sprite whose size is 0, or below 1/16,384, shows nothing and touches nothing. A negative size is refused.
-- A pixel whose center is exactly between two of a costume's pixels shows the one that's further right or down in the costume.
+- A pixel whose center is exactly between two of a costume's pixels shows the one that's further right or down in the costume. Positions in a costume are kept to 32 binary places, and one that's within 2^-17 of the next pixel counts as in it.
 - A new backdrop has to be the stage's size, and keeps what the pen has drawn.
 - A pen line has round ends and hard edges, and is at least 1 wide. Its ends snap to pixel centers if its width is odd, and to pixel corners if it's even.
 - The highlight is painted over everything, including sprites in front of the contact, and only in the picture that's returned.

@@ -33,6 +33,7 @@ internal spec fn Costume.source(self) -> Image { @artwork.image }
 // Makes a costume that turns about the middle of its image.
 pub fn Costume.new(image: Image) -> Costume {
   claim result.source() == image
+  claim result.center() == Point { x: F64(image.width) / 2.0, y: F64(image.height) / 2.0 }
 
   middle = Point { x: F64(image.width) / 2.0, y: F64(image.height) / 2.0 }
   survey(image, middle)

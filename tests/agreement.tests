@@ -55,11 +55,16 @@ fn any_pose(edit rng: Rng, backdrop: Image) -> Pose {
   }
 }
 
-fn any_costume(edit rng: Rng) -> Costume {
+// Returns a costume, and the image and the center that it was made from.
+fn any_costume(edit rng: Rng) -> (Costume, Image, Point) {
   (width, height) = (rng.between(1, 40), rng.between(1, 20))
-  picture = any_image(edit rng, width, height)
-  if rng.chance(0.5) { return Costume(picture) }
-  Costume.with_center(picture, any_point(edit rng, picture))
+  image = any_image(edit rng, width, height)
+  if rng.chance(0.5) {
+    return (Costume(image), image, Point { x: F64(width) / 2.0, y: F64(height) / 2.0 })
+  }
+
+  center = any_point(edit rng, image)
+  (Costume.with_center(image, center), image, center)
 }
 
 type Twins { real: Stage, plain: PlainStage }
@@ -85,15 +90,10 @@ fn Twins.apply(edit self, change: Change, edit rng: Rng) {
   layer = rng.below(max(count, 1))
   match change {
     :add => {
-      (outfit, pose) = (any_costume(edit rng), any_pose(edit rng, @plain.backdrop))
+      (outfit, image, center) = any_costume(edit rng)
+      pose = any_pose(edit rng, @plain.backdrop)
       id = @real.add(outfit, pose)
-      @plain.sprites.push(PlainSprite {
-        id,
-        image: outfit.image(),
-        center: outfit.center(),
-        pose,
-        is_visible: true,
-      })
+      @plain.sprites.push(PlainSprite { id, image, center, pose, is_visible: true })
     }
     :remove => @real.remove(@plain.sprites.remove(layer).id)
     :move => {
@@ -103,9 +103,8 @@ fn Twins.apply(edit self, change: Change, edit rng: Rng) {
     }
     :dress => {
       edit sprite = @plain.sprites[layer]
-      outfit = any_costume(edit rng)
-      sprite.image = outfit.image()
-      sprite.center = outfit.center()
+      (outfit, image, center) = any_costume(edit rng)
+      (sprite.image, sprite.center) = (image, center)
       @real.set_costume(sprite.id, outfit)
     }
     :show_or_hide => {
@@ -246,7 +245,7 @@ test "a pile of sprites in one tile agrees too, as they're moved, reordered and 
     twins.plain.sprites.push(PlainSprite {
       id,
       image,
-      center: outfit.center(),
+      center: Point { x: 1.0, y: 1.0 },
       pose,
       is_visible: true,
     })

@@ -1,12 +1,7 @@
 // A slow and obvious stage, which works out every pixel from every layer and remembers nothing.
-//
-// The one thing that it borrows from the real stage is which texel lies under a pixel, because a
-// center on the very edge of a texel could fairly go either way. placement.tests checks that.
+// It shares no code with the real stage, apart from the types that a program passes in.
 
-import ../extent { Extent }
-import ../geometry { Rect }
-import ../image { max_side }
-import ../placement { Placement }
+import arrays
 import ../touching { Color, Image, Point, Pose, SpriteId }
 
 pub data PlainSprite { id: SpriteId, image: Image, center: Point, pose: Pose, is_visible: Bool }
@@ -18,14 +13,34 @@ pub const clear = Color.rgba(0, 0, 0, 0)
 
 // Returns the sprite's color at every pixel of the stage.
 pub fn PlainStage.pixels_of(self, sprite: PlainSprite) -> List<Color> {
-  everything = Rect { left: 0, top: 0, right: max_side, bottom: max_side }
-  placement = Placement(sprite.pose, sprite.center, Extent { box: everything }, everything)
+  pose = sprite.pose
+  if pose.size < 1.0 / 16_384.0 { return List.filled(@backdrop.pixels.size, clear) }
+
+  // To get from the stage to the costume, undo the turn, the scaling and the mirroring.
+  angle = pose.degrees.floor_mod(360.0).to_radians()
+  (cos, sin) = (angle.cos() / pose.size, angle.sin() / pose.size)
+  flip = if pose.is_mirrored { -1.0 } else { 1.0 }
+  (right, down) = (0.5 - pose.x, 0.5 - pose.y)
+  first_u = sprite.center.x + flip * (right * cos + down * sin)
+  first_v = sprite.center.y + (down * cos - right * sin)
+  (u, v) = (rounded([first_u, flip * cos, flip * sin]), rounded([first_v, -sin, cos]))
   sheet = Image.painted(@backdrop.width, @backdrop.height, (x, y) => {
-    (u, v) = placement.texel_at(x, y)
-    if placement.area.is_empty() { clear } else { sprite.image.get(u, v) else clear }
+    sprite.image.get(texel_at(u, x, y), texel_at(v, x, y)) else clear
   })
 
   sheet.pixels
+}
+
+// A center on the very edge of a texel could fairly go either way, so this follows the rule in
+// NOTES.md: positions and steps are kept to 32 binary places, and one that's within 2^-17 of the
+// next texel counts as in it.
+fn rounded(terms: [F64; 3]) -> [F64; 3] {
+  arrays.map(terms, term => (term * 4_294_967_296.0).round() / 4_294_967_296.0)
+}
+
+fn texel_at(terms: [F64; 3], x: Int, y: Int) -> Int {
+  position = terms[0] + F64(x) * terms[1] + F64(y) * terms[2]
+  (position + 1.0 / 131_072.0).floor().to_int_clamped(-1, 16_384)
 }
 
 pub fn PlainStage.render(self) -> List<Color> {
