@@ -19,7 +19,7 @@ type Radius = Int where 0 <= it <= max_side << fraction_bits
 // This has room for any two products of steps.
 type Scale = i128 where -max_scale <= it <= max_scale
 
-const max_scale = i128(1) << 96
+const max_scale = i128(1) << 93
 const half_texel = 1 << (fraction_bits - 1)
 
 pub spec fn Extent.has(self, x: Int, y: Int) -> Bool {
@@ -140,8 +140,6 @@ inline fn Extent.solve(
     }
   }
 
-  if scale == 0 { return (0, max_side) }
-
   middle = i128(of_u) * ((@box.left + @box.right) * half_texel - u.origin)
     + i128(of_v) * ((@box.top + @box.bottom) * half_texel - v.origin)
   reach = @reach(of_u, of_v)
@@ -164,7 +162,12 @@ inline fn Extent.solve(
   }
 
   (forward, divisor) = if scale > 0 { (middle, scale) } else { (-middle, -scale) }
-  (count_up_to(forward - reach - 1, divisor), count_up_to(forward + reach, divisor))
+  (low, high) = (forward - reach, forward + reach)
+  if divisor < 1 << 70 {
+    quotients(low, high, divisor, 22)
+  } else {
+    quotients(low, high, divisor, 46)
+  }
 }
 
 // Returns how far `of_u * u + of_v * v` can be from its value at the box's middle.
@@ -182,21 +185,31 @@ inline fn Extent.reach(self, of_u: Step, of_v: Step) -> i128 {
   min(of_box, i128(length) * radius)
 }
 
-// Returns how many of the largest stage's columns or rows come to at most `limit`, when they're
-// multiplied by `divisor`.
-inline fn count_up_to(limit: i128, divisor: Scale) -> Coordinate {
-  require divisor > 0
-  claim every n in 0..max_side { (n < result) == (divisor * n <= limit) }
+// Returns a range that has each column or row that's from `low` to `high` once it's multiplied by
+// `divisor`. Dividing 128-bit numbers is slow, so this drops their low bits and rounds outward.
+inline fn quotients(
+  low: i128,
+  high: i128,
+  divisor: i128,
+  dropped: Int,
+) -> (Coordinate, Coordinate) {
+  proved require 0 <= divisor < 1 << (dropped + 48), dropped == 22 or dropped == 46
+  claim every n in 0..max_side {
+    if low <= divisor * n <= high { result.0 <= n < result.1 }
+  }
 
-  if limit < 0 { return 0 }
-  if limit >= divisor * max_side { return max_side }
+  small = Int(divisor >> dropped)
+  if small == 0 { return (0, max_side) }
 
-  // Dividing 128-bit numbers is slow, so floats guess first.
-  guess = (roughly(limit) / roughly(divisor)).to_int_clamped(0, max_side - 1)
-  is_right = 0 <= limit - divisor * guess < divisor
-  1 + if is_right { guess } else { Int(limit / divisor) }
-}
+  (least, most) =
+    (Int((low >> dropped).clamp(0, 1 << 62)), Int((high >> dropped).clamp(-1, 1 << 62)))
+  prove every n in 0..max_side {
+    if low <= divisor * n <= high { least <= (small + 1) * n and small * n <= most }
+  } by {
+    mul_monotonic(small << dropped, divisor, n)
+    mul_monotonic(divisor, (small + 1) << dropped, n)
+    cases dropped == 22
+  }
 
-inline fn roughly(n: i128) -> F64 {
-  F64(Int(n >> 56)) * F64(1 << 56) + F64(Int(n & ((1 << 56) - 1)))
+  (min((least + small) / (small + 1), max_side), min((most + small) / small, max_side))
 }

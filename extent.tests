@@ -30,7 +30,13 @@ test "a disc's area hardly grows as it turns" {
   expect area_when_turned(disc, 45.0) == Rect { left: 29, top: 29, right: 71, bottom: 71 }
 }
 
-test "a quotient that floats round up is still exact" {
-  divisor = (i128(1) << 90) + 1
-  expect count_up_to(7 * divisor - 1, divisor) == 7 and count_up_to(7 * divisor, divisor) == 8
+test "an area is tight far across the largest stage, however large or small the sprite" {
+  (side, size) = each((1, 4096.0), (8, 8.0), (64, 1.0), (1024, 0.0625), (16_384, 1.0 / 4096.0))
+  largest = Rect { left: 0, top: 0, right: max_side, bottom: max_side }
+  whole = Extent { box: Rect { left: 0, top: 0, right: side, bottom: side } }
+  placement =
+    Placement(Pose { x: 12_000.0, y: 9000.0, size }, Point { x: 0.0, y: 0.0 }, whole, largest)
+  length = (F64(side) * size).to_int() else panic("it's whole")
+  expect placement.area
+    == Rect { left: 12_000, top: 9000, right: 12_000 + length, bottom: 9000 + length }
 }
