@@ -25,6 +25,7 @@ type Artwork {
   image: ProofOnly<Image>,  // What all the rest was worked out from.
 }
   claim @width == @image.width and @height == @image.height and @texels.are(@image.pixels)
+  claim @center.is_in_range()
   claim @visible.holds(@image) and @shape.image == @image and @palette.describes(@image)
 
 // The image that the costume was made from.
@@ -32,6 +33,7 @@ internal spec fn Costume.source(self) -> Image { @artwork.image }
 
 // Makes a costume that turns about the middle of its image.
 pub fn Costume.new(image: Image) -> Costume {
+  claim never panics
   claim result.source() == image
   claim result.center() == Point { x: F64(image.width) / 2.0, y: F64(image.height) / 2.0 }
 
@@ -42,6 +44,7 @@ pub fn Costume.new(image: Image) -> Costume {
 // Makes a costume that turns about `center`, which is measured from the image's top left corner and
 // may be outside it.
 pub fn Costume.with_center(image: Image, center: Point) -> Costume fails Refusal {
+  claim never panics
   claim succeeds == center.is_in_range()
   claim if succeeds {
     result.source() == image and identical(result.center(), center)
@@ -52,6 +55,7 @@ pub fn Costume.with_center(image: Image, center: Point) -> Costume fails Refusal
 }
 
 fn survey(image: Image, center: Point) -> Costume {
+  proved require center.is_in_range()
   claim result.source() == image and identical(result.center(), center)
 
   artwork = Artwork {
@@ -105,6 +109,8 @@ internal fn Costume.palette(self) -> read Palette {
 }
 
 internal fn Costume.place(self, pose: Pose, stage: Rect) -> Placement {
+  proved require pose.is_in_range()
+
   // The area has all that the costume shows on the stage.
   claim result.area.is_part_of(stage)
   claim every pixel: Pixel {

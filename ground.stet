@@ -122,7 +122,11 @@ inline fn cut_sheet(backdrop: Image, here: Tile) -> (Sheet, Gamut) {
   }
 
   var sheet = Sheet(), shades = no_colors
-  for strip in tile.strips_in(tile.strips_of(here.mask(Rect.of_image(backdrop)))) {
+  for strip in tile.strips_in(here.strips_on(Rect.of_image(backdrop))) {
+    invariant every other in 0..32 {
+      if _rest.has(other) { here.pixel_at(other, 0).is_in(bounds) }
+    }
+
     invariant has_sheet(shades, sheet) and every other in 0..32 {
       if _rest.has(other) { sheet.lacks(other) }
     }
@@ -192,6 +196,7 @@ pub inline fn Ground.gamut(self, here: Tile) -> read Gamut {
 
 // Copies the given strips of a tile into `pixels`.
 pub inline fn Ground.read_strips(self, here: Tile, strips: u32, edit pixels: Pixels) {
+  proved require here.is_in(tile.covering(@bounds))
   claim every pixel: Pixel {
     if pixel.tile() == here
         and has_bit32(strips, pixel.strip())

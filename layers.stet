@@ -94,7 +94,7 @@ spec fn Layers.key_at(self, layer: Int) -> Id<Sprite>? {
 
 // Tests lower `max_tiles`, to have giants on a small stage.
 pub fn Layers.new(bounds: Rect, max_tiles: Size = max_stacked_tiles) -> Layers {
-  proved require bounds.left == 0, bounds.top == 0
+  proved require tile.is_stage(bounds)
   claim result.is_current() and result.bounds == bounds and result.sprites.size() == 0
 
   tiles = tile.covering(bounds)
@@ -104,7 +104,7 @@ pub fn Layers.new(bounds: Rect, max_tiles: Size = max_stacked_tiles) -> Layers {
 }
 
 pub fn Layers.add(edit self, take costume: Costume, pose: Pose) -> Id<Sprite> {
-  proved require @is_current()
+  proved require @is_current(), pose.is_in_range()
   claim @is_current() and @keeps_others(old self, result) and @is_renumbered(old self, 0, 0)
   claim not (old @sprites).has(result)
     and @sprites.has(result)
@@ -138,7 +138,7 @@ pub fn Layers.remove(edit self, key: Id<Sprite>) {
 
 // Most moves are small, so the sprite keeps its pieces in the tiles that it's still in.
 pub simd fn Layers.set_pose(edit self, key: Id<Sprite>, pose: Pose) {
-  proved require @is_current(), @sprites.has(key)
+  proved require @is_current(), @sprites.has(key), pose.is_in_range()
   spec was = (old @sprites).at(key)
   claim @is_current() and @changes_only(old self, key)
   claim identical(@sprites.at(key).pose, pose) and identical(@sprites.at(key).costume, was.costume)
@@ -338,7 +338,10 @@ simd fn Layers.unlist(edit self, key: Id<Sprite>) {
 
 // Takes a sprite's pieces out of those of `tiles` that aren't in `kept`.
 inline fn Layers.withdraw(edit self, key: Id<Sprite>, tiles: Rect, kept: Rect) {
-  proved require @sprites.has(key), @lists_others(key), @is_only_in(key, tiles)
+  proved require @sprites.has(key),
+    @lists_others(key),
+    @is_only_in(key, tiles),
+    tile.are_tiles(tiles)
   proved require every here: Tile {
     if here.is_in(tiles) { here.is_in(tile.covering(@bounds)) }
   }

@@ -76,12 +76,12 @@ pub simd fn Painter.paint(edit self, scene: Scene, here: Tile, mask: Mask) {
 // ground can be seen too.
 inline fn expose(scene: Scene, here: Tile, mask: Mask, edit exposures: List<Exposure>) -> Mask {
   proved require here.is_in(tile.covering(scene.ground.bounds))
-  claim is_exposed_to(scene, here, mask, exposures, result, 0)
+  claim is_exposed_to(scene, here, mask, exposures, result, 0) and are_shown(scene, here, exposures)
 
   var open = copy mask, walk = scene.layers.walk(here, scene.left_out)
   exposures.clear()
   loop {
-    invariant walk.is_of(scene.layers, here, scene.left_out)
+    invariant walk.is_of(scene.layers, here, scene.left_out) and are_shown(scene, here, exposures)
     invariant is_exposed_to(scene, here, mask, exposures, open, walk.level)
 
     spec (above, earlier, was_open) = (walk.level, exposures, open)
@@ -124,6 +124,7 @@ inline fn lay_over(
   edit scratch: Pixels,
   edit pixels: Pixels,
 ) {
+  proved require sprite.shows_all(here, mask)
   claim every pixel: Pixel {
     if pixel.tile() == here {
       is_laid(sprite, mask, pixel, tile.color_in(old pixels, pixel), tile.color_in(pixels, pixel))
@@ -180,7 +181,11 @@ inline fn copy_tile(pixels: Pixels, here: Tile, edit picture: Image) {
     }
   }
 
-  for strip in tile.strips_in(tile.strips_of(here.mask(Rect.of_image(picture)))) {
+  for strip in tile.strips_in(here.strips_on(Rect.of_image(picture))) {
+    invariant every other in 0..32 {
+      if _rest.has(other) { here.pixel_at(other, 0).is_in(bounds) }
+    }
+
     invariant Rect.of_image(picture) == bounds
     invariant every pixel: Pixel {
       is_done = pixel.tile() == here and not _rest.has(pixel.strip())

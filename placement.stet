@@ -86,14 +86,14 @@ pub inline fn Ramp.lattice(self, rows: Int, gap: Int, lead: Int = 0) -> Lattice 
   lattice
 }
 
-// A position's whole texels, for a pixel that's within a few tiles of the sprite.
-type Nearby = i32 where -256 * max_side <= it <= 256 * max_side
+// A position's whole texels, anywhere on the largest stage.
+type Wholes = i32 where -5 * max_side * max_side <= it <= 5 * max_side * max_side
 
 // Returns the texel at each of the pixels, given the position of the first.
 pub inline fn Lattice.texels(self, first: Int) -> [i32; 16] {
   claim every k in 0..16 { result[k] == texel_of(first + @distance(k)) }
 
-  whole: Nearby = i32(first >> fraction_bits)
+  whole: Wholes = i32(first >> fraction_bits)
   var texels = @texels_past(~u32.wrap(first))
   for k in 0..16 { texels[k] += whole }
   texels
@@ -147,8 +147,11 @@ pub fn Placement.new(pose: Pose, center: Point, visible: Extent, stage: Rect) ->
   Placement { u, v, area: visible.area(u, v, stage) }
 }
 
+// The prover can't follow a sine, so this range is checked as the program runs.
+type Direction { x: F64, y: F64 } where x.abs() <= 1.0 and y.abs() <= 1.0
+
 // Returns the directions on the stage of the costume's rows and of its columns.
-fn axes(pose: Pose) -> (Point, Point) {
+fn axes(pose: Pose) -> (Direction, Direction) {
   // Whole quarter turns are made by swapping, so that they're exact.
   degrees = pose.degrees.floor_mod(360.0)
   quarters = (degrees / 90.0).floor()
@@ -156,12 +159,21 @@ fn axes(pose: Pose) -> (Point, Point) {
   var cos = rest.cos(), sin = rest.sin()
   for _ in 0..(quarters.to_int() else panic("the angle is finite")) { (cos, sin) = (-sin, cos) }
 
-  across = if pose.is_mirrored { Point { x: -cos, y: -sin } } else { Point { x: cos, y: sin } }
-  (across, Point { x: -sin, y: cos })
+  across = if pose.is_mirrored {
+    Direction { x: -cos, y: -sin }
+  } else {
+    Direction { x: cos, y: sin }
+  }
+
+  (across, Direction { x: -sin, y: cos })
 }
 
 // Returns none if the costume is so far off that no step could bring the largest stage to it.
-fn ramp(pose: Pose, axis: Point, center: F64) -> Ramp? {
+fn ramp(pose: Pose, axis: Direction, center: F64) -> Ramp? {
+  proved require pose.is_in_range(), pose.size >= min_drawn_size
+  proved require center.abs() <= geometry.max_distance
+  claim never panics
+
   first_pixel = center + ((0.5 - pose.x) * axis.x + (0.5 - pose.y) * axis.y) / pose.size
   if first_pixel.abs() >= F64(max_origin / one_texel - 1) { return none }
   Ramp {

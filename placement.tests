@@ -77,3 +77,26 @@ test "the smallest sprite fits the fixed point in the farthest corner" {
   on_last = Placement(Pose { ..pose, x: far - 0.5, y: far - 0.5 }, middle, whole, largest)
   expect on_last.area.has(last, last) and on_last.texel_at(last, last) == (8192, 8192)
 }
+
+// This is the one part of a change that isn't proved never to panic.
+fn expect_axes(degrees: F64) {
+  (across, down) = axes(Pose { x: 0.0, y: 0.0, degrees })
+  angle = degrees.floor_mod(360.0).to_radians()
+  expect (across.x - angle.cos()).abs() < 1e-14 and (across.y - angle.sin()).abs() < 1e-14
+  expect down.x == -across.y and down.y == across.x
+}
+
+test "any finite angle has axes" (bits: u64) {
+  degrees = F64.from_bits(bits)
+  expect_axes(if degrees.is_finite() { degrees } else { F64.max_value() })
+}
+
+test "so do the floats on either side of each quarter turn" {
+  for quarters in 0..9 {
+    exact = (90.0 * F64(quarters)).bits()
+    for bits in max(exact, 2) - 2..exact + 3 {
+      expect_axes(F64.from_bits(bits))
+      expect_axes(-F64.from_bits(bits))
+    }
+  }
+}

@@ -33,7 +33,8 @@ pub spec fn end_by(runs: [Run], x: Int, y: Int) -> Bool {
 
 // Paints each pixel of the runs once.
 pub fn paint(runs: [Run], ink: Color, edit picture: Image) {
-  proved require are_tidy(runs)
+  proved require are_tidy(runs),
+    every run in runs { run.y < picture.height and run.end <= picture.width }
   claim picture.width == old picture.width and picture.height == old picture.height
   claim every pixel: Pixel {
     before = (old picture).at(pixel)

@@ -122,7 +122,7 @@ pub spec fn Tracer.color_at(self, pixel: Pixel) -> Color {
   @shape.image.color_at(@u.ramp.texel_at(pixel), @v.ramp.texel_at(pixel))
 }
 
-// Returns the silhouette in a tile, which has to be near the sprite.
+// Returns the silhouette in a tile.
 pub inline fn Tracer.trace(self, here: Tile) -> Silhouette {
   claim every pixel: Pixel {
     if pixel.tile() == here { result.fits(pixel, @color_at(pixel)) }

@@ -22,6 +22,7 @@ pub type Sprite {
   pub readonly pose: Pose,
   pub readonly stage: ProofOnly<Rect>,
 }
+  claim @pose.is_in_range()
   // The placement and the tiles are never out of date, and leave out nothing that it shows.
   claim @placement == @costume.place(@pose, @stage) and @tiles == tile.covering(@placement.area)
   claim @placement.area.is_part_of(@stage)
@@ -86,6 +87,7 @@ pub spec fn Sprite.is_like(self, other: Sprite) -> Bool {
 }
 
 pub fn Sprite.new(take costume: Costume, pose: Pose, layer: Size, stage: Rect) -> Sprite {
+  proved require pose.is_in_range()
   claim identical(result.costume, costume) and identical(result.pose, pose)
   claim result.layer == layer and result.is_visible and result.stage == stage
 
@@ -95,6 +97,7 @@ pub fn Sprite.new(take costume: Costume, pose: Pose, layer: Size, stage: Rect) -
 }
 
 pub fn Sprite.set_pose(edit self, pose: Pose, stage: Rect) {
+  proved require pose.is_in_range()
   claim identical(@pose, pose) and identical(@costume, old @costume)
   claim @layer == old @layer and @is_visible == old @is_visible and @stage == stage
 
@@ -144,33 +147,50 @@ pub simd fn Sprite.silhouette(self, here: Tile) -> Silhouette {
   @tracer().trace(here)
 }
 
-// Finds the sprite's colors at the mask's pixels, which have to be among those that it shows. The
-// rest of `pixels` then means nothing.
+// Whether the sprite shows something at each of a mask's pixels.
+pub spec fn Sprite.shows_all(self, here: Tile, mask: Mask) -> Bool {
+  every pixel: Pixel {
+    if pixel.tile() == here and tile.has(mask, pixel) { not @color_at(pixel).is_clear() }
+  }
+}
+
+// Finds the sprite's colors at the mask's pixels. The rest of `pixels` then means nothing.
 pub inline fn Sprite.sample(self, here: Tile, mask: Mask, edit pixels: Pixels) {
+  proved require @shows_all(here, mask)
   claim every pixel: Pixel {
-    if @shows(here, mask, pixel) { tile.color_in(pixels, pixel) == @color_at(pixel) }
+    if pixel.tile() == here and tile.has(mask, pixel) {
+      tile.color_in(pixels, pixel) == @color_at(pixel)
+    }
   }
 
   // Two short loops overlap their strips better than one long one.
   @find_texels(here, mask, edit pixels)
+  prove every strip in 0..32 {
+    every k in 0..strip_width {
+      if has_bit32(tile.strips_of(mask), strip) {
+        pixels[strip][k] == @index_at(mask, here.pixel_at(strip, k))
+      }
+    }
+  }
+
   @costume.texels().look_up(tile.strips_of(mask), edit pixels)
 }
 
-pub spec fn Sprite.shows(self, here: Tile, mask: Mask, pixel: Pixel) -> Bool {
-  pixel.tile() == here and tile.has(mask, pixel) and not @color_at(pixel).is_clear()
-}
+// Where a pixel's texel is among the costume's, or 0 if the pixel isn't shown or isn't in the mask.
+spec fn Sprite.index_at(self, mask: Mask, pixel: Pixel) -> Int {
+  claim 0 <= result < @costume.source().pixels.size
 
-// Where the texel that a pixel shows is among the costume's.
-spec fn Sprite.index_at(self, pixel: Pixel) -> Int {
-  claim @color_at(pixel).is_clear() or 0 <= result < @costume.source().pixels.size
-
+  if not tile.has(mask, pixel) or @color_at(pixel).is_clear() { return 0 }
   @texel_y(pixel) * @costume.width() + @texel_x(pixel)
 }
 
 // Writes the index of the texel at each of the mask's pixels, and 0 in the rest of their strips.
 inline fn Sprite.find_texels(self, here: Tile, mask: Mask, edit indexes: Pixels) {
+  proved require @shows_all(here, mask)
   claim every pixel: Pixel {
-    if @shows(here, mask, pixel) { indexes[pixel.strip()][pixel.lane()] == @index_at(pixel) }
+    if pixel.tile() == here and has_bit32(tile.strips_of(mask), pixel.strip()) {
+      indexes[pixel.strip()][pixel.lane()] == @index_at(mask, pixel)
+    }
   }
 
   (u, v, width) = (@placement.u, @placement.v, i32(@costume.width()))
@@ -178,8 +198,10 @@ inline fn Sprite.find_texels(self, here: Tile, mask: Mask, edit indexes: Pixels)
   (along_u, along_v) = (u.lattice(1, 1), v.lattice(1, 1))
   for strip in tile.strips_in(tile.strips_of(mask)) {
     invariant every pixel: Pixel {
-      if @shows(here, mask, pixel) and not _rest.has(pixel.strip()) {
-        indexes[pixel.strip()][pixel.lane()] == @index_at(pixel)
+      if pixel.tile() == here
+          and has_bit32(tile.strips_of(mask), pixel.strip())
+          and not _rest.has(pixel.strip()) {
+        indexes[pixel.strip()][pixel.lane()] == @index_at(mask, pixel)
       }
     }
 
@@ -191,9 +213,7 @@ inline fn Sprite.find_texels(self, here: Tile, mask: Mask, edit indexes: Pixels)
     for k in 0..strip_width {
       invariant every other in 0..32 { other == strip or indexes[other] == before[other] }
       invariant every j in 0..k {
-        if @shows(here, mask, here.pixel_at(strip, j)) {
-          indexes[strip][j] == @index_at(here.pixel_at(strip, j))
-        }
+        indexes[strip][j] == @index_at(mask, here.pixel_at(strip, j))
       }
 
       // A strip can start far outside a tiny sprite, so the terms are taken modulo 2^32. Their sum
@@ -204,7 +224,7 @@ inline fn Sprite.find_texels(self, here: Tile, mask: Mask, edit indexes: Pixels)
       proof texel_in_strip(v, here, strip, k)
       prove u.texel_at(pixel) == starts_u.texels[strip] + columns[k]
       prove v.texel_at(pixel) == starts_v.texels[strip] + rows[k]
-      prove if @shows(here, mask, pixel) { index == @index_at(pixel) } by {
+      prove if tile.has(mask, pixel) { index == @index_at(mask, pixel) } by {
         wrapped_index_is_exact(
           starts_u.texels[strip],
           columns[k],

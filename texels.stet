@@ -61,6 +61,12 @@ pub fn Texels.at(self, index: Int) -> Color {
 
 // Replaces each index in the given strips with the color there.
 pub inline fn Texels.look_up(self, strips: u32, edit pixels: Pixels) {
+  proved require every strip in 0..32 {
+    every k in 0..strip_width {
+      if has_bit32(strips, strip) { pixels[strip][k] < @size() }
+    }
+  }
+
   claim every strip in 0..32 {
     every k in 0..strip_width {
       if has_bit32(strips, strip) { @has_at((old pixels)[strip][k], pixels[strip][k]) }

@@ -39,10 +39,13 @@ pub spec fn numbered(index: Int, across: Coordinate) -> Tile {
   }
 }
 
+pub spec fn is_stage(area: Rect) -> Bool {
+  area.left == 0 and area.top == 0 and not area.is_empty()
+}
+
 // Whether a list has just one item for each tile of a stage, which is `across` tiles wide.
 pub spec fn is_grid(stage: Rect, across: Coordinate, count: Int) -> Bool {
-  stage.left == 0
-    and stage.top == 0
+  is_stage(stage)
     and across == covering(stage).right
     and (every here: Tile {
       if here.is_in(covering(stage)) { 0 <= here.index(across) < count }
@@ -59,7 +62,7 @@ spec fn is_numbering(across: Coordinate, count: Int) -> Bool {
 }
 
 pub proof fn covering_is_grid(stage: Rect) {
-  require stage.left == 0, stage.top == 0
+  require is_stage(stage)
 
   spec tiles = covering(stage)
   claim is_grid(stage, tiles.right, tiles.size())
@@ -191,13 +194,18 @@ inline fn bits_below(end: Int) -> u32 { u32((u64(1) << end.clamp(0, 32)) - 1) }
 
 // Goes through the given columns and bands, from left to right and then down.
 pub inline fn tiles_in(tiles: Rect) -> Tiles {
+  proved require are_tiles(tiles)
   claim every here: Tile { result.has(here) == here.is_in(tiles) }
 
   Tiles { tiles, column: tiles.left, band: if tiles.is_empty() { tiles.bottom } else { tiles.top } }
 }
 
 pub type Tiles { tiles: Rect, column: Coordinate, band: Coordinate }
-  claim @band >= @tiles.bottom or @tiles.has(@column, @band)
+  claim are_tiles(@tiles) and (@band >= @tiles.bottom or @tiles.has(@column, @band))
+
+pub spec fn are_tiles(tiles: Rect) -> Bool {
+  tiles.right <= max_side / width and tiles.bottom <= max_side / height
+}
 
 // Whether a tile is still to come.
 pub spec fn Tiles.has(self, here: Tile) -> Bool {
@@ -259,6 +267,19 @@ pub inline fn strips_of(mask: Mask) -> u32 {
   left = masks.bitmask_x16(y => (mask[y] & 0xffff) != 0)
   right = masks.bitmask_x16(y => (mask[y] & 0xffff_0000) != 0)
   u32(left) | (u32(right) << height)
+}
+
+// Returns a bit for each of the tile's strips that starts on the stage.
+pub inline fn Tile.strips_on(self, stage: Rect) -> u32 {
+  proved require is_stage(stage)
+  claim every strip in 0..32 { has_bit32(result, strip) == @pixel_at(strip, 0).is_in(stage) }
+  claim every pixel: Pixel {
+    if pixel.tile() == self and pixel.is_in(stage) { has_bit32(result, pixel.strip()) }
+  }
+
+  rows = bits_between(0, min(stage.bottom - @top(), height))
+  (if @left() < stage.right { rows } else { 0 })
+    | (if @left() + strip_width < stage.right { rows << height } else { 0 })
 }
 
 // Returns the mask's pixels in one strip.

@@ -103,6 +103,7 @@ spec fn Stage.changes_only_pen(self, before: Stage) -> Bool {
 
 // Makes a stage that's the size of its backdrop. Behind the backdrop, the stage is white.
 pub fn Stage.new(backdrop: Image) -> Stage {
+  claim never panics
   claim result.sprite_count() == 0 and result.ground.has_backdrop(backdrop)
   claim every pixel: Pixel { result.ground.pen_at(pixel) == color.clear }
 
@@ -111,6 +112,7 @@ pub fn Stage.new(backdrop: Image) -> Stage {
 
 // Changes the backdrop, and keeps what the pen has drawn.
 pub fn Stage.set_backdrop(edit self, backdrop: Image) fails Refusal {
+  claim never panics
   claim succeeds == (Rect.of_image(backdrop) == old @ground.bounds)
   claim if fails { identical(self, old self) }
   claim if succeeds {
@@ -125,6 +127,7 @@ pub fn Stage.set_backdrop(edit self, backdrop: Image) fails Refusal {
 
 // Draws a line with round ends on the pen layer. If its ends are the same, it's a dot.
 pub fn Stage.draw_line(edit self, from: Point, to: Point, width: Int, ink: Color) fails Refusal {
+  claim never panics
   claim succeeds == (from.is_in_range() and to.is_in_range() and 1 <= width <= 1_000_000_000)
   claim if fails { identical(self, old self) } else { @changes_only_pen(old self) }
   claim if Stroke.between(from, to, width) is some(line) {
@@ -143,6 +146,7 @@ pub fn Stage.draw_line(edit self, from: Point, to: Point, width: Int, ink: Color
 
 // Copies a sprite's pixels to the pen layer, even if it's hidden.
 pub fn Stage.stamp(edit self, id: SpriteId) fails Refusal {
+  claim never panics
   claim succeeds == (old self).has(id)
   claim if fails { identical(self, old self) } else { @changes_only_pen(old self) }
   claim if succeeds {
@@ -155,6 +159,7 @@ pub fn Stage.stamp(edit self, id: SpriteId) fails Refusal {
 }
 
 pub fn Stage.clear_pen(edit self) {
+  claim never panics
   claim @changes_only_pen(old self) and every pixel: Pixel { @ground.pen_at(pixel) == color.clear }
 
   @ground.clear_pen()
@@ -162,6 +167,7 @@ pub fn Stage.clear_pen(edit self) {
 
 // Adds a visible sprite in front of all the others.
 pub fn Stage.add(edit self, take outfit: Costume, pose: Pose) -> SpriteId fails Refusal {
+  claim never panics except [placement.axes]
   claim succeeds == pose.is_in_range()
   claim if fails { identical(self, old self) }
   claim if succeeds {
@@ -180,6 +186,7 @@ pub fn Stage.add(edit self, take outfit: Costume, pose: Pose) -> SpriteId fails 
 
 // Takes a sprite off the stage. Its id is never used again.
 pub fn Stage.remove(edit self, id: SpriteId) fails Refusal {
+  claim never panics
   claim fails == not (old self).has(id)
   claim if fails { identical(self, old self) } else { not @has(id) }
   claim if succeeds {
@@ -206,6 +213,7 @@ pub fn Stage.pose(self, id: SpriteId) -> Pose fails Refusal {
 }
 
 pub fn Stage.set_pose(edit self, id: SpriteId, pose: Pose) fails Refusal {
+  claim never panics except [placement.axes]
   claim succeeds == ((old self).has(id) and pose.is_in_range())
   claim if fails { identical(self, old self) }
   claim if succeeds {
@@ -226,6 +234,7 @@ pub fn Stage.costume(self, id: SpriteId) -> Costume fails Refusal {
 }
 
 pub fn Stage.set_costume(edit self, id: SpriteId, take outfit: Costume) fails Refusal {
+  claim never panics except [placement.axes]
   claim succeeds == (old self).has(id)
   claim if fails { identical(self, old self) }
   claim if succeeds {
@@ -245,6 +254,7 @@ pub fn Stage.is_visible(self, id: SpriteId) -> Bool fails Refusal {
 
 // A hidden sprite isn't drawn and hides nothing, but it keeps its layer.
 pub fn Stage.set_visible(edit self, id: SpriteId, is_visible: Bool) fails Refusal {
+  claim never panics
   claim succeeds == (old self).has(id)
   claim if fails { identical(self, old self) }
   claim if succeeds {
@@ -271,6 +281,7 @@ pub fn Stage.layer(self, id: SpriteId) -> Size fails Refusal {
 // Moves a sprite so that `layer` others are behind it, and keeps those in their order. A layer
 // beyond the back or the front means the back or the front.
 pub fn Stage.set_layer(edit self, id: SpriteId, layer: Int) fails Refusal {
+  claim never panics
   claim succeeds == (old self).has(id)
   claim if fails { identical(self, old self) }
   claim if succeeds {
@@ -282,6 +293,7 @@ pub fn Stage.set_layer(edit self, id: SpriteId, layer: Int) fails Refusal {
 }
 
 pub fn Stage.bring_to_front(edit self, id: SpriteId) fails Refusal {
+  claim never panics
   claim succeeds == (old self).has(id)
   claim if fails {
     identical(self, old self)
@@ -293,6 +305,7 @@ pub fn Stage.bring_to_front(edit self, id: SpriteId) fails Refusal {
 }
 
 pub fn Stage.send_to_back(edit self, id: SpriteId) fails Refusal {
+  claim never panics
   claim succeeds == (old self).has(id)
   claim if fails { identical(self, old self) } else { @reorders_only(old self, id, 0) }
 
@@ -310,6 +323,7 @@ spec fn Stage.touches(self, id: SpriteId, wanted: Color, pixel: Pixel) -> Bool {
 // The other sprites count whether they're in front of this one or behind it. It can ask while it's
 // hidden.
 pub fn Stage.is_touching(self, id: SpriteId, wanted: Color) -> Bool fails Refusal {
+  claim never panics
   claim succeeds == @has(id)
   claim if succeeds {
     result == any pixel: Pixel { @touches(id, wanted, pixel) }
@@ -321,6 +335,7 @@ pub fn Stage.is_touching(self, id: SpriteId, wanted: Color) -> Bool fails Refusa
 // Returns all the pixels that make `is_touching` true, from the top row down and from left to
 // right.
 pub fn Stage.contact(self, id: SpriteId, wanted: Color) -> List<Run> fails Refusal {
+  claim never panics
   claim succeeds == @has(id)
   claim if succeeds { runs.are_tidy(result) }
   claim if succeeds {
@@ -332,6 +347,7 @@ pub fn Stage.contact(self, id: SpriteId, wanted: Color) -> List<Run> fails Refus
 
 // Draws the whole stage. Every pixel of the result is opaque.
 pub fn Stage.render(self) -> Image {
+  claim never panics
   claim @scene(none).is_drawn_in(result)
 
   painter.render(@scene(none))
@@ -339,6 +355,7 @@ pub fn Stage.render(self) -> Image {
 
 // Draws the stage as it would be if one sprite were hidden. That's the picture that it asks about.
 pub fn Stage.render_without(self, id: SpriteId) -> Image fails Refusal {
+  claim never panics
   claim succeeds == @has(id)
   claim if succeeds { @scene(id.key).is_drawn_in(result) }
 
@@ -348,6 +365,7 @@ pub fn Stage.render_without(self, id: SpriteId) -> Image fails Refusal {
 // Draws the whole stage, and then paints `highlight`, which may be translucent, over the contact.
 pub fn Stage.render_contact(self, id: SpriteId, wanted: Color, highlight: Color) -> Image
     fails Refusal {
+  claim never panics
   claim succeeds == @has(id)
   claim if succeeds {
     Rect.of_image(result) == @ground.bounds and every pixel: Pixel {
@@ -361,6 +379,10 @@ pub fn Stage.render_contact(self, id: SpriteId, wanted: Color, highlight: Color)
 
   contact = @contact(id, wanted)
   var picture = @render()
+  prove every run in contact { run.y < picture.height and run.end <= picture.width } by {
+    prove runs.have(contact, Pixel { x: run.end - 1, y: run.y })
+  }
+
   runs.paint(contact, highlight, edit picture)
   picture
 }

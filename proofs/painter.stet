@@ -2,6 +2,13 @@
 
 part of painter
 
+spec fn are_shown(scene: Scene, here: Tile, exposures: [Exposure]) -> Bool {
+  every exposure in exposures {
+    scene.layers.sprites.has(exposure.key)
+      and scene.layers.sprites.at(exposure.key).shows_all(here, exposure.mask)
+  }
+}
+
 // What an exposure makes of the color below it. None stands for a color that isn't known.
 spec fn Exposure.over(self, scene: Scene, pixel: Pixel, below: Color?) -> Color? {
   if not tile.has(@mask, pixel) { return below }
