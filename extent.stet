@@ -207,8 +207,6 @@ inline fn quotients(
     if low <= divisor * n <= high { least <= (small + 1) * n and small * n <= most }
   } by {
     mul_monotonic(small << dropped, divisor, n)
-    mul_monotonic(divisor, (small + 1) << dropped, n)
-    cases dropped == 22
   }
 
   (min((least + small) / (small + 1), max_side), min((most + small) / small, max_side))

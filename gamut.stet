@@ -93,7 +93,6 @@ pub inline fn Gamut.add_strip(edit self, colors: Colors) {
 
   var rest = masks.bitmask_x16(k => not Color.of_bits(colors[k]).is_clear())
   while rest != 0 {
-    invariant @has_all(old self)
     invariant every k in 0..strip_width {
       has_bit32(rest, k) or Color.of_bits(colors[k]).is_clear() or @has(Color.of_bits(colors[k]))
     }
@@ -161,16 +160,6 @@ pub const all_directions: Directions = 0xffff_ffff
 pub inline fn Gamut.reach(self, target: Target) -> Directions {
   claim every shade: Color {
     if @has(shade) { target.is_beyond(shade, result) }
-  }
-
-  prove every shade: Color {
-    every k in 0..direction_count {
-      if @has(shade) and @furthest[k] < target.least[k] {
-        is_short(shade, target.wanted, k, target.mixes)
-      }
-    }
-  } by {
-    less_than_least_is_short(shade, target.wanted, k, target.mixes)
   }
 
   masks.bitmask_x32(k => @furthest[k] >= target.least[k])

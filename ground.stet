@@ -173,11 +173,7 @@ inline fn with_marks(shades: Gamut, marks: Patchwork) -> Gamut {
   claim result.has_all(shades) and has_marks(result, marks)
 
   var both = shades
-  for at, colors in marks.colors {
-    invariant both.has_all(shades) and every done in 0..at { both.has_strip(marks.colors[done]) }
-
-    both.add_strip(colors)
-  }
+  for colors in marks.colors { both.add_strip(colors) }
 
   both
 }
@@ -241,7 +237,6 @@ pub simd fn Ground.draw_line(edit self, line: Stroke, ink: Color) {
 
   area = line.area(@bounds)
   for y in area.top..area.bottom {
-    invariant @has_backdrop_of(old self)
     invariant every pixel: Pixel {
       @is_inked(
         old self,
@@ -266,7 +261,6 @@ inline fn Ground.draw_span(edit self, y: Coordinate, span: Span, ink: Color) {
   }
 
   for count in span.start / strip_width..span.end.ceil_div(strip_width) {
-    invariant @has_backdrop_of(old self)
     invariant every pixel: Pixel {
       is_drawn = pixel.y == y and span.start <= pixel.x < min(span.end, count * strip_width)
       @is_inked(old self, pixel, if is_drawn { ink } else { color.clear })
@@ -279,11 +273,6 @@ inline fn Ground.draw_span(edit self, y: Coordinate, span: Span, ink: Color) {
       inks[k] = if (first <= i32(k)) & (i32(k) < end) { ink.bits } else { 0 }
     }
 
-    prove every pixel: Pixel {
-      (pixel.tile() == Tile.around(x, y) and pixel.strip() == tile.strip_around(x, y))
-        == (pixel.y == y and pixel.x == x + pixel.lane())
-    }
-
     @mark(Tile.around(x, y), tile.strip_around(x, y), inks)
   }
 }
@@ -294,11 +283,6 @@ pub simd fn Ground.stamp(edit self, sprite: Sprite) {
   claim every pixel: Pixel { @is_inked(old self, pixel, sprite.color_at(pixel)) }
 
   for here in tile.tiles_in(sprite.tiles) {
-    invariant @has_backdrop_of(old self)
-    invariant every other: Tile {
-      if _rest.has(other) { other.is_in(sprite.tiles) }
-    }
-
     invariant every pixel: Pixel {
       @is_inked(
         old self,
@@ -326,7 +310,6 @@ inline fn Ground.stamp_tile(edit self, sprite: Sprite, here: Tile) {
   var scratch = tile.blank
   sprite.sample(here, shown, edit scratch)
   for strip in tile.strips_in(tile.strips_of(shown)) {
-    invariant @has_backdrop_of(old self)
     invariant every pixel: Pixel {
       is_done = pixel.tile() == here and not _rest.has(pixel.strip())
       @is_inked(old self, pixel, if is_done { sprite.color_at(pixel) } else { color.clear })

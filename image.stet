@@ -79,7 +79,6 @@ internal inline fn Image.write_strip(edit self, x: Int, y: Int, colors: Colors) 
     @at(pixel) == if is_written { Color.of_bits(colors[pixel.x - x]) } else { (old self).at(pixel) }
   }
 
-  proof rows_are_apart(@width, y)
   edit row = @row(y)[x..]
   if row.size >= strip_width {
     for k in 0..strip_width { row[k] = Color.of_bits(colors[k]) }

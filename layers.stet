@@ -127,13 +127,9 @@ pub fn Layers.remove(edit self, key: Id<Sprite>) {
 
   @unlist(key)
   @renumber(key, @sprites.size() - 1)
-  spec before = self
   proof is_in_no_stack(self, key)
   _ = @sprites.remove(key)
-  prove sprite.have_own_layers(@sprites)
   prove every at in 0..@stacks.size { @stacks[at].follows(@sprites) }
-  prove are_in_order(@giants, @sprites)
-  proof others_stay_listed(before, self, key)
 }
 
 // Most moves are small, so the sprite keeps its pieces in the tiles that it's still in.
@@ -165,9 +161,7 @@ pub fn Layers.set_visible(edit self, key: Id<Sprite>, is_visible: Bool) {
 
   if is_visible == @sprites.at(key).is_visible { return }
   @unlist(key)
-  spec before = self
   @sprites.at(key).is_visible = is_visible
-  proof others_stay_listed(before, self, key)
   @list(key)
 }
 
@@ -179,9 +173,7 @@ pub fn Layers.set_costume(edit self, key: Id<Sprite>, take costume: Costume) {
   claim @sprites.at(key).is_visible == was.is_visible
 
   @unlist(key)
-  spec before = self
   @sprites.at(key).set_costume(costume, @bounds)
-  proof others_stay_listed(before, self, key)
   @list(key)
 }
 
@@ -214,7 +206,6 @@ fn Layers.renumber(edit self, key: Id<Sprite>, to: Size) {
     and @sprites.size() == old @sprites.size()
   claim @lists_others(key) and @is_only_in(key, no_rect)
 
-  proof is_in_no_stack(self, key)
   move_layer(edit @sprites, @sprites.at(key).layer, to)
   prove sprite.have_own_layers(@sprites)
   prove every at in 0..@stacks.size { @stacks[at].follows(@sprites) }
@@ -272,7 +263,6 @@ simd fn Layers.list(edit self, key: Id<Sprite>) {
   if @is_stacked(sprite) {
     tracer = sprite.tracer()
     for here in tile.tiles_in(sprite.tiles) {
-      invariant @stacks.size == old @stacks.size
       invariant every at in 0..@stacks.size {
         @stacks[at].follows(@sprites) and @stacks[at].keeps_others((old @stacks)[at], key)
       }
@@ -352,15 +342,6 @@ inline fn Layers.withdraw(edit self, key: Id<Sprite>, tiles: Rect, kept: Rect) {
     and @max_tiles == old @max_tiles
 
   for here in tile.tiles_in(tiles) {
-    invariant @stacks.size == old @stacks.size
-    invariant every at in 0..@stacks.size {
-      @stacks[at].follows(@sprites) and @stacks[at].keeps_others((old @stacks)[at], key)
-    }
-
-    invariant every other: Tile {
-      if _rest.has(other) { other.is_in(tiles) }
-    }
-
     invariant every at in 0..@stacks.size {
       other = tile.numbered(at, @across)
       @stacks[at].get(key) is none or _rest.has(other) or other.is_in(kept)
@@ -368,8 +349,6 @@ inline fn Layers.withdraw(edit self, key: Id<Sprite>, tiles: Rect, kept: Rect) {
 
     if not here.is_in(kept) { @stacks[here.index(@across)].remove(key, @sprites) }
   }
-
-  proof others_stay_listed(old self, self, key)
 }
 
 // Returns the most sprites that any of the tile's pixels can have.

@@ -153,11 +153,6 @@ pub simd fn render(scene: Scene) -> Image {
   bounds = scene.ground.bounds
   var picture = Image.filled(bounds.right, bounds.bottom, color.clear), painter = Painter()
   for here in tile.tiles_in(tile.covering(bounds)) {
-    invariant Rect.of_image(picture) == bounds
-    invariant every other: Tile {
-      if _rest.has(other) { other.is_in(tile.covering(bounds)) }
-    }
-
     invariant every pixel: Pixel {
       if pixel.is_in(bounds) and not _rest.has(pixel.tile()) {
         picture.at(pixel) == scene.color_at(pixel)
@@ -186,7 +181,6 @@ inline fn copy_tile(pixels: Pixels, here: Tile, edit picture: Image) {
       if _rest.has(other) { here.pixel_at(other, 0).is_in(bounds) }
     }
 
-    invariant Rect.of_image(picture) == bounds
     invariant every pixel: Pixel {
       is_done = pixel.tile() == here and not _rest.has(pixel.strip())
       if pixel.is_in(bounds) {
@@ -196,11 +190,6 @@ inline fn copy_tile(pixels: Pixels, here: Tile, edit picture: Image) {
     }
 
     (x, y) = here.start_of(strip)
-    prove every pixel: Pixel {
-      (pixel.tile() == here and pixel.strip() == strip)
-        == (pixel.y == y and x <= pixel.x < x + tile.strip_width)
-    }
-
     picture.write_strip(x, y, pixels[strip])
   }
 }

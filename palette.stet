@@ -56,17 +56,9 @@ pub simd fn Palette.new(image: Image) -> Palette {
   var translucent = no_colors, families = [no_colors; family_count]
   var boxes = [no_rect; family_count], buckets = [u64(0); bucket_count / 64]
   for y in 0..image.height {
-    invariant every above in 0..y {
-      every x in 0..image.width {
-        is_sorted_in(translucent, families, boxes, buckets, image.color_at(x, above), x, above)
-      }
-    }
-
     row = image.row(y)
-    prove every x in 0..image.width { image.color_at(x, y) == row[x] }
     var right: Size = 0
     while right < row.size {
-      invariant right <= row.size
       invariant every above in 0..y + 1 {
         every x in 0..image.width {
           if above < y or x < right {

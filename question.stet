@@ -44,10 +44,6 @@ pub simd fn Question.has_contact(self) -> Bool {
 
   (tiles, distances) = (@scene.layers.sprites.at(@asker).tiles, Distances(@wanted))
   for here in tile.tiles_in(tiles) {
-    invariant every other: Tile {
-      if _rest.has(other) { other.is_in(tiles) }
-    }
-
     invariant every pixel: Pixel {
       if @touches(pixel) { _rest.has(pixel.tile()) }
     }
@@ -70,7 +66,6 @@ pub simd fn Question.contact(self) -> List<Run> {
 
   (tiles, distances) = (@scene.layers.sprites.at(@asker).tiles, Distances(@wanted))
   for band in tiles.top..tiles.bottom {
-    invariant runs.are_tidy(contact) and runs.end_by(contact, 0, band * tile.height)
     invariant every pixel: Pixel {
       runs.have(contact, pixel) == (@touches(pixel) and pixel.tile().band < band)
     }
@@ -142,6 +137,7 @@ inline fn Question.candidates(self, here: Tile, target: Target) -> Mask? {
       break
     }
 
+    // The walk only skips layers that show nothing here.
     proof blank_layers_are_passed(self, search, here, walk.level + 1, above)
     @meet_sprite(edit search, here, target, met, proof_only(walk.level))
     if tile.is_empty(search.open) { break }

@@ -9,12 +9,6 @@ pub proof fn answer_agrees_with_drawing(stage: Stage, id: SpriteId, wanted: Colo
       and stage.is_touching(id, wanted) returns answer {
     answer == any pixel: Pixel { stage.is_seen_under(id, wanted, picture, pixel) }
   }
-
-  if stage.render_without(id) returns picture {
-    prove every pixel: Pixel {
-      stage.touches(id, wanted, pixel) == stage.is_seen_under(id, wanted, picture, pixel)
-    }
-  }
 }
 
 spec fn Stage.is_seen_under(

@@ -42,7 +42,6 @@ pub fn paint(runs: [Run], ink: Color, edit picture: Image) {
   }
 
   for at, run in runs {
-    invariant picture.width == old picture.width and picture.height == old picture.height
     invariant every pixel: Pixel {
       before = (old picture).at(pixel)
       picture.at(pixel) == if have(runs[..at], pixel) { ink.over_opaque(before) } else { before }
@@ -73,7 +72,6 @@ pub inline fn add_band(edit runs: List<Run>, band: Band, marks: [(Tile, Mask)]) 
 
   top = band * tile.height
   for row in 0..tile.height {
-    invariant are_tidy(runs) and end_by(runs, 0, top + row)
     invariant every pixel: Pixel {
       have(runs, pixel)
         == (have(old runs, pixel) or is_marked(marks, pixel) and pixel.y < top + row)
@@ -107,7 +105,6 @@ fn add_row(edit runs: List<Run>, left: Int, y: Int, row: u32) {
   var rest = u64(row), start = left
   while rest != 0 {
     invariant left <= start <= left + tile.width and rest == u64(row) >> (start - left)
-    invariant are_tidy(runs) and end_by(runs, start, y)
     invariant every pixel: Pixel {
       have(runs, pixel)
         == (have(old runs, pixel)
@@ -122,8 +119,6 @@ fn add_row(edit runs: List<Run>, left: Int, y: Int, row: u32) {
     start += count
     rest >>= gap + count
   }
-
-  prove every k in start - left..32 { not has_bit32(row, k) }
 }
 
 proof fn is_next_run(row: u32, from: Int, gap: Int, count: Int) {
@@ -155,9 +150,5 @@ inline fn add(edit runs: List<Run>, run: Run) {
     runs[runs.size - 1].end = run.end
   } else {
     runs.push(run)
-  }
-
-  prove every pixel: Pixel {
-    if run.has(pixel) { runs[runs.size - 1].has(pixel) }
   }
 }

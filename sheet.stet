@@ -104,7 +104,6 @@ pub inline fn Sheet.add(edit self, strip: Strip, colors: Colors) {
 
   var simple = SimpleStrip {}, rest = u16(0xffff)
   for pick in 0..4 {
-    invariant rest != 0 and identical(self, old self)
     invariant every k in 0..strip_width {
       if has_bit(rest, k) {
         pick_at(simple.picks, k) == 0 and every used in 0..pick { simple.colors[used] != colors[k] }
@@ -158,10 +157,6 @@ pub inline fn Sheet.read_strips(self, strips: u32, edit pixels: Pixels) {
       if has_bit32(strips, other) and not @detailed.has(other) and not _rest.has(other) {
         pixels[other] == @get(other)
       }
-    }
-
-    invariant every other in 0..32 {
-      if _rest.has(other) { not @detailed.has(other) }
     }
 
     pixels[strip] = @simple[strip].unpacked()

@@ -49,14 +49,9 @@ pub fn Shape.new(image: Image) -> Shape {
   length = image.height + patch_side
   var words = List.filled(ribbon_count(image.width) * length + patch_side, u32(0))
   for y in 0..image.height {
-    invariant every at in 0..words.size {
-      if at % length < patch_side + y { is_word_at(words[at], image, at) } else { words[at] == 0 }
-    }
-
     row = image.row(y)
     var word = u32(0)
     for x in reverse -patch_side..row.size {
-      invariant is_word(word, image, x, y)
       invariant every at in 0..words.size {
         is_done = at % length < patch_side + y
           or at % length == patch_side + y and at / length * ribbon_gap - patch_side >= x
@@ -72,7 +67,6 @@ pub fn Shape.new(image: Image) -> Shape {
       prove word == (before <<% 2) | code_at(image, x, y)
       proof word_grows(before, image, x, y)
       if x % ribbon_gap == 0 {
-        proof index_splits((x + patch_side) / ribbon_gap, patch_side + y, length)
         words[(x + patch_side) / ribbon_gap * length + patch_side + y] = word
       }
     }
@@ -90,13 +84,11 @@ inline fn Shape.places_of(self, u: [i32; 16], v: [i32; 16]) -> Places {
   (width, height) = (i32(@width), i32(@height))
   var places = Places { words: [0; 16], shifts: [0; 16] }
   for k in 0..16 {
-    invariant every j in 0..k { @is_patch(places.words[j], places.shifts[j], u[j], v[j]) }
-
     column = u32(u[k].clamp(-patch_side, width) + patch_side)
     row = u32(v[k].clamp(-patch_side, height) + patch_side)
     places.words[k] = column / ribbon_gap * u32(height + patch_side) + row
     places.shifts[k] = column % ribbon_gap * 2
-    proof patch_is_found(self, u[k], v[k], column, row)
+    proof patch_is_found(self, u[k], v[k], column, row)  // This is why clamping loses nothing.
   }
 
   places

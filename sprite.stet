@@ -251,16 +251,7 @@ inline fn strip_starts(ramp: Ramp, here: Tile) -> Starts {
   downward = ramp.lattice(tile.height, 1)
   var starts = Starts { texels: [0; 2 * tile.height], rooms: [0; 2 * tile.height] }
   for half in 0..2 {
-    invariant every strip in 0..half * tile.height {
-      starts.texels[strip] == texel_of(start_of(ramp, here, strip))
-        and starts.rooms[strip] == room_of(start_of(ramp, here, strip))
-    }
-
     first = ramp.at(here.left() + half * strip_width, here.top())
-    prove every y in 0..tile.height {
-      start_of(ramp, here, half * tile.height + y) == first + downward.distance(y)
-    }
-
     (texels, rooms) = (downward.texels(first), downward.rooms(first))
     for y in 0..tile.height { starts.texels[half * tile.height + y] = texels[y] }
     for y in 0..tile.height { starts.rooms[half * tile.height + y] = rooms[y] }

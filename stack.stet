@@ -106,9 +106,7 @@ pub inline fn Stack.put(
   if tile.is_empty(silhouette.shown) { return @remove(key, sprites) }
 
   place = @find(key, sprites) else @insert(key, sprites)
-  spec before = self
   @pieces[place].silhouette = silhouette
-  prove every other: Id<Sprite> { @place_of(other) == before.place_of(other) }
 }
 
 simd fn Stack.insert(edit self, key: Id<Sprite>, sprites: IdMap<Sprite>) -> Size {
@@ -149,16 +147,9 @@ simd fn Stack.remove_at(edit self, place: Size) {
   if @pieces.size % 4 == 0 { @pieces.shrink_to_fit() }
   var rest = no_colors
   for at, piece in @pieces {
-    invariant every done in 0..at { rest.has_all(@pieces[done].costume.palette().whole) }
-    invariant every done in 0..min(at, tag_count) { @tags[done] == tag_of(@pieces[done].key) }
-
     rest.add_all(piece.costume.palette().whole)
     if at < tag_count { @tags[at] = tag_of(piece.key) }
   }
 
   @gamut = rest
-  prove every other: Id<Sprite> {
-    was = (old self).place_of(other)
-    @place_of(other) == if other == key { -1 } else { was - Int(was > place) }
-  }
 }

@@ -24,8 +24,6 @@ pub fn Tile.index(self, across: Coordinate) -> Int {
   // No two tiles of a stage share a number.
   claim if @column < across { numbered(result, across) == self }
 
-  proof if @column < across { index_splits(@band, @column, across) }
-  proof { unfold numbered(@band * across + @column, across) }
   @band * across + @column
 }
 
@@ -66,17 +64,6 @@ pub proof fn covering_is_grid(stage: Rect) {
 
   spec tiles = covering(stage)
   claim is_grid(stage, tiles.right, tiles.size())
-
-  prove every here: Tile {
-    if here.is_in(tiles) { 0 <= here.index(tiles.right) < tiles.size() }
-  } by {
-    mul_monotonic(here.band + 1, tiles.bottom, tiles.right)
-  }
-
-  prove every at in 0..tiles.size() { numbered(at, tiles.right).index(tiles.right) == at } by {
-    quotient_bound(at, tiles.right, tiles.bottom)
-    unfold numbered(at, tiles.right)
-  }
 }
 
 pub fn Tile.left(self) -> Coordinate { @column * width }

@@ -33,16 +33,11 @@ spec fn Extent.is_round_reach(self, of_u: Int, of_v: Int, length: Int, reach: In
 proof fn square_grows(small: Int, large: Int) {
   require -large <= small <= large
   claim small * small <= large * large
-
-  mul_nonnegative(large - small, large + small)
 }
 
 proof fn product_is_within(weight: Int, n: Int, limit: Int) {
   require -limit <= n <= limit
   claim -(max(weight, -weight) * limit) <= weight * n <= max(weight, -weight) * limit
-
-  mul_nonnegative(max(weight, -weight), limit - n)
-  mul_nonnegative(max(weight, -weight), limit + n)
 }
 
 // This is the Cauchy-Schwarz inequality.
@@ -54,19 +49,15 @@ proof fn dot_product_is_within(a: Int, b: Int, length: Int, x: Int, y: Int, radi
   claim -(length * radius) <= a * x + b * y <= length * radius
 
   (dot, cross, limit) = (a * x + b * y, a * y - b * x, length * radius)
-  prove dot * dot + cross * cross == (a * a + b * b) * (x * x + y * y)
+  prove dot * dot + cross * cross == (a * a + b * b) * (x * x + y * y)  // Lagrange's identity.
   mul_monotonic(a * a + b * b, length * length, x * x + y * y)
   mul_monotonic(x * x + y * y, radius * radius, length * length)
-  prove 0 <= cross * cross
-  prove dot * dot <= limit * limit
   root_is_within(dot, limit)
 }
 
 proof fn root_is_within(n: Int, limit: Int) {
   require 0 <= limit, n * n <= limit * limit
   claim -limit <= n <= limit
-
-  if max(n, -n) > limit { square_grows(limit + 1, max(n, -n)) }
 }
 
 // Here u and v are positions in the costume.
@@ -90,7 +81,6 @@ proof fn sum_is_within_reach(extent: Extent, of_u: Int, of_v: Int, reach: Int, u
       down,
       max(box.top + box.bottom - 2 * y, 2 * y + 2 - box.top - box.bottom) * half_texel,
     )
-    prove right * right + down * down <= radius * radius
     prove every length in 0..1 << 48 {
       if extent.is_round_reach(of_u, of_v, length, reach) {
         -reach <= of_u * right + of_v * down <= reach

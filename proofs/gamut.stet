@@ -10,12 +10,6 @@ spec fn least_for(wanted: Color, direction: Int, mixes: Size) -> i8 {
   )
 }
 
-proof fn less_than_least_is_short(shade: Color, wanted: Color, direction: Int, mixes: Size) {
-  require 0 <= direction < direction_count
-  require coarse(distance(shade, direction)) < least_for(wanted, direction, mixes)
-  claim is_short(shade, wanted, direction, mixes)
-}
-
 spec fn weighted_sum(shade: Color, direction: Int) -> Int {
   require 0 <= direction < direction_count
 
@@ -40,8 +34,6 @@ proof fn mixture_barely_drifts(top: Color, below: Color, direction: Int) {
       + green_weights[direction] * green
       + blue_weights[direction] * blue
     == high * alpha + low * (255 - alpha)
-  mul_monotonic(high, max(high, low), alpha)
-  mul_monotonic(low, max(high, low), 255 - alpha)
   rounding_barely_drifts(mixed, red, green, blue, if high >= low { top } else { below }, direction)
 }
 
@@ -63,5 +55,5 @@ proof fn rounding_barely_drifts(
     <= 255 * weighted_sum(furthest, direction)
   claim distance(rounded, direction) <= distance(furthest, direction) + Int(can_drift(direction))
 
-  cases direction
+  cases direction  // Each direction's own weights decide whether rounding can pass a whole step.
 }

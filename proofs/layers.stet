@@ -121,7 +121,6 @@ proof fn piece_is_exact(layers: Layers, here: Tile, at: Int) {
     and not layers.giants.has(piece.key)
 
   prove layers.stacks[here.index(layers.across)].get(piece.key) == piece.silhouette
-  prove layers.is_listed(piece.key)
 }
 
 // A sprite that shows at a pixel is in that tile's stack, or is a giant.
@@ -214,7 +213,6 @@ proof fn inks_fit_entries(layers: Layers, level: Int, pixel: Pixel, left_out: Id
   if level < layers.sprites.size() {
     inks_fit_entries(layers, level + 1, pixel, left_out)
     count_grows(stacked, level)
-    count_grows(giants, level)
     if not layers.ink(level, pixel, left_out).is_clear() {
       ink_is_listed(layers, level, pixel, left_out)
       prove stacked.has(level) or giants.has(level)
@@ -242,9 +240,7 @@ pub proof fn reach_has_ink(
 
   if not ink.is_clear() and layers.key_at(layer) is some(key) {
     ink_is_listed(layers, layer, pixel, left_out)
-    layers.sprites.at(key).is_in_palette(pixel)
     stacked = layers.stacks[pixel.tile().index(layers.across)].gamut
     prove stacked.has(ink) or layers.giants_gamut.has(ink)
-    gamut.has_every_direction(stacked.reach(target), layers.giants_gamut.reach(target))
   }
 }

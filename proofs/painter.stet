@@ -93,9 +93,6 @@ proof fn layer_is_passed(
 
   claim is_exposed_at(scene, earlier + [exposure], open, layer, pixel)
   claim tile.has(exposure.mask, pixel) or is_exposed_at(scene, earlier, open, layer, pixel)
-
-  prove scene.seen_below(layer + 1, pixel) == ink.over_opaque(scene.seen_below(layer, pixel))
-  prove (earlier + [exposure])[..earlier.size] == earlier
 }
 
 // Whether painting the exposures on `below` will give a pixel its color.

@@ -88,9 +88,7 @@ proof fn tint_is_passed(
 
   (below, mixes) = (question.scene.seen_below(layer, pixel), question.inks_from(layer + 1, pixel))
   prove question.scene.seen_below(layer + 1, pixel) == ink.over_opaque(below)
-  prove question.inks_from(layer, pixel) == mixes + Int(not ink.is_clear())
   layers.inks_fit_depth(question.scene.layers, layer, pixel, question.asker)
-  gamut.has_every_direction(tints, added)
   if not ink.is_clear() {
     what_is_below_reaches(target, ink, below, tints, added, mixes)
   }
@@ -108,7 +106,6 @@ proof fn what_is_below_reaches(
   require gamut.reaches(top.over_opaque(below), target.wanted, tints, mixes)
   claim gamut.reaches(below, target.wanted, tints | added, mixes + 1)
 
-  gamut.has_every_direction(tints, added)
   prove every k in 0..32 {
     if not has_bit32(added, k) and gamut.is_short(below, target.wanted, k, mixes + 1) {
       has_bit32(tints, k)

@@ -34,11 +34,6 @@ spec fn is_word_at(word: u32, image: Image, at: Int) -> Bool {
 proof fn word_grows(word: u32, image: Image, x: Int, y: Int) {
   require is_word(word, image, x + 1, y)
   claim is_word((word <<% 2) | code_at(image, x, y), image, x, y)
-
-  code = code_at(image, x, y)
-  prove every i in 0..16 {
-    pair_at((word <<% 2) | code, 2 * i) == if i == 0 { code } else { pair_at(word, 2 * (i - 1)) }
-  }
 }
 
 // Whether the words from `start`, and their bits from `shift`, have the texels from u and v on.
@@ -135,9 +130,6 @@ proof fn texel_in_cell(axis: Axis, left: Int, top: Int, cell: Int, k: Int) {
   claim axis.texel_under(left, top, cell, k)
     == texel_of(corner)
       + texel_of((1 << fraction_bits) - 1 - room_of(corner) + axis.pixels.distance(k))
-
-  prove axis.ramp.position(left + x_in_block(cell, k), top + y_in_block(cell, k))
-    == corner + axis.pixels.distance(k)
 }
 
 // Writing to one cell's bits leaves the others alone.
@@ -206,7 +198,6 @@ proof fn rows_have_codes(block: Block, x: Int, y: Int) {
   claim has_bit32(opaque_row(block, y), x) == ((code & opaque_bit) != 0)
 
   columns_are_joined(block[y % 4], block[4 + y % 4], block[8 + y % 4], block[12 + y % 4], x, y / 4)
-  cases x % 4
 }
 
 // The four words are those of a cell's four columns, in one of its rows.

@@ -15,9 +15,6 @@ proof fn texel_in_strip(ramp: Ramp, here: Tile, strip: Int, k: Int) {
   claim ramp.texel_at(here.pixel_at(strip, k))
     == texel_of(start)
       + texel_of((1 << placement.fraction_bits) - 1 - room_of(start) + k * ramp.per_column)
-
-  pixel = here.pixel_at(strip, k)
-  prove ramp.position(pixel.x, pixel.y) == start + k * ramp.per_column
 }
 
 // The terms may wrap, but their sum is right modulo 2^32, and so is exact if it's an index.
