@@ -48,6 +48,13 @@ internal inline fn Color.over_opaque(self, below: Color) -> Color {
 
 // Returns the one color that has the effect of painting `below` and then this.
 internal fn Color.over(self, below: Color) -> Color {
+  spec top_share = 255 * @alpha()
+  spec below_share = below.alpha() * (255 - @alpha())
+  claim is_mixture(result.alpha(), 255, below.alpha(), @alpha())
+  claim is_mean(result.red(), @red(), top_share, below.red(), below_share)
+  claim is_mean(result.green(), @green(), top_share, below.green(), below_share)
+  claim is_mean(result.blue(), @blue(), top_share, below.blue(), below_share)
+
   if @is_clear() { return below }
   if @is_opaque() or below.is_clear() { return self }
 
@@ -62,8 +69,17 @@ internal fn Color.over(self, below: Color) -> Color {
 }
 
 fn weighted_mean(a: u8, a_weight: Int, b: u8, b_weight: Int) -> u8 {
+  proved require a_weight > 0, b_weight > 0
+  claim is_mean(result, a, a_weight, b, b_weight)
+
   total = a_weight + b_weight
   u8((a * a_weight + b * b_weight + total / 2) / total)
+}
+
+// Whether `level` is within a half of the mean of a and b, with these weights.
+spec fn is_mean(level: Int, a: Int, a_weight: Int, b: Int, b_weight: Int) -> Bool {
+  total = a_weight + b_weight
+  -total <= 2 * (level * total - (a * a_weight + b * b_weight)) <= total
 }
 
 // Whether `level` is the whole number that's nearest to the weighted mean.
