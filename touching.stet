@@ -206,6 +206,7 @@ inline fn Stage.key_of(self, id: SpriteId) -> Id<Sprite> fails Refusal {
 pub fn Stage.sprite_count(self) -> Size { @layers.sprites.size() }
 
 pub fn Stage.pose(self, id: SpriteId) -> Pose fails Refusal {
+  claim never panics
   claim succeeds == @has(id)
   claim if succeeds { identical(result, @sprite(id).pose) }
 
@@ -227,6 +228,7 @@ pub fn Stage.set_pose(edit self, id: SpriteId, pose: Pose) fails Refusal {
 }
 
 pub fn Stage.costume(self, id: SpriteId) -> Costume fails Refusal {
+  claim never panics
   claim succeeds == @has(id)
   claim if succeeds { identical(result, @sprite(id).costume) }
 
@@ -246,6 +248,7 @@ pub fn Stage.set_costume(edit self, id: SpriteId, take outfit: Costume) fails Re
 }
 
 pub fn Stage.is_visible(self, id: SpriteId) -> Bool fails Refusal {
+  claim never panics
   claim succeeds == @has(id)
   claim if succeeds { result == @sprite(id).is_visible }
 
@@ -267,6 +270,7 @@ pub fn Stage.set_visible(edit self, id: SpriteId, is_visible: Bool) fails Refusa
 
 // Returns how many sprites are behind this one.
 pub fn Stage.layer(self, id: SpriteId) -> Size fails Refusal {
+  claim never panics
   claim succeeds == @has(id)
   claim if succeeds { result == @sprite(id).layer and result < @sprite_count() }
   claim if succeeds {
