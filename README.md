@@ -46,7 +46,7 @@ The arithmetic sets some limits: an image's sides and a sprite's size go up to 1
 ## Speed
 The stage is cut into tiles of 32 by 16 pixels. When a sprite moves, its row spans in each tile are traced into bit masks. A question skips the tiles where no mixture of the colors could be the wanted one. In the rest, it overlaps the spans from front to back, samples the few pixels that could still match, and stops at the first tile that has a hit. Drawing uses the same spans, so it never samples what's hidden.
 
-bench/game.stet plays a busy game, in which 300 sprites each move and ask about four colors, and the stage is drawn, in every frame. It takes about 1.05 ms a frame, or 1.5 ms without AVX-512, and the whole program peaks at 3.3 MB.
+bench/game.stet plays a busy game, in which 300 sprites each move and ask about four colors, and the stage is drawn, in every frame. It takes about 1.1 ms a frame, or 1.5 ms without AVX-512, and the whole program peaks at 3.3 MB.
 
 All the times are for one core of a 3.4 GHz EPYC. These are from bench/main.stet, for soft-edged sprites 40 to 96 pixels across. Each range covers an absent color, a backdrop's color and a sprite's color.
 
@@ -59,12 +59,25 @@ All the times are for one core of a 3.4 GHz EPYC. These are from bench/main.stet
 A move takes time for each tile that the sprite is in, and the sprite keeps 144 bytes in each. A hidden sprite, or one that's in more than 512 tiles, costs neither, and is traced when it's needed instead. Making a costume or setting a backdrop surveys every pixel, so make costumes once, and reuse them.
 
 ## What's proved
-- A call that adds, changes, reorders or removes a sprite, draws with the pen or sets the backdrop leaves the stage as it was if it's refused.
-- Painting a color on an opaque one gives the nearest color to their exact mixture. Which colors are painted at a pixel is only tested.
+scene.stet gives the plain rule for a pixel's color: start from the backdrop on white, and paint the pen layer and then each visible sprite, from back to front. These hold for every stage that the calls can make. rules.stet states the main ones about the public calls, and touching.stet has each call's own.
+
+- **Drawings.** `render` follows that rule at every pixel, and so does `render_without`, with the one sprite left out.
+- **Answers.** `is_touching` is true exactly when `render_without` has the color under one of the sprite's opaque pixels. So holes and soft edges don't touch, a sprite never touches itself, and a color behind another opaque sprite doesn't count.
+- **Contacts and highlights.** `contact` lists just those pixels, in order, in runs that are as long as they can be. `render_contact` paints each of them once, and is otherwise the same as `render`.
+- **The shortcuts.** A sprite's row spans have exactly the pixels that it covers, and its box and radius hold all that it shows. The bounds on colors never skip a pixel that has the wanted one, however many mixtures were rounded on the way. What each tile remembers of its sprites and colors is true after every change.
+- **Costumes.** A costume has its image's color at each of its pixels, packed or not. The vector loops that find a pixel's place in it are exact, though they use wrapping arithmetic.
+- **Changes.** A call on the stage is refused just when its sprite is gone, a number is out of range or a backdrop is the wrong size, and then it changes nothing. Otherwise it makes its own change and no other. Every other id still names a sprite with the same costume, pose and visibility, in the same order, and the pen and the backdrop leave each other alone.
+- **Mixing.** Painting one color on another gives the nearest color to their exact mixture.
+- **No crashes.** Making a costume or a stage never panics, and nor does a change, a question or a drawing, apart from the one check below. That supposes that memory doesn't run out.
 
 Asking can't change the picture, because questions and drawings get the stage read-only, which the compiler enforces.
 
 ## What's only tested
-- That answers, contacts and highlights agree with a full drawing without the asker, so that holes, soft edges and hidden colors don't count. tests/ compares them, and the drawing and the pen, with a plain stage that works out every pixel, on random scenes. test/large_stages.stet checks the built code against its own drawings at full size.
-- That a sprite's row spans have exactly the pixels that its pose covers, and that the bounds on colors never rule out one that could be mixed.
-- That no pose, center or line crashes the stage. Indexes and sums that aren't proved safe are checked at run time, apart from those in the two vector loops that find a pixel's place in a costume. They still can't read outside it.
+- **Turning a pose into positions in the costume.** That takes floats, a sine and a cosine, and gives a start and two steps along each of the costume's axes, in whole numbers. The proofs begin from those numbers, so they say that answers and drawings agree about where a sprite is, but not that it's where its pose says. placement.tests compares that with trigonometry, at every scale.
+- **Which pixels a pen line covers.** That takes floats too. It's proved that just the pixels that were found get the ink.
+- That a removed sprite's id is never given out again, that `Image`'s calls and `Costume.image` put each pixel in its place, that every call comes to an end, and that the shortcuts skip enough to be fast, which only the benchmarks and extent.tests would notice.
+
+tests/ also compares drawings, answers, contacts and highlights with a plain stage on random scenes. It has its own arithmetic for poses, lines and mixing. test/large_stages.stet checks the built code against its own drawings at full size.
+
+## What's checked at run time
+`add`, `set_pose` and `set_costume` check that a pose's angle gives a number of quarter turns, and a sine and a cosine from -1 to 1, and would panic if it didn't. The tests try angles of every size, and the floats next to each quarter turn.
