@@ -1,7 +1,6 @@
 // A slow and obvious stage, which works out every pixel from every layer and remembers nothing.
 // It shares no code with the real stage, apart from the types that a program passes in.
 
-import arrays
 import ../touching { Color, Image, Point, Pose, SpriteId }
 
 pub data PlainSprite { id: SpriteId, image: Image, center: Point, pose: Pose, is_visible: Bool }
@@ -34,11 +33,11 @@ pub fn PlainStage.pixels_of(self, sprite: PlainSprite) -> List<Color> {
 // A center on the very edge of a texel could fairly go either way, so this follows the rule in
 // NOTES.md: positions and steps are kept to 32 binary places, and one that's within 2^-17 of the
 // next texel counts as in it.
-fn rounded(terms: [F64; 3]) -> [F64; 3] {
-  arrays.map(terms, term => (term * 4_294_967_296.0).round() / 4_294_967_296.0)
+fn rounded(terms: [F64]) -> List<F64> {
+  terms.map(term => (term * 4_294_967_296.0).round() / 4_294_967_296.0)
 }
 
-fn texel_at(terms: [F64; 3], x: Int, y: Int) -> Int {
+fn texel_at(terms: [F64], x: Int, y: Int) -> Int {
   position = terms[0] + F64(x) * terms[1] + F64(y) * terms[2]
   (position + 1.0 / 131_072.0).floor().to_int_clamped(-1, 16_384)
 }
