@@ -73,6 +73,17 @@ pub proof fn highlight_is_the_contact(stage: Stage, id: SpriteId, wanted: Color,
   }
 }
 
+// Rule 6: the calls' own claims say that they refuse just what isn't in range. These are the
+// ranges, in the README's numbers and not the code's, so that a slip in a limit can't change both.
+pub proof fn ranges_are_as_documented(point: Point, pose: Pose) {
+  claim point.is_in_range() == (-1e9 <= point.x <= 1e9 and -1e9 <= point.y <= 1e9)
+  claim pose.is_in_range()
+    == (-1e9 <= pose.x <= 1e9
+      and -1e9 <= pose.y <= 1e9
+      and pose.degrees.is_finite()
+      and 0.0 <= pose.size <= 16_384.0)
+}
+
 // Whether each sprite that shows at a pixel, apart from this one, is in a layer below `level`.
 spec fn Stage.others_are_below(self, id: SpriteId, level: Int, pixel: Pixel) -> Bool {
   every key: Id<Sprite> {
