@@ -260,3 +260,22 @@ test "a pile of sprites in one tile agrees too, as they're moved, reordered and 
     }
   }
 }
+
+test "a line's edge is the plain stage's, however long or wide the line is" {
+  (run, rise) = each((1.0, 0.0), (0.0, -1.0), (0.6, 0.8), (-0.96, 0.28), (1.0, 1e-6))
+  (behind, ahead) = each((0.0, 0.0), (9.0, 7.0), (1e5, 1e5), (4e8, 0.0), (3e8, 4e8))
+  width = each(1, 2, 101, 5000, 999_999_999, 1_000_000_000)
+
+  // The line passes half its width from the middle of the stage, so that its edge is in view.
+  (x, y) = (20.5 - rise * F64(width) / 2.0, 10.5 + run * F64(width) / 2.0)
+  from = Point { x: x - behind * run, y: y - behind * rise }
+  to = Point { x: x + ahead * run, y: y + ahead * rise }
+
+  (ink, paper) = (Color.rgb(0, 0, 255), Color.rgb(255, 255, 255))
+  backdrop = Image.filled(40, 20, paper)
+  var real = Stage(backdrop), plain = PlainStage { backdrop, pen: List.filled(40 * 20, clear) }
+  real.draw_line(from, to, width, ink)
+  plain.draw_line(from, to, width, ink)
+  picture = real.render().pixels
+  expect picture == plain.render() and picture.has(ink) and picture.has(paper)
+}

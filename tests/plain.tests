@@ -55,29 +55,29 @@ pub fn PlainStage.render(self) -> List<Color> {
 
 pub fn PlainStage.stamp(edit self, layer: Int) { paint(@pixels_of(@sprites[layer]), edit @pen) }
 
-// This counts in half pixels, so that it needs no floats.
+// This counts in half pixels, so that it needs no floats. The longest lines take 128 bits.
 pub fn PlainStage.draw_line(edit self, from: Point, to: Point, width: Int, ink: Color) {
   (ax, ay) = (snapped(from.x, width), snapped(from.y, width))
   (bx, by) = (snapped(to.x, width), snapped(to.y, width))
   sheet = Image.painted(@backdrop.width, @backdrop.height, (column, row) => {
-    (x, y) = (2 * column + 1, 2 * row + 1)
+    (x, y) = (i128(2 * column + 1), i128(2 * row + 1))
     is_at_an_end = min(square(x - ax, y - ay), square(x - bx, y - by)) <= width * width
     is_between = (x - ax) * (bx - ax) + (y - ay) * (by - ay) > 0
       and (x - bx) * (ax - bx) + (y - by) * (ay - by) > 0
     twice_triangle = (ax - x) * (by - y) - (bx - x) * (ay - y)
-    is_beside = twice_triangle.pow(2) <= width * width * square(bx - ax, by - ay)
+    is_beside = twice_triangle * twice_triangle <= width * width * square(bx - ax, by - ay)
     if is_at_an_end or (is_between and is_beside) { ink } else { clear }
   })
 
   paint(sheet.pixels, edit @pen)
 }
 
-fn snapped(position: F64, width: Int) -> Int {
+fn snapped(position: F64, width: Int) -> i128 {
   halves = (2.0 * position).floor().to_int() else panic("a position is finite")
   if halves.floor_mod(2) == width % 2 { halves } else { halves + 1 }
 }
 
-fn square(x: Int, y: Int) -> Int { x * x + y * y }
+fn square(x: i128, y: i128) -> i128 { x * x + y * y }
 
 fn paint(sheet: [Color], edit picture: [Color]) {
   for at, top in sheet {
