@@ -27,6 +27,22 @@ test "a translucent sprite is mixed with what's behind it" {
   expect drawn(stage.render()) == "p"
 }
 
+test "a sprite turns about its center, however far away that is" {
+  far = each(20_000.0, 999_999_990.0, -999_999_990.0)
+  var stage = Stage(pictured("www www"))
+  moon = stage.add(Costume.with_center(pictured("rg by"), point(far, far)), at(far + 1.0, far))
+  expect drawn(stage.render()) == "wrg wby"
+  stage.set_pose(moon, Pose { x: 2.0 - far, y: far, degrees: 90.0 })
+  expect drawn(stage.render()) == "brw ygw"
+}
+
+test "a costume gives back its image, whether or not it's large enough to be packed" {
+  (width, height) = each((3, 2), (320, 240))
+  picture = Image.painted(width, height, (x, y) => Color.rgba(u8(x % 7), 0, 0, u8(y % 11)))
+  copied = Costume(picture).image()
+  expect copied.width == width and copied.pixels == picture.pixels
+}
+
 test "a center that can't be placed is refused" {
   center = Point { x: 0.0, y: each(F64.nan(), F64.infinity(), -2e9) }
   expect Costume.with_center(pictured("r"), center) fails :bad_center
