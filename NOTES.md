@@ -1,8 +1,11 @@
 # Notes
 
 ## Open questions
+- **Should a sprite stay on the same pixels when it's mirrored or turned around?** One with an odd width or height, at a whole x and y, doesn't. Its pixels' edges fall on the centers of the stage's, and the tie goes right or down in the costume. So a square of 41 by 41 at (50, 50) covers columns 29 to 69, but 30 to 70 once it's mirrored. It can touch a wall just by turning, and mirroring one of two planks opens a crack where blue shows and is touched. Ties could go right or down on the stage instead, which would move such sprites by a pixel in today's pictures. SPEC.md doesn't say.
+- **Should an id from another stage be refused?** It may name one of this stage's sprites, and then `remove` takes that one off with no warning. The same goes for an id that was given out after a stage was copied, once the program goes back to the copy, as an undo does. To refuse them, `add` would need a random number or a name from the caller.
+- **Should a sprite that's thinner than a pixel still touch?** It only does where it covers a pixel's center, as in the drawing. A level beam that's 1 pixel thick, at size 0.9 and a whole y, shows nothing and touches nothing. Drawing every sprite at least a pixel thick would change that.
 - **Does a half-transparent pixel of the asking sprite touch?** SPEC.md says that only opaque pixels count, so only an alpha of 255 does. A sprite that's translucent all over never touches anything.
-- **How near does a color have to be?** SPEC.md asks for exact agreement with the drawing, so there's no tolerance.
+- **How near does a color have to be?** SPEC.md asks for exact agreement with the drawing, so there's no tolerance. Blue ink with an alpha below 128 never becomes exactly blue on white, however often it's painted, since each coat is rounded.
 - **Can a hidden sprite ask?** SPEC.md doesn't say. It can, and gets the answer that it would get if it were shown, since the asking sprite is left out of the picture anyway.
 
 ## Rules that must always hold

@@ -43,6 +43,8 @@ Positions are in pixels from the stage's top left corner, with y downward. A `Po
 
 The arithmetic sets some limits: an image's sides and a sprite's size go up to 16,384, and coordinates and pen widths to a billion. A call fails with a `Refusal` for a NaN, a number out of range or a sprite that has been removed. `Image.from_rgba` fails with a `BadImage`, while `filled` and `painted` panic on a side that's out of range.
 
+Use a sprite's id only with the stage that gave it out, or a later copy of that stage. On any other, including an earlier copy that's kept for undo, it may name a different sprite, and isn't refused.
+
 ## Speed
 The stage is cut into tiles of 32 by 16 pixels. When a sprite moves, its row spans in each tile are traced into bit masks. A question skips the tiles where no mixture of the colors could be the wanted one. In the rest, it overlaps the spans from front to back, samples the few pixels that could still match, and stops at the first tile that has a hit. Drawing uses the same spans, so it never samples what's hidden.
 
@@ -56,7 +58,9 @@ All the times are for one core of a 3.4 GHz EPYC. These are from bench/main.stet
 | 480 by 360, 300 sprites | 0.05 to 0.8 µs | 1.2 µs | 0.22 ms |
 | 1920 by 1080, 5,000 sprites | 0.07 to 2.4 µs | 3.3 µs | 4.3 ms |
 
-A move takes time for each tile that the sprite is in, and the sprite keeps 144 bytes in each. A hidden sprite, or one that's in more than 512 tiles, costs neither, and is traced when it's needed instead. Making a costume or setting a backdrop surveys every pixel, so make costumes once, and reuse them.
+A move takes time for each tile that the sprite is in, and the sprite keeps 144 bytes in each. A hidden sprite, or one that's in more than 512 tiles, costs neither, and is traced when it's needed instead.
+
+Crowds cost more. Entering or leaving a tile, or changing costume, takes time for each other sprite in the tile, and changing layer or being removed also takes time for each sprite on the stage. So giving every sprite in one pile a new costume takes 3 ms for 300 of them, but 3 s for 10,000. Making a costume or setting a backdrop surveys every pixel, so make costumes once, and reuse them.
 
 ## What's proved
 scene.stet gives the plain rule for a pixel's color: start from the backdrop on white, and paint the pen layer and then each visible sprite, from back to front. These hold for every stage that the calls can make. rules.stet states the main ones about the public calls, and touching.stet has each call's own.
@@ -66,8 +70,8 @@ scene.stet gives the plain rule for a pixel's color: start from the backdrop on 
 - **Contacts and highlights.** `contact` lists just those pixels, in order, in runs that are as long as they can be. `render_contact` paints each of them once, and is otherwise the same as `render`.
 - **The shortcuts.** A sprite's row spans have exactly the pixels that it covers, and its box and radius hold all that it shows. The bounds on colors never skip a pixel that has the wanted one, however many mixtures were rounded on the way. What each tile remembers of its sprites and colors is true after every change.
 - **Costumes.** A costume has its image's color at each of its pixels, packed or not. The vector loops that find a pixel's place in it are exact, though they use wrapping arithmetic.
-- **Changes.** A call on the stage is refused just when its sprite is gone, a number is out of range or a backdrop is the wrong size, and then it changes nothing. Otherwise it makes its own change and no other. Every other id still names a sprite with the same costume, pose and visibility, in the same order, and the pen and the backdrop leave each other alone.
-- **Mixing.** Painting one color on another gives the nearest color to their exact mixture.
+- **Changes.** A call on the stage is refused just when its sprite is gone, a number is outside the limits above or a backdrop is the wrong size, and then it changes nothing. Otherwise it makes its own change and no other. Every other id still names a sprite with the same costume, pose and visibility, in the same order, and the pen and the backdrop leave each other alone.
+- **Mixing.** Painting one color on another gives the nearest color to their exact mixture. With several translucent layers, each is rounded in turn.
 - **No crashes.** Making a costume or a stage never panics, and nor does a change, a question or a drawing, apart from the one check below. That supposes that memory doesn't run out.
 
 Asking can't change the picture, because questions and drawings get the stage read-only, which the compiler enforces.
@@ -75,9 +79,9 @@ Asking can't change the picture, because questions and drawings get the stage re
 ## What's only tested
 - **Turning a pose into positions in the costume.** That takes floats, a sine and a cosine, and gives a start and two steps along each of the costume's axes, in whole numbers. The proofs begin from those numbers, so they say that answers and drawings agree about where a sprite is, but not that it's where its pose says. placement.tests compares that with trigonometry, at every scale.
 - **Which pixels a pen line covers.** That takes floats too. It's proved that just the pixels that were found get the ink.
-- That a removed sprite's id is never given out again, that `Image`'s calls and `Costume.image` put each pixel in its place, that every call comes to an end, and that the shortcuts skip enough to be fast, which only the benchmarks and extent.tests would notice.
+- Which `Refusal` a refused call gives, that a removed sprite's id is never given out again, that `Image`'s calls and `Costume.image` put each pixel in its place, that every call comes to an end, and that the shortcuts skip enough to be fast, which only the benchmarks and extent.tests would notice.
 
-tests/ also compares drawings, answers, contacts and highlights with a plain stage on random scenes. It has its own arithmetic for poses, lines and mixing. test/large_stages.stet checks the built code against its own drawings at full size.
+tests/ also compares drawings, answers, contacts and highlights with a plain stage on random scenes. It has its own arithmetic for poses, lines and mixing. test/large_stages.stet checks the built code against its own drawings, on crowded stages and on the widest and the tallest.
 
 ## What's checked at run time
 `add`, `set_pose` and `set_costume` check that a pose's angle gives a number of quarter turns, and a sine and a cosine from -1 to 1, and would panic if it didn't. The tests try angles of every size, and the floats next to each quarter turn.
