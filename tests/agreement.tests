@@ -7,7 +7,7 @@ import ./plain { PlainSprite, PlainStage, clear }
 // With so few colors, the same one turns up in many layers.
 const opaque_colors = [Color.rgb(0, 0, 255), Color.rgb(255, 0, 0), Color.rgb(255, 255, 255)]
 
-fn one_of<T: Copy>(edit rng: Rng, choices: [T]) -> T { choices[rng.below(choices.size)] }
+pub fn one_of<T: Copy>(edit rng: Rng, choices: [T]) -> T { choices[rng.below(choices.size)] }
 
 fn any_color(edit rng: Rng) -> Color {
   alpha = one_of(edit rng, [u8(0), 0, 255, 255, 255, 255, 255, 1, 128, 254])
@@ -20,7 +20,7 @@ fn any_color(edit rng: Rng) -> Color {
 }
 
 // An image is a few patches on a plain field, and now and then it's speckled too.
-fn any_image(edit rng: Rng, width: Int, height: Int) -> Image {
+pub fn any_image(edit rng: Rng, width: Int, height: Int) -> Image {
   var pixels = List.filled(width * height, any_color(edit rng))
   for _ in 0..rng.below(5) {
     (left, top, patch) = (rng.below(width), rng.below(height), any_color(edit rng))
@@ -46,10 +46,11 @@ fn any_point(edit rng: Rng, within: Image) -> Point {
 fn any_pose(edit rng: Rng, backdrop: Image) -> Pose {
   position = any_point(edit rng, backdrop)
   (angle, scale) = (720.0 * rng.float() - 360.0, 0.2 + 4.0 * rng.float())
+  round_angle = 15.0 * F64(rng.below(24))
   Pose {
     x: if rng.chance(0.03) { one_of(edit rng, [-1e9, 1e9]) } else { position.x },
     y: position.y,
-    degrees: one_of(edit rng, [0.0, 90.0, 180.0, 45.0, 1e300, angle, angle, angle]),
+    degrees: one_of(edit rng, [0.0, 90.0, 180.0, 45.0, 1e300, round_angle, angle, angle, angle]),
     size: one_of(edit rng, [1.0, 1.0, 3.0, 12.0, scale, scale, scale, 0.0, 0.001, 16_384.0]),
     is_mirrored: rng.chance(0.3),
   }

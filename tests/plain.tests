@@ -23,23 +23,36 @@ pub fn PlainStage.pixels_of(self, sprite: PlainSprite) -> List<Color> {
   first_u = sprite.center.x + flip * (right * cos + down * sin)
   first_v = sprite.center.y + (down * cos - right * sin)
   (u, v) = (rounded([first_u, flip * cos, flip * sin]), rounded([first_v, -sin, cos]))
+  turn = pose.degrees.floor_mod(360.0)
+  (u_heading, v_heading) = (if pose.is_mirrored { turn + 180.0 } else { turn }, turn + 90.0)
   sheet = Image.painted(@backdrop.width, @backdrop.height, (x, y) => {
-    sprite.image.get(texel_at(u, x, y), texel_at(v, x, y)) else clear
+    sprite.image.get(texel_at(u, u_heading, x, y), texel_at(v, v_heading, x, y)) else clear
   })
 
   sheet.pixels
 }
 
-// A center on the very edge of a texel could fairly go either way, so this follows the rule in
-// NOTES.md: positions and steps are kept to 32 binary places, and one that's within 2^-17 of the
-// next texel counts as in it.
+// As NOTES.md says, positions and steps are kept to 32 binary places.
 fn rounded(terms: [F64]) -> List<F64> {
   terms.map(term => (term * 4_294_967_296.0).round() / 4_294_967_296.0)
 }
 
-fn texel_at(terms: [F64], x: Int, y: Int) -> Int {
+// `heading` is the way that the texels run on the stage, in degrees clockwise from the right.
+fn texel_at(terms: [F64], heading: F64, x: Int, y: Int) -> Int {
   position = terms[0] + F64(x) * terms[1] + F64(y) * terms[2]
-  (position + 1.0 / 131_072.0).floor().to_int_clamped(-1, 16_384)
+  edge = position.round()
+  is_tie = (position - edge).abs() <= 1.0 / 131_072.0
+  is_past = if is_tie { is_right_or_below(heading) } else { position > edge }
+  (if is_past { edge } else { edge - 1.0 }).to_int_clamped(-1, 16_384)
+}
+
+// Whether crossing an edge at this heading leads to its right, or below it if it's nearer level
+// than upright. One that's at 45 degrees, give or take a hair, counts as upright.
+fn is_right_or_below(heading: F64) -> Bool {
+  (degrees, hair) = (heading.floor_mod(360.0), 1e-7)
+  is_to_the_right = degrees <= 45.0 + hair or degrees >= 315.0 - hair
+  is_below = 45.0 + hair < degrees < 135.0 - hair
+  is_to_the_right or is_below
 }
 
 pub fn PlainStage.render(self) -> List<Color> {

@@ -1,7 +1,9 @@
 // What a pixel shows when its center is on the edge of one of a costume's pixels.
 
+import random { Rng }
 import ../sketches { blue, drawn, pictured, red }
 import ../touching { Color, Costume, Image, Point, Pose, Run, Stage }
+import ./agreement { any_image, one_of }
 
 const brown = Color.rgb(140, 90, 40)
 
@@ -73,4 +75,157 @@ test shown_at_corner {
   120.0 => "g"
   210.0 => "r"
   300.0 => "b"
+}
+
+// A costume's image and center, which these tests can flip and turn for themselves.
+data Art { image: Image, center: Point }
+
+fn Art.flipped(self) -> Art {
+  (width, height) = (@image.width, @image.height)
+  Art {
+    image: Image.painted(width, height, (x, y) => @image.pixels[y * width + (width - 1 - x)]),
+    center: Point { x: F64(width) - @center.x, y: @center.y },
+  }
+}
+
+fn Art.transposed(self) -> Art {
+  Art {
+    image: Image.painted(
+      @image.height,
+      @image.width,
+      (x, y) => @image.pixels[x * @image.width + y],
+    ),
+    center: Point { x: @center.y, y: @center.x },
+  }
+}
+
+fn Art.upside_down(self) -> Art { @transposed().flipped().transposed() }
+
+// Each side is flipped at most once, so that the center is rounded no more than it has to be.
+fn Art.as_posed(self, is_mirrored: Bool, quarter_turns: Int) -> Art {
+  turns = quarter_turns.floor_mod(4)
+  var art = self
+  if is_mirrored != (turns >= 2) { art = art.flipped() }
+  if turns == 1 or turns == 2 { art = art.upside_down() }
+  if turns % 2 == 1 { art.transposed() } else { art }
+}
+
+// No two of its pixels are the same, and a few are clear or translucent.
+fn any_art(edit rng: Rng) -> Art {
+  (width, height) = (rng.between(1, 41), rng.between(1, 21))
+  alphas = List.filled_by(width * height, _ => one_of(edit rng, [u8(255), 255, 255, 255, 128, 0]))
+  Art {
+    image: Image.painted(width, height, (x, y) => {
+      Color.rgba(u8(6 * x), u8(12 * y), 9, alphas[y * width + x])
+    }),
+    center: Point { x: any_half(edit rng, width), y: any_half(edit rng, height) },
+  }
+}
+
+fn any_half(edit rng: Rng, most: Int) -> F64 { F64(rng.between(0, 2 * most)) / 2.0 }
+
+// All that a program can learn about where a sprite is.
+data Sighting {
+  drawing: List<Color>,
+  is_touching: Bool,
+  contact: List<Run>,
+  highlighted: List<Color>,
+  stamped: List<Color>,
+}
+
+fn sighting(backdrop: Image, art: Art, pose: Pose) -> Sighting {
+  var stage = Stage(backdrop)
+  id = stage.add(Costume.with_center(art.image, art.center), pose)
+  wanted = stage.render_without(id).pixels[0]
+  var seen = Sighting {
+    drawing: stage.render().pixels,
+    is_touching: stage.is_touching(id, wanted),
+    contact: stage.contact(id, wanted),
+    highlighted: stage.render_contact(id, wanted, brown).pixels,
+    stamped: [],
+  }
+
+  stage.stamp(id)
+  seen.stamped = stage.render_without(id).pixels
+  seen
+}
+
+// Returns a distance in texels: none, a hair, the very end of the allowance for rounding, or any.
+fn any_miss(edit rng: Rng) -> F64 {
+  limit = 0.5.powi(17) + F64(rng.between(-2, 2)) * 0.5.powi(33)
+  anything = rng.float()
+  one_of(edit rng, [-1.0, 1.0]) * one_of(edit rng, [0.0, 1e-9, limit, limit, anything])
+}
+
+test "a mirrored or quarter-turned sprite is the same as one whose picture was made that way" (
+  seed: u64,
+) {
+  var rng = random.new(seed)
+  backdrop = any_image(edit rng, 40, 20)
+  var art = any_art(edit rng)
+  size = one_of(edit rng, [1.0, 1.0, 1.0, 0.5, 0.1, 1.0 / 16_384.0, 0.9, 3.0, 16_384.0])
+  if rng.chance(0.3) { art.center.x += any_miss(edit rng) }
+  if rng.chance(0.3) { art.center.y += any_miss(edit rng) }
+  if rng.chance(0.2) {
+    art.center.x += one_of(edit rng, [-9e8, 9e8]) / max(size, 1.0)
+  }
+
+  for is_mirrored in [false, true] {
+    for quarter_turns in -1..5 {
+      // This puts one of the costume's corners on the stage, however far away its center is.
+      made = art.as_posed(is_mirrored, quarter_turns)
+      unturned = Pose {
+        x: any_half(edit rng, 20) + (made.center.x.round() + any_miss(edit rng)) * size,
+        y: any_half(edit rng, 10) + (made.center.y.round() + any_miss(edit rng)) * size,
+        size,
+      }
+
+      turned = Pose { ..unturned, degrees: 90.0 * F64(quarter_turns), is_mirrored }
+      expect sighting(backdrop, art, turned) == sighting(backdrop, made, unturned)
+    }
+  }
+}
+
+// It has pixels' centers on the costume's edges, even if it's slanted.
+fn any_tied_pose(edit rng: Rng, degrees: F64) -> Pose {
+  Pose {
+    x: F64(rng.below(40)) + one_of(edit rng, [0.0, 0.5, 0.5]),
+    y: F64(rng.below(20)) + one_of(edit rng, [0.0, 0.5, 0.5]),
+    degrees,
+    size: one_of(edit rng, [1.0, 1.0, 0.5, 3.0]),
+    is_mirrored: rng.chance(0.5),
+  }
+}
+
+const round_angles = [0.0, 30.0, 45.0, 60.0]
+
+test "at a slant too, mirroring a sprite is the same as flipping its picture" (seed: u64) {
+  var rng = random.new(seed)
+  (backdrop, art) = (any_image(edit rng, 40, 20), any_art(edit rng))
+  for quarter_turns in 0..4 {
+    for angle in round_angles {
+      pose = any_tied_pose(edit rng, 90.0 * F64(quarter_turns) + angle)
+      expect sighting(backdrop, art, Pose { ..pose, is_mirrored: true })
+        == sighting(backdrop, art.flipped(), Pose { ..pose, is_mirrored: false })
+    }
+  }
+}
+
+test "a hair's difference in a pose moves nothing" (seed: u64) {
+  var rng = random.new(seed)
+  (backdrop, art) = (any_image(edit rng, 40, 20), any_art(edit rng))
+  hairs = [-1e-9, 0.0, 1e-9]
+  for quarter_turns in 0..4 {
+    for angle in round_angles {
+      pose = any_tied_pose(edit rng, 90.0 * F64(quarter_turns) + angle)
+      near = Pose {
+        ..pose,
+        x: pose.x + one_of(edit rng, hairs),
+        y: pose.y + one_of(edit rng, hairs),
+        degrees: pose.degrees + one_of(edit rng, hairs),
+      }
+
+      expect sighting(backdrop, art, near) == sighting(backdrop, art, pose)
+    }
+  }
 }
