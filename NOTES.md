@@ -1,7 +1,6 @@
 # Notes
 
 ## Open questions
-- **Should a sprite stay on the same pixels when it's mirrored or turned around?** One with an odd width or height, at a whole x and y, doesn't. Its pixels' edges fall on the centers of the stage's, and the tie goes right or down in the costume. So a square of 41 by 41 at (50, 50) covers columns 29 to 69, but 30 to 70 once it's mirrored. It can touch a wall just by turning, and mirroring one of two planks opens a crack where blue shows and is touched. Ties could go right or down on the stage instead, which would move such sprites by a pixel in today's pictures. SPEC.md doesn't say.
 - **Should an id from another stage be refused?** It may name one of this stage's sprites, and then `remove` takes that one off with no warning. The same goes for an id that was given out after a stage was copied, once the program goes back to the copy, as an undo does. To refuse them, `add` would need a random number or a name from the caller.
 - **Should a sprite that's thinner than a pixel still touch?** It only does where it covers a pixel's center, as in the drawing. A level beam that's 1 pixel thick, at size 0.9 and a whole y, shows nothing and touches nothing. Drawing every sprite at least a pixel thick would change that.
 - **Does a half-transparent pixel of the asking sprite touch?** SPEC.md says that only opaque pixels count, so only an alpha of 255 does. A sprite that's translucent all over never touches anything.
@@ -9,12 +8,13 @@
 - **Can a hidden sprite ask?** SPEC.md doesn't say. It can, and gets the answer that it would get if it were shown, since the asking sprite is left out of the picture anyway.
 
 ## Rules that must always hold
-1. My sprite is touching blue exactly when the stage, drawn without my sprite, has blue under it.
+1. My sprite is touching blue exactly when the stage, drawn without my sprite, has blue under one of its opaque pixels.
 2. Only my sprite's opaque pixels touch. Its holes and soft edges don't, and it never touches itself.
 3. Blue that's hidden behind another opaque sprite doesn't count.
 4. Asking never changes the picture.
 5. The highlight shows every pixel of the contact, and no others.
 6. Nothing that my program does to a sprite or the pen crashes the stage, and a change that's refused changes nothing.
+7. A sprite that's mirrored, or turned by whole quarter turns, draws and touches exactly as it would if I had flipped or turned its picture and its center beforehand, and left the sprite unturned. So one whose picture is the same both ways never moves.
 
 ## Other rules
 - The stage is white behind its backdrop, so every pixel that it shows is opaque, and nothing ever touches a translucent color.
@@ -24,7 +24,9 @@
 - A hidden sprite isn't drawn, hides nothing and can't be touched. It keeps its layer, and can still stamp.
 - Moving a sprite to a layer beyond the front or the back puts it at the front or the back.
 - A sprite whose size is 0, or below 1/16,384, shows nothing and touches nothing. A negative size is refused.
-- A pixel whose center is exactly between two of a costume's pixels shows the one that's further right or down in the costume. Positions in a costume are kept to 32 binary places, and one that's within 2^-17 of the next pixel counts as in it.
+- A pixel whose center is on an edge between two of a costume's pixels, or on its rim, shows what's to the right of that edge on the stage, or what's below it if the edge is nearer level than upright. At a corner, that settles each of the two edges. It's so at every size, angle and center, mirrored or not, so a shrunken sprite may show other columns of its costume when it's mirrored.
+- An edge at 45 degrees counts as upright, so the pixel shows what's to its right. So does one that's within 0.00000004 degrees of that, as small turns that add up to 45 may leave it.
+- Positions in a costume are kept to 32 binary places, and a center that's within 2^-17 of a costume's pixel to either side of an edge counts as on it.
 - A new backdrop has to be the stage's size, and keeps what the pen has drawn.
 - A pen line has round ends and hard edges, and is at least 1 wide. Its ends snap to pixel centers if its width is odd, and to pixel corners if it's even.
 - The highlight is painted over everything, including sprites in front of the contact, and only in the picture that's returned.

@@ -39,7 +39,7 @@ A sprite is touching a color when one of its opaque pixels is on a pixel that's 
 | Ask | `is_touching(sprite, color)`, or `contact(sprite, color)` for every touching pixel, in runs along rows |
 | Draw | `render()`, `render_without(sprite)`, `render_contact(sprite, color, highlight)` |
 
-Positions are in pixels from the stage's top left corner, with y downward. A `Pose` has `x`, `y`, `degrees` (clockwise), `size` (1.0 is the costume's own) and `is_mirrored`. Each pixel shows the costume's pixel that's under its center, with no smoothing.
+Positions are in pixels from the stage's top left corner, with y downward. A `Pose` has `x`, `y`, `degrees` (clockwise), `size` (1.0 is the costume's own) and `is_mirrored`. Each pixel shows the costume's pixel that's under its center, with no smoothing. A center that's on an edge shows what's to the right of it on the stage, or below it if the edge is nearer level than upright. So mirroring a sprite, or giving it quarter turns, is exactly like flipping or turning its picture and its center beforehand.
 
 The arithmetic sets some limits: an image's sides and a sprite's size go up to 16,384, and coordinates and pen widths to a billion. A call fails with a `Refusal` for a NaN, a number out of range or a sprite that has been removed. `Image.from_rgba` fails with a `BadImage`, while `filled` and `painted` panic on a side that's out of range.
 
@@ -78,6 +78,7 @@ Asking can't change the picture, because questions and drawings get the stage re
 
 ## What's only tested
 - **Turning a pose into positions in the costume.** That takes floats, a sine and a cosine, and gives a start and two steps along each of the costume's axes, in whole numbers. The proofs begin from those numbers, so they say that answers and drawings agree about where a sprite is, but not that it's where its pose says. placement.tests compares that with trigonometry, at every scale.
+- **Which side of an edge a center shows,** and so that a sprite doesn't jump when it's mirrored or turned around. tests/ties.tests compares such sprites with ones whose pictures were flipped or turned beforehand, and with ones whose poses differ by a hair.
 - **Which pixels a pen line covers.** That takes floats too. It's proved that just the pixels that were found get the ink.
 - Which `Refusal` a refused call gives, that a removed sprite's id is never given out again, that `Image`'s calls and `Costume.image` put each pixel in its place, that every call comes to an end, and that the shortcuts skip enough to be fast, which only the benchmarks and extent.tests would notice.
 

@@ -119,5 +119,5 @@ internal fn Costume.place(self, pose: Pose, stage: Rect) -> Placement {
     }
   }
 
-  Placement(pose, @artwork.center, @artwork.visible, stage)
+  Placement(pose, @width(), @height(), @artwork.center, @artwork.visible, stage)
 }

@@ -8,7 +8,8 @@ const stage = Rect { left: 0, top: 0, right: 100, bottom: 100 }
 
 fn area_when_turned(image: Image, degrees: F64) -> Rect {
   middle = Point { x: F64(image.width) / 2.0, y: F64(image.height) / 2.0 }
-  Placement(Pose { x: 50.0, y: 50.0, degrees }, middle, Extent(image), stage).area
+  pose = Pose { x: 50.0, y: 50.0, degrees }
+  Placement(pose, image.width, image.height, middle, Extent(image), stage).area
 }
 
 test "an area leaves out a costume's clear margin" {
@@ -34,8 +35,8 @@ test "an area is tight far across the largest stage, however large or small the 
   (side, size) = each((1, 4096.0), (8, 8.0), (64, 1.0), (1024, 0.0625), (16_384, 1.0 / 4096.0))
   largest = Rect { left: 0, top: 0, right: max_side, bottom: max_side }
   whole = Extent { box: Rect { left: 0, top: 0, right: side, bottom: side } }
-  placement =
-    Placement(Pose { x: 12_000.0, y: 9000.0, size }, Point { x: 0.0, y: 0.0 }, whole, largest)
+  pose = Pose { x: 12_000.0, y: 9000.0, size }
+  placement = Placement(pose, side, side, Point { x: 0.0, y: 0.0 }, whole, largest)
   length = (F64(side) * size).to_int() else panic("it's whole")
   expect placement.area
     == Rect { left: 12_000, top: 9000, right: 12_000 + length, bottom: 9000 + length }

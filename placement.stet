@@ -7,7 +7,7 @@
 import ./color { Color }
 import ./extent { Extent }
 import ./geometry { Coordinate, Point, Rect, no_rect }
-import ./image { Image, max_side }
+import ./image { Image, Side, max_side }
 import ./tile { Pixel }
 
 // At this size, one texel is as large as the largest stage.
@@ -19,9 +19,13 @@ const min_drawn_size = 1.0 / max_size
 pub const fraction_bits = 32
 const one_texel = 1 << fraction_bits
 
-// Rounding the steps adds up to less than this across the largest stage. It's added to every
-// position, so that a center that's exactly on the edge between two texels always gets the later.
+// Rounding the steps adds up to less than this across the largest stage. Every position is moved
+// this far right or down the stage, so that a center that's on a texel's edge always goes that way.
 const tie_breaker = 1 << 15
+
+// An edge counts as upright unless it's nearer level by more than this, so that an angle that's a
+// hair from 45 degrees settles ties as 45 does.
+const slant_allowance = 1e-9
 
 // The costume is mirrored left to right, scaled and then turned clockwise, all about its center,
 // and that center is put at x and y.
@@ -53,6 +57,13 @@ pub spec fn Ramp.position(self, x: Int, y: Int) -> Int { @origin + @per_column *
 pub spec fn texel_of(position: Int) -> Int { position >> fraction_bits }
 
 pub spec fn Ramp.texel_at(self, pixel: Pixel) -> Int { texel_of(@position(pixel.x, pixel.y)) }
+
+// Returns the ramp that counts a row or a column of `side` texels from its other end.
+fn Ramp.reversed(self, side: Side) -> Ramp {
+  claim every pixel: Pixel { result.texel_at(pixel) == side - 1 - @texel_at(pixel) }
+
+  Ramp { origin: side * one_texel - 1 - @origin, per_column: -@per_column, per_row: -@per_row }
+}
 
 // How far a position can advance and stay in its texel.
 pub spec fn room_of(position: Int) -> Int { (texel_of(position) + 1) * one_texel - 1 - position }
@@ -130,8 +141,15 @@ pub data Placement { u: Ramp, v: Ramp, area: Rect }
 const outside = Ramp { origin: -1, per_column: 0, per_row: 0 }
 const nowhere = Placement { u: outside, v: outside, area: no_rect }
 
-// Places a costume whose visible texels are all in `visible`.
-pub fn Placement.new(pose: Pose, center: Point, visible: Extent, stage: Rect) -> Placement {
+// Places a costume of `width` by `height`, whose visible texels are all in `visible`.
+pub fn Placement.new(
+  pose: Pose,
+  width: Side,
+  height: Side,
+  center: Point,
+  visible: Extent,
+  stage: Rect,
+) -> Placement {
   require pose.is_in_range(), center.is_in_range()
   claim result.area.is_part_of(stage)
   claim every pixel: Pixel {
@@ -142,13 +160,19 @@ pub fn Placement.new(pose: Pose, center: Point, visible: Extent, stage: Rect) ->
 
   if pose.size < min_drawn_size or visible.box.is_empty() { return nowhere }
   (across, down) = axes(pose)
-  u = ramp(pose, across, center.x) else return nowhere
-  v = ramp(pose, down, center.y) else return nowhere
+  u = ramp(pose, across, width, center.x) else return nowhere
+  v = ramp(pose, down, height, center.y) else return nowhere
   Placement { u, v, area: visible.area(u, v, stage) }
 }
 
 // The prover can't follow a sine, so this range is checked as the program runs.
 type Direction { x: F64, y: F64 } where x.abs() <= 1.0 and y.abs() <= 1.0
+
+// Whether it leads to the side of an edge that a tie shows: to the right of one that's nearer
+// upright, or below one that's nearer level. The edge is square to it.
+fn Direction.is_forward(self) -> Bool {
+  if @y.abs() > @x.abs() + slant_allowance { @y > 0.0 } else { @x > 0.0 }
+}
 
 // Returns the directions on the stage of the costume's rows and of its columns.
 fn axes(pose: Pose) -> (Direction, Direction) {
@@ -169,13 +193,26 @@ fn axes(pose: Pose) -> (Direction, Direction) {
 }
 
 // Returns none if the costume is so far off that no step could bring the largest stage to it.
-fn ramp(pose: Pose, axis: Direction, center: F64) -> Ramp? {
+fn ramp(pose: Pose, axis: Direction, side: Side, center: F64) -> Ramp? {
   proved require pose.is_in_range(), pose.size >= min_drawn_size
   proved require center.abs() <= geometry.max_distance
   claim never panics
 
+  if axis.is_forward() { return forward_ramp(pose, axis, center) }
+
+  // This places the flipped picture, so that even the rounding is the same as for one that the
+  // program flipped.
+  flipped = try forward_ramp(pose, Direction { x: -axis.x, y: -axis.y }, F64(side) - center)
+  flipped.reversed(side)
+}
+
+// Gives each tie to the later texel. Its origin has room to be reversed.
+fn forward_ramp(pose: Pose, axis: Direction, center: F64) -> Ramp? {
+  proved require pose.is_in_range(), pose.size >= min_drawn_size
+  proved require center.abs() <= geometry.max_distance + F64(max_side)
+
   first_pixel = center + ((0.5 - pose.x) * axis.x + (0.5 - pose.y) * axis.y) / pose.size
-  if first_pixel.abs() >= F64(max_origin / one_texel - 1) { return none }
+  if first_pixel.abs() >= F64(max_origin / one_texel - max_side - 1) { return none }
   Ramp {
     origin: to_fixed(first_pixel) + tie_breaker,
     per_column: to_fixed(axis.x / pose.size),

@@ -6,7 +6,7 @@ const three_by_two = Rect { left: 0, top: 0, right: 3, bottom: 2 }
 
 // Draws a costume whose rows are "abc" and "def" on a stage of 6 by 6.
 fn sketch(pose: Pose) -> Text {
-  placement = Placement(pose, corner, Extent { box: three_by_two }, largest)
+  placement = Placement(pose, 3, 2, corner, Extent { box: three_by_two }, largest)
   rows = List.filled_by(6, y => {
     var row = ""
     for x in 0..6 {
@@ -31,10 +31,20 @@ test sketch {
   Pose { x: 3.0, y: 3.0, size: 0.0 }         => "...... ...... ...... ...... ...... ......"
 }
 
-test "centers that fall on the edges of texels get the later one, across the largest stage" {
-  placement =
-    Placement(Pose { x: 0.5, y: 0.5, size: 3.0 }, corner, Extent { box: largest }, largest)
-  for n in 0..max_side { expect placement.texel_at(n, n) == (n / 3, n / 3) }
+// Places the largest costume on the largest stage.
+fn place_largest(pose: Pose, center: Point, visible: Rect = largest) -> Placement {
+  Placement(pose, max_side, max_side, center, Extent { box: visible }, largest)
+}
+
+test "centers that fall on the edges of texels go right and down, across the largest stage" {
+  (size, far) = (each(3, 6), Point { x: F64(max_side), y: F64(max_side) })
+  pose = Pose { x: 0.5, y: 0.5, size: F64(size) }
+  upright = place_largest(pose, corner)
+  turned = place_largest(Pose { ..pose, degrees: each(180.0, 179.999999999, 180.000000001) }, far)
+  for n in 0..max_side {
+    expect upright.texel_at(n, n) == (n / size, n / size)
+    expect turned.texel_at(n, n) == (max_side - 1 - n / size, max_side - 1 - n / size)
+  }
 }
 
 fn either(edit rng: random.Rng, choices: [F64]) -> F64 { choices[rng.below(choices.size)] }
@@ -62,7 +72,7 @@ test "each texel lands where trigonometry puts it, at every scale" (seed: u32) {
   }
 
   texel = Rect { left: u, top: v, right: u + 1, bottom: v + 1 }
-  placement = Placement(pose, center, Extent { box: each(texel, largest) }, largest)
+  placement = place_largest(pose, center, each(texel, largest))
   expect placement.texel_at(x, y) == (u, v)
   expect placement.area.has(x, y)
     and Extent { box: texel }.area(placement.u, placement.v, largest).has(x, y)
@@ -70,12 +80,16 @@ test "each texel lands where trigonometry puts it, at every scale" (seed: u32) {
 
 test "the smallest sprite fits the fixed point in the farthest corner" {
   (far, last) = (F64(max_side), max_side - 1)
-  (middle, whole) = (Point { x: far / 2.0, y: far / 2.0 }, Extent { box: largest })
+  middle = Point { x: far / 2.0, y: far / 2.0 }
   pose = Pose { x: far, y: far, degrees: F64(each(0..24)) * 15.0, size: min_drawn_size }
-  expect Placement(pose, middle, whole, largest) != nowhere
+  expect place_largest(pose, middle) != nowhere
 
-  on_last = Placement(Pose { ..pose, x: far - 0.5, y: far - 0.5 }, middle, whole, largest)
-  expect on_last.area.has(last, last) and on_last.texel_at(last, last) == (8192, 8192)
+  on_last = place_largest(Pose { ..pose, x: far - 0.5, y: far - 0.5 }, middle)
+
+  // That pixel is on the corner of four texels.
+  u = if 135.0 <= pose.degrees < 315.0 { 8191 } else { 8192 }
+  v = if 45.0 <= pose.degrees < 225.0 { 8191 } else { 8192 }
+  expect on_last.area.has(last, last) and on_last.texel_at(last, last) == (u, v)
 }
 
 // This is the one part of a change that isn't proved never to panic.

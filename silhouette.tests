@@ -19,7 +19,8 @@ fn any_blob(edit rng: Rng) -> Image {
 fn expect_exact(image: Image, pose: Pose) {
   stage = Rect { left: 0, top: 0, right: 70, bottom: 40 }
   middle = Point { x: F64(image.width) / 2.0, y: F64(image.height) / 2.0 }
-  placement = Placement(pose, middle, Extent { box: Rect.of_image(image) }, stage)
+  placement =
+    Placement(pose, image.width, image.height, middle, Extent { box: Rect.of_image(image) }, stage)
   shape = Shape(image)
   silhouettes = tile.tiles_in(tile.covering(stage)).map(here => shape.tracer(placement).trace(here))
   expect silhouettes.size == 9

@@ -49,7 +49,7 @@ fn texel_at(terms: [F64], heading: F64, x: Int, y: Int) -> Int {
 // Whether crossing an edge at this heading leads to its right, or below it if it's nearer level
 // than upright. One that's at 45 degrees, give or take a hair, counts as upright.
 fn is_right_or_below(heading: F64) -> Bool {
-  (degrees, hair) = (heading.floor_mod(360.0), 1e-7)
+  (degrees, hair) = (heading.floor_mod(360.0), 4e-8)
   is_to_the_right = degrees <= 45.0 + hair or degrees >= 315.0 - hair
   is_below = 45.0 + hair < degrees < 135.0 - hair
   is_to_the_right or is_below

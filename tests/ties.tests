@@ -77,6 +77,12 @@ test shown_at_corner {
   300.0 => "b"
 }
 
+test "an edge at 45 degrees, or a hair from it, shows what's to its right" {
+  (degrees, right) = each((45.0, "g"), (135.0, "r"), (225.0, "b"), (315.0, "y"))
+  expect shown_at_corner(degrees + each(0.0, -1e-9, 1e-9)) == right
+  expect shown_at_corner(44.999999) == "y" and shown_at_corner(135.000001) == "r"
+}
+
 // A costume's image and center, which these tests can flip and turn for themselves.
 data Art { image: Image, center: Point }
 
@@ -172,11 +178,11 @@ test "a mirrored or quarter-turned sprite is the same as one whose picture was m
 
   for is_mirrored in [false, true] {
     for quarter_turns in -1..5 {
-      // This puts one of the costume's corners on the stage, however far away its center is.
+      // This puts the costume's corner on the stage or just off it, however far away its center is.
       made = art.as_posed(is_mirrored, quarter_turns)
       unturned = Pose {
-        x: any_half(edit rng, 20) + (made.center.x.round() + any_miss(edit rng)) * size,
-        y: any_half(edit rng, 10) + (made.center.y.round() + any_miss(edit rng)) * size,
+        x: any_half(edit rng, 30) - 10.0 + (made.center.x.round() + any_miss(edit rng)) * size,
+        y: any_half(edit rng, 15) - 5.0 + (made.center.y.round() + any_miss(edit rng)) * size,
         size,
       }
 
