@@ -1,12 +1,5 @@
 # Notes
 
-## Open questions
-- **Should an id from another stage be refused?** It may name one of this stage's sprites, and then `remove` takes that one off with no warning. The same goes for an id that was given out after a stage was copied, once the program goes back to the copy, as an undo does. To refuse them, `add` would need a random number or a name from the caller.
-- **Should a sprite that's thinner than a pixel still touch?** It only does where it covers a pixel's center, as in the drawing. A level beam that's 1 pixel thick, at size 0.9 and a whole y, shows nothing and touches nothing. Drawing every sprite at least a pixel thick would change that.
-- **Does a half-transparent pixel of the asking sprite touch?** SPEC.md says that only opaque pixels count, so only an alpha of 255 does. A sprite that's translucent all over never touches anything.
-- **How near does a color have to be?** SPEC.md asks for exact agreement with the drawing, so there's no tolerance. Blue ink with an alpha below 128 never becomes exactly blue on white, however often it's painted, since each coat is rounded.
-- **Can a hidden sprite ask?** SPEC.md doesn't say. It can, and gets the answer that it would get if it were shown, since the asking sprite is left out of the picture anyway.
-
 ## Rules that must always hold
 1. My sprite is touching blue exactly when the stage, drawn without my sprite, has blue under one of its opaque pixels.
 2. Only my sprite's opaque pixels touch. Its holes and soft edges don't, and it never touches itself.
@@ -17,12 +10,17 @@
 7. A sprite that's mirrored, or turned by whole quarter turns, draws and touches exactly as it would if I had flipped or turned its picture and its center beforehand, and left the sprite unturned. So one whose picture is the same both ways never moves.
 
 ## Other rules
+- Only an alpha of 255 is opaque, and only such pixels of the asking sprite touch. A sprite that's translucent all over never touches anything.
+- Asking about a color means exactly that color. Blue ink with an alpha below 128 never becomes exactly blue on white, however often it's painted, since each coat is rounded.
 - The stage is white behind its backdrop, so every pixel that it shows is opaque, and nothing ever touches a translucent color.
 - Behind a translucent sprite, the color that counts is the mixture that's seen.
 - The part of a sprite that's off the stage touches nothing.
 - A new sprite is visible, and in front of all the others.
 - A hidden sprite isn't drawn, hides nothing and can't be touched. It keeps its layer, and can still stamp.
+- A hidden sprite can ask, and gets the answer that it would get if it were shown.
+- An id from another stage, or from a later copy of this one, isn't refused. It may name one of this stage's sprites.
 - Moving a sprite to a layer beyond the front or the back puts it at the front or the back.
+- A sprite shows and touches only where it covers a pixel's center, so one that's thinner than a pixel may vanish.
 - A sprite whose size is 0, or below 1/16,384, shows nothing and touches nothing. A negative size is refused.
 - A pixel whose center is on an edge between two of a costume's pixels, or on its rim, shows what's to the right of that edge on the stage, or what's below it if the edge is nearer level than upright. At a corner, that settles each of the two edges. It's so at every size, angle and center, mirrored or not, so a shrunken sprite may show other columns of its costume when it's mirrored.
 - An edge at 45 degrees counts as upright, so the pixel shows what's to its right. So does one that's within 0.00000004 degrees of that, as small turns that add up to 45 may leave it.

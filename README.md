@@ -41,6 +41,8 @@ A sprite is touching a color when one of its opaque pixels is on a pixel that's 
 
 Positions are in pixels from the stage's top left corner, with y downward. A `Pose` has `x`, `y`, `degrees` (clockwise), `size` (1.0 is the costume's own) and `is_mirrored`. Each pixel shows the costume's pixel that's under its center, with no smoothing. A center that's on an edge shows what's to the right of it on the stage, or below it if the edge is nearer level than upright. So mirroring a sprite, or giving it quarter turns, is exactly like flipping or turning its picture and its center beforehand.
 
+A sprite shows and touches only where it covers a pixel's center, so one that's thinner than a pixel may vanish. A beam of 60 by 1 at size 0.9 shows nothing and touches nothing at (50, 50), where it lies between two rows' centers. At (50, 50.5), it covers columns 23 to 76 of row 50.
+
 The arithmetic sets some limits: an image's sides and a sprite's size go up to 16,384, and coordinates and pen widths to a billion. A call fails with a `Refusal` for a NaN, a number out of range or a sprite that has been removed. `Image.from_rgba` fails with a `BadImage`, while `filled` and `painted` panic on a side that's out of range.
 
 Use a sprite's id only with the stage that gave it out, or a later copy of that stage. On any other, including an earlier copy that's kept for undo, it may name a different sprite, and isn't refused.

@@ -182,6 +182,23 @@ test "a hidden sprite hides nothing and can't be touched, but it can ask" {
   expect stage.is_touching(lid, green)
 }
 
+test "a beam that's thinner than a pixel shows and touches only where it covers their centers" {
+  water = Image.filled(100, 100, blue)
+  var stage = Stage(water)
+  beam = stage.add(Costume(Image.filled(60, 1, red)), Pose { x: 50.0, y: 50.0, size: 0.9 })
+  expect stage.render().pixels == water.pixels and not stage.is_touching(beam, blue)
+  stage.set_pose(beam, Pose { x: 50.0, y: 50.5, size: 0.9 })
+  expect stage.contact(beam, blue) == [Run { y: 50, start: 23, end: 77 }]
+}
+
+test "only an alpha of 255 touches, and only exactly the color that's asked about" {
+  var stage = Stage(pictured("b"))
+  asker = stage.add(Costume(pictured("r")), at(0.5, 0.5))
+  expect stage.is_touching(asker, blue) and not stage.is_touching(asker, Color.rgb(0, 0, 254))
+  stage.set_costume(asker, Costume(Image.filled(1, 1, Color.rgba(255, 0, 0, 254))))
+  expect not stage.is_touching(asker, blue)
+}
+
 test "nothing touches beyond the edge of the stage" {
   var stage = Stage(pictured("w"))
   _ = stage.add(Costume(pictured("wb")), at(1.0, 0.5))
