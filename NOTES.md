@@ -1,18 +1,26 @@
 # Notes
 
 ## Rules that must always hold
-1. My sprite is touching blue exactly when the stage, drawn without my sprite, has blue under one of its opaque pixels.
+1. My sprite is touching blue exactly when the stage, drawn without my sprite, has blue under one of its opaque pixels. Whatever the options, its answer, contact and highlight agree exactly with that drawing, looked at under just its opaque pixels that ask.
 2. Only my sprite's opaque pixels touch. Its holes and soft edges don't, and it never touches itself.
 3. Blue that's hidden behind another opaque sprite doesn't count.
 4. Asking never changes the picture.
 5. The highlight shows every pixel of the contact, and no others.
 6. Nothing that my program does to a sprite or the pen crashes the stage, and a change that's refused changes nothing.
 7. A sprite that's mirrored, or turned by whole quarter turns, draws and touches exactly as it would if I had flipped or turned its picture and its center beforehand, and left the sprite unturned. So one whose picture is the same both ways never moves.
+8. With a tolerance of 0 and no other option, I get the contact with exactly that color. Raising either tolerance never loses a pixel of the contact with a color.
+9. Each asking pixel that's on the stage is in the contact with a color, or in the contact with anything but that color at the same tolerance, and never in both.
 
 ## Other rules
 - Only an alpha of 255 is opaque, and only such pixels of the asking sprite touch. A sprite that's translucent all over never touches anything.
-- Asking about a color means exactly that color. Blue ink with an alpha below 128 never becomes exactly blue on white, however often it's painted, since each coat is rounded.
-- The stage is white behind its backdrop, so every pixel that it shows is opaque, and nothing ever touches a translucent color.
+- A pixel matches a color when its red, its green and its blue each differ from that color's by no more than the tolerance.
+- Without a tolerance, asking about a color means exactly that color. Blue ink with an alpha below 128 never becomes exactly blue on white, however often it's painted, since each coat is rounded.
+- The stage is white behind its backdrop, so every pixel that it shows is opaque.
+- A color that isn't opaque matches nothing, at any tolerance. So nothing touches it, every asking pixel on the stage touches anything but it, and no pixel asks if it's named as the sprite's own.
+- If a question names a color of the sprite's own, only its opaque pixels that match can touch. That goes by the costume that it's wearing now, whatever is in front of it. If none match, it touches nothing.
+- Asking for anything but a color changes which of the stage's pixels count, and not which of the sprite's ask.
+- A tolerance outside 0 to 255 is refused, even if the sprite shows nothing. A removed sprite is refused first, then the wanted color's tolerance, and then that of its own.
+- A tolerance for the sprite's own color changes nothing if no such color is named, but still has to be from 0 to 255.
 - Behind a translucent sprite, the color that counts is the mixture that's seen.
 - The part of a sprite that's off the stage touches nothing.
 - A new sprite is visible, and in front of all the others.
