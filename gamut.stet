@@ -8,6 +8,7 @@ part proofs/gamut
 
 import masks
 import ./color { Color }
+import ./shades { Shades }
 import ./tile { Colors, strip_width }
 
 const direction_count = 32
@@ -40,17 +41,24 @@ inline fn distance(shade: Color, direction: Int) -> i16 {
   twice >> 1
 }
 
+// No color that matches is less far than this. Each step of tolerance gives up at most 4.
+inline fn least_distance(wanted: Shades, direction: Int) -> i16 {
+  claim -510 - max_spread <= result <= 510
+
+  distance(wanted.color, direction) - 4 * i16(wanted.tolerance)
+}
+
 // Whether a color is so far short of `wanted` in a direction that it would still be short after the
 // rounding of this many mixtures.
-pub spec fn is_short(shade: Color, wanted: Color, direction: Int, mixes: Int) -> Bool {
+pub spec fn is_short(shade: Color, wanted: Shades, direction: Int, mixes: Int) -> Bool {
   require 0 <= direction < direction_count
 
   distance(shade, direction) + (if can_drift(direction) { mixes } else { 0 })
-    < distance(wanted, direction)
+    < least_distance(wanted, direction)
 }
 
 // Whether a color goes far enough toward `wanted` in every direction but the given ones.
-pub spec fn reaches(shade: Color, wanted: Color, given: Directions, mixes: Int) -> Bool {
+pub spec fn reaches(shade: Color, wanted: Shades, given: Directions, mixes: Int) -> Bool {
   every k in 0..direction_count { has_bit32(given, k) or not is_short(shade, wanted, k, mixes) }
 }
 
@@ -109,22 +117,22 @@ pub inline fn Gamut.add_all(edit self, other: Gamut) {
   for k in 0..direction_count { @furthest[k] = max(@furthest[k], other.furthest[k]) }
 }
 
-// A color's distance in each direction.
-pub type Distances { each_way: [i16; direction_count], pub readonly wanted: ProofOnly<Color> }
-  claim every k in 0..direction_count { @each_way[k] == distance(@wanted, k) }
+// The least distance of the wanted shades in each direction.
+pub type Distances { each_way: [i16; direction_count], pub readonly wanted: ProofOnly<Shades> }
+  claim every k in 0..direction_count { @each_way[k] == least_distance(@wanted, k) }
 
-pub inline fn Distances.new(wanted: Color) -> Distances {
+pub inline fn Distances.new(wanted: Shades) -> Distances {
   claim result.wanted == wanted
 
   var each_way = [i16(0); direction_count]
-  for k in 0..direction_count { each_way[k] = distance(wanted, k) }
+  for k in 0..direction_count { each_way[k] = least_distance(wanted, k) }
   Distances { each_way, wanted: proof_only(wanted) }
 }
 
-// How far a set has to go in each direction, if it's to give a color.
+// How far a set has to go in each direction, if it's to give one of the wanted shades.
 pub type Target {
   least: [i8; direction_count],
-  pub readonly wanted: ProofOnly<Color>,
+  pub readonly wanted: ProofOnly<Shades>,
   pub readonly mixes: ProofOnly<Size>,
 }
   claim every k in 0..direction_count { @least[k] == least_for(@wanted, k, @mixes) }
@@ -155,8 +163,8 @@ pub type Directions = u32
 
 pub const all_directions: Directions = 0xffff_ffff
 
-// Returns the directions in which this set goes far enough. Several sets can only be mixed into the
-// target's color if they have all the directions between them.
+// Returns the directions in which this set goes far enough. Several sets can only be mixed into a
+// wanted shade if they have all the directions between them.
 pub inline fn Gamut.reach(self, target: Target) -> Directions {
   claim every shade: Color {
     if @has(shade) { target.is_beyond(shade, result) }
@@ -167,12 +175,24 @@ pub inline fn Gamut.reach(self, target: Target) -> Directions {
 
 // This is why the shortcut is safe: mixing two colors that fall short gives one that falls short,
 // with one mixture less to spare.
-pub proof fn mixture_is_short(top: Color, below: Color, wanted: Color, direction: Int, mixes: Int) {
+pub proof fn mixture_is_short(
+  top: Color,
+  below: Color,
+  wanted: Shades,
+  direction: Int,
+  mixes: Int,
+) {
   require 0 <= direction < direction_count
   require is_short(top, wanted, direction, mixes + 1), is_short(below, wanted, direction, mixes + 1)
   claim is_short(top.over_opaque(below), wanted, direction, mixes)
 
   mixture_barely_drifts(top, below, direction)
+}
+
+// A wanted shade isn't short in any direction.
+pub proof fn match_reaches(shade: Color, wanted: Shades) {
+  require wanted.has(shade)
+  claim reaches(shade, wanted, 0, 0)
 }
 
 // If any of the set goes far enough wherever the tints don't, they have every direction together.

@@ -17,7 +17,7 @@ test "a stack of mixtures never leaves the gamut of its colors" (seed: u64) {
         )
         shades.add(top)
         seen = top.over_opaque(seen)
-        expect shades.reach(Distances(seen).target(mixes)) == all_directions
+        expect shades.reach(Distances(Shades { color: seen }).target(mixes)) == all_directions
       }
     }
   }
@@ -28,5 +28,5 @@ test "red and blue can't be mixed into green, or even magenta" {
   shades.add(Color.rgb(255, 0, 0))
   shades.add(Color.rgba(0, 0, 255, 9))
   wanted = each(Color.rgb(0, 255, 0), Color.rgb(255, 0, 255))
-  expect shades.reach(Distances(wanted).target(1_000_000)) != all_directions
+  expect shades.reach(Distances(Shades { color: wanted }).target(1_000_000)) != all_directions
 }

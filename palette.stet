@@ -4,6 +4,7 @@ import ./color { Color }
 import ./gamut { Directions, Gamut, Target, all_directions, no_colors }
 import ./geometry { Rect, no_rect }
 import ./image { Image, max_side }
+import ./shades { Shades }
 
 // A pixel has only one opaque texel behind its mixtures, so opaque colors are bounded in families
 // of similar ones. One gamut for black eyes and orange fur would count in every brown between them.
@@ -137,8 +138,10 @@ inline fn add_to_bucket(edit buckets: Buckets, shade: Color) {
   buckets[bucket_of(shade) / 64] |= u64(1) << (bucket_of(shade) % 64)
 }
 
-// If this is false, no opaque texel is `wanted`.
-pub fn Palette.may_have(self, wanted: Color) -> Bool { is_in_bucket(@buckets, wanted) }
+// If this is false, no opaque texel is `wanted`. A hash can only rule out a single color.
+pub inline fn Palette.may_have(self, wanted: Shades) -> Bool {
+  if wanted.only_color() is some(only) { is_in_bucket(@buckets, only) } else { true }
+}
 
 // Whether this is one of its opaque texels, and goes far enough wherever the tints don't.
 pub spec fn Palette.is_source(

@@ -1,36 +1,36 @@
 // Finds where a sprite touches a color, without drawing the stage.
 //
 // The search takes the asker's tiles in turn, and narrows each in three steps:
-// 1. The tile is skipped if no mixture of all the colors in it could be the wanted one.
+// 1. The tile is skipped if no mixture of all the colors in it could be a wanted one.
 // 2. The asker's row spans are overlapped with the other sprites', from front to back. That shows
-//    what each pixel's color is made of, and rules out those whose parts can't give the wanted one.
+//    what each pixel's color is made of, and rules out those whose parts can't give a wanted one.
 // 3. The few pixels that are left are sampled, by the same code that draws the stage.
 
 part proofs/question
 
 import idmap { Id }
-import masks
 import ./color { Color }
 import ./gamut { Directions, Distances, Target, all_directions }
 import ./layers { Meeting }
 import ./painter { Painter }
 import ./runs { Run }
 import ./scene { Scene }
+import ./shades { Shades }
 import ./sprite { Sprite }
 import ./tile { Mask, Pixel, Tile }
 
-pub type Question { scene: Scene, asker: Id<Sprite>, wanted: Color }
+pub type Question { scene: Scene, asker: Id<Sprite>, wanted: Shades }
   claim @scene.left_out == @asker and @scene.layers.sprites.has(@asker)
 
-pub inline fn Question.new(scene: Scene, asker: Id<Sprite>, wanted: Color) -> Question {
+pub inline fn Question.new(scene: Scene, asker: Id<Sprite>, wanted: Shades) -> Question {
   proved require scene.left_out == asker, scene.layers.sprites.has(asker)
 
   Question { scene, asker, wanted }
 }
 
-// Whether the asker is opaque at a pixel, and the scene, which leaves it out, has the color there.
+// Whether the asker is opaque at a pixel, and the scene, which leaves it out, has a match there.
 pub spec fn Question.touches(self, pixel: Pixel) -> Bool {
-  @is_asking(pixel) and @scene.color_at(pixel) == @wanted
+  @is_asking(pixel) and @wanted.has(@scene.color_at(pixel))
 }
 
 spec fn Question.is_asking(self, pixel: Pixel) -> Bool {
@@ -40,7 +40,7 @@ spec fn Question.is_asking(self, pixel: Pixel) -> Bool {
 pub simd fn Question.has_contact(self) -> Bool {
   claim result == any pixel: Pixel { @touches(pixel) }
 
-  if not @wanted.is_opaque() { return false }
+  if @wanted.is_empty() { return false }
 
   (tiles, distances) = (@scene.layers.sprites.at(@asker).tiles, Distances(@wanted))
   for here in tile.tiles_in(tiles) {
@@ -62,7 +62,7 @@ pub simd fn Question.contact(self) -> List<Run> {
   claim runs.are_tidy(result) and every pixel: Pixel { runs.have(result, pixel) == @touches(pixel) }
 
   var contact = List<Run>(), found = List<(Tile, Mask)>()
-  if not @wanted.is_opaque() { return contact }
+  if @wanted.is_empty() { return contact }
 
   (tiles, distances) = (@scene.layers.sprites.at(@asker).tiles, Distances(@wanted))
   for band in tiles.top..tiles.bottom {
@@ -115,7 +115,7 @@ inline fn Question.hits_in(self, here: Tile, distances: Distances) -> Mask? {
   if tile.is_empty(hits) { none } else { hits }
 }
 
-// Returns the asker's pixels that may show the color, if there are any, without reading a texel.
+// Returns the asker's pixels that may show a match, if there are any, without reading a texel.
 inline fn Question.candidates(self, here: Tile, target: Target) -> Mask? {
   proved require here.is_in(@scene.layers.sprites.at(@asker).tiles), @is_target(target, here)
   claim every pixel: Pixel {
@@ -260,23 +260,11 @@ simd fn Question.hits_among(self, here: Tile, mask: Mask) -> Mask {
 
   claim every pixel: Pixel {
     if painter.is_wanted(@scene, here, mask, pixel) {
-      tile.has(result, pixel) == (@scene.color_at(pixel) == @wanted)
+      tile.has(result, pixel) == @wanted.has(@scene.color_at(pixel))
     }
   }
 
-  var brush = Painter(), hits = tile.no_pixels
+  var brush = Painter()
   brush.paint(@scene, here, mask)
-  for strip in tile.strips_in(tile.strips_of(mask)) {
-    invariant every pixel: Pixel {
-      tile.has(hits, pixel)
-        == (tile.has(mask, pixel)
-          and not _rest.has(pixel.strip())
-          and tile.color_in(brush.pixels, pixel) == @wanted)
-    }
-
-    same = masks.bitmask_x16(k => brush.pixels[strip][k] == @wanted.bits)
-    tile.add_part(edit hits, strip, same & tile.part_in(mask, strip))
-  }
-
-  hits
+  @wanted.matches(brush.pixels, mask)
 }

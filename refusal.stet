@@ -17,3 +17,10 @@ Refusal is Shown {
     }
   }
 }
+
+// This isn't a case of Refusal, since a program that matches on those would no longer build.
+pub data BadTolerance { tolerance: Int }
+
+BadTolerance is Shown {
+  fn text(self) -> Text { "a tolerance has to be from 0 to 255, and not {@tolerance}" }
+}

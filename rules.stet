@@ -32,10 +32,10 @@ pub proof fn contact_agrees_with_drawing(stage: Stage, id: SpriteId, wanted: Col
 
 // Rule 2: a sprite never touches itself. With no other sprite at a pixel, it can only touch the
 // backdrop and the pen there, whatever its own colors are.
-pub proof fn sprite_never_touches_itself(stage: Stage, id: SpriteId, wanted: Color) {
+pub proof fn sprite_never_touches_itself(stage: Stage, id: SpriteId, wanted: Query) {
   claim every pixel: Pixel {
     if stage.touches(id, wanted, pixel) and stage.others_are_below(id, 0, pixel) {
-      wanted == stage.ground.color_at(pixel)
+      is_sought(wanted, stage.ground.color_at(pixel))
     }
   } by {
     only_others_paint(stage, id, 0, pixel)
@@ -44,7 +44,7 @@ pub proof fn sprite_never_touches_itself(stage: Stage, id: SpriteId, wanted: Col
 
 // Rule 3: where another sprite is opaque and has no third one in front of it, only its own color
 // can be touched, whatever is behind it.
-pub proof fn hidden_color_is_not_touched(stage: Stage, id: SpriteId, lid: SpriteId, wanted: Color) {
+pub proof fn hidden_color_is_not_touched(stage: Stage, id: SpriteId, lid: SpriteId, wanted: Query) {
   require lid != id, stage.has(lid), stage.sprite(lid).is_visible
 
   spec cover = stage.sprite(lid)
@@ -52,7 +52,7 @@ pub proof fn hidden_color_is_not_touched(stage: Stage, id: SpriteId, lid: Sprite
     if cover.color_at(pixel).is_opaque()
         and stage.others_are_below(id, cover.layer + 1, pixel)
         and stage.touches(id, wanted, pixel) {
-      wanted == cover.color_at(pixel)
+      is_sought(wanted, cover.color_at(pixel))
     }
   } by {
     only_others_paint(stage, id, cover.layer + 1, pixel)
@@ -61,7 +61,7 @@ pub proof fn hidden_color_is_not_touched(stage: Stage, id: SpriteId, lid: Sprite
 }
 
 // Rule 5: an opaque highlight is on every pixel of the contact, and the rest is the usual drawing.
-pub proof fn highlight_is_the_contact(stage: Stage, id: SpriteId, wanted: Color, highlight: Color) {
+pub proof fn highlight_is_the_contact(stage: Stage, id: SpriteId, wanted: Query, highlight: Color) {
   require stage.has(id), highlight.is_opaque()
   claim if stage.render() returns usual
       and stage.contact(id, wanted) returns contact

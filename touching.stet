@@ -14,6 +14,7 @@ import ./image
 import ./layers { Layers }
 import ./painter
 import ./placement
+import ./query { Wanted }
 import ./question { Question }
 import ./refusal
 import ./runs
@@ -29,7 +30,9 @@ pub type BadImage = image.BadImage
 pub type Costume = costume.Costume
 pub type Point = geometry.Point
 pub type Pose = placement.Pose
+pub type Query = query.Query
 pub type Refusal = refusal.Refusal
+pub type BadTolerance = refusal.BadTolerance
 pub type Run = runs.Run
 
 // Names a sprite of the stage that gave it out, or of a later copy of that stage.
@@ -318,35 +321,61 @@ pub fn Stage.send_to_back(edit self, id: SpriteId) fails Refusal {
 
 inline fn Stage.scene(self, left_out: Id<Sprite>?) -> Scene { Scene(@ground, @layers, left_out) }
 
-// Whether a sprite is opaque at a pixel, and the stage without it has the wanted color there.
-spec fn Stage.touches(self, id: SpriteId, wanted: Color, pixel: Pixel) -> Bool {
-  @has(id) and @sprite(id).color_at(pixel).is_opaque() and @scene(id.key).color_at(pixel) == wanted
+// Whether a pixel matches a color. This is the README's rule, and no code calls it.
+spec fn is_match(shade: Color, named: Color, tolerance: Int) -> Bool {
+  named.is_opaque()
+    and -tolerance <= shade.red() - named.red() <= tolerance
+    and -tolerance <= shade.green() - named.green() <= tolerance
+    and -tolerance <= shade.blue() - named.blue() <= tolerance
 }
 
-// Whether any opaque pixel of a sprite is on a pixel that `render_without` makes exactly `wanted`.
-// The other sprites count whether they're in front of this one or behind it. It can ask while it's
-// hidden.
-pub fn Stage.is_touching(self, id: SpriteId, wanted: Color) -> Bool fails Refusal {
+// Whether a query is after a color that's seen on the stage.
+spec fn is_sought(wanted: Query, seen: Color) -> Bool {
+  is_match(seen, wanted.color, wanted.tolerance)
+}
+
+// Whether a sprite is opaque at a pixel, and the stage without it has a wanted color there.
+spec fn Stage.touches(self, id: SpriteId, wanted: Query, pixel: Pixel) -> Bool {
+  @has(id)
+    and @sprite(id).color_at(pixel).is_opaque()
+    and is_sought(wanted, @scene(id.key).color_at(pixel))
+}
+
+inline fn Stage.question<W: Wanted>(self, id: SpriteId, wanted: W) -> Question
+    fails Refusal | W.Failure {
+  key = @key_of(id)
+  wanted.check()
+  Question(@scene(key), key, wanted.query().shades())
+}
+
+// Whether any opaque pixel of a sprite is on a pixel that `render_without` makes `wanted`, which is
+// an exact Color or a Query. The other sprites count whether they're in front of this one or behind
+// it. It can ask while it's hidden.
+pub fn Stage.is_touching<W: Wanted>(self, id: SpriteId, wanted: W) -> Bool
+    fails Refusal | W.Failure {
   claim never panics
-  claim succeeds == @has(id)
+  claim succeeds == (@has(id) and wanted.query().is_in_range())
   claim if succeeds {
-    result == any pixel: Pixel { @touches(id, wanted, pixel) }
+    result == any pixel: Pixel { @touches(id, wanted.query(), pixel) }
   }
 
-  Question(@scene(id.key), @key_of(id), wanted).has_contact()
+  @question(id, wanted).has_contact()
 }
 
 // Returns all the pixels that make `is_touching` true, from the top row down and from left to
 // right.
-pub fn Stage.contact(self, id: SpriteId, wanted: Color) -> List<Run> fails Refusal {
+pub fn Stage.contact<W: Wanted>(self, id: SpriteId, wanted: W) -> List<Run>
+    fails Refusal | W.Failure {
   claim never panics
-  claim succeeds == @has(id)
+  claim succeeds == (@has(id) and wanted.query().is_in_range())
   claim if succeeds { runs.are_tidy(result) }
   claim if succeeds {
-    every pixel: Pixel { runs.have(result, pixel) == @touches(id, wanted, pixel) }
+    every pixel: Pixel {
+      runs.have(result, pixel) == @touches(id, wanted.query(), pixel)
+    }
   }
 
-  Question(@scene(id.key), @key_of(id), wanted).contact()
+  @question(id, wanted).contact()
 }
 
 // Draws the whole stage. Every pixel of the result is opaque.
@@ -367,16 +396,16 @@ pub fn Stage.render_without(self, id: SpriteId) -> Image fails Refusal {
 }
 
 // Draws the whole stage, and then paints `highlight`, which may be translucent, over the contact.
-pub fn Stage.render_contact(self, id: SpriteId, wanted: Color, highlight: Color) -> Image
-    fails Refusal {
+pub fn Stage.render_contact<W: Wanted>(self, id: SpriteId, wanted: W, highlight: Color) -> Image
+    fails Refusal | W.Failure {
   claim never panics
-  claim succeeds == @has(id)
+  claim succeeds == (@has(id) and wanted.query().is_in_range())
   claim if succeeds {
     Rect.of_image(result) == @ground.bounds and every pixel: Pixel {
       usual = @scene(none).color_at(pixel)
       if pixel.is_in(@ground.bounds) {
         result.at(pixel)
-          == if @touches(id, wanted, pixel) { highlight.over_opaque(usual) } else { usual }
+          == if @touches(id, wanted.query(), pixel) { highlight.over_opaque(usual) } else { usual }
       }
     }
   }

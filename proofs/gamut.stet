@@ -2,11 +2,14 @@
 
 part of gamut
 
-spec fn least_for(wanted: Color, direction: Int, mixes: Size) -> i8 {
+spec fn least_for(wanted: Shades, direction: Int, mixes: Size) -> i8 {
   require 0 <= direction < direction_count
 
   coarse(
-    i16(distance(wanted, direction) - if can_drift(direction) { min(mixes, max_spread) } else { 0 })
+    i16(
+      least_distance(wanted, direction)
+        - if can_drift(direction) { min(mixes, max_spread) } else { 0 }
+    )
   )
 }
 

@@ -22,7 +22,7 @@ spec fn Question.could_give(
   pixel: Pixel,
 ) -> Bool {
   seen = @scene.seen_below(level, pixel)
-  (is_tinted or seen == @wanted) and gamut.reaches(seen, @wanted, tints, @inks_from(level, pixel))
+  (is_tinted or @wanted.has(seen)) and gamut.reaches(seen, @wanted, tints, @inks_from(level, pixel))
 }
 
 spec fn Question.inks_from(self, level: Int, pixel: Pixel) -> Int {
@@ -131,7 +131,7 @@ proof fn opaque_ink_reaches(
   require ink.is_opaque()
 
   claim gamut.reaches(ink, target.wanted, search.tints, target.mixes)
-  claim tile.has(search.tinted, pixel) or ink == question.wanted
+  claim tile.has(search.tinted, pixel) or question.wanted.has(ink)
 
   prove question.scene.seen_below(layer + 1, pixel) == ink
   layers.inks_fit_depth(question.scene.layers, layer + 1, pixel, question.asker)

@@ -1,7 +1,7 @@
 // Makes the same random changes to the real stage and the plain one, and compares them.
 
 import random { Rng }
-import ../touching { Color, Costume, Image, Point, Pose, Stage, stage_with_giants }
+import ../touching { Color, Costume, Image, Point, Pose, Query, Run, Stage, stage_with_giants }
 import ./plain { PlainSprite, PlainStage, clear }
 
 // With so few colors, the same one turns up in many layers.
@@ -220,6 +220,60 @@ test "the contact and its highlight are exactly the pixels that touch" (seed: u6
   expect twins.real.render().pixels == before.pixels
 }
 
+// Returns a color near this one, and a tolerance that often just reaches it or just doesn't.
+fn any_shades(edit rng: Rng, near: Color) -> (Color, Int) {
+  spread = one_of(edit rng, [0, 1, 3, 20, 255])
+  levels = [near.red(), near.green(), near.blue()].map(level => {
+    u8((level + rng.between(-spread, spread)).clamp(0, 255))
+  })
+
+  named = Color.rgba(levels[0], levels[1], levels[2], if rng.chance(0.05) { 254 } else { 255 })
+  gap = plain.gap_between(named, near)
+  (named, one_of(edit rng, [gap, gap, gap, max(gap - 1, 0), 0, rng.below(256), 254, 255]))
+}
+
+// Returns a query that's close to touching at one of the asker's opaque pixels, if it has any.
+fn any_query(edit rng: Rng, mine: [Color], seen: [Color]) -> Query {
+  opaque = List.filled_by(mine.size, at => at).filter(at => mine[at].is_opaque())
+  at = rng.choice(opaque) else 0
+  (color, tolerance) = any_shades(edit rng, seen[at])
+  Query { color, tolerance }
+}
+
+// Asks a few queries of one sprite, and compares all three kinds of answer with the plain stage's.
+fn Twins.compare_queries(self, layer: Int, edit rng: Rng) {
+  var without = copy @plain
+  asker = without.sprites.remove(layer)
+  (mine, seen, usual) = (@plain.pixels_of(asker), without.render(), @real.render())
+  highlight = Color.rgb(1, 2, 3)
+  for _ in 0..4 {
+    wanted = any_query(edit rng, mine, seen)
+    var expected = List<Run>(), picture = copy usual.pixels
+    for at in 0..mine.size {
+      if not plain.touches(wanted, mine[at], seen[at]) { continue }
+      picture[at] = highlight
+      (x, y) = (at % usual.width, at / usual.width)
+      if edit expected.last() is some(run) and (run.end, run.y) == (x, y) {
+        run.end += 1
+      } else {
+        expected.push(Run { y, start: x, end: x + 1 })
+      }
+    }
+
+    expect @real.is_touching(asker.id, wanted) == not expected.is_empty()
+    expect @real.contact(asker.id, wanted) == expected
+    expect @real.render_contact(asker.id, wanted, highlight).pixels == picture
+  }
+
+  expect @real.render().pixels == usual.pixels
+}
+
+test "whatever the options, the answer, contact and highlight are the plain stage's" (seed: u64) {
+  var rng = random.new(seed)
+  twins = any_twins(edit rng)
+  for layer in 0..twins.plain.sprites.size { twins.compare_queries(layer, edit rng) }
+}
+
 test "a pile of sprites in one tile agrees too, as they're moved, reordered and removed" (
   seed: u64,
 ) {
@@ -259,6 +313,8 @@ test "a pile of sprites in one tile agrees too, as they're moved, reordered and 
     for wanted in colors_to_ask(edit rng, touched, backdrop) {
       expect twins.real.is_touching(twins.plain.sprites[layer].id, wanted) == touched.has(wanted)
     }
+
+    twins.compare_queries(layer, edit rng)
   }
 }
 

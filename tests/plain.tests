@@ -1,7 +1,7 @@
 // A slow and obvious stage, which works out every pixel from every layer and remembers nothing.
 // It shares no code with the real stage, apart from the types that a program passes in.
 
-import ../touching { Color, Image, Point, Pose, SpriteId }
+import ../touching { Color, Image, Point, Pose, Query, SpriteId }
 
 pub data PlainSprite { id: SpriteId, image: Image, center: Point, pose: Pose, is_visible: Bool }
 
@@ -64,6 +64,21 @@ pub fn PlainStage.render(self) -> List<Color> {
   }
 
   picture
+}
+
+// Whether a pixel touches, if the asker has the color `mine` there and the stage shows `seen`.
+pub fn touches(wanted: Query, mine: Color, seen: Color) -> Bool {
+  mine.alpha() == 255 and is_like(seen, wanted.color, wanted.tolerance)
+}
+
+fn is_like(pixel: Color, named: Color, tolerance: Int) -> Bool {
+  named.alpha() == 255 and gap_between(pixel, named) <= tolerance
+}
+
+// Returns the least tolerance at which two colors match.
+pub fn gap_between(a: Color, b: Color) -> Int {
+  (red, green) = (Int(a.red()) - b.red(), Int(a.green()) - b.green())
+  max(red.abs(), max(green.abs(), (Int(a.blue()) - b.blue()).abs()))
 }
 
 pub fn PlainStage.stamp(edit self, layer: Int) { paint(@pixels_of(@sprites[layer]), edit @pen) }

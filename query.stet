@@ -1,0 +1,42 @@
+// What a sprite can ask about: just a color, or a color with options.
+
+import ./color { Color }
+import ./refusal { BadTolerance }
+import ./shades { Shades }
+
+pub data Query {
+  color: Color,
+  tolerance: Int = 0,  // How far each of a pixel's red, green and blue may be from the color's.
+}
+
+fn is_tolerance(tolerance: Int) -> Bool { 0 <= tolerance <= 255 }
+
+internal fn Query.is_in_range(self) -> Bool { is_tolerance(@tolerance) }
+
+// Returns the colors of the stage that count.
+internal inline fn Query.shades(self) -> Shades {
+  proved require @is_in_range()
+
+  Shades { color: @color, tolerance: u8(@tolerance) }
+}
+
+// Lets one call take a Color or a Query. Only a Query can be refused, so a program that asks about
+// plain colors has no BadTolerance to handle.
+internal trait Wanted {
+  type Failure
+  query(self) -> Query
+  check(self) fails Self.Failure
+}
+
+pub Color is Wanted {
+  inline fn query(self) -> Query { Query { color: self } }
+  inline fn check(self) {}
+}
+
+pub Query is Wanted {
+  inline fn query(self) -> Query { self }
+
+  inline fn check(self) fails BadTolerance {
+    if not is_tolerance(@tolerance) { fail BadTolerance { tolerance: @tolerance } }
+  }
+}

@@ -1,0 +1,105 @@
+// Questions with options.
+
+import ../sketches { blue, red, yellow }
+import ../touching {
+  BadTolerance, Color, Costume, Image, Pose, Query, Refusal, Run, SpriteId, Stage,
+}
+
+const black = Color.rgb(0, 0, 0)
+const white = Color.rgb(255, 255, 255)
+const water = Color.rgb(40, 110, 230)
+
+fn row_of(colors: [Color]) -> Image { Image.painted(colors.size, 1, (x, _) => colors[x]) }
+
+// Returns a stage of one row, and a red sprite that covers it.
+fn covered(colors: [Color]) -> (Stage, SpriteId) {
+  var stage = Stage(row_of(colors))
+  middle = Pose { x: F64(colors.size) / 2.0, y: 0.5 }
+  id = stage.add(Costume(Image.filled(colors.size, 1, red)), middle)
+  (stage, id)
+}
+
+// Returns the first and last column of each run, on a stage of one row.
+fn columns(stage: Stage, id: SpriteId, wanted: Query) -> List<(Int, Int)> {
+  contact = stage.contact(id, wanted)
+  expect stage.is_touching(id, wanted) == not contact.is_empty()
+  contact.map(run => (run.start, run.end - 1))
+}
+
+const ripples = [
+  water,
+  Color.rgb(56, 94, 246),
+  Color.rgb(57, 110, 230),
+  Color.rgb(40, 93, 230),
+  Color.rgb(24, 126, 214),
+  Color.rgb(40, 110, 247),
+]
+
+test "a pixel matches when each of its channels is within the tolerance" {
+  (stage, id) = covered(ripples)
+  expect columns(stage, id, Query { color: water, tolerance: each(0, 15) }) == [(0, 0)]
+  expect columns(stage, id, Query { color: water, tolerance: 16 }) == [(0, 1), (4, 4)]
+  expect columns(stage, id, Query { color: water, tolerance: 17 }) == [(0, 5)]
+}
+
+test "a tolerance doesn't wrap around at black or white" {
+  (stage, id) = covered([black, white])
+  expect columns(stage, id, Query { color: Color.rgb(5, 5, 5), tolerance: 10 }) == [(0, 0)]
+  expect columns(stage, id, Query { color: Color.rgb(250, 250, 250), tolerance: 10 }) == [(1, 1)]
+  expect columns(stage, id, Query { color: black, tolerance: 254 }) == [(0, 0)]
+  expect columns(stage, id, Query { color: black, tolerance: 255 }) == [(0, 1)]
+}
+
+test "a color that isn't opaque matches nothing" {
+  (stage, id) = covered([black, white])
+  wanted = Query { color: Color.rgba(0, 0, 0, 254), tolerance: each(0, 255) }
+  expect columns(stage, id, wanted) == []
+}
+
+test "a tolerance is measured from the mixture that's seen" {
+  var stage = Stage(row_of([red]))
+  middle = Pose { x: 0.5, y: 0.5 }
+  _ = stage.add(Costume(row_of([Color.rgba(0, 0, 255, 128)])), middle)
+  expect stage.render().pixels == [Color.rgb(127, 0, 128)]
+  id = stage.add(Costume(row_of([black])), middle)
+  stage.set_layer(id, each(0, 1))
+  (named, least) = each((Color.rgb(120, 5, 135), 7), (red, 128))
+  expect stage.is_touching(id, Query { color: named, tolerance: least })
+  expect not stage.is_touching(id, Query { color: named, tolerance: least - 1 })
+}
+
+test "a tolerance that's out of range is refused, unless the sprite has been removed" {
+  tolerance = each(-1, 256, Int.min_value(), Int.max_value())
+  wanted = Query { color: each(black, Color.rgba(0, 0, 0, 0)), tolerance }
+  var stage = Stage(row_of([black, white]))
+  id = stage.add(Costume(row_of([red, red])), Pose { x: 1.0, y: 0.5, size: each(1.0, 0.0) })
+  expect stage.is_touching(id, wanted) fails BadTolerance { tolerance }
+  expect stage.contact(id, wanted) fails BadTolerance { tolerance }
+  expect stage.render_contact(id, wanted, yellow) fails BadTolerance { tolerance }
+
+  stage.remove(id)
+  expect stage.is_touching(id, wanted) fails Refusal.no_such_sprite
+  expect stage.contact(id, wanted) fails Refusal.no_such_sprite
+  expect stage.render_contact(id, wanted, yellow) fails Refusal.no_such_sprite
+}
+
+expect "{BadTolerance { tolerance: 256 }}" == "a tolerance has to be from 0 to 255, and not 256"
+
+// This only builds while the five cases are all that a question about a color can fail with.
+fn answer_in_words(stage: Stage, id: SpriteId) -> Str {
+  is_wet = stage.is_touching(id, blue) catch e {
+    return match e {
+      :no_such_sprite => "gone"
+      :bad_center | :bad_pose | :bad_line | :wrong_backdrop_size => "refused"
+    }
+  }
+
+  if is_wet { "wet" } else { "dry" }
+}
+
+test "a program that only asks about colors has no new failure to handle" {
+  var (stage, id) = covered([blue])
+  expect answer_in_words(stage, id) == "wet"
+  stage.remove(id)
+  expect answer_in_words(stage, id) == "gone"
+}
