@@ -3,6 +3,10 @@
 //
 // A mixture lies between its two colors. So if the wanted color is further than all of a set in
 // some direction, such as "bluer" or "more red than green", no mixture of them can reach it.
+//
+// Likewise, mixing colors that are all near one gives another that's near it. So if the question is
+// about anything but that color, such a set counts as short in every direction, and any other set
+// as short in none.
 
 part proofs/gamut
 
@@ -53,6 +57,7 @@ inline fn least_distance(wanted: Shades, direction: Int) -> i16 {
 pub spec fn is_short(shade: Color, wanted: Shades, direction: Int, mixes: Int) -> Bool {
   require 0 <= direction < direction_count
 
+  if wanted.is_anything_but { return wanted.is_near(shade) }
   distance(shade, direction) + (if can_drift(direction) { mixes } else { 0 })
     < least_distance(wanted, direction)
 }
@@ -118,7 +123,7 @@ pub inline fn Gamut.add_all(edit self, other: Gamut) {
 }
 
 // The least distance of the wanted shades in each direction.
-pub type Distances { each_way: [i16; direction_count], pub readonly wanted: ProofOnly<Shades> }
+pub type Distances { each_way: [i16; direction_count], pub readonly wanted: Shades }
   claim every k in 0..direction_count { @each_way[k] == least_distance(@wanted, k) }
 
 pub inline fn Distances.new(wanted: Shades) -> Distances {
@@ -126,13 +131,13 @@ pub inline fn Distances.new(wanted: Shades) -> Distances {
 
   var each_way = [i16(0); direction_count]
   for k in 0..direction_count { each_way[k] = least_distance(wanted, k) }
-  Distances { each_way, wanted: proof_only(wanted) }
+  Distances { each_way, wanted }
 }
 
 // How far a set has to go in each direction, if it's to give one of the wanted shades.
 pub type Target {
   least: [i8; direction_count],
-  pub readonly wanted: ProofOnly<Shades>,
+  pub readonly wanted: Shades,
   pub readonly mixes: ProofOnly<Size>,
 }
   claim every k in 0..direction_count { @least[k] == least_for(@wanted, k, @mixes) }
@@ -155,7 +160,7 @@ pub inline fn Distances.target(self, mixes: Size) -> Target {
     least[k] = coarse(@each_way[k] - (if can_drift(k) { drift } else { 0 }))
   }
 
-  Target { least, wanted: proof_only(@wanted), mixes: proof_only(mixes) }
+  Target { least, wanted: @wanted, mixes: proof_only(mixes) }
 }
 
 // A bit for each direction.
@@ -170,7 +175,29 @@ pub inline fn Gamut.reach(self, target: Target) -> Directions {
     if @has(shade) { target.is_beyond(shade, result) }
   }
 
+  if target.wanted.is_anything_but {
+    return if @is_all_near(target.wanted) { 0 } else { all_directions }
+  }
+
   masks.bitmask_x32(k => @furthest[k] >= target.least[k])
+}
+
+inline fn Gamut.is_all_near(self, wanted: Shades) -> Bool {
+  claim every shade: Color {
+    if result and @has(shade) { wanted.is_near(shade) }
+  }
+
+  wanted.color.is_opaque()
+    and @stays_near(0, wanted.color.red(), wanted.tolerance)
+    and @stays_near(1, wanted.color.green(), wanted.tolerance)
+    and @stays_near(2, wanted.color.blue(), wanted.tolerance)
+}
+
+// The first three directions are along the channels, where a coarse distance loses nothing.
+inline fn Gamut.stays_near(self, channel: Int, level: u8, tolerance: u8) -> Bool {
+  highest = 128 + Int(@furthest[channel])
+  lowest = 127 - Int(@furthest[direction_count / 2 + channel])
+  highest - level <= tolerance and level - lowest <= tolerance
 }
 
 // This is why the shortcut is safe: mixing two colors that fall short gives one that falls short,

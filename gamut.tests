@@ -30,3 +30,17 @@ test "red and blue can't be mixed into green, or even magenta" {
   wanted = each(Color.rgb(0, 255, 0), Color.rgb(255, 0, 255))
   expect shades.reach(Distances(Shades { color: wanted }).target(1_000_000)) != all_directions
 }
+
+test "a set is ruled out just when its tolerance can't reach the wanted color, or holds all of it" {
+  var grays = no_colors
+  for level in [u8(100), 120] { grays.add(Color.rgb(level, level, level)) }
+  (color, is_anything_but, tolerance, is_possible) = each(
+    (Color.rgb(130, 130, 130), false, u8(9), false),
+    (Color.rgb(130, 130, 130), false, u8(10), true),
+    (Color.rgb(110, 110, 110), true, u8(9), true),
+    (Color.rgb(110, 110, 110), true, u8(10), false),
+  )
+
+  target = Distances(Shades { color, tolerance, is_anything_but }).target(9)
+  expect (grays.reach(target) == all_directions) == is_possible
+}

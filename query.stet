@@ -7,6 +7,7 @@ import ./shades { Shades }
 pub data Query {
   color: Color,
   tolerance: Int = 0,  // How far each of a pixel's red, green and blue may be from the color's.
+  is_anything_but: Bool = false,  // Whether it's the pixels that don't match that count.
 }
 
 fn is_tolerance(tolerance: Int) -> Bool { 0 <= tolerance <= 255 }
@@ -17,7 +18,7 @@ internal fn Query.is_in_range(self) -> Bool { is_tolerance(@tolerance) }
 internal inline fn Query.shades(self) -> Shades {
   proved require @is_in_range()
 
-  Shades { color: @color, tolerance: u8(@tolerance) }
+  Shades { color: @color, tolerance: u8(@tolerance), is_anything_but: @is_anything_but }
 }
 
 // Lets one call take a Color or a Query. Only a Query can be refused, so a program that asks about

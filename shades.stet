@@ -4,13 +4,16 @@ import masks
 import ./color { Color }
 import ./tile { Colors, Mask, Pixel, Pixels, strip_width }
 
-// The colors whose red, green and blue are each within `tolerance` of this one's.
-pub data Shades { color: Color, tolerance: u8 = 0 }
+// The opaque colors that are near this one, or else all those that aren't.
+pub data Shades { color: Color, tolerance: u8 = 0, is_anything_but: Bool = false }
 
-// A color that isn't opaque matches nothing.
 pub spec fn Shades.has(self, shade: Color) -> Bool {
+  shade.is_opaque() and @is_near(shade) != @is_anything_but
+}
+
+// Nothing is near a color that isn't opaque. The shade's own alpha is ignored.
+pub spec fn Shades.is_near(self, shade: Color) -> Bool {
   @color.is_opaque()
-    and shade.is_opaque()
     and -@tolerance <= shade.red() - @color.red() <= @tolerance
     and -@tolerance <= shade.green() - @color.green() <= @tolerance
     and -@tolerance <= shade.blue() - @color.blue() <= @tolerance
@@ -21,16 +24,16 @@ pub inline fn Shades.is_empty(self) -> Bool {
     every shade: Color { not @has(shade) }
   }
 
-  not @color.is_opaque()
+  not @color.is_opaque() and not @is_anything_but
 }
 
-// Returns the one color that matches, if it has no tolerance.
+// Returns the one color that matches, if there are no options.
 pub inline fn Shades.only_color(self) -> Color? {
   claim if result is some(only) {
     every shade: Color { @has(shade) == (shade == only and only.is_opaque()) }
   }
 
-  if @tolerance == 0 { @color } else { none }
+  if @tolerance == 0 and not @is_anything_but { @color } else { none }
 }
 
 // Returns those of the mask's pixels whose colors match.
@@ -57,11 +60,14 @@ pub inline fn Shades.matches(self, pixels: Pixels, mask: Mask) -> Mask {
 inline fn Shades.matches_in_strip(self, colors: Colors) -> u16 {
   claim every k in 0..strip_width { has_bit(result, k) == @has(Color.of_bits(colors[k])) }
 
-  if not @color.is_opaque() { return 0 }
-  if @only_color() is some(only) { return masks.bitmask_x16(k => colors[k] == only.bits) }
+  if @only_color() is some(only) and only.is_opaque() {
+    return masks.bitmask_x16(k => colors[k] == only.bits)
+  }
+
   masks.bitmask_x16(k => {
     shade = Color.of_bits(colors[k])
-    shade.is_opaque() & (widest_gap(shade, @color) <= @tolerance)
+    is_near = @color.is_opaque() & (widest_gap(shade, @color) <= @tolerance)
+    shade.is_opaque() & (is_near != @is_anything_but)
   })
 }
 

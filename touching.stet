@@ -331,7 +331,7 @@ spec fn is_match(shade: Color, named: Color, tolerance: Int) -> Bool {
 
 // Whether a query is after a color that's seen on the stage.
 spec fn is_sought(wanted: Query, seen: Color) -> Bool {
-  is_match(seen, wanted.color, wanted.tolerance)
+  is_match(seen, wanted.color, wanted.tolerance) != wanted.is_anything_but
 }
 
 // Whether a sprite is opaque at a pixel, and the stage without it has a wanted color there.

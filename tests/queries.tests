@@ -7,6 +7,8 @@ import ../touching {
 
 const black = Color.rgb(0, 0, 0)
 const white = Color.rgb(255, 255, 255)
+const gray = Color.rgb(128, 128, 128)
+const green = Color.rgb(0, 180, 0)
 const water = Color.rgb(40, 110, 230)
 
 fn row_of(colors: [Color]) -> Image { Image.painted(colors.size, 1, (x, _) => colors[x]) }
@@ -42,6 +44,14 @@ test "a pixel matches when each of its channels is within the tolerance" {
   expect columns(stage, id, Query { color: water, tolerance: 17 }) == [(0, 5)]
 }
 
+test "anything but a color is the pixels that don't match it" {
+  (stage, id) = covered(ripples)
+  dry = Query { color: water, is_anything_but: true }
+  expect columns(stage, id, dry) == [(1, 5)]
+  expect columns(stage, id, Query { ..dry, tolerance: 16 }) == [(2, 3), (5, 5)]
+  expect columns(stage, id, Query { ..dry, tolerance: 17 }) == []
+}
+
 test "a tolerance doesn't wrap around at black or white" {
   (stage, id) = covered([black, white])
   expect columns(stage, id, Query { color: Color.rgb(5, 5, 5), tolerance: 10 }) == [(0, 0)]
@@ -54,6 +64,7 @@ test "a color that isn't opaque matches nothing" {
   (stage, id) = covered([black, white])
   wanted = Query { color: Color.rgba(0, 0, 0, 254), tolerance: each(0, 255) }
   expect columns(stage, id, wanted) == []
+  expect columns(stage, id, Query { ..wanted, is_anything_but: true }) == [(0, 1)]
 }
 
 test "a tolerance is measured from the mixture that's seen" {
@@ -68,9 +79,29 @@ test "a tolerance is measured from the mixture that's seen" {
   expect not stage.is_touching(id, Query { color: named, tolerance: least - 1 })
 }
 
+test "a car leaves the road when it's on anything but gray, and not when it's off the stage" {
+  var stage = Stage(Image.painted(100, 100, (x, _) => if x < 60 { gray } else { green }))
+  car = stage.add(Costume(Image.filled(10, 10, red)), Pose { x: each(55.0, 0.0), y: 50.0 })
+  off_road = Query { color: Color.rgb(120, 120, 120), tolerance: 10, is_anything_but: true }
+  expect not stage.is_touching(car, off_road)
+
+  stage.set_pose(car, Pose { x: 56.0, y: 50.0 })
+  expect stage.is_touching(car, off_road)
+  expect stage.contact(car, off_road)
+    == List.filled_by(10, n => Run { y: 45 + n, start: 60, end: 61 })
+  var picture = copy stage.render().pixels
+  for y in 45..=54 { picture[100 * y + 60] = yellow }
+  expect stage.render_contact(car, off_road, yellow).pixels == picture
+}
+
 test "a tolerance that's out of range is refused, unless the sprite has been removed" {
   tolerance = each(-1, 256, Int.min_value(), Int.max_value())
-  wanted = Query { color: each(black, Color.rgba(0, 0, 0, 0)), tolerance }
+  wanted = Query {
+    color: each(black, Color.rgba(0, 0, 0, 0)),
+    tolerance,
+    is_anything_but: each(false, true),
+  }
+
   var stage = Stage(row_of([black, white]))
   id = stage.add(Costume(row_of([red, red])), Pose { x: 1.0, y: 0.5, size: each(1.0, 0.0) })
   expect stage.is_touching(id, wanted) fails BadTolerance { tolerance }
