@@ -8,17 +8,28 @@ pub data Query {
   color: Color,
   tolerance: Int = 0,  // How far each of a pixel's red, green and blue may be from the color's.
   is_anything_but: Bool = false,  // Whether it's the pixels that don't match that count.
+  own: Color? = none,  // If it's given, only the sprite's opaque pixels that match it can touch.
+  own_tolerance: Int = 0,
 }
 
 fn is_tolerance(tolerance: Int) -> Bool { 0 <= tolerance <= 255 }
 
-internal fn Query.is_in_range(self) -> Bool { is_tolerance(@tolerance) }
+internal fn Query.is_in_range(self) -> Bool {
+  is_tolerance(@tolerance) and is_tolerance(@own_tolerance)
+}
 
 // Returns the colors of the stage that count.
 internal inline fn Query.shades(self) -> Shades {
   proved require @is_in_range()
 
   Shades { color: @color, tolerance: u8(@tolerance), is_anything_but: @is_anything_but }
+}
+
+// Returns the colors of the sprite that ask, unless they all do.
+internal inline fn Query.own_shades(self) -> Shades? {
+  proved require @is_in_range()
+
+  Shades { color: try @own, tolerance: u8(@own_tolerance) }
 }
 
 // Lets one call take a Color or a Query. Only a Query can be refused, so a program that asks about
@@ -39,5 +50,6 @@ pub Query is Wanted {
 
   inline fn check(self) fails BadTolerance {
     if not is_tolerance(@tolerance) { fail BadTolerance { tolerance: @tolerance } }
+    if not is_tolerance(@own_tolerance) { fail BadTolerance { tolerance: @own_tolerance } }
   }
 }

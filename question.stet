@@ -1,16 +1,19 @@
 // Finds where a sprite touches a color, without drawing the stage.
 //
-// The search takes the asker's tiles in turn, and narrows each in three steps:
+// The search takes the asker's tiles in turn, or just those where its own color can be, and narrows
+// each in three steps:
 // 1. The tile is skipped if no mixture of all the colors in it could be a wanted one.
 // 2. The asker's row spans are overlapped with the other sprites', from front to back. That shows
 //    what each pixel's color is made of, and rules out those whose parts can't give a wanted one.
-// 3. The few pixels that are left are sampled, by the same code that draws the stage.
+// 3. The few pixels that are left are sampled, by the same code that draws the stage: first the
+//    asker's, if it names a color of its own, and then the stage's.
 
 part proofs/question
 
 import idmap { Id }
 import ./color { Color }
 import ./gamut { Directions, Distances, Target, all_directions }
+import ./geometry { Rect, no_rect }
 import ./layers { Meeting }
 import ./painter { Painter }
 import ./runs { Run }
@@ -19,21 +22,31 @@ import ./shades { Shades }
 import ./sprite { Sprite }
 import ./tile { Mask, Pixel, Tile }
 
-pub type Question { scene: Scene, asker: Id<Sprite>, wanted: Shades }
+pub type Question { scene: Scene, asker: Id<Sprite>, wanted: Shades, own: Shades? }
   claim @scene.left_out == @asker and @scene.layers.sprites.has(@asker)
 
-pub inline fn Question.new(scene: Scene, asker: Id<Sprite>, wanted: Shades) -> Question {
+pub inline fn Question.new(
+  scene: Scene,
+  asker: Id<Sprite>,
+  wanted: Shades,
+  own: Shades?,
+) -> Question {
   proved require scene.left_out == asker, scene.layers.sprites.has(asker)
 
-  Question { scene, asker, wanted }
+  Question { scene, asker, wanted, own }
 }
 
-// Whether the asker is opaque at a pixel, and the scene, which leaves it out, has a match there.
+// Whether the asker asks at a pixel, and the scene, which leaves it out, has a match there.
 pub spec fn Question.touches(self, pixel: Pixel) -> Bool {
   @is_asking(pixel) and @wanted.has(@scene.color_at(pixel))
 }
 
 spec fn Question.is_asking(self, pixel: Pixel) -> Bool {
+  own = @own else return @is_opaque(pixel)
+  own.has(@scene.layers.sprites.at(@asker).color_at(pixel))
+}
+
+spec fn Question.is_opaque(self, pixel: Pixel) -> Bool {
   @scene.layers.sprites.at(@asker).color_at(pixel).is_opaque()
 }
 
@@ -42,7 +55,7 @@ pub simd fn Question.has_contact(self) -> Bool {
 
   if @wanted.is_empty() { return false }
 
-  (tiles, distances) = (@scene.layers.sprites.at(@asker).tiles, Distances(@wanted))
+  (tiles, distances) = (@asking_tiles(), Distances(@wanted))
   for here in tile.tiles_in(tiles) {
     invariant every pixel: Pixel {
       if @touches(pixel) { _rest.has(pixel.tile()) }
@@ -64,7 +77,7 @@ pub simd fn Question.contact(self) -> List<Run> {
   var contact = List<Run>(), found = List<(Tile, Mask)>()
   if @wanted.is_empty() { return contact }
 
-  (tiles, distances) = (@scene.layers.sprites.at(@asker).tiles, Distances(@wanted))
+  (tiles, distances) = (@asking_tiles(), Distances(@wanted))
   for band in tiles.top..tiles.bottom {
     invariant every pixel: Pixel {
       runs.have(contact, pixel) == (@touches(pixel) and pixel.tile().band < band)
@@ -89,6 +102,23 @@ pub simd fn Question.contact(self) -> List<Run> {
   contact
 }
 
+// Returns the columns and bands of the tiles that may have a pixel that asks.
+inline fn Question.asking_tiles(self) -> Rect {
+  spec all = @scene.layers.sprites.at(@asker).tiles
+  claim result == all or result.is_part_of(all)
+  claim every pixel: Pixel {
+    if @is_asking(pixel) { pixel.tile().is_in(result) }
+  }
+
+  asker = @scene.layers.sprites.at(@asker)
+  own = @own else return asker.tiles
+  palette = asker.costume.palette()
+  if own.is_empty() or not palette.may_have(own) { return no_rect }
+
+  texels = palette.sources_of(Distances(own).target(0), 0)
+  tile.covering(asker.area_of(texels)).overlap(asker.tiles)
+}
+
 // Returns the pixels of one of the asker's tiles that touch, if any do.
 inline fn Question.hits_in(self, here: Tile, distances: Distances) -> Mask? {
   proved require here.is_in(@scene.layers.sprites.at(@asker).tiles), distances.wanted == @wanted
@@ -111,17 +141,23 @@ inline fn Question.hits_in(self, here: Tile, distances: Distances) -> Mask? {
 
   if (on_ground | in_layers) != all_directions { return none }
 
-  hits = @hits_among(here, try @candidates(here, target))
+  var suspects = try @candidates(here, target)
+  if @own is some(own) {
+    suspects = matching_pixels(@scene.layers.sprites.at(@asker), own, here, suspects)
+    if tile.is_empty(suspects) { return none }
+  }
+
+  hits = @hits_among(here, suspects)
   if tile.is_empty(hits) { none } else { hits }
 }
 
-// Returns the asker's pixels that may show a match, if there are any, without reading a texel.
+// Returns the asker's opaque pixels that may be on a match, if there are any. It reads no texel.
 inline fn Question.candidates(self, here: Tile, target: Target) -> Mask? {
   proved require here.is_in(@scene.layers.sprites.at(@asker).tiles), @is_target(target, here)
   claim every pixel: Pixel {
     is_kept = result is some(kept) and tile.has(kept, pixel)
     if pixel.tile() == here {
-      (is_kept or not @touches(pixel)) and (@is_asking(pixel) or not is_kept)
+      (is_kept or not @touches(pixel)) and (@is_opaque(pixel) or not is_kept)
     }
   }
 
@@ -231,7 +267,7 @@ inline fn Question.meet_ground(self, edit search: Search, here: Tile, target: Ta
   claim every pixel: Pixel {
     if pixel.tile() == here {
       (search.has_found(pixel) or not @touches(pixel))
-        and (@is_asking(pixel) or not tile.has(search.found, pixel))
+        and (@is_opaque(pixel) or not tile.has(search.found, pixel))
     }
   }
 
@@ -250,6 +286,20 @@ inline fn Question.meet_ground(self, edit search: Search, here: Tile, target: Ta
     search.found = tile.either(search.found, tile.both(search.open, able))
     search.has_source = true
   }
+}
+
+// Returns those of the mask's pixels where a sprite's own color matches.
+simd fn matching_pixels(sprite: Sprite, own: Shades, here: Tile, mask: Mask) -> Mask {
+  proved require sprite.shows_all(here, mask)
+  claim every pixel: Pixel {
+    if pixel.tile() == here {
+      tile.has(result, pixel) == (tile.has(mask, pixel) and own.has(sprite.color_at(pixel)))
+    }
+  }
+
+  var pixels = tile.blank
+  sprite.sample(here, mask, edit pixels)
+  own.matches(pixels, mask)
 }
 
 simd fn Question.hits_among(self, here: Tile, mask: Mask) -> Mask {

@@ -334,18 +334,24 @@ spec fn is_sought(wanted: Query, seen: Color) -> Bool {
   is_match(seen, wanted.color, wanted.tolerance) != wanted.is_anything_but
 }
 
-// Whether a sprite is opaque at a pixel, and the stage without it has a wanted color there.
+// Whether a sprite is opaque at a pixel, and matches any color of its own that the query names.
+spec fn Stage.asks_at(self, id: SpriteId, wanted: Query, pixel: Pixel) -> Bool {
+  if not @has(id) { return false }
+  mine = @sprite(id).color_at(pixel)
+  own = wanted.own else return mine.is_opaque()
+  mine.is_opaque() and is_match(mine, own, wanted.own_tolerance)
+}
+
+// Whether a sprite asks at a pixel, and the stage without it has a wanted color there.
 spec fn Stage.touches(self, id: SpriteId, wanted: Query, pixel: Pixel) -> Bool {
-  @has(id)
-    and @sprite(id).color_at(pixel).is_opaque()
-    and is_sought(wanted, @scene(id.key).color_at(pixel))
+  @asks_at(id, wanted, pixel) and is_sought(wanted, @scene(id.key).color_at(pixel))
 }
 
 inline fn Stage.question<W: Wanted>(self, id: SpriteId, wanted: W) -> Question
     fails Refusal | W.Failure {
   key = @key_of(id)
   wanted.check()
-  Question(@scene(key), key, wanted.query().shades())
+  Question(@scene(key), key, wanted.query().shades(), wanted.query().own_shades())
 }
 
 // Whether any opaque pixel of a sprite is on a pixel that `render_without` makes `wanted`, which is

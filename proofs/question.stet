@@ -40,7 +40,7 @@ spec fn Question.is_pending(self, search: Search, level: Int, pixel: Pixel) -> B
 spec fn Question.is_sound(self, search: Search, here: Tile, level: Int) -> Bool {
   every pixel: Pixel {
     if pixel.tile() == here {
-      (@is_asking(pixel) or not tile.has(search.open, pixel) and not tile.has(search.found, pixel))
+      (@is_opaque(pixel) or not tile.has(search.open, pixel) and not tile.has(search.found, pixel))
         and (not @touches(pixel) or search.has_found(pixel) or @is_pending(search, level, pixel))
     }
   }

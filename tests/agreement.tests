@@ -237,7 +237,14 @@ fn any_query(edit rng: Rng, mine: [Color], seen: [Color]) -> Query {
   opaque = List.filled_by(mine.size, at => at).filter(at => mine[at].is_opaque())
   at = rng.choice(opaque) else 0
   (color, tolerance) = any_shades(edit rng, seen[at])
-  Query { color, tolerance, is_anything_but: rng.chance(0.5) }
+  (own, own_tolerance) = any_shades(edit rng, mine[at])
+  Query {
+    color,
+    tolerance,
+    is_anything_but: rng.chance(0.5),
+    own: if rng.chance(0.5) { own } else { none },
+    own_tolerance,
+  }
 }
 
 // Asks a few queries of one sprite, and compares all three kinds of answer with the plain stage's.

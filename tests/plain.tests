@@ -68,6 +68,7 @@ pub fn PlainStage.render(self) -> List<Color> {
 
 // Whether a pixel touches, if the asker has the color `mine` there and the stage shows `seen`.
 pub fn touches(wanted: Query, mine: Color, seen: Color) -> Bool {
+  if wanted.own is some(own) and not is_like(mine, own, wanted.own_tolerance) { return false }
   mine.alpha() == 255 and is_like(seen, wanted.color, wanted.tolerance) != wanted.is_anything_but
 }
 

@@ -2,11 +2,13 @@
 
 import ../sketches { blue, red, yellow }
 import ../touching {
-  BadTolerance, Color, Costume, Image, Pose, Query, Refusal, Run, SpriteId, Stage,
+  BadTolerance, Color, Costume, Image, Point, Pose, Query, Refusal, Run, SpriteId, Stage,
 }
 
 const black = Color.rgb(0, 0, 0)
 const white = Color.rgb(255, 255, 255)
+const brown = Color.rgb(140, 90, 40)
+const orange = Color.rgb(255, 150, 0)
 const gray = Color.rgb(128, 128, 128)
 const green = Color.rgb(0, 180, 0)
 const water = Color.rgb(40, 110, 230)
@@ -75,8 +77,9 @@ test "a tolerance is measured from the mixture that's seen" {
   id = stage.add(Costume(row_of([black])), middle)
   stage.set_layer(id, each(0, 1))
   (named, least) = each((Color.rgb(120, 5, 135), 7), (red, 128))
-  expect stage.is_touching(id, Query { color: named, tolerance: least })
-  expect not stage.is_touching(id, Query { color: named, tolerance: least - 1 })
+  own = each(none, some(black))
+  expect stage.is_touching(id, Query { color: named, tolerance: least, own })
+  expect not stage.is_touching(id, Query { color: named, tolerance: least - 1, own })
 }
 
 test "a car leaves the road when it's on anything but gray, and not when it's off the stage" {
@@ -94,13 +97,97 @@ test "a car leaves the road when it's on anything but gray, and not when it's of
   expect stage.render_contact(car, off_road, yellow).pixels == picture
 }
 
+test "a hero's shoes tell the floor from the ceiling, even while it's hidden" {
+  var stage = Stage(Image.painted(200, 200, (_, y) => if 20 <= y < 180 { white } else { brown }))
+  shod = Image.painted(40, 40, (x, y) => if 4 <= x <= 35 and y >= 38 { black } else { orange })
+  hero = stage.add(Costume(shod), Pose { x: 100.0, y: 161.0 })
+  stage.set_visible(hero, each(true, false))
+  standing = Query { color: brown, own: black }
+  expect stage.contact(hero, standing) == [Run { y: 180, start: 84, end: 116 }]
+
+  stage.set_pose(hero, Pose { x: 100.0, y: 39.0 })
+  expect stage.is_touching(hero, brown) and not stage.is_touching(hero, standing)
+
+  stage.set_pose(hero, Pose { x: 100.0, y: 39.0, degrees: 180.0 })
+  expect stage.contact(hero, standing) == [Run { y: 19, start: 84, end: 116 }]
+}
+
+const middle_of_four = Pose { x: 2.0, y: 0.5 }
+
+// Returns a blue stage of 4 by 1, and a sprite on it that's black, nearly black, soft and red.
+fn striped() -> (Stage, SpriteId) {
+  var stage = Stage(Image.filled(4, 1, blue))
+  stripes = row_of([black, Color.rgb(8, 8, 8), Color.rgba(0, 0, 0, 254), red])
+  id = stage.add(Costume(stripes), middle_of_four)
+  (stage, id)
+}
+
+test "only the opaque pixels that match a sprite's own color ask, wherever its pose puts them" {
+  var (stage, id) = striped()
+  wet = Query { color: blue, own: black }
+  expect columns(stage, id, Query { ..wet, own_tolerance: 7 }) == [(0, 0)]
+  expect columns(stage, id, Query { ..wet, own_tolerance: 8 }) == [(0, 1)]
+  expect columns(stage, id, Query { ..wet, own_tolerance: 255 }) == [(0, 1), (3, 3)]
+
+  stage.set_pose(id, Pose { ..middle_of_four, is_mirrored: true })
+  expect columns(stage, id, Query { ..wet, own_tolerance: 8 }) == [(2, 3)]
+}
+
+test "a sprite touches nothing with a color that it doesn't have, or one that isn't opaque" {
+  (stage, id) = striped()
+  (own, own_tolerance) = each((green, 0), (green, 171), (Color.rgba(0, 0, 0, 254), 255))
+  expect columns(stage, id, Query { color: blue, own, own_tolerance }) == []
+  expect columns(stage, id, Query { color: red, is_anything_but: true, own, own_tolerance }) == []
+}
+
+test "a sprite's own color goes by the costume that it's wearing now" {
+  var (stage, id) = striped()
+  stage.set_costume(id, Costume(row_of([green, green, black, green])))
+  expect columns(stage, id, Query { color: blue, own: black }) == [(2, 2)]
+  expect columns(stage, id, Query { color: blue, own: red }) == []
+}
+
+test "a sprite in front changes what's seen, but not which pixels ask" {
+  var (stage, id) = striped()
+  _ = stage.add(Costume(Image.filled(4, 1, yellow)), middle_of_four)
+  expect columns(stage, id, Query { color: blue, tolerance: each(0, 254), own: black }) == []
+  expect columns(stage, id, Query { color: yellow, own: black }) == [(0, 0)]
+  expect columns(stage, id, Query { color: blue, is_anything_but: true, own: black }) == [(0, 0)]
+  expect columns(stage, id, Query { color: yellow, own: yellow }) == []
+}
+
+test "a robot's sensor follows a pen line, with all three options" {
+  var stage = Stage(Image.filled(20, 20, white))
+  stage.draw_line(
+    Point { x: 0.0, y: 10.0 },
+    Point { x: 19.0, y: 10.0 },
+    1,
+    Color.rgba(0, 0, 0, 240),
+  )
+  expect stage.render().get(10, 10) == Color.rgb(15, 15, 15)
+  body = Image.painted(3, 3, (x, y) => if (x, y) == (1, 0) { Color.rgb(250, 4, 4) } else { orange })
+  robot = stage.add(Costume(body), Pose { x: 10.5, y: 11.5 })
+  on_line = Query { color: black, tolerance: 15, own: red, own_tolerance: 5 }
+  expect stage.contact(robot, on_line) == [Run { y: 10, start: 10, end: 11 }]
+  expect stage.contact(robot, Query { ..on_line, tolerance: 14 }) == []
+  expect stage.contact(robot, Query { ..on_line, own_tolerance: 4 }) == []
+
+  stage.set_pose(robot, Pose { x: 10.5, y: 11.5, degrees: 90.0 })
+  expect stage.contact(robot, on_line) == []
+  expect stage.contact(robot, Query { ..on_line, is_anything_but: true })
+    == [Run { y: 11, start: 11, end: 12 }]
+}
+
 test "a tolerance that's out of range is refused, unless the sprite has been removed" {
   tolerance = each(-1, 256, Int.min_value(), Int.max_value())
-  wanted = Query {
-    color: each(black, Color.rgba(0, 0, 0, 0)),
-    tolerance,
-    is_anything_but: each(false, true),
-  }
+  color = each(black, Color.rgba(0, 0, 0, 0))
+  wanted = each(
+    Query { color, tolerance },
+    Query { color, tolerance, is_anything_but: true },
+    Query { color, tolerance, own: red, own_tolerance: 999 },
+    Query { color, own: red, own_tolerance: tolerance },
+    Query { color, own_tolerance: tolerance },
+  )
 
   var stage = Stage(row_of([black, white]))
   id = stage.add(Costume(row_of([red, red])), Pose { x: 1.0, y: 0.5, size: each(1.0, 0.0) })
