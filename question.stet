@@ -7,6 +7,8 @@
 //    what each pixel's color is made of, and rules out those whose parts can't give a wanted one.
 // 3. The few pixels that are left are sampled, by the same code that draws the stage: first the
 //    asker's, if it names a color of its own, and then the stage's.
+//
+// It's inlined into the stage's calls, so that their versions for a plain Color test no options.
 
 part proofs/question
 
@@ -50,7 +52,7 @@ spec fn Question.is_opaque(self, pixel: Pixel) -> Bool {
   @scene.layers.sprites.at(@asker).color_at(pixel).is_opaque()
 }
 
-pub simd fn Question.has_contact(self) -> Bool {
+pub inline fn Question.has_contact(self) -> Bool {
   claim result == any pixel: Pixel { @touches(pixel) }
 
   if @wanted.is_empty() { return false }
@@ -71,7 +73,7 @@ pub simd fn Question.has_contact(self) -> Bool {
 }
 
 // Returns every pixel that touches, from the top row down, in runs that are as long as they can be.
-pub simd fn Question.contact(self) -> List<Run> {
+pub inline fn Question.contact(self) -> List<Run> {
   claim runs.are_tidy(result) and every pixel: Pixel { runs.have(result, pixel) == @touches(pixel) }
 
   var contact = List<Run>(), found = List<(Tile, Mask)>()

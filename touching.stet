@@ -357,7 +357,7 @@ inline fn Stage.question<W: Wanted>(self, id: SpriteId, wanted: W) -> Question
 // Whether any opaque pixel of a sprite is on a pixel that `render_without` makes `wanted`, which is
 // an exact Color or a Query. The other sprites count whether they're in front of this one or behind
 // it. It can ask while it's hidden.
-pub fn Stage.is_touching<W: Wanted>(self, id: SpriteId, wanted: W) -> Bool
+pub simd fn Stage.is_touching<W: Wanted>(self, id: SpriteId, wanted: W) -> Bool
     fails Refusal | W.Failure {
   claim never panics
   claim succeeds == (@has(id) and wanted.query().is_in_range())
@@ -370,7 +370,7 @@ pub fn Stage.is_touching<W: Wanted>(self, id: SpriteId, wanted: W) -> Bool
 
 // Returns all the pixels that make `is_touching` true, from the top row down and from left to
 // right.
-pub fn Stage.contact<W: Wanted>(self, id: SpriteId, wanted: W) -> List<Run>
+pub simd fn Stage.contact<W: Wanted>(self, id: SpriteId, wanted: W) -> List<Run>
     fails Refusal | W.Failure {
   claim never panics
   claim succeeds == (@has(id) and wanted.query().is_in_range())
