@@ -1,7 +1,7 @@
 // Times questions, moves and drawing, on stages from a child's first game to a very crowded one.
 
 import random { Rng }
-import touching { Color, Costume, Image, Point, Pose, SpriteId, Stage }
+import touching { Color, Costume, Image, Point, Pose, Query, SpriteId, Stage }
 import extra/timing
 
 const water = Color.rgb(40, 110, 230)
@@ -32,12 +32,18 @@ fn any_pose(edit rng: Rng, width: Int, height: Int) -> Pose {
   Pose { x, y, degrees: 360.0 * rng.float(), size: 0.4 + 0.6 * rng.float() }
 }
 
-fn measure(width: Int, height: Int, count: Int, has_soft_edge: Bool) {
+fn crowd(width: Int, height: Int, count: Int, has_soft_edge: Bool) -> (Stage, List<SpriteId>) {
   var rng = random.new(1), stage = Stage(meadow(width, height)), ids = List<SpriteId>()
   outfits = List.filled_by(8, n => creature(Color.rgb(230, u8(30 * n), 40), has_soft_edge))
   for n in 0..count {
     ids.push(stage.add(outfits[n % 8], any_pose(edit rng, width, height)))
   }
+
+  (stage, ids)
+}
+
+fn measure(width: Int, height: Int, count: Int, has_soft_edge: Bool) {
+  var (stage, ids) = crowd(width, height, count, has_soft_edge)
 
   // A sprite that covers the stage, such as a maze, is the worst case.
   veil = Costume(Image.filled(width, height, eye))
@@ -64,6 +70,52 @@ fn measure(width: Int, height: Int, count: Int, has_soft_edge: Bool) {
   Console.print(report.comparison_text("render"))
 }
 
+// At this tolerance, it's any of the furs.
+const ginger = Color.rgb(230, 105, 40)
+const fur_tolerance = 105
+
+// This is all that's on the stage, apart from the pond and the eyes.
+const land = Query { color: Color.rgb(145, 110, 55), tolerance: 110 }
+
+// The eyes and the furs are on every sprite, so the bounds on colors can seldom rule them out.
+const queries: List<(Text, Query)> = [
+  ("near the grass", Query { color: Color.rgb(60, 180, 70), tolerance: 20 }),
+  ("near an eye", Query { color: Color.rgb(0, 0, 0), tolerance: 16 }),
+  ("my eye on an eye", Query { color: eye, own: eye }),
+  ("my fur on an eye", Query { color: eye, own: ginger, own_tolerance: fur_tolerance }),
+  ("anything but land", Query { ..land, is_anything_but: true }),
+  ("anything but fur", Query { color: ginger, tolerance: fur_tolerance, is_anything_but: true }),
+  ("my eye off land", Query { ..land, is_anything_but: true, own: eye }),
+  (
+    "my fur off land",
+    Query { ..land, is_anything_but: true, own: ginger, own_tolerance: fur_tolerance },
+  ),
+]
+
+// Times each query apart for the sprites that get a yes and those that get a no.
+fn measure_queries() {
+  (stage, ids) = crowd(480, 360, 300, true)
+  var cases = List<(Text, Query, timing.Inputs<SpriteId>)>()
+  for (name, wanted) in queries {
+    for (answer, word) in [(true, "yes"), (false, "no")] {
+      askers = ids.filter(id => stage.is_touching(id, wanted) == answer)
+      cases.push(("{name}: {word} for {askers.size}", wanted, timing.inputs(askers)))
+    }
+  }
+
+  once = timing.inputs([0])
+  report = timing.run(timing.Options { time_per_case: 200ms, rounds: 20 }, (edit bench) => {
+    bench.time("render", once, _ => stage.render().width)
+    for (name, wanted, askers) in cases {
+      bench.time(name, askers, id => stage.is_touching(id, wanted))
+      bench.time("{name}, contact", askers, id => stage.contact(id, wanted).size)
+    }
+  })
+
+  Console.print("480 by 360, with 300 sprites that ask with options")
+  Console.print(report.comparison_text("render"))
+}
+
 fn main() {
   for has_soft_edge in [false, true] {
     measure(480, 360, 20, has_soft_edge)
@@ -71,4 +123,5 @@ fn main() {
   }
 
   measure(1920, 1080, 5000, true)
+  measure_queries()
 }
