@@ -1,7 +1,7 @@
 // Checks built code against its own drawings, on crowded stages and on the widest and tallest.
 
 import random { Rng }
-import touching { Color, Costume, Image, Point, Pose, Run, SpriteId, Stage }
+import touching { Color, Costume, Image, Point, Pose, Query, Run, SpriteId, Stage }
 
 const clear = Color.rgba(0, 0, 0, 0)
 
@@ -25,11 +25,34 @@ fn any_point(edit rng: Rng, width: Int, height: Int) -> Point {
   Point { x: rng.float() * F64(width), y: rng.float() * F64(height) }
 }
 
-// Returns a picture that's magenta wherever the sprite is opaque.
-fn stencil(stage: Stage, id: SpriteId, width: Int, height: Int) -> Image {
+const dull_green = Color.rgb(20, 180, 20)
+
+const queries = [
+  Query { color: dull_green, tolerance: 20 },
+  Query { color: Color.rgb(0, 120, 100), tolerance: 10, own: palette[0] },
+  Query { color: palette[0], is_anything_but: true },
+  Query { color: Color.rgb(0, 100, 127), tolerance: 128, is_anything_but: true },
+  Query {
+    color: palette[2],
+    tolerance: 90,
+    is_anything_but: true,
+    own: dull_green,
+    own_tolerance: 20,
+  },
+]
+
+fn is_near(pixel: Color, named: Color, tolerance: Int) -> Bool {
+  (Int(pixel.red()) - named.red()).abs() <= tolerance
+    and (Int(pixel.green()) - named.green()).abs() <= tolerance
+    and (Int(pixel.blue()) - named.blue()).abs() <= tolerance
+}
+
+// Returns a picture that's magenta wherever the sprite is opaque, and has a color that asks.
+fn stencil(stage: Stage, id: SpriteId, width: Int, height: Int, asks: fn(Color) -> Bool) -> Image {
   outfit = stage.costume(id)
   shape = Image.painted(outfit.width(), outfit.height(), (x, y) => {
-    if outfit.color_at(x, y).is_opaque() { magenta } else { clear }
+    texel = outfit.color_at(x, y)
+    if texel.is_opaque() and asks(texel) { magenta } else { clear }
   })
 
   var alone = Stage(Image.filled(width, height, clear))
@@ -37,8 +60,8 @@ fn stencil(stage: Stage, id: SpriteId, width: Int, height: Int) -> Image {
   alone.render()
 }
 
-// Returns how many pixels were found to touch.
-fn check(width: Int, height: Int, count: Int) -> Int {
+// Returns how many pixels were found to touch a plain color, and how many a query.
+fn check(width: Int, height: Int, count: Int) -> (Int, Int) {
   var rng = random.new(width), stage = Stage(blocks(edit rng, width, height))
   var ids = List<SpriteId>()
   giant = stage.add(Costume(blocks(edit rng, width, height)), Pose {
@@ -54,9 +77,9 @@ fn check(width: Int, height: Int, count: Int) -> Int {
     ids.push(stage.add(outfits[n % outfits.size], pose))
   }
 
-  var total = 0
+  var total = 0, queried = 0
   for id in [giant, ids[0], ids[count / 2], ids[count - 1]] {
-    (mine, seen) = (stencil(stage, id, width, height), stage.render_without(id))
+    (mine, seen) = (stencil(stage, id, width, height, _ => true), stage.render_without(id))
     for wanted in [palette[0], palette[1], Color.rgb(0, 129, 90), magenta] {
       touched = pixels_of(stage.contact(id, wanted), width)
       var expected = List<Int>()
@@ -70,9 +93,31 @@ fn check(width: Int, height: Int, count: Int) -> Int {
 
       total += touched.size
     }
+
+    for wanted in queries { queried += check_query(stage, id, wanted, seen) }
   }
 
-  total
+  (total, queried)
+}
+
+// `seen` is the stage without the sprite. Returns how many pixels were found to touch.
+fn check_query(stage: Stage, id: SpriteId, wanted: Query, seen: Image) -> Int {
+  mine = stencil(stage, id, seen.width, seen.height, texel => {
+    if wanted.own is some(own) { is_near(texel, own, wanted.own_tolerance) } else { true }
+  })
+
+  var expected = List<Int>()
+  for at, pixel in seen.pixels {
+    counts = is_near(pixel, wanted.color, wanted.tolerance) != wanted.is_anything_but
+    if counts and mine.pixels[at] == magenta { expected.push(at) }
+  }
+
+  touched = pixels_of(stage.contact(id, wanted), seen.width)
+  if touched != expected or stage.is_touching(id, wanted) == expected.is_empty() {
+    panic("an answer to a query disagrees with the picture")
+  }
+
+  touched.size
 }
 
 fn pixels_of(runs: [Run], width: Int) -> List<Int> {
@@ -103,8 +148,10 @@ fn main() {
     (16_384, 40, 300),
     (40, 16_384, 300),
   ] {
-    total = check(width, height, count)
-    if total == 0 { panic("nothing touched, so little was checked") }
-    Console.print("{width} by {height}, with {count} sprites: {total} touching pixels agree")
+    (total, queried) = check(width, height, count)
+    if total == 0 or queried == 0 { panic("nothing touched, so little was checked") }
+    Console.print(
+      "{width} by {height}, with {count} sprites: {total + queried} touching pixels agree"
+    )
   }
 }
