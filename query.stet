@@ -36,8 +36,9 @@ internal inline fn Query.own_shades(self) -> Shades? {
 // plain colors has no BadTolerance to handle.
 internal trait Wanted {
   type Failure
-  query(self) -> Query
-  check(self) fails Self.Failure
+  query(self) -> Query uses nothing
+  check(self) fails Self.Failure uses nothing
+    claim succeeds == @query().is_in_range()
 }
 
 pub Color is Wanted {

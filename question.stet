@@ -115,10 +115,32 @@ inline fn Question.asking_tiles(self) -> Rect {
   asker = @scene.layers.sprites.at(@asker)
   own = @own else return asker.tiles
   palette = asker.costume.palette()
-  if own.is_empty() or not palette.may_have(own) { return no_rect }
+  target = Distances(own).target(0)
+  prove every pixel: Pixel {
+    if @is_asking(pixel) {
+      palette.may_have(own)
+        and palette.is_source(
+          asker.color_at(pixel),
+          asker.texel_x(pixel),
+          asker.texel_y(pixel),
+          target,
+          0,
+        )
+    }
+  } by {
+    asker.is_in_palette(pixel)
+    gamut.match_reaches(asker.color_at(pixel), own)
+  }
 
-  texels = palette.sources_of(Distances(own).target(0), 0)
-  tile.covering(asker.area_of(texels)).overlap(asker.tiles)
+  if own.is_empty() or not palette.may_have(own) { return no_rect }
+  area = asker.area_of(palette.sources_of(target, 0))
+  prove every pixel: Pixel {
+    if @is_asking(pixel) { pixel.is_in(area) }
+  } by {
+    asker.is_in_palette(pixel)
+  }
+
+  tile.covering(area).overlap(asker.tiles)
 }
 
 // Returns the pixels of one of the asker's tiles that touch, if any do.

@@ -30,6 +30,33 @@ pub proof fn contact_agrees_with_drawing(stage: Stage, id: SpriteId, wanted: Col
   }
 }
 
+// Rule 1, whatever the options: the answer and the contact go by that drawing, under just the
+// opaque pixels that ask.
+pub proof fn query_agrees_with_drawing(stage: Stage, id: SpriteId, wanted: Query) {
+  claim if stage.render_without(id) returns picture
+      and stage.is_touching(id, wanted) returns answer {
+    answer == any pixel: Pixel { stage.is_found_under(id, wanted, picture, pixel) }
+  }
+
+  claim if stage.render_without(id) returns picture and stage.contact(id, wanted) returns contact {
+    every pixel: Pixel {
+      runs.have(contact, pixel) == stage.is_found_under(id, wanted, picture, pixel)
+    }
+  }
+}
+
+spec fn Stage.is_found_under(
+  self,
+  id: SpriteId,
+  wanted: Query,
+  picture: Image,
+  pixel: Pixel,
+) -> Bool {
+  @asks_at(id, wanted, pixel)
+    and picture.get(pixel.x, pixel.y) is some(seen)
+    and is_sought(wanted, seen)
+}
+
 // Rule 2: a sprite never touches itself. With no other sprite at a pixel, it can only touch the
 // backdrop and the pen there, whatever its own colors are.
 pub proof fn sprite_never_touches_itself(stage: Stage, id: SpriteId, wanted: Query) {
@@ -61,7 +88,7 @@ pub proof fn hidden_color_is_not_touched(stage: Stage, id: SpriteId, lid: Sprite
 }
 
 // Rule 5: an opaque highlight is on every pixel of the contact, and the rest is the usual drawing.
-pub proof fn highlight_is_the_contact(stage: Stage, id: SpriteId, wanted: Query, highlight: Color) {
+pub proof fn highlight_is_the_contact(stage: Stage, id: SpriteId, wanted: Color, highlight: Color) {
   require stage.has(id), highlight.is_opaque()
   claim if stage.render() returns usual
       and stage.contact(id, wanted) returns contact
@@ -73,15 +100,68 @@ pub proof fn highlight_is_the_contact(stage: Stage, id: SpriteId, wanted: Query,
   }
 }
 
+// So it is whatever the options.
+pub proof fn highlight_follows_query(stage: Stage, id: SpriteId, wanted: Query, highlight: Color) {
+  require stage.has(id), highlight.is_opaque()
+  claim if stage.render() returns usual
+      and stage.render_without(id) returns without
+      and stage.render_contact(id, wanted, highlight) returns picture {
+    every pixel: Pixel {
+      is_found = stage.is_found_under(id, wanted, without, pixel)
+      picture.get(pixel.x, pixel.y)
+        == if is_found { some(highlight) } else { usual.get(pixel.x, pixel.y) }
+    }
+  }
+}
+
 // Rule 6: the calls' own claims say that they refuse just what isn't in range. These are the
 // ranges, in the README's numbers and not the code's, so that a slip in a limit can't change both.
-pub proof fn ranges_are_as_documented(point: Point, pose: Pose) {
+pub proof fn ranges_are_as_documented(point: Point, pose: Pose, wanted: Query) {
   claim point.is_in_range() == (-1e9 <= point.x <= 1e9 and -1e9 <= point.y <= 1e9)
   claim pose.is_in_range()
     == (-1e9 <= pose.x <= 1e9
       and -1e9 <= pose.y <= 1e9
       and pose.degrees.is_finite()
       and 0.0 <= pose.size <= 16_384.0)
+  claim wanted.is_in_range() == (0 <= wanted.tolerance <= 255 and 0 <= wanted.own_tolerance <= 255)
+}
+
+// Rule 8: a query with no options has the contact of its plain color.
+pub proof fn no_options_change_nothing(stage: Stage, id: SpriteId, wanted: Color) {
+  claim if stage.contact(id, wanted) returns plain
+      and stage.contact(id, Query { color: wanted, tolerance: 0 }) returns contact {
+    every pixel: Pixel { runs.have(contact, pixel) == runs.have(plain, pixel) }
+  }
+}
+
+// Rule 8: raising either tolerance never loses a pixel of the contact with a color.
+pub proof fn tolerance_loses_nothing(
+  stage: Stage,
+  id: SpriteId,
+  strict: Query,
+  tolerance: Int,
+  own_tolerance: Int,
+) {
+  require not strict.is_anything_but
+  require strict.tolerance <= tolerance, strict.own_tolerance <= own_tolerance
+  claim if stage.contact(id, strict) returns before
+      and stage.contact(id, Query { ..strict, tolerance, own_tolerance }) returns after {
+    every pixel: Pixel {
+      if runs.have(before, pixel) { runs.have(after, pixel) }
+    }
+  }
+}
+
+// Rule 9: a pixel that asks is in just one of the contacts with a color and with anything but it.
+// Any other pixel, such as one that's off the stage, is in neither.
+pub proof fn anything_but_is_the_rest(stage: Stage, id: SpriteId, wanted: Query) {
+  claim if stage.contact(id, Query { ..wanted, is_anything_but: false }) returns on
+      and stage.contact(id, Query { ..wanted, is_anything_but: true }) returns off {
+    every pixel: Pixel {
+      is_asking = pixel.is_in(stage.ground.bounds) and stage.asks_at(id, wanted, pixel)
+      Int(runs.have(on, pixel)) + Int(runs.have(off, pixel)) == Int(is_asking)
+    }
+  }
 }
 
 // Whether each sprite that shows at a pixel, apart from this one, is in a layer below `level`.

@@ -361,6 +361,7 @@ pub simd fn Stage.is_touching<W: Wanted>(self, id: SpriteId, wanted: W) -> Bool
     fails Refusal | W.Failure {
   claim never panics
   claim succeeds == (@has(id) and wanted.query().is_in_range())
+  claim if not @has(id) { fails Refusal.no_such_sprite }
   claim if succeeds {
     result == any pixel: Pixel { @touches(id, wanted.query(), pixel) }
   }
@@ -374,6 +375,7 @@ pub simd fn Stage.contact<W: Wanted>(self, id: SpriteId, wanted: W) -> List<Run>
     fails Refusal | W.Failure {
   claim never panics
   claim succeeds == (@has(id) and wanted.query().is_in_range())
+  claim if not @has(id) { fails Refusal.no_such_sprite }
   claim if succeeds { runs.are_tidy(result) }
   claim if succeeds {
     every pixel: Pixel {
@@ -406,6 +408,7 @@ pub fn Stage.render_contact<W: Wanted>(self, id: SpriteId, wanted: W, highlight:
     fails Refusal | W.Failure {
   claim never panics
   claim succeeds == (@has(id) and wanted.query().is_in_range())
+  claim if not @has(id) { fails Refusal.no_such_sprite }
   claim if succeeds {
     Rect.of_image(result) == @ground.bounds and every pixel: Pixel {
       usual = @scene(none).color_at(pixel)
