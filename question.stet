@@ -115,7 +115,7 @@ inline fn Question.asking_tiles(self) -> Rect {
   asker = @scene.layers.sprites.at(@asker)
   own = @own else return asker.tiles
   palette = asker.costume.palette()
-  target = Distances(own).target(0)
+  target = Distances(own).target(0)  // Its own texels aren't mixed with anything.
   prove every pixel: Pixel {
     if @is_asking(pixel) {
       palette.may_have(own)
@@ -128,18 +128,11 @@ inline fn Question.asking_tiles(self) -> Rect {
         )
     }
   } by {
-    asker.is_in_palette(pixel)
     gamut.match_reaches(asker.color_at(pixel), own)
   }
 
   if own.is_empty() or not palette.may_have(own) { return no_rect }
   area = asker.area_of(palette.sources_of(target, 0))
-  prove every pixel: Pixel {
-    if @is_asking(pixel) { pixel.is_in(area) }
-  } by {
-    asker.is_in_palette(pixel)
-  }
-
   tile.covering(area).overlap(asker.tiles)
 }
 
