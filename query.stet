@@ -54,3 +54,14 @@ pub Query is Wanted {
     if not is_tolerance(@own_tolerance) { fail BadTolerance { tolerance: @own_tolerance } }
   }
 }
+
+// A parameter that's a Color accepts one in a Box or a Frozen, but a trait has to be told to.
+pub Box<W: Wanted> is Wanted {
+  inline fn query(self) -> Query { @value.query() }
+  inline fn check(self) fails W.Failure { @value.check() }
+}
+
+pub Frozen<W: Wanted + Owned> is Wanted {
+  inline fn query(self) -> Query { @value.query() }
+  inline fn check(self) fails W.Failure { @value.check() }
+}

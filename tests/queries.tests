@@ -221,3 +221,9 @@ test "a program that only asks about colors has no new failure to handle" {
   stage.remove(id)
   expect answer_in_words(stage, id) == "gone"
 }
+
+test "a color can still be passed in a Box or a Frozen" {
+  (stage, id) = covered([blue])
+  expect stage.is_touching(id, Box.of(blue)) and not stage.is_touching(id, Box.of(red))
+  expect stage.is_touching(id, Frozen.of(blue)) and not stage.is_touching(id, Frozen.of(red))
+}
