@@ -36,7 +36,7 @@ A sprite is touching a color when one of its opaque pixels is on a pixel that's 
 | Change the sprites | `add(costume, pose)`, `remove`, `set_pose`, `set_costume`, `set_visible`, `set_layer`, `bring_to_front`, `send_to_back` |
 | Read them | `has`, `pose`, `costume`, `is_visible`, `layer`, `sprite_count` |
 | Use the pen | `draw_line(from, to, width, color)`, `stamp(sprite)`, `clear_pen()` |
-| Ask | `is_touching(sprite, color)`, or `contact(sprite, color)` for every touching pixel, in runs along rows |
+| Ask | `is_touching(sprite, color)`, or `contact(sprite, color)` for every touching pixel, in runs along rows. For more options, pass a `Query` in place of the color |
 | Draw | `render()`, `render_without(sprite)`, `render_contact(sprite, color, highlight)` |
 
 Positions are in pixels from the stage's top left corner, with y downward. A `Pose` has `x`, `y`, `degrees` (clockwise), `size` (1.0 is the costume's own) and `is_mirrored`. Each pixel shows the costume's pixel that's under its center, with no smoothing. A center that's on an edge shows what's to the right of it on the stage, or below it if the edge is nearer level than upright. So mirroring a sprite, or giving it quarter turns, is exactly like flipping or turning its picture and its center beforehand.
@@ -46,6 +46,46 @@ A sprite shows and touches only where it covers a pixel's center, so one that's 
 The arithmetic sets some limits: an image's sides and a sprite's size go up to 16,384, and coordinates and pen widths to a billion. A call fails with a `Refusal` for a NaN, a number out of range or a sprite that has been removed. `Image.from_rgba` fails with a `BadImage`, while `filled` and `painted` panic on a side that's out of range.
 
 Use a sprite's id only with the stage that gave it out, or a later copy of that stage. On any other, including an earlier copy that's kept for undo, it may name a different sprite, and isn't refused.
+
+## Shades, part of a sprite, and anything but a color
+`is_touching`, `contact` and `render_contact` each take a `Query` in place of a color. Its options work alone or in any combination.
+
+```stet
+import kids/touching { Color, Costume, Image, Pose, Query, Stage }
+
+fn main() {
+  (black, orange) = (Color.rgb(0, 0, 0), Color.rgb(255, 150, 0))
+  (brown, sky) = (Color.rgb(140, 90, 40), Color.rgb(150, 200, 250))
+
+  // A shaded sky, between a brown ceiling and a brown floor.
+  var stage = Stage(Image.painted(200, 200, (_, y) => {
+    if 20 <= y < 180 { Color.rgb(u8(140 + y / 10), 200, 250) } else { brown }
+  }))
+
+  shod = Costume(Image.painted(40, 40, (_, y) => if y >= 38 { black } else { orange }))
+  hero = stage.add(shod, Pose { x: 100.0, y: 39.0 })
+  Console.print("{stage.is_touching(hero, sky)}")  // false: it's darker up here
+  Console.print("{stage.is_touching(hero, Query { color: sky, tolerance: 10 })}")  // true
+
+  bumping = Query { color: sky, tolerance: 10, is_anything_but: true }
+  standing = Query { color: brown, own: black }
+  Console.print("{stage.is_touching(hero, bumping)}")   // true: its head is in the ceiling
+  Console.print("{stage.is_touching(hero, standing)}")  // false: its shoes aren't
+
+  stage.set_pose(hero, Pose { x: 100.0, y: 161.0 })
+  Console.print("{stage.is_touching(hero, standing)}")  // true
+}
+```
+
+| Field | Default | What it does |
+|-|-|-|
+| `color` | | The wanted color. It's compared with what's seen on the stage without the sprite, after all mixing |
+| `tolerance` | 0 | A pixel matches when its red, its green and its blue each differ from the color's by no more than this |
+| `is_anything_but` | false | Just the stage's pixels that don't match count. The part of a sprite that's off the stage still touches nothing |
+| `own` | none | Only the sprite's opaque pixels that match this color can touch. That goes by the costume that it's wearing, whatever is in front of it. If none match, it touches nothing |
+| `own_tolerance` | 0 | The tolerance for `own` |
+
+A color that isn't opaque matches nothing, at any tolerance. A tolerance outside 0 to 255 fails with a `BadTolerance`, unless the sprite has been removed, which is still a `Refusal`. A question about a plain color can only fail with a `Refusal`.
 
 ## Speed
 The stage is cut into tiles of 32 by 16 pixels. When a sprite moves, its row spans in each tile are traced into bit masks. A question skips the tiles where no mixture of the colors could be the wanted one. In the rest, it overlaps the spans from front to back, samples the few pixels that could still match, and stops at the first tile that has a hit. Drawing uses the same spans, so it never samples what's hidden.
@@ -60,6 +100,17 @@ All the times are for one core of a 3.4 GHz EPYC. These are from bench/main.stet
 | 480 by 360, 300 sprites | 0.05 to 0.8 µs | 1.2 µs | 0.22 ms |
 | 1920 by 1080, 5,000 sprites | 0.07 to 2.4 µs | 3.3 µs | 4.3 ms |
 
+A `Query` is searched in the same way. For anything but a color, it skips the places where all the colors match. With a color of the sprite's own, it only takes the tiles under a box around the parts of the costume that may match. These are the mean times among 300 sprites on a stage of 480 by 360, in a run of bench/main.stet where `render` took 195 µs. Each range covers two queries, mostly about colors that every sprite has, which are the hardest to rule out.
+
+| Options | `is_touching`, if yes | `is_touching`, if no | `contact`, if yes |
+|-|-|-|-|
+| A tolerance | 0.5 to 0.8 µs | 0.4 to 1.1 µs | 1.0 to 2.4 µs |
+| A color of its own | 0.5 to 1.0 µs | 0.3 to 1.2 µs | 0.6 to 2.8 µs |
+| Anything but, with a tolerance | 1.1 µs | 1.7 to 1.8 µs | 3.1 to 3.2 µs |
+| All three | 0.6 to 1.3 µs | 0.5 to 1.8 µs | 0.7 to 3.7 µs |
+
+An empty `contact` takes as long as a no, and `render_contact` takes a `contact` and a `render`. A question costs more for a larger sprite, so one that covers the stage can cost about as much as drawing it, if the colors rule nothing out. A speck of a color in a large costume may share its box with the rest.
+
 A move takes time for each tile that the sprite is in, and the sprite keeps 144 bytes in each. A hidden sprite, or one that's in more than 512 tiles, costs neither, and is traced when it's needed instead.
 
 Crowds cost more. Entering or leaving a tile, or changing costume, takes time for each other sprite in the tile, and changing layer or being removed also takes time for each sprite on the stage. So giving every sprite in one pile a new costume takes 3 ms for 300 of them, but 3 s for 10,000. Making a costume or setting a backdrop surveys every pixel, so make costumes once, and reuse them.
@@ -70,9 +121,10 @@ scene.stet gives the plain rule for a pixel's color: start from the backdrop on 
 - **Drawings.** `render` follows that rule at every pixel, and so does `render_without`, with the one sprite left out.
 - **Answers.** `is_touching` is true exactly when `render_without` has the color under one of the sprite's opaque pixels. So holes and soft edges don't touch, a sprite never touches itself, and a color behind another opaque sprite doesn't count.
 - **Contacts and highlights.** `contact` lists just those pixels, in order, in runs that are as long as they can be. `render_contact` paints each of them once, and is otherwise the same as `render`.
-- **The shortcuts.** A sprite's row spans have exactly the pixels that it covers, and its box and radius hold all that it shows. The bounds on colors never skip a pixel that has the wanted one, however many mixtures were rounded on the way. What each tile remembers of its sprites and colors is true after every change.
+- **Options.** With a `Query`, the answer, the contact and the highlight agree with `render_without` in the same way, by the rules in the table of its fields. With no options, it has its plain color's contact. Raising either tolerance never loses a pixel of the contact with a color. Each asking pixel that's on the stage is in the contact with a color or in the one with anything but that color, and never in both.
+- **The shortcuts.** A sprite's row spans have exactly the pixels that it covers, and its box and radius hold all that it shows. The bounds on colors never skip a pixel that has a wanted one, however many mixtures were rounded on the way. What each tile remembers of its sprites and colors is true after every change.
 - **Costumes.** A costume has its image's color at each of its pixels, packed or not. The vector loops that find a pixel's place in it are exact, though they use wrapping arithmetic.
-- **Changes.** A call on the stage is refused just when its sprite is gone, a number is outside the limits above or a backdrop is the wrong size, and then it changes nothing. Otherwise it makes its own change and no other. Every other id still names a sprite with the same costume, pose and visibility, in the same order, and the pen and the backdrop leave each other alone.
+- **Changes.** A call on the stage is refused just when its sprite is gone, a number or a tolerance is outside the limits above or a backdrop is the wrong size, and then it changes nothing. Otherwise it makes its own change and no other. Every other id still names a sprite with the same costume, pose and visibility, in the same order, and the pen and the backdrop leave each other alone.
 - **Mixing.** Painting one color on another gives the nearest color to their exact mixture. With several translucent layers, each is rounded in turn.
 - **No crashes.** Making a costume or a stage never panics, and nor does a change, a question or a drawing, apart from the one check below. That supposes that memory doesn't run out.
 
@@ -82,9 +134,9 @@ Asking can't change the picture, because questions and drawings get the stage re
 - **Turning a pose into positions in the costume.** That takes floats, a sine and a cosine, and gives a start and two steps along each of the costume's axes, in whole numbers. The proofs begin from those numbers, so they say that answers and drawings agree about where a sprite is, but not that it's where its pose says. placement.tests compares that with trigonometry, at every scale.
 - **Which side of an edge a center shows,** and so that a sprite doesn't jump when it's mirrored or turned around. tests/ties.tests compares such sprites with ones whose pictures were flipped or turned beforehand, and with ones whose poses differ by a hair.
 - **Which pixels a pen line covers.** That takes floats too. It's proved that just the pixels that were found get the ink.
-- Which `Refusal` a refused call gives, that a removed sprite's id is never given out again, that `Image`'s calls and `Costume.image` put each pixel in its place, that every call comes to an end, and that the shortcuts skip enough to be fast, which only the benchmarks and extent.tests would notice.
+- Which reason a refused call gives, apart from a question whose sprite is gone, that a removed sprite's id is never given out again, that `Image`'s calls and `Costume.image` put each pixel in its place, that every call comes to an end, and that the shortcuts skip enough to be fast, which only the benchmarks, extent.tests and gamut.tests would notice.
 
-tests/ also compares drawings, answers, contacts and highlights with a plain stage on random scenes. It has its own arithmetic for poses, lines and mixing. test/large_stages.stet checks the built code against its own drawings, on crowded stages and on the widest and the tallest.
+tests/ also compares drawings, answers, contacts and highlights with a plain stage on random scenes, with and without options. It has its own arithmetic for poses, lines, mixing and matching. test/large_stages.stet checks the built code against its own drawings, on crowded stages and on the widest and the tallest.
 
 ## What's checked at run time
 `add`, `set_pose` and `set_costume` check that a pose's angle gives a number of quarter turns, and a sine and a cosine from -1 to 1, and would panic if it didn't. The tests try angles of every size, and the floats next to each quarter turn.
