@@ -10,9 +10,16 @@
 7. A sprite that's mirrored, or turned by whole quarter turns, draws and touches exactly as it would if I had flipped or turned its picture and its center beforehand, and left the sprite unturned. So one whose picture is the same both ways never moves.
 8. With a tolerance of 0 and no other option, I get the contact with exactly that color. Raising either tolerance never loses a pixel of the contact with a color.
 9. Each asking pixel that's on the stage is in the contact with a color, or in the contact with anything but that color at the same tolerance, and never in both.
+10. My faded sprite is drawn and stamped exactly as if I had faded its costume's picture beforehand.
+11. Fading my sprite never changes the answers or the contacts that it gets, whatever the options.
+12. Setting its opacity back to 255 leaves no trace of the fade, apart from any stamps that it made.
 
 ## Other rules
-- Only an alpha of 255 is opaque, and only such pixels of the asking sprite touch. A sprite that's translucent all over never touches anything.
+- Only an alpha of 255 is opaque, and only such pixels of the asking sprite's costume touch, whatever its opacity. A sprite whose costume is translucent all over never touches anything.
+- A sprite's opacity is a whole number from 0 to 255, and a new sprite's is 255. It's drawn and stamped with each of its costume's alphas multiplied by the opacity, divided by 255 and rounded to the nearest whole number.
+- Other sprites see a faded one as it's drawn. Below 255 it's nowhere opaque to them, so they touch the mixture, and at 0 they touch what's behind it.
+- A sprite keeps its opacity when it's moved, dressed, hidden, shown or put in another layer. Its costume reads back unchanged, and other sprites that wear it don't fade.
+- An opacity outside 0 to 255 is refused. A removed sprite is refused first.
 - A pixel matches a color when its red, its green and its blue each differ from that color's by no more than the tolerance.
 - Without a tolerance, asking about a color means exactly that color. Blue ink with an alpha below 128 never becomes exactly blue on white, however often it's painted, since each coat is rounded.
 - The stage is white behind its backdrop, so every pixel that it shows is opaque.
