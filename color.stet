@@ -30,6 +30,24 @@ pub fn Color.alpha(self) -> u8 { u8(@bits >> 24) }
 pub fn Color.is_opaque(self) -> Bool { @bits >= 0xff00_0000 }
 pub fn Color.is_clear(self) -> Bool { @bits < 0x0100_0000 }
 
+// Returns the color with its alpha scaled by `opacity` out of 255. If that leaves no alpha, it's
+// `clear`, which is what the pen layer keeps where it has no ink.
+internal inline fn Color.faded(self, opacity: u8) -> Color {
+  claim is_mixture(result.alpha(), @alpha(), 0, opacity)
+  claim if result.is_clear() {
+    result == clear
+  } else {
+    result.red() == @red() and result.green() == @green() and result.blue() == @blue()
+  }
+
+  claim result.is_opaque() == (@is_opaque() and opacity == 255)
+  claim if opacity == 255 and not @is_clear() { result == self }
+  claim if opacity == 0 or @is_clear() { result.is_clear() }
+
+  alpha = mix(@bits >> 24, 0, opacity)
+  Color { bits: if alpha == 0 { 0 } else { (@bits & 0xff_ffff) | (alpha << 24) } }
+}
+
 // Returns what's seen when this color is painted on an opaque one. The alpha of `below` is ignored.
 internal inline fn Color.over_opaque(self, below: Color) -> Color {
   claim result.is_opaque()
