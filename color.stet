@@ -116,6 +116,15 @@ inline fn mix(top: Level, below: Level, alpha: Level) -> Level {
 // A channel is mixed in 32 bits, so that vectors of colors needn't be unpacked.
 type Level = u32 where it <= 255
 
+// Does `faded` for each pixel of a strip.
+pub inline fn strip_faded(colors: Colors, opacity: u8) -> Colors {
+  claim every k in 0..strip_width { result[k] == Color.of_bits(colors[k]).faded(opacity).bits }
+
+  var inks = [u32(0); strip_width]
+  for k in 0..strip_width { inks[k] = Color { bits: colors[k] }.faded(opacity).bits }
+  inks
+}
+
 // Does `over_opaque` for each pixel of a strip.
 pub inline fn strip_over_opaque(top: Colors, below: Colors) -> Colors {
   claim every k in 0..strip_width {

@@ -75,7 +75,7 @@ pub spec fn Layers.changes_only(self, before: Layers, key: Id<Sprite>) -> Bool {
 pub spec fn Layers.ink(self, layer: Int, pixel: Pixel, left_out: Id<Sprite>?) -> Color {
   key = @key_at(layer) else return color.clear
   if key != left_out and @sprites.at(key).is_visible {
-    @sprites.at(key).color_at(pixel)
+    @sprites.at(key).ink_at(pixel)
   } else {
     color.clear
   }
@@ -110,6 +110,7 @@ pub fn Layers.add(edit self, take costume: Costume, pose: Pose) -> Id<Sprite> {
     and @sprites.has(result)
     and @sprites.size() == old @sprites.size() + 1
   claim @sprites.at(result).is_visible and @sprites.at(result).layer == old @sprites.size()
+  claim @sprites.at(result).opacity == 255
   claim identical(@sprites.at(result).costume, costume)
     and identical(@sprites.at(result).pose, pose)
 
@@ -138,7 +139,7 @@ pub simd fn Layers.set_pose(edit self, key: Id<Sprite>, pose: Pose) {
   spec was = (old @sprites).at(key)
   claim @is_current() and @changes_only(old self, key)
   claim identical(@sprites.at(key).pose, pose) and identical(@sprites.at(key).costume, was.costume)
-  claim @sprites.at(key).is_visible == was.is_visible
+  claim @sprites.at(key).is_visible == was.is_visible and @sprites.at(key).opacity == was.opacity
 
   (was_giant, before) = (@is_giant(@sprites.at(key)), @stacked_tiles(@sprites.at(key)))
   if was_giant { @unlist(key) }
@@ -157,7 +158,7 @@ pub fn Layers.set_visible(edit self, key: Id<Sprite>, is_visible: Bool) {
   claim @is_current() and @changes_only(old self, key)
   claim identical(@sprites.at(key).pose, was.pose)
     and identical(@sprites.at(key).costume, was.costume)
-  claim @sprites.at(key).is_visible == is_visible
+  claim @sprites.at(key).is_visible == is_visible and @sprites.at(key).opacity == was.opacity
 
   if is_visible == @sprites.at(key).is_visible { return }
   @unlist(key)
@@ -165,12 +166,24 @@ pub fn Layers.set_visible(edit self, key: Id<Sprite>, is_visible: Bool) {
   @list(key)
 }
 
+// The tiles remember each sprite as it is unfaded, since that's how it asks. So they don't change.
+pub fn Layers.set_opacity(edit self, key: Id<Sprite>, opacity: u8) {
+  proved require @is_current(), @sprites.has(key)
+  spec was = (old @sprites).at(key)
+  claim @is_current() and @changes_only(old self, key)
+  claim identical(@sprites.at(key).pose, was.pose)
+    and identical(@sprites.at(key).costume, was.costume)
+  claim @sprites.at(key).is_visible == was.is_visible and @sprites.at(key).opacity == opacity
+
+  @sprites.at(key).opacity = opacity
+}
+
 pub fn Layers.set_costume(edit self, key: Id<Sprite>, take costume: Costume) {
   proved require @is_current(), @sprites.has(key)
   spec was = (old @sprites).at(key)
   claim @is_current() and @changes_only(old self, key)
   claim identical(@sprites.at(key).pose, was.pose) and identical(@sprites.at(key).costume, costume)
-  claim @sprites.at(key).is_visible == was.is_visible
+  claim @sprites.at(key).is_visible == was.is_visible and @sprites.at(key).opacity == was.opacity
 
   @unlist(key)
   @sprites.at(key).set_costume(costume, @bounds)

@@ -131,7 +131,7 @@ inline fn lay_over(
     }
   }
 
-  sprite.sample(here, mask, edit scratch)
+  sprite.sample_ink(here, mask, edit scratch)
   for strip in tile.strips_in(tile.strips_of(mask)) {
     invariant every pixel: Pixel {
       (before, after) = (tile.color_in(old pixels, pixel), tile.color_in(pixels, pixel))

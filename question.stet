@@ -263,8 +263,11 @@ inline fn Question.meet_sprite(
   soft = tile.both(search.open, met.silhouette.shown)
   search.tinted = tile.either(search.tinted, soft)
 
+  // Even the opaque texels of a faded sprite are tints.
+  tints = if met.is_faded { palette.whole } else { palette.translucent }
+
   // An `if` here would often be mispredicted.
-  search.tints |= palette.translucent.reach(target) * u32(Int(not tile.is_empty(soft)))
+  search.tints |= tints.reach(target) * u32(Int(not tile.is_empty(soft)))
   prove every pixel: Pixel {
     if pixel.tile() == here
         and @is_pending(before, layer + 1, pixel)
@@ -273,7 +276,7 @@ inline fn Question.meet_sprite(
     }
   } by {
     sprite.is_in_palette(pixel)
-    spec added = if tile.is_empty(soft) { 0 } else { palette.translucent.reach(target) }
+    spec added = if tile.is_empty(soft) { 0 } else { tints.reach(target) }
     prove search.tints == before.tints | added
     tint_is_passed(self, target, before.tints, added, tile.has(before.tinted, pixel), layer, pixel)
   }

@@ -24,3 +24,10 @@ pub data BadTolerance { tolerance: Int }
 BadTolerance is Shown {
   fn text(self) -> Text { "a tolerance has to be from 0 to 255, and not {@tolerance}" }
 }
+
+// Nor is this, for the same reason.
+pub data BadOpacity { opacity: Int }
+
+BadOpacity is Shown {
+  fn text(self) -> Text { "an opacity has to be from 0 to 255, and not {@opacity}" }
+}

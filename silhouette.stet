@@ -21,6 +21,15 @@ pub spec fn Silhouette.fits(self, pixel: Pixel, shade: Color) -> Bool {
     and tile.has(@opaque, pixel) == shade.is_opaque()
 }
 
+// Returns what's left of a sprite's silhouette at an opacity. A pixel that's shown may still have
+// faded to nothing, if its alpha was low.
+pub inline fn Silhouette.faded(self, opacity: u8) -> Silhouette {
+  Silhouette {
+    shown: tile.both(@shown, tile.all_if(opacity > 0)),
+    opaque: tile.both(@opaque, tile.all_if(opacity == 255)),
+  }
+}
+
 const shown_bit = u32(1)
 const opaque_bit = u32(2)
 

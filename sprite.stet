@@ -17,6 +17,7 @@ pub type Sprite {
   pub layer: Size,
   pub readonly tiles: Rect,  // The columns and bands of the tiles that it may show in.
   pub is_visible: Bool,
+  pub opacity: u8 = 255,
   pub readonly costume: Costume,
   placement: Placement,
   pub readonly pose: Pose,
@@ -34,12 +35,17 @@ pub type Sprite {
       or shown_on(@stage, @placement, @costume.source(), pixel).is_clear()
   }
 
-// Its color at a pixel, whether or not it's hidden. Off the stage, that's clear.
+// Its own color at a pixel, whether or not it's hidden or faded. Off the stage, that's clear.
 pub spec fn Sprite.color_at(self, pixel: Pixel) -> Color {
   claim result.is_clear() or pixel.is_in(@stage) and pixel.tile().is_in(@tiles)
 
   shown_on(@stage, @placement, @costume.source(), pixel)
 }
+
+// What it paints at a pixel, when it's drawn or stamped.
+pub spec fn Sprite.ink_at(self, pixel: Pixel) -> Color { @color_at(pixel).faded(@opacity) }
+
+pub inline fn Sprite.is_faded(self) -> Bool { @opacity < 255 }
 
 spec fn shown_on(stage: Rect, placement: Placement, image: Image, pixel: Pixel) -> Color {
   if pixel.is_in(stage) { placement.color_at(image, pixel) } else { color.clear }
@@ -81,6 +87,7 @@ pub spec fn Sprite.is_like(self, other: Sprite) -> Bool {
   identical(@costume, other.costume)
     and identical(@pose, other.pose)
     and @is_visible == other.is_visible
+    and @opacity == other.opacity
     and @tiles == other.tiles
     and @placement == other.placement
     and @stage == other.stage
@@ -90,6 +97,7 @@ pub fn Sprite.new(take costume: Costume, pose: Pose, layer: Size, stage: Rect) -
   proved require pose.is_in_range()
   claim identical(result.costume, costume) and identical(result.pose, pose)
   claim result.layer == layer and result.is_visible and result.stage == stage
+  claim result.opacity == 255
 
   placement = costume.place(pose, stage)
   tiles = tile.covering(placement.area)
@@ -100,6 +108,7 @@ pub fn Sprite.set_pose(edit self, pose: Pose, stage: Rect) {
   proved require pose.is_in_range()
   claim identical(@pose, pose) and identical(@costume, old @costume)
   claim @layer == old @layer and @is_visible == old @is_visible and @stage == stage
+  claim @opacity == old @opacity
 
   placement = @costume.place(pose, stage)
   (@pose, @placement, @tiles, @stage) =
@@ -109,8 +118,10 @@ pub fn Sprite.set_pose(edit self, pose: Pose, stage: Rect) {
 pub fn Sprite.set_costume(edit self, take costume: Costume, stage: Rect) {
   claim identical(@pose, old @pose) and identical(@costume, costume)
   claim @layer == old @layer and @is_visible == old @is_visible and @stage == stage
+  claim @opacity == old @opacity
 
-  self = Sprite { ..Sprite(costume, @pose, @layer, stage), is_visible: @is_visible }
+  dressed = Sprite(costume, @pose, @layer, stage)
+  self = Sprite { ..dressed, is_visible: @is_visible, opacity: @opacity }
 }
 
 // Returns a box around the pixels that show any of `texels`.
@@ -174,6 +185,23 @@ pub inline fn Sprite.sample(self, here: Tile, mask: Mask, edit pixels: Pixels) {
   }
 
   @costume.texels().look_up(tile.strips_of(mask), edit pixels)
+}
+
+// Does the same for what it paints.
+pub inline fn Sprite.sample_ink(self, here: Tile, mask: Mask, edit pixels: Pixels) {
+  proved require @shows_all(here, mask)
+  claim every pixel: Pixel {
+    if pixel.tile() == here and tile.has(mask, pixel) {
+      tile.color_in(pixels, pixel) == @ink_at(pixel)
+    }
+  }
+
+  @sample(here, mask, edit pixels)
+  if not @is_faded() { return }
+
+  for strip in tile.strips_in(tile.strips_of(mask)) {
+    pixels[strip] = color.strip_faded(pixels[strip], @opacity)
+  }
 }
 
 // Where a pixel's texel is among the costume's, or 0 if the pixel isn't shown or isn't in the mask.

@@ -33,6 +33,7 @@ pub type Pose = placement.Pose
 pub type Query = query.Query
 pub type Refusal = refusal.Refusal
 pub type BadTolerance = refusal.BadTolerance
+pub type BadOpacity = refusal.BadOpacity
 pub type Run = runs.Run
 
 // Names a sprite of the stage that gave it out, or of a later copy of that stage.
@@ -51,19 +52,27 @@ spec fn Stage.sprite(self, id: SpriteId) -> Sprite {
   @layers.sprites.at(id.key)
 }
 
-// Whether an id names a sprite with this costume, pose and visibility.
-spec fn Stage.names(self, id: SpriteId, outfit: Costume, pose: Pose, is_visible: Bool) -> Bool {
+// Whether an id names a sprite with this costume, pose, visibility and opacity.
+spec fn Stage.names(
+  self,
+  id: SpriteId,
+  outfit: Costume,
+  pose: Pose,
+  is_visible: Bool,
+  opacity: Int,
+) -> Bool {
   @has(id)
     and identical(@sprite(id).costume, outfit)
     and identical(@sprite(id).pose, pose)
     and @sprite(id).is_visible == is_visible
+    and @sprite(id).opacity == opacity
 }
 
 // Whether an id names the same sprite as before, or still names none. Its layer may have changed.
 spec fn Stage.keeps(self, before: Stage, id: SpriteId) -> Bool {
   if not before.has(id) { return not @has(id) }
   was = before.sprite(id)
-  @names(id, was.costume, was.pose, was.is_visible)
+  @names(id, was.costume, was.pose, was.is_visible, was.opacity)
 }
 
 // Whether the backdrop, the pen layer and the other sprites are as they were, in the same order.
@@ -79,7 +88,7 @@ spec fn Stage.keeps_all_but(self, before: Stage, id: SpriteId) -> Bool {
     }
 }
 
-// Whether all that has changed is one sprite's costume, pose or visibility.
+// Whether all that has changed is one sprite's costume, pose, visibility or opacity.
 spec fn Stage.alters_only(self, before: Stage, id: SpriteId) -> Bool {
   @keeps_all_but(before, id)
     and @sprite_count() == before.sprite_count()
@@ -175,7 +184,7 @@ pub fn Stage.add(edit self, take outfit: Costume, pose: Pose) -> SpriteId fails 
   claim if fails { identical(self, old self) }
   claim if succeeds {
     not (old self).has(result)
-      and @names(result, outfit, pose, true)
+      and @names(result, outfit, pose, true, 255)
       and @keeps_all_but(old self, result)
   }
 
@@ -222,7 +231,7 @@ pub fn Stage.set_pose(edit self, id: SpriteId, pose: Pose) fails Refusal {
   claim if fails { identical(self, old self) }
   claim if succeeds {
     was = (old self).sprite(id)
-    @names(id, was.costume, pose, was.is_visible) and @alters_only(old self, id)
+    @names(id, was.costume, pose, was.is_visible, was.opacity) and @alters_only(old self, id)
   }
 
   key = @key_of(id)
@@ -244,7 +253,7 @@ pub fn Stage.set_costume(edit self, id: SpriteId, take outfit: Costume) fails Re
   claim if fails { identical(self, old self) }
   claim if succeeds {
     was = (old self).sprite(id)
-    @names(id, outfit, was.pose, was.is_visible) and @alters_only(old self, id)
+    @names(id, outfit, was.pose, was.is_visible, was.opacity) and @alters_only(old self, id)
   }
 
   @layers.set_costume(@key_of(id), outfit)
@@ -265,10 +274,36 @@ pub fn Stage.set_visible(edit self, id: SpriteId, is_visible: Bool) fails Refusa
   claim if fails { identical(self, old self) }
   claim if succeeds {
     was = (old self).sprite(id)
-    @names(id, was.costume, was.pose, is_visible) and @alters_only(old self, id)
+    @names(id, was.costume, was.pose, is_visible, was.opacity) and @alters_only(old self, id)
   }
 
   @layers.set_visible(@key_of(id), is_visible)
+}
+
+// Returns a number from 0 to 255. It's an Int, so that a program can step past either end and be
+// refused, and not overflow.
+pub fn Stage.opacity(self, id: SpriteId) -> Int fails Refusal {
+  claim never panics
+  claim succeeds == @has(id)
+  claim if succeeds { result == @sprite(id).opacity }
+
+  @layers.sprites.at(@key_of(id)).opacity
+}
+
+// Fades a sprite, from 255 for not at all to 0 for completely. It's drawn and stamped with its
+// costume's alphas scaled by that, but it still asks with the costume as it is.
+pub fn Stage.set_opacity(edit self, id: SpriteId, opacity: Int) fails Refusal | BadOpacity {
+  claim never panics
+  claim succeeds == ((old self).has(id) and 0 <= opacity <= 255)
+  claim if not (old self).has(id) { fails Refusal.no_such_sprite }
+  claim if fails { identical(self, old self) }
+  claim if succeeds {
+    was = (old self).sprite(id)
+    @names(id, was.costume, was.pose, was.is_visible, opacity) and @alters_only(old self, id)
+  }
+
+  key = @key_of(id)
+  @layers.set_opacity(key, u8.of(opacity) else fail BadOpacity { opacity })
 }
 
 // Returns how many sprites are behind this one.

@@ -2,8 +2,16 @@
 
 part of layers
 
-// A sprite, and its silhouette in the tile.
-pub data Meeting { key: Id<Sprite>, costume: read Costume, silhouette: Silhouette }
+// A sprite, and its silhouette in the tile as it's drawn.
+pub data Meeting { key: Id<Sprite>, costume: read Costume, silhouette: Silhouette, is_faded: Bool }
+
+inline fn Layers.meeting(self, key: Id<Sprite>, costume: Costume, traced: Silhouette) -> Meeting {
+  from costume
+  proved require @sprites.has(key)
+
+  opacity = @sprites.at(key).opacity
+  Meeting { key, costume, silhouette: traced.faded(opacity), is_faded: opacity < 255 }
+}
 
 // The first `piece_count` of the tile's pieces, and `giant_count` of the giants, are still to come.
 pub type Walk {
@@ -74,7 +82,7 @@ pub inline fn Walk.next(edit self) -> Meeting? {
           or @layers.sprites.at(@pieces[@piece_count - 1].key).layer < giant.layer {
         silhouette = giant.silhouette(@here)
         (@giant_count, @level) = (@giant_count - 1, proof_only(giant.layer))
-        return Meeting { key, costume: giant.costume, silhouette }
+        return @layers.meeting(key, giant.costume, silhouette)
       }
     }
 
@@ -84,7 +92,7 @@ pub inline fn Walk.next(edit self) -> Meeting? {
     if piece.key != @left_out {
       proof piece_is_exact(layers, here, @piece_count)
       @level = proof_only(layers.sprites.at(piece.key).layer)
-      return Meeting { key: piece.key, costume: piece.costume, silhouette: piece.silhouette }
+      return @layers.meeting(piece.key, piece.costume, piece.silhouette)
     }
   }
 }

@@ -1,0 +1,128 @@
+// Sprites with an opacity.
+
+import ../sketches { blue, red, yellow }
+import ../touching {
+  BadOpacity, Color, Costume, Image, Pose, Query, Refusal, Run, SpriteId, Stage, stage_with_giants,
+}
+
+const black = Color.rgb(0, 0, 0)
+const white = Color.rgb(255, 255, 255)
+const orange = Color.rgb(255, 150, 0)
+
+fn gray(level: u8) -> Color { Color.rgb(level, level, level) }
+
+fn row_of(colors: [Color]) -> Image { Image.painted(colors.size, 1, (x, _) => colors[x]) }
+
+// A test is run once with its sprites in the tiles' stacks, and once with them as giants.
+fn stage_of(width: Int, backdrop: Color) -> Stage {
+  stage_with_giants(Image.filled(width, 1, backdrop), each(0, 1))
+}
+
+// Adds a sprite of one row, which starts at column 0.
+fn add_row(edit stage: Stage, colors: [Color]) -> SpriteId {
+  stage.add(Costume(row_of(colors)), Pose { x: F64(colors.size) / 2.0, y: 0.5 })
+}
+
+test "a sprite fades from its own color to what's behind it, and comes back" {
+  var stage = stage_of(1, white)
+  id = add_row(edit stage, [red])
+  expect stage.opacity(id) == 255
+  for (opacity, seen) in [
+    (254, Color.rgb(255, 1, 1)),
+    (128, Color.rgb(255, 127, 127)),
+    (1, Color.rgb(255, 254, 254)),
+    (0, white),
+    (255, red),
+  ] {
+    stage.set_opacity(id, opacity)
+    expect stage.opacity(id) == opacity and stage.render().pixels == [seen]
+  }
+}
+
+test "each faded alpha is rounded, and the costume reads back unchanged" {
+  var stage = stage_of(4, black)
+  mist = [u8(255), 128, 1, 0].map(alpha => Color.rgba(255, 255, 255, alpha))
+  id = add_row(edit stage, mist)
+  stage.set_opacity(id, 128)
+  expect stage.render().pixels == [gray(128), gray(64), gray(1), gray(0)]
+  stage.set_opacity(id, 127)
+  expect stage.render().pixels == [gray(127), gray(64), gray(0), gray(0)]
+  expect stage.costume(id).image().pixels == mist
+}
+
+test "faded sprites are mixed in the order of their layers" {
+  var stage = stage_of(1, white)
+  back = add_row(edit stage, [red])
+  front = add_row(edit stage, [blue])
+  stage.set_opacity(front, 128)
+  expect stage.render().pixels == [Color.rgb(127, 0, 128)]
+  stage.set_opacity(back, 128)
+  expect stage.render().pixels == [Color.rgb(127, 63, 191)]
+  stage.bring_to_front(back)
+  expect stage.render().pixels == [Color.rgb(191, 63, 127)]
+}
+
+test "a faded sprite asks with its costume's pixels and colors" {
+  var stage = stage_of(3, blue)
+  id = add_row(edit stage, [black, orange, Color.rgba(255, 150, 0, 254)])
+  for opacity in [255, 100, 0] {
+    stage.set_opacity(id, opacity)
+    expect stage.is_touching(id, blue)
+    expect stage.contact(id, blue) == [Run { y: 0, start: 0, end: 2 }]
+    expect stage.contact(id, Query { color: blue, own: black }) == [Run { y: 0, start: 0, end: 1 }]
+    expect not stage.is_touching(id, Query { color: blue, is_anything_but: true })
+  }
+
+  stage.set_opacity(id, 100)
+  dim_orange = Color.rgb(100, 59, 155)
+  expect stage.render().pixels == [Color.rgb(0, 0, 155), dim_orange, dim_orange]
+  expect stage.render_contact(id, blue, yellow).pixels == [yellow, yellow, dim_orange]
+}
+
+test "other sprites touch a faded one's mixture, and at 0 what's behind it" {
+  var stage = stage_of(1, blue)
+  raft = add_row(edit stage, [red])
+  hero = add_row(edit stage, [orange])
+  purple = Color.rgb(128, 0, 127)
+  for (opacity, seen) in [(128, purple), (0, blue), (255, red)] {
+    stage.set_opacity(raft, opacity)
+    for wanted in [red, purple, blue] { expect stage.is_touching(hero, wanted) == (wanted == seen) }
+  }
+}
+
+// Returns a white stage with two sprites in one red costume, and the left one, which is faded.
+fn faded_twin() -> (Stage, SpriteId) {
+  var stage = stage_of(2, white)
+  outfit = Costume(row_of([red]))
+  id = stage.add(outfit, Pose { x: 0.5, y: 0.5 })
+  _ = stage.add(outfit, Pose { x: 1.5, y: 0.5 })
+  stage.set_opacity(id, 64)
+  (stage, id)
+}
+
+test "a sprite keeps its opacity through other changes, and doesn't share it" {
+  var (stage, id) = faded_twin()
+  expect stage.render().pixels == [Color.rgb(255, 191, 191), red]
+  stage.set_pose(id, Pose { ..stage.pose(id), degrees: 90.0 })
+  stage.set_pose(id, Pose { ..stage.pose(id), is_mirrored: true })
+  stage.set_costume(id, Costume(row_of([blue])))
+  stage.bring_to_front(id)
+  stage.set_visible(id, false)
+  stage.set_visible(id, true)
+  expect stage.opacity(id) == 64 and stage.render().pixels == [Color.rgb(191, 191, 255), red]
+}
+
+test "an opacity that's out of range is refused, unless the sprite has been removed" {
+  var (stage, id) = faded_twin()
+  opacity = each(-1, 256, Int.min_value(), Int.max_value())
+  expect stage.set_opacity(id, opacity) fails BadOpacity { opacity }
+  expect stage.opacity(id) == 64
+
+  stage.remove(id)
+  expect stage.opacity(id) fails :no_such_sprite
+  expect stage.set_opacity(id, opacity) fails Refusal.no_such_sprite
+  next = add_row(edit stage, [blue])
+  expect stage.opacity(next) == 255 and stage.render().pixels == [blue, red]
+}
+
+expect "{BadOpacity { opacity: 256 }}" == "an opacity has to be from 0 to 255, and not 256"
