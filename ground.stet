@@ -280,14 +280,14 @@ inline fn Ground.draw_span(edit self, y: Coordinate, span: Span, ink: Color) {
 pub simd fn Ground.stamp(edit self, sprite: Sprite) {
   proved require sprite.stage == @bounds
   claim @has_backdrop_of(old self)
-  claim every pixel: Pixel { @is_inked(old self, pixel, sprite.color_at(pixel)) }
+  claim every pixel: Pixel { @is_inked(old self, pixel, sprite.ink_at(pixel)) }
 
   for here in tile.tiles_in(sprite.tiles) {
     invariant every pixel: Pixel {
       @is_inked(
         old self,
         pixel,
-        if _rest.has(pixel.tile()) { color.clear } else { sprite.color_at(pixel) },
+        if _rest.has(pixel.tile()) { color.clear } else { sprite.ink_at(pixel) },
       )
     }
 
@@ -302,17 +302,17 @@ inline fn Ground.stamp_tile(edit self, sprite: Sprite, here: Tile) {
     @is_inked(
       old self,
       pixel,
-      if pixel.tile() == here { sprite.color_at(pixel) } else { color.clear },
+      if pixel.tile() == here { sprite.ink_at(pixel) } else { color.clear },
     )
   }
 
-  shown = sprite.silhouette(here).shown
+  shown = sprite.silhouette(here).faded(sprite.opacity).shown
   var scratch = tile.blank
-  sprite.sample(here, shown, edit scratch)
+  sprite.sample_ink(here, shown, edit scratch)
   for strip in tile.strips_in(tile.strips_of(shown)) {
     invariant every pixel: Pixel {
       is_done = pixel.tile() == here and not _rest.has(pixel.strip())
-      @is_inked(old self, pixel, if is_done { sprite.color_at(pixel) } else { color.clear })
+      @is_inked(old self, pixel, if is_done { sprite.ink_at(pixel) } else { color.clear })
     }
 
     @mark(here, strip, tile.masked(scratch, shown, strip))

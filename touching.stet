@@ -156,14 +156,14 @@ pub fn Stage.draw_line(edit self, from: Point, to: Point, width: Int, ink: Color
   @ground.draw_line(line, ink)
 }
 
-// Copies a sprite's pixels to the pen layer, even if it's hidden.
+// Copies a sprite's pixels to the pen layer, as faded as it is, even if it's hidden.
 pub fn Stage.stamp(edit self, id: SpriteId) fails Refusal {
   claim never panics
   claim succeeds == (old self).has(id)
   claim if fails { identical(self, old self) } else { @changes_only_pen(old self) }
   claim if succeeds {
     every pixel: Pixel {
-      @ground.is_inked(old @ground, pixel, @sprite(id).color_at(pixel))
+      @ground.is_inked(old @ground, pixel, @sprite(id).ink_at(pixel))
     }
   }
 

@@ -90,6 +90,24 @@ test "other sprites touch a faded one's mixture, and at 0 what's behind it" {
   }
 }
 
+test "a stamp is as faded as the sprite was, and stays so" {
+  var stage = stage_of(2, white)
+  id = add_row(edit stage, [black])
+  stage.set_visible(id, false)
+  stage.set_opacity(id, 51)
+  stage.stamp(id)
+  expect stage.render().pixels == [gray(204), white]
+  stage.stamp(id)
+  expect stage.render().pixels == [gray(163), white]
+  stage.set_opacity(id, 255)
+  expect stage.render().pixels == [gray(163), white]
+
+  stage.set_pose(id, Pose { x: 1.5, y: 0.5 })
+  stage.set_opacity(id, 0)
+  stage.stamp(id)
+  expect stage.render().pixels == [gray(163), white]
+}
+
 // Returns a white stage with two sprites in one red costume, and the left one, which is faded.
 fn faded_twin() -> (Stage, SpriteId) {
   var stage = stage_of(2, white)
