@@ -56,6 +56,10 @@ fn any_pose(edit rng: Rng, backdrop: Image) -> Pose {
   }
 }
 
+fn any_opacity(edit rng: Rng) -> Int {
+  one_of(edit rng, [0, 1, 127, 128, 254, 255, rng.below(256), rng.below(256)])
+}
+
 // Returns a costume, and the image and the center that it was made from.
 fn any_costume(edit rng: Rng) -> (Costume, Image, Point) {
   (width, height) = (rng.between(1, 40), rng.between(1, 20))
@@ -79,7 +83,18 @@ fn Twins.new(edit rng: Rng) -> Twins {
   Twins { real, plain: PlainStage { backdrop, pen } }
 }
 
-type Change = add | remove | move | dress | show_or_hide | reorder | line | stamp | erase | backdrop
+type Change =
+  | add
+  | remove
+  | move
+  | dress
+  | show_or_hide
+  | fade
+  | reorder
+  | line
+  | stamp
+  | erase
+  | backdrop
 
 fn Twins.change(edit self, edit rng: Rng) {
   change = if @plain.sprites.size < 2 { Change.add } else { one_of(edit rng, Change.all) }
@@ -112,6 +127,11 @@ fn Twins.apply(edit self, change: Change, edit rng: Rng) {
       edit sprite = @plain.sprites[layer]
       sprite.is_visible = not sprite.is_visible
       @real.set_visible(sprite.id, sprite.is_visible)
+    }
+    :fade => {
+      edit sprite = @plain.sprites[layer]
+      sprite.opacity = any_opacity(edit rng)
+      @real.set_opacity(sprite.id, sprite.opacity)
     }
     :reorder => {
       sprite = @plain.sprites.remove(layer)
@@ -154,7 +174,10 @@ test "the picture is the plain stage's after every change" (seed: u64) {
   for _ in 0..6 {
     twins.change(edit rng)
     expect twins.real.render().pixels == twins.plain.render()
-    for layer, sprite in twins.plain.sprites { expect twins.real.layer(sprite.id) == layer }
+    for layer, sprite in twins.plain.sprites {
+      expect twins.real.layer(sprite.id) == layer
+      expect twins.real.opacity(sprite.id) == sprite.opacity
+    }
   }
 }
 
@@ -279,6 +302,79 @@ test "whatever the options, the answer, contact and highlight are the plain stag
   var rng = random.new(seed)
   twins = any_twins(edit rng)
   for layer in 0..twins.plain.sprites.size { twins.compare_queries(layer, edit rng) }
+}
+
+// Makes a stage on which most of the sprites have been faded.
+fn faded_twins(edit rng: Rng) -> Twins {
+  var twins = any_twins(edit rng)
+  twins.apply(:add, edit rng)
+  for _ in 0..2 * twins.plain.sprites.size { twins.apply(:fade, edit rng) }
+  twins
+}
+
+test "the picture and the answers are the plain stage's when most sprites are faded" (seed: u64) {
+  var rng = random.new(seed)
+  twins = faded_twins(edit rng)
+  expect twins.real.render().pixels == twins.plain.render()
+  for layer in 0..twins.plain.sprites.size { twins.compare_queries(layer, edit rng) }
+}
+
+test "a faded sprite is drawn and stamped like one whose picture was faded beforehand" (seed: u64) {
+  var rng = random.new(seed)
+  twins = faded_twins(edit rng)
+  var faded = copy twins.real, by_hand = copy twins.real
+  for sprite in twins.plain.sprites {
+    by_hand.set_opacity(sprite.id, 255)
+    by_hand.set_costume(sprite.id, Costume.with_center(sprite.faded_image(), sprite.center))
+    expect faded.render().pixels == by_hand.render().pixels
+  }
+
+  for sprite in twins.plain.sprites {
+    faded.stamp(sprite.id)
+    faded.remove(sprite.id)
+    by_hand.stamp(sprite.id)
+    by_hand.remove(sprite.id)
+    expect faded.render().pixels == by_hand.render().pixels
+  }
+}
+
+test "fading a sprite never changes what it touches" (seed: u64) {
+  var rng = random.new(seed)
+  var twins = faded_twins(edit rng)
+  for sprite in twins.plain.sprites {
+    seen = twins.real.render_without(sprite.id)
+    wanted = any_query(edit rng, twins.plain.pixels_of(sprite), seen.pixels)
+    contact = twins.real.contact(sprite.id, wanted)
+    for opacity in [255, 0, any_opacity(edit rng)] {
+      twins.real.set_opacity(sprite.id, opacity)
+      expect twins.real.contact(sprite.id, wanted) == contact
+      expect twins.real.is_touching(sprite.id, wanted) == not contact.is_empty()
+    }
+  }
+}
+
+test "a fade that's undone leaves no trace, whatever else happened meanwhile" (seed: u64) {
+  var rng = random.new(seed)
+  var faded = any_twins(edit rng)
+  faded.apply(:add, edit rng)
+  for sprite in faded.plain.sprites { faded.real.set_opacity(sprite.id, 255) }
+
+  var unfaded = copy faded
+  for _ in 0..8 {
+    for _ in 0..3 { faded.apply(:fade, edit rng) }
+    change = one_of(edit rng, [Change.add, :move, :dress, :show_or_hide, :reorder])
+    var same_rng = copy rng
+    faded.apply(change, edit rng)
+    unfaded.apply(change, edit same_rng)
+  }
+
+  for sprite in faded.plain.sprites { faded.real.set_opacity(sprite.id, 255) }
+  expect faded.real.render().pixels == unfaded.real.render().pixels
+  for sprite in faded.plain.sprites {
+    seen = unfaded.real.render_without(sprite.id)
+    wanted = any_query(edit rng, faded.plain.pixels_of(sprite), seen.pixels)
+    expect faded.real.contact(sprite.id, wanted) == unfaded.real.contact(sprite.id, wanted)
+  }
 }
 
 test "a pile of sprites in one tile agrees too, as they're moved, reordered and removed" (

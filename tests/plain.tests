@@ -3,14 +3,36 @@
 
 import ../touching { Color, Image, Point, Pose, Query, SpriteId }
 
-pub data PlainSprite { id: SpriteId, image: Image, center: Point, pose: Pose, is_visible: Bool }
+pub data PlainSprite {
+  id: SpriteId,
+  image: Image,
+  center: Point,
+  pose: Pose,
+  is_visible: Bool,
+  opacity: Int = 255,
+}
+
+// Returns its costume's picture, faded as a program would have to fade it by hand.
+pub fn PlainSprite.faded_image(self) -> Image {
+  Image.painted(@image.width, @image.height, (x, y) => {
+    texel = @image.pixels[y * @image.width + x]
+    alpha = nearest(F64(texel.alpha()) * F64(@opacity) / 255.0)
+    Color.rgba(texel.red(), texel.green(), texel.blue(), alpha)
+  })
+}
 
 // The sprites go from back to front.
 pub data PlainStage { backdrop: Image, pen: List<Color>, sprites: List<PlainSprite> = [] }
 
 pub const clear = Color.rgba(0, 0, 0, 0)
 
-// Returns the sprite's color at every pixel of the stage.
+// Returns what the sprite paints at every pixel of the stage.
+fn PlainStage.inks_of(self, sprite: PlainSprite) -> List<Color> {
+  if sprite.opacity == 255 { return @pixels_of(sprite) }
+  @pixels_of(PlainSprite { ..sprite, image: sprite.faded_image() })
+}
+
+// Returns the sprite's own color at every pixel of the stage.
 pub fn PlainStage.pixels_of(self, sprite: PlainSprite) -> List<Color> {
   pose = sprite.pose
   if pose.size < 1.0 / 16_384.0 { return List.filled(@backdrop.pixels.size, clear) }
@@ -60,7 +82,7 @@ pub fn PlainStage.render(self) -> List<Color> {
   paint(@backdrop.pixels, edit picture)
   paint(@pen, edit picture)
   for sprite in @sprites {
-    if sprite.is_visible { paint(@pixels_of(sprite), edit picture) }
+    if sprite.is_visible { paint(@inks_of(sprite), edit picture) }
   }
 
   picture
@@ -82,7 +104,7 @@ pub fn gap_between(a: Color, b: Color) -> Int {
   max(red.abs(), max(green.abs(), (Int(a.blue()) - b.blue()).abs()))
 }
 
-pub fn PlainStage.stamp(edit self, layer: Int) { paint(@pixels_of(@sprites[layer]), edit @pen) }
+pub fn PlainStage.stamp(edit self, layer: Int) { paint(@inks_of(@sprites[layer]), edit @pen) }
 
 // This counts in half pixels, so that it needs no floats. The longest lines take 128 bits.
 pub fn PlainStage.draw_line(edit self, from: Point, to: Point, width: Int, ink: Color) {
