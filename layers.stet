@@ -25,6 +25,7 @@ pub type Layers {
   stacks: List<Stack>,            // One for each tile, band by band.
   giants: List<Id<Sprite>> = [],  // These go from back to front.
   giants_gamut: Gamut = no_colors,
+  faded: Set<Id<Sprite>> = Set(),  // While this is empty, a walk needn't look up any opacity.
   max_tiles: Size,
 }
   claim tile.is_grid(@bounds, @across, @stacks.size) and sprite.have_own_layers(@sprites)
@@ -35,6 +36,9 @@ pub type Layers {
   claim are_in_order(@giants, @sprites)
   claim every at in 0..@giants.size {
     @giants_gamut.has_all(@sprites.at(@giants[at]).costume.palette().whole)
+  }
+  claim every key: Id<Sprite> {
+    @faded.has(key) == (@sprites.has(key) and @sprites.at(key).is_faded())
   }
 
 // Whether all that the tiles remember of the sprites is true. It's only false partway through a
@@ -130,6 +134,7 @@ pub fn Layers.remove(edit self, key: Id<Sprite>) {
   @renumber(key, @sprites.size() - 1)
   proof is_in_no_stack(self, key)
   _ = @sprites.remove(key)
+  _ = @faded.swap_remove(key)
   prove every at in 0..@stacks.size { @stacks[at].follows(@sprites) }
 }
 
@@ -176,6 +181,7 @@ pub fn Layers.set_opacity(edit self, key: Id<Sprite>, opacity: u8) {
   claim @sprites.at(key).is_visible == was.is_visible and @sprites.at(key).opacity == opacity
 
   @sprites.at(key).opacity = opacity
+  if opacity < 255 { @faded.add(key) } else { _ = @faded.swap_remove(key) }
 }
 
 pub fn Layers.set_costume(edit self, key: Id<Sprite>, take costume: Costume) {

@@ -9,6 +9,10 @@ inline fn Layers.meeting(self, key: Id<Sprite>, costume: Costume, traced: Silhou
   from costume
   proved require @sprites.has(key)
 
+  if @faded.is_empty() {
+    return Meeting { key, costume, silhouette: traced, is_faded: false }
+  }
+
   opacity = @sprites.at(key).opacity
   Meeting { key, costume, silhouette: traced.faded(opacity), is_faded: opacity < 255 }
 }
