@@ -25,7 +25,7 @@ pub type Layers {
   stacks: List<Stack>,            // One for each tile, band by band.
   giants: List<Id<Sprite>> = [],  // These go from back to front.
   giants_gamut: Gamut = no_colors,
-  faded: Set<Id<Sprite>> = Set(),  // While this is empty, a walk needn't look up any opacity.
+  faded: Set<Id<Sprite>> = Set(),  // While this is empty, no opacity needs looking up.
   max_tiles: Size,
 }
   claim tile.is_grid(@bounds, @across, @stacks.size) and sprite.have_own_layers(@sprites)
@@ -368,6 +368,15 @@ inline fn Layers.withdraw(edit self, key: Id<Sprite>, tiles: Rect, kept: Rect) {
 
     if not here.is_in(kept) { @stacks[here.index(@across)].remove(key, @sprites) }
   }
+}
+
+pub inline fn Layers.has_fades(self) -> Bool { not @faded.is_empty() }
+
+pub inline fn Layers.opacity(self, key: Id<Sprite>) -> u8 {
+  proved require @sprites.has(key)
+  claim result == @sprites.at(key).opacity
+
+  if @has_fades() { @sprites.at(key).opacity } else { 255 }
 }
 
 // Returns the most sprites that any of the tile's pixels can have.

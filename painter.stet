@@ -91,8 +91,9 @@ inline fn expose(scene: Scene, here: Tile, mask: Mask, edit exposures: List<Expo
     }
 
     proof blank_layers_are_passed(scene, here, mask, exposures, open, walk.level + 1, above)
-    seen = tile.both(open, met.silhouette.shown)
-    open = tile.without(open, met.silhouette.opaque)
+    drawn = met.silhouette.faded(scene.layers.opacity(met.key))
+    seen = tile.both(open, drawn.shown)
+    open = tile.without(open, drawn.opaque)
     if not tile.is_empty(seen) { exposures.push(Exposure { key: met.key, mask: seen }) }
     prove every pixel: Pixel {
       if is_wanted(scene, here, mask, pixel) {

@@ -158,7 +158,14 @@ inline fn Question.hits_in(self, here: Tile, distances: Distances) -> Mask? {
 
   if (on_ground | in_layers) != all_directions { return none }
 
-  var suspects = try @candidates(here, target)
+  // Each call is compiled apart, so a stage where nothing is faded pays nothing for each sprite.
+  candidates = if @scene.layers.has_fades() {
+    @candidates(here, target, true)
+  } else {
+    @candidates(here, target, false)
+  }
+
+  var suspects = try candidates
   if @own is some(own) {
     suspects = matching_pixels(@scene.layers.sprites.at(@asker), own, here, suspects)
     if tile.is_empty(suspects) { return none }
@@ -169,8 +176,9 @@ inline fn Question.hits_in(self, here: Tile, distances: Distances) -> Mask? {
 }
 
 // Returns the asker's opaque pixels that may be on a match, if there are any. It reads no texel.
-inline fn Question.candidates(self, here: Tile, target: Target) -> Mask? {
+inline fn Question.candidates(self, here: Tile, target: Target, has_fades: Bool) -> Mask? {
   proved require here.is_in(@scene.layers.sprites.at(@asker).tiles), @is_target(target, here)
+  proved require has_fades == @scene.layers.has_fades()
   claim every pixel: Pixel {
     is_kept = result is some(kept) and tile.has(kept, pixel)
     if pixel.tile() == here {
@@ -192,7 +200,8 @@ inline fn Question.candidates(self, here: Tile, target: Target) -> Mask? {
 
     // The walk only skips layers that show nothing here.
     proof blank_layers_are_passed(self, search, here, walk.level + 1, above)
-    @meet_sprite(edit search, here, target, met, proof_only(walk.level))
+    opacity = if has_fades { @scene.layers.sprites.at(met.key).opacity } else { 255 }
+    @meet_sprite(edit search, here, target, met, opacity, proof_only(walk.level))
     if tile.is_empty(search.open) { break }
   }
 
@@ -215,15 +224,17 @@ inline fn Question.meet_sprite(
   here: Tile,
   target: Target,
   met: Meeting,
+  opacity: u8,
   layer: ProofOnly<Size>,
 ) {
   proved require @is_target(target, here), layer < @scene.layers.sprites.size()
   proved require @scene.layers.is_met(met, here, @asker, layer), @is_sound(search, here, layer + 1)
+  proved require opacity == @scene.layers.sprites.at(met.key).opacity
   claim @is_sound(search, here, layer)
 
   spec sprite = @scene.layers.sprites.at(met.key)
   spec before = search
-  palette = met.costume.palette()
+  (palette, drawn) = (met.costume.palette(), met.silhouette.faded(opacity))
   prove every pixel: Pixel {
     if pixel.tile() == here
         and @is_pending(before, layer + 1, pixel)
@@ -243,7 +254,7 @@ inline fn Question.meet_sprite(
 
   if palette.may_give(target, search.tints) {
     able = tile.either(search.tinted, tile.all_if(palette.may_have(@wanted)))
-    covered = tile.both(tile.both(search.open, met.silhouette.opaque), able)
+    covered = tile.both(tile.both(search.open, drawn.opaque), able)
     if not tile.is_empty(covered) {
       sources = @scene.layers.sprites.at(met.key).area_of(palette.sources_of(target, search.tints))
       search.found = tile.either(search.found, tile.both(covered, here.mask(sources)))
@@ -259,12 +270,12 @@ inline fn Question.meet_sprite(
     }
   }
 
-  search.open = tile.without(search.open, met.silhouette.opaque)
-  soft = tile.both(search.open, met.silhouette.shown)
+  search.open = tile.without(search.open, drawn.opaque)
+  soft = tile.both(search.open, drawn.shown)
   search.tinted = tile.either(search.tinted, soft)
 
   // Even the opaque texels of a faded sprite are tints.
-  tints = if met.is_faded { palette.whole } else { palette.translucent }
+  tints = if opacity < 255 { palette.whole } else { palette.translucent }
 
   // An `if` here would often be mispredicted.
   search.tints |= tints.reach(target) * u32(Int(not tile.is_empty(soft)))

@@ -2,20 +2,8 @@
 
 part of layers
 
-// A sprite, and its silhouette in the tile as it's drawn.
-pub data Meeting { key: Id<Sprite>, costume: read Costume, silhouette: Silhouette, is_faded: Bool }
-
-inline fn Layers.meeting(self, key: Id<Sprite>, costume: Costume, traced: Silhouette) -> Meeting {
-  from costume
-  proved require @sprites.has(key)
-
-  if @faded.is_empty() {
-    return Meeting { key, costume, silhouette: traced, is_faded: false }
-  }
-
-  opacity = @sprites.at(key).opacity
-  Meeting { key, costume, silhouette: traced.faded(opacity), is_faded: opacity < 255 }
-}
+// A sprite, and its silhouette in the tile before any fading.
+pub data Meeting { key: Id<Sprite>, costume: read Costume, silhouette: Silhouette }
 
 // The first `piece_count` of the tile's pieces, and `giant_count` of the giants, are still to come.
 pub type Walk {
@@ -86,7 +74,7 @@ pub inline fn Walk.next(edit self) -> Meeting? {
           or @layers.sprites.at(@pieces[@piece_count - 1].key).layer < giant.layer {
         silhouette = giant.silhouette(@here)
         (@giant_count, @level) = (@giant_count - 1, proof_only(giant.layer))
-        return @layers.meeting(key, giant.costume, silhouette)
+        return Meeting { key, costume: giant.costume, silhouette }
       }
     }
 
@@ -96,7 +84,7 @@ pub inline fn Walk.next(edit self) -> Meeting? {
     if piece.key != @left_out {
       proof piece_is_exact(layers, here, @piece_count)
       @level = proof_only(layers.sprites.at(piece.key).layer)
-      return @layers.meeting(piece.key, piece.costume, piece.silhouette)
+      return Meeting { key: piece.key, costume: piece.costume, silhouette: piece.silhouette }
     }
   }
 }
@@ -122,6 +110,6 @@ pub spec fn Layers.is_met(
     and identical(met.costume, @sprites.at(met.key).costume)
     and @sprites.at(met.key).is_traced(here, met.silhouette)
     and every pixel: Pixel {
-      @ink(layer, pixel, left_out) == @sprites.at(met.key).color_at(pixel)
+      @ink(layer, pixel, left_out) == @sprites.at(met.key).ink_at(pixel)
     }
 }
