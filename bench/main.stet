@@ -1,4 +1,5 @@
-// Times questions, moves and drawing, on stages from a child's first game to a very crowded one.
+// Times questions, moves, fades and drawing, on stages from a child's first game to a very crowded
+// one.
 
 import random { Rng }
 import touching { Color, Costume, Image, Point, Pose, Query, SpriteId, Stage }
@@ -116,6 +117,33 @@ fn measure_queries() {
   Console.print(report.comparison_text("render"))
 }
 
+// Times a fade beside a move, and what it costs to have every sprite faded.
+fn measure_fades(width: Int, height: Int, count: Int) {
+  var (stage, ids) = crowd(width, height, count, true)
+  var misty = copy stage
+  for id in ids { misty.set_opacity(id, 128) }
+
+  askers = timing.inputs(ids)
+  once = timing.inputs([0])
+  report = timing.run(timing.Options { time_per_case: 300ms, rounds: 20 }, (edit bench) => {
+    bench.time("set_pose", askers, id => stage.set_pose(id, stage.pose(id)))
+    bench.time("set_opacity, a step", askers, id => misty.set_opacity(id, 255 - misty.opacity(id)))
+    bench.time("set_opacity, from 255 and back", askers, id => {
+      stage.set_opacity(id, 128)
+      stage.set_opacity(id, 255)
+    })
+
+    bench.time("render", once, _ => stage.render().width)
+    bench.time("render, all faded", once, _ => misty.render().width)
+    for (name, wanted) in [("the pond", water), ("an eye", eye), ("an absent color", absent)] {
+      bench.time("touching {name}, all faded", askers, id => misty.is_touching(id, wanted))
+    }
+  })
+
+  Console.print("{width} by {height}, with {count} sprites that fade")
+  Console.print(report.comparison_text("set_pose"))
+}
+
 fn main() {
   for has_soft_edge in [false, true] {
     measure(480, 360, 20, has_soft_edge)
@@ -124,4 +152,7 @@ fn main() {
 
   measure(1920, 1080, 5000, true)
   measure_queries()
+  measure_fades(480, 360, 20)
+  measure_fades(480, 360, 300)
+  measure_fades(1920, 1080, 5000)
 }

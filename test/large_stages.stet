@@ -97,7 +97,39 @@ fn check(width: Int, height: Int, count: Int) -> (Int, Int) {
     for wanted in queries { queried += check_query(stage, id, wanted, seen) }
   }
 
+  check_fades(stage, [giant] + ids, edit rng)
   (total, queried)
+}
+
+// Fades most of the sprites, and compares that with giving them pictures that were faded by hand.
+fn check_fades(stage: Stage, ids: [SpriteId], edit rng: Rng) {
+  var faded = copy stage, by_hand = copy stage
+  for n, id in ids {
+    opacity = [200, 255, 0, 1, 254, rng.below(256)][n % 6]
+    outfit = stage.costume(id)
+    picture = Image.painted(outfit.width(), outfit.height(), (x, y) => {
+      texel = outfit.color_at(x, y)
+      alpha = u8((2 * opacity * texel.alpha() + 255) / 510)
+      Color.rgba(texel.red(), texel.green(), texel.blue(), alpha)
+    })
+
+    faded.set_opacity(id, opacity)
+    by_hand.set_costume(id, Costume(picture))
+    if n < 12 {
+      faded.stamp(id)
+      by_hand.stamp(id)
+    }
+  }
+
+  if faded.render().pixels != by_hand.render().pixels { panic("a fade was drawn wrongly") }
+
+  var touched = 0
+  for id in ids[..4] {
+    seen = by_hand.render_without(id)
+    for wanted in queries { touched += check_query(faded, id, wanted, seen) }
+  }
+
+  if touched == 0 { panic("no faded sprite touched, so little was checked") }
 }
 
 // `seen` is the stage without the sprite. Returns how many pixels were found to touch.
