@@ -216,6 +216,12 @@ pub proof fn mixture_is_short(
   mixture_barely_drifts(top, below, direction)
 }
 
+// Fading only changes a color's alpha, which distances ignore.
+pub proof fn fade_stays_short(target: Target, shade: Color, opacity: u8, given: Directions) {
+  spec ink = shade.faded(opacity)
+  claim if target.is_beyond(shade, given) { ink.is_clear() or target.is_beyond(ink, given) }
+}
+
 // A wanted shade isn't short in any direction.
 pub proof fn match_reaches(shade: Color, wanted: Shades) {
   require wanted.has(shade)

@@ -101,7 +101,7 @@ inline fn expose(scene: Scene, here: Tile, mask: Mask, edit exposures: List<Expo
       }
     } by {
       prove is_exposed_at(scene, earlier, was_open, walk.level + 1, pixel)
-      prove met.silhouette.fits(pixel, scene.ink(walk.level, pixel))
+      prove met.silhouette.fits(pixel, scene.layers.sprites.at(met.key).color_at(pixel))
       layer_is_passed(
         scene,
         earlier,

@@ -238,7 +238,7 @@ inline fn Question.meet_sprite(
   prove every pixel: Pixel {
     if pixel.tile() == here
         and @is_pending(before, layer + 1, pixel)
-        and sprite.color_at(pixel).is_opaque() {
+        and sprite.ink_at(pixel).is_opaque() {
       palette.is_source(
         sprite.color_at(pixel),
         sprite.texel_x(pixel),
@@ -265,7 +265,7 @@ inline fn Question.meet_sprite(
   prove every pixel: Pixel {
     if pixel.tile() == here
         and @is_pending(before, layer + 1, pixel)
-        and sprite.color_at(pixel).is_opaque() {
+        and sprite.ink_at(pixel).is_opaque() {
       search.has_found(pixel)
     }
   }
@@ -282,13 +282,15 @@ inline fn Question.meet_sprite(
   prove every pixel: Pixel {
     if pixel.tile() == here
         and @is_pending(before, layer + 1, pixel)
-        and not sprite.color_at(pixel).is_opaque() {
+        and not sprite.ink_at(pixel).is_opaque() {
       @is_pending(search, layer, pixel)
     }
   } by {
     sprite.is_in_palette(pixel)
     spec added = if tile.is_empty(soft) { 0 } else { tints.reach(target) }
     prove search.tints == before.tints | added
+    prove sprite.ink_at(pixel).is_clear() or target.is_beyond(sprite.color_at(pixel), added)
+    gamut.fade_stays_short(target, sprite.color_at(pixel), opacity, added)
     tint_is_passed(self, target, before.tints, added, tile.has(before.tinted, pixel), layer, pixel)
   }
 }

@@ -69,21 +69,22 @@ pub proof fn sprite_never_touches_itself(stage: Stage, id: SpriteId, wanted: Que
   }
 }
 
-// Rule 3: where another sprite is opaque and has no third one in front of it, only its own color
-// can be touched, whatever is behind it.
+// Rule 3: where another sprite is opaque, isn't faded and has no third one in front of it, only its
+// own color can be touched, whatever is behind it.
 pub proof fn hidden_color_is_not_touched(stage: Stage, id: SpriteId, lid: SpriteId, wanted: Query) {
   require lid != id, stage.has(lid), stage.sprite(lid).is_visible
 
   spec cover = stage.sprite(lid)
   claim every pixel: Pixel {
     if cover.color_at(pixel).is_opaque()
+        and cover.opacity == 255
         and stage.others_are_below(id, cover.layer + 1, pixel)
         and stage.touches(id, wanted, pixel) {
       is_sought(wanted, cover.color_at(pixel))
     }
   } by {
     only_others_paint(stage, id, cover.layer + 1, pixel)
-    prove stage.scene(id.key).ink(cover.layer, pixel) == cover.color_at(pixel)
+    prove stage.scene(id.key).ink(cover.layer, pixel) == cover.ink_at(pixel)
   }
 }
 

@@ -24,6 +24,11 @@ pub spec fn Silhouette.fits(self, pixel: Pixel, shade: Color) -> Bool {
 // Returns what's left of a sprite's silhouette at an opacity. A pixel that's shown may still have
 // faded to nothing, if its alpha was low.
 pub inline fn Silhouette.faded(self, opacity: u8) -> Silhouette {
+  claim every pixel: Pixel {
+    tile.has(result.shown, pixel) == (tile.has(@shown, pixel) and opacity > 0)
+      and tile.has(result.opaque, pixel) == (tile.has(@opaque, pixel) and opacity == 255)
+  }
+
   Silhouette {
     shown: tile.both(@shown, tile.all_if(opacity > 0)),
     opaque: tile.both(@opaque, tile.all_if(opacity == 255)),

@@ -200,6 +200,13 @@ pub inline fn Sprite.sample_ink(self, here: Tile, mask: Mask, edit pixels: Pixel
   if not @is_faded() { return }
 
   for strip in tile.strips_in(tile.strips_of(mask)) {
+    invariant every pixel: Pixel {
+      if pixel.tile() == here and tile.has(mask, pixel) {
+        tile.color_in(pixels, pixel)
+          == if _rest.has(pixel.strip()) { @color_at(pixel) } else { @ink_at(pixel) }
+      }
+    }
+
     pixels[strip] = color.strip_faded(pixels[strip], @opacity)
   }
 }

@@ -241,6 +241,9 @@ pub proof fn reach_has_ink(
   if not ink.is_clear() and layers.key_at(layer) is some(key) {
     ink_is_listed(layers, layer, pixel, left_out)
     stacked = layers.stacks[pixel.tile().index(layers.across)].gamut
-    prove stacked.has(ink) or layers.giants_gamut.has(ink)
+    texel = layers.sprites.at(key).color_at(pixel)
+    prove stacked.has(texel) or layers.giants_gamut.has(texel)
+    opacity = layers.sprites.at(key).opacity
+    gamut.fade_stays_short(target, texel, opacity, layers.reach(pixel.tile(), target))
   }
 }

@@ -14,8 +14,7 @@ spec fn Exposure.over(self, scene: Scene, pixel: Pixel, below: Color?) -> Color?
   if not tile.has(@mask, pixel) { return below }
   if not scene.layers.sprites.has(@key) { return none }
 
-  ink = scene.layers.sprites.at(@key).color_at(pixel)
-  if ink.is_clear() { return none }
+  ink = scene.layers.sprites.at(@key).ink_at(pixel)
   if ink.is_opaque() { ink } else { ink.over_opaque(try below) }
 }
 
@@ -87,8 +86,9 @@ proof fn layer_is_passed(
 
   spec ink = scene.ink(layer, pixel)
 
-  require ink == scene.layers.sprites.at(exposure.key).color_at(pixel)
-  require tile.has(exposure.mask, pixel) == (tile.has(was_open, pixel) and not ink.is_clear())
+  require ink == scene.layers.sprites.at(exposure.key).ink_at(pixel)
+  require tile.has(was_open, pixel) or not tile.has(exposure.mask, pixel)
+  require ink.is_clear() or tile.has(exposure.mask, pixel) == tile.has(was_open, pixel)
   require tile.has(open, pixel) == (tile.has(was_open, pixel) and not ink.is_opaque())
 
   claim is_exposed_at(scene, earlier + [exposure], open, layer, pixel)
@@ -104,7 +104,7 @@ spec fn leads_to_color(scene: Scene, exposures: [Exposure], pixel: Pixel, below:
 // What `lay_over` does to one pixel.
 spec fn is_laid(sprite: Sprite, mask: Mask, pixel: Pixel, before: Color, after: Color) -> Bool {
   if not tile.has(mask, pixel) { return after == before or not before.is_opaque() }
-  sprite.color_at(pixel).is_clear() or after == sprite.color_at(pixel).over_opaque(before)
+  after == sprite.ink_at(pixel).over_opaque(before)
 }
 
 proof fn painting_leads_on(
