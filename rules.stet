@@ -165,6 +165,88 @@ pub proof fn anything_but_is_the_rest(stage: Stage, id: SpriteId, wanted: Query)
   }
 }
 
+// Whether `set_opacity` could have made this stage from the other.
+spec fn Stage.fades_only(self, before: Stage, id: SpriteId) -> Bool {
+  if not before.has(id) or not @has(id) { return false }
+  was = before.sprite(id)
+  @names(id, was.costume, was.pose, was.is_visible, @sprite(id).opacity)
+    and @alters_only(before, id)
+}
+
+// Rule 11: fading a sprite changes none of its answers or contacts.
+pub proof fn fade_changes_no_answer(before: Stage, after: Stage, id: SpriteId, wanted: Query) {
+  require after.fades_only(before, id)
+  claim if before.is_touching(id, wanted) returns was
+      and after.is_touching(id, wanted) returns now {
+    now == was
+  }
+
+  claim if before.contact(id, wanted) returns was and after.contact(id, wanted) returns now {
+    every pixel: Pixel { runs.have(now, pixel) == runs.have(was, pixel) }
+  }
+
+  prove every pixel: Pixel {
+    after.touches(id, wanted, pixel) == before.touches(id, wanted, pixel)
+  } by {
+    stages_look_alike(before, after, id, id.key, pixel)
+  }
+}
+
+// Rule 12: a stage has no memory of fades. If two have the same backdrop and pen layer, and their
+// sprites read back the same, they give the same drawing, answers and contacts.
+pub proof fn fade_leaves_no_trace(unfaded: Stage, restored: Stage, id: SpriteId, wanted: Query) {
+  require restored.alters_only(unfaded, id), restored.keeps(unfaded, id)
+  claim if unfaded.render() returns was and restored.render() returns now {
+    is_same_picture(now, was)
+  }
+
+  claim if unfaded.is_touching(id, wanted) returns was
+      and restored.is_touching(id, wanted) returns now {
+    now == was
+  }
+
+  claim if unfaded.contact(id, wanted) returns was and restored.contact(id, wanted) returns now {
+    every pixel: Pixel { runs.have(now, pixel) == runs.have(was, pixel) }
+  }
+
+  if unfaded.has(id) { fade_changes_no_answer(unfaded, restored, id, wanted) }
+  prove every pixel: Pixel {
+    restored.scene(none).color_at(pixel) == unfaded.scene(none).color_at(pixel)
+  } by {
+    stages_look_alike(unfaded, restored, id, none, pixel)
+  }
+}
+
+spec fn is_same_picture(a: Image, b: Image) -> Bool {
+  every pixel: Pixel { a.get(pixel.x, pixel.y) == b.get(pixel.x, pixel.y) }
+}
+
+// A change to one sprite can't be seen where that sprite paints as it did, or is left out.
+proof fn stages_look_alike(
+  before: Stage,
+  after: Stage,
+  id: SpriteId,
+  left_out: Id<Sprite>?,
+  pixel: Pixel,
+) {
+  require after.alters_only(before, id),
+    after.layers.paints_as(before.layers, id.key, pixel, left_out)
+  claim after.scene(left_out).color_at(pixel) == before.scene(left_out).color_at(pixel)
+
+  prove every key: Id<Sprite> { after.layers.paints_as(before.layers, key, pixel, left_out) } by {
+    other = SpriteId { key }
+    prove other == id or after.keeps(before, other)
+    prove if after.has(other) { after.sprite(other).layer == before.sprite(other).layer }
+  }
+
+  scene.same_inks_look_alike(
+    before.scene(left_out),
+    after.scene(left_out),
+    before.sprite_count(),
+    pixel,
+  )
+}
+
 // Whether each sprite that shows at a pixel, apart from this one, is in a layer below `level`.
 spec fn Stage.others_are_below(self, id: SpriteId, level: Int, pixel: Pixel) -> Bool {
   every key: Id<Sprite> {

@@ -52,3 +52,15 @@ pub proof fn clear_layers_change_nothing(scene: Scene, low: Int, high: Int, pixe
 
   if low < high { clear_layers_change_nothing(scene, low, high - 1, pixel) }
 }
+
+pub proof fn same_inks_look_alike(a: Scene, b: Scene, level: Int, pixel: Pixel) {
+  require a.ground.color_at(pixel) == b.ground.color_at(pixel), a.left_out == b.left_out
+  require b.layers.paints_like(a.layers, pixel, a.left_out)
+  claim a.seen_below(level, pixel) == b.seen_below(level, pixel)
+  decreases level
+
+  if level > 0 {
+    same_inks_look_alike(a, b, level - 1, pixel)
+    prove a.ink(level - 1, pixel) == b.ink(level - 1, pixel)
+  }
+}

@@ -247,3 +247,25 @@ pub proof fn reach_has_ink(
     gamut.fade_stays_short(target, texel, opacity, layers.reach(pixel.tile(), target))
   }
 }
+
+// Whether an id has the same layer here as in `other`, and paints the same at a pixel.
+pub spec fn Layers.paints_as(
+  self,
+  other: Layers,
+  key: Id<Sprite>,
+  pixel: Pixel,
+  left_out: Id<Sprite>?,
+) -> Bool {
+  if not @sprites.has(key) or not other.sprites.has(key) {
+    return @sprites.has(key) == other.sprites.has(key)
+  }
+
+  (mine, theirs) = (@sprites.at(key), other.sprites.at(key))
+  mine.layer == theirs.layer
+    and (key == left_out
+      or mine.is_visible == theirs.is_visible and mine.ink_at(pixel) == theirs.ink_at(pixel))
+}
+
+pub spec fn Layers.paints_like(self, other: Layers, pixel: Pixel, left_out: Id<Sprite>?) -> Bool {
+  every key: Id<Sprite> { @paints_as(other, key, pixel, left_out) }
+}
