@@ -31,6 +31,11 @@ type Artwork {
 // The image that the costume was made from.
 internal spec fn Costume.source(self) -> Image { @artwork.image }
 
+// Whether two costumes have the same size and center.
+internal spec fn Costume.has_frame_of(self, other: Costume) -> Bool {
+  @width() == other.width() and @height() == other.height() and identical(@center(), other.center())
+}
+
 // Makes a costume that turns about the middle of its image.
 pub fn Costume.new(image: Image) -> Costume {
   claim never panics

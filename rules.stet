@@ -165,6 +165,51 @@ pub proof fn anything_but_is_the_rest(stage: Stage, id: SpriteId, wanted: Query)
   }
 }
 
+// Whether a color is another one, faded. This is the README's rule, and no code calls it.
+spec fn is_faded(shade: Color, original: Color, opacity: Int) -> Bool {
+  shade.red() == original.red()
+    and shade.green() == original.green()
+    and shade.blue() == original.blue()
+    and -255 < 2 * (255 * shade.alpha() - original.alpha() * opacity) < 255
+}
+
+// Whether a costume has the same size and center as a sprite's, and its picture already faded.
+spec fn is_faded_by_hand(outfit: Costume, faded: Sprite) -> Bool {
+  outfit.has_frame_of(faded.costume) and every y in 0..outfit.height() {
+    every x in 0..outfit.width() {
+      is_faded(outfit.source().color_at(x, y), faded.costume.source().color_at(x, y), faded.opacity)
+    }
+  }
+}
+
+// Rule 10: a faded sprite is drawn as it would be unfaded, in a costume that was faded by hand. It
+// has the same ink too, which is what `stamp` claims to paint.
+pub proof fn fade_is_a_faded_picture(stage: Stage, by_hand: Stage, id: SpriteId, outfit: Costume) {
+  require stage.has(id), by_hand.alters_only(stage, id)
+
+  spec faded = stage.sprite(id)
+
+  require by_hand.names(id, outfit, faded.pose, faded.is_visible, 255),
+    is_faded_by_hand(outfit, faded)
+  require faded.is_placed(), by_hand.sprite(id).is_placed()
+
+  claim every pixel: Pixel { by_hand.sprite(id).ink_at(pixel) == faded.ink_at(pixel) }
+  claim if stage.render() returns drawn and by_hand.render() returns expected {
+    is_same_picture(drawn, expected)
+  }
+
+  prove every pixel: Pixel { by_hand.sprite(id).ink_at(pixel) == faded.ink_at(pixel) } by {
+    sprite.same_frame_shows_same_texel(faded, by_hand.sprite(id), pixel)
+    sprite.same_frame_shows_same_texel(by_hand.sprite(id), faded, pixel)
+  }
+
+  prove every pixel: Pixel {
+    by_hand.scene(none).color_at(pixel) == stage.scene(none).color_at(pixel)
+  } by {
+    stages_look_alike(stage, by_hand, id, none, pixel)
+  }
+}
+
 // Whether `set_opacity` could have made this stage from the other.
 spec fn Stage.fades_only(self, before: Stage, id: SpriteId) -> Bool {
   if not before.has(id) or not @has(id) { return false }

@@ -25,3 +25,17 @@ proof fn wrapped_index_is_exact(left: i32, across: i32, top: i32, down: i32, wid
 
   claim u32.wrap(top *% width +% left +% down *% width +% across) == index
 }
+
+// Whether placing it passes the check of its angle, as it did when it was given its pose.
+pub spec fn Sprite.is_placed(self) -> Bool { @costume.place(@pose, @stage) returns _ }
+
+// Two costumes of the same size and center are placed alike, whatever is clear in each.
+pub proof fn same_frame_shows_same_texel(a: Sprite, b: Sprite, pixel: Pixel) {
+  require b.costume.has_frame_of(a.costume), identical(a.pose, b.pose), a.stage == b.stage
+  require a.is_placed(), b.is_placed()
+
+  spec texel = b.costume.source().color_at(a.texel_x(pixel), a.texel_y(pixel))
+  claim a.color_at(pixel).is_clear()
+    or b.color_at(pixel) == texel
+    or b.color_at(pixel).is_clear() and texel.is_clear()
+}
