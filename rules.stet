@@ -199,8 +199,7 @@ pub proof fn fade_is_a_faded_picture(stage: Stage, by_hand: Stage, id: SpriteId,
   }
 
   prove every pixel: Pixel { by_hand.sprite(id).ink_at(pixel) == faded.ink_at(pixel) } by {
-    sprite.same_frame_shows_same_texel(faded, by_hand.sprite(id), pixel)
-    sprite.same_frame_shows_same_texel(by_hand.sprite(id), faded, pixel)
+    inks_agree(faded, by_hand.sprite(id), pixel)
   }
 
   prove every pixel: Pixel {
@@ -208,6 +207,27 @@ pub proof fn fade_is_a_faded_picture(stage: Stage, by_hand: Stage, id: SpriteId,
   } by {
     stages_look_alike(stage, by_hand, id, none, pixel)
   }
+}
+
+proof fn inks_agree(faded: Sprite, by_hand: Sprite, pixel: Pixel) {
+  require is_faded_by_hand(by_hand.costume, faded), by_hand.opacity == 255
+  require identical(by_hand.pose, faded.pose), by_hand.stage == faded.stage
+  require faded.is_placed(), by_hand.is_placed()
+  claim by_hand.ink_at(pixel) == faded.ink_at(pixel)
+
+  sprite.same_frame_shows_same_texel(faded, by_hand, pixel)
+  sprite.same_frame_shows_same_texel(by_hand, faded, pixel)
+  texels_agree(faded, by_hand.costume, faded.texel_x(pixel), faded.texel_y(pixel))
+  texels_agree(faded, by_hand.costume, by_hand.texel_x(pixel), by_hand.texel_y(pixel))
+}
+
+proof fn texels_agree(faded: Sprite, outfit: Costume, x: Int, y: Int) {
+  require is_faded_by_hand(outfit, faded)
+
+  spec (shade, original) = (outfit.source().color_at(x, y), faded.costume.source().color_at(x, y))
+  claim shade.faded(255) == original.faded(faded.opacity)
+
+  prove is_faded(shade, original, faded.opacity)
 }
 
 // Whether `set_opacity` could have made this stage from the other.
