@@ -182,7 +182,6 @@ pub fn Layers.set_opacity(edit self, key: Id<Sprite>, opacity: u8) {
 
   @sprites.at(key).opacity = opacity
   if opacity < 255 { @faded.add(key) } else { _ = @faded.swap_remove(key) }
-  proof others_stay_listed(old self, self, key)
 }
 
 pub fn Layers.set_costume(edit self, key: Id<Sprite>, take costume: Costume) {

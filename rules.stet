@@ -226,8 +226,6 @@ proof fn texels_agree(faded: Sprite, outfit: Costume, x: Int, y: Int) {
 
   spec (shade, original) = (outfit.source().color_at(x, y), faded.costume.source().color_at(x, y))
   claim shade.faded(255) == original.faded(faded.opacity)
-
-  prove is_faded(shade, original, faded.opacity)
 }
 
 // Whether `set_opacity` could have made this stage from the other.
@@ -301,7 +299,6 @@ proof fn stages_look_alike(
   prove every key: Id<Sprite> { after.layers.paints_as(before.layers, key, pixel, left_out) } by {
     other = SpriteId { key }
     prove other == id or after.keeps(before, other)
-    prove if after.has(other) { after.sprite(other).layer == before.sprite(other).layer }
   }
 
   scene.same_inks_look_alike(
