@@ -33,8 +33,8 @@ A sprite is touching a color when one of its opaque pixels is on a pixel that's 
 | Make an image | `Image.from_rgba(width, height, bytes)`, `Image.filled` or `Image.painted`. Read one with `get(x, y)`, `pixels` or `to_rgba()` |
 | Make a costume | `Costume(image)`, which turns about its middle, or `Costume.with_center(image, point)`. Copies share their pixels |
 | Make a stage | `Stage(backdrop)`, which is the backdrop's size, and later `set_backdrop(image)` |
-| Change the sprites | `add(costume, pose)`, `remove`, `set_pose`, `set_costume`, `set_visible`, `set_layer`, `bring_to_front`, `send_to_back` |
-| Read them | `has`, `pose`, `costume`, `is_visible`, `layer`, `sprite_count` |
+| Change the sprites | `add(costume, pose)`, `remove`, `set_pose`, `set_costume`, `set_visible`, `set_opacity`, `set_layer`, `bring_to_front`, `send_to_back` |
+| Read them | `has`, `pose`, `costume`, `is_visible`, `opacity`, `layer`, `sprite_count` |
 | Use the pen | `draw_line(from, to, width, color)`, `stamp(sprite)`, `clear_pen()` |
 | Ask | `is_touching(sprite, color)`, or `contact(sprite, color)` for every touching pixel, in runs along rows. For more options, pass a `Query` in place of the color |
 | Draw | `render()`, `render_without(sprite)`, `render_contact(sprite, color, highlight)` |
@@ -87,6 +87,33 @@ fn main() {
 
 A color that isn't opaque matches nothing, at any tolerance. A tolerance outside 0 to 255 fails with a `BadTolerance`, unless the sprite has been removed, which is still a `Refusal`. A question about a plain color can only fail with a `Refusal`.
 
+## Fading
+Each sprite has an opacity, a whole number from 0 to 255, and a new sprite's is 255. Set it with `set_opacity`, and read it with `opacity`.
+
+```stet
+import kids/touching { Color, Costume, Image, Pose, Stage }
+
+fn main() {
+  (blue, red) = (Color.rgb(0, 0, 255), Color.rgb(255, 0, 0))
+  var stage = Stage(Image.filled(200, 200, blue))
+  hero = stage.add(Costume(Image.filled(96, 96, red)), Pose { x: 100.0, y: 100.0 })
+
+  stage.set_opacity(hero, 128)
+  Console.print("{stage.render().get(100, 100) == Color.rgb(128, 0, 127)}")  // true
+  Console.print("{stage.is_touching(hero, blue)}")  // true: it's still in the water
+
+  stage.set_opacity(hero, stage.opacity(hero) - 128)
+  Console.print("{stage.is_touching(hero, blue)}")  // true, though it can't be seen
+}
+```
+
+- **It's drawn and stamped** as if each of its costume's alphas were multiplied by the opacity, divided by 255 and rounded to the nearest whole number. Red, green and blue stay as they are. A stamp stays as faded as the sprite was.
+- **It asks** with the same pixels and colors of its own as an unfaded sprite, even at 0. Its costume decides which of them are opaque.
+- **Other sprites see it as it's drawn.** On a faded raft, they touch its mixture with the water, and at 0 they touch the water.
+- **It keeps its opacity** when it's moved, dressed, hidden, shown or put in another layer. Its costume reads back unchanged, and other sprites that wear it don't fade.
+
+An opacity outside 0 to 255 fails with a `BadOpacity`, unless the sprite has been removed, which is still a `Refusal`.
+
 ## Speed
 The stage is cut into tiles of 32 by 16 pixels. When a sprite moves, its row spans in each tile are traced into bit masks. A question skips the tiles where no mixture of the colors could be the wanted one. In the rest, it overlaps the spans from front to back, samples the few pixels that could still match, and stops at the first tile that has a hit. Drawing uses the same spans, so it never samples what's hidden.
 
@@ -111,20 +138,29 @@ A `Query` is searched in the same way. For anything but a color, it skips the pl
 
 An empty `contact` takes as long as a no, and `render_contact` takes a `contact` and a `render`. A question costs more for a larger sprite, so one that covers the stage can cost about as much as drawing it, if the colors rule nothing out. A speck of a color in a large costume may share its box with the rest.
 
+`set_opacity` takes about 7 ns, where a move takes 1 µs or more. It changes no tile, so the sprite's size and the crowd around it make no difference. But a faded sprite hides nothing, like one whose costume is translucent, so what's behind it has to be drawn and searched too. These are from bench/main.stet, with every sprite faded to about half.
+
+| Stage | `set_opacity` | `is_touching` | `render` |
+|-|-|-|-|
+| 480 by 360, 20 sprites | 6 ns | 0.05 to 1.9 µs | 0.10 ms |
+| 480 by 360, 300 sprites | 6 ns | 0.05 to 25 µs | 0.89 ms |
+| 1920 by 1080, 5,000 sprites | 7 ns | 0.06 to 48 µs | 17 ms |
+
 A move takes time for each tile that the sprite is in, and the sprite keeps 144 bytes in each. A hidden sprite, or one that's in more than 512 tiles, costs neither, and is traced when it's needed instead.
 
 Crowds cost more. Entering or leaving a tile, or changing costume, takes time for each other sprite in the tile, and changing layer or being removed also takes time for each sprite on the stage. So giving every sprite in one pile a new costume takes 3 ms for 300 of them, but 3 s for 10,000. Making a costume or setting a backdrop surveys every pixel, so make costumes once, and reuse them.
 
 ## What's proved
-scene.stet gives the plain rule for a pixel's color: start from the backdrop on white, and paint the pen layer and then each visible sprite, from back to front. These hold for every stage that the calls can make. rules.stet states the main ones about the public calls, and touching.stet has each call's own.
+scene.stet gives the plain rule for a pixel's color: start from the backdrop on white, and paint the pen layer and then each visible sprite, as faded as it is, from back to front. These hold for every stage that the calls can make. rules.stet states the main ones about the public calls, and touching.stet has each call's own.
 
 - **Drawings.** `render` follows that rule at every pixel, and so does `render_without`, with the one sprite left out.
-- **Answers.** `is_touching` is true exactly when `render_without` has the color under one of the sprite's opaque pixels. So holes and soft edges don't touch, a sprite never touches itself, and a color behind another opaque sprite doesn't count.
+- **Answers.** `is_touching` is true exactly when `render_without` has the color under one of the sprite's opaque pixels. So holes and soft edges don't touch, a sprite never touches itself, and a color behind another opaque sprite that isn't faded doesn't count.
 - **Contacts and highlights.** `contact` lists just those pixels, in order, in runs that are as long as they can be. `render_contact` paints each of them once, and is otherwise the same as `render`.
 - **Options.** With a `Query`, the answer, the contact and the highlight agree with `render_without` in the same way, by the rules in the table of its fields. With no options, it has its plain color's contact. Raising either tolerance never loses a pixel of the contact with a color. Each asking pixel that's on the stage is in the contact with a color or in the one with anything but that color, and never in both.
+- **Fading.** A faded sprite is drawn and stamped exactly like an unfaded one whose costume has the same size and center, and a picture that was faded beforehand. Changing its opacity changes none of its own answers or contacts, whatever the options. Two stages whose backdrop and pen layer are the same, and whose sprites read back the same, give the same drawing, answers and contacts, so a fade that's undone leaves no trace but its stamps.
 - **The shortcuts.** A sprite's row spans have exactly the pixels that it covers, and its box and radius hold all that it shows. The bounds on colors never skip a pixel that has a wanted one, however many mixtures were rounded on the way. What each tile remembers of its sprites and colors is true after every change.
 - **Costumes.** A costume has its image's color at each of its pixels, packed or not. The vector loops that find a pixel's place in it are exact, though they use wrapping arithmetic.
-- **Changes.** A call on the stage is refused just when its sprite is gone, a number or a tolerance is outside the limits above or a backdrop is the wrong size, and then it changes nothing. Otherwise it makes its own change and no other. Every other id still names a sprite with the same costume, pose and visibility, in the same order, and the pen and the backdrop leave each other alone.
+- **Changes.** A call on the stage is refused just when its sprite is gone, a number, a tolerance or an opacity is outside the limits above or a backdrop is the wrong size, and then it changes nothing. Otherwise it makes its own change and no other. Every other id still names a sprite with the same costume, pose, visibility and opacity, in the same order, and the pen and the backdrop leave each other alone.
 - **Mixing.** Painting one color on another gives the nearest color to their exact mixture. With several translucent layers, each is rounded in turn.
 - **No crashes.** Making a costume or a stage never panics, and nor does a change, a question or a drawing, apart from the one check below. That supposes that memory doesn't run out.
 
@@ -134,9 +170,9 @@ Asking can't change the picture, because questions and drawings get the stage re
 - **Turning a pose into positions in the costume.** That takes floats, a sine and a cosine, and gives a start and two steps along each of the costume's axes, in whole numbers. The proofs begin from those numbers, so they say that answers and drawings agree about where a sprite is, but not that it's where its pose says. placement.tests compares that with trigonometry, at every scale.
 - **Which side of an edge a center shows,** and so that a sprite doesn't jump when it's mirrored or turned around. tests/ties.tests compares such sprites with ones whose pictures were flipped or turned beforehand, and with ones whose poses differ by a hair.
 - **Which pixels a pen line covers.** That takes floats too. It's proved that just the pixels that were found get the ink.
-- Which reason a refused call gives, apart from a question whose sprite is gone, that a removed sprite's id is never given out again, that `Image`'s calls and `Costume.image` put each pixel in its place, that every call comes to an end, and that the shortcuts skip enough to be fast, which only the benchmarks, extent.tests and gamut.tests would notice.
+- Which reason a refused call gives, apart from a question or a `set_opacity` whose sprite is gone, that a removed sprite's id is never given out again, that `Image`'s calls and `Costume.image` put each pixel in its place, that every call comes to an end, and that the shortcuts skip enough to be fast, which only the benchmarks, extent.tests and gamut.tests would notice.
 
-tests/ also compares drawings, answers, contacts and highlights with a plain stage on random scenes, with and without options. It has its own arithmetic for poses, lines, mixing and matching. test/large_stages.stet checks the built code against its own drawings, on crowded stages and on the widest and the tallest.
+tests/ also compares drawings, answers, contacts and highlights with a plain stage on random scenes, with and without options and fades. It has its own arithmetic for poses, lines, fading, mixing and matching. test/large_stages.stet checks the built code against its own drawings, on crowded stages and on the widest and the tallest.
 
 ## What's checked at run time
 `add`, `set_pose` and `set_costume` check that a pose's angle gives a number of quarter turns, and a sine and a cosine from -1 to 1, and would panic if it didn't. The tests try angles of every size, and the floats next to each quarter turn.
