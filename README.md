@@ -43,7 +43,7 @@ Positions are in pixels from the stage's top left corner, with y downward. A `Po
 
 A sprite shows and touches only where it covers a pixel's center, so one that's thinner than a pixel may vanish. A beam of 60 by 1 at size 0.9 shows nothing and touches nothing at (50, 50), where it lies between two rows' centers. At (50, 50.5), it covers columns 23 to 76 of row 50.
 
-The arithmetic sets some limits: an image's sides and a sprite's size go up to 16,384, and coordinates and pen widths to a billion. A call fails with a `Refusal` for a NaN, a number out of range or a sprite that has been removed. `Image.from_rgba` fails with a `BadImage`, while `filled` and `painted` panic on a side that's out of range.
+The arithmetic sets some limits. An image's sides are from 1 to 16,384, a sprite's size is from 0 to 16,384, a pen's width is from 1 to a billion, and coordinates are within a billion of 0. A call fails with a `Refusal` for a NaN, an infinity, a number out of range or a sprite that has been removed. `Image.from_rgba` fails with a `BadImage`, while `filled` and `painted` panic on a side that's out of range.
 
 Use a sprite's id only with the stage that gave it out, or a later copy of that stage. On any other, including an earlier copy that's kept for undo, it may name a different sprite, and isn't refused.
 
@@ -151,26 +151,31 @@ A move takes time for each tile that the sprite is in, and the sprite keeps 144 
 Crowds cost more. Entering or leaving a tile, or changing costume, takes time for each other sprite in the tile, and changing layer or being removed also takes time for each sprite on the stage. So giving every sprite in one pile a new costume takes 3 ms for 300 of them, but 3 s for 10,000. Making a costume or setting a backdrop surveys every pixel, so make costumes once, and reuse them.
 
 ## What's proved
-scene.stet gives the plain rule for a pixel's color: start from the backdrop on white, and paint the pen layer and then each visible sprite, as faded as it is, from back to front. These hold for every stage that the calls can make. rules.stet states the main ones about the public calls, and touching.stet has each call's own.
+These hold for every stage that the calls can make. They share one gap: it's only tested that a sprite lands where its pose says, and a pen line where its ends say. Wherever they land, drawings, stamps and answers are proved to agree.
 
-- **Drawings.** `render` follows that rule at every pixel, and so does `render_without`, with the one sprite left out.
-- **Answers.** `is_touching` is true exactly when `render_without` has the color under one of the sprite's opaque pixels. So holes and soft edges don't touch, a sprite never touches itself, and a color behind another opaque sprite that isn't faded doesn't count.
-- **Contacts and highlights.** `contact` lists just those pixels, in order, in runs that are as long as they can be. `render_contact` paints each of them once, and is otherwise the same as `render`.
-- **Options.** With a `Query`, the answer, the contact and the highlight agree with `render_without` in the same way, by the rules in the table of its fields. With no options, it has its plain color's contact. Raising either tolerance never loses a pixel of the contact with a color. Each asking pixel that's on the stage is in the contact with a color or in the one with anything but that color, and never in both.
-- **Fading.** A faded sprite is drawn and stamped exactly like an unfaded one whose costume has the same size and center, and a picture that was faded beforehand. Changing its opacity changes none of its own answers or contacts, whatever the options. Two stages whose backdrop and pen layer are the same, and whose sprites read back the same, give the same drawing, answers and contacts, so a fade that's undone leaves no trace but its stamps.
-- **The shortcuts.** A sprite's row spans have exactly the pixels that it covers, and its box and radius hold all that it shows. The bounds on colors never skip a pixel that has a wanted one, however many mixtures were rounded on the way. What each tile remembers of its sprites and colors is true after every change.
-- **Costumes.** A costume has its image's color at each of its pixels, packed or not. The vector loops that find a pixel's place in it are exact, though they use wrapping arithmetic.
-- **Changes.** A call on the stage is refused just when its sprite is gone, a number, a tolerance or an opacity is outside the limits above or a backdrop is the wrong size, and then it changes nothing. Otherwise it makes its own change and no other. Every other id still names a sprite with the same costume, pose, visibility and opacity, in the same order, and the pen and the backdrop leave each other alone.
-- **Mixing.** Painting one color on another gives the nearest color to their exact mixture. With several translucent layers, each is rounded in turn.
+- **Drawings.** Each pixel of `render` is the backdrop on white, then the pen layer, and then each visible sprite from back to front, as faded as it is. `render_without` is the same, with the one sprite left out.
+- **Answers.** `is_touching` is true exactly when `render_without` has the color under one of the sprite's opaque pixels, so no shortcut ever changes an answer. Holes and soft edges don't touch, and a sprite never touches itself. A color behind another opaque sprite doesn't count, unless that sprite is hidden or faded.
+- **Contacts and highlights.** `contact` lists just the pixels that touch, from the top row down and from left to right, in runs that are as long as they can be. `render_contact` paints each of them once, and is otherwise the same as `render`.
+- **Options.** With a `Query`, the answer, the contact and the highlight agree with `render_without` in the same way, as the table of its fields says. With no options, it has its plain color's contact. Raising either tolerance never loses a pixel of the contact, unless the query is for anything but a color. Each of the sprite's pixels that asks and is on the stage touches either a color or anything but that color, and never both.
+- **Fading.** A faded sprite is drawn and stamped exactly as if its costume's picture had been faded beforehand. Fading a sprite changes none of its own answers or contacts, whatever the options, though it can change those of other sprites. Setting its opacity back to 255 leaves no trace but its stamps.
+- **Costumes.** A costume has the same color at each pixel as the image that it was made from.
+- **Refusals.** A call on the stage is refused just when its sprite is gone, a number is outside the limits above or a backdrop is the wrong size. Then it changes nothing.
+- **Changes.** A change that isn't refused does what it says, and nothing else. The other sprites keep their costumes, poses, visibility, opacity and order. The pen and the backdrop leave each other alone.
+- **Mixing.** Painting one color on another gives the nearest color to their exact mixture. Each coat is rounded, so many faint coats can end far from the exact mixture of them all. The pen's inks and stamps are mixed with each other first, and then with the backdrop.
 - **No crashes.** Making a costume or a stage never panics, and nor does a change, a question or a drawing, apart from the one check below. That supposes that memory doesn't run out.
 
 Asking can't change the picture, because questions and drawings get the stage read-only, which the compiler enforces.
 
+To read the claims, start with rules.stet, which has the main ones. touching.stet has each call's own, and scene.stet has the rule for a pixel's color.
+
 ## What's only tested
-- **Turning a pose into positions in the costume.** That takes floats, a sine and a cosine, and gives a start and two steps along each of the costume's axes, in whole numbers. The proofs begin from those numbers, so they say that answers and drawings agree about where a sprite is, but not that it's where its pose says. placement.tests compares that with trigonometry, at every scale.
+- **Where a pose puts a sprite.** That takes floats, a sine and a cosine. placement.tests compares that with trigonometry, at every scale.
 - **Which side of an edge a center shows,** and so that a sprite doesn't jump when it's mirrored or turned around. tests/ties.tests compares such sprites with ones whose pictures were flipped or turned beforehand, and with ones whose poses differ by a hair.
 - **Which pixels a pen line covers.** That takes floats too. It's proved that just the pixels that were found get the ink.
-- Which reason a refused call gives, apart from a question or a `set_opacity` whose sprite is gone, that a removed sprite's id is never given out again, that `Image`'s calls and `Costume.image` put each pixel in its place, that every call comes to an end, and that the shortcuts skip enough to be fast, which only the benchmarks, extent.tests and gamut.tests would notice.
+- **Which reason a refused call gives,** apart from a question or a `set_opacity` whose sprite is gone.
+- **That a removed sprite's id is never given out again.**
+- **That `Image`'s calls and `Costume.image` put each pixel in its place.**
+- **That every call comes to an end, and is fast.** Only the benchmarks, extent.tests and gamut.tests would notice if the shortcuts skipped too little.
 
 tests/ also compares drawings, answers, contacts and highlights with a plain stage on random scenes, with and without options and fades. It has its own arithmetic for poses, lines, fading, mixing and matching. test/large_stages.stet checks the built code against its own drawings, on crowded stages and on the widest and the tallest.
 
