@@ -280,6 +280,26 @@ pub proof fn fade_leaves_no_trace(unfaded: Stage, restored: Stage, id: SpriteId,
   }
 }
 
+// Whether two coordinates are the same, or are both a hair from one whole or half number. The
+// prover's own room for rounding keeps this just short of 2^-17, so that last sliver is only
+// tested.
+spec fn are_alike(a: F64, b: F64) -> Bool {
+  identical(a, b) or any halves in -2_000_000_000..=2_000_000_000 {
+    (a - F64(halves) / 2.0).abs() <= 0.000007 and (b - F64(halves) / 2.0).abs() <= 0.000007
+  }
+}
+
+// Rule 13: a hair's difference from a whole or a half position gives the same line, which is all
+// that `draw_line` goes by.
+pub proof fn hair_moves_no_line(from: Point, to: Point, start: Point, end: Point, width: Int) {
+  require are_alike(from.x, start.x), are_alike(from.y, start.y)
+  require are_alike(to.x, end.x), are_alike(to.y, end.y)
+  claim if Stroke.between(from, to, width) is some(line)
+      and Stroke.between(start, end, width) is some(other) {
+    identical(line, other)
+  }
+}
+
 spec fn is_same_picture(a: Image, b: Image) -> Bool {
   every pixel: Pixel { a.get(pixel.x, pixel.y) == b.get(pixel.x, pixel.y) }
 }

@@ -1,7 +1,10 @@
 // Where a pen line lands.
 
+import random { Rng }
 import ../sketches { red }
 import ../touching { Color, Costume, Image, Point, Pose, Stage }
+import ./agreement { one_of }
+import ./plain { PlainStage, clear }
 
 const black = Color.rgb(0, 0, 0)
 const white = Color.rgb(255, 255, 255)
@@ -65,4 +68,40 @@ test "a turtle's square is the one with exact corners" {
   is_same =
     stage_with_path(walked, width).render().pixels == stage_with_path(exact, width).render().pixels
   expect is_same
+}
+
+const allowance = 1.0 / 131_072.0
+
+// Returns a whole or a half number. It's mostly on a stage of 12 by 12, or near it.
+fn any_half(edit rng: Rng) -> F64 {
+  F64(rng.between(-4, 28)) / 2.0 + one_of(edit rng, [0.0, 0.0, 0.0, 0.0, -4e8, 4e8])
+}
+
+fn shifted(edit rng: Rng, end: Point, distances: [F64]) -> Point {
+  misses = List.filled_by(2, _ => one_of(edit rng, [-1.0, 1.0]) * one_of(edit rng, distances))
+  point(end.x + misses[0], end.y + misses[1])
+}
+
+// Draws one line on a stage of 12 by 12. The plain stage has to get the same picture.
+fn picture_of_line(from: Point, to: Point, width: Int) -> List<Color> {
+  backdrop = Image.filled(12, 12, white)
+  var real = Stage(backdrop), plain = PlainStage { backdrop, pen: List.filled(12 * 12, clear) }
+  real.draw_line(from, to, width, black)
+  plain.draw_line(from, to, width, black)
+  expect real.render().pixels == plain.render()
+  real.render().pixels
+}
+
+test "a hair's difference never moves a line, and a larger one snaps as usual" (seed: u64) {
+  var rng = random.new(seed)
+  for width in 1..=6 {
+    ends = List.filled_by(2, _ => point(any_half(edit rng), any_half(edit rng)))
+    hairs = [0.0, 1e-300, 2e-14, allowance * rng.float(), allowance]
+    near = ends.map(end => shifted(edit rng, end, hairs))
+    expect picture_of_line(near[0], near[1], width) == picture_of_line(ends[0], ends[1], width)
+
+    gaps = [allowance + 2e-15, allowance + 1e-7, 2.0 * allowance, 0.5 * rng.float()]
+    apart = ends.map(end => shifted(edit rng, end, gaps))
+    _ = picture_of_line(apart[0], apart[1], width)
+  }
 }

@@ -123,8 +123,10 @@ pub fn PlainStage.draw_line(edit self, from: Point, to: Point, width: Int, ink: 
   paint(sheet.pixels, edit @pen)
 }
 
+// A position that's within 2^-17 of a whole or a half number counts as that number.
 fn snapped(position: F64, width: Int) -> i128 {
-  halves = (2.0 * position).floor().to_int() else panic("a position is finite")
+  var halves = (2.0 * position).floor().to_int() else panic("a position is finite")
+  if position >= F64(halves + 1) / 2.0 - 1.0 / 131_072.0 { halves += 1 }
   if halves.floor_mod(2) == width % 2 { halves } else { halves + 1 }
 }
 
