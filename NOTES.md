@@ -42,5 +42,5 @@
 - An edge at 45 degrees counts as upright, so the pixel shows what's to its right. So does one that's within 0.00000004 degrees of that, as small turns that add up to 45 may leave it.
 - Positions in a costume are kept to 32 binary places, and a center that's within 2^-17 of a costume's pixel to either side of an edge counts as on it.
 - A new backdrop has to be the stage's size, and keeps what the pen has drawn.
-- A pen line has round ends and hard edges, and is at least 1 wide. Its ends snap to pixel centers if its width is odd, and to pixel corners if it's even.
+- A pen line has round ends and hard edges, and is at least 1 wide. Its ends snap to pixel centers if its width is odd, and to pixel corners if it's even. Before that, a coordinate that's within 2^-17 of a whole or a half number counts as exactly that number. One that's a hair past a billion is still refused, as a sprite's is.
 - The highlight is painted over everything, including sprites in front of the contact, and only in the picture that's returned.

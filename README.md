@@ -43,6 +43,8 @@ Positions are in pixels from the stage's top left corner, with y downward. A `Po
 
 A sprite shows and touches only where it covers a pixel's center, so one that's thinner than a pixel may vanish. A beam of 60 by 1 at size 0.9 shows nothing and touches nothing at (50, 50), where it lies between two rows' centers. At (50, 50.5), it covers columns 23 to 76 of row 50.
 
+A pen line's ends snap to the center of the pixel that they're in if its width is odd, and to the nearest corner if it's even. A coordinate that's within 2^-17 of a whole or a half number counts as exactly that number, so a turtle that walks by sines and cosines draws straight lines.
+
 The arithmetic sets some limits. An image's sides are from 1 to 16,384, a sprite's size is from 0 to 16,384, a pen's width is from 1 to a billion, and coordinates are within a billion of 0. A call fails with a `Refusal` for a NaN, an infinity, a number out of range or a sprite that has been removed. `Image.from_rgba` fails with a `BadImage`, while `filled` and `painted` panic on a side that's out of range.
 
 Use a sprite's id only with the stage that gave it out, or a later copy of that stage. On any other, including an earlier copy that's kept for undo, it may name a different sprite, and isn't refused.
@@ -161,6 +163,7 @@ These hold for every stage that the calls can make. They share one gap: it's onl
 - **Costumes.** A costume has the same color at each pixel as the image that it was made from.
 - **Refusals.** A call on the stage is refused just when its sprite is gone, a number is outside the limits above or a backdrop is the wrong size. Then it changes nothing.
 - **Changes.** A change that isn't refused does what it says, and nothing else. The other sprites keep their costumes, poses, visibility, opacity and order. The pen and the backdrop leave each other alone.
+- **Pen lines.** Moving a coordinate within 0.000007 of a whole or a half number never changes a line. The rest of the allowance, out to 2^-17, is only tested.
 - **Mixing.** Painting one color on another gives the nearest color to their exact mixture. Each coat is rounded, so many faint coats can end far from the exact mixture of them all. The pen's inks and stamps are mixed with each other first, and then with the backdrop.
 - **No crashes.** Making a costume or a stage never panics, and nor does a change, a question or a drawing, apart from the one check below. That supposes that memory doesn't run out.
 

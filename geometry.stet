@@ -5,6 +5,10 @@ import ./image { Image, max_side }
 // Within this distance, a float still places a point to about a millionth of a pixel.
 pub const max_distance = 1e9
 
+// A position that misses a tie by no more than this much of a pixel counts as a tie. It's 2^-17,
+// which is well above what a program's floats lose within `max_distance`.
+pub const rounding_allowance = 1.0 / 131_072.0
+
 // The pixel at (0, 0) covers the square from the point (0, 0) to the point (1, 1).
 pub data Point { x: F64, y: F64 }
 

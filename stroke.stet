@@ -1,6 +1,6 @@
 // A pen line with round ends, which covers each pixel whose center is within half its width.
 
-import ./geometry { Coordinate, Point, Rect, Span, max_distance, no_span }
+import ./geometry { Coordinate, Point, Rect, Span, max_distance, no_span, rounding_allowance }
 import ./tile { Pixel }
 
 pub type Stroke { from: Point, to: Point, radius: F64 }
@@ -17,11 +17,22 @@ pub fn Stroke.between(from: Point, to: Point, width: Int) -> Stroke? {
 // Moves an end to the nearest pixel center for an odd width, or the nearest corner for an even one.
 // A level line is then exactly as thick as its width, and even the smallest dot covers a pixel.
 fn snap(end: Point, width: Int) -> Point {
-  if width % 2 == 1 {
-    return Point { x: end.x.floor() + 0.5, y: end.y.floor() + 0.5 }
+  proved require end.is_in_range()
+
+  (x, y) = (halves_in(end.x), halves_in(end.y))
+  if width % 2 == 1 { return Point { x: F64(x | 1) / 2.0, y: F64(y | 1) / 2.0 } }
+
+  Point { x: F64((x + 1) >> 1), y: F64((y + 1) >> 1) }
+}
+
+// Counts the whole half pixels in a coordinate, including one that it's only a hair short of.
+fn halves_in(coordinate: F64) -> Int {
+  proved require coordinate.abs() <= max_distance
+  claim every n in -2_000_000_000..=2_000_000_000 {
+    if (coordinate - F64(n) / 2.0).abs() <= 0.000007 { result == n }
   }
 
-  Point { x: end.x.round_half_ceiling(), y: end.y.round_half_ceiling() }
+  (2.0 * (coordinate + rounding_allowance)).floor().to_int() else panic("an end is in range")
 }
 
 // Returns a box around the part of the stage that the line covers.
