@@ -14,6 +14,7 @@
 11. Fading my sprite never changes the answers or the contacts that it gets, whatever the options.
 12. Setting its opacity back to 255 leaves no trace of the fade, apart from any stamps that it made.
 13. A hair's difference from a whole or a half position never moves my pen line.
+14. Painting a pixel 255 times with the same ink or stamp leaves exactly that color on it, opaque, unless the alpha is 0.
 
 ## Other rules
 - Only an alpha of 255 is opaque, and only such pixels of the asking sprite's costume touch, whatever its opacity. A sprite whose costume is translucent all over never touches anything.

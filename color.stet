@@ -72,6 +72,7 @@ internal fn Color.over(self, below: Color) -> Color {
   claim is_mean(result.red(), @red(), top_share, below.red(), below_share)
   claim is_mean(result.green(), @green(), top_share, below.green(), below_share)
   claim is_mean(result.blue(), @blue(), top_share, below.blue(), below_share)
+  claim @is_clear() or result.steps_to(self) <= max(below.steps_to(self) - 1, 0)
 
   if @is_clear() { return below }
   if @is_opaque() or below.is_clear() { return self }
@@ -84,6 +85,13 @@ internal fn Color.over(self, below: Color) -> Color {
     weighted_mean(@blue(), upper, below.blue(), lower),
     u8((upper + lower + 127) / 255),
   )
+}
+
+// The most that any of the four channels is from being the ink's color, opaque.
+internal spec fn Color.steps_to(self, ink: Color) -> Int {
+  (red, green) = (Int(@red()) - ink.red(), Int(@green()) - ink.green())
+  (blue, alpha) = (Int(@blue()) - ink.blue(), 255 - @alpha())
+  max(max(red.abs(), green.abs()), max(blue.abs(), alpha))
 }
 
 fn weighted_mean(a: u8, a_weight: Int, b: u8, b_weight: Int) -> u8 {

@@ -300,6 +300,37 @@ pub proof fn hair_moves_no_line(from: Point, to: Point, start: Point, end: Point
   }
 }
 
+// Whether `draw_line` or `stamp` could have made each stage from the one before, by painting a
+// pixel with this ink.
+spec fn are_coats(stages: [Stage], pixel: Pixel, ink: Color) -> Bool {
+  every n in 1..stages.size {
+    pixel.is_in(stages[n].ground.bounds)
+      and stages[n].ground.is_inked(stages[n - 1].ground, pixel, ink)
+  }
+}
+
+// Rule 14: 255 coats or more leave exactly the ink's color, opaque, whatever was there before.
+pub proof fn coats_reach_their_ink(stages: [Stage], ink: Color) {
+  require stages.size > 255, ink.alpha() > 0
+
+  spec (last, solid) = (stages[stages.size - 1], Color.rgb(ink.red(), ink.green(), ink.blue()))
+  claim every pixel: Pixel {
+    if are_coats(stages, pixel, ink) {
+      last.ground.pen_at(pixel) == solid and last.ground.color_at(pixel) == solid
+    }
+  } by {
+    each_coat_gets_nearer(stages, pixel, ink, stages.size - 1)
+  }
+}
+
+proof fn each_coat_gets_nearer(stages: [Stage], pixel: Pixel, ink: Color, count: Int) {
+  require 0 <= count < stages.size, are_coats(stages, pixel, ink), ink.alpha() > 0
+  claim stages[count].ground.pen_at(pixel).steps_to(ink) <= max(255 - count, 0)
+  decreases count
+
+  if count > 0 { each_coat_gets_nearer(stages, pixel, ink, count - 1) }
+}
+
 spec fn is_same_picture(a: Image, b: Image) -> Bool {
   every pixel: Pixel { a.get(pixel.x, pixel.y) == b.get(pixel.x, pixel.y) }
 }

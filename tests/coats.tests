@@ -1,7 +1,10 @@
 // What many faint coats of one ink or stamp leave on the pen layer.
 
+import random { Rng }
 import ../sketches { blue, red }
 import ../touching { Color, Costume, Image, Point, Pose, SpriteId, Stage }
+import ./agreement { one_of }
+import ./plain { PlainSprite, PlainStage, clear }
 
 const black = Color.rgb(0, 0, 0)
 const white = Color.rgb(255, 255, 255)
@@ -50,5 +53,53 @@ test "the faintest blue dots build up to pure blue" {
     stage.draw_line(origin, origin, 1, Color.rgba(0, 0, 255, 1))
     expect stage.render().pixels == [Color.rgb(u8(255 - count), u8(255 - count), 255)]
     expect stage.is_touching(asker, blue) == (count == 255)
+  }
+}
+
+fn any_ink(edit rng: Rng, alphas: [Int]) -> Color {
+  levels = List.filled_by(3, _ => u8(one_of(edit rng, [0, 255, rng.below(256), rng.below(256)])))
+  Color.rgba(levels[0], levels[1], levels[2], u8(one_of(edit rng, alphas)))
+}
+
+// Returns a row of inks that's longer than a strip.
+fn any_inks(edit rng: Rng) -> Image {
+  inks = List.filled_by(20, _ => any_ink(edit rng, [0, 1, 2, 127, 254, 255, rng.below(256)]))
+  Image.painted(inks.size, 1, (x, _) => inks[x])
+}
+
+fn solid(ink: Color) -> Color { Color.rgb(ink.red(), ink.green(), ink.blue()) }
+
+test "255 coats of any ink or stamp leave its color, by the plain stage's steps" (seed: u64) {
+  var rng = random.new(seed)
+  backdrop = any_inks(edit rng)
+  var real = Stage(backdrop), plain = PlainStage { backdrop, pen: List.filled(20, clear) }
+  (center, pose) = (Point { x: 10.0, y: 0.5 }, Pose { x: 10.0, y: 0.5 })
+  (undercoat, image) = (any_inks(edit rng), any_inks(edit rng))
+  for picture in [undercoat, image] {
+    id = real.add(Costume(picture), pose)
+    real.set_visible(id, false)
+    plain.sprites.push(PlainSprite { id, image: picture, center, pose, is_visible: false })
+  }
+
+  real.stamp(plain.sprites[0].id)
+  plain.stamp(0)
+  before = real.render().pixels
+
+  (ink, is_line) = (any_ink(edit rng, [1, 2, rng.between(1, 255)]), rng.chance(0.5))
+  for _ in 0..255 {
+    if is_line {
+      real.draw_line(origin, Point { x: 19.0, y: 0.0 }, 1, ink)
+      plain.draw_line(origin, Point { x: 19.0, y: 0.0 }, 1, ink)
+    } else {
+      real.stamp(plain.sprites[1].id)
+      plain.stamp(1)
+    }
+
+    expect real.render().pixels == plain.render()
+  }
+
+  for x, seen in real.render().pixels {
+    painted = if is_line { ink } else { image.pixels[x] }
+    expect seen == if painted.alpha() == 0 { before[x] } else { solid(painted) }
   }
 }

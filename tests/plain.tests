@@ -104,7 +104,7 @@ pub fn gap_between(a: Color, b: Color) -> Int {
   max(red.abs(), max(green.abs(), (Int(a.blue()) - b.blue()).abs()))
 }
 
-pub fn PlainStage.stamp(edit self, layer: Int) { paint(@inks_of(@sprites[layer]), edit @pen) }
+pub fn PlainStage.stamp(edit self, layer: Int) { @coat(@inks_of(@sprites[layer])) }
 
 // This counts in half pixels, so that it needs no floats. The longest lines take 128 bits.
 pub fn PlainStage.draw_line(edit self, from: Point, to: Point, width: Int, ink: Color) {
@@ -120,7 +120,7 @@ pub fn PlainStage.draw_line(edit self, from: Point, to: Point, width: Int, ink: 
     if is_at_an_end or (is_between and is_beside) { ink } else { clear }
   })
 
-  paint(sheet.pixels, edit @pen)
+  @coat(sheet.pixels)
 }
 
 // A position that's within 2^-17 of a whole or a half number counts as that number.
@@ -136,6 +136,25 @@ fn paint(sheet: [Color], edit picture: [Color]) {
   for at, top in sheet {
     if top.alpha() > 0 { picture[at] = over(top, picture[at]) }
   }
+}
+
+// Paints the pen layer, where a part that the rounding would leave as it was moves by 1.
+fn PlainStage.coat(edit self, sheet: [Color]) {
+  for at, ink in sheet {
+    if ink.alpha() == 0 { continue }
+
+    (was, mixed) = (@pen[at], over(ink, @pen[at]))
+    @pen[at] = Color.rgba(
+      moved(was.red(), mixed.red(), ink.red()),
+      moved(was.green(), mixed.green(), ink.green()),
+      moved(was.blue(), mixed.blue(), ink.blue()),
+      moved(was.alpha(), mixed.alpha(), 255),
+    )
+  }
+}
+
+fn moved(was: u8, mixed: u8, goal: u8) -> u8 {
+  if mixed == was { u8(was + (Int(goal) - was).sign()) } else { mixed }
 }
 
 // This is Porter and Duff's "over". The weights are whole numbers, so a half is exactly a half.
