@@ -23,7 +23,8 @@
 - A sprite keeps its opacity when it's moved, dressed, hidden, shown or put in another layer. Its costume reads back unchanged, and other sprites that wear it don't fade.
 - An opacity outside 0 to 255 is refused. A removed sprite is refused first.
 - A pixel matches a color when its red, its green and its blue each differ from that color's by no more than the tolerance.
-- Without a tolerance, asking about a color means exactly that color. Blue ink with an alpha below 128 never becomes exactly blue on white, however often it's painted, since each coat is rounded.
+- Without a tolerance, asking about a color means exactly that color.
+- Where a line or a stamp paints with an alpha above 0, and rounding would leave the pen layer's red, green or blue as it was, that part moves by 1 toward the ink's, unless they're equal already. An alpha that would stay as it was rises by 1, unless it's 255. All other mixing is just rounded, so a faint stamp on ink can differ a little from how its sprite looked there.
 - The stage is white behind its backdrop, so every pixel that it shows is opaque.
 - A color that isn't opaque matches nothing, at any tolerance. So nothing touches it, every asking pixel on the stage touches anything but it, and no pixel asks if it's named as the sprite's own.
 - If a question names a color of the sprite's own, only its opaque pixels that match can touch. That goes by the costume that it's wearing now, whatever is in front of it. If none match, it touches nothing.

@@ -114,6 +114,8 @@ fn main() {
 - **Other sprites see it as it's drawn.** On a faded raft, they touch its mixture with the water, and at 0 they touch the water.
 - **It keeps its opacity** when it's moved, dressed, hidden, shown or put in another layer. Its costume reads back unchanged, and other sprites that wear it don't fade.
 
+**To fade a trail,** stamp a faint sprite over it in every frame. Where a line or a stamp paints with an alpha above 0, and rounding would leave the pen layer's red, green or blue as it was, that part moves by 1 toward the ink's, unless they're equal already. An alpha that would stay as it was rises by 1, unless it's 255. So 255 coats of any ink leave exactly its color, opaque, and a black trail is white after 85 white stamps at an opacity of 10.
+
 An opacity outside 0 to 255 fails with a `BadOpacity`, unless the sprite has been removed, which is still a `Refusal`.
 
 ## Speed
@@ -164,7 +166,8 @@ These hold for every stage that the calls can make. They share one gap: it's onl
 - **Refusals.** A call on the stage is refused just when its sprite is gone, a number is outside the limits above or a backdrop is the wrong size. Then it changes nothing.
 - **Changes.** A change that isn't refused does what it says, and nothing else. The other sprites keep their costumes, poses, visibility, opacity and order. The pen and the backdrop leave each other alone.
 - **Pen lines.** Moving a coordinate within 0.000007 of a whole or a half number never changes a line. The rest of the allowance, out to 2^-17, is only tested.
-- **Mixing.** Painting one color on another gives the nearest color to their exact mixture. Each coat is rounded, so many faint coats can end far from the exact mixture of them all. The pen's inks and stamps are mixed with each other first, and then with the backdrop.
+- **Mixing.** Painting one color on another gives the nearest color to their exact mixture. The pen's inks and stamps are mixed with each other first, and then with the backdrop. Between those inks and stamps alone, a part that would stay as it was moves by 1, as "To fade a trail" says. Each coat is rounded, so many faint coats can be far from the exact mixture of them all.
+- **Many coats.** Painting a pixel 255 times or more in a row with the same ink or stamp leaves exactly that color on the pen layer, opaque, unless its alpha is 0.
 - **No crashes.** Making a costume or a stage never panics, and nor does a change, a question or a drawing, apart from the one check below. That supposes that memory doesn't run out.
 
 Asking can't change the picture, because questions and drawings get the stage read-only, which the compiler enforces.

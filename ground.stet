@@ -321,7 +321,7 @@ inline fn Ground.stamp_tile(edit self, sprite: Sprite, here: Tile) {
 
 // Whether a pixel of the pen layer is what painting `ink` on an earlier one gives.
 pub spec fn Ground.is_inked(self, before: Ground, pixel: Pixel, ink: Color) -> Bool {
-  not pixel.is_in(@bounds) or @pen_at(pixel) == ink.over(before.pen_at(pixel))
+  not pixel.is_in(@bounds) or @pen_at(pixel) == ink.coating(before.pen_at(pixel))
 }
 
 inline fn Ground.mark(edit self, here: Tile, strip: Strip, inks: Colors) {
@@ -339,7 +339,7 @@ inline fn Ground.mark(edit self, here: Tile, strip: Strip, inks: Colors) {
 
   at = here.index(@across)
   edit marks = @pen[at]
-  colors = if marks.has(strip) { color.strip_over(inks, marks.at(strip)) } else { inks }
+  colors = if marks.has(strip) { color.strip_coating(inks, marks.at(strip)) } else { inks }
   marks.put(strip, colors)
   @gamuts[at].add_strip(colors)
 }

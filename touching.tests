@@ -245,19 +245,19 @@ test "one pixel of a color is found wherever it is, on the backdrop, the pen lay
 }
 
 test "a color that only the pen's own mixing makes is touched" {
-  black = Image.filled(1, 1, Color.rgb(0, 0, 0))
-  var stage = Stage(black)
+  dark = Image.filled(1, 1, Color.rgb(3, 1, 0))
+  var stage = Stage(dark)
   asker = stage.add(Costume(pictured("g")), at(0.5, 0.5))
 
   // The pen layer rounds its two halves up, and so gives more red and green together than either
-  // ink.
-  for ink in [Color.rgba(2, 0, 0, 170), Color.rgba(1, 1, 0, 102)] {
+  // ink or the backdrop.
+  for ink in [Color.rgba(4, 0, 0, 170), Color.rgba(1, 3, 0, 102)] {
     stage.draw_line(point(0.0, 0.0), point(0.0, 0.0), 1, ink)
   }
 
-  expect stage.is_touching(asker, Color.rgb(2, 1, 0))
-  stage.set_backdrop(black)
-  expect stage.is_touching(asker, Color.rgb(2, 1, 0))
+  expect stage.is_touching(asker, Color.rgb(3, 2, 0))
+  stage.set_backdrop(dark)
+  expect stage.is_touching(asker, Color.rgb(3, 2, 0))
 }
 
 test "a speck of another color is found in a costume that's too large to survey whole" {
