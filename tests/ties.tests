@@ -20,6 +20,33 @@ test "no crack opens between two planks, whichever way they face" {
   expect not stage.is_touching(cat, blue)
 }
 
+test "nor beside a much enlarged sprite, as the two scroll together" {
+  set_time_limit(120s)
+  var stage = Stage(Image.filled(480, 360, blue))
+  ground = stage.add(Costume(Image.filled(1, 1, brown)), Pose { x: 0.0, y: 0.0 })
+  block = stage.add(Costume(Image.filled(40, 40, brown)), Pose { x: 0.0, y: 0.0 })
+  cat = stage.add(Costume(Image.filled(10, 10, red)), Pose { x: 240.0, y: 180.0 })
+  var wet_steps = List<Int>()
+  for step in 0..=10_000 {
+    x = 40.0 + F64(step) / 10_000.0
+    stage.set_pose(ground, Pose { x, y: 180.0, size: 400.0 })
+    stage.set_pose(block, Pose { x: x + 220.0, y: 180.0 })
+    if stage.is_touching(cat, blue) { wet_steps.push(step) }
+  }
+
+  expect wet_steps == []
+}
+
+test "a much enlarged sprite covers a column once it's 0.0001 past the centers" {
+  (degrees, is_mirrored) = (each(0.0, 90.0, 180.0, 270.0), each(false, true))
+  var stage = Stage(Image.filled(480, 360, blue))
+  ground = stage.add(Costume(Image.filled(1, 1, brown)), Pose { x: 0.0, y: 0.0 })
+  for (x, end) in [(40.4999, 240), (40.5, 240), (40.5001, 241)] {
+    stage.set_pose(ground, Pose { x, y: 180.0, degrees, size: 400.0, is_mirrored })
+    expect stage.contact(ground, blue) == List.filled_by(360, y => Run { y, start: 0, end })
+  }
+}
+
 test "a square stays on its pixels when it's mirrored or given quarter turns" {
   (side, middle, first) = each((41, 50.0, 29), (40, 50.5, 30))
   degrees = each(0.0, 90.0, 180.0, 270.0, 89.999999999, 90.000000001)
