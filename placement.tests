@@ -78,6 +78,66 @@ test "each texel lands where trigonometry puts it, at every scale" (seed: u32) {
     and Extent { box: texel }.area(placement.u, placement.v, largest).has(x, y)
 }
 
+// The README's limit for the band around an edge that counts as a tie, in pixels of the stage.
+fn band_limit(size: F64, stage: Rect) -> F64 {
+  0.00001 + size * F64(stage.right + stage.bottom) / 2.0.powi(33)
+}
+
+expect band_limit(400.0, Rect { left: 0, top: 0, right: 480, bottom: 360 }) < 0.00005
+
+// Whether a tie shows the later texel, along an axis that has this direction on the stage.
+fn is_tie_later(x: F64, y: F64) -> Bool {
+  if y.abs() > x.abs() + 1e-12 { y > 0.0 } else { x > 0.0 }
+}
+
+// Returns a column or a row. Rounding adds up most at the first or the last.
+fn any_line(edit rng: random.Rng, count: Int) -> Int {
+  [0, count - 1, rng.below(count)][rng.below(3)]
+}
+
+test "at any size, a center on an edge is a tie, and one outside the band isn't" (seed: u32) {
+  var rng = random.new(seed)
+  for (right, bottom) in [(1, 1), (480, 360), (1920, 1080), (max_side, 9), (max_side, max_side)] {
+    stage = Rect { left: 0, top: 0, right, bottom }
+    size = either(edit rng, [1.0, 1.0 + rng.float(), 400.0, max_size.pow(rng.float()), max_size])
+    degrees = either(edit rng, [15.0 * F64(rng.below(24)), 1440.0 * rng.float() - 720.0])
+    center = Point { x: either(edit rng, [0.0, 8000.5, -6e8 / size]), y: 100.0 * rng.float() }
+    flip = either(edit rng, [1.0, -1.0])
+    (sin, cos) = (degrees.to_radians().sin(), degrees.to_radians().cos())
+    (x, y) = (any_line(edit rng, right), any_line(edit rng, bottom))
+    (u, v) = (rng.below(max_side), rng.below(max_side))
+
+    // The pixel's center is on that texel's first corner, or just outside the band on either side.
+    for past_u in [-1.0, 0.0, 1.0] {
+      for past_v in [-1.0, 0.0, 1.0] {
+        across = flip * ((F64(u) - center.x) * size + past_u * band_limit(size, stage))
+        down = (F64(v) - center.y) * size + past_v * band_limit(size, stage)
+        pose = Pose {
+          x: F64(x) + 0.5 - (across * cos - down * sin),
+          y: F64(y) + 0.5 - (across * sin + down * cos),
+          degrees,
+          size,
+          is_mirrored: flip < 0.0,
+        }
+
+        is_u = if past_u == 0.0 { is_tie_later(flip * cos, flip * sin) } else { past_u > 0.0 }
+        is_v = if past_v == 0.0 { is_tie_later(-sin, cos) } else { past_v > 0.0 }
+        placement = Placement(pose, max_side, max_side, center, Extent { box: largest }, stage)
+        expect placement.texel_at(x, y) == (u - Int(not is_u), v - Int(not is_v))
+      }
+    }
+  }
+}
+
+test "the band doesn't grow at a size whose steps need no rounding, even on the largest stage" {
+  (size, last) = (each(1.0, 2.0, 512.0, max_size), max_side - 1)
+  for (short, texel) in [(0.000007, 0), (0.00001, -1)] {
+    edge = F64(last) + 0.5 + short
+    placement = place_largest(Pose { x: edge, y: edge, size }, corner)
+    expect placement.texel_at(last, last) == (texel, texel)
+  }
+}
+
 test "the smallest sprite fits the fixed point in the farthest corner" {
   (far, last) = (F64(max_side), max_side - 1)
   middle = Point { x: far / 2.0, y: far / 2.0 }

@@ -44,27 +44,46 @@ pub fn PlainStage.pixels_of(self, sprite: PlainSprite) -> List<Color> {
   (right, down) = (0.5 - pose.x, 0.5 - pose.y)
   first_u = sprite.center.x + flip * (right * cos + down * sin)
   first_v = sprite.center.y + (down * cos - right * sin)
-  (u, v) = (rounded([first_u, flip * cos, flip * sin]), rounded([first_v, -sin, cos]))
   turn = pose.degrees.floor_mod(360.0)
   (u_heading, v_heading) = (if pose.is_mirrored { turn + 180.0 } else { turn }, turn + 90.0)
+  u = @axis([first_u, flip * cos, flip * sin], u_heading, pose.size)
+  v = @axis([first_v, -sin, cos], v_heading, pose.size)
   sheet = Image.painted(@backdrop.width, @backdrop.height, (x, y) => {
-    sprite.image.get(texel_at(u, u_heading, x, y), texel_at(v, v_heading, x, y)) else clear
+    sprite.image.get(u.texel_at(x, y), v.texel_at(x, y)) else clear
   })
 
   sheet.pixels
 }
 
-// As NOTES.md says, positions and steps are kept to 32 binary places.
-fn rounded(terms: [F64]) -> List<F64> {
-  terms.map(term => (term * 4_294_967_296.0).round() / 4_294_967_296.0)
-}
+// `terms` are the first pixel's position in the costume, and the steps for a column and for a row.
+// `band` is how many texels from an edge still count as a tie.
+data Axis { terms: List<F64>, band: F64, is_tie_past: Bool }
 
 // `heading` is the way that the texels run on the stage, in degrees clockwise from the right.
-fn texel_at(terms: [F64], heading: F64, x: Int, y: Int) -> Int {
-  position = terms[0] + F64(x) * terms[1] + F64(y) * terms[2]
+fn PlainStage.axis(self, exact: [F64], heading: F64, size: F64) -> Axis {
+  (terms, is_tie_past) = (exact.map(term => rounded(term)), is_right_or_below(heading))
+  hair = 1.0 / 131_072.0
+  if size <= 1.0 { return Axis { terms, band: hair, is_tie_past } }
+
+  // It's a hair on the stage, plus the most that rounding takes any corner from a tie's side.
+  var worst = 0.0
+  for x in [0, @backdrop.width - 1] {
+    for y in [0, @backdrop.height - 1] {
+      error = F64(x) * (terms[1] - exact[1]) + F64(y) * (terms[2] - exact[2])
+      worst = max(worst, if is_tie_past { -error } else { error })
+    }
+  }
+
+  Axis { terms, band: min(rounded(hair / size + worst), hair), is_tie_past }
+}
+
+// As NOTES.md says, positions and steps are kept to 32 binary places.
+fn rounded(texels: F64) -> F64 { (texels * 4_294_967_296.0).round() / 4_294_967_296.0 }
+
+fn Axis.texel_at(self, x: Int, y: Int) -> Int {
+  position = @terms[0] + F64(x) * @terms[1] + F64(y) * @terms[2]
   edge = position.round()
-  is_tie = (position - edge).abs() <= 1.0 / 131_072.0
-  is_past = if is_tie { is_right_or_below(heading) } else { position > edge }
+  is_past = if (position - edge).abs() <= @band { @is_tie_past } else { position > edge }
   (if is_past { edge } else { edge - 1.0 }).to_int_clamped(-1, 16_384)
 }
 
