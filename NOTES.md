@@ -42,7 +42,7 @@
 - A sprite whose size is 0, or below 1/16,384, shows nothing and touches nothing. A negative size is refused.
 - A pixel whose center is on an edge between two of a costume's pixels, or on its rim, shows what's to the right of that edge on the stage, or what's below it if the edge is nearer level than upright. At a corner, that settles each of the two edges. It's so at every size, angle and center, mirrored or not, so a shrunken sprite may show other columns of its costume when it's mirrored.
 - An edge at 45 degrees counts as upright, so the pixel shows what's to its right. So does one that's within 0.00000004 degrees of that, as small turns that add up to 45 may leave it.
-- Positions in a costume are kept to 32 binary places, and a center that's within 2^-17 of a costume's pixel to either side of an edge counts as on it.
+- Positions in a costume are kept to 32 binary places. At a size of 1 or less, a center that's within 2^-17 of a costume's pixel to either side of an edge counts as on it. At a larger size, it's 2^-17 of a stage's pixel, plus the most that rounding can set a position back on this stage, and never more than 2^-17 of a costume's pixel. So within the README's limit for that band, one pose may show differently on stages of different sizes.
 - A new backdrop has to be the stage's size, and keeps what the pen has drawn.
 - A pen line has round ends and hard edges, and is at least 1 wide. Its ends snap to pixel centers if its width is odd, and to pixel corners if it's even. Before that, a coordinate that's within 2^-17 of a whole or a half number counts as exactly that number. One that's a hair past a billion is still refused, as a sprite's is.
 - The highlight is painted over everything, including sprites in front of the contact, and only in the picture that's returned.

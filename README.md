@@ -41,6 +41,14 @@ A sprite is touching a color when one of its opaque pixels is on a pixel that's 
 
 Positions are in pixels from the stage's top left corner, with y downward. A `Pose` has `x`, `y`, `degrees` (clockwise), `size` (1.0 is the costume's own) and `is_mirrored`. Each pixel shows the costume's pixel that's under its center, with no smoothing. A center that's on an edge shows what's to the right of it on the stage, or below it if the edge is nearer level than upright. So mirroring a sprite, or giving it quarter turns, is exactly like flipping or turning its picture and its center beforehand.
 
+To allow for rounding, a center in a narrow band around an edge counts as on it. A center that's at least 0.00001 + size × (the stage's width + its height) / 2^33 of a pixel from every edge shows what's really under it, at any angle. So two sprites that meet exactly can only show a crack where a center is nearer to the join than that, without being on it. These are some of those limits, in pixels, rounded up.
+
+| Stage | Size 1 or less | Size 400 | Size 16,384 |
+|-|-|-|-|
+| 480 by 360 | 0.000011 | 0.00005 | 0.0017 |
+| 1920 by 1080 | 0.000011 | 0.00015 | 0.0058 |
+| 16,384 by 16,384 | 0.000014 | 0.0016 | 0.063 |
+
 A sprite shows and touches only where it covers a pixel's center, so one that's thinner than a pixel may vanish. A beam of 60 by 1 at size 0.9 shows nothing and touches nothing at (50, 50), where it lies between two rows' centers. At (50, 50.5), it covers columns 23 to 76 of row 50.
 
 A pen line's ends snap to the center of the pixel that they're in if its width is odd, and to the nearest corner if it's even. A coordinate that's within 2^-17 of a whole or a half number counts as exactly that number, so a turtle that walks by sines and cosines draws straight lines.
@@ -177,6 +185,7 @@ To read the claims, start with rules.stet, which has the main ones. touching.ste
 ## What's only tested
 - **Where a pose puts a sprite.** That takes floats, a sine and a cosine. placement.tests compares that with trigonometry, at every scale.
 - **Which side of an edge a center shows,** and so that a sprite doesn't jump when it's mirrored or turned around. tests/ties.tests compares such sprites with ones whose pictures were flipped or turned beforehand, and with ones whose poses differ by a hair.
+- **The limit of the band around an edge.** placement.tests puts centers on edges and at that limit, at random sizes and angles, on stages from the smallest to the largest.
 - **Which pixels a pen line covers.** That takes floats too. It's proved that just the pixels that were found get the ink.
 - **Which reason a refused call gives,** apart from a question or a `set_opacity` whose sprite is gone.
 - **That a removed sprite's id is never given out again.**

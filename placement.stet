@@ -6,7 +6,7 @@
 
 import ./color { Color }
 import ./extent { Extent }
-import ./geometry { Coordinate, Point, Rect, no_rect }
+import ./geometry { Coordinate, Point, Rect, no_rect, rounding_allowance }
 import ./image { Image, Side, max_side }
 import ./tile { Pixel }
 
@@ -19,9 +19,8 @@ const min_drawn_size = 1.0 / max_size
 pub const fraction_bits = 32
 const one_texel = 1 << fraction_bits
 
-// Rounding the steps adds up to less than this across the largest stage. Every position is moved
-// this far right or down the stage, so that a center that's on a texel's edge always goes that way.
-const tie_breaker = 1 << 15
+// This is `rounding_allowance` of a texel, and twice what steps can lose across the largest stage.
+const max_tie_breaker = 1 << 15
 
 // An edge counts as upright unless it's nearer level by more than this, so that an angle that's a
 // hair from 45 degrees settles ties as 45 does.
@@ -160,8 +159,8 @@ pub fn Placement.new(
 
   if pose.size < min_drawn_size or visible.box.is_empty() { return nowhere }
   (across, down) = axes(pose)
-  u = ramp(pose, across, width, center.x) else return nowhere
-  v = ramp(pose, down, height, center.y) else return nowhere
+  u = ramp(pose, across, width, center.x, stage) else return nowhere
+  v = ramp(pose, down, height, center.y, stage) else return nowhere
   Placement { u, v, area: visible.area(u, v, stage) }
 }
 
@@ -193,31 +192,49 @@ fn axes(pose: Pose) -> (Direction, Direction) {
 }
 
 // Returns none if the costume is so far off that no step could bring the largest stage to it.
-fn ramp(pose: Pose, axis: Direction, side: Side, center: F64) -> Ramp? {
+fn ramp(pose: Pose, axis: Direction, side: Side, center: F64, stage: Rect) -> Ramp? {
   proved require pose.is_in_range(), pose.size >= min_drawn_size
   proved require center.abs() <= geometry.max_distance
   claim never panics
 
-  if axis.is_forward() { return forward_ramp(pose, axis, center) }
+  if axis.is_forward() { return forward_ramp(pose, axis, center, stage) }
 
   // This places the flipped picture, so that even the rounding is the same as for one that the
   // program flipped.
-  flipped = try forward_ramp(pose, Direction { x: -axis.x, y: -axis.y }, F64(side) - center)
+  flipped = try forward_ramp(pose, Direction { x: -axis.x, y: -axis.y }, F64(side) - center, stage)
   flipped.reversed(side)
 }
 
 // Gives each tie to the later texel. Its origin has room to be reversed.
-fn forward_ramp(pose: Pose, axis: Direction, center: F64) -> Ramp? {
+fn forward_ramp(pose: Pose, axis: Direction, center: F64, stage: Rect) -> Ramp? {
   proved require pose.is_in_range(), pose.size >= min_drawn_size
   proved require center.abs() <= geometry.max_distance + F64(max_side)
 
   first_pixel = center + ((0.5 - pose.x) * axis.x + (0.5 - pose.y) * axis.y) / pose.size
   if first_pixel.abs() >= F64(max_origin / one_texel - max_side - 1) { return none }
   Ramp {
-    origin: to_fixed(first_pixel) + tie_breaker,
+    origin: to_fixed(first_pixel) + tie_breaker(pose.size, axis, stage),
     per_column: to_fixed(axis.x / pose.size),
     per_row: to_fixed(axis.y / pose.size),
   }
+}
+
+// Every position is moved this far right or down the stage, so that a center that's on a texel's
+// edge always goes that way. An enlarged sprite's texels are wide, so it only gets the allowance in
+// the stage's pixels, and what its steps may have lost by the far side of this stage.
+inline fn tie_breaker(size: F64, axis: Direction, stage: Rect) -> Int {
+  claim if min_drawn_size <= size <= 1.0 and not stage.is_empty() { result == max_tie_breaker }
+
+  lost =
+    loss_in(axis.x / size) * F64(stage.right - 1) + loss_in(axis.y / size) * F64(stage.bottom - 1)
+  needed = rounding_allowance * F64(one_texel) / size + lost
+  (needed + 0.5).to_int_clamped(0, max_tie_breaker)
+}
+
+// Returns how much of its last place a step loses in `to_fixed`, or 0 if it's rounded up.
+inline fn loss_in(step: F64) -> F64 {
+  exact = step * F64(one_texel)
+  max(exact - exact.round(), 0.0)
 }
 
 fn to_fixed(texels: F64) -> Int {
