@@ -105,3 +105,9 @@ test "a hair's difference never moves a line, and a larger one snaps as usual" (
     _ = picture_of_line(apart[0], apart[1], width)
   }
 }
+
+// The center of the pixel at (6, 10) is inside this line by less than 1e-17.
+test "a very long line covers a center that's only just inside it" {
+  picture = picture_of_line(point(7.5, -399_999_993.5), point(8.5, 400_000_014.5), 3)
+  expect picture[10 * 12 + 6] == black
+}
