@@ -111,3 +111,20 @@ test "a very long line covers a center that's only just inside it" {
   picture = picture_of_line(point(7.5, -399_999_993.5), point(8.5, 400_000_014.5), 3)
   expect picture[10 * 12 + 6] == black
 }
+
+test "however long or wide a line is, centers near its edge are settled exactly" (seed: u64) {
+  var rng = random.new(seed)
+  for _ in 0..6 {
+    reach = rng.between(1, one_of(edit rng, [20, 1_000_000, 499_000_000]))
+    (far, middle, lean) = (F64(reach), F64(rng.below(12)) + 0.5, F64(rng.below(4)))
+    width = rng.between(1, 6)
+    _ = picture_of_line(point(5.5, middle - far), point(5.5 + lean, middle + far), width)
+    _ = picture_of_line(point(middle - far, 5.5 + lean), point(middle + far, 5.5), width)
+
+    // The center at (5.5, 5.5) is only just inside this dot, or only just outside it.
+    across = (reach - 1).isqrt() + 1
+    down = across * across - rng.below(2)
+    dot = point(5.5 + F64(across), 5.5 - F64(down))
+    _ = picture_of_line(dot, dot, 2 * down + 1)
+  }
+}
