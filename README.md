@@ -53,6 +53,17 @@ A sprite shows and touches only where it covers a pixel's center, so one that's 
 
 A pen line's ends snap to the center of the pixel that they're in if its width is odd, and to the nearest corner if it's even. A coordinate that's within 2^-17 of a whole or a half number counts as exactly that number, so a turtle that walks by sines and cosines draws straight lines.
 
+A sprite and a pen line settle a tie in opposite ways, so they can be a pixel apart at the same position. **To line them up, put both at a half position, such as (50.5, 50.5), if their width is odd, and at a whole one if it's even.** These are the rows that a level line covers, and those of a sprite that's as tall and turns about its middle. Columns go the same way.
+
+| Width | y | The pen's rows | The sprite's rows | |
+|-|-|-|-|-|
+| 1 | 50 | 50 | 49 | The sprite isn't touching its own dot |
+| 1 | 50.5 | 50 | 50 | They line up |
+| 5 | 50 | 48 to 52 | 47 to 51 | A car has row 47 off its road |
+| 5 | 50.5 | 48 to 52 | 48 to 52 | They line up |
+| 4 | 50 | 48 to 51 | 48 to 51 | They line up |
+| 4 | 50.5 | 49 to 52 | 48 to 51 | A car has row 48 off its road |
+
 The arithmetic sets some limits. An image's sides are from 1 to 16,384, a sprite's size is from 0 to 16,384, a pen's width is from 1 to a billion, and coordinates are within a billion of 0. A call fails with a `Refusal` for a NaN, an infinity, a number out of range or a sprite that has been removed. `Image.from_rgba` fails with a `BadImage`, while `filled` and `painted` panic on a side that's out of range.
 
 Use a sprite's id only with the stage that gave it out, or a later copy of that stage. On any other, including an earlier copy that's kept for undo, it may name a different sprite, and isn't refused.

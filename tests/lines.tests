@@ -2,7 +2,7 @@
 
 import random { Rng }
 import ../sketches { red }
-import ../touching { Color, Costume, Image, Point, Pose, Stage }
+import ../touching { Color, Costume, Image, Point, Pose, Query, Stage }
 import ./agreement { one_of }
 import ./plain { PlainStage, clear }
 
@@ -68,6 +68,30 @@ test "a turtle's square is the one with exact corners" {
   is_same =
     stage_with_path(walked, width).render().pixels == stage_with_path(exact, width).render().pixels
   expect is_same
+}
+
+test "a sprite of 1 by 1 misses its own dot at a whole position, and not at a half one" {
+  (at, is_on_it) = each((50.0, false), (50.5, true))
+  var stage = Stage(Image.filled(100, 100, white))
+  stage.draw_line(point(at, at), point(at, at), 1, black)
+  id = stage.add(Costume(Image.filled(1, 1, red)), Pose { x: at, y: at })
+  expect stage.is_touching(id, black) == is_on_it
+}
+
+// Returns the rows of a square car that are off a level road as wide, when both are at y.
+fn rows_off_road(width: Int, y: F64) -> List<Int> {
+  var stage = stage_with_path([point(0.0, y), point(100.0, y)], width)
+  car = stage.add(Costume(Image.filled(width, width, red)), Pose { x: 50.0, y })
+  stage.contact(car, Query { color: black, is_anything_but: true }).map(run => run.y)
+}
+
+test rows_off_road {
+  5, 50.0 => [47]
+  5, 50.5 => []
+  5, 50.3 => []
+  4, 50.0 => []
+  4, 50.5 => [48]
+  4, 50.3 => []
 }
 
 const allowance = 1.0 / 131_072.0
