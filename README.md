@@ -171,6 +171,13 @@ An empty `contact` takes as long as a no, and `render_contact` takes a `contact`
 
 A move takes time for each tile that the sprite is in, and the sprite keeps 144 bytes in each. A hidden sprite, or one that's in more than 512 tiles, costs neither, and is traced when it's needed instead.
 
+**So long, slanted sprites can be slow.** The tiles are counted in the upright box around a sprite, and on a large stage a beam at 45 degrees passes 512 of them at a length of about 700. Then it's traced again for each of those tiles that a drawing or anyone's question looks at, even where it shows nothing. These are from bench/main.stet, for 300 such beams on a stage of 1920 by 1080. To stay under the limit, make a long beam from shorter sprites.
+
+| Beams | All ask about the backdrop's color | All ask about the beams' color | `render` | All move |
+|-|-|-|-|-|
+| 650 by 2 | 0.3 ms | 1.4 ms | 2.2 ms | 9 ms |
+| 750 by 2 | 12 ms | 73 ms | 22 ms | 0.2 ms |
+
 Crowds cost more. Entering or leaving a tile, or changing costume, takes time for each other sprite in the tile, and changing layer or being removed also takes time for each sprite on the stage. So giving every sprite in one pile a new costume takes 3 ms for 300 of them, but 3 s for 10,000. Making a costume or setting a backdrop surveys every pixel, so make costumes once, and reuse them.
 
 ## What's proved

@@ -144,6 +144,31 @@ fn measure_fades(width: Int, height: Int, count: Int) {
   Console.print(report.comparison_text("set_pose"))
 }
 
+// Times 300 slanted beams. Above a length of about 700, most are in too many tiles to be stacked.
+fn measure_beams(length: Int) {
+  var rng = random.new(1), stage = Stage(Image.filled(1920, 1080, water))
+  beam = Costume(Image.filled(length, 2, eye))
+  ids = List.filled_by(300, _ => {
+    (x, y) = (300.0 + 1320.0 * rng.float(), 300.0 + 480.0 * rng.float())
+    stage.add(beam, Pose { x, y, degrees: 45.0 })
+  })
+
+  once = timing.inputs([0])
+  report = timing.run(timing.Options { time_per_case: 1s, rounds: 10 }, (edit bench) => {
+    bench.time("render", once, _ => stage.render().width)
+    for (name, wanted) in [("the backdrop", water), ("a beam", eye), ("an absent color", absent)] {
+      bench.time("all touching {name}", once, _ => ids.count(id => stage.is_touching(id, wanted)))
+    }
+
+    bench.time("set_pose for all", once, _ => {
+      for id in ids { stage.set_pose(id, stage.pose(id)) }
+    })
+  })
+
+  Console.print("1920 by 1080, with 300 beams of {length} by 2")
+  Console.print(report.comparison_text("render"))
+}
+
 fn main() {
   for has_soft_edge in [false, true] {
     measure(480, 360, 20, has_soft_edge)
@@ -155,4 +180,6 @@ fn main() {
   measure_fades(480, 360, 20)
   measure_fades(480, 360, 300)
   measure_fades(1920, 1080, 5000)
+  measure_beams(650)
+  measure_beams(750)
 }
