@@ -172,8 +172,30 @@ fn check_many_sprites() {
   }
 }
 
+// Fades a faint line and a huge one under 255 of the faintest stamps, which have to leave no trace.
+fn check_coats(width: Int, height: Int) {
+  var rng = random.new(height), stage = Stage(blocks(edit rng, width, height))
+  (corner, far) = (Point { x: 0.0, y: 0.0 }, Point { x: F64(width), y: F64(height) })
+  stage.draw_line(corner, far, 9, palette[3])
+  stage.draw_line(Point { x: -1e9, y: -1e9 }, Point { x: 1e9, y: 1e9 }, 30, palette[2])
+  pose = Pose { x: far.x / 2.0, y: far.y / 2.0, size: 16_384.0 }
+  veil = stage.add(Costume(Image.filled(1, 1, magenta)), pose)
+  stage.set_opacity(veil, 1)
+
+  rest = Query { color: magenta, is_anything_but: true }
+  for _ in 0..255 {
+    if not stage.is_touching(veil, rest) { panic("the faintest stamps covered it too soon") }
+    stage.stamp(veil)
+  }
+
+  if stage.is_touching(veil, rest) or stage.render().pixels.any(pixel => pixel != magenta) {
+    panic("255 stamps left a trace of what was under them")
+  }
+}
+
 fn main() {
   check_many_sprites()
+  for (width, height) in [(480, 360), (16_384, 3), (3, 16_384)] { check_coats(width, height) }
   for (width, height, count) in [
     (480, 360, 300),
     (1920, 1080, 2000),
