@@ -133,7 +133,7 @@ fn main() {
 - **Other sprites see it as it's drawn.** On a faded raft, they touch its mixture with the water, and at 0 they touch the water.
 - **It keeps its opacity** when it's moved, dressed, hidden, shown or put in another layer. Its costume reads back unchanged, and other sprites that wear it don't fade.
 
-**To fade a trail,** stamp a faint sprite over it in every frame. Where a line or a stamp paints with an alpha above 0, and rounding would leave the pen layer's red, green or blue as it was, that part moves by 1 toward the ink's, unless they're equal already. An alpha that would stay as it was rises by 1, unless it's 255. So 255 coats of any ink leave exactly its color, opaque, and a black trail is white after 85 white stamps at an opacity of 10.
+**To fade a trail,** stamp a faint sprite over it in every frame. Where a line or a stamp paints with an alpha above 0, and rounding would leave the pen layer's red, green or blue as it was, that part moves by 1 toward the ink's, unless they're equal already. An alpha that would stay as it was rises by 1, unless it's 255. So 255 such coats of one ink leave exactly its color, opaque, and a black trail is white after 85 white stamps at an opacity of 10.
 
 An opacity outside 0 to 255 fails with a `BadOpacity`, unless the sprite has been removed, which is still a `Refusal`.
 
@@ -171,7 +171,7 @@ An empty `contact` takes as long as a no, and `render_contact` takes a `contact`
 
 A move takes time for each tile that the sprite is in, and the sprite keeps 144 bytes in each. A hidden sprite, or one that's in more than 512 tiles, costs neither, and is traced when it's needed instead.
 
-**So long, slanted sprites can be slow.** The tiles are counted in the upright box around a sprite, and on a large stage a beam at 45 degrees passes 512 of them at a length of about 700. Then it's traced again for each of those tiles that a drawing or anyone's question looks at, even where it shows nothing. These are from bench/main.stet, for 300 such beams on a stage of 1920 by 1080. To stay under the limit, make a long beam from shorter sprites.
+**Long, slanted sprites can be slow.** The tiles are counted in the upright box around a sprite, and on a large stage a beam at 45 degrees passes 512 of them at a length of about 700. Then it's traced again for each of those tiles that a drawing or anyone's question looks at, even where it shows nothing. These are from bench/main.stet, for 300 such beams on a stage of 1920 by 1080. To stay under the limit, make a long beam from shorter sprites.
 
 | Beams | All ask about the backdrop's color | All ask about the beams' color | `render` | All move |
 |-|-|-|-|-|
@@ -191,8 +191,8 @@ These hold for every stage that the calls can make. They share one gap: it's onl
 - **Costumes.** A costume has the same color at each pixel as the image that it was made from.
 - **Refusals.** A call on the stage is refused just when its sprite is gone, a number is outside the limits above or a backdrop is the wrong size. Then it changes nothing.
 - **Changes.** A change that isn't refused does what it says, and nothing else. The other sprites keep their costumes, poses, visibility, opacity and order. The pen and the backdrop leave each other alone.
-- **Pen lines.** Moving a coordinate within 0.000007 of a whole or a half number never changes a line. The rest of the allowance, out to 2^-17, is only tested.
-- **Mixing.** Painting one color on another gives the nearest color to their exact mixture. The pen's inks and stamps are mixed with each other first, and then with the backdrop. Between those inks and stamps alone, a part that would stay as it was moves by 1, as "To fade a trail" says. Each coat is rounded, so many faint coats can be far from the exact mixture of them all.
+- **Pen lines.** A coordinate that's within 0.000007 of a whole or a half number gives the same line as that number, at every width. The rest of the allowance, out to 2^-17, is only tested.
+- **Mixing.** Painting one color on another gives the nearest color to their exact mixture. The pen's inks and stamps are mixed with each other first, and then with the backdrop. The one exception is on the pen layer, where a part that would stay as it was moves by 1, as "To fade a trail" says. Each coat is rounded, so many faint coats can be far from the exact mixture of them all.
 - **Many coats.** Painting a pixel 255 times or more in a row with the same ink or stamp leaves exactly that color on the pen layer, opaque, unless its alpha is 0.
 - **No crashes.** Making a costume or a stage never panics, and nor does a change, a question or a drawing, apart from the one check below. That supposes that memory doesn't run out.
 
@@ -204,7 +204,7 @@ To read the claims, start with rules.stet, which has the main ones. touching.ste
 - **Where a pose puts a sprite.** That takes floats, a sine and a cosine. placement.tests compares that with trigonometry, at every scale.
 - **Which side of an edge a center shows,** and so that a sprite doesn't jump when it's mirrored or turned around. tests/ties.tests compares such sprites with ones whose pictures were flipped or turned beforehand, and with ones whose poses differ by a hair.
 - **The limit of the band around an edge.** placement.tests puts centers on edges and at that limit, at random sizes and angles, on stages from the smallest to the largest.
-- **Which pixels a pen line covers.** That takes floats too. It's proved that just the pixels that were found get the ink.
+- **Which pixels a pen line covers.** That takes floats too, and tests/lines.tests compares it with whole numbers, at every length and width. It's proved that just the pixels that were found get the ink.
 - **Which reason a refused call gives,** apart from a question or a `set_opacity` whose sprite is gone.
 - **That a removed sprite's id is never given out again.**
 - **That `Image`'s calls and `Costume.image` put each pixel in its place.**
