@@ -1,4 +1,4 @@
-import ./sketches { blue, drawn, green, half_red, pictured, purple, red, yellow }
+import ./sketches { blue, drawn, green, half_red, pictured, point, purple, red, yellow }
 
 fn at(x: F64, y: F64) -> Pose { Pose { x, y } }
 
@@ -99,8 +99,6 @@ test "a pose that can't be placed is refused" {
   expect stage.add(Costume(pictured("g")), pose) fails :bad_pose
   expect drawn(stage.render()) == "r"
 }
-
-fn point(x: F64, y: F64) -> Point { Point { x, y } }
 
 fn line_drawn(from: Point, to: Point, width: Int) -> Text {
   var stage = Stage(pictured("wwwww wwwww wwwww wwwww"))

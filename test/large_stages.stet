@@ -159,15 +159,15 @@ fn pixels_of(runs: [Run], width: Int) -> List<Int> {
 // A stack guesses where a sprite is from 16 bits of its id, which these two share.
 fn check_many_sprites() {
   var stage = Stage(Image.filled(2, 1, clear))
-  (blue, green) = (palette[0], palette[1])
+  (blue, grass) = (palette[0], palette[1])
   dot = Costume(Image.filled(1, 1, blue))
   first = stage.add(dot, Pose { x: 0.5, y: 0.5 })
   for _ in 1..65_536 { _ = stage.add(dot, Pose { x: -9.0, y: 0.5 }) }
 
-  last = stage.add(Costume(Image.filled(1, 1, green)), Pose { x: 0.5, y: 0.5 })
-  were_touching = stage.is_touching(first, green) and stage.is_touching(last, blue)
+  last = stage.add(Costume(Image.filled(1, 1, grass)), Pose { x: 0.5, y: 0.5 })
+  were_touching = stage.is_touching(first, grass) and stage.is_touching(last, blue)
   stage.set_pose(last, Pose { x: 1.5, y: 0.5 })
-  if not were_touching or stage.render().pixels != [blue, green] {
+  if not were_touching or stage.render().pixels != [blue, grass] {
     panic("two sprites were mixed up")
   }
 }

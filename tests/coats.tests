@@ -1,16 +1,12 @@
 // What many faint coats of one ink or stamp leave on the pen layer.
 
 import random { Rng }
-import ../sketches { blue, red }
+import ../sketches { black, blue, gray, red, row_of, white }
 import ../touching { Color, Costume, Image, Point, Pose, SpriteId, Stage }
 import ./agreement { one_of }
 import ./plain { PlainSprite, PlainStage, clear }
 
-const black = Color.rgb(0, 0, 0)
-const white = Color.rgb(255, 255, 255)
 const origin = Point { x: 0.0, y: 0.0 }
-
-fn gray(level: Int) -> Color { Color.rgb(u8(level), u8(level), u8(level)) }
 
 // Adds a hidden sprite to a stage of 1 by 1.
 fn add_speck(edit stage: Stage, color: Color) -> SpriteId {
@@ -42,7 +38,7 @@ test "a trail fades out under faint white stamps" {
 }
 
 test "the faintest stamps fade it a step at a time, and clear ones never do" {
-  for count, seen in fading_trail(1) { expect seen == gray(min(count, 255)) }
+  for count, seen in fading_trail(1) { expect seen == gray(u8(min(count, 255))) }
   expect fading_trail(0).all(seen => seen == black)
 }
 
@@ -63,8 +59,7 @@ fn any_ink(edit rng: Rng, alphas: [Int]) -> Color {
 
 // Returns a row of inks that's longer than a strip.
 fn any_inks(edit rng: Rng) -> Image {
-  inks = List.filled_by(20, _ => any_ink(edit rng, [0, 1, 2, 127, 254, 255, rng.below(256)]))
-  Image.painted(inks.size, 1, (x, _) => inks[x])
+  row_of(List.filled_by(20, _ => any_ink(edit rng, [0, 1, 2, 127, 254, 255, rng.below(256)])))
 }
 
 fn solid(ink: Color) -> Color { Color.rgb(ink.red(), ink.green(), ink.blue()) }

@@ -1,17 +1,9 @@
 // Sprites with an opacity.
 
-import ../sketches { blue, red, yellow }
+import ../sketches { black, blue, gray, orange, red, row_of, white, yellow }
 import ../touching {
   BadOpacity, Color, Costume, Image, Pose, Query, Refusal, Run, SpriteId, Stage, stage_with_giants,
 }
-
-const black = Color.rgb(0, 0, 0)
-const white = Color.rgb(255, 255, 255)
-const orange = Color.rgb(255, 150, 0)
-
-fn gray(level: u8) -> Color { Color.rgb(level, level, level) }
-
-fn row_of(colors: [Color]) -> Image { Image.painted(colors.size, 1, (x, _) => colors[x]) }
 
 // A test is run once with its sprites in the tiles' stacks, and once with them as giants.
 fn stage_of(width: Int, backdrop: Color) -> Stage {

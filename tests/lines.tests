@@ -1,15 +1,10 @@
 // Where a pen line lands.
 
 import random { Rng }
-import ../sketches { red }
+import ../sketches { black, point, red, white }
 import ../touching { Color, Costume, Image, Point, Pose, Query, Stage }
 import ./agreement { one_of }
 import ./plain { PlainStage, clear }
-
-const black = Color.rgb(0, 0, 0)
-const white = Color.rgb(255, 255, 255)
-
-fn point(x: F64, y: F64) -> Point { Point { x, y } }
 
 // Returns a white stage of 200 by 200, with a black line from each point to the next.
 fn stage_with_path(path: [Point], width: Int) -> Stage {
@@ -97,7 +92,7 @@ test rows_off_road {
 const allowance = 1.0 / 131_072.0
 
 // Returns a whole or a half number. It's mostly on a stage of 12 by 12, or near it.
-fn any_half(edit rng: Rng) -> F64 {
+fn any_exact_coordinate(edit rng: Rng) -> F64 {
   F64(rng.between(-4, 28)) / 2.0 + one_of(edit rng, [0.0, 0.0, 0.0, 0.0, -4e8, 4e8])
 }
 
@@ -119,7 +114,8 @@ fn picture_of_line(from: Point, to: Point, width: Int) -> List<Color> {
 test "a hair's difference never moves a line, and a larger one snaps as usual" (seed: u64) {
   var rng = random.new(seed)
   for width in 1..=6 {
-    ends = List.filled_by(2, _ => point(any_half(edit rng), any_half(edit rng)))
+    ends =
+      List.filled_by(2, _ => point(any_exact_coordinate(edit rng), any_exact_coordinate(edit rng)))
     hairs = [0.0, 1e-300, 2e-14, allowance * rng.float(), allowance]
     near = ends.map(end => shifted(edit rng, end, hairs))
     expect picture_of_line(near[0], near[1], width) == picture_of_line(ends[0], ends[1], width)

@@ -1,19 +1,13 @@
 // Questions with options.
 
-import ../sketches { blue, red, yellow }
+import ../sketches { black, blue, brown, gray, orange, red, row_of, white, yellow }
 import ../touching {
   BadTolerance, Color, Costume, Image, Point, Pose, Query, Refusal, Run, SpriteId, Stage,
 }
 
-const black = Color.rgb(0, 0, 0)
-const white = Color.rgb(255, 255, 255)
-const brown = Color.rgb(140, 90, 40)
-const orange = Color.rgb(255, 150, 0)
-const gray = Color.rgb(128, 128, 128)
-const green = Color.rgb(0, 180, 0)
+const road = gray(128)
+const grass = Color.rgb(0, 180, 0)
 const water = Color.rgb(40, 110, 230)
-
-fn row_of(colors: [Color]) -> Image { Image.painted(colors.size, 1, (x, _) => colors[x]) }
 
 // Returns a stage of one row, and a red sprite that covers it.
 fn covered(colors: [Color]) -> (Stage, SpriteId) {
@@ -83,7 +77,7 @@ test "a tolerance is measured from the mixture that's seen" {
 }
 
 test "a car leaves the road when it's on anything but gray, and not when it's off the stage" {
-  var stage = Stage(Image.painted(100, 100, (x, _) => if x < 60 { gray } else { green }))
+  var stage = Stage(Image.painted(100, 100, (x, _) => if x < 60 { road } else { grass }))
   car = stage.add(Costume(Image.filled(10, 10, red)), Pose { x: each(55.0, 0.0), y: 50.0 })
   off_road = Query { color: Color.rgb(120, 120, 120), tolerance: 10, is_anything_but: true }
   expect not stage.is_touching(car, off_road)
@@ -135,14 +129,14 @@ test "only the opaque pixels that match a sprite's own color ask, wherever its p
 
 test "a sprite touches nothing with a color that it doesn't have, or one that isn't opaque" {
   (stage, id) = striped()
-  (own, own_tolerance) = each((green, 0), (green, 171), (Color.rgba(0, 0, 0, 254), 255))
+  (own, own_tolerance) = each((grass, 0), (grass, 171), (Color.rgba(0, 0, 0, 254), 255))
   expect columns(stage, id, Query { color: blue, own, own_tolerance }) == []
   expect columns(stage, id, Query { color: red, is_anything_but: true, own, own_tolerance }) == []
 }
 
 test "a sprite's own color goes by the costume that it's wearing now" {
   var (stage, id) = striped()
-  stage.set_costume(id, Costume(row_of([green, green, black, green])))
+  stage.set_costume(id, Costume(row_of([grass, grass, black, grass])))
   expect columns(stage, id, Query { color: blue, own: black }) == [(2, 2)]
   expect columns(stage, id, Query { color: blue, own: red }) == []
 }

@@ -1,11 +1,9 @@
 // What a pixel shows when its center is on the edge of one of a costume's pixels.
 
 import random { Rng }
-import ../sketches { blue, drawn, pictured, red }
+import ../sketches { blue, brown, drawn, pictured, red, white }
 import ../touching { Color, Costume, Image, Point, Pose, Run, Stage }
 import ./agreement { any_image, one_of }
-
-const brown = Color.rgb(140, 90, 40)
 
 fn any_facing(x: F64, y: F64) -> Pose {
   Pose { x, y, degrees: each(0.0, 180.0), is_mirrored: each(false, true) }
@@ -59,7 +57,7 @@ test "a square stays on its pixels when it's mirrored or given quarter turns" {
 
 // Draws one sprite on a white stage. Its stamp has to leave the same picture.
 fn shown(width: Int, height: Int, outfit: Costume, pose: Pose) -> Text {
-  var stage = Stage(Image.filled(width, height, Color.rgb(255, 255, 255)))
+  var stage = Stage(Image.filled(width, height, white))
   id = stage.add(outfit, pose)
   picture = drawn(stage.render())
   stage.stamp(id)
@@ -151,11 +149,11 @@ fn any_art(edit rng: Rng) -> Art {
     image: Image.painted(width, height, (x, y) => {
       Color.rgba(u8(6 * x), u8(12 * y), 9, alphas[y * width + x])
     }),
-    center: Point { x: any_half(edit rng, width), y: any_half(edit rng, height) },
+    center: Point { x: any_half_up_to(edit rng, width), y: any_half_up_to(edit rng, height) },
   }
 }
 
-fn any_half(edit rng: Rng, most: Int) -> F64 { F64(rng.between(0, 2 * most)) / 2.0 }
+fn any_half_up_to(edit rng: Rng, most: Int) -> F64 { F64(rng.between(0, 2 * most)) / 2.0 }
 
 // All that a program can learn about where a sprite is.
 data Sighting {
@@ -208,8 +206,10 @@ test "a mirrored or quarter-turned sprite is the same as one whose picture was m
       // This puts the costume's corner on the stage or just off it, however far away its center is.
       made = art.as_posed(is_mirrored, quarter_turns)
       unturned = Pose {
-        x: any_half(edit rng, 30) - 10.0 + (made.center.x.round() + any_miss(edit rng)) * size,
-        y: any_half(edit rng, 15) - 5.0 + (made.center.y.round() + any_miss(edit rng)) * size,
+        x: any_half_up_to(edit rng, 30)
+          - 10.0
+          + (made.center.x.round() + any_miss(edit rng)) * size,
+        y: any_half_up_to(edit rng, 15) - 5.0 + (made.center.y.round() + any_miss(edit rng)) * size,
         size,
       }
 
