@@ -1,4 +1,5 @@
 import random
+import ./tests/generators { one_of }
 
 const largest = Rect { left: 0, top: 0, right: max_side, bottom: max_side }
 const corner = Point { x: 0.0, y: 0.0 }
@@ -47,21 +48,19 @@ test "centers that fall on the edges of texels go right and down, across the lar
   }
 }
 
-fn either(edit rng: random.Rng, choices: [F64]) -> F64 { choices[rng.below(choices.size)] }
-
 test "each texel lands where trigonometry puts it, at every scale" (seed: u32) {
   var rng = random.new(seed)
-  size = either(edit rng, [min_drawn_size, 0.01, 0.2 + 4.0 * rng.float(), 700.0, max_size])
-  degrees = either(edit rng, [0.0, 90.0, 45.0, -1e-30, 1440.0 * rng.float() - 720.0])
-  center = Point { x: either(edit rng, [0.0, 8000.5, -30_000.0]), y: 100.0 * rng.float() }
+  size = one_of(edit rng, [min_drawn_size, 0.01, 0.2 + 4.0 * rng.float(), 700.0, max_size])
+  degrees = one_of(edit rng, [0.0, 90.0, 45.0, -1e-30, 1440.0 * rng.float() - 720.0])
+  center = Point { x: one_of(edit rng, [0.0, 8000.5, -30_000.0]), y: 100.0 * rng.float() }
   is_mirrored = rng.chance(0.5)
 
   // Choose a pixel and a point inside a texel, and then the position that puts one on the other.
   (x, y) = (rng.below(2) * (max_side - 9) + rng.below(9), rng.below(2) * (max_side - 1))
   (u, v) = (rng.below(max_side), rng.below(max_side))
-  right = (F64(u) + either(edit rng, [0.001, 0.5, 0.999]) - center.x) * size
+  right = (F64(u) + one_of(edit rng, [0.001, 0.5, 0.999]) - center.x) * size
   across = if is_mirrored { -right } else { right }
-  down = (F64(v) + either(edit rng, [0.001, 0.5, 0.999]) - center.y) * size
+  down = (F64(v) + one_of(edit rng, [0.001, 0.5, 0.999]) - center.y) * size
   (sin, cos) = (degrees.to_radians().sin(), degrees.to_radians().cos())
   pose = Pose {
     x: F64(x) + 0.5 - (across * cos - down * sin),
@@ -92,17 +91,17 @@ fn is_tie_later(x: F64, y: F64) -> Bool {
 
 // Returns a column or a row. Rounding adds up most at the first or the last.
 fn any_line(edit rng: random.Rng, count: Int) -> Int {
-  [0, count - 1, rng.below(count)][rng.below(3)]
+  one_of(edit rng, [0, count - 1, rng.below(count)])
 }
 
 test "at any size, a center on an edge is a tie, and one outside the band isn't" (seed: u32) {
   var rng = random.new(seed)
   for (right, bottom) in [(1, 1), (480, 360), (1920, 1080), (max_side, 9), (max_side, max_side)] {
     stage = Rect { left: 0, top: 0, right, bottom }
-    size = either(edit rng, [1.0, 1.0 + rng.float(), 400.0, max_size.pow(rng.float()), max_size])
-    degrees = either(edit rng, [15.0 * F64(rng.below(24)), 1440.0 * rng.float() - 720.0])
-    center = Point { x: either(edit rng, [0.0, 8000.5, -6e8 / size]), y: 100.0 * rng.float() }
-    flip = either(edit rng, [1.0, -1.0])
+    size = one_of(edit rng, [1.0, 1.0 + rng.float(), 400.0, max_size.pow(rng.float()), max_size])
+    degrees = one_of(edit rng, [15.0 * F64(rng.below(24)), 1440.0 * rng.float() - 720.0])
+    center = Point { x: one_of(edit rng, [0.0, 8000.5, -6e8 / size]), y: 100.0 * rng.float() }
+    flip = one_of(edit rng, [1.0, -1.0])
     (sin, cos) = (degrees.to_radians().sin(), degrees.to_radians().cos())
     (x, y) = (any_line(edit rng, right), any_line(edit rng, bottom))
     (u, v) = (rng.below(max_side), rng.below(max_side))

@@ -3,11 +3,12 @@ import ./color { Color }
 import ./extent { Extent }
 import ./geometry { Point }
 import ./placement { Pose }
+import ./tests/generators { one_of }
 
 // A disc or a hole, whose edge may be soft and may be cut off, with a few specks.
 fn any_blob(edit rng: Rng) -> Image {
   (width, height) = (rng.between(1, 70), rng.between(1, 50))
-  (radius, slope) = (40.0 * rng.float(), [-900.0, -100.0, 30.0, 200.0, 900.0][rng.below(5)])
+  (radius, slope) = (40.0 * rng.float(), one_of(edit rng, [-900.0, -100.0, 30.0, 200.0, 900.0]))
   specks = List.filled_by(rng.below(4), _ => (rng.below(width), rng.below(height)))
   Image.painted(width, height, (x, y) => {
     depth = radius - F64(x - width / 2).hypot(F64(y - height / 2))
@@ -47,7 +48,7 @@ test "a silhouette is what reading every pixel's texel gives" (seed: u64) {
     x: F64(rng.below(280)) / 4.0,
     y: F64(rng.below(160)) / 4.0,
     degrees: if rng.chance(0.3) { 45.0 * F64(rng.below(8)) } else { 360.0 * rng.float() },
-    size: [1.0, 0.5, 0.25, 3.0, rng.float(), rng.float(), 9.0 * rng.float()][rng.below(7)],
+    size: one_of(edit rng, [1.0, 0.5, 0.25, 3.0, rng.float(), rng.float(), 9.0 * rng.float()]),
     is_mirrored: rng.chance(0.5),
   }
 

@@ -3,7 +3,7 @@
 import random { Rng }
 import ../sketches { black, blue, gray, red, row_of, white }
 import ../touching { Color, Costume, Image, Point, Pose, SpriteId, Stage }
-import ./agreement { one_of }
+import ./generators { one_of }
 import ./plain { PlainSprite, PlainStage, clear }
 
 const origin = Point { x: 0.0, y: 0.0 }

@@ -3,7 +3,7 @@
 import random { Rng }
 import ../sketches { black, point, red, white }
 import ../touching { Color, Costume, Image, Point, Pose, Query, Stage }
-import ./agreement { one_of }
+import ./generators { one_of }
 import ./plain { PlainStage, clear }
 
 // Returns a white stage of 200 by 200, with a black line from each point to the next.

@@ -3,7 +3,7 @@
 import random { Rng }
 import ../sketches { blue, brown, drawn, pictured, red, white }
 import ../touching { Color, Costume, Image, Point, Pose, Run, Stage }
-import ./agreement { any_image, one_of }
+import ./generators { any_image, one_of }
 
 fn any_facing(x: F64, y: F64) -> Pose {
   Pose { x, y, degrees: each(0.0, 180.0), is_mirrored: each(false, true) }
