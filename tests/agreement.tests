@@ -1,108 +1,11 @@
 // Makes the same random changes to the real stage and the plain one, and compares them.
 
 import random { Rng }
-import ../touching { Color, Costume, Image, Point, Pose, Query, Run, Stage, stage_with_giants }
-import ./generators {
-  any_color, any_costume, any_image, any_opacity, any_point, any_pose, any_query, one_of,
-  opaque_colors,
-}
-import ./plain { PlainSprite, PlainStage, clear }
-
-type Twins { real: Stage, plain: PlainStage }
-
-fn Twins.new(edit rng: Rng) -> Twins {
-  width = one_of(edit rng, [1, 17, 48, 64, 65, 150])
-  height = one_of(edit rng, [1, 16, 17, 35])
-  backdrop = any_image(edit rng, width, height)
-  pen = List.filled(width * height, clear)
-  real = if rng.chance(0.5) { Stage(backdrop) } else { stage_with_giants(backdrop, rng.below(5)) }
-  Twins { real, plain: PlainStage { backdrop, pen } }
-}
-
-type Change =
-  | add
-  | remove
-  | move
-  | dress
-  | show_or_hide
-  | fade
-  | reorder
-  | line
-  | stamp
-  | erase
-  | backdrop
-
-fn Twins.change(edit self, edit rng: Rng) {
-  change = if @plain.sprites.size < 2 { Change.add } else { one_of(edit rng, Change.all) }
-  @apply(change, edit rng)
-}
-
-fn Twins.apply(edit self, change: Change, edit rng: Rng) {
-  count = @plain.sprites.size
-  layer = rng.below(max(count, 1))
-  match change {
-    :add => {
-      (outfit, image, center) = any_costume(edit rng)
-      pose = any_pose(edit rng, @plain.backdrop)
-      id = @real.add(outfit, pose)
-      @plain.sprites.push(PlainSprite { id, image, center, pose, is_visible: true })
-    }
-    :remove => @real.remove(@plain.sprites.remove(layer).id)
-    :move => {
-      edit sprite = @plain.sprites[layer]
-      sprite.pose = any_pose(edit rng, @plain.backdrop)
-      @real.set_pose(sprite.id, sprite.pose)
-    }
-    :dress => {
-      edit sprite = @plain.sprites[layer]
-      (outfit, image, center) = any_costume(edit rng)
-      (sprite.image, sprite.center) = (image, center)
-      @real.set_costume(sprite.id, outfit)
-    }
-    :show_or_hide => {
-      edit sprite = @plain.sprites[layer]
-      sprite.is_visible = not sprite.is_visible
-      @real.set_visible(sprite.id, sprite.is_visible)
-    }
-    :fade => {
-      edit sprite = @plain.sprites[layer]
-      sprite.opacity = any_opacity(edit rng)
-      @real.set_opacity(sprite.id, sprite.opacity)
-    }
-    :reorder => {
-      sprite = @plain.sprites.remove(layer)
-      to = rng.below(count)
-      @real.set_layer(sprite.id, to)
-      @plain.sprites.insert(to, sprite)
-    }
-    :line => {
-      (from, to) = (any_point(edit rng, @plain.backdrop), any_point(edit rng, @plain.backdrop))
-      (width, ink) = (one_of(edit rng, [1, 1, 2, 3, 10, 25]), any_color(edit rng))
-      @real.draw_line(from, to, width, ink)
-      @plain.draw_line(from, to, width, ink)
-    }
-    :stamp => {
-      @real.stamp(@plain.sprites[layer].id)
-      @plain.stamp(layer)
-    }
-    :erase => {
-      @real.clear_pen()
-      @plain.pen.fill(clear)
-    }
-    :backdrop => {
-      @plain.backdrop = any_image(edit rng, @plain.backdrop.width, @plain.backdrop.height)
-      @real.set_backdrop(@plain.backdrop)
-    }
-  }
-}
-
-// Makes a stage that has been through some changes, and perhaps is crowded.
-fn any_twins(edit rng: Rng) -> Twins {
-  var twins = Twins(edit rng)
-  for _ in 0..rng.below(6) { twins.apply(:add, edit rng) }
-  for _ in 0..rng.below(12) { twins.change(edit rng) }
-  twins
-}
+import ../sketches { blue, white }
+import ../touching { Color, Costume, Image, Point, Pose }
+import ./generators { any_color, any_image, any_opacity, any_query, one_of, opaque_colors }
+import ./plain { PlainStage }
+import ./twins { Change, Outfit, Twins, any_twins }
 
 test "the picture is the plain stage's after every change" (seed: u64) {
   var rng = random.new(seed)
@@ -118,11 +21,11 @@ test "the picture is the plain stage's after every change" (seed: u64) {
 }
 
 // Returns what the plain stage shows at each of the asker's opaque pixels, and none at the rest.
-fn PlainStage.touched_by(self, layer: Int) -> List<Color?> {
-  var without = copy self
+fn touched_by(stage: PlainStage, layer: Int) -> List<Color?> {
+  var without = copy stage
   asker = without.sprites.remove(layer)
   picture = without.render()
-  mine = @pixels_of(asker)
+  mine = stage.pixels_of(asker)
   List.filled_by(mine.size, at => if mine[at].alpha() == 255 { some(picture[at]) } else { none })
 }
 
@@ -141,7 +44,7 @@ test "every answer agrees with a plain drawing that leaves out the asker" (seed:
   twins = any_twins(edit rng)
   before = twins.real.render()
   for layer, sprite in twins.plain.sprites {
-    touched = twins.plain.touched_by(layer)
+    touched = touched_by(twins.plain, layer)
     without = twins.real.render_without(sprite.id)
     for at, seen in touched { expect seen is none or seen == without.pixels[at] }
     for wanted in colors_to_ask(edit rng, touched, before) {
@@ -158,7 +61,7 @@ test "the contact and its highlight are exactly the pixels that touch" (seed: u6
   before = twins.real.render()
   highlight = Color.rgb(1, 2, 3)
   for layer, sprite in twins.plain.sprites {
-    touched = twins.plain.touched_by(layer)
+    touched = touched_by(twins.plain, layer)
     for wanted in rng.sample(colors_to_ask(edit rng, touched, before), 3) {
       var listed = List<Int>(), expected = List<Int>(), picture = copy before.pixels
       for run in twins.real.contact(sprite.id, wanted) {
@@ -177,34 +80,6 @@ test "the contact and its highlight are exactly the pixels that touch" (seed: u6
   }
 
   expect twins.real.render().pixels == before.pixels
-}
-
-// Asks a few queries of one sprite, and compares all three kinds of answer with the plain stage's.
-fn Twins.compare_queries(self, layer: Int, edit rng: Rng) {
-  var without = copy @plain
-  asker = without.sprites.remove(layer)
-  (mine, seen, usual) = (@plain.pixels_of(asker), without.render(), @real.render())
-  highlight = Color.rgb(1, 2, 3)
-  for _ in 0..4 {
-    wanted = any_query(edit rng, mine, seen)
-    var expected = List<Run>(), picture = copy usual.pixels
-    for at in 0..mine.size {
-      if not plain.touches(wanted, mine[at], seen[at]) { continue }
-      picture[at] = highlight
-      (x, y) = (at % usual.width, at / usual.width)
-      if edit expected.last() is some(run) and (run.end, run.y) == (x, y) {
-        run.end += 1
-      } else {
-        expected.push(Run { y, start: x, end: x + 1 })
-      }
-    }
-
-    expect @real.is_touching(asker.id, wanted) == not expected.is_empty()
-    expect @real.contact(asker.id, wanted) == expected
-    expect @real.render_contact(asker.id, wanted, highlight).pixels == picture
-  }
-
-  expect @real.render().pixels == usual.pixels
 }
 
 test "whatever the options, the answer, contact and highlight are the plain stage's" (seed: u64) {
@@ -291,37 +166,17 @@ test "a pile of sprites in one tile agrees too, as they're moved, reordered and 
 ) {
   var rng = random.new(seed)
   backdrop = any_image(edit rng, 6, 5)
-  var twins = Twins {
-    real: Stage(backdrop),
-    plain: PlainStage { backdrop, pen: List.filled(30, clear) },
-  }
-
+  var twins = Twins(backdrop)
   for _ in 0..45 {
-    image = Image.filled(
-      2,
-      2,
-      Color.rgba(
-        u8(rng.below(4)),
-        u8(rng.below(4)),
-        u8(rng.below(4)),
-        one_of(edit rng, [u8(90), 128, 255]),
-      ),
-    )
-    (outfit, pose) = (Costume(image), Pose { x: 6.0 * rng.float(), y: 5.0 * rng.float() })
-    id = twins.real.add(outfit, pose)
-    twins.plain.sprites.push(PlainSprite {
-      id,
-      image,
-      center: Point { x: 1.0, y: 1.0 },
-      pose,
-      is_visible: true,
-    })
+    levels = List.filled_by(3, _ => u8(rng.below(4)))
+    dark = Color.rgba(levels[0], levels[1], levels[2], one_of(edit rng, [u8(90), 128, 255]))
+    twins.add(Outfit(Image.filled(2, 2, dark)), Pose { x: 6.0 * rng.float(), y: 5.0 * rng.float() })
   }
 
   for _ in 0..20 { twins.change(edit rng) }
   expect twins.real.render().pixels == twins.plain.render()
   for layer in [0, twins.plain.sprites.size - 1, rng.below(twins.plain.sprites.size)] {
-    touched = twins.plain.touched_by(layer)
+    touched = touched_by(twins.plain, layer)
     for wanted in colors_to_ask(edit rng, touched, backdrop) {
       expect twins.real.is_touching(twins.plain.sprites[layer].id, wanted) == touched.has(wanted)
     }
@@ -340,11 +195,8 @@ test "a line's edge is the plain stage's, however long or wide the line is" {
   from = Point { x: x - behind * run, y: y - behind * rise }
   to = Point { x: x + ahead * run, y: y + ahead * rise }
 
-  (ink, paper) = (Color.rgb(0, 0, 255), Color.rgb(255, 255, 255))
-  backdrop = Image.filled(40, 20, paper)
-  var real = Stage(backdrop), plain = PlainStage { backdrop, pen: List.filled(40 * 20, clear) }
-  real.draw_line(from, to, width, ink)
-  plain.draw_line(from, to, width, ink)
-  picture = real.render().pixels
-  expect picture == plain.render() and picture.has(ink) and picture.has(paper)
+  var twins = Twins(Image.filled(40, 20, white))
+  twins.draw_line(from, to, width, blue)
+  picture = twins.agreed_picture()
+  expect picture.has(blue) and picture.has(white)
 }

@@ -4,7 +4,7 @@ import random { Rng }
 import ../sketches { black, blue, gray, red, row_of, white }
 import ../touching { Color, Costume, Image, Point, Pose, SpriteId, Stage }
 import ./generators { one_of }
-import ./plain { PlainSprite, PlainStage, clear }
+import ./twins { Outfit, Twins }
 
 const origin = Point { x: 0.0, y: 0.0 }
 
@@ -66,34 +66,28 @@ fn solid(ink: Color) -> Color { Color.rgb(ink.red(), ink.green(), ink.blue()) }
 
 test "255 coats of any ink or stamp leave its color, by the plain stage's steps" (seed: u64) {
   var rng = random.new(seed)
-  backdrop = any_inks(edit rng)
-  var real = Stage(backdrop), plain = PlainStage { backdrop, pen: List.filled(20, clear) }
-  (center, pose) = (Point { x: 10.0, y: 0.5 }, Pose { x: 10.0, y: 0.5 })
+  var twins = Twins(any_inks(edit rng))
   (undercoat, image) = (any_inks(edit rng), any_inks(edit rng))
-  for picture in [undercoat, image] {
-    id = real.add(Costume(picture), pose)
-    real.set_visible(id, false)
-    plain.sprites.push(PlainSprite { id, image: picture, center, pose, is_visible: false })
+  for layer, picture in [undercoat, image] {
+    twins.add(Outfit(picture), Pose { x: 10.0, y: 0.5 })
+    twins.set_visible(layer, false)
   }
 
-  real.stamp(plain.sprites[0].id)
-  plain.stamp(0)
-  before = real.render().pixels
+  twins.stamp(0)
+  before = twins.agreed_picture()
 
   (ink, is_line) = (any_ink(edit rng, [1, 2, rng.between(1, 255)]), rng.chance(0.5))
   for _ in 0..255 {
     if is_line {
-      real.draw_line(origin, Point { x: 19.0, y: 0.0 }, 1, ink)
-      plain.draw_line(origin, Point { x: 19.0, y: 0.0 }, 1, ink)
+      twins.draw_line(origin, Point { x: 19.0, y: 0.0 }, 1, ink)
     } else {
-      real.stamp(plain.sprites[1].id)
-      plain.stamp(1)
+      twins.stamp(1)
     }
 
-    expect real.render().pixels == plain.render()
+    expect twins.real.render().pixels == twins.plain.render()
   }
 
-  for x, seen in real.render().pixels {
+  for x, seen in twins.real.render().pixels {
     painted = if is_line { ink } else { image.pixels[x] }
     expect seen == if painted.alpha() == 0 { before[x] } else { solid(painted) }
   }

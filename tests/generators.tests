@@ -2,7 +2,7 @@
 
 import random { Rng }
 import ../sketches { blue, red, white }
-import ../touching { Color, Costume, Image, Point, Pose, Query }
+import ../touching { Color, Image, Point, Pose, Query }
 import ./plain
 
 // With so few colors, the same one turns up in many layers.
@@ -59,18 +59,6 @@ pub fn any_pose(edit rng: Rng, backdrop: Image) -> Pose {
 
 pub fn any_opacity(edit rng: Rng) -> Int {
   one_of(edit rng, [0, 1, 127, 128, 254, 255, rng.below(256), rng.below(256)])
-}
-
-// Returns a costume, and the image and the center that it was made from.
-pub fn any_costume(edit rng: Rng) -> (Costume, Image, Point) {
-  (width, height) = (rng.between(1, 40), rng.between(1, 20))
-  image = any_image(edit rng, width, height)
-  if rng.chance(0.5) {
-    return (Costume(image), image, Point { x: F64(width) / 2.0, y: F64(height) / 2.0 })
-  }
-
-  center = any_point(edit rng, image)
-  (Costume.with_center(image, center), image, center)
 }
 
 // Returns a color near this one, and a tolerance that often just reaches it or just doesn't.

@@ -4,7 +4,7 @@ import random { Rng }
 import ../sketches { black, point, red, white }
 import ../touching { Color, Costume, Image, Point, Pose, Query, Stage }
 import ./generators { one_of }
-import ./plain { PlainStage, clear }
+import ./twins { Twins }
 
 // Returns a white stage of 200 by 200, with a black line from each point to the next.
 fn stage_with_path(path: [Point], width: Int) -> Stage {
@@ -103,12 +103,9 @@ fn shifted(edit rng: Rng, end: Point, distances: [F64]) -> Point {
 
 // Draws one line on a stage of 12 by 12. The plain stage has to get the same picture.
 fn picture_of_line(from: Point, to: Point, width: Int) -> List<Color> {
-  backdrop = Image.filled(12, 12, white)
-  var real = Stage(backdrop), plain = PlainStage { backdrop, pen: List.filled(12 * 12, clear) }
-  real.draw_line(from, to, width, black)
-  plain.draw_line(from, to, width, black)
-  expect real.render().pixels == plain.render()
-  real.render().pixels
+  var twins = Twins(Image.filled(12, 12, white))
+  twins.draw_line(from, to, width, black)
+  twins.agreed_picture()
 }
 
 test "a hair's difference never moves a line, and a larger one snaps as usual" (seed: u64) {
