@@ -1,9 +1,12 @@
 // Sprites with an opacity.
 
+import random { Rng }
 import ../sketches { black, blue, gray, orange, red, row_of, white, yellow }
 import ../touching {
   BadOpacity, Color, Costume, Image, Pose, Query, Refusal, Run, SpriteId, Stage, stage_with_giants,
 }
+import ./generators { any_opacity, any_query, one_of }
+import ./twins { Change, Twins, any_twins }
 
 // A test is run once with its sprites in the tiles' stacks, and once with them as giants.
 fn stage_of(width: Int, backdrop: Color) -> Stage {
@@ -136,3 +139,76 @@ test "an opacity that's out of range is refused, unless the sprite has been remo
 }
 
 expect "{BadOpacity { opacity: 256 }}" == "an opacity has to be from 0 to 255, and not 256"
+
+// Makes a stage on which most of the sprites have been faded.
+fn faded_twins(edit rng: Rng) -> Twins {
+  var twins = any_twins(edit rng)
+  twins.apply(:add, edit rng)
+  for _ in 0..2 * twins.plain.sprites.size { twins.apply(:fade, edit rng) }
+  twins
+}
+
+test "the picture and the answers are the plain stage's when most sprites are faded" (seed: u64) {
+  var rng = random.new(seed)
+  twins = faded_twins(edit rng)
+  expect twins.real.render().pixels == twins.plain.render()
+  for layer in 0..twins.plain.sprites.size { twins.compare_queries(layer, edit rng) }
+}
+
+test "a faded sprite is drawn and stamped like one whose picture was faded beforehand" (seed: u64) {
+  var rng = random.new(seed)
+  twins = faded_twins(edit rng)
+  var faded = copy twins.real, by_hand = copy twins.real
+  for sprite in twins.plain.sprites {
+    by_hand.set_opacity(sprite.id, 255)
+    by_hand.set_costume(sprite.id, Costume.with_center(sprite.faded_image(), sprite.center))
+    expect faded.render().pixels == by_hand.render().pixels
+  }
+
+  for sprite in twins.plain.sprites {
+    faded.stamp(sprite.id)
+    faded.remove(sprite.id)
+    by_hand.stamp(sprite.id)
+    by_hand.remove(sprite.id)
+    expect faded.render().pixels == by_hand.render().pixels
+  }
+}
+
+test "fading a sprite never changes what it touches" (seed: u64) {
+  var rng = random.new(seed)
+  var twins = faded_twins(edit rng)
+  for sprite in twins.plain.sprites {
+    seen = twins.real.render_without(sprite.id)
+    wanted = any_query(edit rng, twins.plain.pixels_of(sprite), seen.pixels)
+    contact = twins.real.contact(sprite.id, wanted)
+    for opacity in [255, 0, any_opacity(edit rng)] {
+      twins.real.set_opacity(sprite.id, opacity)
+      expect twins.real.contact(sprite.id, wanted) == contact
+      expect twins.real.is_touching(sprite.id, wanted) == not contact.is_empty()
+    }
+  }
+}
+
+test "a fade that's undone leaves no trace, whatever else happened meanwhile" (seed: u64) {
+  var rng = random.new(seed)
+  var faded = any_twins(edit rng)
+  faded.apply(:add, edit rng)
+  for sprite in faded.plain.sprites { faded.real.set_opacity(sprite.id, 255) }
+
+  var unfaded = copy faded
+  for _ in 0..8 {
+    for _ in 0..3 { faded.apply(:fade, edit rng) }
+    change = one_of(edit rng, [Change.add, :move, :dress, :show_or_hide, :reorder])
+    var same_rng = copy rng
+    faded.apply(change, edit rng)
+    unfaded.apply(change, edit same_rng)
+  }
+
+  for sprite in faded.plain.sprites { faded.real.set_opacity(sprite.id, 255) }
+  expect faded.real.render().pixels == unfaded.real.render().pixels
+  for sprite in faded.plain.sprites {
+    seen = unfaded.real.render_without(sprite.id)
+    wanted = any_query(edit rng, faded.plain.pixels_of(sprite), seen.pixels)
+    expect faded.real.contact(sprite.id, wanted) == unfaded.real.contact(sprite.id, wanted)
+  }
+}

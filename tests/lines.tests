@@ -1,7 +1,7 @@
 // Where a pen line lands.
 
 import random { Rng }
-import ../sketches { black, point, red, white }
+import ../sketches { black, blue, point, red, white }
 import ../touching { Color, Costume, Image, Point, Pose, Query, Stage }
 import ./generators { one_of }
 import ./twins { Twins }
@@ -144,4 +144,20 @@ test "however long or wide a line is, centers near its edge are settled exactly"
     dot = point(5.5 + F64(across), 5.5 - F64(down))
     _ = picture_of_line(dot, dot, 2 * down + 1)
   }
+}
+
+test "a line's edge is the plain stage's, however long or wide the line is" {
+  (run, rise) = each((1.0, 0.0), (0.0, -1.0), (0.6, 0.8), (-0.96, 0.28), (1.0, 1e-6))
+  (behind, ahead) = each((0.0, 0.0), (9.0, 7.0), (1e5, 1e5), (4e8, 0.0), (3e8, 4e8))
+  width = each(1, 2, 101, 5000, 999_999_999, 1_000_000_000)
+
+  // The line passes half its width from the middle of the stage, so that its edge is in view.
+  (x, y) = (20.5 - rise * F64(width) / 2.0, 10.5 + run * F64(width) / 2.0)
+  from = Point { x: x - behind * run, y: y - behind * rise }
+  to = Point { x: x + ahead * run, y: y + ahead * rise }
+
+  var twins = Twins(Image.filled(40, 20, white))
+  twins.draw_line(from, to, width, blue)
+  picture = twins.agreed_picture()
+  expect picture.has(blue) and picture.has(white)
 }
