@@ -81,17 +81,8 @@ fn check(width: Int, height: Int, count: Int) -> (Int, Int) {
   for id in [giant, ids[0], ids[count / 2], ids[count - 1]] {
     (mine, seen) = (stencil(stage, id, width, height, _ => true), stage.render_without(id))
     for wanted in [palette[0], palette[1], Color.rgb(0, 129, 90), magenta] {
-      touched = pixels_of(stage.contact(id, wanted), width)
-      var expected = List<Int>()
-      for at, pixel in seen.pixels {
-        if pixel == wanted and mine.pixels[at] == magenta { expected.push(at) }
-      }
-
-      if touched != expected or stage.is_touching(id, wanted) == expected.is_empty() {
-        panic("an answer disagrees with the picture")
-      }
-
-      total += touched.size
+      (answer, contact) = (stage.is_touching(id, wanted), stage.contact(id, wanted))
+      total += check_answer(answer, contact, mine, seen, pixel => pixel == wanted)
     }
 
     for wanted in queries { queried += check_query(stage, id, wanted, seen) }
@@ -138,18 +129,30 @@ fn check_query(stage: Stage, id: SpriteId, wanted: Query, seen: Image) -> Int {
     if wanted.own is some(own) { is_near(texel, own, wanted.own_tolerance) } else { true }
   })
 
+  check_answer(stage.is_touching(id, wanted), stage.contact(id, wanted), mine, seen, pixel => {
+    is_near(pixel, wanted.color, wanted.tolerance) != wanted.is_anything_but
+  })
+}
+
+// Compares an answer and its contact with the pixels under the stencil `mine` whose color in `seen`
+// counts. Returns how many there are.
+fn check_answer(
+  answer: Bool,
+  contact: [Run],
+  mine: Image,
+  seen: Image,
+  counts: fn(Color) -> Bool,
+) -> Int {
   var expected = List<Int>()
   for at, pixel in seen.pixels {
-    counts = is_near(pixel, wanted.color, wanted.tolerance) != wanted.is_anything_but
-    if counts and mine.pixels[at] == magenta { expected.push(at) }
+    if counts(pixel) and mine.pixels[at] == magenta { expected.push(at) }
   }
 
-  touched = pixels_of(stage.contact(id, wanted), seen.width)
-  if touched != expected or stage.is_touching(id, wanted) == expected.is_empty() {
-    panic("an answer to a query disagrees with the picture")
+  if pixels_of(contact, seen.width) != expected or answer == expected.is_empty() {
+    panic("an answer disagrees with the picture")
   }
 
-  touched.size
+  expected.size
 }
 
 fn pixels_of(runs: [Run], width: Int) -> List<Int> {
