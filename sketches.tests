@@ -22,8 +22,8 @@ pub fn point(x: F64, y: F64) -> Point { Point { x, y } }
 pub fn row_of(colors: [Color]) -> Image { Image.painted(colors.size, 1, (x, _) => colors[x]) }
 
 // A sketch is an image written as text, with a letter for each pixel and a space between rows.
-const letters = ".wrgbyRp"
-const letter_colors = [color.clear, white, red, green, blue, yellow, half_red, purple]
+const letters = ".kwrgbyRp"
+const letter_colors = [color.clear, black, white, red, green, blue, yellow, half_red, purple]
 
 pub fn pictured(sketch: Str) -> Image {
   rows = sketch.split(' ').list()

@@ -1,4 +1,4 @@
-import ./sketches { blue, drawn, green, half_red, pictured, point, purple, red, yellow }
+import ./sketches { black, blue, drawn, green, half_red, pictured, point, purple, red, yellow }
 
 fn at(x: F64, y: F64) -> Pose { Pose { x, y } }
 
@@ -301,4 +301,33 @@ test "nor do the most extreme that it accepts" {
 test "a refusal says what's allowed" {
   expect "{Refusal.bad_pose}"
     == "a pose needs an x and a y within 1000000000 of 0, a finite angle, and a size from 0 to 16384"
+}
+
+// Fades a sprite, draws a line and removes the sprite. Returns the stage, a copy from before all
+// that, and the sprite's id.
+fn changed_after_copying() -> (Stage, Stage, SpriteId) {
+  var stage = Stage(pictured("bb"))
+  id = stage.add(Costume(pictured("r")), at(0.5, 0.5))
+  kept = copy stage
+  stage.set_opacity(id, 0)
+  stage.draw_line(point(0.0, 0.0), point(1.0, 0.0), 1, black)
+  stage.remove(id)
+  (stage, kept, id)
+}
+
+test "a copy of the stage keeps none of the original's later changes" {
+  (stage, kept, id) = changed_after_copying()
+  expect drawn(stage.render()) == "kk" and drawn(kept.render()) == "rb"
+  expect kept.opacity(id) == 255 and kept.is_touching(id, blue)
+}
+
+test "a refusal gives its reason in words, and a removed sprite is the first reason" {
+  var (stage, _, id) = changed_after_copying()
+  expect stage.set_pose(id, Pose { x: 0.5, y: 0.5, size: -1.0 }) fails :no_such_sprite
+  expect "{Refusal.no_such_sprite}" == "that sprite isn't on the stage"
+  expect stage.set_backdrop(pictured("b b")) fails :wrong_backdrop_size
+  expect "{Refusal.wrong_backdrop_size}" == "a backdrop has to be the size of the stage"
+  expect stage.draw_line(point(0.0, 0.0), point(1.0, 0.0), 0, black) fails :bad_line
+  expect "{Refusal.bad_line}"
+    == "a line needs ends within 1000000000 of 0, and a width from 1 to that"
 }

@@ -1,7 +1,7 @@
-// What many faint coats of one ink or stamp leave on the pen layer.
+// What translucent coats of ink, from lines and stamps, leave on the pen layer.
 
 import random { Rng }
-import ../sketches { black, blue, gray, red, row_of, white }
+import ../sketches { black, blue, gray, orange, point, red, row_of, white }
 import ../touching { Color, Costume, Image, Point, Pose, SpriteId, Stage }
 import ./generators { one_of }
 import ./twins { Outfit, Twins }
@@ -13,6 +13,29 @@ fn add_speck(edit stage: Stage, color: Color) -> SpriteId {
   id = stage.add(Costume(Image.filled(1, 1, color)), Pose { x: 0.5, y: 0.5 })
   stage.set_visible(id, false)
   id
+}
+
+test "a translucent line is one coat, and two that meet are two coats at the join" {
+  (ink, once, twice) =
+    (Color.rgba(0, 0, 255, 128), Color.rgb(127, 127, 255), Color.rgb(63, 63, 255))
+  var stage = Stage(Image.filled(200, 100, white))
+  stage.draw_line(point(50.0, 50.0), point(150.0, 50.0), 10, ink)
+  expect stage.render().get(100, 50) == once
+
+  stage.clear_pen()
+  stage.draw_line(point(50.0, 50.0), point(100.0, 50.0), 10, ink)
+  stage.draw_line(point(100.0, 50.0), point(150.0, 50.0), 10, ink)
+  expect stage.render().get(100, 50) == twice and stage.render().get(75, 50) == once
+}
+
+test "a faded stamp on translucent ink can differ a little from how its sprite looked" {
+  var stage = Stage(Image.filled(1, 1, white))
+  stage.draw_line(origin, origin, 1, Color.rgba(0, 0, 0, 128))
+  id = stage.add(Costume(row_of([orange])), Pose { x: 0.5, y: 0.5 })
+  stage.set_opacity(id, 128)
+  expect stage.render().pixels == [Color.rgb(191, 139, 63)]
+  stage.stamp(id)
+  expect stage.render_without(id).pixels == [Color.rgb(191, 138, 63)]
 }
 
 // Stamps white over a black dot, and returns what's shown after no stamps, one, and so on to 300.

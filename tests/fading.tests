@@ -1,7 +1,7 @@
 // Sprites with an opacity.
 
 import random { Rng }
-import ../sketches { black, blue, gray, orange, red, row_of, white, yellow }
+import ../sketches { black, blue, gray, green, orange, red, row_of, white, yellow }
 import ../touching {
   BadOpacity, Color, Costume, Image, Pose, Query, Refusal, Run, SpriteId, Stage, stage_with_giants,
 }
@@ -83,6 +83,27 @@ test "other sprites touch a faded one's mixture, and at 0 what's behind it" {
     stage.set_opacity(raft, opacity)
     for wanted in [red, purple, blue] { expect stage.is_touching(hero, wanted) == (wanted == seen) }
   }
+}
+
+// The swimmer's contact, when it's columns 8 to 11 of each row from this one to 257.
+fn wet_from(top: Int) -> List<Run> {
+  List.filled_by(258 - top, n => Run { y: top + n, start: 8, end: 12 })
+}
+
+test "a raft keeps its fade as it moves in and out of more than 512 tiles" {
+  var stage = Stage(Image.filled(1024, 272, blue))
+  (stacked, giant) = (Pose { x: 512.0, y: 128.0 }, Pose { x: 512.0, y: 129.0 })
+  raft = stage.add(Costume(Image.filled(1024, 256, red)), stacked)
+  swimmer = stage.add(Costume(Image.filled(4, 4, green)), Pose { x: 10.0, y: 256.0 })
+  expect stage.contact(swimmer, blue) == wet_from(256)
+  stage.set_pose(raft, giant)
+  expect stage.contact(swimmer, blue) == wet_from(257)
+  stage.set_opacity(raft, 0)
+  expect stage.contact(swimmer, blue) == wet_from(254)
+  stage.set_pose(raft, stacked)
+  expect stage.contact(swimmer, blue) == wet_from(254)
+  stage.set_opacity(raft, 255)
+  expect stage.contact(swimmer, blue) == wet_from(256)
 }
 
 test "a stamp is as faded as the sprite was, and stays so" {

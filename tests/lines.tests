@@ -1,7 +1,7 @@
 // Where a pen line lands.
 
 import random { Rng }
-import ../sketches { black, blue, point, red, white }
+import ../sketches { black, blue, drawn, point, red, white }
 import ../touching { Color, Costume, Image, Point, Pose, Query, Stage }
 import ./generators { one_of }
 import ./twins { Twins }
@@ -121,6 +121,24 @@ test "a hair's difference never moves a line, and a larger one snaps as usual" (
     apart = ends.map(end => shifted(edit rng, end, gaps))
     _ = picture_of_line(apart[0], apart[1], width)
   }
+}
+
+test "a slanted line covers the same pixels however long it is" {
+  k = each(10.0, 1e6, 2e6, 2.5e8)
+  var stage = Stage(Image.filled(8, 6, white))
+  stage.draw_line(point(-4.0 * k, -3.0 * k), point(4.0 * k, 3.0 * k), 1, black)
+  expect drawn(stage.render()) == "kwwwwwww wkkwwwww wwkkwwww wwwwkwww wwwwwkkw wwwwwwkk"
+}
+
+test "a line that ends a hair past a billion is refused, and draws nothing" {
+  var stage = Stage(Image.filled(8, 6, white))
+  expect stage.draw_line(
+    point(0.0, 0.0),
+    point(1_000_000_000.000001, 0.0),
+    1,
+    black,
+  ) fails :bad_line
+  expect stage.render().pixels.all(pixel => pixel == white)
 }
 
 // The center of the pixel at (6, 10) is inside this line by less than 1e-17.

@@ -76,6 +76,17 @@ test "a tolerance is measured from the mixture that's seen" {
   expect not stage.is_touching(id, Query { color: named, tolerance: least - 1, own })
 }
 
+test "a translucent highlight is mixed with what's shown, even a sprite in front of the contact" {
+  var stage = Stage(Image.filled(3, 1, blue))
+  id = stage.add(Costume(row_of([red, red])), Pose { x: 1.0, y: 0.5 })
+  _ = stage.add(Costume(row_of([Color.rgba(0, 255, 0, 128)])), Pose { x: 0.5, y: 0.5 })
+  expect stage.render().pixels == [Color.rgb(127, 128, 0), red, blue]
+
+  (wet, highlight) = (Query { color: blue, tolerance: 128 }, Color.rgba(255, 255, 0, 128))
+  expect stage.render_contact(id, wet, highlight).pixels
+    == [Color.rgb(191, 192, 0), Color.rgb(255, 128, 0), blue]
+}
+
 test "a car leaves the road when it's on anything but gray, and not when it's off the stage" {
   var stage = Stage(Image.painted(100, 100, (x, _) => if x < 60 { road } else { grass }))
   car = stage.add(Costume(Image.filled(10, 10, red)), Pose { x: each(55.0, 0.0), y: 50.0 })
