@@ -2,6 +2,7 @@
 
 part walk, proofs/layers
 
+import hint
 import idmap { Id, IdMap }
 import cpu/simd512
 import ./color { Color }
@@ -180,8 +181,9 @@ pub fn Layers.set_opacity(edit self, key: Id<Sprite>, opacity: u8) {
     and identical(@sprites.at(key).costume, was.costume)
   claim @sprites.at(key).is_visible == was.is_visible and @sprites.at(key).opacity == opacity
 
-  @sprites.at(key).opacity = opacity
-  if opacity < 255 { @faded.add(key) } else { _ = @faded.swap_remove(key) }
+  edit sprite = @sprites.at(key)
+  sprite.opacity = opacity
+  if sprite.is_faded() { @faded.add(key) } else { _ = @faded.swap_remove(key) }
 }
 
 pub fn Layers.set_costume(edit self, key: Id<Sprite>, take costume: Costume) {
@@ -368,15 +370,6 @@ inline fn Layers.withdraw(edit self, key: Id<Sprite>, tiles: Rect, kept: Rect) {
 
     if not here.is_in(kept) { @stacks[here.index(@across)].remove(key, @sprites) }
   }
-}
-
-pub inline fn Layers.has_fades(self) -> Bool { not @faded.is_empty() }
-
-pub inline fn Layers.opacity(self, key: Id<Sprite>) -> u8 {
-  proved require @sprites.has(key)
-  claim result == @sprites.at(key).opacity
-
-  if @has_fades() { @sprites.at(key).opacity } else { 255 }
 }
 
 // Returns the most sprites that any of the tile's pixels can have.

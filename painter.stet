@@ -91,9 +91,8 @@ inline fn expose(scene: Scene, here: Tile, mask: Mask, edit exposures: List<Expo
     }
 
     proof blank_layers_are_passed(scene, here, mask, exposures, open, walk.level + 1, above)
-    drawn = met.silhouette.faded(scene.layers.opacity(met.key))
-    seen = tile.both(open, drawn.shown)
-    open = tile.without(open, drawn.opaque)
+    seen = tile.both(open, met.drawn.shown)
+    open = tile.without(open, met.drawn.opaque)
     if not tile.is_empty(seen) { exposures.push(Exposure { key: met.key, mask: seen }) }
     prove every pixel: Pixel {
       if is_wanted(scene, here, mask, pixel) {
@@ -101,7 +100,6 @@ inline fn expose(scene: Scene, here: Tile, mask: Mask, edit exposures: List<Expo
       }
     } by {
       prove is_exposed_at(scene, earlier, was_open, walk.level + 1, pixel)
-      prove met.silhouette.fits(pixel, scene.layers.sprites.at(met.key).color_at(pixel))
       layer_is_passed(
         scene,
         earlier,

@@ -158,14 +158,7 @@ inline fn Question.hits_in(self, here: Tile, distances: Distances) -> Mask? {
 
   if (on_ground | in_layers) != all_directions { return none }
 
-  // Each call is compiled apart, so a stage where nothing is faded pays nothing for each sprite.
-  candidates = if @scene.layers.has_fades() {
-    @candidates(here, target, true)
-  } else {
-    @candidates(here, target, false)
-  }
-
-  var suspects = try candidates
+  var suspects = try @candidates(here, target)
   if @own is some(own) {
     suspects = matching_pixels(@scene.layers.sprites.at(@asker), own, here, suspects)
     if tile.is_empty(suspects) { return none }
@@ -176,9 +169,8 @@ inline fn Question.hits_in(self, here: Tile, distances: Distances) -> Mask? {
 }
 
 // Returns the asker's opaque pixels that may be on a match, if there are any. It reads no texel.
-inline fn Question.candidates(self, here: Tile, target: Target, has_fades: Bool) -> Mask? {
+inline fn Question.candidates(self, here: Tile, target: Target) -> Mask? {
   proved require here.is_in(@scene.layers.sprites.at(@asker).tiles), @is_target(target, here)
-  proved require has_fades == @scene.layers.has_fades()
   claim every pixel: Pixel {
     is_kept = result is some(kept) and tile.has(kept, pixel)
     if pixel.tile() == here {
@@ -200,8 +192,7 @@ inline fn Question.candidates(self, here: Tile, target: Target, has_fades: Bool)
 
     // The walk only skips layers that show nothing here.
     proof blank_layers_are_passed(self, search, here, walk.level + 1, above)
-    opacity = if has_fades { @scene.layers.sprites.at(met.key).opacity } else { 255 }
-    @meet_sprite(edit search, here, target, met, opacity, proof_only(walk.level))
+    @meet_sprite(edit search, here, target, met, proof_only(walk.level))
     if tile.is_empty(search.open) { break }
   }
 
@@ -224,17 +215,15 @@ inline fn Question.meet_sprite(
   here: Tile,
   target: Target,
   met: Meeting,
-  opacity: u8,
   layer: ProofOnly<Size>,
 ) {
   proved require @is_target(target, here), layer < @scene.layers.sprites.size()
   proved require @scene.layers.is_met(met, here, @asker, layer), @is_sound(search, here, layer + 1)
-  proved require opacity == @scene.layers.sprites.at(met.key).opacity
   claim @is_sound(search, here, layer)
 
   spec sprite = @scene.layers.sprites.at(met.key)
   spec before = search
-  (palette, drawn) = (met.costume.palette(), met.silhouette.faded(opacity))
+  (palette, drawn) = (met.costume.palette(), met.drawn)
   prove every pixel: Pixel {
     if pixel.tile() == here
         and @is_pending(before, layer + 1, pixel)
@@ -275,7 +264,7 @@ inline fn Question.meet_sprite(
   search.tinted = tile.either(search.tinted, soft)
 
   // Even the opaque texels of a faded sprite are tints.
-  tints = if opacity < 255 { palette.whole } else { palette.translucent }
+  tints = if met.is_faded { palette.whole } else { palette.translucent }
 
   // An `if` here would often be mispredicted.
   search.tints |= tints.reach(target) * u32(Int(not tile.is_empty(soft)))
@@ -290,7 +279,7 @@ inline fn Question.meet_sprite(
     spec added = if tile.is_empty(soft) { 0 } else { tints.reach(target) }
     prove search.tints == before.tints | added
     prove sprite.ink_at(pixel).is_clear() or target.is_beyond(sprite.color_at(pixel), added)
-    gamut.fade_stays_short(target, sprite.color_at(pixel), opacity, added)
+    gamut.fade_stays_short(target, sprite.color_at(pixel), sprite.opacity, added)
     tint_is_passed(self, target, before.tints, added, tile.has(before.tinted, pixel), layer, pixel)
   }
 }

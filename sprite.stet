@@ -68,6 +68,16 @@ pub spec fn Sprite.is_traced(self, here: Tile, silhouette: Silhouette) -> Bool {
   }
 }
 
+// Whether a silhouette has all that it paints in a tile, and is opaque just where its ink is.
+pub spec fn Sprite.is_drawn_as(self, here: Tile, drawn: Silhouette) -> Bool {
+  every pixel: Pixel {
+    if pixel.tile() == here {
+      tile.has(drawn.shown, pixel) == (not @color_at(pixel).is_clear() and @opacity > 0)
+        and tile.has(drawn.opaque, pixel) == @ink_at(pixel).is_opaque()
+    }
+  }
+}
+
 // Whether the sprites' layers are numbered from 0, with no two the same.
 pub spec fn have_own_layers(sprites: IdMap<Sprite>) -> Bool {
   (every key: Id<Sprite> {

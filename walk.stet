@@ -2,8 +2,8 @@
 
 part of layers
 
-// A sprite, and its silhouette in the tile before any fading.
-pub data Meeting { key: Id<Sprite>, costume: read Costume, silhouette: Silhouette }
+// A sprite, and its silhouette in the tile as it's drawn, which is after any fading.
+pub data Meeting { key: Id<Sprite>, costume: read Costume, drawn: Silhouette, is_faded: Bool }
 
 // The first `piece_count` of the tile's pieces, and `giant_count` of the giants, are still to come.
 pub type Walk {
@@ -72,9 +72,11 @@ pub inline fn Walk.next(edit self) -> Meeting? {
 
       if @piece_count == 0
           or @layers.sprites.at(@pieces[@piece_count - 1].key).layer < giant.layer {
+        // Few sprites are giants. Saying so keeps the search for the rest in registers.
+        hint.cold_path()
         silhouette = giant.silhouette(@here)
         (@giant_count, @level) = (@giant_count - 1, proof_only(giant.layer))
-        return Meeting { key, costume: giant.costume, silhouette }
+        return @layers.meet(key, giant.costume, silhouette)
       }
     }
 
@@ -84,9 +86,19 @@ pub inline fn Walk.next(edit self) -> Meeting? {
     if piece.key != @left_out {
       proof piece_is_exact(layers, here, @piece_count)
       @level = proof_only(layers.sprites.at(piece.key).layer)
-      return Meeting { key: piece.key, costume: piece.costume, silhouette: piece.silhouette }
+      return @layers.meet(piece.key, piece.costume, piece.silhouette)
     }
   }
+}
+
+// Fades a sprite's own silhouette. On a stage where nothing is faded, it looks up no sprite.
+inline fn Layers.meet(self, key: Id<Sprite>, costume: read Costume, own: Silhouette) -> Meeting {
+  from costume
+  proved require @sprites.has(key)
+
+  if @faded.is_empty() { return Meeting { key, costume, drawn: own, is_faded: false } }
+  sprite = @sprites.at(key)
+  Meeting { key, costume, drawn: own.faded(sprite.opacity), is_faded: sprite.is_faded() }
 }
 
 // Whether these layers show nothing in a tile.
@@ -98,7 +110,8 @@ pub spec fn Layers.are_blank(self, here: Tile, left_out: Id<Sprite>?, low: Int, 
   }
 }
 
-// Whether it's the sprite that's drawn at this layer, with its own costume and silhouette.
+// Whether it's the sprite that's drawn at this layer, with its costume, its silhouette and its
+// fade.
 pub spec fn Layers.is_met(
   self,
   met: Meeting,
@@ -108,7 +121,8 @@ pub spec fn Layers.is_met(
 ) -> Bool {
   @sprites.has(met.key)
     and identical(met.costume, @sprites.at(met.key).costume)
-    and @sprites.at(met.key).is_traced(here, met.silhouette)
+    and @sprites.at(met.key).is_drawn_as(here, met.drawn)
+    and met.is_faded == @sprites.at(met.key).is_faded()
     and every pixel: Pixel {
       @ink(layer, pixel, left_out) == @sprites.at(met.key).ink_at(pixel)
     }
