@@ -192,7 +192,8 @@ inline fn Question.candidates(self, here: Tile, target: Target) -> Mask? {
 
     // The walk only skips layers that show nothing here.
     proof blank_layers_are_passed(self, search, here, walk.level + 1, above)
-    @meet_sprite(edit search, here, target, met, proof_only(walk.level))
+    @meet_opaque_pixels(edit search, here, target, met, proof_only(walk.level))
+    @meet_soft_pixels(edit search, here, target, met, proof_only(walk.level))
     if tile.is_empty(search.open) { break }
   }
 
@@ -209,7 +210,8 @@ type Search {
   has_source: Bool = false,
 }
 
-inline fn Question.meet_sprite(
+// Closes the pixels where a sprite is opaque, and keeps those where its texel may give a match.
+inline fn Question.meet_opaque_pixels(
   self,
   edit search: Search,
   here: Tile,
@@ -217,33 +219,14 @@ inline fn Question.meet_sprite(
   met: Meeting,
   layer: ProofOnly<Size>,
 ) {
-  proved require @is_target(target, here), layer < @scene.layers.sprites.size()
-  proved require @scene.layers.is_met(met, here, @asker, layer), @is_sound(search, here, layer + 1)
-  claim @is_sound(search, here, layer)
+  proved require @is_at(met, search, here, target, layer)
+  claim @is_sound(search, here, layer + 1) and search.has_closed(met.drawn.opaque)
 
-  spec sprite = @scene.layers.sprites.at(met.key)
-  spec before = search
-  (palette, drawn) = (met.costume.palette(), met.drawn)
-  prove every pixel: Pixel {
-    if pixel.tile() == here
-        and @is_pending(before, layer + 1, pixel)
-        and sprite.ink_at(pixel).is_opaque() {
-      palette.is_source(
-        sprite.color_at(pixel),
-        sprite.texel_x(pixel),
-        sprite.texel_y(pixel),
-        target,
-        before.tints,
-      ) and (tile.has(before.tinted, pixel) or palette.may_have(@wanted))
-    }
-  } by {
-    sprite.is_in_palette(pixel)
-    opaque_ink_reaches(self, target, before, layer, pixel)
-  }
-
+  proof opaque_texels_are_sources(self, search, here, target, met, layer)
+  palette = met.costume.palette()
   if palette.may_give(target, search.tints) {
     able = tile.either(search.tinted, tile.all_if(palette.may_have(@wanted)))
-    covered = tile.both(tile.both(search.open, drawn.opaque), able)
+    covered = tile.both(tile.both(search.open, met.drawn.opaque), able)
     if not tile.is_empty(covered) {
       sources = @scene.layers.sprites.at(met.key).area_of(palette.sources_of(target, search.tints))
       search.found = tile.either(search.found, tile.both(covered, here.mask(sources)))
@@ -251,39 +234,31 @@ inline fn Question.meet_sprite(
     }
   }
 
-  prove every pixel: Pixel {
-    if pixel.tile() == here
-        and @is_pending(before, layer + 1, pixel)
-        and sprite.ink_at(pixel).is_opaque() {
-      search.has_found(pixel)
-    }
-  }
-
-  search.open = tile.without(search.open, drawn.opaque)
-  soft = tile.both(search.open, drawn.shown)
-  search.tinted = tile.either(search.tinted, soft)
-
-  // Even the opaque texels of a faded sprite are tints.
-  tints = if met.is_faded { palette.whole } else { palette.translucent }
-
-  // An `if` here would often be mispredicted.
-  search.tints |= tints.reach(target) * u32(Int(not tile.is_empty(soft)))
-  prove every pixel: Pixel {
-    if pixel.tile() == here
-        and @is_pending(before, layer + 1, pixel)
-        and not sprite.ink_at(pixel).is_opaque() {
-      @is_pending(search, layer, pixel)
-    }
-  } by {
-    sprite.is_in_palette(pixel)
-    spec added = if tile.is_empty(soft) { 0 } else { tints.reach(target) }
-    prove search.tints == before.tints | added
-    prove sprite.ink_at(pixel).is_clear() or target.is_beyond(sprite.color_at(pixel), added)
-    gamut.fade_stays_short(target, sprite.color_at(pixel), sprite.opacity, added)
-    tint_is_passed(self, target, before.tints, added, tile.has(before.tinted, pixel), layer, pixel)
-  }
+  search.open = tile.without(search.open, met.drawn.opaque)
 }
 
+// Tints the pixels that are still open where a sprite shows.
+inline fn Question.meet_soft_pixels(
+  self,
+  edit search: Search,
+  here: Tile,
+  target: Target,
+  met: Meeting,
+  layer: ProofOnly<Size>,
+) {
+  proved require @is_at(met, search, here, target, layer), search.has_closed(met.drawn.opaque)
+  claim @is_sound(search, here, layer)
+
+  spec before = search
+  soft = tile.both(search.open, met.drawn.shown)
+  search.tinted = tile.either(search.tinted, soft)
+
+  // An `if` here would often be mispredicted.
+  search.tints |= met.tints().reach(target) * u32(Int(not tile.is_empty(soft)))
+  proof soft_pixels_stay_pending(self, before, search, here, target, met, layer)
+}
+
+// Keeps the pixels that are still open, wherever the ground may give a match.
 inline fn Question.meet_ground(self, edit search: Search, here: Tile, target: Target) {
   proved require @is_target(target, here), @is_sound(search, here, 0)
   claim every pixel: Pixel {

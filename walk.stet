@@ -5,6 +5,12 @@ part of layers
 // A sprite, and its silhouette in the tile as it's drawn, which is after any fading.
 pub data Meeting { key: Id<Sprite>, costume: read Costume, drawn: Silhouette, is_faded: Bool }
 
+// Returns the colors of the texels that aren't drawn opaque. That's all of a faded sprite's.
+pub inline fn Meeting.tints(self) -> read Gamut {
+  palette = @costume.palette()
+  if @is_faded { palette.whole } else { palette.translucent }
+}
+
 // The first `piece_count` of the tile's pieces, and `giant_count` of the giants, are still to come.
 pub type Walk {
   pub readonly layers: read Layers,

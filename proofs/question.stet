@@ -46,6 +46,91 @@ spec fn Question.is_sound(self, search: Search, here: Tile, level: Int) -> Bool 
   }
 }
 
+// Whether a sound search has come down to the sprite that's met at this layer.
+spec fn Question.is_at(
+  self,
+  met: Meeting,
+  search: Search,
+  here: Tile,
+  target: Target,
+  layer: Int,
+) -> Bool {
+  @is_target(target, here)
+    and 0 <= layer < @scene.layers.sprites.size()
+    and @scene.layers.is_met(met, here, @asker, layer)
+    and @is_sound(search, here, layer + 1)
+}
+
+spec fn Search.has_closed(self, mask: Mask) -> Bool {
+  every pixel: Pixel { not tile.has(@open, pixel) or not tile.has(mask, pixel) }
+}
+
+proof fn opaque_texels_are_sources(
+  question: Question,
+  search: Search,
+  here: Tile,
+  target: Target,
+  met: Meeting,
+  layer: Int,
+) {
+  require question.is_at(met, search, here, target, layer)
+
+  spec (sprite, palette) = (question.scene.layers.sprites.at(met.key), met.costume.palette())
+  claim every pixel: Pixel {
+    if pixel.tile() == here
+        and question.is_pending(search, layer + 1, pixel)
+        and sprite.ink_at(pixel).is_opaque() {
+      palette.is_source(
+        sprite.color_at(pixel),
+        sprite.texel_x(pixel),
+        sprite.texel_y(pixel),
+        target,
+        search.tints,
+      ) and (tile.has(search.tinted, pixel) or palette.may_have(question.wanted))
+    }
+  } by {
+    sprite.is_in_palette(pixel)
+    opaque_ink_reaches(question, target, search, layer, pixel)
+  }
+}
+
+proof fn soft_pixels_stay_pending(
+  question: Question,
+  before: Search,
+  after: Search,
+  here: Tile,
+  target: Target,
+  met: Meeting,
+  layer: Int,
+) {
+  spec soft = tile.both(before.open, met.drawn.shown)
+  spec added = if tile.is_empty(soft) { 0 } else { met.tints().reach(target) }
+
+  require question.is_at(met, before, here, target, layer), before.has_closed(met.drawn.opaque)
+  require after
+    == Search { ..before, tinted: tile.either(before.tinted, soft), tints: before.tints | added }
+
+  spec sprite = question.scene.layers.sprites.at(met.key)
+  claim every pixel: Pixel {
+    if pixel.tile() == here and question.is_pending(before, layer + 1, pixel) {
+      question.is_pending(after, layer, pixel)
+    }
+  } by {
+    sprite.is_in_palette(pixel)
+    prove sprite.ink_at(pixel).is_clear() or target.is_beyond(sprite.color_at(pixel), added)
+    gamut.fade_stays_short(target, sprite.color_at(pixel), sprite.opacity, added)
+    tint_is_passed(
+      question,
+      target,
+      before.tints,
+      added,
+      tile.has(before.tinted, pixel),
+      layer,
+      pixel,
+    )
+  }
+}
+
 proof fn blank_layers_are_passed(
   question: Question,
   search: Search,
