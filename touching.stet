@@ -3,7 +3,7 @@
 
 pub module
 
-part rules
+part rules, proofs/rules
 
 import idmap { Id }
 import ./color
