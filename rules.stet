@@ -2,45 +2,18 @@
 
 part of touching
 
-// Rules 1 and 2: a sprite is touching a color exactly when the stage, drawn without it, has that
-// color under one of its opaque pixels.
-pub proof fn answer_agrees_with_drawing(stage: Stage, id: SpriteId, wanted: Color) {
+// Rules 1 and 2: a sprite's answer and its contact go by the stage as it's drawn without the
+// sprite, under just its opaque pixels that ask. It's proved for any Wanted, and so for a Color and
+// a Query.
+pub proof fn answer_agrees_with_drawing<W: Wanted>(stage: Stage, id: SpriteId, wanted: W) {
   claim if stage.render_without(id) returns picture
       and stage.is_touching(id, wanted) returns answer {
-    answer == any pixel: Pixel { stage.is_seen_under(id, wanted, picture, pixel) }
-  }
-}
-
-spec fn Stage.is_seen_under(
-  self,
-  id: SpriteId,
-  wanted: Color,
-  picture: Image,
-  pixel: Pixel,
-) -> Bool {
-  @has(id) and @sprite(id).color_at(pixel).is_opaque() and picture.get(pixel.x, pixel.y) == wanted
-}
-
-// The contact is just those pixels.
-pub proof fn contact_agrees_with_drawing(stage: Stage, id: SpriteId, wanted: Color) {
-  claim if stage.render_without(id) returns picture and stage.contact(id, wanted) returns contact {
-    every pixel: Pixel {
-      runs.have(contact, pixel) == stage.is_seen_under(id, wanted, picture, pixel)
-    }
-  }
-}
-
-// Rule 1, whatever the options: the answer and the contact go by that drawing, under just the
-// opaque pixels that ask.
-pub proof fn query_agrees_with_drawing(stage: Stage, id: SpriteId, wanted: Query) {
-  claim if stage.render_without(id) returns picture
-      and stage.is_touching(id, wanted) returns answer {
-    answer == any pixel: Pixel { stage.is_found_under(id, wanted, picture, pixel) }
+    answer == any pixel: Pixel { stage.is_found_under(id, wanted.query(), picture, pixel) }
   }
 
   claim if stage.render_without(id) returns picture and stage.contact(id, wanted) returns contact {
     every pixel: Pixel {
-      runs.have(contact, pixel) == stage.is_found_under(id, wanted, picture, pixel)
+      runs.have(contact, pixel) == stage.is_found_under(id, wanted.query(), picture, pixel)
     }
   }
 }
@@ -55,6 +28,23 @@ spec fn Stage.is_found_under(
   @asks_at(id, wanted, pixel)
     and picture.get(pixel.x, pixel.y) is some(seen)
     and is_sought(wanted, seen)
+}
+
+// The code calls `query` too, so this says what it has to mean. A Query is taken as it is, and a
+// Color asks for exactly that color, under any of the sprite's opaque pixels.
+pub proof fn questions_mean_what_they_say(
+  stage: Stage,
+  id: SpriteId,
+  options: Query,
+  plain: Color,
+) {
+  claim options.query() == options
+  claim if stage.render_without(id) returns picture {
+    every pixel: Pixel {
+      stage.is_found_under(id, plain.query(), picture, pixel)
+        == (stage.sprite(id).color_at(pixel).is_opaque() and picture.get(pixel.x, pixel.y) == plain)
+    }
+  }
 }
 
 // Rule 2: a sprite never touches itself. With no other sprite at a pixel, it can only touch the
@@ -89,7 +79,12 @@ pub proof fn hidden_color_is_not_touched(stage: Stage, id: SpriteId, lid: Sprite
 }
 
 // Rule 5: an opaque highlight is on every pixel of the contact, and the rest is the usual drawing.
-pub proof fn highlight_is_the_contact(stage: Stage, id: SpriteId, wanted: Color, highlight: Color) {
+pub proof fn highlight_is_the_contact<W: Wanted>(
+  stage: Stage,
+  id: SpriteId,
+  wanted: W,
+  highlight: Color,
+) {
   require stage.has(id), highlight.is_opaque()
   claim if stage.render() returns usual
       and stage.contact(id, wanted) returns contact
@@ -97,20 +92,6 @@ pub proof fn highlight_is_the_contact(stage: Stage, id: SpriteId, wanted: Color,
     every pixel: Pixel {
       picture.get(pixel.x, pixel.y)
         == if runs.have(contact, pixel) { some(highlight) } else { usual.get(pixel.x, pixel.y) }
-    }
-  }
-}
-
-// So it is whatever the options.
-pub proof fn highlight_follows_query(stage: Stage, id: SpriteId, wanted: Query, highlight: Color) {
-  require stage.has(id), highlight.is_opaque()
-  claim if stage.render() returns usual
-      and stage.render_without(id) returns without
-      and stage.render_contact(id, wanted, highlight) returns picture {
-    every pixel: Pixel {
-      is_found = stage.is_found_under(id, wanted, without, pixel)
-      picture.get(pixel.x, pixel.y)
-        == if is_found { some(highlight) } else { usual.get(pixel.x, pixel.y) }
     }
   }
 }
