@@ -1,20 +1,18 @@
 # Notes
 
 ## Rules that must always hold
-1. My sprite is touching blue exactly when the stage, drawn without my sprite, has blue under one of its opaque pixels. Whatever the options, its answer, contact and highlight agree exactly with that drawing, looked at under just its opaque pixels that ask.
-2. Only my sprite's opaque pixels touch. Its holes and soft edges don't, and it never touches itself.
-3. Blue that's hidden behind another opaque sprite doesn't count.
-4. Asking never changes the picture.
-5. The highlight shows every pixel of the contact, and no others.
-6. Nothing that my program does to a sprite or the pen crashes the stage, and a change that's refused changes nothing.
-7. A sprite that's mirrored, or turned by whole quarter turns, draws and touches exactly as it would if I had flipped or turned its picture and its center beforehand, and left the sprite unturned. So one whose picture is the same both ways never moves.
-8. With a tolerance of 0 and no other option, I get the contact with exactly that color. Raising either tolerance never loses a pixel of the contact with a color.
-9. Each asking pixel that's on the stage is in the contact with a color, or in the contact with anything but that color at the same tolerance, and never in both.
-10. My faded sprite is drawn and stamped exactly as if I had faded its costume's picture beforehand.
-11. Fading my sprite never changes the answers or the contacts that it gets, whatever the options.
-12. Setting its opacity back to 255 leaves no trace of the fade, apart from any stamps that it made.
-13. A hair's difference from a whole or a half position never moves my pen line.
-14. Painting a pixel 255 times with the same ink or stamp leaves exactly that color on it, opaque, unless the alpha is 0.
+1. My sprite is touching blue exactly when the stage, drawn without my sprite, has exactly that blue under one of its opaque pixels. So its holes and soft edges don't touch, it never touches itself, and blue that's hidden behind another opaque sprite doesn't count. Whatever the options, its answer and its contact agree with that drawing, under just its opaque pixels that ask.
+2. The highlight shows every pixel of the contact, and no others.
+3. Asking never changes the picture.
+4. Raising either tolerance never loses a pixel of the contact with a color.
+5. Each asking pixel that's on the stage is in the contact with a color, or in the contact with anything but that color at the same tolerance, and never in both.
+6. My faded sprite is drawn and stamped exactly as if I had faded its costume's picture beforehand.
+7. Fading my sprite never changes the answers or the contacts that it gets, whatever the options.
+8. Setting its opacity back to 255 leaves no trace of the fade, apart from any stamps that it made.
+9. A hair's difference from a whole or a half position never moves my pen line.
+10. Painting a pixel 255 times with the same ink or stamp leaves exactly that color on it, opaque, unless the alpha is 0.
+11. A sprite that's mirrored, or turned by whole quarter turns, draws and touches exactly as it would if I had flipped or turned its picture and its center beforehand, and left the sprite unturned. So one whose picture is the same both ways never moves.
+12. Nothing that my program does to a sprite or the pen crashes the stage, and a change that's refused changes nothing.
 
 ## Other rules
 - Only an alpha of 255 is opaque, and only such pixels of the asking sprite's costume touch, whatever its opacity. A sprite whose costume is translucent all over never touches anything.

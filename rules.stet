@@ -1,10 +1,14 @@
-// The rules of NOTES.md, stated about the calls that a program makes and the pictures that it gets.
+// The rules of NOTES.md, in its order, stated about the calls that a program makes and the pictures
+// that it gets. Each is followed by the terms that it uses. Their lemmas are in proofs/rules.stet.
+//
+// Two rules aren't here. The compiler enforces rule 3, and rule 11 is only tested.
 
 part of touching
 
-// Rules 1 and 2: a sprite's answer and its contact go by the stage as it's drawn without the
-// sprite, under just its opaque pixels that ask. It's proved for any Wanted, and so for a Color and
-// a Query.
+// ---- Answers, contacts and highlights ----
+
+// Rule 1: a sprite's answer and its contact go by the stage as it's drawn without the sprite, under
+// just its opaque pixels that ask. It's proved for any Wanted, and so for a Color and for a Query.
 pub proof fn answer_agrees_with_drawing<W: Wanted>(stage: Stage, id: SpriteId, wanted: W) {
   claim if stage.render_without(id) returns picture
       and stage.is_touching(id, wanted) returns answer {
@@ -30,8 +34,8 @@ spec fn Stage.is_found_under(
     and is_sought(wanted, seen)
 }
 
-// The code calls `query` too, so this says what it has to mean. A Query is taken as it is, and a
-// Color asks for exactly that color, under any of the sprite's opaque pixels.
+// Rule 1: the code calls `query` too, so this says what it has to mean. A Query is taken as it is,
+// and a Color asks for exactly that color, under any of the sprite's opaque pixels.
 pub proof fn questions_mean_what_they_say(
   stage: Stage,
   id: SpriteId,
@@ -47,7 +51,15 @@ pub proof fn questions_mean_what_they_say(
   }
 }
 
-// Rule 2: a sprite never touches itself. With no other sprite at a pixel, it can only touch the
+// Rule 1: a query with no options has the contact of its plain color.
+pub proof fn no_options_change_nothing(stage: Stage, id: SpriteId, wanted: Color) {
+  claim if stage.contact(id, wanted) returns plain
+      and stage.contact(id, Query { color: wanted, tolerance: 0 }) returns contact {
+    every pixel: Pixel { runs.have(contact, pixel) == runs.have(plain, pixel) }
+  }
+}
+
+// Rule 1: a sprite never touches itself. With no other sprite at a pixel, it can only touch the
 // backdrop and the pen there, whatever its own colors are.
 pub proof fn sprite_never_touches_itself(stage: Stage, id: SpriteId, wanted: Query) {
   claim every pixel: Pixel {
@@ -59,7 +71,7 @@ pub proof fn sprite_never_touches_itself(stage: Stage, id: SpriteId, wanted: Que
   }
 }
 
-// Rule 3: where another sprite is opaque, isn't faded and has no third one in front of it, only its
+// Rule 1: where another sprite is opaque, isn't faded and has no third one in front of it, only its
 // own color can be touched, whatever is behind it.
 pub proof fn hidden_color_is_not_touched(stage: Stage, id: SpriteId, lid: SpriteId, wanted: Query) {
   require lid != id, stage.has(lid), stage.sprite(lid).is_visible
@@ -78,7 +90,17 @@ pub proof fn hidden_color_is_not_touched(stage: Stage, id: SpriteId, lid: Sprite
   }
 }
 
-// Rule 5: an opaque highlight is on every pixel of the contact, and the rest is the usual drawing.
+// Whether each sprite that shows at a pixel, apart from this one, is in a layer below `level`.
+spec fn Stage.others_are_below(self, id: SpriteId, level: Int, pixel: Pixel) -> Bool {
+  every key: Id<Sprite> {
+    if key != id.key and @layers.sprites.has(key) {
+      other = @layers.sprites.at(key)
+      other.layer < level or not other.is_visible or other.color_at(pixel).is_clear()
+    }
+  }
+}
+
+// Rule 2: an opaque highlight is on every pixel of the contact, and the rest is the usual drawing.
 pub proof fn highlight_is_the_contact<W: Wanted>(
   stage: Stage,
   id: SpriteId,
@@ -96,27 +118,9 @@ pub proof fn highlight_is_the_contact<W: Wanted>(
   }
 }
 
-// Rule 6: the calls' own claims say that they refuse just what isn't in range. These are the
-// ranges, in the README's numbers and not the code's, so that a slip in a limit can't change both.
-pub proof fn ranges_are_as_documented(point: Point, pose: Pose, wanted: Query) {
-  claim point.is_in_range() == (-1e9 <= point.x <= 1e9 and -1e9 <= point.y <= 1e9)
-  claim pose.is_in_range()
-    == (-1e9 <= pose.x <= 1e9
-      and -1e9 <= pose.y <= 1e9
-      and pose.degrees.is_finite()
-      and 0.0 <= pose.size <= 16_384.0)
-  claim wanted.is_in_range() == (0 <= wanted.tolerance <= 255 and 0 <= wanted.own_tolerance <= 255)
-}
+// ---- A query's options ----
 
-// Rule 8: a query with no options has the contact of its plain color.
-pub proof fn no_options_change_nothing(stage: Stage, id: SpriteId, wanted: Color) {
-  claim if stage.contact(id, wanted) returns plain
-      and stage.contact(id, Query { color: wanted, tolerance: 0 }) returns contact {
-    every pixel: Pixel { runs.have(contact, pixel) == runs.have(plain, pixel) }
-  }
-}
-
-// Rule 8: raising either tolerance never loses a pixel of the contact with a color.
+// Rule 4: raising either tolerance never loses a pixel of the contact with a color.
 pub proof fn tolerance_loses_nothing(
   stage: Stage,
   id: SpriteId,
@@ -134,7 +138,7 @@ pub proof fn tolerance_loses_nothing(
   }
 }
 
-// Rule 9: a pixel that asks is in just one of the contacts with a color and with anything but it.
+// Rule 5: a pixel that asks is in just one of the contacts with a color and with anything but it.
 // Any other pixel, such as one that's off the stage, is in neither.
 pub proof fn anything_but_is_the_rest(stage: Stage, id: SpriteId, wanted: Query) {
   claim if stage.contact(id, Query { ..wanted, is_anything_but: false }) returns on
@@ -146,24 +150,9 @@ pub proof fn anything_but_is_the_rest(stage: Stage, id: SpriteId, wanted: Query)
   }
 }
 
-// Whether a color is another one, faded. This is the README's rule, and no code calls it.
-spec fn is_faded(shade: Color, original: Color, opacity: Int) -> Bool {
-  shade.red() == original.red()
-    and shade.green() == original.green()
-    and shade.blue() == original.blue()
-    and -255 < 2 * (255 * shade.alpha() - original.alpha() * opacity) < 255
-}
+// ---- Fading ----
 
-// Whether a costume has the same size and center as a sprite's, and its picture already faded.
-spec fn is_faded_by_hand(outfit: Costume, faded: Sprite) -> Bool {
-  outfit.has_frame_of(faded.costume) and every y in 0..outfit.height() {
-    every x in 0..outfit.width() {
-      is_faded(outfit.source().color_at(x, y), faded.costume.source().color_at(x, y), faded.opacity)
-    }
-  }
-}
-
-// Rule 10: a faded sprite is drawn as it would be unfaded, in a costume that was faded by hand. It
+// Rule 6: a faded sprite is drawn as it would be unfaded, in a costume that was faded by hand. It
 // has the same ink too, which is what `stamp` claims to paint.
 pub proof fn fade_is_a_faded_picture(stage: Stage, by_hand: Stage, id: SpriteId, outfit: Costume) {
   require stage.has(id), by_hand.alters_only(stage, id)
@@ -190,15 +179,28 @@ pub proof fn fade_is_a_faded_picture(stage: Stage, by_hand: Stage, id: SpriteId,
   }
 }
 
-// Whether `set_opacity` could have made this stage from the other.
-spec fn Stage.fades_only(self, before: Stage, id: SpriteId) -> Bool {
-  if not before.has(id) or not @has(id) { return false }
-  was = before.sprite(id)
-  @names(id, was.costume, was.pose, was.is_visible, @sprite(id).opacity)
-    and @alters_only(before, id)
+// Whether a costume has the same size and center as a sprite's, and its picture already faded.
+spec fn is_faded_by_hand(outfit: Costume, faded: Sprite) -> Bool {
+  outfit.has_frame_of(faded.costume) and every y in 0..outfit.height() {
+    every x in 0..outfit.width() {
+      is_faded(outfit.source().color_at(x, y), faded.costume.source().color_at(x, y), faded.opacity)
+    }
+  }
 }
 
-// Rule 11: fading a sprite changes none of its answers or contacts.
+// Whether a color is another one, faded. This is the README's rule, and no code calls it.
+spec fn is_faded(shade: Color, original: Color, opacity: Int) -> Bool {
+  shade.red() == original.red()
+    and shade.green() == original.green()
+    and shade.blue() == original.blue()
+    and -255 < 2 * (255 * shade.alpha() - original.alpha() * opacity) < 255
+}
+
+spec fn is_same_picture(a: Image, b: Image) -> Bool {
+  every pixel: Pixel { a.get(pixel.x, pixel.y) == b.get(pixel.x, pixel.y) }
+}
+
+// Rule 7: fading a sprite changes none of its answers or contacts.
 pub proof fn fade_changes_no_answer(before: Stage, after: Stage, id: SpriteId, wanted: Query) {
   require after.fades_only(before, id)
   claim if before.is_touching(id, wanted) returns was
@@ -217,7 +219,15 @@ pub proof fn fade_changes_no_answer(before: Stage, after: Stage, id: SpriteId, w
   }
 }
 
-// Rule 12: a stage has no memory of fades. If two have the same backdrop and pen layer, and their
+// Whether `set_opacity` could have made this stage from the other.
+spec fn Stage.fades_only(self, before: Stage, id: SpriteId) -> Bool {
+  if not before.has(id) or not @has(id) { return false }
+  was = before.sprite(id)
+  @names(id, was.costume, was.pose, was.is_visible, @sprite(id).opacity)
+    and @alters_only(before, id)
+}
+
+// Rule 8: a stage has no memory of fades. If two have the same backdrop and pen layer, and their
 // sprites read back the same, they give the same drawing, answers and contacts.
 pub proof fn fade_leaves_no_trace(unfaded: Stage, restored: Stage, id: SpriteId, wanted: Query) {
   require restored.alters_only(unfaded, id), restored.keeps(unfaded, id)
@@ -242,16 +252,9 @@ pub proof fn fade_leaves_no_trace(unfaded: Stage, restored: Stage, id: SpriteId,
   }
 }
 
-// Whether two coordinates are the same, or are both a hair from one whole or half number. The
-// prover's own room for rounding keeps this just short of 2^-17, so that last sliver is only
-// tested.
-spec fn are_alike(a: F64, b: F64) -> Bool {
-  identical(a, b) or any halves in -2_000_000_000..=2_000_000_000 {
-    (a - F64(halves) / 2.0).abs() <= 0.000007 and (b - F64(halves) / 2.0).abs() <= 0.000007
-  }
-}
+// ---- The pen ----
 
-// Rule 13: a hair's difference from a whole or a half position gives the same line, which is all
+// Rule 9: a hair's difference from a whole or a half position gives the same line, which is all
 // that `draw_line` goes by.
 pub proof fn hair_moves_no_line(from: Point, to: Point, start: Point, end: Point, width: Int) {
   require are_alike(from.x, start.x), are_alike(from.y, start.y)
@@ -262,16 +265,16 @@ pub proof fn hair_moves_no_line(from: Point, to: Point, start: Point, end: Point
   }
 }
 
-// Whether `draw_line` or `stamp` could have made each stage from the one before, by painting a
-// pixel with this ink.
-spec fn are_coats(stages: [Stage], pixel: Pixel, ink: Color) -> Bool {
-  every n in 1..stages.size {
-    pixel.is_in(stages[n].ground.bounds)
-      and stages[n].ground.is_inked(stages[n - 1].ground, pixel, ink)
+// Whether two coordinates are the same, or are both a hair from one whole or half number. The
+// prover's own room for rounding keeps this just short of 2^-17, so that last sliver is only
+// tested.
+spec fn are_alike(a: F64, b: F64) -> Bool {
+  identical(a, b) or any halves in -2_000_000_000..=2_000_000_000 {
+    (a - F64(halves) / 2.0).abs() <= 0.000007 and (b - F64(halves) / 2.0).abs() <= 0.000007
   }
 }
 
-// Rule 14: 255 coats or more leave exactly the ink's color, opaque, whatever was there before.
+// Rule 10: 255 coats or more leave exactly the ink's color, opaque, whatever was there before.
 pub proof fn coats_reach_their_ink(stages: [Stage], ink: Color) {
   require stages.size > 255, ink.alpha() > 0
 
@@ -285,16 +288,25 @@ pub proof fn coats_reach_their_ink(stages: [Stage], ink: Color) {
   }
 }
 
-spec fn is_same_picture(a: Image, b: Image) -> Bool {
-  every pixel: Pixel { a.get(pixel.x, pixel.y) == b.get(pixel.x, pixel.y) }
+// Whether `draw_line` or `stamp` could have made each stage from the one before, by painting a
+// pixel with this ink.
+spec fn are_coats(stages: [Stage], pixel: Pixel, ink: Color) -> Bool {
+  every n in 1..stages.size {
+    pixel.is_in(stages[n].ground.bounds)
+      and stages[n].ground.is_inked(stages[n - 1].ground, pixel, ink)
+  }
 }
 
-// Whether each sprite that shows at a pixel, apart from this one, is in a layer below `level`.
-spec fn Stage.others_are_below(self, id: SpriteId, level: Int, pixel: Pixel) -> Bool {
-  every key: Id<Sprite> {
-    if key != id.key and @layers.sprites.has(key) {
-      other = @layers.sprites.at(key)
-      other.layer < level or not other.is_visible or other.color_at(pixel).is_clear()
-    }
-  }
+// ---- Refusals ----
+
+// Rule 12: the calls' own claims say that they refuse just what isn't in range. These are the
+// ranges, in the README's numbers and not the code's, so that a slip in a limit can't change both.
+pub proof fn ranges_are_as_documented(point: Point, pose: Pose, wanted: Query) {
+  claim point.is_in_range() == (-1e9 <= point.x <= 1e9 and -1e9 <= point.y <= 1e9)
+  claim pose.is_in_range()
+    == (-1e9 <= pose.x <= 1e9
+      and -1e9 <= pose.y <= 1e9
+      and pose.degrees.is_finite()
+      and 0.0 <= pose.size <= 16_384.0)
+  claim wanted.is_in_range() == (0 <= wanted.tolerance <= 255 and 0 <= wanted.own_tolerance <= 255)
 }
