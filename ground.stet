@@ -326,19 +326,26 @@ pub spec fn Ground.is_inked(self, before: Ground, pixel: Pixel, ink: Color) -> B
 
 inline fn Ground.mark(edit self, here: Tile, strip: Strip, inks: Colors) {
   proved require here.is_in(tile.covering(@bounds))
+  proved require every pixel: Pixel {
+    ink = Color.of_bits(inks[pixel.lane()])
+    if pixel.tile() == here and pixel.strip() == strip and ink.is_clear() { ink == color.clear }
+  }
+
   claim @has_backdrop_of(old self)
   claim every pixel: Pixel {
-    ink = if pixel.tile() == here and pixel.strip() == strip {
-      Color.of_bits(inks[pixel.lane()])
-    } else {
-      color.clear
-    }
-
-    if ink == color.clear or not ink.is_clear() { @is_inked(old self, pixel, ink) }
+    is_in_strip = pixel.tile() == here and pixel.strip() == strip
+    @is_inked(
+      old self,
+      pixel,
+      if is_in_strip { Color.of_bits(inks[pixel.lane()]) } else { color.clear },
+    )
   }
 
   at = here.index(@across)
   edit marks = @pen[at]
+
+  // An unmarked strip is all `clear`, and a coat on that is the ink itself. But a clear ink has to
+  // leave its pixel as it was, so this shortcut needs each of those to be exactly `clear`.
   colors = if marks.has(strip) { color.strip_coating(inks, marks.at(strip)) } else { inks }
   marks.put(strip, colors)
   @gamuts[at].add_strip(colors)
