@@ -15,7 +15,7 @@ import ./color { Color }
 import ./shades { Shades }
 import ./tile { Colors, strip_width }
 
-const direction_count = 32
+pub const direction_count = 32
 
 // A direction has a weight for red, green and blue. These are the first half, and the rest are
 // their opposites. Each direction's weights come to at most 4, without their signs.
@@ -249,5 +249,5 @@ pub proof fn has_every_direction(a: Directions, b: Directions) {
   }
 
   claim ((a | b) == all_directions)
-    == every k in 0..32 { has_bit32(a, k) or has_bit32(b, k) } by bits
+    == every k in 0..direction_count { has_bit32(a, k) or has_bit32(b, k) } by bits
 }

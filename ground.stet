@@ -7,7 +7,7 @@ import ./image { Image }
 import ./sheet { Patchwork, Sheet }
 import ./sprite { Sprite }
 import ./stroke { Stroke }
-import ./tile { Colors, Pixel, Pixels, Strip, Tile, strip_width }
+import ./tile { Colors, Pixel, Pixels, Strip, Tile, strip_count, strip_width }
 
 // Each list has an item for each tile, band by band.
 pub type Ground {
@@ -28,11 +28,11 @@ pub type Ground {
   }
 
 spec fn has_sheet(shades: Gamut, sheet: Sheet) -> Bool {
-  every strip in 0..32 { shades.has_strip(sheet.get(strip)) }
+  every strip in 0..strip_count { shades.has_strip(sheet.get(strip)) }
 }
 
 spec fn has_marks(shades: Gamut, marks: Patchwork) -> Bool {
-  every strip in 0..32 { shades.has_strip(marks.get(strip)) }
+  every strip in 0..strip_count { shades.has_strip(marks.get(strip)) }
 }
 
 // The colors of the two layers at a pixel. Off the stage, they're clear.
@@ -123,11 +123,11 @@ inline fn cut_sheet(backdrop: Image, here: Tile) -> (Sheet, Gamut) {
 
   var sheet = Sheet(), shades = no_colors
   for strip in tile.strips_in(here.strips_on(Rect.of_image(backdrop))) {
-    invariant every other in 0..32 {
+    invariant every other in 0..strip_count {
       if _rest.has(other) { here.pixel_at(other, 0).is_in(bounds) }
     }
 
-    invariant has_sheet(shades, sheet) and every other in 0..32 {
+    invariant has_sheet(shades, sheet) and every other in 0..strip_count {
       if _rest.has(other) { sheet.lacks(other) }
     }
 
@@ -205,7 +205,7 @@ pub inline fn Ground.read_strips(self, here: Tile, strips: u32, edit pixels: Pix
   marks = @pen[here.index(@across)]
   spec bare = pixels
   for strip in tile.strips_in(strips & marks.strips) {
-    invariant every other in 0..32 {
+    invariant every other in 0..strip_count {
       is_marked = has_bit32(strips, other) and marks.has(other)
       (is_marked or not _rest.has(other))
         and pixels[other]

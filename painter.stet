@@ -10,7 +10,7 @@ import ./geometry { Rect }
 import ./image { Image }
 import ./scene { Scene, clear_layers_change_nothing }
 import ./sprite { Sprite }
-import ./tile { Mask, Pixel, Pixels, Tile }
+import ./tile { Mask, Pixel, Pixels, Tile, strip_count }
 
 // `pixels` has the colors from the last call of `paint`.
 pub type Painter { pub readonly pixels: Pixels, scratch: Pixels, exposures: List<Exposure> }
@@ -176,7 +176,7 @@ inline fn copy_tile(pixels: Pixels, here: Tile, edit picture: Image) {
   }
 
   for strip in tile.strips_in(here.strips_on(Rect.of_image(picture))) {
-    invariant every other in 0..32 {
+    invariant every other in 0..strip_count {
       if _rest.has(other) { here.pixel_at(other, 0).is_in(bounds) }
     }
 

@@ -122,7 +122,7 @@ fn add_row(edit runs: List<Run>, left: Int, y: Int, row: u32) {
 }
 
 proof fn is_next_run(row: u32, from: Int, gap: Int, count: Int) {
-  require 0 <= from <= 32
+  require 0 <= from <= tile.width
 
   spec rest = u64(row) >> from
 
@@ -131,9 +131,9 @@ proof fn is_next_run(row: u32, from: Int, gap: Int, count: Int) {
     0 <= gap < 64,
     count == (~(rest >> gap)).trailing_zeros()
 
-  claim count > 0 and from + gap + count <= 32
+  claim count > 0 and from + gap + count <= tile.width
   claim rest >> (gap + count) == u64(row) >> (from + gap + count)
-  claim every k in 0..32 {
+  claim every k in 0..tile.width {
     if from <= k < from + gap + count { has_bit32(row, k) == (k >= from + gap) }
   }
 }

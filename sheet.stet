@@ -1,7 +1,7 @@
 // Compact ways to keep the colors of a tile.
 
 import masks
-import ./tile { Colors, Pixels, Strip, strip_width }
+import ./tile { Colors, Pixels, Strip, strip_count, strip_width }
 
 // The colors of just some of a tile's strips, in order. `strips` has a bit for each of those.
 pub type Patchwork { pub readonly strips: u32, pub readonly colors: List<Colors> }
@@ -27,8 +27,8 @@ pub inline fn Patchwork.at(self, strip: Strip) -> Colors {
 }
 
 pub inline fn Patchwork.put(edit self, strip: Strip, colors: Colors) {
-  claim every other in 0..32 { @has(other) == (other == strip or (old self).has(other)) }
-  claim every other in 0..32 {
+  claim every other in 0..strip_count { @has(other) == (other == strip or (old self).has(other)) }
+  claim every other in 0..strip_count {
     @get(other) == if other == strip { colors } else { (old self).get(other) }
   }
 
@@ -53,17 +53,17 @@ proof fn places_after_adding(strips: u32, strip: Strip) {
   spec more = strips | (u32(1) << strip)
   spec is_new = not has_bit32(strips, strip)
   claim more.count_ones() == strips.count_ones() + Int(is_new)
-  claim every other in 0..32 {
+  claim every other in 0..strip_count {
     place_of(more, other) == place_of(strips, other) + Int(is_new and other > strip)
   }
 
-  claim every other in 0..32 {
+  claim every other in 0..strip_count {
     if other < strip {
       place_of(strips, other) + Int(has_bit32(strips, other)) <= place_of(strips, strip)
     }
   }
 
-  claim every other in 0..32 {
+  claim every other in 0..strip_count {
     if other > strip {
       place_of(strips, strip) + Int(not is_new) <= place_of(strips, other)
     }
@@ -72,7 +72,7 @@ proof fn places_after_adding(strips: u32, strip: Strip) {
 
 // All of a tile's colors. A strip of a drawing or a gradient seldom has more than four, and then it
 // takes 20 bytes in place of 64.
-pub type Sheet { simple: [SimpleStrip; 2 * tile.height], detailed: Patchwork }
+pub type Sheet { simple: [SimpleStrip; strip_count], detailed: Patchwork }
 
 // `picks` has two bits for each pixel, which choose its color.
 type SimpleStrip { colors: [u32; 4] = [0; 4], picks: u32 = 0 }
@@ -89,15 +89,15 @@ pub spec fn Sheet.lacks(self, strip: Strip) -> Bool {
 }
 
 pub fn Sheet.new() -> Sheet {
-  claim every strip in 0..32 { result.lacks(strip) }
+  claim every strip in 0..strip_count { result.lacks(strip) }
 
-  Sheet { simple: [SimpleStrip {}; 2 * tile.height], detailed: Patchwork() }
+  Sheet { simple: [SimpleStrip {}; strip_count], detailed: Patchwork() }
 }
 
 pub inline fn Sheet.add(edit self, strip: Strip, colors: Colors) {
   proved require @lacks(strip)
   claim @get(strip) == colors
-  claim every other in 0..32 {
+  claim every other in 0..strip_count {
     other == strip
       or @get(other) == (old self).get(other) and @lacks(other) == (old self).lacks(other)
   }
@@ -148,12 +148,12 @@ proof fn picks_are_added(picks: u32, same: u16, pick: Int) {
 
 // Copies the given strips into `pixels`.
 pub inline fn Sheet.read_strips(self, strips: u32, edit pixels: Pixels) {
-  claim every strip in 0..32 {
+  claim every strip in 0..strip_count {
     if has_bit32(strips, strip) { pixels[strip] == @get(strip) }
   }
 
   for strip in tile.strips_in(strips & ~@detailed.strips) {
-    invariant every other in 0..32 {
+    invariant every other in 0..strip_count {
       if has_bit32(strips, other) and not @detailed.has(other) and not _rest.has(other) {
         pixels[other] == @get(other)
       }
@@ -163,7 +163,7 @@ pub inline fn Sheet.read_strips(self, strips: u32, edit pixels: Pixels) {
   }
 
   for strip in tile.strips_in(strips & @detailed.strips) {
-    invariant every other in 0..32 {
+    invariant every other in 0..strip_count {
       if _rest.has(other) {
         @detailed.has(other)
       } else {

@@ -392,8 +392,18 @@ inline fn Silhouette.add_block(edit self, block: Block, left: Int) {
       and tile.has(@opaque, pixel) == (tile.has(before.opaque, pixel) or (code & opaque_bit) != 0)
   } by {
     rows_have_codes(block, pixel.x % 16, pixel.y % 16)
-    row_is_added(before.shown[pixel.y % 16], shown_row(block, pixel.y % 16), left, pixel.x % 32)
-    row_is_added(before.opaque[pixel.y % 16], opaque_row(block, pixel.y % 16), left, pixel.x % 32)
+    row_is_added(
+      before.shown[pixel.y % 16],
+      shown_row(block, pixel.y % 16),
+      left,
+      pixel.x % tile.width,
+    )
+    row_is_added(
+      before.opaque[pixel.y % 16],
+      opaque_row(block, pixel.y % 16),
+      left,
+      pixel.x % tile.width,
+    )
   }
 }
 

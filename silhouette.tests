@@ -27,9 +27,9 @@ fn expect_exact(image: Image, pose: Pose) {
   expect silhouettes.size == 9
   for at, silhouette in silhouettes {
     var expected = Silhouette {}
-    for row in 0..16 {
-      for bit in 0..32 {
-        (x, y) = (at % 3 * 32 + bit, at / 3 * 16 + row)
+    for row in 0..tile.height {
+      for bit in 0..tile.width {
+        (x, y) = (at % 3 * tile.width + bit, at / 3 * tile.height + row)
         if not placement.area.has(x, y) { continue }
         (u, v) = placement.texel_at(x, y)
         texel = image.get(u, v) else continue

@@ -11,7 +11,7 @@ import ./geometry { Rect }
 import ./image { Image, max_side }
 import ./placement { Placement, Pose, Ramp, room_of, texel_of }
 import ./silhouette { Silhouette, Tracer }
-import ./tile { Mask, Pixel, Pixels, Tile, strip_width }
+import ./tile { Mask, Pixel, Pixels, Tile, strip_count, strip_width }
 
 pub type Sprite {
   pub layer: Size,
@@ -186,7 +186,7 @@ pub inline fn Sprite.sample(self, here: Tile, mask: Mask, edit pixels: Pixels) {
 
   // Two short loops overlap their strips better than one long one.
   @find_texels(here, mask, edit pixels)
-  prove every strip in 0..32 {
+  prove every strip in 0..strip_count {
     every k in 0..strip_width {
       if has_bit32(tile.strips_of(mask), strip) {
         pixels[strip][k] == @index_at(mask, here.pixel_at(strip, k))
@@ -256,7 +256,7 @@ inline fn Sprite.find_texels(self, here: Tile, mask: Mask, edit indexes: Pixels)
     part = tile.part_in(mask, strip)
     spec before = indexes
     for k in 0..strip_width {
-      invariant every other in 0..32 { other == strip or indexes[other] == before[other] }
+      invariant every other in 0..strip_count { other == strip or indexes[other] == before[other] }
       invariant every j in 0..k {
         indexes[strip][j] == @index_at(mask, here.pixel_at(strip, j))
       }
@@ -285,16 +285,16 @@ inline fn Sprite.find_texels(self, here: Tile, mask: Mask, edit indexes: Pixels)
 }
 
 // The texel and the room at the first pixel of each strip of a tile.
-type Starts { texels: [i32; 2 * tile.height], rooms: [u32; 2 * tile.height] }
+type Starts { texels: [i32; strip_count], rooms: [u32; strip_count] }
 
 inline fn strip_starts(ramp: Ramp, here: Tile) -> Starts {
-  claim every strip in 0..32 {
+  claim every strip in 0..strip_count {
     result.texels[strip] == texel_of(start_of(ramp, here, strip))
       and result.rooms[strip] == room_of(start_of(ramp, here, strip))
   }
 
   downward = ramp.lattice(tile.height, 1)
-  var starts = Starts { texels: [0; 2 * tile.height], rooms: [0; 2 * tile.height] }
+  var starts = Starts { texels: [0; strip_count], rooms: [0; strip_count] }
   for half in 0..2 {
     first = ramp.at(here.left() + half * strip_width, here.top())
     (texels, rooms) = (downward.texels(first), downward.rooms(first))

@@ -2,7 +2,7 @@
 // each texel in place of four.
 
 import ./color { Color }
-import ./tile { Pixels, Strip, Strips, strip_width }
+import ./tile { Pixels, Strip, Strips, strip_count, strip_width }
 
 // If there are `picks`, each chooses one of `colors`. Otherwise `colors` has every texel.
 pub type Texels { colors: List<u32>, picks: List<u8> }
@@ -61,13 +61,13 @@ pub fn Texels.at(self, index: Int) -> Color {
 
 // Replaces each index in the given strips with the color there.
 pub inline fn Texels.look_up(self, strips: u32, edit pixels: Pixels) {
-  proved require every strip in 0..32 {
+  proved require every strip in 0..strip_count {
     every k in 0..strip_width {
       if has_bit32(strips, strip) { pixels[strip][k] < @size() }
     }
   }
 
-  claim every strip in 0..32 {
+  claim every strip in 0..strip_count {
     every k in 0..strip_width {
       if has_bit32(strips, strip) { @has_at((old pixels)[strip][k], pixels[strip][k]) }
     }
@@ -110,7 +110,7 @@ spec fn Texels.has_looked_up(
   indexes: Pixels,
   pixels: Pixels,
 ) -> Bool {
-  every strip in 0..32 {
+  every strip in 0..strip_count {
     if rest.has(strip) {
       has_bit32(strips, strip) and pixels[strip] == indexes[strip]
     } else {
@@ -122,7 +122,7 @@ spec fn Texels.has_looked_up(
 
 // Whether just the first `count` of one strip have been looked up.
 spec fn Texels.has_begun(self, strip: Strip, count: Int, indexes: Pixels, pixels: Pixels) -> Bool {
-  (every other in 0..32 { other == strip or pixels[other] == indexes[other] })
+  (every other in 0..strip_count { other == strip or pixels[other] == indexes[other] })
     and every k in 0..strip_width {
       if k < count {
         @has_at(indexes[strip][k], pixels[strip][k])

@@ -217,14 +217,15 @@ pub Tiles is Iterator {
 
 // Colors are sampled a strip at a time, which is half a row. The left halves are numbered first.
 pub const strip_width = 16
+pub const strip_count = width / strip_width * height
 
-pub type Strip = Int where 0 <= it < 2 * height
+pub type Strip = Int where 0 <= it < strip_count
 
 // The bits of each color, since vectors can't hold records.
 pub type Colors = [u32; strip_width]
-pub type Pixels = [Colors; 2 * height]
+pub type Pixels = [Colors; strip_count]
 
-pub const blank: Pixels = [[0; strip_width]; 2 * height]
+pub const blank: Pixels = [[0; strip_width]; strip_count]
 
 pub spec fn color_in(pixels: Pixels, pixel: Pixel) -> Color {
   Color.of_bits(pixels[pixel.strip()][pixel.lane()])
@@ -259,7 +260,10 @@ pub inline fn strips_of(mask: Mask) -> u32 {
 // Returns a bit for each of the tile's strips that starts on the stage.
 pub inline fn Tile.strips_on(self, stage: Rect) -> u32 {
   proved require is_stage(stage)
-  claim every strip in 0..32 { has_bit32(result, strip) == @pixel_at(strip, 0).is_in(stage) }
+  claim every strip in 0..strip_count {
+    has_bit32(result, strip) == @pixel_at(strip, 0).is_in(stage)
+  }
+
   claim every pixel: Pixel {
     if pixel.tile() == self and pixel.is_in(stage) { has_bit32(result, pixel.strip()) }
   }
@@ -316,10 +320,13 @@ pub spec fn Strips.has(self, strip: Int) -> Bool { has_bit32(@bits, strip) }
 
 pub Strips is Iterator {
   inline fn next(edit self) -> Strip? {
-    claim every strip in 0..32 { (old self).has(strip) == (@has(strip) or result == strip) }
+    claim every strip in 0..strip_count {
+      (old self).has(strip) == (@has(strip) or result == strip)
+    }
+
     claim if result is some(strip) { (old self).has(strip) and not @has(strip) }
     claim if result is none {
-      every strip in 0..32 { not @has(strip) }
+      every strip in 0..strip_count { not @has(strip) }
     }
 
     if @bits == 0 { return none }

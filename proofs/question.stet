@@ -191,7 +191,7 @@ proof fn what_is_below_reaches(
   require gamut.reaches(top.over_opaque(below), target.wanted, tints, mixes)
   claim gamut.reaches(below, target.wanted, tints | added, mixes + 1)
 
-  prove every k in 0..32 {
+  prove every k in 0..gamut.direction_count {
     if not has_bit32(added, k) and gamut.is_short(below, target.wanted, k, mixes + 1) {
       has_bit32(tints, k)
     }

@@ -214,7 +214,7 @@ proof fn columns_are_joined(a: u32, b: u32, c: u32, d: u32, x: Int, cell_row: In
 }
 
 proof fn row_is_added(word: u32, row: u32, left: Int, x: Int) {
-  require row <= 0xffff, left == 0 or left == block_side, 0 <= x < 32
+  require row <= 0xffff, left == 0 or left == block_side, 0 <= x < tile.width
   claim has_bit32(word | (row << left), x)
     == (has_bit32(word, x)
       or x / block_side * block_side == left and has_bit32(row, x % 16)) by bits

@@ -9,7 +9,7 @@ spec fn start_of(ramp: Ramp, here: Tile, strip: Int) -> Int {
 
 // A pixel's texel is that of its strip's first, plus how many it's past that.
 proof fn texel_in_strip(ramp: Ramp, here: Tile, strip: Int, k: Int) {
-  require 0 <= strip < 32, 0 <= k < strip_width
+  require 0 <= strip < strip_count, 0 <= k < strip_width
 
   spec start = start_of(ramp, here, strip)
   claim ramp.texel_at(here.pixel_at(strip, k))
