@@ -19,8 +19,8 @@ const min_drawn_size = 1.0 / max_size
 pub const fraction_bits = 32
 const one_texel = 1 << fraction_bits
 
-// This is `rounding_allowance` of a texel, and twice what steps can lose across the largest stage.
-const max_tie_breaker = 1 << 15
+// This is the allowance in fixed point, and is twice what steps can lose across the largest stage.
+const max_tie_breaker = to_fixed(rounding_allowance)
 
 // An edge counts as upright unless it's nearer level by more than this, so that an angle that's a
 // hair from 45 degrees settles ties as 45 does.
@@ -46,6 +46,8 @@ type Origin = Int where -max_origin <= it <= max_origin
 pub data Ramp { origin: Origin, per_column: Step, per_row: Step }
 
 pub fn Ramp.at(self, x: Coordinate, y: Coordinate) -> Int {
+  claim result == @position(x, y)
+
   @origin + @per_column * x + @per_row * y
 }
 
@@ -244,11 +246,4 @@ fn to_fixed(texels: F64) -> Int {
 // The color that an image in this place has at a pixel of the stage.
 pub spec fn Placement.color_at(self, image: Image, pixel: Pixel) -> Color {
   image.color_at(@u.texel_at(pixel), @v.texel_at(pixel))
-}
-
-// Returns the column and row of the texel at a pixel, which may be outside the costume.
-pub fn Placement.texel_at(self, x: Coordinate, y: Coordinate) -> (Int, Int) {
-  claim result.0 == texel_of(@u.position(x, y)) and result.1 == texel_of(@v.position(x, y))
-
-  (@u.at(x, y) >> fraction_bits, @v.at(x, y) >> fraction_bits)
 }

@@ -5,13 +5,21 @@ const largest = Rect { left: 0, top: 0, right: max_side, bottom: max_side }
 const corner = Point { x: 0.0, y: 0.0 }
 const three_by_two = Rect { left: 0, top: 0, right: 3, bottom: 2 }
 
+// Returns the column and row of the texel at a pixel, which may be outside the costume.
+pub fn texel_at(placement: Placement, x: Coordinate, y: Coordinate) -> (Int, Int) {
+  claim result.0 == texel_of(placement.u.position(x, y))
+  claim result.1 == texel_of(placement.v.position(x, y))
+
+  (placement.u.at(x, y) >> fraction_bits, placement.v.at(x, y) >> fraction_bits)
+}
+
 // Draws a costume whose rows are "abc" and "def" on a stage of 6 by 6.
 fn sketch(pose: Pose) -> Text {
   placement = Placement(pose, 3, 2, corner, Extent { box: three_by_two }, largest)
   rows = List.filled_by(6, y => {
     var row = ""
     for x in 0..6 {
-      (u, v) = placement.texel_at(x, y)
+      (u, v) = texel_at(placement, x, y)
       is_shown = placement.area.has(x, y) and three_by_two.has(u, v)
       row.push(if is_shown { "abcdef"[3 * v + u] } else { '.' })
     }
@@ -43,8 +51,8 @@ test "centers that fall on the edges of texels go right and down, across the lar
   upright = place_largest(pose, corner)
   turned = place_largest(Pose { ..pose, degrees: each(180.0, 179.999999999, 180.000000001) }, far)
   for n in 0..max_side {
-    expect upright.texel_at(n, n) == (n / size, n / size)
-    expect turned.texel_at(n, n) == (max_side - 1 - n / size, max_side - 1 - n / size)
+    expect texel_at(upright, n, n) == (n / size, n / size)
+    expect texel_at(turned, n, n) == (max_side - 1 - n / size, max_side - 1 - n / size)
   }
 }
 
@@ -72,7 +80,7 @@ test "each texel lands where trigonometry puts it, at every scale" (seed: u32) {
 
   texel = Rect { left: u, top: v, right: u + 1, bottom: v + 1 }
   placement = place_largest(pose, center, each(texel, largest))
-  expect placement.texel_at(x, y) == (u, v)
+  expect texel_at(placement, x, y) == (u, v)
   expect placement.area.has(x, y)
     and Extent { box: texel }.area(placement.u, placement.v, largest).has(x, y)
 }
@@ -122,7 +130,7 @@ test "at any size, a center on an edge is a tie, and one outside the band isn't"
         is_u = if past_u == 0.0 { is_tie_later(flip * cos, flip * sin) } else { past_u > 0.0 }
         is_v = if past_v == 0.0 { is_tie_later(-sin, cos) } else { past_v > 0.0 }
         placement = Placement(pose, max_side, max_side, center, Extent { box: largest }, stage)
-        expect placement.texel_at(x, y) == (u - Int(not is_u), v - Int(not is_v))
+        expect texel_at(placement, x, y) == (u - Int(not is_u), v - Int(not is_v))
       }
     }
   }
@@ -133,7 +141,7 @@ test "the band doesn't grow at a size whose steps need no rounding, even on the 
   for (short, texel) in [(0.000007, 0), (0.00001, -1)] {
     edge = F64(last) + 0.5 + short
     placement = place_largest(Pose { x: edge, y: edge, size }, corner)
-    expect placement.texel_at(last, last) == (texel, texel)
+    expect texel_at(placement, last, last) == (texel, texel)
   }
 }
 
@@ -148,7 +156,7 @@ test "the smallest sprite fits the fixed point in the farthest corner" {
   // That pixel is on the corner of four texels.
   u = if 135.0 <= pose.degrees < 315.0 { 8191 } else { 8192 }
   v = if 45.0 <= pose.degrees < 225.0 { 8191 } else { 8192 }
-  expect on_last.area.has(last, last) and on_last.texel_at(last, last) == (u, v)
+  expect on_last.area.has(last, last) and texel_at(on_last, last, last) == (u, v)
 }
 
 // This is the one part of a change that isn't proved never to panic.

@@ -2,7 +2,7 @@ import random { Rng }
 import ./color { Color }
 import ./extent { Extent }
 import ./geometry { Point }
-import ./placement { Pose }
+import ./placement { Pose, texel_at }
 import ./tests/generators { one_of }
 
 // A disc or a hole, whose edge may be soft and may be cut off, with a few specks.
@@ -31,7 +31,7 @@ fn expect_exact(image: Image, pose: Pose) {
       for bit in 0..tile.width {
         (x, y) = (at % 3 * tile.width + bit, at / 3 * tile.height + row)
         if not placement.area.has(x, y) { continue }
-        (u, v) = placement.texel_at(x, y)
+        (u, v) = texel_at(placement, x, y)
         texel = image.get(u, v) else continue
         if texel.alpha() > 0 { expected.shown[row] |= u32(1) << bit }
         if texel.alpha() == 255 { expected.opaque[row] |= u32(1) << bit }
@@ -55,7 +55,7 @@ test "a silhouette is what reading every pixel's texel gives" (seed: u64) {
   expect_exact(any_blob(edit rng), pose)
 }
 
-test "so is one whose cells are larger than any square" {
+test "so is that of a sprite that's shrunk until its cells are far wider than a patch" {
   image = Image.painted(200, 150, (x, _) => Color.rgba(9, 9, 9, if x < 160 { 255 } else { 0 }))
   for size in [0.02, 0.024, 0.03, 1.0 / 16_384.0] {
     expect_exact(image, Pose { x: 9.5, y: 9.5, size })

@@ -1,4 +1,8 @@
-// Plays the busy game of TICKET.md, and prints how long it took and a digest of all that it saw.
+// Plays a busy game, and prints how long it took and a digest of all that it saw.
+//
+// Creatures wander over a meadow and a maze. In every frame, each of them moves, turns and asks
+// about four colors, ten of them draw with the pen, ten change their costumes, one is replaced, and
+// the stage is drawn with a contact highlighted. Now and then one stamps, or the pen is cleared.
 //
 //     game [FRAMES [SPRITES [WIDTH HEIGHT [ZOOM [BLUR]]]]]
 //
@@ -30,7 +34,8 @@ const furs = [
 
 data Setup { frames: Int, sprites: Int, width: Int, height: Int, zoom: F64, blur: F64 }
 
-fn faded(color: Color, light: F64, cover: F64) -> Color {
+// Returns a color that's `light` times as bright, and has `cover` of a full alpha.
+fn lit(color: Color, light: F64, cover: F64) -> Color {
   Color.rgba(
     level(F64(color.red()) * light),
     level(F64(color.green()) * light),
@@ -55,7 +60,7 @@ fn maze(width: Int, height: Int) -> Image {
     (right, down) = ((F64(x % 40) - 19.5).abs(), (F64(y % 40) - 19.5).abs())
     is_level = (x / 40 * 7 + y / 40 * 3 + x / 40 * (y / 40)) % 5 < 2
     (along, beside) = if is_level { (right, down) } else { (down, right) }
-    faded(wall, 1.0, 4.9 - max(along - 15.0, 0.0).hypot(beside))
+    lit(wall, 1.0, 4.9 - max(along - 15.0, 0.0).hypot(beside))
   })
 }
 
@@ -81,7 +86,7 @@ fn creature(n: Int, blur: F64) -> Costume {
 
     depth = depth_in(n % 4, x, y, half)
     cover = if n % 5 == 1 { depth.round() } else { depth / blur }
-    faded(furs[n * 5 % 12], 1.0 - 0.25 * F64(row) / F64(side), cover)
+    lit(furs[n * 5 % 12], 1.0 - 0.25 * F64(row) / F64(side), cover)
   }))
 }
 
