@@ -254,7 +254,7 @@ inline fn Question.meet_soft_pixels(
   search.tinted = tile.either(search.tinted, soft)
 
   // An `if` here would often be mispredicted.
-  search.tints |= met.tints().reach(target) * u32(Int(not tile.is_empty(soft)))
+  search.tints |= met.tints.reach(target) * u32(Int(not tile.is_empty(soft)))
   proof soft_pixels_stay_pending(self, before, search, here, target, met, layer)
 }
 

@@ -134,8 +134,9 @@ pub fn Sprite.set_costume(edit self, take costume: Costume, stage: Rect) {
   self = Sprite { ..dressed, is_visible: @is_visible, opacity: @opacity }
 }
 
-// Returns a box around the pixels that show any of `texels`.
-pub fn Sprite.area_of(self, texels: Rect) -> Rect {
+// Returns a box around the pixels that show any of `texels`. It's inlined, since a call would make
+// the search save its masks.
+pub inline fn Sprite.area_of(self, texels: Rect) -> Rect {
   claim every pixel: Pixel {
     if not @color_at(pixel).is_clear() and texels.has(@texel_x(pixel), @texel_y(pixel)) {
       pixel.is_in(result)

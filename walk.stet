@@ -2,13 +2,12 @@
 
 part of layers
 
-// A sprite, and its silhouette in the tile as it's drawn, which is after any fading.
-pub data Meeting { key: Id<Sprite>, costume: read Costume, drawn: Silhouette, is_faded: Bool }
-
-// Returns the colors of the texels that aren't drawn opaque. That's all of a faded sprite's.
-pub inline fn Meeting.tints(self) -> read Gamut {
-  palette = @costume.palette()
-  if @is_faded { palette.whole } else { palette.translucent }
+// A sprite as it's drawn in the tile, which is after any fading.
+pub data Meeting {
+  key: Id<Sprite>,
+  costume: read Costume,
+  drawn: Silhouette,
+  tints: read Gamut,  // The colors of the texels that aren't drawn opaque.
 }
 
 // The first `piece_count` of the tile's pieces, and `giant_count` of the giants, are still to come.
@@ -97,14 +96,18 @@ pub inline fn Walk.next(edit self) -> Meeting? {
   }
 }
 
-// Fades a sprite's own silhouette. On a stage where nothing is faded, it looks up no sprite.
+// Applies any fade to a sprite's own silhouette. While nothing is faded, it looks up no sprite.
 inline fn Layers.meet(self, key: Id<Sprite>, costume: read Costume, own: Silhouette) -> Meeting {
   from costume
   proved require @sprites.has(key)
 
-  if @faded.is_empty() { return Meeting { key, costume, drawn: own, is_faded: false } }
-  sprite = @sprites.at(key)
-  Meeting { key, costume, drawn: own.faded(sprite.opacity), is_faded: sprite.is_faded() }
+  if @faded.is_empty() or not @sprites.at(key).is_faded() {
+    return Meeting { key, costume, drawn: own, tints: costume.palette().translucent }
+  }
+
+  // Even the opaque texels of a faded sprite are tints.
+  drawn = own.faded(@sprites.at(key).opacity)
+  Meeting { key, costume, drawn, tints: costume.palette().whole }
 }
 
 // Whether these layers show nothing in a tile.
@@ -116,8 +119,7 @@ pub spec fn Layers.are_blank(self, here: Tile, left_out: Id<Sprite>?, low: Int, 
   }
 }
 
-// Whether it's the sprite that's drawn at this layer, with its costume, its silhouette and its
-// fade.
+// Whether it's the sprite that's drawn at this layer, with its own costume, silhouette and tints.
 pub spec fn Layers.is_met(
   self,
   met: Meeting,
@@ -125,10 +127,12 @@ pub spec fn Layers.is_met(
   left_out: Id<Sprite>?,
   layer: Int,
 ) -> Bool {
+  palette = met.costume.palette()
   @sprites.has(met.key)
     and identical(met.costume, @sprites.at(met.key).costume)
     and @sprites.at(met.key).is_drawn_as(here, met.drawn)
-    and met.is_faded == @sprites.at(met.key).is_faded()
+    and met.tints
+      == (if @sprites.at(met.key).is_faded() { palette.whole } else { palette.translucent })
     and every pixel: Pixel {
       @ink(layer, pixel, left_out) == @sprites.at(met.key).ink_at(pixel)
     }

@@ -104,7 +104,7 @@ proof fn soft_pixels_stay_pending(
   layer: Int,
 ) {
   spec soft = tile.both(before.open, met.drawn.shown)
-  spec added = if tile.is_empty(soft) { 0 } else { met.tints().reach(target) }
+  spec added = if tile.is_empty(soft) { 0 } else { met.tints.reach(target) }
 
   require question.is_at(met, before, here, target, layer), before.has_closed(met.drawn.opaque)
   require after
