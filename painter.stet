@@ -82,6 +82,8 @@ inline fn expose(scene: Scene, here: Tile, mask: Mask, edit exposures: List<Expo
   exposures.clear()
   loop {
     invariant walk.is_of(scene.layers, here, scene.left_out) and are_shown(scene, here, exposures)
+
+    // The exposures so far give each pixel its color, with the lower layers where it's still open.
     invariant is_exposed_to(scene, here, mask, exposures, open, walk.level)
 
     spec (above, earlier, was_open) = (walk.level, exposures, open)

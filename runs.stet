@@ -79,6 +79,7 @@ pub inline fn add_band(edit runs: List<Run>, band: Band, marks: [(Tile, Mask)]) 
 
     spec before = runs
     for at, (here, mask) in marks {
+      // The runs so far end before this tile, so its own can follow them.
       invariant are_tidy(runs)
         and end_by(runs, if at == 0 { 0 } else { marks[at - 1].0.left() + tile.width }, top + row)
       invariant every pixel: Pixel {

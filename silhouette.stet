@@ -300,6 +300,7 @@ inline fn Shape.read_pixels(
 
   var block = [u32(0); 16]
   for column in max(area.left - left, 0) / 4..min(area.right - left, block_side).ceil_div(4) {
+    // The earlier columns of cells have been read.
     invariant @has_read(block, u, v, left, top, area, 4 * column)
 
     for row in max(area.top - top, 0) / 4..min(area.bottom - top, block_side).ceil_div(4) {

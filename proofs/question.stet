@@ -89,7 +89,6 @@ proof fn opaque_texels_are_sources(
       ) and (tile.has(search.tinted, pixel) or palette.may_have(question.wanted))
     }
   } by {
-    sprite.is_in_palette(pixel)
     opaque_ink_reaches(question, target, search, layer, pixel)
   }
 }
@@ -172,7 +171,6 @@ proof fn tint_is_passed(
   claim question.could_give(tints | added, is_tinted or not ink.is_clear(), layer, pixel)
 
   (below, mixes) = (question.scene.seen_below(layer, pixel), question.inks_from(layer + 1, pixel))
-  prove question.scene.seen_below(layer + 1, pixel) == ink.over_opaque(below)
   layers.inks_fit_depth(question.scene.layers, layer, pixel, question.asker)
   if not ink.is_clear() {
     what_is_below_reaches(target, ink, below, tints, added, mixes)

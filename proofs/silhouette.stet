@@ -77,6 +77,8 @@ proof fn patch_is_found(shape: Shape, u: Int, v: Int, column: Int, row: Int) {
   )
 
   start = column / ribbon_gap * (shape.height + patch_side) + row
+
+  // The patch's first and last words are in the list, and each word has its row's texels.
   word_is_found(shape, column / ribbon_gap, row)
   word_is_found(shape, column / ribbon_gap, row + 15)
   prove every down in 0..patch_side {
