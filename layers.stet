@@ -2,7 +2,6 @@
 
 part walk, proofs/layers
 
-import hint
 import idmap { Id, IdMap }
 import cpu/simd512
 import ./color { Color }

@@ -193,8 +193,8 @@ inline fn Question.candidates(self, here: Tile, target: Target) -> Mask? {
     // The walk only skips layers that show nothing here.
     proof blank_layers_are_passed(self, search, here, walk.level + 1, above)
     @meet_opaque_pixels(edit search, here, target, met, proof_only(walk.level))
-    @meet_soft_pixels(edit search, here, target, met, proof_only(walk.level))
     if tile.is_empty(search.open) { break }
+    @meet_soft_pixels(edit search, here, target, met, proof_only(walk.level))
   }
 
   if search.has_source and not tile.is_empty(search.found) { search.found } else { none }

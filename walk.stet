@@ -11,6 +11,8 @@ pub data Meeting {
 }
 
 // The first `piece_count` of the tile's pieces, and `giant_count` of the giants, are still to come.
+// Most stages are plain, with no giant and no faded sprite. Testing that first is redundant, but it
+// gives them a path of their own through `next`, which makes a question about a tenth faster.
 pub type Walk {
   pub readonly layers: read Layers,
   pub readonly here: Tile,
@@ -18,11 +20,13 @@ pub type Walk {
   pieces: [Piece],
   piece_count: Size,
   giant_count: Size,
+  is_plain: Bool,
   pub readonly level: ProofOnly<Size>,  // It has passed this layer, and all in front.
 }
   claim @layers.is_current() and @here.is_in(tile.covering(@layers.bounds))
   claim identical(@pieces, @layers.stacks[@here.index(@layers.across)].pieces)
   claim @level <= @layers.sprites.size()
+  claim if @is_plain { @giant_count == 0 and @layers.faded.is_empty() }
   claim @layers.is_rest(@here, @left_out, @piece_count, @giant_count, @level)
 
 pub inline fn Layers.walk(self, here: Tile, left_out: Id<Sprite>?) -> Walk {
@@ -38,6 +42,7 @@ pub inline fn Layers.walk(self, here: Tile, left_out: Id<Sprite>?) -> Walk {
     pieces,
     piece_count,
     giant_count,
+    is_plain: giant_count == 0 and @faded.is_empty(),
     level: proof_only(@sprites.size()),
   }
 }
@@ -67,7 +72,7 @@ pub inline fn Walk.next(edit self) -> Meeting? {
     decreases @piece_count + @giant_count
 
     proof rest_has_all_that_shows(layers, here, left_out, @piece_count, @giant_count, above)
-    if @giant_count > 0 {
+    if not @is_plain and @giant_count > 0 {
       key = @layers.giants[@giant_count - 1]
       giant = @layers.sprites.at(key)
       if key == @left_out or not @here.is_in(giant.tiles) {
@@ -77,11 +82,9 @@ pub inline fn Walk.next(edit self) -> Meeting? {
 
       if @piece_count == 0
           or @layers.sprites.at(@pieces[@piece_count - 1].key).layer < giant.layer {
-        // Few sprites are giants. Saying so keeps the search for the rest in registers.
-        hint.cold_path()
         silhouette = giant.silhouette(@here)
         (@giant_count, @level) = (@giant_count - 1, proof_only(giant.layer))
-        return @layers.meet(key, giant.costume, silhouette)
+        return @meet(key, giant.costume, silhouette)
       }
     }
 
@@ -91,22 +94,23 @@ pub inline fn Walk.next(edit self) -> Meeting? {
     if piece.key != @left_out {
       proof piece_is_exact(layers, here, @piece_count)
       @level = proof_only(layers.sprites.at(piece.key).layer)
-      return @layers.meet(piece.key, piece.costume, piece.silhouette)
+      return @meet(piece.key, piece.costume, piece.silhouette)
     }
   }
 }
 
 // Applies any fade to a sprite's own silhouette. While nothing is faded, it looks up no sprite.
-inline fn Layers.meet(self, key: Id<Sprite>, costume: read Costume, own: Silhouette) -> Meeting {
+inline fn Walk.meet(self, key: Id<Sprite>, costume: read Costume, own: Silhouette) -> Meeting {
   from costume
-  proved require @sprites.has(key)
+  proved require @layers.sprites.has(key)
 
-  if @faded.is_empty() or not @sprites.at(key).is_faded() {
+  sprites = @layers.sprites
+  if @is_plain or @layers.faded.is_empty() or not sprites.at(key).is_faded() {
     return Meeting { key, costume, drawn: own, tints: costume.palette().translucent }
   }
 
   // Even the opaque texels of a faded sprite are tints.
-  drawn = own.faded(@sprites.at(key).opacity)
+  drawn = own.faded(sprites.at(key).opacity)
   Meeting { key, costume, drawn, tints: costume.palette().whole }
 }
 
